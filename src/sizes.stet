@@ -1,0 +1,92 @@
+// Sizes as a listing prints them, such as 1234, 1,234 or 1.3K, and the real sizes that each allows.
+
+pub type Power = Int where 0 <= it <= 6
+pub type Unit = Int where 1 <= it <= 1 << 60
+type Count = Int where it >= 0
+type Fraction = Int where 1 <= it <= 100
+
+// What K, M and G are powers of.
+pub table Base | factor: Int {
+  binary       | 1024
+  decimal      | 1000
+}
+
+// A number of `steps`, of which `steps_per_unit` make a unit. So 1.3K is 13 steps of a tenth of a
+// K.
+pub data Printed {
+  steps: Count,
+  steps_per_unit: Fraction = 1,
+  power: Power? = none,  // 0 for B, 1 for K and so on, or none for a bare number
+  base: Base? = none,    // set if the suffix is only ever used with one base
+}
+
+// How a whole listing counts.
+pub data Units {
+  bare: Unit = 1,      // the bytes in one unit of a number that has no suffix
+  base: Base? = none,  // none if it could be either
+}
+
+const number_bytes = ascii_set("0123456789.,'")
+const separators = ascii_set(".,'")
+
+pub fn parse(word: Str) -> Printed? {
+  if not (try word.get(0)).is_digit() { return none }
+  suffix = word.trim_start_chars(number_bytes)
+  groups = word.first_bytes(word.size - suffix.size).split_in(separators)
+  last = try groups.last()
+  has_decimals = groups.size == 2 and 1 <= last.size <= 2 and not suffix.is_empty()
+  if not has_decimals and groups[1..].any(group => group.size != 3) { return none }
+
+  steps = try Count.of(try groups.join("").to_int())
+  steps_per_unit = if not has_decimals { 1 } else if last.size == 1 { 10 } else { 100 }
+  if suffix.is_empty() { return Printed { steps } }
+  if suffix == "B" { return Printed { steps, steps_per_unit, power: 0 } }
+
+  power = try Power.of(1 + (try "kmgtpe".bytes.find(suffix[0].lower_ascii())))
+  Printed { steps, steps_per_unit, power, base: try base_of(suffix) }
+}
+
+// Returns none if this isn't a suffix, and some(none) if it has been used with both bases. A small
+// k is one of those: it means 1,000 with --si, but meant 1,024 in ls -h before 2002.
+fn base_of(suffix: Str) -> Base?? {
+  if suffix == "K" { return some(some(:binary)) }
+  if suffix == "kB" { return some(some(:decimal)) }
+  match try suffix.slice(1, suffix.size) {
+    "i" | "iB" => some(some(:binary))
+    "" | "B" => some(none)
+    else => none
+  }
+}
+
+table unit_of(base: Base, power: Power) -> Unit {
+  _        | 0 => 1
+  :binary  | 1 => 1 << 10
+  :binary  | 2 => 1 << 20
+  :binary  | 3 => 1 << 30
+  :binary  | 4 => 1 << 40
+  :binary  | 5 => 1 << 50
+  :binary  | _ => 1 << 60
+  :decimal | 1 => 1_000
+  :decimal | 2 => 1_000_000
+  :decimal | 3 => 1_000_000_000
+  :decimal | 4 => 1_000_000_000_000
+  :decimal | 5 => 1_000_000_000_000_000
+  :decimal | _ => 1_000_000_000_000_000_000
+}
+
+// Returns true if `bytes` is less than one step from the printed size. GNU rounds up, BSD to the
+// nearest and some others down, and this range covers them all.
+fn Printed.allows_in(self, unit: Unit, bytes: Int) -> Bool {
+  gap = i128(bytes) * i128(@steps_per_unit) - i128(@steps) * i128(unit)
+  -i128(unit) < gap < i128(unit)
+}
+
+// Returns true if a file of this many bytes could have been listed with this size.
+pub fn Printed.allows(self, units: Units, bytes: Int) -> Bool {
+  power = @power else return @allows_in(units.bare, bytes)
+  match @base else units.base {
+    some(base) => @allows_in(unit_of(base, power), bytes)
+    none =>
+      @allows_in(unit_of(:binary, power), bytes) or @allows_in(unit_of(:decimal, power), bytes)
+  }
+}
