@@ -1,0 +1,153 @@
+// The lines of a listing that describe a file, and the columns that they share.
+import system { FileKind }
+import ./dates
+import ./sizes
+
+// An owner, a group, an author, flags and a security label, some of which may hold spaces.
+const max_words_between = 8
+
+// A link's name and target with every byte escaped. Nothing longer came from ls.
+const max_name_bytes = 4 * (4096 + 256)
+
+pub data Layout {
+  before_mode: Size,  // the inode and the block count
+  between: Size,      // the words between the mode and the size, such as links, owner and group
+  style: dates.Style,
+}
+
+pub data Row {
+  kind: FileKind,
+  permissions: Int,
+  size: sizes.Printed?,  // none for a device
+  size_text: Text,
+  date: dates.Stamp,
+  date_text: Text,
+  name: Text,  // the rest of the line, with any quotes, marks and arrows
+}
+
+// `rows` has an item for each line. `layout` is the commonest one.
+pub data Table { layout: Layout?, rows: List<Row?> }
+
+data Reading { layout: Layout, row: Row }
+
+// A line can have several readings, as when its owner is called jan or its name begins with a time.
+// So each line votes for its likeliest layout, and then takes whichever of its own has most votes.
+pub fn read(lines: [Text]) -> Table {
+  var votes = Map<Layout, Int>()
+  for line in lines {
+    if readings(line).first() is some(likeliest) { votes.increment(likeliest.layout) }
+  }
+
+  layout = votes.entry_list().max_by(vote => vote.value)?.key
+  Table { layout, rows: lines.map(line => choose(readings(line), votes, try layout)) }
+}
+
+fn choose(options: [Reading], votes: Map<Layout, Int>, usual: Layout) -> Row? {
+  chosen = try options.min_by(option => -(votes.get(option.layout) else 0))
+  if is_cut_short(chosen.layout.style, usual.style) { none } else { chosen.row }
+}
+
+// A damaged date can look like a shorter style, which would leave its end in the name.
+table is_cut_short(found: dates.Style, usual: dates.Style) -> Bool {
+  :old_iso  | :long_iso or :full_iso => true
+  :long_iso | :full_iso              => true
+  _         | _                      => false
+}
+
+// Returns every way to read the line, with the earliest and then the longest date first.
+fn readings(line: Str) -> List<Reading> {
+  var found = List<Reading>()
+  (words, ends) = first_words(line)
+  before_mode =
+    words.first_items(3).find_where(word => parse_mode(word) is not none) else return found
+  if words[..before_mode].any(word => sizes.parse(word) is none) { return found }
+  (kind, permissions) = parse_mode(words[before_mode]) else return found
+  is_device = kind is :char_device | :block_device
+
+  for size_at in before_mode + 1..min(before_mode + 2 + max_words_between, words.size) {
+    size = sizes.parse(words[size_at])
+    if size is none and not is_device { continue }
+    for style in dates.Style.all {
+      date = dates.parse(style, words[size_at + 1..]) else continue
+      last = size_at + style.word_count
+      name = name_after(line, ends[last], padded_year: ends_with_short_year(words, ends, last))
+        else continue
+
+      // A device has two numbers in place of a size, as in "1, 3".
+      major_words = if is_device and words[size_at - 1].ends_with(",") { 1 } else { 0 }
+      found.push(Reading {
+        layout: Layout { before_mode, between: size_at - before_mode - 1 - major_words, style },
+        row: Row {
+          kind,
+          permissions,
+          size: if is_device { none } else { size },
+          size_text: words[size_at],
+          date,
+          date_text: words[size_at + 1..last + 1].join(" "),
+          name,
+        },
+      })
+    }
+  }
+
+  found
+}
+
+// Returns the words that could be columns, and where each one ends.
+fn first_words(line: Str) -> (List<Str>, List<Int>) {
+  var words = List<Str>(), ends = List<Int>(), rest = line.trim_start()
+  while not rest.is_empty() and words.size < max_words_between + 9 {
+    word = rest.words().first() else break
+    words.push(word)
+    ends.push(line.size - rest.size + word.size)
+    rest = rest.last_bytes(rest.size - word.size).trim_start()
+  }
+
+  (words, ends)
+}
+
+// A year is narrower than a time, so ls pads it. Returns true if the padding didn't come before it.
+fn ends_with_short_year(words: [Str], ends: [Int], last: Int) -> Bool {
+  word = words[last]
+  not word.has(':') and (word.size == 10 or (word.size == 4 and ends[last] - ends[last - 1] == 5))
+}
+
+// One space ends the date, and any others belong to the name.
+fn name_after(line: Str, date_end: Int, padded_year: Bool) -> Str? {
+  rest = try line.slice(date_end + 1, line.size)
+  name = if padded_year { rest.trim_prefix(" ") } else { rest }
+  if 1 <= name.size <= max_name_bytes { name } else { none }
+}
+
+table kind_of(letter: u8) -> FileKind? {
+  '-'  => :file
+  'd'  => :folder
+  'l'  => :link
+  'p'  => :pipe
+  's'  => :socket
+  'c'  => :char_device
+  'b'  => :block_device
+  else => none
+}
+
+// Reads a word such as drwxr-sr-x, which may end with a mark for an access list or attributes.
+fn parse_mode(word: Str) -> (FileKind, Int)? {
+  if not (word.size == 10 or (word.size == 11 and word[10] is '+' | '.' | '@')) { return none }
+  kind = try kind_of(word[0])
+  var permissions = 0
+  for at in 0..9 {
+    bit = 0o400 >> at
+    letter = word[at + 1]
+    special = "sst"[at / 3]
+    special_bit = 0o4000 >> (at / 3)
+    if letter == "rwx"[at % 3] {
+      permissions |= bit
+    } else if at % 3 == 2 and letter.lower_ascii() == special {
+      permissions |= if letter == special { special_bit | bit } else { special_bit }
+    } else if letter != '-' {
+      return none
+    }
+  }
+
+  (kind, permissions)
+}
