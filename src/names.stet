@@ -1,0 +1,71 @@
+// The ways to read the end of a row, where an arrow, a quote or a star may or may not be the
+// name's.
+import system { FileKind }
+import ./quoting
+import ./rows { Row }
+
+const arrow = " -> "
+
+// The longest name that Linux allows, with every byte escaped.
+const max_written_name = 8 * 255
+
+// `targets` has the ways to read where a link leads, and is empty if the row doesn't say.
+pub data Reading { name: Text, targets: List<Text> = [] }
+
+// Returns the likeliest reading first. `may_have_marks` says whether ls may have been given -F
+// or -p.
+pub fn readings(row: Row, may_have_marks: Bool) -> List<Reading> {
+  mark = if may_have_marks { mark_of(row.kind, row.permissions) } else { "" }
+  splits = if row.kind is :link { splits_at_arrows(row.name, mark, may_have_marks) } else { [] }
+  if splits.is_empty() {
+    return spellings(row.name, mark).map(name => Reading { name })
+  }
+
+  // A link's size is the length of its target, which usually tells which arrow is the real one.
+  sized = splits.filter(split => split.targets.any(target => is_size_of(row, target)))
+  if sized.is_empty() { splits } else { sized }
+}
+
+fn is_size_of(row: Row, target: Str) -> Bool {
+  row.size?.steps == system.raw_name_bytes(target).size
+}
+
+// Returns what -F would add to this name. Only BSD marks a link.
+fn mark_of(kind: FileKind, permissions: Int) -> Str {
+  match kind {
+    :folder => "/"
+    :link => "@"
+    :pipe => "|"
+    :socket => "="
+    :file => if (permissions & 0o111) != 0 { "*" } else { "" }
+    :char_device | :block_device | :unknown => ""
+  }
+}
+
+fn splits_at_arrows(text: Str, name_mark: Str, may_have_marks: Bool) -> List<Reading> {
+  var splits = List<Reading>()
+  for at in 1..min(text.size, max_written_name + 1) {
+    name = text.slice(0, at) else continue
+    target = text.slice(at, text.size)?.strip_prefix(arrow) else continue
+    targets = spellings(target, if may_have_marks { "/*|=@" } else { "" })
+    for spelling in spellings(name, name_mark) { splits.push(Reading { name: spelling, targets }) }
+  }
+
+  splits
+}
+
+// Returns what `text` may stand for, if it may be quoted and may end with one of `marks`.
+fn spellings(text: Str, marks: Str) -> List<Text> {
+  var found = List<Text>()
+  if text.size > 1 and marks.has(text[text.size - 1]) {
+    add_spellings(text.first_bytes(text.size - 1), edit found)
+  }
+
+  add_spellings(text, edit found)
+  found
+}
+
+fn add_spellings(text: Str, edit found: List<Text>) {
+  if quoting.decode(text) is some(decoded) { found.push(decoded) }
+  found.push(text)
+}

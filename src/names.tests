@@ -1,0 +1,34 @@
+import ./rows
+
+// Returns each reading as its name, with any targets in brackets.
+fn read(mode: Str, size: Str, name: Str, marks: Bool = false) -> List<Text> {
+  row = rows.read(["{mode} 1 ann {size} Mar 14  2009 {name}"]).rows[0] else panic("unread")
+  readings(row, marks).map(reading => {
+    reading.name + reading.targets.map(target => "[{target}]").join("")
+  })
+}
+
+test "an arrow in a file's name is part of it" {
+  expect read("-rw-r--r--", "1", "a -> b") == ["a -> b"]
+}
+
+test "a link's size picks the arrow" {
+  expect read("lrwxrwxrwx", "1", "a -> b -> c") == ["a -> b[c]"]
+  expect read("lrwxrwxrwx", "6", "a -> b -> c") == ["a[b -> c]"]
+  expect read("lrwxrwxrwx", "1K", "a -> bb -> cc") == ["a[bb -> cc]", "a -> bb[cc]"]
+}
+
+test "a link may have no arrow" { expect read("lrwxrwxrwx", "1", "a") == ["a"] }
+
+test "quotes may be the name's own" {
+  expect read("-rw-r--r--", "1", "'a b'") == ["a b", "'a b'"]
+  expect read("lrwxrwxrwx", "3", "'a -> b' -> 'c d'")[0] == "a -> b[c d]['c d']"
+}
+
+test "a mark is only dropped where ls could have added it" {
+  expect read("-rwxr-xr-x", "1", "run*", marks: true) == ["run", "run*"]
+  expect read("-rwxr-xr-x", "1", "run*") == ["run*"]
+  expect read("-rw-r--r--", "1", "run*", marks: true) == ["run*"]
+  expect read("drwxr-xr-x", "1", "'a b'/", marks: true)[0] == "a b"
+  expect read("lrwxrwxrwx", "1", "a@ -> b/", marks: true) == ["a[b][b/]", "a@[b][b/]"]
+}

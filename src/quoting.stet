@@ -1,0 +1,63 @@
+// Undoes the ways that ls quotes a name: -b, -Q, and the shell style that it uses on a terminal.
+import system
+
+// Returns the name that `text` stands for, or none if it isn't validly quoted or escaped.
+pub fn decode(text: Str) -> Text? { unquote(text) else unescape(text) }
+
+// Reads "a\nb" or 'a'$'\n''b'.
+pub fn unquote(text: Str) -> Text? {
+  if not (text.starts_with("'") or text.starts_with("\"")) { return none }
+  raw = system.raw_name_bytes(text)
+  var name = List<u8>(), at = 0
+  while at < raw.size {
+    match raw[at..] {
+      ['\'', ..] => {
+        size = try raw[at + 1..].find('\'')
+        name.extend(raw[at + 1..at + 1 + size])
+        at += size + 2
+      }
+      ['"', ..] => at = try read_escaped(raw, at + 1, '"', edit name)
+      ['$', '\'', ..] => at = try read_escaped(raw, at + 2, '\'', edit name)
+      ['\\', '\'', ..] => {
+        name.push('\'')
+        at += 2
+      }
+      else => return none
+    }
+  }
+
+  if name.is_empty() { none } else { system.decode_file_name(name) }
+}
+
+// Reads caf\303\251\ noir.
+pub fn unescape(text: Str) -> Text? {
+  if not text.has('\\') { return none }
+  var name = List<u8>()
+  _ = try read_escaped(system.raw_name_bytes(text), 0, none, edit name)
+  system.decode_file_name(name)
+}
+
+// Reads up to the closing quote, or to the end if there's none, and returns the position after it.
+fn read_escaped(raw: [u8], start: Int, closing: u8?, edit name: List<u8>) -> Int? {
+  var at = start
+  while raw.get(at) is some(byte) {
+    if closing == byte { return at + 1 }
+    if byte != '\\' {
+      name.push(byte)
+      at += 1
+    } else if raw.slice(at + 1, at + 4)?.parse_digits(8) is some(code) {
+      name.push(try u8.of(code))
+      at += 4
+    } else {
+      name.push(try escaped_byte(try raw.get(at + 1)))
+      at += 2
+    }
+  }
+
+  if closing is none { at } else { none }
+}
+
+fn escaped_byte(letter: u8) -> u8? {
+  if "abtnvfr".bytes.find(letter) is some(index) { return u8(7 + index) }
+  if letter.is_letter() or letter.is_digit() or letter > 127 { none } else { letter }
+}
