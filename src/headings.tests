@@ -1,0 +1,42 @@
+import ./rows
+
+const row = "-rw-r--r-- 1 ann 5 Mar 14  2009 a:"
+
+fn shapes(lines: List<Text>) -> List<Shape> { classify(lines, rows.read(lines).rows) }
+
+fn letters(lines: List<Text>) -> Text {
+  shapes(lines)
+    .map(shape => match shape {
+      :blank => "_"
+      :total => "t"
+      :row => "r"
+      :heading(_) => "H"
+      :possible(_) => "h"
+      :other => "?"
+    })
+    .join("")
+}
+
+test "a heading is sure when a folder's contents follow it" {
+  expect letters(["$ ls -lR", ".:", "total 4.0K", row, " ", "./a:", "", "insgesamt 0"])
+    == "?Htr_H_t"
+  expect letters(["a:", row, "a/b:", row, "a/c:"]) == "HrHrh"
+}
+
+test "remarks and broken headings are only possible ones" {
+  expect letters(["Here it is:", "total 4", row, "./a:", "total 0"]) == "htrHt"
+  expect letters(["a:", "total 4", row, "Page 2:", row]) == "Htrhr"
+  expect letters(["a:", "total 4", "a/new", "line:", "total 0"]) == "Ht?ht"
+}
+
+test "a heading's quotes are undone" {
+  expect parse(each("./a b/c:", `./a\ b/c\:`, `"./a b/c\:"`, "'./a b//c:'"))
+    == Heading { path: ["a b", "c:"], is_anchored: true }
+}
+
+test "the top is the folder that holds everything listed" {
+  expect top_path(shapes(["/srv/old/:", "total 0", "/srv/old/a:", "total 0"])) == ["srv", "old"]
+  expect top_path(shapes(["old/a:", "total 0", "old/b:", "total 0"])) == ["old"]
+  expect top_path(shapes(["total 4", row, "old/a:", "total 0"])) == ["old"]
+  expect top_path(shapes([row])).is_empty()
+}
