@@ -1,0 +1,149 @@
+// Turns the lines of a listing into entries in folders, and says what became of every line.
+import ./headings { Shape }
+import ./names
+import ./rows { Row }
+
+// `inside` holds the index of an earlier entry. A row's place is `unknown` if its heading was lost.
+pub type Place = top | inside(Size) | unknown
+
+// `row` is none for a folder that only a heading mentions. There's always at least one reading.
+pub data Entry { line: Int, place: Place, row: Row?, readings: List<names.Reading> }
+
+pub fn Entry.name(self) -> Str { @readings[0].name }
+
+pub fn Entry.is_folder(self) -> Bool { (@row?.kind else :folder) is :folder }
+
+// `dot` is a row for . or .., and `repeat` holds the number of the line that this one repeats.
+pub type Role = blank | total | heading | dot | entry(Size) | repeat(Int) | unread
+
+pub data Listing {
+  roles: List<Role>,     // one for each line
+  entries: List<Entry>,  // in the order of their lines
+  layout: rows.Layout?,
+  top: List<Text>,
+}
+
+// The listed folders that are spelled alike in one place, as d? and d? are. Their headings come in
+// the same order as their rows, so `visits` says whose turn it is.
+type Namesakes { entries: List<Size> = [], visits: Size = 0 }
+
+type Outline {
+  top: List<Text>,
+  may_have_marks: Bool,
+  entries: List<Entry> = [],
+  folders: Map<(Place, Text), Namesakes> = Map(),
+  seen: Map<(Place, Text), Int> = Map(),  // the first line that had each text
+  place: Place = :top,
+  heading_line: Int = 0,
+  has_content: Bool = false,  // whether a total or a row has followed that heading
+}
+
+pub fn read(lines: [Text]) -> Listing {
+  found = rows.read(lines)
+  shapes = headings.classify(lines, found.rows)
+  var outline = Outline {
+    top: headings.top_path(shapes),
+    may_have_marks: not found.rows.any(
+      row => row is some(r) and r.kind is :folder and not r.name.has('/')
+    ),
+  }
+
+  var roles = List<Role>()
+  for at, shape in shapes {
+    roles.push(
+      if found.rows[at] is some(row) {
+        outline.add_row(at + 1, lines[at], row)
+      } else {
+        outline.add_other(at + 1, shape)
+      }
+    )
+  }
+
+  Listing { roles, entries: take outline.entries, layout: found.layout, top: take outline.top }
+}
+
+fn Outline.add_row(edit self, line: Int, text: Str, row: Row) -> Role {
+  @has_content = true
+  entry = Entry { line, place: @place, row, readings: names.readings(row, @may_have_marks) }
+  if entry.is_folder() and entry.name() is "." | ".." { return :dot }
+
+  // Two files in one folder can only be printed alike if some of their characters were replaced.
+  first = @seen.get_or_insert((@place, text), line)
+  may_be_twin = first > @heading_line and names.has_replacement(row.name)
+  if first != line and @place is not :unknown and not may_be_twin { return :repeat(first) }
+  :entry(@add_entry(entry))
+}
+
+fn Outline.add_entry(edit self, take entry: Entry) -> Size {
+  index = @entries.size
+  if entry.is_folder() {
+    @folders.get_or_insert((entry.place, entry.name().trim()), Namesakes {}).entries.push(index)
+  }
+
+  @entries.push(entry)
+  index
+}
+
+fn Outline.add_other(edit self, line: Int, shape: Shape) -> Role {
+  match shape {
+    :blank => :blank
+    :row | :other => :unread
+    :total => {
+      if @has_content { @place = :unknown }  // A second total has lost its heading.
+      @has_content = true
+      :total
+    }
+    :heading(heading) => @open(line, heading.path)
+    :possible(heading) => {
+      if @is_listed(heading.path) { return @open(line, heading.path) }
+      if @has_content { @place = :unknown }
+      :unread
+    }
+  }
+}
+
+// Returns true if the path names a folder that has an entry already.
+fn Outline.is_listed(self, path: [Text]) -> Bool {
+  if not headings.is_within(path, @top) { return false }
+  var place = Place.top
+  for name in path[@top.size..] {
+    place = :inside((@folders.get((place, name.trim())) else return false).current())
+  }
+
+  true
+}
+
+// Starts the section of the folder at this path, and adds entries for the parts that have none.
+fn Outline.open(edit self, line: Int, path: [Text]) -> Role {
+  below = path[@top.size..]
+  var place = Place.top
+  for depth, name in below {
+    key: (Place, Text) = (place, name.trim())
+    if not @folders.has(key) {
+      _ = @add_entry(Entry { line, place, row: none, readings: [names.Reading { name }] })
+    }
+
+    edit namesakes = @folders[key]
+    if depth == below.size - 1 { namesakes.visits += 1 }
+    place = :inside(namesakes.current())
+  }
+
+  @place = place
+  @heading_line = line
+  @has_content = false
+  :heading
+}
+
+fn Namesakes.current(self) -> Size { @entries[max(@visits - 1, 0) % @entries.size] }
+
+// Returns the entry's path below the top, by the likeliest reading of each name.
+pub fn Listing.path(self, index: Size) -> Text {
+  var parts = List<Str>(), place = Place.inside(index)
+  while place is :inside(at) {
+    parts.push(@entries[at].name())
+    place = @entries[at].place
+  }
+
+  parts.reverse()
+  parts.join("/")
+}

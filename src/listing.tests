@@ -1,0 +1,85 @@
+import ./samples { file, folder }
+
+// Returns each entry's line and path, with a ? before one whose folder is unknown.
+fn paths(lines: List<Text>) -> List<Text> {
+  listing = read(lines)
+  List.filled_by(listing.entries.size, at => {
+    entry = listing.entries[at]
+    "{entry.line} {if entry.place is :unknown { "?" } else { "" }}{listing.path(at)}"
+  })
+}
+
+test "rows belong to the heading above them" {
+  lines: List<Text> = [
+    "/srv/old:",
+    "total 8",
+    folder("."),
+    folder(".."),
+    folder("'a b'"),
+    "",
+    "'/srv/old/a b':",
+    "total 4",
+    file("c"),
+    "ls: something went wrong",
+  ]
+  expect paths(lines) == ["5 a b", "9 a b/c"]
+  expect read(lines).roles
+    == [:heading, :total, :dot, :dot, :entry(0), :blank, :heading, :total, :entry(1), :unread]
+}
+
+test "the top needs no heading, and an empty folder no total" {
+  lines: List<Text> = [
+    "total 8",
+    folder("a/"),
+    folder("b/"),
+    "",
+    "old/a:",
+    "",
+    "old/b:",
+    "total 4",
+    file("c"),
+  ]
+  expect paths(lines) == ["2 a", "3 b", "9 b/c"]
+  expect not read(lines).roles.has(:unread)
+}
+
+test "a folder that only a heading mentions is an entry too" {
+  expect paths([".:", "total 0", "./a/b:", "total 4", file("c")]) == ["3 a", "3 a/b", "5 a/b/c"]
+}
+
+test "folders that are spelled alike keep their own rows" {
+  listing = read([
+    ".:",
+    folder("d?"),
+    folder("d?"),
+    "./d?:",
+    folder("e"),
+    "./d?/e:",
+    file("x"),
+    "./d?:",
+    file("y"),
+  ])
+  expect listing.entries.map(entry => entry.place)
+    == [:top, :top, :inside(0), :inside(2), :inside(1)]
+}
+
+test "rows whose heading was lost aren't put in the folder before" {
+  expect paths([".:", "total 4", folder("a"), "", each("./a", "./x y z", ""), "total 4", file("b")])
+    == ["3 a", "7 ?b"]
+  expect paths([".:", "total 4", file("a"), "Page 2:", file("b")]) == ["3 a", "5 ?b"]
+}
+
+test "a listing that was pasted twice has each entry once" {
+  once: List<Text> = [
+    ".:",
+    "total 8",
+    file("a?"),
+    file("a?"),
+    folder("b"),
+    "./b:",
+    "total 4",
+    file("c"),
+  ]
+  expect paths(once + once) == ["3 a?", "4 a?", "5 b", "8 b/c"]
+  expect read(once + once).roles[15] == :repeat(8)
+}
