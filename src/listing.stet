@@ -2,6 +2,7 @@
 import ./headings { Shape }
 import ./names
 import ./rows { Row }
+import ./spelling
 
 // `inside` holds the index of an earlier entry. A row's place is `unknown` if its heading was lost.
 pub type Place = top | inside(Size) | unknown
@@ -69,7 +70,7 @@ fn Outline.add_row(edit self, line: Int, text: Str, row: Row) -> Role {
 
   // Two files in one folder can only be printed alike if some of their characters were replaced.
   first = @seen.get_or_insert((@place, text), line)
-  may_be_twin = first > @heading_line and names.has_replacement(row.name)
+  may_be_twin = first > @heading_line and spelling.has_replacement(row.name)
   if first != line and @place is not :unknown and not may_be_twin { return :repeat(first) }
   :entry(@add_entry(entry))
 }

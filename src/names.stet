@@ -69,9 +69,3 @@ fn add_spellings(text: Str, edit found: List<Text>) {
   if quoting.decode(text) is some(decoded) { found.push(decoded) }
   found.push(text)
 }
-
-// Returns true if ls, or a program that the listing passed through, may have put this character in
-// place of another.
-pub fn is_replacement(letter: Char) -> Bool { letter is '?' | '\u{fffd}' }
-
-pub fn has_replacement(name: Str) -> Bool { name.char_list().any(is_replacement) }

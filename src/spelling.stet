@@ -1,0 +1,119 @@
+// Decides whether a name in the listing can stand for one on the disk that's spelled differently.
+import system
+import unicode
+
+// Returns true if ls, or a program that the listing passed through, may have put this character in
+// place of another.
+fn is_replacement(letter: Char) -> Bool { letter is '?' | '\u{fffd}' }
+
+pub fn has_replacement(name: Str) -> Bool { name.has('?') or name.contains("\u{fffd}") }
+
+// Nothing replaces or respells these, so a ? never stands for one.
+const stable = ascii_set_where(byte => byte is '!'..='~' and byte != '?')
+
+// Returns the characters that survive any mishap. Forms can only match if their skeletons are
+// equal.
+pub fn skeleton(name: Str) -> Text {
+  var kept = ""
+  for byte in name.bytes {
+    if stable.has(byte) { kept.push_char(Char(byte)) }
+  }
+
+  kept
+}
+
+pub fn is_plain(name: Str) -> Bool { name.bytes.all(byte => stable.has(byte)) }
+
+// Returns the name, and what it becomes if its encoding, its accents or its spaces are normalized.
+pub fn forms(name: Str) -> List<Text> {
+  var found: List<Text> = [name]
+  _ = found.push_unique(tidy_spaces(name))
+  if name.bytes.is_ascii() { return found }
+
+  repaired = repair_encoding(name)
+  for form in [unicode.nfc(repaired), unicode.nfd(repaired)] {
+    _ = found.push_unique(form)
+    _ = found.push_unique(tidy_spaces(form))
+  }
+
+  found
+}
+
+pub fn may_stand_for(listed: Str, present: Str) -> Bool {
+  listed == present or any_form_fits(forms(listed), forms(present))
+}
+
+pub fn any_form_fits(listed: [Text], present: [Text]) -> Bool {
+  listed.any(pattern => present.any(name => fits(pattern, name)))
+}
+
+// Editors and web pages trim spaces, run them together, and swap them with tabs.
+fn tidy_spaces(name: Str) -> Text { name.replace("\u{a0}", " ").words().list().join(" ") }
+
+// Windows-1252's characters for the bytes from 0x80 to 0x9f. For the others, it's Latin-1.
+const windows_letters: List<Char> =
+  "€\u{81}‚ƒ„…†‡ˆ‰Š‹Œ\u{8d}Ž\u{8f}\u{90}‘’“”•–—˜™š›œ\u{9d}žŸ".char_list()
+
+// Reads a name that isn't UTF-8 as Windows-1252, and undoes the opposite mistake, as in cafÃ©.
+fn repair_encoding(name: Str) -> Text {
+  raw = system.raw_name_bytes(name)
+  if raw.utf8() is none { return from_windows(raw) }
+  to_windows(name)?.into_text() else name
+}
+
+fn from_windows(raw: [u8]) -> Text {
+  var text = ""
+  for byte in raw {
+    text.push_char(windows_letters.get(Int(byte) - 0x80) else Char(byte))
+  }
+
+  text
+}
+
+fn to_windows(name: Str) -> List<u8>? {
+  var raw = List<u8>()
+  for letter in name.chars {
+    raw.push(u8.of(Int(letter)) else u8(0x80 + (try windows_letters.find(letter))))
+  }
+
+  raw
+}
+
+// A replacement stands for one unusual character, or for one of its bytes, as in the C locale.
+fn fits(pattern: Str, name: Str) -> Bool {
+  if not has_replacement(pattern) { return pattern == name }
+  wanted = pattern.char_list()
+
+  // The positions in the pattern that the name so far can reach, in order.
+  var reached: List<Int> = [0], next = List<Int>()
+  for letter in name.chars {
+    is_unusual = not (letter is ' '..='~') or letter == '?'
+    for at in reached {
+      if wanted.get(at) == letter or (is_unusual and are_replacements(wanted, at, 1)) {
+        next.push(at + 1)
+      }
+
+      if is_unusual
+          and letter.utf8_size() > 1
+          and not is_stray_byte(letter)
+          and are_replacements(wanted, at, letter.utf8_size()) {
+        next.push(at + letter.utf8_size())
+      }
+    }
+
+    if next.is_empty() { return false }
+    next.sort()
+    next.dedup()
+    swap(edit reached, edit next)
+    next.clear()
+  }
+
+  reached.has(wanted.size)
+}
+
+fn are_replacements(pattern: [Char], at: Int, count: Int) -> Bool {
+  at + count <= pattern.size and pattern[at..at + count].all(is_replacement)
+}
+
+// `system.decode_file_name` keeps each byte that isn't UTF-8 as one of these.
+pub fn is_stray_byte(letter: Char) -> Bool { letter is '\u{10fe80}'..='\u{10feff}' }

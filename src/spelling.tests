@@ -1,0 +1,34 @@
+import system
+
+fn latin_cafe() -> Text { system.decode_file_name(concat(["caf", [u8(0xe9)]])) }
+
+test "a replacement stands for a character or for each of its bytes" {
+  expect may_stand_for(each("caf?", "caf??", "caf\u{fffd}", "caf\u{fffd}\u{fffd}"), "café")
+  expect may_stand_for(each("???.doc", "??????.doc", "д??.doc"), "дом.doc")
+  expect may_stand_for("a?b", each("a\nb", "a\tb", "a?b"))
+  expect may_stand_for("caf?", latin_cafe())
+}
+
+test "a replacement doesn't stand for a plain character, for none, or for too many" {
+  expect not may_stand_for("a?b", each("axb", "a b", "ab", "aééb"))
+  expect not may_stand_for("caf????", each("café", latin_cafe()))
+  expect not may_stand_for("café", "caf?")
+}
+
+test "encodings and accents may differ" {
+  spellings: List<Text> = ["café", "cafe\u{301}", "cafÃ©", latin_cafe()]
+  expect may_stand_for(spellings[each(0..4)], spellings[each(0..4)])
+  expect may_stand_for("itâ€™s", "it’s") and may_stand_for("cafe??", "café")
+  expect not may_stand_for("café", each("cafe", "cafè", "Café"))
+}
+
+test "spaces may have been trimmed, joined or swapped" {
+  expect may_stand_for(each("a b", "a\u{a0}b ", "a    b"), each(" a b ", "a  b", "a\tb", "a b\r"))
+  expect not may_stand_for("a b", "ab")
+}
+
+test "any name is found from what ls -q prints in the C locale" (raw: List<u8>) {
+  name = system.decode_file_name(raw)
+  printed = raw.map(byte => if byte is ' '..='~' { byte } else { '?' }).utf8_lossy()
+  expect may_stand_for(printed, name) and skeleton(printed) == skeleton(name)
+}
