@@ -1,4 +1,5 @@
 // Turns the lines of a listing into entries in folders, and says what became of every line.
+import system { FileKind }
 import ./headings { Shape }
 import ./names
 import ./rows { Row }
@@ -12,7 +13,9 @@ pub data Entry { line: Int, place: Place, row: Row?, readings: List<names.Readin
 
 pub fn Entry.name(self) -> Str { @readings[0].name }
 
-pub fn Entry.is_folder(self) -> Bool { (@row?.kind else :folder) is :folder }
+pub fn Entry.kind(self) -> FileKind { @row?.kind else :folder }
+
+pub fn Entry.is_folder(self) -> Bool { @kind() is :folder }
 
 // `dot` is a row for . or .., and `repeat` holds the number of the line that this one repeats.
 pub type Role = blank | total | heading | dot | entry(Size) | repeat(Int) | unread

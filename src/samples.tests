@@ -1,6 +1,8 @@
-// Helpers that write the lines of a listing, for the tests of several modules.
+// Helpers that write the lines of a listing and the files that fit them, for the tests of several
+// modules.
 import system { FileTime }
 import time
+import ./tree { Facts }
 
 pub fn file(name: Str, size: Int = 5) -> Text { "-rw-r--r-- 1 ann {size} Mar 14  2009 {name}" }
 
@@ -9,3 +11,13 @@ pub fn folder(name: Str) -> Text { "drwxr-xr-x 2 ann 4096 Mar 14  2009 {name}" }
 pub fn link(name: Str, size: Int) -> Text { "lrwxrwxrwx 1 ann {size} Mar 14  2009 {name}" }
 
 pub fn at(text: Str) -> FileTime { FileTime.of(time.parse(text) else panic("not a time")) }
+
+pub fn a_file(size: Int = 5) -> Facts {
+  Facts { kind: :file, size, permissions: 0o644, modified: at("2009-03-14T09:26:53Z") }
+}
+
+pub fn a_folder() -> Facts { Facts { ..a_file(4096), kind: :folder, permissions: 0o755 } }
+
+pub fn a_link(target: Str) -> Facts {
+  Facts { ..a_file(target.size), kind: :link, permissions: 0o777, target }
+}

@@ -1,0 +1,73 @@
+// Compares what one row says with one present file.
+import ./calendar { Calendar, Fit }
+import ./listing { Entry }
+import ./sizes { Units }
+import ./spelling
+import ./tree { Facts }
+
+// What the listing doesn't say about itself, and what the user wants left out.
+pub data Assumptions {
+  units: Units = Units {},
+  calendar: Calendar,
+  ignores_times: Bool = false,
+  ignores_permissions: Bool = false,
+}
+
+pub data Differences {
+  kind: Bool = false,
+  target: Bool = false,
+  size: Bool = false,
+  time: Fit = :fits,
+  permissions: Bool = false,
+}
+
+pub fn Differences.is_change(self) -> Bool {
+  @kind or @target or @size or @time is :differs or @permissions
+}
+
+// Only a regular file's size and time are compared. A folder's depend on the disk and on what's in
+// it, and a link's say nothing that its target doesn't.
+pub fn differences(entry: Entry, name: Str, facts: Facts, assumed: Assumptions) -> Differences {
+  if facts.kind != entry.kind() { return Differences { kind: true } }
+  row = entry.row else return Differences {}
+  if facts.kind is :link {
+    return Differences { target: not allows_target(entry, name, facts.target) }
+  }
+
+  permissions = not assumed.ignores_permissions and row.permissions != facts.permissions
+  if facts.kind is not :file { return Differences { permissions } }
+  Differences {
+    size: row.size is some(size) and not size.allows(assumed.units, facts.size),
+    time: if assumed.ignores_times {
+      :fits
+    } else {
+      assumed.calendar.fit(row.date, facts.modified)
+    },
+    permissions,
+  }
+}
+
+// The name and the target have to come from the same reading of the arrows.
+fn allows_target(entry: Entry, name: Str, target: Str) -> Bool {
+  entry.readings.any(reading => {
+    spelling.may_stand_for(reading.name, name)
+      and (reading.targets.is_empty()
+        or reading.targets.any(listed => spelling.may_stand_for(listed, target)))
+  })
+}
+
+// Says how well the file fits. Each detail outweighs all those after it, which change more easily.
+pub fn Differences.score(self) -> Int {
+  if @kind { return 0 }
+  time = match @time {
+    :fits => 4
+    :zone_in_doubt | :year_in_doubt => 2
+    :differs => 0
+  }
+
+  32 + points(16, @target) + points(8, @size) + time + points(1, @permissions)
+}
+
+fn points(worth: Int, differs: Bool) -> Int {
+  if differs { 0 } else { worth }
+}
