@@ -2,7 +2,7 @@
 // modules.
 import system { FileTime }
 import time
-import ./tree { Facts }
+import ./tree { Facts, Node, Tree }
 
 pub fn file(name: Str, size: Int = 5) -> Text { "-rw-r--r-- 1 ann {size} Mar 14  2009 {name}" }
 
@@ -20,4 +20,21 @@ pub fn a_folder() -> Facts { Facts { ..a_file(4096), kind: :folder, permissions:
 
 pub fn a_link(target: Str) -> Facts {
   Facts { ..a_file(target.size), kind: :link, permissions: 0o777, target }
+}
+
+// Builds a tree from paths, in which each folder comes before its contents.
+pub fn tree_of(files: List<(Text, Facts)>) -> Tree {
+  var nodes: List<Node> = [Node { name: "", parent: tree.top }]
+  for (path, facts) in files {
+    (above, last) = path.cut_last('/')
+    parent = if last is none {
+      tree.top
+    } else {
+      1 + (files.find_where(other => other.0 == above) else panic("no such folder"))
+    }
+
+    nodes.push(Node { name: last else path, parent, facts })
+  }
+
+  Tree { nodes }
 }

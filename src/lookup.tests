@@ -1,0 +1,24 @@
+import ./listing
+import ./samples { a_file, a_folder, file, tree_of }
+import ./tree
+
+fn find(name: Str, manner: Manner) -> List<Text> {
+  paths: List<Text> = ["ab", "a b", "a  b", "a?b", "aéb", "'ab'", "d", "d/aèb"]
+  present = tree_of(paths.map(path => (path, if path == "d" { a_folder() } else { a_file() })))
+  entry = listing.read([file(name)]).entries[0]
+  Index.new(present)
+    .find(present, tree.top, entry, manner, _ => true)
+    .map(node => present.path(node))
+}
+
+test "an exact search tries each reading, unless it has a replacement" {
+  expect find("a b", :exactly) == ["a b"]
+  expect find("'ab'", :exactly) == ["ab", "'ab'"]
+  expect find("a?b", :exactly).is_empty()
+}
+
+test "a loose search finds other spellings in the same folder" {
+  expect find("a?b", :loosely) == ["a?b", "aéb"]
+  expect find("a b", :loosely) == ["a b", "a  b"]
+  expect find(" ab", :loosely) == ["ab"]
+}
