@@ -151,3 +151,10 @@ pub fn Listing.path(self, index: Size) -> Text {
   parts.reverse()
   parts.join("/")
 }
+
+// Returns the entries in each place that has any. A place comes after the one that it's in.
+pub fn Listing.contents(self) -> Map<Place, List<Size>> {
+  var contents = Map<Place, List<Size>>()
+  for at, entry in @entries { contents.get_or_insert(entry.place, []).push(at) }
+  contents
+}

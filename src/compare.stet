@@ -1,0 +1,161 @@
+// Gives every entry a verdict, one folder at a time. Exact spellings get their files first, and
+// then the loose ones. Among either, the best fits go first.
+import ./details { Assumptions, Differences }
+import ./ledger { Finding, Ledger, Verdict }
+import ./listing { Listing, Place }
+import ./lookup { Index, Manner }
+import ./matching
+import ./spelling
+import ./tree { Tree }
+import ./weighing { Choice, Evidence }
+
+type Tally {
+  ledger: Ledger,
+  reserved: Set<Size> = Set(),   // nodes that belong to some entry, though nobody knows which
+  uncertain: Set<Size> = Set(),  // nodes that an entry took when another would have done as well
+}
+
+// Returns a finding for each entry.
+pub fn compare(
+  listed: Listing,
+  present: Tree,
+  index: Index,
+  assumed: Assumptions,
+) -> List<Finding> {
+  evidence = Evidence { listed, present, index, assumed, contents: listed.contents() }
+  var tally = Tally { ledger: Ledger.new(listed.entries.size, present.nodes.size) }
+
+  // A folder's own entry comes before those inside it, so it has been judged by its turn.
+  for place, entries in evidence.contents {
+    match tally.locate(evidence, place) {
+      :in_folder(folder) => tally.judge_folder(evidence, folder, entries)
+      :nowhere(verdict) => for entry in entries { tally.ledger.record(entry, Finding { verdict }) }
+    }
+  }
+
+  tally.ledger.findings.map(finding => finding else panic("every entry is in some place"))
+}
+
+type Location = in_folder(Size) | nowhere(Verdict)
+
+fn Tally.locate(self, evidence: Evidence, place: Place) -> Location {
+  match place {
+    :top => :in_folder(tree.top)
+    :unknown => :nowhere(:unknown(:lost_heading))
+    :inside(entry) => {
+      locate_inside(
+        @ledger.findings[entry] else panic("a folder is judged first"),
+        evidence.present,
+      )
+    }
+  }
+}
+
+// Returns where to look for the contents of a listed folder that has this finding.
+fn locate_inside(folder: Finding, present: Tree) -> Location {
+  at = folder.file else return :nowhere(match folder.verdict {
+    :missing(_) => :missing(:folder_missing)
+    :unknown(:unreadable(_) | :behind_link | :lost_heading) => folder.verdict
+    else => :unknown(:folder_in_doubt)
+  })
+
+  node = present.nodes[at]
+  match node.facts?.kind {
+    some(:folder) if node.trouble is none => :in_folder(at)
+    none | some(:folder) => :nowhere(:unknown(:unreadable(at)))
+    some(:link) => :nowhere(:unknown(:behind_link))
+    some(_) => :nowhere(:missing(:folder_replaced))
+  }
+}
+
+fn Tally.judge_folder(edit self, evidence: Evidence, folder: Size, entries: [Size]) {
+  for manner in Manner.all { @assign(evidence, folder, @unjudged(entries), manner) }
+  for entry in @unjudged(entries) {
+    @ledger.record(entry, Finding { verdict: @verdict_without_file(evidence, folder, entry) })
+  }
+}
+
+fn Tally.unjudged(self, entries: [Size]) -> List<Size> {
+  entries.filter(entry => @ledger.findings[entry] is none)
+}
+
+fn Tally.is_free(self, node: Size) -> Bool {
+  @ledger.owners[node] is none and not @reserved.has(node)
+}
+
+// Judges each of these entries that has a free file to fit it.
+fn Tally.assign(edit self, evidence: Evidence, folder: Size, entries: [Size], manner: Manner) {
+  var waiting = Map<Int, List<Choice>>(), choosing = copy entries
+  loop {
+    for entry in choosing {
+      choice = evidence.best_choice(folder, entry, manner, node => @is_free(node)) else continue
+      waiting.get_or_insert(choice.score, []).push(choice)
+    }
+
+    best = waiting.keys().max() else return
+    var round = waiting.swap_remove(best) else panic("it's a key")
+    for edit choice in round { choice.files.retain(node => @is_free(node)) }
+
+    // An entry whose favorites went to better fits chooses again.
+    choosing = round.filter(choice => choice.files.is_empty()).map(choice => choice.entry)
+    round.retain(choice => not choice.files.is_empty())
+    @settle(evidence, round)
+  }
+}
+
+// Judges entries whose files all fit equally well.
+fn Tally.settle(edit self, evidence: Evidence, round: [Choice]) {
+  shares = matching.share(round.map(choice => choice.files))
+  for at, choice in round {
+    :file(file) = shares[at] else continue
+    finding = judge_choice(evidence, choice, file)
+    if finding.file is none { _ = @reserved.add(file) }
+    @ledger.record(choice.entry, finding)
+  }
+
+  for at, choice in round {
+    if shares[at] is :contested {
+      @reserved.extend(choice.files)
+      @ledger.record(choice.entry, Finding { verdict: :unknown(:contested(choice.files)) })
+    }
+  }
+
+  if not round.any(choice => choice.files.any(node => @is_free(node))) { return }
+  for at, choice in round {
+    if shares[at] is :file(file) and choice.files.size > 1 { _ = @uncertain.add(file) }
+  }
+}
+
+// An entry that fits several files is only judged if it's consistent with whichever is its own.
+fn judge_choice(evidence: Evidence, choice: Choice, file: Size) -> Finding {
+  verdict = if evidence.differences(choice.entry, file) is some(found) {
+    ledger.verdict_for(found)
+  } else {
+    :unknown(:unreadable(file))
+  }
+
+  if choice.files.size == 1
+      or (verdict is :consistent and not evidence.has_contents(choice.entry)) {
+    Finding { verdict, file }
+  } else {
+    Finding { verdict: :unknown(:several(choice.files)) }
+  }
+}
+
+fn Tally.verdict_without_file(self, evidence: Evidence, folder: Size, entry: Size) -> Verdict {
+  wanted = evidence.listed.entries[entry]
+  if wanted.readings.all(reading => reading.name.has('/')) { return :unknown(:has_slash) }
+
+  fitting = evidence.index.find(evidence.present, folder, wanted, :loosely, _ => true)
+  uncertain = fitting.filter(node => @uncertain.has(node))
+  if not uncertain.is_empty() { return :unknown(:contested(uncertain)) }
+
+  for node in fitting {
+    owner = evidence.listed.entries[@ledger.owners[node] else continue]
+    if owner.name() == wanted.name() and not spelling.has_replacement(wanted.name()) {
+      return :unknown(:listed_twice(owner.line))
+    }
+  }
+
+  :missing(:not_found)
+}

@@ -1,0 +1,82 @@
+import zone { Zone }
+import ./calendar { Calendar }
+import ./samples { a_file, a_folder, a_link, file, folder, link, tree_of }
+import ./tree { Facts }
+
+fn findings(lines: List<Text>, present: Tree) -> List<Finding> {
+  assumed = Assumptions { calendar: Calendar { zones: [Zone.new_utc()] } }
+  compare(listing.read(lines), present, Index.new(present), assumed)
+}
+
+// Returns each entry's verdict, followed by the path of the file that accounts for it.
+fn verdicts(lines: List<Text>, files: List<(Text, Facts)>) -> List<Text> {
+  present = tree_of(files)
+  findings(lines, present).map(finding => {
+    word = match finding.verdict {
+      :consistent => "ok"
+      :changed(_) => "changed"
+      :missing(_) => "missing"
+      :unknown(_) => "unknown"
+    }
+
+    if finding.file is some(node) { "{word} {present.path(node)}" } else { word }
+  })
+}
+
+test "a plain entry is consistent, changed or missing" {
+  expect verdicts([file("a"), file("b"), file("c")], [("a", a_file()), ("b", a_file(6))])
+    == ["ok a", "changed b", "missing"]
+}
+
+test "a folder's contents share its fate" {
+  lines: List<Text> = [folder("d"), "./d:", file("a")]
+  expect verdicts(lines, [("d", a_folder()), ("d/a", a_file())]) == ["ok d", "ok d/a"]
+  expect verdicts(lines, [("a", a_file())]) == ["missing", "missing"]
+  expect verdicts(lines, [("d", a_file())]) == ["changed d", "missing"]
+  expect verdicts(lines, [("d", a_link("."))]) == ["changed d", "unknown"]
+}
+
+test "nothing is missing from a folder that couldn't be read" {
+  var present = tree_of([("d", a_folder())])
+  present.nodes[1].trouble = "permission denied"
+  found = findings([folder("d"), "./d:", folder("e"), "./d/e:", file("a")], present)
+  expect found.map(finding => finding.verdict)
+    == [:consistent, :unknown(:unreadable(1)), :unknown(:unreadable(1))]
+}
+
+test "an exact name keeps its file, even from a better fit" {
+  expect verdicts([file("a?", 6), file("aé")], [("aé", a_file(6))]) == ["missing", "changed aé"]
+}
+
+test "details tell apart the names that were printed alike" {
+  lines: List<Text> = [file("a?", 1), file("a?", 2), file("a?", 3)]
+  expect verdicts(lines, [("aè", a_file(2)), ("aé", a_file(1))]) == ["ok aé", "ok aè", "missing"]
+  expect verdicts(lines, [("aè", a_file(2)), ("aé", a_file(1)), ("aê", a_file(9))])
+    == ["ok aé", "ok aè", "changed aê"]
+}
+
+test "one file never accounts for two entries that fit it equally" {
+  lines: List<Text> = [file("a?"), file("a?")]
+  expect verdicts(lines, [("aé", a_file())]) == ["unknown", "unknown"]
+  expect verdicts(lines, [("aè", a_file()), ("aé", a_file())]) == ["ok aè", "ok aé"]
+}
+
+test "an entry that could be either of two changed files isn't judged" {
+  expect verdicts([file("a?")], [("aè", a_file(6)), ("aé", a_file(7))]) == ["unknown"]
+}
+
+test "an entry isn't missing because another took its file by chance" {
+  expect verdicts([file("?é"), file("è?", 9)], [("èé", a_file()), ("êé", a_file())])
+    == ["ok èé", "unknown"]
+}
+
+test "links with arrows in their names each find their own" {
+  lines: List<Text> = [link("a -> b -> c", 0), link("a -> b -> d", 0)]
+  expect verdicts(lines, [("a", a_link("b -> d")), ("a -> b", a_link("c"))])
+    == ["ok a -> b", "ok a"]
+}
+
+test "a path that's listed twice, or with a slash, isn't called missing" {
+  expect verdicts([file("a", 1), file("a", 2), file("d/b")], [("a", a_file(2))])
+    == ["unknown", "ok a", "unknown"]
+}

@@ -1,0 +1,51 @@
+// The verdicts, and the one place where a present file is put down to an entry.
+import ./details { Differences }
+
+pub type Verdict = consistent | changed(Differences) | missing(Absence) | unknown(Doubt)
+
+pub table Absence | reason: Str {
+  not_found       | ""
+  folder_missing  | "its folder is missing"
+  folder_replaced | "its folder is no longer a folder"
+}
+
+pub type Doubt =
+  | lost_heading
+  | has_slash
+  | unreadable(node: Size)
+  | folder_in_doubt
+  | behind_link
+  | several(files: List<Size>)    // it could be any of these
+  | contested(files: List<Size>)  // other entries fit these just as well
+  | listed_twice(line: Int)
+  | time_zone
+  | year
+
+// `file` is the node that accounts for the entry.
+pub data Finding { verdict: Verdict, file: Size? = none }
+
+pub type Ledger {
+  pub readonly findings: List<Finding?>,  // one for each entry
+  pub readonly owners: List<Size?>,       // the entry that each node accounts for
+}
+
+pub fn Ledger.new(entry_count: Size, node_count: Size) -> Ledger {
+  Ledger { findings: List.filled(entry_count, none), owners: List.filled(node_count, none) }
+}
+
+pub fn Ledger.record(edit self, entry: Size, take finding: Finding) {
+  require entry < @findings.size and @findings[entry] is none
+  require if finding.file is some(file) { file < @owners.size and @owners[file] is none }
+
+  if finding.file is some(file) { @owners[file] = entry }
+  @findings[entry] = finding
+}
+
+pub fn verdict_for(found: Differences) -> Verdict {
+  if found.is_change() { return :changed(found) }
+  match found.time {
+    :zone_in_doubt => :unknown(:time_zone)
+    :year_in_doubt => :unknown(:year)
+    :fits | :differs => :consistent
+  }
+}
