@@ -1,0 +1,74 @@
+// These tests run the real main on a simulated machine, whose files date from 2027-03-01 08:59:59.
+import server/scenarios { CommandResult, run_command }
+
+fn with_tree(scene: fn()) {
+  files: [(Str, [u8]); 3] = [("old/a", "12345"), ("old/café", "1"), ("old/d/b", "")]
+  scenarios.run(main, autostart: false, files: files, scene)
+}
+
+// Returns the exit code, and the report without its comments.
+fn check(options: Str, text: Str) -> (Int, List<Text>) {
+  result = run_command("- old {options}", input: text)
+  expect result.stderr == ""
+  (
+    result.exit_code,
+    result.stdout.lines().filter(line => not line.starts_with("#")).map(line => Text(line)),
+  )
+}
+
+const mixed = """
+  $ ls -lR
+  .:
+  total 8
+  -rw-r--r-- 1 ann 5 Mar  1  2027 a
+  -rwxr--r-- 1 ann 2 Mar 14  2009 caf??
+  drwxr-xr-x 1 ann 2 Mar 14  2009 d
+
+  ./d:
+  total 0
+  -rw-r--r-- 1 ann 0 Mar 14  2009 gone
+  -rw-r--r-- 1 ann 0 Mar 14  2009 gone
+  total 0
+  -rw-r--r-- 1 ann 0 Mar 14  2009 stray
+  """
+
+test "each entry and each unread line is reported with its number" with scenarios {
+  with_tree(() => {
+    (code, report) = check("", mixed)
+    expect code == 1
+    expect report == [
+      "1\tunread\t$ ls -lR",
+      "4\tconsistent\ta",
+      "5\tchanged\tcafé\tsize was 2, now 1 byte; date was Mar 14 2009, now 2027-03-01 08:59:59; "
+        + "permissions were 744, now 644; listed as \"caf??\"",
+      "6\tconsistent\td",
+      "10\tmissing\td/gone",
+      "11\trepeated\t-rw-r--r-- 1 ann 0 Mar 14  2009 gone\tsame as line 10",
+      "13\tunknown\tstray\tthe heading of its folder is lost",
+    ]
+    expect check("--quiet", mixed).1 == report.filter(line => not line.contains("consistent"))
+  })
+}
+
+test "the exit code says whether anything differs, or is in doubt" with scenarios {
+  with_tree(() => {
+    expect check("", "-rw-r--r-- 1 ann 5 Mar  1 08:59 a").0 == 0
+    expect check("--zone Europe/Paris", "-rw-r--r-- 1 ann 5 Mar  1 09:59 a").0 == 0
+    expect check("--zone Europe/Paris", "-rw-r--r-- 1 ann 5 Mar  1 08:59 a").0 == 1
+    expect check("--ignore-times --ignore-permissions", "-rwx------ 1 ann 5 Mar 14  2009 a").0 == 0
+    expect check("", "hello").0 == 3
+  })
+}
+
+test "a run that can't start says why" with scenarios {
+  with_tree(() => {
+    (arguments, message) = each(
+      ("- old", "the listing is empty"),
+      ("nothing old", "\"nothing\": no such file or folder"),
+      ("old/a nothing", "\"nothing\": no such file or folder"),
+      ("old/a old --zone Mars", "unknown time zone Mars"),
+    )
+    expect run_command(arguments)
+      == CommandResult { exit_code: 2, stderr: "oldlisting: {message}\n" }
+  })
+}
