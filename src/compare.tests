@@ -80,3 +80,36 @@ test "a path that's listed twice, or with a slash, isn't called missing" {
   expect verdicts([file("a", 1), file("a", 2), file("d/b")], [("a", a_file(2))])
     == ["unknown", "ok a", "unknown"]
 }
+
+test "folders that were printed alike are told apart by what's in them" {
+  lines: List<Text> = [
+    folder("?"),
+    folder("?"),
+    "./?:",
+    folder("d"),
+    "./?/d:",
+    file("a", 1),
+    "./?:",
+    folder("d"),
+    "./?/d:",
+    file("a", 2),
+  ]
+  first: List<(Text, Facts)> = [("è", a_folder()), ("è/d", a_folder()), ("è/d/a", a_file(2))]
+  second: List<(Text, Facts)> = [("é", a_folder()), ("é/d", a_folder()), ("é/d/a", a_file(1))]
+  expect verdicts(lines, first + second)
+    == ["ok é", "ok è", "ok é/d", "ok é/d/a", "ok è/d", "ok è/d/a"]
+  expect verdicts(lines, first) == ["missing", "ok è", "missing", "missing", "ok è/d", "ok è/d/a"]
+}
+
+test "nothing is judged inside a folder that could be either of two" {
+  expect verdicts([folder("?"), "./?:", file("a")], [("è", a_folder()), ("é", a_folder())])
+    == ["unknown", "unknown"]
+}
+
+test "a large missing folder doesn't take a small one's place" {
+  var lines: List<Text> = [folder("?"), folder("?"), "./?:", file("?"), "./?:"]
+  for size in 10..20 { lines.push(file("?", size)) }
+  expect verdicts(lines, [("é", a_folder()), ("é/è", a_file())])
+      .filter(verdict => verdict != "missing")
+    == ["ok é", "ok é/è"]
+}

@@ -4,6 +4,12 @@ import ./listing { Listing, Place }
 import ./lookup { Index, Manner }
 import ./tree { Tree }
 
+// How much of a folder's contents is looked at to tell it from others that are spelled alike. If
+// that isn't enough, they tie, and it's impossible to judge.
+const sampled_entries = 64
+const sampled_folders = 4
+const sampled_depth = 8
+
 pub data Evidence {
   listed: read Listing,
   present: read Tree,
@@ -31,7 +37,8 @@ pub fn Evidence.best_choice(
   is_free: fn(Size) -> Bool,
 ) -> Choice? {
   files = @index.find(@present, folder, @listed.entries[entry], manner, is_free)
-  scores = files.map(file => @differences(entry, file)?.score() else 0)
+  is_obvious = manner is :exactly and files.size == 1
+  scores = files.map(file => @score(entry, file, if is_obvious { 0 } else { sampled_depth }))
   score = try scores.max()
   var best = List<Size>()
   for at, file in files {
@@ -39,4 +46,38 @@ pub fn Evidence.best_choice(
   }
 
   Choice { entry, score, files: best }
+}
+
+// A folder's row says almost nothing about which folder it is, so it's known by its contents.
+fn Evidence.score(self, entry: Size, file: Size, depth: Int) -> Int {
+  found = @differences(entry, file) else return 0
+  found.score() + if found.kind { 0 } else { 2 * @support(entry, file, depth) }
+}
+
+// Adds up how well a sample of the listed folder's contents fit those of the present one. Each file
+// counts once, or a large folder of vague names would outweigh a small one that fits perfectly.
+fn Evidence.support(self, entry: Size, folder: Size, depth: Int) -> Int {
+  if depth == 0 { return 0 }
+  inside = @contents.get(:inside(entry)) else return 0
+  var total = 0, folders_entered = 0, counted = Set<Size>()
+  for child in inside.first_items(sampled_entries) {
+    wanted = @listed.entries[child]
+    if wanted.is_folder() { folders_entered += 1 }
+    below = if folders_entered <= sampled_folders { depth - 1 } else { 0 }
+    files = @index.find(@present, folder, wanted, :loosely, file => not counted.has(file))
+    worths = files.map(file => @worth(child, file, below))
+    best = worths.find_max_by(worth => worth) else continue
+    _ = counted.add(files[best])
+    total += worths[best]
+  }
+
+  total
+}
+
+// Returns a point for the name, and more if the rest agrees too.
+fn Evidence.worth(self, entry: Size, file: Size, depth: Int) -> Int {
+  found = @differences(entry, file) else return 1
+  if found.kind { return 1 }
+  if @listed.entries[entry].is_folder() { return 2 + @support(entry, file, depth) }
+  if found.size or found.target { 2 } else if found.time is :differs { 4 } else { 6 }
 }
