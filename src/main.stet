@@ -3,13 +3,11 @@ import io
 import system
 import tzdata
 import zone { Zone }
-import ./calendar { Calendar }
-import ./compare
-import ./details { Assumptions }
+import ./inquiry { Conclusion, Given }
 import ./listing
-import ./lookup
 import ./paste
 import ./report { Results }
+import ./sizes
 import ./tree
 
 // Compares a tree with a listing that ls -lR made of it.
@@ -18,6 +16,7 @@ data Options {
   tree: cli.File,            // the folder that was listed
   quiet: Bool,               // leave out the consistent entries
   zone: Text?,               // the listing's time zone, such as Europe/Paris
+  block_size: sizes.Unit?,   // the bytes in one unit of a size that has no suffix
   ignore_times: Bool,        // for a tree that was copied without its times
   ignore_permissions: Bool,  // for a tree that was copied without its permissions
 }
@@ -37,8 +36,9 @@ fn starting_zone(name: Text?) -> Zone {
 }
 
 fn run(options: Options) -> u8 {
-  assumed = Assumptions {
-    calendar: Calendar { zones: [starting_zone(options.zone)] },
+  given = Given {
+    zone: starting_zone(options.zone),
+    block_size: options.block_size,
     ignores_times: options.ignore_times,
     ignores_permissions: options.ignore_permissions,
   }
@@ -47,7 +47,7 @@ fn run(options: Options) -> u8 {
   if lines.all(line => line.is_blank()) { fail Trouble { message: "the listing is empty" } }
   listed = listing.read(lines)
   present = tree.read(options.tree.path())
-  findings = compare.compare(listed, present, lookup.Index.new(present), assumed)
+  Conclusion { assumed, findings } = inquiry.conclude(listed, present, given)
   items = Results { lines, listed, present, assumed, findings }.items()
 
   io.with_stdout(add => {

@@ -1,0 +1,68 @@
+// Works out what a listing doesn't say about itself from the files that survive. Most of those are
+// unchanged, so the right assumption is the one that explains the most.
+import ./ledger { Finding }
+import ./listing { Listing }
+import ./rows { Row }
+import ./sizes { Base, Unit, Units }
+import ./tree { Facts, Tree }
+
+// With less evidence than this, what looks like another unit or zone could be a real change.
+const enough = 3
+
+// What --block-size and BLOCKSIZE are usually set to, with the likeliest first.
+const block_sizes: [Unit; 5] = [1024, 512, 1000, 1 << 20, 1_000_000]
+
+// A row, and the present file of the same kind that accounts for it.
+pub data Witness { row: read Row, facts: read Facts }
+
+pub fn witnesses(listed: Listing, present: Tree, findings: [Finding]) -> List<Witness> {
+  var found = List<Witness>()
+  for at, finding in findings {
+    row = listed.entries[at].row else continue
+    facts = present.nodes[finding.file else continue].facts else continue
+    if row.kind == facts.kind { found.push(Witness { row, facts }) }
+  }
+
+  found
+}
+
+fn Witness.fits_size(self, units: Units) -> Bool {
+  @row.size is some(size) and size.allows(units, @facts.size)
+}
+
+// Returns the base that the listing's suffixes show, unless they show both or neither.
+pub fn written_base(listed: Listing) -> Base? {
+  bases = Set.of(listed.entries.filter_map(entry => entry.row?.size?.base)).keys()
+  if bases is [only] { only } else { none }
+}
+
+// Returns a base if enough sizes fit it alone, and none fits only the other.
+pub fn base(witnesses: [Witness]) -> Base? {
+  binary = Units { base: :binary }
+  decimal = Units { base: :decimal }
+  for_binary =
+    witnesses.count(witness => witness.fits_size(binary) and not witness.fits_size(decimal))
+  for_decimal =
+    witnesses.count(witness => witness.fits_size(decimal) and not witness.fits_size(binary))
+  if for_binary >= enough and for_decimal == 0 { return :binary }
+  if for_decimal >= enough and for_binary == 0 { :decimal } else { none }
+}
+
+// Returns how many bytes a bare number counts.
+pub fn bare_unit(witnesses: [Witness]) -> Unit {
+  if witnesses.any(witness => witness.row.size?.power is not none) { return 1 }
+  best = block_sizes.min_by(bare => -weight_for(witnesses, bare)) else panic("there are several")
+  weight = weight_for(witnesses, best)
+  is_clear = weight >= enough and 2 * weight > witnesses.sum(witness => witness.weight())
+
+  // Some disks give a folder a size like 4, so folders alone can't make the case.
+  files = witnesses.filter(witness => witness.facts.kind is :file)
+  if is_clear and weight_for(files, best) > 2 * weight_for(files, 1) { best } else { 1 }
+}
+
+fn weight_for(witnesses: [Witness], bare: Unit) -> Int {
+  witnesses.sum(witness => if witness.fits_size(Units { bare }) { witness.weight() } else { 0 })
+}
+
+// A size of 0 is the same in every unit, and a size of 1 fits any small file.
+fn Witness.weight(self) -> Int { min(@row.size?.steps else 0, 2) }

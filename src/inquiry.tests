@@ -1,0 +1,61 @@
+import ./listing
+import ./samples { a_file, a_folder, file, tree_of }
+import ./tree { Facts }
+
+fn in_utc() -> Given { Given { zone: Zone.new_utc() } }
+
+// Each file has the size that was listed, and its size now.
+fn conclude_sizes(files: List<(Text, Int)>, given: Given = in_utc()) -> Conclusion {
+  lines = List.filled_by(files.size, at => "-rw-r--r-- 1 ann {files[at].0} Mar 14  2009 f{at}")
+  present = tree_of(List.filled_by(files.size, at => ("f{at}", a_file(files[at].1))))
+  conclude(listing.read(lines), present, given)
+}
+
+fn Conclusion.summary(self) -> Text {
+  @findings
+    .map(finding => match finding.verdict {
+      :consistent => "="
+      :changed(_) => "c"
+      :missing(_) => "m"
+      :unknown(_) => "?"
+    })
+    .join("")
+}
+
+test "bare numbers count blocks if the files bear that out" {
+  found = conclude_sizes([("5", 5000), ("98", 100_000), ("0", 0), ("7", 99_000)])
+  expect (found.assumed.units.bare, found.summary()) == (1024, "===c")
+  expect conclude_sizes([("10", 5000), ("196", 100_000)]).assumed.units.bare == 512
+}
+
+test "a file or two that grew don't change the unit" {
+  expect conclude_sizes([("5", 5000)]).summary() == "c"
+  expect conclude_sizes([("1", 2), ("1", 3)]).summary() == "cc"
+  expect conclude_sizes([("5", 5000), ("6", 6000), ("7", 7), ("8", 8)]).summary() == "cc=="
+  expect conclude_sizes([("5", 5000)], Given { ..in_utc(), block_size: 1024 }).summary() == "="
+}
+
+test "folders from a disk that counts their entries don't change the unit" {
+  var lines: List<Text> = [file("f")], files: List<(Text, Facts)> = [("f", a_file())]
+  for at in 0..9 {
+    lines.push("drwxr-xr-x 2 ann 4 Mar 14  2009 d{at}")
+    files.push(("d{at}", a_folder()))
+  }
+
+  expect conclude(listing.read(lines), tree_of(files), in_utc()).assumed.units.bare == 1
+}
+
+test "the base comes from a suffix, or else from the files" {
+  expect conclude_sizes([("100M", 100_000_000)]).summary() == "="
+  expect conclude_sizes([("100M", 100_000_000), ("1.0K", 1024)]).summary() == "c="
+  expect conclude_sizes([
+    ("100k", 100_000),
+    ("200k", 200_000),
+    ("300k", 300_000),
+  ]).assumed.units.base == :decimal
+  expect conclude_sizes([
+    ("100k", 102_400),
+    ("200k", 204_800),
+    ("300k", 307_200),
+  ]).assumed.units.base == :binary
+}
