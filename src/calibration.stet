@@ -1,5 +1,8 @@
 // Works out what a listing doesn't say about itself from the files that survive. Most of those are
 // unchanged, so the right assumption is the one that explains the most.
+import tzdata
+import zone { Zone }
+import ./calendar { Recent }
 import ./ledger { Finding }
 import ./listing { Listing }
 import ./rows { Row }
@@ -66,3 +69,80 @@ fn weight_for(witnesses: [Witness], bare: Unit) -> Int {
 
 // A size of 0 is the same in every unit, and a size of 1 fits any small file.
 fn Witness.weight(self) -> Int { min(@row.size?.steps else 0, 2) }
+
+fn Witness.fits_in(self, place: Zone) -> Bool {
+  calendar.fits_in(place, @row.date, @facts.modified)
+}
+
+// Returns true if some zone could explain the date. They run from -12:00 to +14:00, by quarter
+// hours.
+fn Witness.fits_somewhere(self) -> Bool {
+  for quarters in -48..=56 {
+    if calendar.fits_at(quarters * 900, @row.date, @facts.modified) { return true }
+  }
+
+  false
+}
+
+// Returns the zones that the listing may be from, or none if no other explains more than `local`.
+pub fn zones(witnesses: [Witness], units: Units, local: Zone) -> List<Zone>? {
+  usable = witnesses.filter(witness => {
+    witness.facts.kind is :file
+      and witness.row.date.offset_seconds is none
+      and witness.fits_size(units)
+      and (witness.fits_in(local) or witness.fits_somewhere())
+  })
+
+  local_misses = usable.count(witness => not witness.fits_in(local))
+  (best, misses) = try best_zone(usable, fewer_misses_than: local_misses)
+  if local_misses - misses >= enough { [best] } else { [local, best] }
+}
+
+// Most zones miss most dates, so the misses that are allowed start low, to give up on those early.
+fn best_zone(witnesses: [Witness], fewer_misses_than: Int) -> (Zone, Int)? {
+  var allowed = 0
+  while allowed < fewer_misses_than {
+    allowed = min(4 * allowed + 1, fewer_misses_than)
+    var best: (Zone, Int)? = none
+
+    // The zones with a fixed offset come first, so that no summer time is assumed without need.
+    for name in tzdata.names().sorted_by(name => not name.starts_with("Etc/")) {
+      place = tzdata.load(name) else panic("tzdata lists it")
+      misses = count_misses(witnesses, place, best?.1 else allowed) else continue
+      best = (place, misses)
+    }
+
+    if best is not none { return best }
+  }
+
+  none
+}
+
+// Returns none as soon as the count reaches `limit`.
+fn count_misses(witnesses: [Witness], place: Zone, limit: Int) -> Int? {
+  var misses = 0
+  for witness in witnesses {
+    if misses >= limit { return none }
+    if not witness.fits_in(place) { misses += 1 }
+  }
+
+  if misses < limit { misses } else { none }
+}
+
+// Dates with no year were all within six months of each other, so the files have to be too.
+pub fn recent(witnesses: [Witness], places: [Zone]) -> Recent {
+  times = witnesses
+    .filter(witness => witness.facts.kind is :file and witness.row.date.year is none)
+    .filter(witness => places.any(place => witness.fits_in(place)))
+    .map(witness => witness.facts.modified.seconds)
+    .sorted()
+  middle = times.get(times.size / 2) else return :any_year
+  near = times.count(seconds => calendar.is_near(seconds, middle))
+  if near == times.size {
+    :any_year
+  } else if 2 * near > times.size {
+    :likely(middle)
+  } else {
+    :scattered
+  }
+}

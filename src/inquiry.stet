@@ -1,7 +1,8 @@
 // Compares twice if it has to: once to find the files, and again with what they show of the
 // listing.
+import time
 import zone { Zone }
-import ./calendar { Calendar }
+import ./calendar { Calendar, Recent }
 import ./calibration
 import ./compare
 import ./details { Assumptions }
@@ -14,6 +15,8 @@ import ./tree { Tree }
 // What the user has said. Whatever is none is worked out.
 pub data Given {
   zone: Zone,
+  is_zone_known: Bool = false,  // or else it's only this machine's
+  listed_on: time.Date? = none,
   block_size: Unit? = none,
   ignores_times: Bool = false,
   ignores_permissions: Bool = false,
@@ -23,9 +26,10 @@ pub data Conclusion { assumed: Assumptions, findings: List<Finding> }
 
 pub fn conclude(listed: Listing, present: Tree, given: Given) -> Conclusion {
   index = Index.new(present)
+  given_recent: Recent? = given.listed_on.map(date => Recent.known(date.start_of_day().seconds()))
   first = Assumptions {
     units: Units { bare: given.block_size else 1, base: calibration.written_base(listed) },
-    calendar: Calendar { zones: [given.zone] },
+    calendar: Calendar { zones: [given.zone], recent: given_recent else :any_year },
     ignores_times: given.ignores_times,
     ignores_permissions: given.ignores_permissions,
   }
@@ -37,8 +41,14 @@ pub fn conclude(listed: Listing, present: Tree, given: Given) -> Conclusion {
     base: first.units.base else calibration.base(witnesses),
   }
 
-  if units == first.units { return Conclusion { assumed: first, findings } }
+  keeps_zone = given.is_zone_known or given.ignores_times
+  other_zones = if keeps_zone { none } else { calibration.zones(witnesses, units, given.zone) }
+  zones = other_zones else first.calendar.zones
+  recent = given_recent else calibration.recent(witnesses, zones)
+  if units == first.units and other_zones is none and recent == first.calendar.recent {
+    return Conclusion { assumed: first, findings }
+  }
 
-  assumed = Assumptions { ..first, units }
+  assumed = Assumptions { ..first, units, calendar: Calendar { zones, recent } }
   Conclusion { findings: compare.compare(listed, present, index, assumed), assumed }
 }

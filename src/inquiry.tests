@@ -1,5 +1,6 @@
+import time
 import ./listing
-import ./samples { a_file, a_folder, file, tree_of }
+import ./samples { a_file, a_folder, at, file, tree_of }
 import ./tree { Facts }
 
 fn in_utc() -> Given { Given { zone: Zone.new_utc() } }
@@ -58,4 +59,43 @@ test "the base comes from a suffix, or else from the files" {
     ("200k", 204_800),
     ("300k", 307_200),
   ]).assumed.units.base == :binary
+}
+
+// Each file has the date that was listed, and its time now in UTC.
+fn judge_dates(files: List<(Text, Text)>, given: Given = in_utc()) -> Text {
+  lines = List.filled_by(files.size, index => "-rw-r--r-- 1 ann 5 {files[index].0} f{index}")
+  present = tree_of(List.filled_by(files.size, index => {
+    ("f{index}", Facts { ..a_file(), modified: at("{files[index].1}:30Z") })
+  }))
+
+  conclude(listing.read(lines), present, given).summary()
+}
+
+test "another zone is assumed if it explains several dates, through a change of its clocks" {
+  from_paris: List<(Text, Text)> = [
+    ("Jan  5 13:00", "2009-01-05T12:00"),
+    ("Apr  5 14:00", "2009-04-05T12:00"),
+    ("Jul  1  2001", "2001-06-30T22:30"),
+    ("Apr  5 14:00", "2009-04-05T12:07"),
+  ]
+  expect judge_dates(from_paris) == "===c"
+  expect judge_dates(from_paris, Given { ..in_utc(), is_zone_known: true }) == "cccc"
+}
+
+test "one date that's off by an hour is in doubt, unless the others fix the zone" {
+  late: (Text, Text) = ("Jan  5 12:00", "2009-01-05T13:00")
+  expect judge_dates([late]) == "?"
+  expect judge_dates([late, ("Jan  6 12:00", "2009-01-06T12:00")]) == "c="
+}
+
+test "a file from another year than the rest is in doubt, unless the listing's date is given" {
+  files: List<(Text, Text)> = [
+    ("Dec 30 12:00", "2008-12-30T12:00"),
+    ("Jan  5 12:00", "2009-01-05T12:00"),
+    ("Jan  6 12:00", "2012-01-06T12:00"),
+  ]
+  expect judge_dates(files) == "==?"
+  expect judge_dates(copy files[..2]) == "=="
+  expect judge_dates(copy files[1..]) == "??"
+  expect judge_dates(files, Given { ..in_utc(), listed_on: time.Date.of(2009, 3, 1) }) == "==c"
 }

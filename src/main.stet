@@ -1,6 +1,7 @@
 import cli
 import io
 import system
+import time
 import tzdata
 import zone { Zone }
 import ./inquiry { Conclusion, Given }
@@ -16,6 +17,7 @@ data Options {
   tree: cli.File,            // the folder that was listed
   quiet: Bool,               // leave out the consistent entries
   zone: Text?,               // the listing's time zone, such as Europe/Paris
+  listed_on: time.Date?,     // the day that the listing was made, such as 2009-03-14
   block_size: sizes.Unit?,   // the bytes in one unit of a size that has no suffix
   ignore_times: Bool,        // for a tree that was copied without its times
   ignore_permissions: Bool,  // for a tree that was copied without its permissions
@@ -38,6 +40,8 @@ fn starting_zone(name: Text?) -> Zone {
 fn run(options: Options) -> u8 {
   given = Given {
     zone: starting_zone(options.zone),
+    is_zone_known: options.zone is not none,
+    listed_on: options.listed_on,
     block_size: options.block_size,
     ignores_times: options.ignore_times,
     ignores_permissions: options.ignore_permissions,
