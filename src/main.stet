@@ -7,6 +7,7 @@ import zone { Zone }
 import ./inquiry { Conclusion, Given }
 import ./listing
 import ./paste
+import ./preface
 import ./report { Results }
 import ./sizes
 import ./tree
@@ -55,6 +56,7 @@ fn run(options: Options) -> u8 {
   items = Results { lines, listed, present, assumed, findings }.items()
 
   io.with_stdout(add => {
+    for line in preface.lines(listed, assumed) { add("{line}\n") }
     for item in items {
       if not (options.quiet and item.status is :consistent) { add("{item.text()}\n") }
     }

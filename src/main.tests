@@ -72,3 +72,24 @@ test "a run that can't start says why" with scenarios {
       == CommandResult { exit_code: 2, stderr: "oldlisting: {message}\n" }
   })
 }
+
+test "the report says how the listing was understood" with scenarios {
+  text =
+    "/srv/old:\n  12 -rw-r--r-- 1 ann 5 Mar  1 09:59 a\n  13 -rw-r--r-- 1 ann 1.5K Mar  1 09:59 b"
+  expected = """
+    # Top folder: srv/old
+    # Columns: inode or blocks, mode, links, owner or group, size, date, name
+    # Sizes: rounded, in powers of 1024
+    # Dates: like Mar 14 09:26, or Mar 14 2009
+    # Time zone: this machine's, or as in Etc/GMT-1
+    # Missing years: within six months of 2027-04-01
+    2\tunknown\ta\tits date only fits if the listing is from another time zone; try --zone
+    3\tmissing\tb
+    # Entries: 0 consistent, 0 changed, 1 missing, 1 impossible to judge. Other lines: 0 repeated, 0 unread.
+
+    """
+  with_tree(() => {
+    expect run_command("- old --listed-on 2027-04-01", input: text)
+      == CommandResult { exit_code: 1, stdout: expected }
+  })
+}
