@@ -9,6 +9,8 @@ const max_words_between = 8
 // A link's name and target with every byte escaped. Nothing longer came from ls.
 const max_name_bytes = 4 * (4096 + 256)
 
+const quotes: [u8; 2] = ['\'', '"']
+
 pub data Layout {
   before_mode: Size,  // the inode and the block count
   between: Size,      // the words between the mode and the size, such as links, owner and group
@@ -39,7 +41,28 @@ pub fn read(lines: [Text]) -> Table {
   }
 
   layout = votes.entry_list().max_by(vote => vote.value)?.key
-  Table { layout, rows: lines.map(line => choose(readings(line), votes, try layout)) }
+  var found = lines.map(line => choose(readings(line), votes, try layout)), start = 0
+  for at in 0..=lines.size {
+    if at == lines.size or (found[at] is none and not lines[at].is_blank()) {
+      remove_alignment(edit found[start..at])
+      start = min(at + 1, lines.size)
+    }
+  }
+
+  Table { layout, rows: found }
+}
+
+// If ls quotes some of a folder's names, it puts a space before the others, to line them up.
+fn remove_alignment(edit run: [Row?]) {
+  firsts = Set.of(run.filter_map(row => row?.name.get(0)))
+  if not (firsts.has_any(Set.of(quotes))
+      and firsts.all(first => first == ' ' or quotes.has(first))) {
+    return
+  }
+
+  for edit slot in run {
+    if edit slot is some(row) and row.name != " " { row.name = row.name.trim_prefix(" ") }
+  }
 }
 
 fn choose(options: [Reading], votes: Map<Layout, Int>, usual: Layout) -> Row? {

@@ -55,3 +55,9 @@ test "other lines aren't rows" {
     each("", "total 8", "./a:", "-rw-r--r-- 1 ann 5 Mar 14  2009", "-????????? ? ? ? a")
   ) is none
 }
+
+test "the space that lines names up with quoted ones isn't part of them" {
+  start = "-rw-r--r-- 1 ann 5 Mar 14  2009"
+  expect names(["{start} 'a b'", "{start}  c", "./d:", "{start} 'e'", "{start}  f", "{start} g"])
+    == ["'a b'", "c", "unread", "'e'", " f", "g"]
+}

@@ -1,6 +1,7 @@
 // Decides whether a name in the listing can stand for one on the disk that's spelled differently.
 import system
 import unicode
+import ./paste
 
 // Returns true if ls, or a program that the listing passed through, may have put this character in
 // place of another.
@@ -28,6 +29,7 @@ pub fn is_plain(name: Str) -> Bool { name.bytes.all(byte => stable.has(byte)) }
 pub fn forms(name: Str) -> List<Text> {
   var found: List<Text> = [name]
   _ = found.push_unique(tidy_spaces(name))
+  if name.has(0x1b) { _ = found.push_unique(paste.without_colors(name)) }
   if name.bytes.is_ascii() { return found }
 
   repaired = repair_encoding(name)

@@ -32,3 +32,7 @@ test "any name is found from what ls -q prints in the C locale" (raw: List<u8>) 
   printed = raw.map(byte => if byte is ' '..='~' { byte } else { '?' }).utf8_lossy()
   expect may_stand_for(printed, name) and skeleton(printed) == skeleton(name)
 }
+
+test "a name that holds a color code is found without it" {
+  expect may_stand_for("ab", "a\u{1b}[0mb")
+}
