@@ -3,8 +3,11 @@ import ./quoting
 import ./rows { Row }
 import ./sizes
 
-// `path` leaves out empty and "." parts. A heading `is_anchored` if it starts from . or /.
-pub data Heading { path: List<Text>, is_anchored: Bool }
+// Where a path starts, if it begins with . or /.
+pub type Anchor = here | root
+
+// `path` leaves out empty and "." parts.
+pub data Heading { path: List<Text>, anchor: Anchor? }
 
 // Any line can end in a colon, so a `possible` heading has to name a listed folder to be believed.
 pub type Shape = blank | total | row | heading(Heading) | possible(Heading) | other
@@ -25,13 +28,13 @@ pub fn classify(lines: [Text], table_rows: [Row?]) -> List<Shape> {
   })
 
   has_totals = shapes.has(:total)
-  anchored = shapes.count(shape => shape is :possible(heading) and heading.is_anchored)
+  anchored = shapes.count(shape => shape is :possible(heading) and heading.anchor is not none)
   needs_anchor = 2 * anchored >= shapes.count(shape => shape is :possible(_))
   first_content = shapes.find_where(shape => shape is :total | :row) else shapes.size
 
   List.filled_by(shapes.size, at => {
     :possible(heading) = shapes[at] else return shapes[at]
-    if needs_anchor and not heading.is_anchored { return :possible(heading) }
+    if needs_anchor and heading.anchor is none { return :possible(heading) }
 
     // This could be the second half of a heading that was broken across lines.
     if at > first_content and shapes[at - 1] is :other { return :possible(heading) }
@@ -64,7 +67,13 @@ fn parse(written: Str) -> Heading {
   parts = whole.split('/').filter(part => not part.is_empty() and part != ".")
   Heading {
     path: parts.map(part => if unquoted is none { quoting.decode(part) else part } else { part }),
-    is_anchored: whole == "." or whole.starts_with("./") or whole.starts_with("/"),
+    anchor: if whole.starts_with("/") {
+      :root
+    } else if whole.cut('/').0 == "." {
+      :here
+    } else {
+      none
+    },
   }
 }
 
@@ -76,10 +85,24 @@ pub fn top_path(shapes: [Shape]) -> List<Text> {
     while not is_within(path, top) { _ = top.pop() }
   }
 
-  // BSD prints no heading for the top, so the first one there is already a folder inside it.
+  // A listing that begins with a row was cut off, so its headings may all be deep inside the top.
   first = shapes.first_where(shape => shape is :heading(_) | :total | :row)
+  if first is some(:row) and shapes.has(:total) and first_heading(shapes)?.1.anchor is some(:here) {
+    return []
+  }
+
+  // BSD prints no heading for the top, so the first one there is already a folder inside it.
   if first is some(:total | :row) and paths.has(top) { _ = top.pop() }
   top
+}
+
+// Returns the first sure heading, after its index.
+pub fn first_heading(shapes: [Shape]) -> (Int, Heading)? {
+  for at, shape in shapes {
+    if shape is :heading(heading) { return (at, heading) }
+  }
+
+  none
 }
 
 pub fn is_within(path: [Text], top: [Text]) -> Bool { path.first_items(top.size) == top }

@@ -31,7 +31,7 @@ test "remarks and broken headings are only possible ones" {
 
 test "a heading's quotes are undone" {
   expect parse(each("./a b/c:", `./a\ b/c\:`, `"./a b/c\:"`, "'./a b//c:'"))
-    == Heading { path: ["a b", "c:"], is_anchored: true }
+    == Heading { path: ["a b", "c:"], anchor: :here }
 }
 
 test "the top is the folder that holds everything listed" {

@@ -22,7 +22,7 @@ pub type Role = blank | total | heading | dot | entry(Size) | repeat(Int) | unre
 
 pub data Listing {
   roles: List<Role>,     // one for each line
-  entries: List<Entry>,  // in the order of their lines
+  entries: List<Entry>,  // each after the folder that it is in
   layout: rows.Layout?,
   top: List<Text>,
 }
@@ -52,11 +52,12 @@ pub fn read(lines: [Text]) -> Listing {
     ),
   }
 
+  outline.place_first_rows(shapes, found.rows)
   var roles = List<Role>()
   for at, shape in shapes {
     roles.push(
       if found.rows[at] is some(row) {
-        outline.add_row(at + 1, lines[at], row)
+        outline.add_row(at + 1, lines[at], row, continuation(lines[at + 1..], shapes[at + 1..]))
       } else {
         outline.add_other(at + 1, shape)
       }
@@ -66,14 +67,53 @@ pub fn read(lines: [Text]) -> Listing {
   Listing { roles, entries: take outline.entries, layout: found.layout, top: take outline.top }
 }
 
-fn Outline.add_row(edit self, line: Int, text: Str, row: Row) -> Role {
-  @has_content = true
-  entry = Entry { line, place: @place, row, readings: names.readings(row, @may_have_marks) }
-  if entry.is_folder() and entry.name() is "." | ".." { return :dot }
+// Finds the folder of any rows that come before the first heading. If one of them is a folder, that
+// heading is for it. If none is, they're ls's own operands, or else the listing's start is lost.
+fn Outline.place_first_rows(edit self, shapes: [Shape], table_rows: [Row?]) {
+  (at, heading) = headings.first_heading(shapes) else return
+  folders =
+    table_rows[..at].filter_map(row => if row?.kind is some(:folder) { row?.name } else { none })
+  if folders.any(name => not is_dot(name.trim_suffix("/"))) and heading.path.size > @top.size {
+    _ = @open(at + 1, heading.path[..heading.path.size - 1])
+    @heading_line = 0
+  } else if heading.anchor is not none {
+    @place = :unknown
+  }
+}
 
-  // Two files in one folder can only be printed alike if some of their characters were replaced.
+fn is_dot(name: Str) -> Bool { name is "." | ".." }
+
+// Returns the unreadable lines that come next, which may be the rest of a name that has a line
+// break in it, or that an editor wrapped.
+fn continuation(lines: [Text], shapes: [Shape]) -> List<Text> {
+  var rest = List<Text>(), size = 0
+  for at, shape in shapes {
+    if shape is :blank { continue }
+    size += lines[at].size + 1
+    if shape is not :other or size > names.max_written_name { break }
+    rest.push(lines[at])
+  }
+
+  rest
+}
+
+fn Outline.add_row(edit self, line: Int, text: Str, row: Row, rest: [Text]) -> Role {
+  @has_content = true
+  var readings = names.readings(row, @may_have_marks)
+  for count in 1..=rest.size {
+    for joint in ["\n", " ", ""] {
+      name = row.name + joint + rest[..count].join(joint)
+      readings.append(names.readings(Row { ..row, name }, @may_have_marks))
+    }
+  }
+
+  entry = Entry { line, place: @place, row, readings }
+  if entry.is_folder() and is_dot(entry.name()) { return :dot }
+
+  // Two files in one folder can only be printed alike if some of their characters were lost.
   first = @seen.get_or_insert((@place, text), line)
-  may_be_twin = first > @heading_line and spelling.has_replacement(row.name)
+  may_be_twin =
+    first > @heading_line and (spelling.has_replacement(row.name) or not rest.is_empty())
   if first != line and @place is not :unknown and not may_be_twin { return :repeat(first) }
   :entry(@add_entry(entry))
 }

@@ -83,3 +83,17 @@ test "a listing that was pasted twice has each entry once" {
   expect paths(once + once) == ["3 a?", "4 a?", "5 b", "8 b/c"]
   expect read(once + once).roles[15] == :repeat(8)
 }
+
+test "a listing whose start was cut off keeps its paths" {
+  expect paths([folder("c"), file("x"), "./a/b/c:", "total 4", file("y")])
+    == ["3 a", "3 a/b", "1 a/b/c", "2 a/b/x", "5 a/b/c/y"]
+  expect paths([file("x"), "./a/b:", "total 0"]) == ["1 ?x", "2 a", "2 a/b"]
+  expect paths([file("x"), "a:", "total 0"]) == ["1 x", "2 a"]
+}
+
+test "a name may go on in the unread line after it" {
+  listing = read([file("new"), file("new"), "line"])
+  expect listing.roles == [:entry(0), :entry(1), :unread]
+  expect listing.entries[1].readings.map(reading => reading.name)
+    == ["new", "new\nline", "new line", "newline"]
+}

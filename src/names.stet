@@ -7,7 +7,7 @@ import ./rows { Row }
 const arrow = " -> "
 
 // The longest name that Linux allows, with every byte escaped.
-const max_written_name = 8 * 255
+pub const max_written_name = 8 * 255
 
 // `targets` has the ways to read where a link leads, and is empty if the row doesn't say.
 pub data Reading { name: Text, targets: List<Text> = [] }
@@ -15,7 +15,7 @@ pub data Reading { name: Text, targets: List<Text> = [] }
 // Returns the likeliest reading first. `may_have_marks` says whether ls may have been given -F
 // or -p.
 pub fn readings(row: Row, may_have_marks: Bool) -> List<Reading> {
-  mark = if may_have_marks { mark_of(row.kind, row.permissions) } else { "" }
+  mark = if may_have_marks or row.kind is :folder { mark_of(row.kind, row.permissions) } else { "" }
   splits = if row.kind is :link { splits_at_arrows(row.name, mark, may_have_marks) } else { [] }
   if splits.is_empty() {
     return spellings(row.name, mark).map(name => Reading { name })
