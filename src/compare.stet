@@ -146,7 +146,7 @@ fn Tally.verdict_without_file(self, evidence: Evidence, folder: Size, entry: Siz
   wanted = evidence.listed.entries[entry]
   if wanted.readings.all(reading => reading.name.has('/')) { return :unknown(:has_slash) }
 
-  fitting = evidence.index.find(evidence.present, folder, wanted, :loosely, _ => true)
+  fitting = evidence.find(folder, entry, :loosely, _ => true)
   uncertain = fitting.filter(node => @uncertain.has(node))
   if not uncertain.is_empty() { return :unknown(:contested(uncertain)) }
 

@@ -31,7 +31,7 @@ pub fn differences(entry: Entry, name: Str, facts: Facts, assumed: Assumptions) 
   if facts.kind != entry.kind() { return Differences { kind: true } }
   row = entry.row else return Differences {}
   if facts.kind is :link {
-    return Differences { target: not allows_target(entry, name, facts.target) }
+    return Differences { target: not allows_target(entry, name, facts.target, assumed.units) }
   }
 
   permissions = not assumed.ignores_permissions and row.permissions != facts.permissions
@@ -48,9 +48,10 @@ pub fn differences(entry: Entry, name: Str, facts: Facts, assumed: Assumptions) 
 }
 
 // The name and the target have to come from the same reading of the arrows.
-fn allows_target(entry: Entry, name: Str, target: Str) -> Bool {
+fn allows_target(entry: Entry, name: Str, target: Str, units: Units) -> Bool {
   entry.readings.any(reading => {
-    spelling.may_stand_for(reading.name, name)
+    reading.is_possible(units)
+      and spelling.may_stand_for(reading.name, name)
       and (reading.targets.is_empty()
         or reading.targets.any(listed => spelling.may_stand_for(listed, target)))
   })

@@ -1,5 +1,6 @@
 // Finds the present files in a folder that a listed name could stand for.
 import ./listing { Entry }
+import ./sizes { Units }
 import ./spelling
 import ./tree { Tree }
 
@@ -30,10 +31,12 @@ pub fn Index.find(
   folder: Size,
   entry: Entry,
   manner: Manner,
+  units: Units,
   wanted: fn(Size) -> Bool,
 ) -> List<Size> {
   var found = List<Size>()
   for reading in entry.readings {
+    if not reading.is_possible(units) { continue }
     if manner is :exactly {
       if spelling.has_replacement(reading.name) { continue }
       if @by_name.get((folder, reading.name)) is some(node) and wanted(node) { found.push(node) }

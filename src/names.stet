@@ -3,6 +3,7 @@
 import system { FileKind }
 import ./quoting
 import ./rows { Row }
+import ./sizes { Units }
 
 const arrow = " -> "
 
@@ -10,7 +11,10 @@ const arrow = " -> "
 pub const max_written_name = 8 * 255
 
 // `targets` has the ways to read where a link leads, and is empty if the row doesn't say.
-pub data Reading { name: Text, targets: List<Text> = [] }
+pub data Reading { name: Text, targets: List<Text> = [], has_wrong_length: Bool = false }
+
+// A link's size only rules out a reading if the listing counts bytes, which is worked out later.
+pub fn Reading.is_possible(self, units: Units) -> Bool { not @has_wrong_length or units.bare != 1 }
 
 // Returns the likeliest reading first. `may_have_marks` says whether ls may have been given -F
 // or -p.
@@ -22,12 +26,16 @@ pub fn readings(row: Row, may_have_marks: Bool) -> List<Reading> {
   }
 
   // A link's size is the length of its target, which usually tells which arrow is the real one.
-  sized = splits.filter(split => split.targets.any(target => is_size_of(row, target)))
-  if sized.is_empty() { splits } else { sized }
+  if not splits.any(split => has_length(split, row)) { return splits }
+  splits
+    .map(split => Reading { ..split, has_wrong_length: not has_length(split, row) })
+    .sorted_by(split => split.has_wrong_length)
 }
 
-fn is_size_of(row: Row, target: Str) -> Bool {
-  row.size?.steps == system.raw_name_bytes(target).size
+fn has_length(reading: Reading, row: Row) -> Bool {
+  row.size is some(size)
+    and (size.power else 0) == 0
+    and reading.targets.any(target => system.raw_name_bytes(target).size == size.steps)
 }
 
 // Returns what -F would add to this name. Only BSD marks a link.

@@ -1,9 +1,15 @@
 import ./rows
 
-// Returns each reading as its name, with any targets in brackets.
-fn read(mode: Str, size: Str, name: Str, marks: Bool = false) -> List<Text> {
+// Returns each possible reading as its name, with any targets in brackets.
+fn read(
+  mode: Str,
+  size: Str,
+  name: Str,
+  marks: Bool = false,
+  units: Units = Units {},
+) -> List<Text> {
   row = rows.read(["{mode} 1 ann {size} Mar 14  2009 {name}"]).rows[0] else panic("unread")
-  readings(row, marks).map(reading => {
+  readings(row, marks).filter(reading => reading.is_possible(units)).map(reading => {
     reading.name + reading.targets.map(target => "[{target}]").join("")
   })
 }
@@ -16,6 +22,11 @@ test "a link's size picks the arrow" {
   expect read("lrwxrwxrwx", "1", "a -> b -> c") == ["a -> b[c]"]
   expect read("lrwxrwxrwx", "6", "a -> b -> c") == ["a[b -> c]"]
   expect read("lrwxrwxrwx", "1K", "a -> bb -> cc") == ["a[bb -> cc]", "a -> bb[cc]"]
+}
+
+test "a rounded size picks no arrow" {
+  expect read("lrwxrwxrwx", "1K", "a -> b -> c").size == 2
+  expect read("lrwxrwxrwx", "1", "a -> b -> c", units: Units { bare: 1024 }).size == 2
 }
 
 test "a link may have no arrow" { expect read("lrwxrwxrwx", "1", "a") == ["a"] }

@@ -23,6 +23,16 @@ pub data Choice { entry: Size, score: Int, files: List<Size> }
 
 pub fn Evidence.has_contents(self, entry: Size) -> Bool { @contents.has(:inside(entry)) }
 
+pub fn Evidence.find(
+  self,
+  folder: Size,
+  entry: Size,
+  manner: Manner,
+  wanted: fn(Size) -> Bool,
+) -> List<Size> {
+  @index.find(@present, folder, @listed.entries[entry], manner, @assumed.units, wanted)
+}
+
 // Returns none if the node couldn't be examined.
 pub fn Evidence.differences(self, entry: Size, file: Size) -> Differences? {
   node = @present.nodes[file]
@@ -36,7 +46,7 @@ pub fn Evidence.best_choice(
   manner: Manner,
   is_free: fn(Size) -> Bool,
 ) -> Choice? {
-  files = @index.find(@present, folder, @listed.entries[entry], manner, is_free)
+  files = @find(folder, entry, manner, is_free)
   is_obvious = manner is :exactly and files.size == 1
   scores = files.map(file => @score(entry, file, if is_obvious { 0 } else { sampled_depth }))
   score = try scores.max()
@@ -61,10 +71,9 @@ fn Evidence.support(self, entry: Size, folder: Size, depth: Int) -> Int {
   inside = @contents.get(:inside(entry)) else return 0
   var total = 0, folders_entered = 0, counted = Set<Size>()
   for child in inside.first_items(sampled_entries) {
-    wanted = @listed.entries[child]
-    if wanted.is_folder() { folders_entered += 1 }
+    if @listed.entries[child].is_folder() { folders_entered += 1 }
     below = if folders_entered <= sampled_folders { depth - 1 } else { 0 }
-    files = @index.find(@present, folder, wanted, :loosely, file => not counted.has(file))
+    files = @find(folder, child, :loosely, file => not counted.has(file))
     worths = files.map(file => @worth(child, file, below))
     best = worths.find_max_by(worth => worth) else continue
     _ = counted.add(files[best])
