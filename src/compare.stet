@@ -146,15 +146,13 @@ fn Tally.verdict_without_file(self, evidence: Evidence, folder: Size, entry: Siz
   wanted = evidence.listed.entries[entry]
   if wanted.readings.all(reading => reading.name.has('/')) { return :unknown(:has_slash) }
 
-  fitting = evidence.find(folder, entry, :loosely, _ => true)
-  uncertain = fitting.filter(node => @uncertain.has(node))
+  uncertain = evidence.find(folder, entry, :loosely, node => @uncertain.has(node))
   if not uncertain.is_empty() { return :unknown(:contested(uncertain)) }
+  if spelling.has_replacement(wanted.name()) { return :missing(:not_found) }
 
-  for node in fitting {
+  for node in evidence.find(folder, entry, :loosely, _ => true) {
     owner = evidence.listed.entries[@ledger.owners[node] else continue]
-    if owner.name() == wanted.name() and not spelling.has_replacement(wanted.name()) {
-      return :unknown(:listed_twice(owner.line))
-    }
+    if owner.name() == wanted.name() { return :unknown(:listed_twice(owner.line)) }
   }
 
   :missing(:not_found)

@@ -8,7 +8,10 @@ import ./tree { Tree }
 pub type Manner = exactly | loosely
 
 // Both keys begin with a folder. A plain name is its own skeleton, so it's only in `by_name`.
-pub type Index { by_name: Map<(Size, Text), Size>, by_skeleton: Map<(Size, Text), List<Size>> }
+pub type Index { by_name: Map<(Size, Text), Size>, by_skeleton: Map<(Size, Text), List<Unusual>> }
+
+// The forms are kept because a name full of replacements is tried against many files.
+data Unusual { node: Size, forms: List<Text> }
 
 pub fn Index.new(present: Tree) -> Index {
   var index = Index { by_name: Map(), by_skeleton: Map() }
@@ -16,8 +19,9 @@ pub fn Index.new(present: Tree) -> Index {
     node = present.nodes[at]
     index.by_name[(node.parent, node.name)] = at
     if spelling.is_plain(node.name) { continue }
-    for skeleton in Set.of(spelling.forms(node.name).map(form => spelling.skeleton(form))) {
-      index.by_skeleton.get_or_insert((node.parent, skeleton), []).push(at)
+    forms = spelling.forms(node.name)
+    for skeleton in skeletons(forms) {
+      index.by_skeleton.get_or_insert((node.parent, skeleton), []).push(Unusual { node: at, forms })
     }
   }
 
@@ -27,7 +31,6 @@ pub fn Index.new(present: Tree) -> Index {
 // Returns the fitting nodes that are `wanted`, in order. That test comes first, as it's cheaper.
 pub fn Index.find(
   self,
-  present: Tree,
   folder: Size,
   entry: Entry,
   manner: Manner,
@@ -44,13 +47,18 @@ pub fn Index.find(
     }
 
     forms = spelling.forms(reading.name)
-    for skeleton in Set.of(forms.map(form => spelling.skeleton(form))) {
-      @each_with_skeleton(folder, skeleton, node => {
-        if wanted(node)
-            and spelling.any_form_fits(forms, spelling.forms(present.nodes[node].name)) {
-          found.push(node)
+    for skeleton in skeletons(forms) {
+      key: (Size, Text) = (folder, skeleton)
+      if @by_name.get(key) is some(node) and wanted(node) and forms.has(skeleton) {
+        found.push(node)
+      }
+
+      unusual = @by_skeleton.get(key) else continue
+      for other in unusual {
+        if wanted(other.node) and spelling.any_form_fits(forms, other.forms) {
+          found.push(other.node)
         }
-      })
+      }
     }
   }
 
@@ -59,8 +67,4 @@ pub fn Index.find(
   found
 }
 
-fn Index.each_with_skeleton(self, folder: Size, skeleton: Text, visit: fn(Size)) {
-  if @by_name.get((folder, skeleton)) is some(node) { visit(node) }
-  unusual = @by_skeleton.get((folder, skeleton)) else return
-  for node in unusual { visit(node) }
-}
+fn skeletons(forms: [Text]) -> Set<Text> { Set.of(forms.map(form => spelling.skeleton(form))) }

@@ -7,7 +7,7 @@ fn find(name: Str, manner: Manner) -> List<Text> {
   present = tree_of(paths.map(path => (path, if path == "d" { a_folder() } else { a_file() })))
   entry = listing.read([file(name)]).entries[0]
   Index.new(present)
-    .find(present, tree.top, entry, manner, Units {}, _ => true)
+    .find(tree.top, entry, manner, Units {}, _ => true)
     .map(node => present.path(node))
 }
 

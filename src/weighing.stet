@@ -30,7 +30,7 @@ pub fn Evidence.find(
   manner: Manner,
   wanted: fn(Size) -> Bool,
 ) -> List<Size> {
-  @index.find(@present, folder, @listed.entries[entry], manner, @assumed.units, wanted)
+  @index.find(folder, @listed.entries[entry], manner, @assumed.units, wanted)
 }
 
 // Returns none if the node couldn't be examined.
@@ -46,7 +46,7 @@ pub fn Evidence.best_choice(
   manner: Manner,
   is_free: fn(Size) -> Bool,
 ) -> Choice? {
-  files = @find(folder, entry, manner, is_free)
+  files = @likeliest(folder, entry, manner, is_free)
   is_obvious = manner is :exactly and files.size == 1
   scores = files.map(file => @score(entry, file, if is_obvious { 0 } else { sampled_depth }))
   score = try scores.max()
@@ -56,6 +56,32 @@ pub fn Evidence.best_choice(
   }
 
   Choice { entry, score, files: best }
+}
+
+// Like `find`, but if some files have the right size, it leaves out the rest. Those would score
+// less, and a size is far cheaper to test than a name.
+fn Evidence.likeliest(
+  self,
+  folder: Size,
+  entry: Size,
+  manner: Manner,
+  wanted: fn(Size) -> Bool,
+) -> List<Size> {
+  if manner is :loosely
+      and @listed.entries[entry].row is some(row)
+      and row.kind is :file
+      and row.size is some(size) {
+    sized = @find(folder, entry, manner, file => {
+      @present.nodes[file].facts is some(facts)
+        and facts.kind is :file
+        and size.allows(@assumed.units, facts.size)
+        and wanted(file)
+    })
+
+    if not sized.is_empty() { return sized }
+  }
+
+  @find(folder, entry, manner, wanted)
 }
 
 // A folder's row says almost nothing about which folder it is, so it's known by its contents.
@@ -73,7 +99,7 @@ fn Evidence.support(self, entry: Size, folder: Size, depth: Int) -> Int {
   for child in inside.first_items(sampled_entries) {
     if @listed.entries[child].is_folder() { folders_entered += 1 }
     below = if folders_entered <= sampled_folders { depth - 1 } else { 0 }
-    files = @find(folder, child, :loosely, file => not counted.has(file))
+    files = @likeliest(folder, child, :loosely, file => not counted.has(file))
     worths = files.map(file => @worth(child, file, below))
     best = worths.find_max_by(worth => worth) else continue
     _ = counted.add(files[best])
