@@ -1,0 +1,47 @@
+#!/bin/sh
+# Runs a listing of 100,000 files, a folder of 2,000 names that were all printed alike, a tree that's
+# deeper than a path can be long, and input that isn't a listing.
+set -eu
+export TZ=UTC LC_ALL=C
+
+# Compares old with the file listing, and checks the exit code and the totals.
+check() {
+  code=0
+  timeout 50 "$PROGRAM" --quiet listing old > report || code=$?
+  if [ "$code" != "$1" ] || ! tail -n 1 report | grep -qF "$2"; then
+    echo "expected exit code $1 and '$2', but got $code:"
+    tail report
+    exit 1
+  fi
+}
+
+for folder in $(seq 100); do
+  mkdir -p "old/$folder"
+  (cd "old/$folder" && touch $(seq 1000))
+done
+TZ=Asia/Kolkata ls -lR old > listing
+rm -r old/7
+echo more > old/8/8
+check 1 '99098 consistent, 1 changed, 1001 missing, 0 impossible'
+
+rm -r old && mkdir old
+for number in $(seq 1000 2999); do
+  truncate -s "$number" "old/$(echo "$number" | sed 's/0/à/g;s/1/á/g;s/2/â/g;s/3/ã/g;s/4/ä/g;s/5/å/g;s/6/è/g;s/7/é/g;s/8/ê/g;s/9/ë/g')"
+done
+ls -lRq old > listing
+rm old/áâãä
+check 1 '1999 consistent, 0 changed, 1 missing, 0 impossible'
+
+rm -r old
+name=a-folder-with-quite-a-long-name
+path=.
+echo .: > listing
+for level in $(seq 300); do
+  path=$path/$name
+  printf 'total 4\ndrwxr-xr-x 2 ann 4096 Mar 14  2009 %s\n\n%s:\n' "$name" "$path" >> listing
+done
+(umask 022 && mkdir -p "old/$path")
+check 0 '300 consistent, 0 changed, 0 missing, 0 impossible'
+
+head -c 2000000 "$PROGRAM" > listing
+check 3 '0 consistent, 0 changed, 0 missing, 0 impossible'
