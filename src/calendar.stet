@@ -22,6 +22,11 @@ pub data Calendar { zones: List<Zone>, recent: Recent = :any_year }
 pub type Fit = fits | differs | zone_in_doubt | year_in_doubt
 
 pub fn Calendar.fit(self, stamp: Stamp, modified: FileTime) -> Fit {
+  // Only the user's word on when the listing was made can turn a fitting date into a change.
+  claim if result is :differs and (stamp.year is not none or @recent is not :known(_)) {
+    every place in @zones { not fits_in(place, stamp, modified) }
+  }
+
   fitting = @zones.count(place => fits_in(place, stamp, modified))
   if fitting == 0 { return :differs }
   if stamp.year is none {
@@ -45,6 +50,10 @@ pub fn fits_in(place: Zone, stamp: Stamp, modified: FileTime) -> Bool {
 }
 
 pub fn fits_at(offset_seconds: Int, stamp: Stamp, modified: FileTime) -> Bool {
+  claim if wall_time(modified, offset_seconds) is some(wall) and dates.is_inside(wall, stamp) {
+    result
+  }
+
   wall_time(modified, offset_seconds) is some(wall) and stamp.allows(wall)
 }
 

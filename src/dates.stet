@@ -34,8 +34,23 @@ pub data Stamp {
 // A real time, as a wall clock showed it.
 pub data WallTime { date: time.Date, nanos: NanosOfDay }
 
+spec fn is_on_day(wall: WallTime, stamp: Stamp) -> Bool {
+  (stamp.year is none or stamp.year == wall.date.year)
+    and stamp.month == wall.date.month
+    and stamp.day == wall.date.day
+}
+
+pub spec fn is_inside(wall: WallTime, stamp: Stamp) -> Bool {
+  is_on_day(wall, stamp) and stamp.start <= wall.nanos < stamp.start + stamp.span
+}
+
 // Returns true if a file with this time could have been listed with this date.
 pub fn Stamp.allows(self, wall: WallTime) -> Bool {
+  claim if is_inside(wall, self) { result }
+  claim if result {
+    is_on_day(wall, self) and @start - second < wall.nanos < @start + @span
+  }
+
   if @year is some(year) and year != wall.date.year { return false }
   if @month != wall.date.month or @day != wall.date.day { return false }
   wall.nanos < @start + @span and @start < wall.nanos + grain(wall.nanos)

@@ -28,6 +28,17 @@ pub fn Differences.is_change(self) -> Bool {
 // Only a regular file's size and time are compared. A folder's depend on the disk and on what's in
 // it, and a link's say nothing that its target doesn't.
 pub fn differences(entry: Entry, name: Str, facts: Facts, assumed: Assumptions) -> Differences {
+  // A file's size is a change exactly when it's off by the listing's precision or more.
+  claim result.size
+    == (facts.kind is :file
+      and entry.row is some(row)
+      and row.kind is :file
+      and row.size is some(size)
+      and not sizes.is_within_precision(size, assumed.units, facts.size))
+  claim if result.time is :differs {
+    entry.row is some(row) and assumed.calendar.fit(row.date, facts.modified) is :differs
+  }
+
   if facts.kind != entry.kind() { return Differences { kind: true } }
   row = entry.row else return Differences {}
   if facts.kind is :link {

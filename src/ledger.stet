@@ -42,6 +42,10 @@ pub fn Ledger.record(edit self, entry: Size, take finding: Finding) {
 }
 
 pub fn verdict_for(found: Differences) -> Verdict {
+  claim (result is :changed(_))
+    == (found.kind or found.target or found.size or found.time is :differs or found.permissions)
+  claim (result is :consistent) == (found == Differences {})
+
   if found.is_change() { return :changed(found) }
   match found.time {
     :zone_in_doubt => :unknown(:time_zone)

@@ -74,15 +74,45 @@ table unit_of(base: Base, power: Power) -> Unit {
   :decimal | _ => 1_000_000_000_000_000_000
 }
 
+claim every base: Base { unit_of(base, 0) == 1 }
+
+claim every base: Base {
+  every power: Power {
+    if power > 0 {
+      unit_of(base, power) == base.factor * unit_of(base, power - 1)
+    }
+  }
+}
+
+spec fn is_within_a_step(size: Printed, unit: Int, bytes: Int) -> Bool {
+  (size.steps - 1) * unit < bytes * size.steps_per_unit < (size.steps + 1) * unit
+}
+
+// True if the difference is smaller than the precision, in a unit that the listing may have used.
+pub spec fn is_within_precision(size: Printed, units: Units, bytes: Int) -> Bool {
+  power = size.power else return is_within_a_step(size, units.bare, bytes)
+  known = size.base else units.base
+  (known != :decimal and is_within_a_step(size, unit_of(:binary, power), bytes))
+    or (known != :binary and is_within_a_step(size, unit_of(:decimal, power), bytes))
+}
+
 // Returns true if `bytes` is less than one step from the printed size. GNU rounds up, BSD to the
 // nearest and some others down, and this range covers them all.
 fn Printed.allows_in(self, unit: Unit, bytes: Int) -> Bool {
+  claim result == is_within_a_step(self, unit, bytes)
+
+  // However the size was rounded, a file that's still the same is allowed.
+  claim if @steps == (bytes * @steps_per_unit).floor_div(unit) { result }
+  claim if @steps == (bytes * @steps_per_unit).ceil_div(unit) { result }
+
   gap = i128(bytes) * i128(@steps_per_unit) - i128(@steps) * i128(unit)
   -i128(unit) < gap < i128(unit)
 }
 
 // Returns true if a file of this many bytes could have been listed with this size.
 pub fn Printed.allows(self, units: Units, bytes: Int) -> Bool {
+  claim result == is_within_precision(self, units, bytes)
+
   power = @power else return @allows_in(units.bare, bytes)
   match @base else units.base {
     some(base) => @allows_in(unit_of(base, power), bytes)
