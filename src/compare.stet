@@ -22,6 +22,8 @@ pub fn compare(
   index: Index,
   assumed: Assumptions,
 ) -> List<Finding> {
+  claim result.size == listed.entries.size and ledger.are_distinct(result)
+
   evidence = Evidence { listed, present, index, assumed, contents: listed.contents() }
   var tally = Tally { ledger: Ledger.new(listed.entries.size, present.nodes.size) }
 
@@ -33,7 +35,7 @@ pub fn compare(
     }
   }
 
-  tally.ledger.findings.map(finding => finding else panic("every entry is in some place"))
+  tally.ledger.finish()
 }
 
 type Location = in_folder(Size) | nowhere(Verdict)

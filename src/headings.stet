@@ -20,6 +20,9 @@ const total_words: List<Text> = [
 pub fn classify(lines: [Text], table_rows: [Row?]) -> List<Shape> {
   require table_rows.size == lines.size
   claim result.size == lines.size
+  claim every at, shape in result {
+    if shape is :blank { lines[at].trim().is_empty() }
+  }
 
   shapes = List.filled_by(lines.size, at => if table_rows[at] is none {
     shape_of(lines[at])
@@ -48,6 +51,8 @@ pub fn classify(lines: [Text], table_rows: [Row?]) -> List<Shape> {
 }
 
 fn shape_of(line: Str) -> Shape {
+  claim (result is :blank) == line.trim().is_empty()
+
   text = line.trim()
   if text.is_empty() { return :blank }
   if text.words_n(3) is [word, size] and total_words.has(word) and sizes.parse(size) is not none {

@@ -25,6 +25,8 @@ pub data Given {
 pub data Conclusion { assumed: Assumptions, findings: List<Finding> }
 
 pub fn conclude(listed: Listing, present: Tree, given: Given) -> Conclusion {
+  claim result.findings.size == listed.entries.size and ledger.are_distinct(result.findings)
+
   index = Index.new(present)
   given_recent: Recent? = given.listed_on.map(date => Recent.known(date.start_of_day().seconds()))
   first = Assumptions {

@@ -28,6 +28,20 @@ pub type Ledger {
   pub readonly findings: List<Finding?>,  // one for each entry
   pub readonly owners: List<Size?>,       // the entry that each node accounts for
 }
+  claim every entry, slot in @findings {
+    if slot is some(finding) and finding.file is some(file) {
+      file < @owners.size and @owners[file] == entry
+    }
+  }
+
+// True if no present file accounts for two entries.
+pub spec fn are_distinct(findings: [Finding]) -> Bool {
+  every i in 0..findings.size {
+    every j in 0..i {
+      findings[i].file is none or findings[i].file != findings[j].file
+    }
+  }
+}
 
 pub fn Ledger.new(entry_count: Size, node_count: Size) -> Ledger {
   Ledger { findings: List.filled(entry_count, none), owners: List.filled(node_count, none) }
@@ -36,9 +50,16 @@ pub fn Ledger.new(entry_count: Size, node_count: Size) -> Ledger {
 pub fn Ledger.record(edit self, entry: Size, take finding: Finding) {
   require entry < @findings.size and @findings[entry] is none
   require if finding.file is some(file) { file < @owners.size and @owners[file] is none }
+  claim @findings.size == (old @findings).size
 
   if finding.file is some(file) { @owners[file] = entry }
   @findings[entry] = finding
+}
+
+pub fn Ledger.finish(self) -> List<Finding> {
+  claim result.size == @findings.size and are_distinct(result)
+
+  List.filled_by(@findings.size, at => @findings[at] else panic("every entry is in some place"))
 }
 
 pub fn verdict_for(found: Differences) -> Verdict {

@@ -42,7 +42,22 @@ type Outline {
   has_content: Bool = false,  // whether a total or a row has followed that heading
 }
 
+// True unless the role points to an entry that isn't this line's.
+spec fn is_role_of(role: Role, line: Int, entries: [Entry]) -> Bool {
+  if role is :entry(index) { index < entries.size and entries[index].line == line }
+}
+
+spec fn keeps_lines(before: [Entry], after: [Entry]) -> Bool {
+  before.size <= after.size and every at, entry in before { after[at].line == entry.line }
+}
+
 pub fn read(lines: [Text]) -> Listing {
+  claim result.roles.size == lines.size
+  claim every at, role in result.roles { is_role_of(role, at + 1, result.entries) }
+  claim every at, role in result.roles {
+    if role is :blank { lines[at].trim().is_empty() }
+  }
+
   found = rows.read(lines)
   shapes = headings.classify(lines, found.rows)
   var outline = Outline {
@@ -55,6 +70,12 @@ pub fn read(lines: [Text]) -> Listing {
   outline.place_first_rows(shapes, found.rows)
   var roles = List<Role>()
   for at, shape in shapes {
+    invariant roles.size == at
+    invariant every done, role in roles { is_role_of(role, done + 1, outline.entries) }
+    invariant every done, role in roles {
+      if role is :blank { shapes[done] is :blank }
+    }
+
     roles.push(
       if found.rows[at] is some(row) {
         outline.add_row(at + 1, lines[at], row, continuation(lines[at + 1..], shapes[at + 1..]))
@@ -98,6 +119,9 @@ fn continuation(lines: [Text], shapes: [Shape]) -> List<Text> {
 }
 
 fn Outline.add_row(edit self, line: Int, text: Str, row: Row, rest: [Text]) -> Role {
+  claim keeps_lines(old @entries, @entries)
+  claim is_role_of(result, line, @entries) and result is not :blank
+
   @has_content = true
   var readings = names.readings(row, @may_have_marks)
   for count in 1..=rest.size {
@@ -129,6 +153,9 @@ fn Outline.add_entry(edit self, take entry: Entry) -> Size {
 }
 
 fn Outline.add_other(edit self, line: Int, shape: Shape) -> Role {
+  claim keeps_lines(old @entries, @entries)
+  claim result is not :entry(_) and (result is :blank) == (shape is :blank)
+
   match shape {
     :blank => :blank
     :row | :other => :unread
@@ -159,6 +186,8 @@ fn Outline.is_listed(self, path: [Text]) -> Bool {
 
 // Starts the section of the folder at this path, and adds entries for the parts that have none.
 fn Outline.open(edit self, line: Int, path: [Text]) -> Role {
+  claim keeps_lines(old @entries, @entries) and result is :heading
+
   below = path[@top.size..]
   var place = Place.top
   for depth, name in below {

@@ -33,6 +33,11 @@ pub data Results {
 }
 
 pub fn Results.items(self) -> List<Item> {
+  claim every entry in @listed.entries { result.any(item => item.line == entry.line) }
+  claim every at, role in @listed.roles {
+    if role is :unread | :repeat(_) { result.any(item => item.line == at + 1) }
+  }
+
   var items = List<Item>()
   for at in 0..@listed.entries.size { items.push(@entry_item(at)) }
   for at, role in @listed.roles {
