@@ -90,12 +90,26 @@ fn Tally.assign(edit self, evidence: Evidence, folder: Size, entries: [Size], ma
   var waiting = Map<Int, List<Choice>>(), choosing = copy entries
   loop {
     for entry in choosing {
-      choice = evidence.best_choice(folder, entry, manner, node => @is_free(node)) else continue
+      choice = evidence.best_choice(
+        folder,
+        entry,
+        manner,
+        node => @is_free(node) or @uncertain.has(node),
+      ) else continue
       waiting.get_or_insert(choice.score, []).push(choice)
     }
 
     best = waiting.keys().max() else return
     var round = waiting.swap_remove(best) else panic("it's a key")
+
+    // If a favorite was taken by chance, it may really be this entry's, so the next best won't do.
+    for choice in round {
+      if choice.files.any(node => @uncertain.has(node)) {
+        @ledger.record(choice.entry, Finding { verdict: :unknown(:contested(choice.files)) })
+      }
+    }
+
+    round.retain(choice => @ledger.findings[choice.entry] is none)
     for edit choice in round { choice.files.retain(node => @is_free(node)) }
 
     // An entry whose favorites went to better fits chooses again.
@@ -148,9 +162,10 @@ fn Tally.verdict_without_file(self, evidence: Evidence, folder: Size, entry: Siz
   wanted = evidence.listed.entries[entry]
   if wanted.readings.all(reading => reading.name.has('/')) { return :unknown(:has_slash) }
 
-  uncertain = evidence.find(folder, entry, :loosely, node => @uncertain.has(node))
-  if not uncertain.is_empty() { return :unknown(:contested(uncertain)) }
-  if spelling.has_replacement(wanted.name()) { return :missing(:not_found) }
+  // Rows with replacements can share a name and still be different files.
+  if wanted.row is not none and spelling.has_replacement(wanted.name()) {
+    return :missing(:not_found)
+  }
 
   for node in evidence.find(folder, entry, :loosely, _ => true) {
     owner = evidence.listed.entries[@ledger.owners[node] else continue]

@@ -113,3 +113,61 @@ test "a large missing folder doesn't take a small one's place" {
       .filter(verdict => verdict != "missing")
     == ["ok é", "ok é/è"]
 }
+
+test "a poor fit inside a folder doesn't hide a good one" {
+  lines: List<Text> = [
+    folder("??"),
+    folder("?"),
+    "./??:",
+    folder("'a'"),
+    file("a"),
+    "./?:",
+    file(" a"),
+  ]
+  expect not verdicts(lines, [("?", a_folder()), ("è", a_folder()), ("è/a", a_file())])
+    .has("missing")
+}
+
+test "a folder that only a heading mentions may have quotes of its own" {
+  expect verdicts([".:", "total 0", "./'a':", "total 0"], [("'a'", a_folder())]) == ["ok 'a'"]
+}
+
+test "two headings that are printed alike may be two folders, or one" {
+  lines: List<Text> = [".:", "total 0", "./?:", "total 4", file("a"), "./?:", "total 4", file("b")]
+  first: List<(Text, Facts)> = [("è", a_folder()), ("è/a", a_file())]
+  second: List<(Text, Facts)> = [("é", a_folder()), ("é/b", a_file())]
+  expect verdicts(lines, first + second) == ["ok è", "ok è/a", "ok é", "ok é/b"]
+  expect verdicts(lines, first) == ["ok è", "ok è/a", "unknown", "unknown"]
+}
+
+test "a folder doesn't settle for a worse fit because another took its own by chance" {
+  lines: List<Text> = [folder("?"), folder("?"), "./?:", file("a"), "./?:", folder("d")]
+  first: List<(Text, Facts)> = [("è", a_folder()), ("è/a", a_file()), ("è/d", a_folder())]
+  expect not verdicts(lines, first + [("é", a_folder()), ("é/a", a_file())]).has("missing")
+}
+
+test "a space that seems to line a name up may be its own" {
+  expect verdicts(
+    [file(" a"), file("'b c'")],
+    [(" a", a_file()), ("'b c'", a_file()), ("a", a_folder())],
+  ) == ["ok  a", "ok 'b c'"]
+}
+
+test "a folder with one reading is weighed by its contents like its rivals" {
+  lines: List<Text> = [
+    folder("'a'"),
+    folder("a"),
+    "./'a':",
+    file("x"),
+    "./a:",
+    file("x"),
+    file("y"),
+  ]
+  files: List<(Text, Facts)> = [
+    ("'a'", a_folder()),
+    ("a", a_folder()),
+    ("a/x", a_file()),
+    ("a/y", a_file()),
+  ]
+  expect verdicts(lines, files) == ["ok 'a'", "ok a", "missing", "ok a/x", "ok a/y"]
+}

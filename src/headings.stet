@@ -6,8 +6,9 @@ import ./sizes
 // Where a path starts, if it begins with . or /.
 pub type Anchor = here | root
 
-// `path` leaves out empty and "." parts.
-pub data Heading { path: List<Text>, anchor: Anchor? }
+// `path` leaves out empty and "." parts. `literal` is the same with any backslashes left in, since
+// they may belong to the names.
+pub data Heading { path: List<Text>, literal: List<Text>, is_quoted: Bool, anchor: Anchor? }
 
 // Any line can end in a colon, so a `possible` heading has to name a listed folder to be believed.
 pub type Shape = blank | total | row | heading(Heading) | possible(Heading) | other
@@ -71,7 +72,9 @@ fn parse(written: Str) -> Heading {
   whole = unquoted else written
   parts = whole.split('/').filter(part => not part.is_empty() and part != ".")
   Heading {
-    path: parts.map(part => if unquoted is none { quoting.decode(part) else part } else { part }),
+    path: parts.map(part => if unquoted is none { quoting.unescape(part) else part } else { part }),
+    literal: parts.map(part => Text(part)),
+    is_quoted: unquoted is not none,
     anchor: if whole.starts_with("/") {
       :root
     } else if whole.cut('/').0 == "." {

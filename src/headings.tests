@@ -30,8 +30,8 @@ test "remarks and broken headings are only possible ones" {
 }
 
 test "a heading's quotes are undone" {
-  expect parse(each("./a b/c:", `./a\ b/c\:`, `"./a b/c\:"`, "'./a b//c:'"))
-    == Heading { path: ["a b", "c:"], anchor: :here }
+  heading = parse(each("./a b/c:", `./a\ b/c\:`, `"./a b/c\:"`, "'./a b//c:'"))
+  expect heading.path == ["a b", "c:"] and heading.anchor == :here
 }
 
 test "the top is the folder that holds everything listed" {

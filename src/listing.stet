@@ -1,6 +1,7 @@
 // Turns the lines of a listing into entries in folders, and says what became of every line.
 import system { FileKind }
-import ./headings { Shape }
+import ./folders { Folders }
+import ./headings { Heading, Shape }
 import ./names
 import ./rows { Row }
 import ./spelling
@@ -27,18 +28,16 @@ pub data Listing {
   top: List<Text>,
 }
 
-// The listed folders that are spelled alike in one place, as d? and d? are. Their headings come in
-// the same order as their rows, so `visits` says whose turn it is.
-type Namesakes { entries: List<Size> = [], visits: Size = 0 }
-
 type Outline {
   top: List<Text>,
   may_have_marks: Bool,
   entries: List<Entry> = [],
-  folders: Map<(Place, Text), Namesakes> = Map(),
+  folders: Folders,
   seen: Map<(Place, Text), Int> = Map(),  // the first line that had each text
   place: Place = :top,
+  path: List<Text>,  // of that place, as its heading has it
   heading_line: Int = 0,
+  has_repeats: Bool = false,
   has_content: Bool = false,  // whether a total or a row has followed that heading
 }
 
@@ -60,8 +59,11 @@ pub fn read(lines: [Text]) -> Listing {
 
   found = rows.read(lines)
   shapes = headings.classify(lines, found.rows)
+  top = headings.top_path(shapes)
   var outline = Outline {
-    top: headings.top_path(shapes),
+    top,
+    path: top,
+    folders: Folders.new(shapes),
     may_have_marks: not found.rows.any(
       row => row is some(r) and r.kind is :folder and not r.name.has('/')
     ),
@@ -85,17 +87,17 @@ pub fn read(lines: [Text]) -> Listing {
     )
   }
 
-  Listing { roles, entries: take outline.entries, layout: found.layout, top: take outline.top }
+  Listing { roles, entries: take outline.entries, layout: found.layout, top }
 }
 
 // Finds the folder of any rows that come before the first heading. If one of them is a folder, that
 // heading is for it. If none is, they're ls's own operands, or else the listing's start is lost.
 fn Outline.place_first_rows(edit self, shapes: [Shape], table_rows: [Row?]) {
   (at, heading) = headings.first_heading(shapes) else return
-  folders =
+  folder_names =
     table_rows[..at].filter_map(row => if row?.kind is some(:folder) { row?.name } else { none })
-  if folders.any(name => not is_dot(name.trim_suffix("/"))) and heading.path.size > @top.size {
-    _ = @open(at + 1, heading.path[..heading.path.size - 1])
+  if folder_names.any(name => not is_dot(name.trim_suffix("/"))) and heading.path.size > @top.size {
+    _ = @open(at + 1, heading, heading.path.size - 1)
     @heading_line = 0
   } else if heading.anchor is not none {
     @place = :unknown
@@ -138,18 +140,14 @@ fn Outline.add_row(edit self, line: Int, text: Str, row: Row, rest: [Text]) -> R
   first = @seen.get_or_insert((@place, text), line)
   may_be_twin =
     first > @heading_line and (spelling.has_replacement(row.name) or not rest.is_empty())
-  if first != line and @place is not :unknown and not may_be_twin { return :repeat(first) }
-  :entry(@add_entry(entry))
-}
-
-fn Outline.add_entry(edit self, take entry: Entry) -> Size {
-  index = @entries.size
-  if entry.is_folder() {
-    @folders.get_or_insert((entry.place, entry.name().trim()), Namesakes {}).entries.push(index)
+  if first != line and @place is not :unknown and not may_be_twin {
+    @has_repeats = true
+    return :repeat(first)
   }
 
+  if row.kind is :folder { @folders.add_row(@place, @path, row.name, @entries.size) }
   @entries.push(entry)
-  index
+  :entry(@entries.size - 1)
 }
 
 fn Outline.add_other(edit self, line: Int, shape: Shape) -> Role {
@@ -164,50 +162,46 @@ fn Outline.add_other(edit self, line: Int, shape: Shape) -> Role {
       @has_content = true
       :total
     }
-    :heading(heading) => @open(line, heading.path)
+    :heading(heading) => @open(line, heading, heading.path.size)
     :possible(heading) => {
-      if @is_listed(heading.path) { return @open(line, heading.path) }
+      if headings.is_within(heading.path, @top) and @folders.has_path(heading.path[@top.size..]) {
+        return @open(line, heading, heading.path.size)
+      }
+
       if @has_content { @place = :unknown }
       :unread
     }
   }
 }
 
-// Returns true if the path names a folder that has an entry already.
-fn Outline.is_listed(self, path: [Text]) -> Bool {
-  if not headings.is_within(path, @top) { return false }
-  var place = Place.top
-  for name in path[@top.size..] {
-    place = :inside((@folders.get((place, name.trim())) else return false).current())
-  }
-
-  true
-}
-
-// Starts the section of the folder at this path, and adds entries for the parts that have none.
-fn Outline.open(edit self, line: Int, path: [Text]) -> Role {
+// Starts the section of the folder that the first `depth` parts of the heading name, and adds
+// entries for the parts that have none.
+fn Outline.open(edit self, line: Int, heading: Heading, depth: Size) -> Role {
   claim keeps_lines(old @entries, @entries) and result is :heading
 
-  below = path[@top.size..]
   var place = Place.top
-  for depth, name in below {
-    key: (Place, Text) = (place, name.trim())
-    if not @folders.has(key) {
-      _ = @add_entry(Entry { line, place, row: none, readings: [names.Reading { name }] })
+  for at in @top.size..depth {
+    name = heading.path[at]
+    is_twin = at == depth - 1 and not @has_repeats and @folders.may_have_twin(place, name)
+    if is_twin or @folders.find(place, name) is none {
+      readings: List<names.Reading> = [
+        names.Reading { name },
+        names.Reading { name: heading.literal[at] },
+      ]
+      @folders.add(place, name, @entries.size)
+      @entries.push(Entry { line, place, row: none, readings })
     }
 
-    edit namesakes = @folders[key]
-    if depth == below.size - 1 { namesakes.visits += 1 }
-    place = :inside(namesakes.current())
+    if at == depth - 1 { @folders.visit(place, name) }
+    place = :inside(@folders.find(place, name) else panic("it was just added"))
   }
 
   @place = place
+  @path = heading.path[..depth]
   @heading_line = line
   @has_content = false
   :heading
 }
-
-fn Namesakes.current(self) -> Size { @entries[max(@visits - 1, 0) % @entries.size] }
 
 // Returns the entry's path below the top, by the likeliest reading of each name.
 pub fn Listing.path(self, index: Size) -> Text {

@@ -97,3 +97,11 @@ test "a name may go on in the unread line after it" {
   expect listing.entries[1].readings.map(reading => reading.name)
     == ["new", "new\nline", "new line", "newline"]
 }
+
+test "a heading finds a row that was trimmed, but doesn't take another heading's" {
+  expect paths([".:", folder("a"), "./a :", file("x")]) == ["2 a", "4 a/x"]
+  expect paths([".:", folder("a"), "./a :", file("x"), "./a:", file("y")])
+    == ["2 a", "3 a ", "4 a /x", "6 a/y"]
+  expect paths([".:", folder("a"), "./a :", file("x"), "./ a:", file("y")])
+    == ["2 a", "4 a/x", "5  a", "6  a/y"]
+}

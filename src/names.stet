@@ -19,6 +19,12 @@ pub fn Reading.is_possible(self, units: Units) -> Bool { not @has_wrong_length o
 // Returns the likeliest reading first. `may_have_marks` says whether ls may have been given -F
 // or -p.
 pub fn readings(row: Row, may_have_marks: Bool) -> List<Reading> {
+  found = readings_as_written(row, may_have_marks)
+  if not row.was_aligned { return found }
+  found + readings_as_written(Row { ..row, name: " {row.name}" }, may_have_marks)
+}
+
+fn readings_as_written(row: Row, may_have_marks: Bool) -> List<Reading> {
   mark = if may_have_marks or row.kind is :folder { mark_of(row.kind, row.permissions) } else { "" }
   splits = if row.kind is :link { splits_at_arrows(row.name, mark, may_have_marks) } else { [] }
   if splits.is_empty() {

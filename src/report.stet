@@ -157,7 +157,7 @@ fn Results.doubt(self, doubt: Doubt) -> Text {
     :behind_link => "its folder is now a link, which isn't followed"
     :several(files) => "could be {@alternatives(files)}"
     :contested(files) => "could be {@alternatives(files)}, but so could another entry"
-    :listed_twice(line) => "line {line} lists it differently"
+    :listed_twice(line) => "line {line} lists the same name"
     :time_zone => "its date only fits if the listing is from another time zone; try --zone"
     :year => "its date fits, but in another year than others that have none; try --listed-on"
   }

@@ -9,7 +9,8 @@ const max_words_between = 8
 // A link's name and target with every byte escaped. Nothing longer came from ls.
 const max_name_bytes = 4 * (4096 + 256)
 
-const quotes: [u8; 2] = ['\'', '"']
+const needs_no_quotes =
+  ascii_set_where(byte => byte.is_letter() or byte.is_digit() or byte is '.' | '_' | '-')
 
 pub data Layout {
   before_mode: Size,  // the inode and the block count
@@ -24,7 +25,8 @@ pub data Row {
   size_text: Text,
   date: dates.Stamp,
   date_text: Text,
-  name: Text,  // the rest of the line, with any quotes, marks and arrows
+  name: Text,                 // the rest of the line, with any quotes, marks and arrows
+  was_aligned: Bool = false,  // a space before the name was taken for padding
 }
 
 // `rows` has an item for each line. `layout` is the commonest one.
@@ -54,15 +56,21 @@ pub fn read(lines: [Text]) -> Table {
 
 // If ls quotes some of a folder's names, it puts a space before the others, to line them up.
 fn remove_alignment(edit run: [Row?]) {
-  firsts = Set.of(run.filter_map(row => row?.name.get(0)))
-  if not (firsts.has_any(Set.of(quotes))
-      and firsts.all(first => first == ' ' or quotes.has(first))) {
-    return
-  }
-
+  unpadded = run.filter_map(row => row?.name).filter(name => not name.starts_with(" "))
+  if unpadded.is_empty() or not unpadded.all(name => is_quoted_for_a_reason(name)) { return }
   for edit slot in run {
-    if edit slot is some(row) and row.name != " " { row.name = row.name.trim_prefix(" ") }
+    if edit slot is some(row) and row.name.starts_with(" ") and row.name != " " {
+      row.name = row.name.trim_prefix(" ")
+      row.was_aligned = true
+    }
   }
+}
+
+// A shell's quotes only go around a name that needs them, so those of 'abc' are its own.
+fn is_quoted_for_a_reason(name: Str) -> Bool {
+  if not (name[0] is '\'' | '"') { return false }
+  rest = name.bytes[name.bytes.skip(1, needs_no_quotes)..]
+  rest.first() != name[0] or rest.get(1) is some('$' | '\\')
 }
 
 fn choose(options: [Reading], votes: Map<Layout, Int>, usual: Layout) -> Row? {

@@ -60,4 +60,6 @@ test "the space that lines names up with quoted ones isn't part of them" {
   start = "-rw-r--r-- 1 ann 5 Mar 14  2009"
   expect names(["{start} 'a b'", "{start}  c", "./d:", "{start} 'e'", "{start}  f", "{start} g"])
     == ["'a b'", "c", "unread", "'e'", " f", "g"]
+  expect names(["{start} 'a'", "{start}  b"]) == ["'a'", " b"]
+  expect names(["{start} 'a'$'\\n'", "{start}  b"])[1] == "b"
 }

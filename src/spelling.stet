@@ -50,7 +50,7 @@ pub fn any_form_fits(listed: [Text], present: [Text]) -> Bool {
 }
 
 // Editors and web pages trim spaces, run them together, and swap them with tabs.
-fn tidy_spaces(name: Str) -> Text { name.replace("\u{a0}", " ").words().list().join(" ") }
+pub fn tidy_spaces(name: Str) -> Text { name.replace("\u{a0}", " ").words().list().join(" ") }
 
 // Windows-1252's characters for the bytes from 0x80 to 0x9f. For the others, it's Latin-1.
 const windows_letters: List<Char> =

@@ -47,8 +47,7 @@ pub fn Evidence.best_choice(
   is_free: fn(Size) -> Bool,
 ) -> Choice? {
   files = @likeliest(folder, entry, manner, is_free)
-  is_obvious = manner is :exactly and files.size == 1
-  scores = files.map(file => @score(entry, file, if is_obvious { 0 } else { sampled_depth }))
+  scores = files.map(file => @score(entry, file))
   score = try scores.max()
   var best = List<Size>()
   for at, file in files {
@@ -85,9 +84,9 @@ fn Evidence.likeliest(
 }
 
 // A folder's row says almost nothing about which folder it is, so it's known by its contents.
-fn Evidence.score(self, entry: Size, file: Size, depth: Int) -> Int {
+fn Evidence.score(self, entry: Size, file: Size) -> Int {
   found = @differences(entry, file) else return 0
-  found.score() + if found.kind { 0 } else { 2 * @support(entry, file, depth) }
+  found.score() + if found.kind { 0 } else { 2 * @support(entry, file, sampled_depth) }
 }
 
 // Adds up how well a sample of the listed folder's contents fit those of the present one. Each file
@@ -95,18 +94,17 @@ fn Evidence.score(self, entry: Size, file: Size, depth: Int) -> Int {
 fn Evidence.support(self, entry: Size, folder: Size, depth: Int) -> Int {
   if depth == 0 { return 0 }
   inside = @contents.get(:inside(entry)) else return 0
-  var total = 0, folders_entered = 0, counted = Set<Size>()
+  var credited = Map<Size, Int>(), folders_entered = 0
   for child in inside.first_items(sampled_entries) {
     if @listed.entries[child].is_folder() { folders_entered += 1 }
     below = if folders_entered <= sampled_folders { depth - 1 } else { 0 }
-    files = @likeliest(folder, child, :loosely, file => not counted.has(file))
-    worths = files.map(file => @worth(child, file, below))
-    best = worths.find_max_by(worth => worth) else continue
-    _ = counted.add(files[best])
-    total += worths[best]
+    files = @likeliest(folder, child, :loosely, _ => true)
+    gains = files.map(file => @worth(child, file, below) - (credited.get(file) else 0))
+    best = gains.find_max_by(gain => gain) else continue
+    if gains[best] > 0 { credited.get_or_insert(files[best], 0) += gains[best] }
   }
 
-  total
+  credited.values().sum()
 }
 
 // Returns a point for the name, and more if the rest agrees too.

@@ -1,0 +1,157 @@
+// Lists generated trees with a plain model of ls, and holds the program to the rules in NOTES.md.
+import zone { Zone }
+import ./inquiry { Given }
+import ./listing
+import ./paste
+import ./report { Item, Results }
+import ./samples { a_file, a_folder, a_link, tree_of }
+import ./tree { Facts, Tree }
+
+// These are chosen to be mistaken for each other.
+table Name | text: Str {
+  plain    | "a"
+  acute    | "é"
+  grave    | "è"
+  question | "?"
+  two      | "??"
+  trailing | "a "
+  leading  | " a"
+  quoted   | "'a'"
+  arrow    | "a -> a"
+  star     | "a*"
+}
+
+type Bytes = Int where 1000 <= it <= 1003
+type Content = file(Bytes) | program | link(Name) | folder
+data Planted { inside: Name?, name: Name, content: Content, is_deleted: Bool }
+data Style { replaces: Bool, rounds: Bool, marks: Bool }
+
+fn Planted.path(self) -> Text {
+  if @inside is some(above) { "{above.text}/{@name.text}" } else { @name.text }
+}
+
+fn Planted.facts(self) -> Facts {
+  match @content {
+    :file(size) => a_file(size * 100)
+    :program => Facts { ..a_file(), permissions: 0o755 }
+    :link(target) => a_link(target.text)
+    :folder => a_folder()
+  }
+}
+
+// Returns a tree that could exist: each path is there once, after the folder that it's in.
+fn as_tree(drawn: [Planted]) -> List<Planted> {
+  var planted = List<Planted>()
+  for item in drawn {
+    var is_deleted = item.is_deleted
+    if item.inside is some(above) {
+      if not planted.any(other => other.path() == above.text) {
+        planted.push(Planted { inside: none, name: above, content: :folder, is_deleted: false })
+      }
+
+      parent = planted.first_where(other => other.path() == above.text) else panic("it was added")
+      if parent.content is not :folder { continue }
+      is_deleted = is_deleted or parent.is_deleted
+    }
+
+    if not planted.any(other => other.path() == item.path()) {
+      planted.push(Planted { ..item, is_deleted })
+    }
+  }
+
+  planted
+}
+
+fn Style.name(self, name: Name) -> Text {
+  if @replaces {
+    name.text.bytes.map(byte => if byte > 127 { '?' } else { byte }).utf8_lossy()
+  } else {
+    name.text
+  }
+}
+
+fn Style.row(self, item: Planted) -> Text {
+  bytes = item.facts().size
+  size = if @rounds and bytes > 10_240 { "{bytes.ceil_div(1024)}K" } else { "{bytes}" }
+  (mode, ending): (Str, Text) = match item.content {
+    :file(_) => ("-rw-r--r--", "")
+    :program => ("-rwxr-xr-x", if @marks { "*" } else { "" })
+    :link(target) => ("lrwxrwxrwx", " -> {@name(target)}")
+    :folder => ("drwxr-xr-x", if @marks { "/" } else { "" })
+  }
+
+  "{mode} 1 ann staff {size} Mar 14 09:26 {@name(item.name)}{ending}"
+}
+
+fn Style.list(self, planted: [Planted]) -> List<Text> {
+  var lines: List<Text> = [".:", "total 0"]
+  for item in planted.filter(item => item.inside is none) { lines.push(@row(item)) }
+  for folder in planted.filter(item => item.inside is none and item.content is :folder) {
+    lines.append(["", "./{@name(folder.name)}:", "total 0"])
+    for item in planted.filter(item => item.inside == folder.name) { lines.push(@row(item)) }
+  }
+
+  lines
+}
+
+fn snapshot(planted: [Planted]) -> Tree {
+  tree_of(planted.map(item => (item.path(), item.facts())))
+}
+
+fn report_on(lines: [Text], present: Tree) -> List<Item> {
+  listed = listing.read(lines)
+  found = inquiry.conclude(listed, present, Given { zone: Zone.new_utc() })
+  Results { lines, listed, present, assumed: found.assumed, findings: found.findings }.items()
+}
+
+test "nothing in an untouched tree is changed or missing" (drawn: List<Planted>, style: Style) {
+  planted = as_tree(drawn)
+  items = report_on(style.list(planted), snapshot(planted))
+  expect items.size == planted.size
+  expect items.all(item => item.status is :consistent | :unknown)
+}
+
+test "a deleted file is never covered for by another" (drawn: List<Planted>, style: Style) {
+  planted = as_tree(drawn)
+  left = planted.filter(item => not item.is_deleted)
+  items = report_on(style.list(planted), snapshot(left))
+  found = items.filter(item => item.status is :consistent | :changed).map(item => item.subject)
+  expect items.size == planted.size
+  expect Set.of(found).size == found.size
+  expect found.all(path => left.any(item => item.path() == path))
+  expect items.count(item => item.status is :missing) <= planted.size - left.size
+}
+
+test "a remark anywhere is reported with its number" (drawn: List<Planted>, style: Style, at: u8) {
+  planted = as_tree(drawn)
+  var lines = style.list(planted)
+  index = Int(at) % (lines.size + 1)
+  remark = each("see the other box", "Page 2:")
+  lines.insert(index, remark)
+  items = report_on(lines, snapshot(planted))
+  expect items.has(Item { line: index + 1, status: :unread, subject: remark })
+  expect not items.any(item => item.status is :changed | :missing)
+}
+
+const around_a_name = ascii_set("'\"\\/")
+
+test "a damaged listing is still reported on in full" (
+  drawn: List<Planted>,
+  style: Style,
+  damage: List<(u16, u8?)>,
+) {
+  planted = as_tree(drawn)
+  var contents = style.list(planted).join("\n").into_bytes()
+  for (at, new_byte) in damage.first_items(8) {
+    index = Int(at) % contents.size
+    if new_byte is some(byte) { contents[index] = byte } else { _ = contents.remove(index) }
+  }
+
+  lines = paste.lines(contents)
+  items = report_on(lines, snapshot(planted))
+  for index, line in lines {
+    is_structure = line.is_blank() or line.trim().ends_with(":") or line.trim().starts_with("total")
+    is_dot_row = line.cut_last(' ').1?.trim_chars(around_a_name) is some("." | "..")
+    expect is_structure or is_dot_row or items.any(item => item.line == index + 1)
+  }
+}
