@@ -1,4 +1,5 @@
 // The lines that say which folder the next rows are in, such as "./photos/2009:".
+import unicode
 import ./quoting
 import ./rows { Row }
 import ./sizes
@@ -15,6 +16,7 @@ pub type Shape = blank | total | row | heading(Heading) | possible(Heading) | ot
 
 const total_words: List<Text> = [
   "total", "totale", "totaal", "totalt", "insgesamt", "gesamt", "razem", "celkem", "итого", "合計",
+  "总用量", "总计", "összesen", "yhteensä",
 ]
 
 // Returns the shape of each line. `table_rows` has an item for each too.
@@ -56,7 +58,9 @@ fn shape_of(line: Str) -> Shape {
 
   text = line.trim()
   if text.is_empty() { return :blank }
-  if text.words_n(3) is [word, size] and total_words.has(word) and sizes.parse(size) is not none {
+  if text.words_n(3) is [word, size]
+      and total_words.has(unicode.lower(word))
+      and sizes.parse(size) is not none {
     return :total
   }
 

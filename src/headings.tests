@@ -18,8 +18,16 @@ fn letters(lines: List<Text>) -> Text {
 }
 
 test "a heading is sure when a folder's contents follow it" {
-  expect letters(["$ ls -lR", ".:", "total 4.0K", row, " ", "./a:", "", "insgesamt 0"])
-    == "?Htr_H_t"
+  expect letters([
+    "$ ls -lR",
+    ".:",
+    "total 4.0K",
+    row,
+    " ",
+    "./a:",
+    "",
+    each("insgesamt 0", "Итого 0"),
+  ]) == "?Htr_H_t"
   expect letters(["a:", row, "a/b:", row, "a/c:"]) == "HrHrh"
 }
 
