@@ -25,7 +25,12 @@ data Options {
 }
 
 Options is cli.Cli {
-  listing as "LISTING", tree as "TREE", quiet as "-q --quiet", zone as "--zone NAME"
+  listing as "LISTING",
+  tree as "TREE",
+  quiet as "-q --quiet",
+  zone as "--zone NAME",
+  listed_on as "--listed-on DATE",
+  block_size as "--block-size BYTES"
 }
 
 data Trouble { message: Text }
