@@ -15,3 +15,27 @@
 4. Every entry gets exactly one verdict: consistent, changed, missing or impossible to judge.
 5. Nothing is called missing because the program couldn't look, or couldn't tell where to look.
 6. The surviving tree and the listing are never modified.
+
+## Other rules
+- A file's kind, size, date and permissions are compared, a link's kind and target, and anything
+  else's kind and permissions. Owners, link counts and device numbers aren't.
+- A present file that the listing doesn't mention isn't reported, so a renamed file is missing.
+- A time that a copy cut to whole seconds, microseconds or 100 ns still matches a finer one.
+- Without `--zone`, the machine's zone is used unless another explains more dates. If it explains only
+  one or two more, the dates that fit just one of the zones are impossible to judge.
+- Without `--listed-on`, a yearless date fits any year. But it's impossible to judge if the file is
+  over six months from where most such files are, or if they don't agree on a year.
+- Bare sizes are bytes, unless most of the files, and at least two entries, fit a block size instead.
+- K means 1,024 and kB 1,000. If neither the suffixes nor the files show which, both are allowed.
+- A `?` stands for itself, or for a character or a byte that isn't printable ASCII. Case matters.
+- An exact spelling gets its file before a loose one, and then a better fit before a worse. Folders
+  that were printed alike are told apart by a sample of their contents.
+- An entry that fits several files equally is consistent if it agrees with them all, and is otherwise
+  impossible to judge. So are entries that outnumber the files that fit them equally.
+- No link is followed below TREE. What was listed in a folder that's now a link, or that can't be
+  read, is impossible to judge.
+- A row is impossible to judge if its heading is lost, or if its name has a slash, as from `find -ls`.
+- A folder that only a heading mentions is an entry on that heading's line. Rows for `.` and `..` aren't
+  entries.
+- The rest of a name that was broken across lines is used to find the file, and is still shown as unread.
+- An empty listing is an error.
