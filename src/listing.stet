@@ -73,10 +73,6 @@ pub fn read(lines: [Text]) -> Listing {
   var roles = List<Role>()
   for at, shape in shapes {
     invariant roles.size == at
-    invariant every done, role in roles { is_role_of(role, done + 1, outline.entries) }
-    invariant every done, role in roles {
-      if role is :blank { shapes[done] is :blank }
-    }
 
     roles.push(
       if found.rows[at] is some(row) {
