@@ -150,7 +150,9 @@ test "a damaged listing is still reported on in full" (
   lines = paste.lines(contents)
   items = report_on(lines, snapshot(planted))
   for index, line in lines {
-    is_structure = line.is_blank() or line.trim().ends_with(":") or line.trim().starts_with("total")
+    is_structure = line.is_blank()
+      or line.trim().ends_with(":")
+      or line.trim().lower_ascii().starts_with("total")
     is_dot_row = line.cut_last(' ').1?.trim_chars(around_a_name) is some("." | "..")
     expect is_structure or is_dot_row or items.any(item => item.line == index + 1)
   }
