@@ -157,3 +157,29 @@ test "a damaged listing is still reported on in full" (
     expect is_structure or is_dot_row or items.any(item => item.line == index + 1)
   }
 }
+
+test "a folder's own row isn't outweighed when its entries fit each other's files" {
+  drawn: List<(Name, Name, Content, Bool)> = [
+    (:grave, :trailing, :file(1000), true),
+    (:question, :trailing, :program, false),
+    (:grave, :two, :folder, false),
+    (:grave, :leading, :program, false),
+    (:grave, :grave, :link(:trailing), false),
+    (:question, :star, :program, false),
+    (:question, :two, :folder, true),
+    (:question, :acute, :link(:star), false),
+    (:grave, :star, :program, false),
+  ]
+  planted = as_tree(drawn.map(((inside, name, content, is_deleted)) => Planted {
+    inside,
+    name,
+    content,
+    is_deleted,
+  }))
+
+  lines = Style { replaces: true, rounds: false, marks: true }.list(planted)
+  items = report_on(lines, snapshot(planted.filter(item => not item.is_deleted)))
+
+  // Both rows fit è perfectly, so neither may take it and leave the other missing.
+  expect items.all(item => item.status is :unknown)
+}

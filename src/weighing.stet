@@ -89,22 +89,27 @@ fn Evidence.score(self, entry: Size, file: Size) -> Int {
   found.score() + if found.kind { 0 } else { 2 * @support(entry, file, sampled_depth) }
 }
 
-// Adds up how well a sample of the listed folder's contents fit those of the present one. Each file
-// counts once, or a large folder of vague names would outweigh a small one that fits perfectly.
+// Says how well a sample of the listed folder's contents fit those of the present one. It adds up
+// the best fits from each side and takes the lesser, or a large folder of vague names would
+// outweigh a small one that fits perfectly.
 fn Evidence.support(self, entry: Size, folder: Size, depth: Int) -> Int {
   if depth == 0 { return 0 }
   inside = @contents.get(:inside(entry)) else return 0
-  var credited = Map<Size, Int>(), folders_entered = 0
+  var by_file = Map<Size, Int>(), by_entries = 0, folders_entered = 0
   for child in inside.first_items(sampled_entries) {
     if @listed.entries[child].is_folder() { folders_entered += 1 }
     below = if folders_entered <= sampled_folders { depth - 1 } else { 0 }
-    files = @likeliest(folder, child, :loosely, _ => true)
-    gains = files.map(file => @worth(child, file, below) - (credited.get(file) else 0))
-    best = gains.find_max_by(gain => gain) else continue
-    if gains[best] > 0 { credited.get_or_insert(files[best], 0) += gains[best] }
+    var best = 0
+    for file in @likeliest(folder, child, :loosely, _ => true) {
+      worth = @worth(child, file, below)
+      best = max(best, worth)
+      by_file[file] = max(by_file.get(file) else 0, worth)
+    }
+
+    by_entries += best
   }
 
-  credited.values().sum()
+  min(by_entries, by_file.values().sum())
 }
 
 // Returns a point for the name, and more if the rest agrees too.
