@@ -1,10 +1,7 @@
 // Lists generated trees with a plain model of ls, and holds the program to the rules in NOTES.md.
-import zone { Zone }
-import ./inquiry { Given }
-import ./listing
 import ./paste
-import ./report { Item, Results }
-import ./samples { a_file, a_folder, a_link, tree_of }
+import ./report { Item }
+import ./samples { a_file, a_folder, a_link, report_on, tree_of }
 import ./tree { Facts, Tree }
 
 // These are chosen to be mistaken for each other.
@@ -96,12 +93,6 @@ fn Style.list(self, planted: [Planted]) -> List<Text> {
 
 fn snapshot(planted: [Planted]) -> Tree {
   tree_of(planted.map(item => (item.path(), item.facts())))
-}
-
-fn report_on(lines: [Text], present: Tree) -> List<Item> {
-  listed = listing.read(lines)
-  found = inquiry.conclude(listed, present, Given { zone: Zone.new_utc() })
-  Results { lines, listed, present, assumed: found.assumed, findings: found.findings }.items()
 }
 
 test "nothing in an untouched tree is changed or missing" (drawn: List<Planted>, style: Style) {

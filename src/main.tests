@@ -93,3 +93,60 @@ test "the report says how the listing was understood" with scenarios {
       == CommandResult { exit_code: 1, stdout: expected }
   })
 }
+
+// Compares a listing with an archive that was copied without its times and permissions.
+fn expect_report(text: Str, files: [(Str, [u8])], exit_code: u8, stdout: Str) {
+  scenarios.run(main, autostart: false, files: files, () => {
+    expect run_command("--ignore-times --ignore-permissions - archive", input: text)
+      == CommandResult { exit_code, stdout }
+  })
+}
+
+fn preface_for(dates: Str) -> Text {
+  """
+    # Top folder: .
+    # Columns: mode, links, owner, group, size, date, name
+    # Sizes: exact, in bytes
+    # Dates: like {dates}
+    """
+}
+
+test "rows that stop before their names are unread, and the others are judged" with scenarios {
+  start = "-rw-r--r-- 1 crew crew 4 2009-03-14 09:26:53.589793238 +0100 "
+  text = ".:\ntotal 12\n{start}log\n{start}\ncall-outs-2004.doc\n{start}\ncall-outs-2005.doc\n"
+  files: [(Str, [u8]); 3] = [
+    ("archive/log", "abc\n"),
+    ("archive/call-outs-2004.doc", "abc\n"),
+    ("archive/call-outs-2005.doc", "abc\n"),
+  ]
+  expected = """
+    {preface_for("2009-03-14 09:26:53.589793238 +0100")}
+    3\tconsistent\tlog
+    4\tunread\t{start}
+    5\tunread\tcall-outs-2004.doc
+    6\tunread\t{start}
+    7\tunread\tcall-outs-2005.doc
+    # Entries: 1 consistent, 0 changed, 0 missing, 0 impossible to judge. Other lines: 0 repeated, 4 unread.
+
+    """
+  expect_report(text, files, 3, expected)
+}
+
+test "a file may be called +0100" with scenarios {
+  start = "-rw-r--r-- 1 crew crew 4 2009-03-14 09:26 "
+  text = ".:\ntotal 12\n{start}+0100\n{start}log\n{start}rota\n"
+  files: [(Str, [u8]); 3] = [
+    ("archive/+0100", "abc\n"),
+    ("archive/log", "abc\n"),
+    ("archive/rota", "abc\n"),
+  ]
+  expected = """
+    {preface_for("2009-03-14 09:26")}
+    3\tconsistent\t+0100
+    4\tconsistent\tlog
+    5\tconsistent\trota
+    # Entries: 3 consistent, 0 changed, 0 missing, 0 impossible to judge. Other lines: 0 repeated, 0 unread.
+
+    """
+  expect_report(text, files, 0, expected)
+}

@@ -2,6 +2,10 @@
 // modules.
 import system { FileTime }
 import time
+import zone { Zone }
+import ./inquiry { Given }
+import ./listing
+import ./report { Item, Results }
 import ./tree { Facts, Node, Tree }
 
 pub fn file(name: Str, size: Int = 5) -> Text { "-rw-r--r-- 1 ann {size} Mar 14  2009 {name}" }
@@ -37,4 +41,10 @@ pub fn tree_of(files: List<(Text, Facts)>) -> Tree {
   }
 
   Tree { nodes }
+}
+
+pub fn report_on(lines: [Text], present: Tree) -> List<Item> {
+  listed = listing.read(lines)
+  found = inquiry.conclude(listed, present, Given { zone: Zone.new_utc() })
+  Results { lines, listed, present, assumed: found.assumed, findings: found.findings }.items()
 }

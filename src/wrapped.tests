@@ -1,0 +1,60 @@
+// Listings that mail or an editor has wrapped.
+import ./samples { a_file, a_folder, report_on, tree_of }
+import ./tree { Tree }
+
+// Returns a tree of these paths. One that ends with a slash is a folder.
+fn archive(paths: List<Text>) -> Tree {
+  tree_of(paths.map(path => {
+    (Text(path.trim_suffix("/")), if path.ends_with("/") { a_folder() } else { a_file() })
+  }))
+}
+
+fn verdicts(lines: List<Text>, present: Tree) -> List<Text> {
+  report_on(lines, present).map(item => "{item.line} {item.status.name} {item.subject}")
+}
+
+fn dated(rest: Str) -> Text { "-rw-r--r-- 1 ann 5 2009-03-14{rest}" }
+
+test "a piece of a date, or the padding after it, isn't a name" {
+  (date, start, end) = each(
+    (" 10:26:53.000000000 +0100", " 10:26:53.000000000 +0100 ", "a"),
+    (" 10:26:53.000000000 +0100", " 10:26:53.000000000 +0100", "a"),
+    (" 10:26:53.000000000 +0100", " 10:26:53.000000000 +0100  ", "a"),
+    (" 10:26:53.000000000 +0100", " 10:26:53.000000000 +01", "00 a"),
+    (" 10:26:53.000000000 +0100", " 10:26:53.000000000 ", "+0100 a"),
+    (" 10:26:53.000000000 +0100", " 10:26:53.000000000", "+0100"),
+    (" 09:26", " 09:26 ", "a"),
+    (" 09:26", " 09:2", "6 a"),
+    (" ", "   ", "a"),
+  )
+  lines: List<Text> = [dated("{date} log"), dated(start), end, dated(start), end]
+  expect verdicts(lines, archive(["log", "a"])) == [
+    "1 consistent log",
+    "2 unread {dated(start)}",
+    "3 unread {end}",
+    "4 unread {dated(start)}",
+    "5 unread {end}",
+  ]
+}
+
+test "a name that's like an offset or like padding is an entry where the lines show that it is" {
+  name = each("+0100", " ")
+  present = archive([name, "log"])
+  expect verdicts([dated(" 09:26:53 {name}")], present) == ["1 consistent {name}"]
+  expect verdicts([".:", dated(" 09:26:53 {name}"), "", "./d:", "total 0"], present)
+    == ["2 consistent {name}", "4 missing d"]
+  expect verdicts([dated(" 09:26:53 +0100"), "a remark", dated(" 09:26:53 log")], archive(["log"]))
+    == ["1 missing +0100", "2 unread a remark", "3 consistent log"]
+}
+
+test "a row is unread if the lines can't settle whether it has a name" {
+  row = dated(each(" 09:26:53 +0100", " 09:26  "))
+  expect verdicts([row, "a remark"], archive([])) == ["1 unread {row}", "2 unread a remark"]
+}
+
+test "the top is still found when its only folder's row stops before the name" {
+  row = "drwxr-xr-x 2 ann 4096 2009-03-14 09:26 "
+  lines: List<Text> = ["total 8", dated(" 09:26 log"), row, "boats", "", "./boats:", "total 0"]
+  expect verdicts(lines, archive(["log", "boats/"]))
+    == ["2 consistent log", "3 unread {row}", "4 unread boats", "6 consistent boats"]
+}
