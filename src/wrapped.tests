@@ -1,4 +1,6 @@
 // Listings that mail or an editor has wrapped.
+import system
+import ./report { Item }
 import ./samples { a_file, a_folder, report_on, tree_of }
 import ./tree { Tree }
 
@@ -57,4 +59,79 @@ test "the top is still found when its only folder's row stops before the name" {
   lines: List<Text> = ["total 8", dated(" 09:26 log"), row, "boats", "", "./boats:", "total 0"]
   expect verdicts(lines, archive(["log", "boats/"]))
     == ["2 consistent log", "3 unread {row}", "4 unread boats", "6 consistent boats"]
+}
+
+// Names are made of these, which are chosen to look like other parts of a listing.
+table Word   | text: Str {
+  plain      | "boats"
+  long       | "correspondence"
+  offset     | "+0100"
+  clock      | "02:04"
+  month      | "Jun"
+  year       | "2004"
+  total      | "total"
+  colon      | "boats:"
+  dot        | "Co."
+  accents    | "été"
+  cyrillic   | "фото"
+  apostrophe | "crew's"
+  spaced     | "a  b"
+}
+
+data Name { first: Word, more: List<Word> }
+
+fn Name.text(self) -> Text {
+  @first.text + @more.first_items(11).map(word => " {word.text}").join("")
+}
+
+// The time of every sample file, as each style prints it.
+table Date     | text: Str {
+  with_year    | "Mar 14  2009"
+  with_time    | "Mar 14 09:26"
+  with_seconds | "Mar 14 09:26:53 2009"
+  iso          | "2009-03-14 "
+  long_iso     | "2009-03-14 09:26"
+  no_offset    | "2009-03-14 09:26:53"
+  full_iso     | "2009-03-14 09:26:53.000000000 +0000"
+}
+
+// Some wrappers keep the spaces at a break, and some trim them.
+data Break { at: u8, trims: Bool }
+
+// Breaks a line somewhere in `first..=last`.
+fn Break.apply(self, line: Str, first: Int, last: Int) -> List<Text> {
+  raw = system.raw_name_bytes(line)
+  at = first + Int(@at) % (last - first + 1)
+  pieces = if @trims {
+    [raw[..at].trim_end(), raw[at..].trim_start()]
+  } else {
+    [raw[..at], raw[at..]]
+  }
+
+  pieces.map(piece => system.decode_file_name(piece))
+}
+
+test "rows that break before their names are unread, and no other row's verdict changes" (
+  drawn: List<(Name, Break?)>,
+  date: Date,
+) {
+  files = Map.of(drawn, ((name, cut)) => (name.text(), cut))
+  columns = "-rw-r--r-- 1 ann crew 5 {date.text} "
+  present = archive(files.keys())
+  var lines: List<Text> = [".:", "total 0"], expected = List<Item>()
+  unwrapped = report_on(lines + files.keys().map(name => columns + name), present)
+  for index, file in files.entry_list() {
+    if file.value is some(cut) {
+      for piece in cut.apply(columns + file.key, "-rw-r--r--".size, columns.size) {
+        lines.push(piece)
+        expected.push(Item { line: lines.size, status: :unread, subject: piece })
+      }
+    } else {
+      lines.push(columns + file.key)
+      item = unwrapped[index]
+      expected.push(Item { ..item, line: lines.size })
+    }
+  }
+
+  expect report_on(lines, present) == expected
 }
