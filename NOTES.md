@@ -1,12 +1,7 @@
 # Notes
 
 ## Open questions about the spec
-- **What is a difference measured from?** The old size and time are lost, so it's measured from what
-  the listing prints. A size matches if it's less than one last digit away, on either side, since
-  versions of `ls` round differently. A time matches if it's inside the printed day, minute or second.
-- **Are two hard links one present file?** Here a present file is one name in one folder, so two
-  hard links can account for two listed paths, as they did when they were listed.
-- **Which listings?** The spec is taken to mean the output of `ls -lR`, from GNU, BSD or BusyBox.
+None.
 
 ## Rules that must always hold
 1. A difference smaller than the listing's precision is never reported as a change.
@@ -17,6 +12,10 @@
 6. The surviving tree and the listing are never modified.
 
 ## Other rules
+- A listing is the output of `ls -lR`, from GNU, BSD or BusyBox.
+- A difference is measured from what the listing prints. A size matches if it's less than one last
+  digit away, on either side. A time matches if it's inside the printed day, minute or second.
+- A present file is one name in one folder, so two hard links can account for two listed paths.
 - A file's kind, size, date and permissions are compared, a link's kind and target, and anything
   else's kind and permissions. Owners, link counts and device numbers aren't.
 - A present file that the listing doesn't mention isn't reported, so a renamed file is missing.
@@ -38,4 +37,6 @@
 - A folder that only a heading mentions is an entry on that heading's line. Rows for `.` and `..` aren't
   entries.
 - The rest of a name that was broken across lines is used to find the file, and is still shown as unread.
+- A row that stops before its name is unread, and so is the line after it. A piece of its date, or the
+  padding after it, isn't a name.
 - An empty listing is an error.

@@ -64,6 +64,16 @@ or else with 0. It exits with 2 if it can't run.
   for characters, in Windows-1252 or garbled from it, with composed or separate accents, with their
   spaces trimmed or run together, or broken across lines.
 
+## Wrapped listings
+Mail and editors wrap long lines. The later pieces of a line are shown as unread, and so is the whole
+of a row that stops before its name.
+
+A row that ends in `09:26:53 +0100` may have stopped before its name, or may be a file called `+0100`.
+If an unread line follows that could finish it, it's taken to have stopped, unless at least as many
+rows plainly have the shorter date. A row that ends in padding before such a line has always stopped.
+So a file that's really called `+0100`, `02:04` or ` ` can go unread, but isn't called missing on a guess.
+
+## Speed
 500,000 entries take about 3 s and 500 MB. Names that were all printed alike are compared in pairs, so
 10,000 of them in one folder take 2 s, and 30 such folders of 30 such folders take 10 s. If their sizes and
 dates are alike too, memory grows with the pairs: 170 MB for 3,000.

@@ -1,7 +1,7 @@
 // The lines that say which folder the next rows are in, such as "./photos/2009:".
 import unicode
 import ./quoting
-import ./rows { Row }
+import ./rows
 import ./sizes
 
 // Where a path starts, if it begins with . or /.
@@ -19,18 +19,20 @@ const total_words: List<Text> = [
   "总用量", "总计", "összesen", "yhteensä",
 ]
 
-// Returns the shape of each line. `table_rows` has an item for each too.
-pub fn classify(lines: [Text], table_rows: [Row?]) -> List<Shape> {
-  require table_rows.size == lines.size
+// Returns the shape of each line.
+pub fn classify(lines: [Text], found: rows.Table) -> List<Shape> {
+  require found.rows.size == lines.size
   claim result.size == lines.size
   claim every at, shape in result {
     if shape is :blank { lines[at].trim().is_empty() }
   }
 
-  shapes = List.filled_by(lines.size, at => if table_rows[at] is none {
-    shape_of(lines[at])
-  } else {
-    :row
+  shapes = List.filled_by(lines.size, at => {
+    if found.rows[at] is not none { return :row }
+
+    // Either piece of a row that was wrapped before its name could look like a heading.
+    is_piece = found.nameless.has(at) or (found.nameless.has(at - 1) and not lines[at].is_blank())
+    if is_piece { :other } else { shape_of(lines[at]) }
   })
 
   has_totals = shapes.has(:total)

@@ -2,7 +2,7 @@ import ./rows
 
 const row = "-rw-r--r-- 1 ann 5 Mar 14  2009 a:"
 
-fn shapes(lines: List<Text>) -> List<Shape> { classify(lines, rows.read(lines).rows) }
+fn shapes(lines: List<Text>) -> List<Shape> { classify(lines, rows.read(lines)) }
 
 fn letters(lines: List<Text>) -> Text {
   shapes(lines)

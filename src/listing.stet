@@ -58,7 +58,7 @@ pub fn read(lines: [Text]) -> Listing {
   }
 
   found = rows.read(lines)
-  shapes = headings.classify(lines, found.rows)
+  shapes = headings.classify(lines, found)
   top = headings.top_path(shapes)
   var outline = Outline {
     top,
@@ -69,7 +69,7 @@ pub fn read(lines: [Text]) -> Listing {
     ),
   }
 
-  outline.place_first_rows(shapes, found.rows)
+  outline.place_first_rows(shapes, found)
   var roles = List<Role>()
   for at, shape in shapes {
     invariant roles.size == at
@@ -88,11 +88,13 @@ pub fn read(lines: [Text]) -> Listing {
 
 // Finds the folder of any rows that come before the first heading. If one of them is a folder, that
 // heading is for it. If none is, they're ls's own operands, or else the listing's start is lost.
-fn Outline.place_first_rows(edit self, shapes: [Shape], table_rows: [Row?]) {
+fn Outline.place_first_rows(edit self, shapes: [Shape], found: rows.Table) {
   (at, heading) = headings.first_heading(shapes) else return
-  folder_names =
-    table_rows[..at].filter_map(row => if row?.kind is some(:folder) { row?.name } else { none })
-  if folder_names.any(name => not is_dot(name.trim_suffix("/"))) and heading.path.size > @top.size {
+  has_folder = found.nameless.any((index, kind) => index < at and kind is :folder)
+    or found.rows[..at].any(
+      row => row is some(r) and r.kind is :folder and not is_dot(r.name.trim_suffix("/"))
+    )
+  if has_folder and heading.path.size > @top.size {
     _ = @open(at + 1, heading, heading.path.size - 1)
     @heading_line = 0
   } else if heading.anchor is not none {

@@ -29,21 +29,48 @@ pub data Row {
   was_aligned: Bool = false,  // a space before the name was taken for padding
 }
 
-// `rows` has an item for each line. `layout` is the commonest one.
-pub data Table { layout: Layout?, rows: List<Row?> }
+// `rows` has an item for each line. `layout` is the commonest one. `nameless` has the index and the
+// kind of each row that was wrapped before its name, and so is none in `rows`.
+pub data Table { layout: Layout?, rows: List<Row?>, nameless: Map<Int, FileKind> }
 
-data Reading { layout: Layout, row: Row }
+// A reading is nameless if its name only starts on a later line.
+data Reading { layout: Layout, row: Row, is_nameless: Bool = false }
+
+data Votes { all: Int = 0, with_names: Int = 0 }
+
+// The most votes come first. Rows that have their names settle a tie, as they're the surer.
+fn Votes.rank(self) -> (Int, Int) { (-@all, -@with_names) }
 
 // A line can have several readings, as when its owner is called jan or its name begins with a time.
 // So each line votes for its likeliest layout, and then takes whichever of its own has most votes.
 pub fn read(lines: [Text]) -> Table {
-  var votes = Map<Layout, Int>()
-  for line in lines {
-    if readings(line).first() is some(likeliest) { votes.increment(likeliest.layout) }
+  var votes = Map<Layout, Votes>()
+  for at in 0..lines.size {
+    options = readings_in_context(lines[at], lines[at + 1..])
+    likeliest = options.first() else continue
+    if not likeliest.is_nameless {
+      edit count = votes.get_or_insert(likeliest.layout, Votes {})
+      count.all += 1
+      count.with_names += 1
+      continue
+    }
+
+    // A space may have been trimmed at the break, which leaves the number of columns in doubt.
+    alike = options.filter(option => option.layout.style == likeliest.layout.style)
+    for layout in Set.of(alike.map(option => option.layout)) {
+      votes.get_or_insert(layout, Votes {}).all += 1
+    }
   }
 
-  layout = votes.entry_list().max_by(vote => vote.value)?.key
-  var found = lines.map(line => choose(readings(line), votes, try layout)), start = 0
+  usual = votes.entry_list().min_by(vote => vote.value.rank())?.key
+  var nameless = Map<Int, FileKind>(), start = 0
+  var found = List.filled_by(lines.size, at => {
+    chosen = try choose(readings_in_context(lines[at], lines[at + 1..]), votes, try usual)
+    if not chosen.is_nameless { return chosen.row }
+    nameless[at] = chosen.row.kind
+    none
+  })
+
   for at in 0..=lines.size {
     if at == lines.size or (found[at] is none and not lines[at].is_blank()) {
       remove_alignment(edit found[start..at])
@@ -51,7 +78,11 @@ pub fn read(lines: [Text]) -> Table {
     }
   }
 
-  Table { layout, rows: found }
+  Table {
+    layout: if found.any(row => row is not none) { usual } else { none },
+    rows: found,
+    nameless,
+  }
 }
 
 // If ls quotes some of a folder's names, it puts a space before the others, to line them up.
@@ -73,9 +104,9 @@ fn is_quoted_for_a_reason(name: Str) -> Bool {
   rest.first() != name[0] or rest.get(1) is some('$' | '\\')
 }
 
-fn choose(options: [Reading], votes: Map<Layout, Int>, usual: Layout) -> Row? {
-  chosen = try options.min_by(option => -(votes.get(option.layout) else 0))
-  if is_cut_short(chosen.layout.style, usual.style) { none } else { chosen.row }
+fn choose(options: [Reading], votes: Map<Layout, Votes>, usual: Layout) -> Reading? {
+  chosen = try options.min_by(option => (votes.get(option.layout) else Votes {}).rank())
+  if is_cut_short(chosen.layout.style, usual.style) { none } else { chosen }
 }
 
 // A damaged date can look like a shorter style, which would leave its end in the name.
@@ -83,6 +114,37 @@ table is_cut_short(found: dates.Style, usual: dates.Style) -> Bool {
   :old_iso  | :long_iso or :full_iso => true
   :long_iso | :full_iso              => true
   _         | _                      => false
+}
+
+// Like `readings`, but adds those in which the line was wrapped before its name.
+fn readings_in_context(line: Str, later: [Text]) -> List<Reading> {
+  own = readings(line)
+  if own.is_empty() and not has_mode(line) { return own }
+  at = find_piece(later) else return own
+
+  // The next piece may only finish the date, and leave the name to the one after it.
+  after = later[at + 1..]
+  rest: Text = find_piece(after).map(next => "{later[at]} {after[next]}") else later[at]
+  nameless = ["", " "].flat_map(joint => {
+    whole = line + joint + rest
+    readings(whole)
+      .filter(reading => whole.size - reading.row.name.trim_start().size >= line.size)
+      .map(reading => Reading { ..reading, is_nameless: true })
+  })
+
+  (nameless + own).sorted_by(reading => reading.layout.between)
+}
+
+// Finds the next line that isn't blank, unless it's a row or a heading of its own.
+fn find_piece(later: [Text]) -> Size? {
+  at = try later.find_where(line => not line.is_blank())
+  line = later[at]
+  is_heading = line.trim_end().ends_with(":") and (at > 0 or line.has('/'))
+  if is_heading or has_mode(line) { none } else { at }
+}
+
+fn has_mode(line: Str) -> Bool {
+  line.words_n(4).first_items(3).any(word => parse_mode(word) is not none)
 }
 
 // Returns every way to read the line, with the earliest and then the longest date first.

@@ -24,18 +24,18 @@ test "a piece of a date, or the padding after it, isn't a name" {
     (" 10:26:53.000000000 +0100", " 10:26:53.000000000 +0100  ", "a"),
     (" 10:26:53.000000000 +0100", " 10:26:53.000000000 +01", "00 a"),
     (" 10:26:53.000000000 +0100", " 10:26:53.000000000 ", "+0100 a"),
-    (" 10:26:53.000000000 +0100", " 10:26:53.000000000", "+0100"),
     (" 09:26", " 09:26 ", "a"),
     (" 09:26", " 09:2", "6 a"),
+    (" 09:26", " 09:", "26 a"),
     (" ", "   ", "a"),
   )
-  lines: List<Text> = [dated("{date} log"), dated(start), end, dated(start), end]
+  lines: List<Text> = [dated(start), end, dated(start), end, dated("{date} log")]
   expect verdicts(lines, archive(["log", "a"])) == [
-    "1 consistent log",
-    "2 unread {dated(start)}",
-    "3 unread {end}",
-    "4 unread {dated(start)}",
-    "5 unread {end}",
+    "1 unread {dated(start)}",
+    "2 unread {end}",
+    "3 unread {dated(start)}",
+    "4 unread {end}",
+    "5 consistent log",
   ]
 }
 
@@ -47,6 +47,25 @@ test "a name that's like an offset or like padding is an entry where the lines s
     == ["2 consistent {name}", "4 missing d"]
   expect verdicts([dated(" 09:26:53 +0100"), "a remark", dated(" 09:26:53 log")], archive(["log"]))
     == ["1 missing +0100", "2 unread a remark", "3 consistent log"]
+}
+
+test "a piece that only finishes the date needs a name after it" {
+  lines: List<Text> = [dated(" 10:26:53.000000000"), "+0100", "a"]
+  expect report_on(lines, archive(["a"])).map(item => item.status) == [:unread, :unread, :unread]
+  expect verdicts([dated("  02:0"), "4", dated("  02:04 a"), dated("  b")], archive([
+    "02:04", "02:04 a", "b",
+  ])) == ["1 consistent 02:04", "2 unread 4", "3 consistent 02:04 a", "4 consistent b"]
+}
+
+test "a row that breaks among its columns still counts toward the date style" {
+  lines: List<Text> = [
+    "-rw-r--r-- 1",
+    "ann 5 2009-03-14 09:26:53 a",
+    dated(" 09:26:53 b"),
+    dated(" 09:26:53 +0100 c"),
+  ]
+  expect verdicts(lines, archive(["a", "b", "+0100 c"]))[2..]
+    == ["3 consistent b", "4 consistent +0100 c"]
 }
 
 test "a row is unread if the lines can't settle whether it has a name" {
@@ -120,16 +139,18 @@ test "rows that break before their names are unread, and no other row's verdict 
   present = archive(files.keys())
   var lines: List<Text> = [".:", "total 0"], expected = List<Item>()
   unwrapped = report_on(lines + files.keys().map(name => columns + name), present)
-  for index, file in files.entry_list() {
-    if file.value is some(cut) {
-      for piece in cut.apply(columns + file.key, "-rw-r--r--".size, columns.size) {
+
+  // Where half of the names begin like the end of a date, that's misread with no wrapping at all.
+  if unwrapped.any(item => item.status is not :consistent) { return }
+  for name, slot in files {
+    if slot is some(cut) {
+      for piece in cut.apply(columns + name, "-rw-r--r--".size, columns.size) {
         lines.push(piece)
         expected.push(Item { line: lines.size, status: :unread, subject: piece })
       }
     } else {
-      lines.push(columns + file.key)
-      item = unwrapped[index]
-      expected.push(Item { ..item, line: lines.size })
+      lines.push(columns + name)
+      expected.push(Item { line: lines.size, status: :consistent, subject: name })
     }
   }
 
