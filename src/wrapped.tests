@@ -1,8 +1,8 @@
 // Listings that mail or an editor has wrapped.
 import system
 import ./report { Item }
-import ./samples { a_file, a_folder, report_on, tree_of }
-import ./tree { Tree }
+import ./samples { a_file, a_folder, a_link, file, folder, link, report_on, tree_of }
+import ./tree { Facts, Tree }
 
 // Returns a tree of these paths. One that ends with a slash is a folder.
 fn archive(paths: List<Text>) -> Tree {
@@ -78,6 +78,30 @@ test "the top is still found when its only folder's row stops before the name" {
   lines: List<Text> = ["total 8", dated(" 09:26 log"), row, "boats", "", "./boats:", "total 0"]
   expect verdicts(lines, archive(["log", "boats/"]))
     == ["2 consistent log", "3 unread {row}", "4 unread boats", "6 consistent boats"]
+}
+
+test "a name is found however it was broken" {
+  (name, pieces): (Text, List<Text>) = each(
+    ("boat house rebuilding", ["boat", "house re", "building"]),
+    ("boat house rebuilding", ["bo", "at", "house", "re", "build", "in", "g"]),
+    ("café", [system.decode_file_name([0x63, 0x61, 0x66, 0xc3]), system.decode_file_name([0xa9])]),
+    ("boathouse", ["boat\u{1b}[", "0mhouse"]),
+    ("see also:", ["see", "also:"]),
+    ("grand total 2004", ["grand", "total 2004"]),
+  )
+  lines: List<Text> = [".:", "total 4", file(pieces[0])]
+  expect verdicts(lines + pieces[1..], archive([name]))[0] == "3 consistent {name}"
+}
+
+test "a link's target is found however it was broken" {
+  expect verdicts([link("a ->", 4), "bo", "at"], tree_of([("a", a_link("boat"))]))[0]
+    == "1 consistent a"
+}
+
+test "the marks of -F are still seen when a folder's is on the next line" {
+  present = tree_of([("boats", a_folder()), ("run", Facts { ..a_file(), permissions: 0o755 })])
+  expect verdicts([folder("bo"), "ats/", "-rwxr-xr-x 1 ann 5 Mar 14  2009 run*"], present)
+    == ["1 consistent boats", "2 unread ats/", "3 consistent run"]
 }
 
 // Names are made of these, which are chosen to look like other parts of a listing.
