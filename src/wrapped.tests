@@ -180,3 +180,85 @@ test "rows that break before their names are unread, and no other row's verdict 
 
   expect report_on(lines, present) == expected
 }
+
+type Quoting = literal | questions | escapes | double_quotes | shell
+data Style { date: Date, quoting: Quoting, marks: Bool }
+type Content = file | program | link(Word) | folder
+
+fn Content.facts(self) -> Facts {
+  match self {
+    :file => a_file()
+    :program => Facts { ..a_file(), permissions: 0o755 }
+    :link(target) => a_link(target.text)
+    :folder => a_folder()
+  }
+}
+
+fn escaped(name: Str, space: Str) -> Text {
+  name.bytes
+    .map(byte => match byte {
+      ' ' => Text(space)
+      128..=255 => "\\{Int(byte).to_radix(8, 3)}"
+      else => "{Char(byte)}"
+    })
+    .join("")
+}
+
+fn Style.quote(self, name: Str) -> Text {
+  match @quoting {
+    :literal => name
+    :questions => name.bytes.map(byte => if byte > 127 { '?' } else { byte }).utf8_lossy()
+    :escapes => escaped(name, "\\ ")
+    :double_quotes => "\"{escaped(name, " ")}\""
+    :shell if name.has('\'') => "\"{name}\""
+    :shell => if name.has(' ') { "'{name}'" } else { name }
+  }
+}
+
+fn Style.row(self, name: Str, content: Content) -> Text {
+  (mode, ending): (Str, Text) = match content {
+    :file => ("-rw-r--r--", "")
+    :program => ("-rwxr-xr-x", if @marks { "*" } else { "" })
+    :link(target) => ("lrwxrwxrwx", " -> {@quote(target.text)}")
+    :folder => ("drwxr-xr-x", if @marks { "/" } else { "" })
+  }
+
+  "{mode} 1 ann crew {content.facts().size} {@date.text} {@quote(name)}{ending}"
+}
+
+type Width = Int where 72 <= it <= 80
+data Wrapper { width: Width, prefers_spaces: Bool, trims: Bool }
+
+// Counts bytes, as fold does.
+fn Wrapper.wrap(self, line: Str) -> List<Text> {
+  var pieces = List<Text>(), rest = system.raw_name_bytes(line)
+  while rest.size > @width {
+    space = if @prefers_spaces { rest[..@width].find_last(' ') } else { none }
+    at = space.map(index => index + 1) else @width
+    pieces.push(system.decode_file_name(if @trims { rest[..at].trim_end() } else { rest[..at] }))
+    rest = if @trims { rest[at..].trim_start() } else { rest[at..] }
+  }
+
+  pieces + [system.decode_file_name(rest)]
+}
+
+fn expect_no_loss(lines: List<Text>, present: Tree, wrapper: Wrapper) {
+  // Where half of the names begin like the end of a date, that's misread with no wrapping at all.
+  if report_on(lines, present).any(item => item.status is :changed | :missing) { return }
+  wrapped = lines.flat_map(line => wrapper.wrap(line))
+  expect report_on(wrapped, present).filter(item => item.status is :changed | :missing) == []
+}
+
+test "wrapping an untouched folder's listing makes nothing missing or changed" (
+  drawn: List<(Name, Content)>,
+  style: Style,
+  wrapper: Wrapper,
+) {
+  files = Map.of(drawn, ((name, content)) => (name.text(), content))
+  start: List<Text> = [".:", "total 0"]
+  expect_no_loss(
+    start + files.map((name, content) => style.row(name, content)),
+    tree_of(files.map((name, content) => (Text(name), content.facts()))),
+    wrapper,
+  )
+}
