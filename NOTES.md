@@ -37,6 +37,8 @@ None.
 - A folder that only a heading mentions is an entry on that heading's line. Rows for `.` and `..` aren't
   entries.
 - The rest of a name that was broken across lines is used to find the file, and is still shown as unread.
+  Each break may be inside a word or at a space. If a piece looks like a heading or a total, the rows
+  after it in that folder are impossible to judge.
 - A row that stops before its name is unread, and so is the line after it. A piece of its date, or the
   padding after it, isn't a name.
 - An empty listing is an error.

@@ -12,7 +12,16 @@ pub type Anchor = here | root
 pub data Heading { path: List<Text>, literal: List<Text>, is_quoted: Bool, anchor: Anchor? }
 
 // Any line can end in a colon, so a `possible` heading has to name a listed folder to be believed.
-pub type Shape = blank | total | row | heading(Heading) | possible(Heading) | other
+// A `stray` one is never believed. A `nameless` line is a row that was wrapped before its name.
+pub type Shape =
+  | blank
+  | total
+  | row
+  | nameless
+  | heading(Heading)
+  | possible(Heading)
+  | stray
+  | other
 
 const total_words: List<Text> = [
   "total", "totale", "totaal", "totalt", "insgesamt", "gesamt", "razem", "celkem", "итого", "合計",
@@ -29,10 +38,14 @@ pub fn classify(lines: [Text], found: rows.Table) -> List<Shape> {
 
   shapes = List.filled_by(lines.size, at => {
     if found.rows[at] is not none { return :row }
+    if found.nameless.has(at) { return :nameless }
 
-    // Either piece of a row that was wrapped before its name could look like a heading.
-    is_piece = found.nameless.has(at) or (found.nameless.has(at - 1) and not lines[at].is_blank())
-    if is_piece { :other } else { shape_of(lines[at]) }
+    // The rest of such a row could look like a heading or a total.
+    if found.nameless.has(at - 1) and not lines[at].is_blank() {
+      :other
+    } else {
+      shape_of(lines[at])
+    }
   })
 
   has_totals = shapes.has(:total)
@@ -42,11 +55,18 @@ pub fn classify(lines: [Text], found: rows.Table) -> List<Shape> {
 
   List.filled_by(shapes.size, at => {
     :possible(heading) = shapes[at] else return shapes[at]
+    next = shapes[at + 1..].first_where(shape => shape is not :blank) else :other
+
+    // With no blank line before it and no total after it, a lone name is the end of a row.
+    is_in_section = at > first_content and shapes[at - 1] is not :blank
+    if has_totals and is_in_section and next is not :total and not lines[at].has('/') {
+      return :stray
+    }
+
     if needs_anchor and heading.anchor is none { return :possible(heading) }
 
     // This could be the second half of a heading that was broken across lines.
     if at > first_content and shapes[at - 1] is :other { return :possible(heading) }
-    next = shapes[at + 1..].first_where(shape => shape is not :blank) else :other
     if next is :total or (next is :row and not has_totals) {
       :heading(heading)
     } else {
@@ -55,7 +75,7 @@ pub fn classify(lines: [Text], found: rows.Table) -> List<Shape> {
   })
 }
 
-fn shape_of(line: Str) -> Shape {
+pub fn shape_of(line: Str) -> Shape {
   claim (result is :blank) == line.trim().is_empty()
 
   text = line.trim()

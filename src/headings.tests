@@ -10,8 +10,10 @@ fn letters(lines: List<Text>) -> Text {
       :blank => "_"
       :total => "t"
       :row => "r"
+      :nameless => "n"
       :heading(_) => "H"
       :possible(_) => "h"
+      :stray => "s"
       :other => "?"
     })
     .join("")
@@ -33,7 +35,7 @@ test "a heading is sure when a folder's contents follow it" {
 
 test "remarks and broken headings are only possible ones" {
   expect letters(["Here it is:", "total 4", row, "./a:", "total 0"]) == "htrHt"
-  expect letters(["a:", "total 4", row, "Page 2:", row]) == "Htrhr"
+  expect letters(["a:", "total 4", row, "Page 2:", row]) == "Htrsr"
   expect letters(["a:", "total 4", "a/new", "line:", "total 0"]) == "Ht?ht"
 }
 

@@ -5,6 +5,7 @@ import ./headings { Heading, Shape }
 import ./names
 import ./rows { Row }
 import ./spelling
+import ./wrapping
 
 // `inside` holds the index of an earlier entry. A row's place is `unknown` if its heading was lost.
 pub type Place = top | inside(Size) | unknown
@@ -64,9 +65,7 @@ pub fn read(lines: [Text]) -> Listing {
     top,
     path: top,
     folders: Folders.new(shapes),
-    may_have_marks: not found.rows.any(
-      row => row is some(r) and r.kind is :folder and not r.name.has('/')
-    ),
+    may_have_marks: may_have_marks(lines, shapes, found.rows),
   }
 
   outline.place_first_rows(shapes, found)
@@ -76,7 +75,7 @@ pub fn read(lines: [Text]) -> Listing {
 
     roles.push(
       if found.rows[at] is some(row) {
-        outline.add_row(at + 1, lines[at], row, continuation(lines[at + 1..], shapes[at + 1..]))
+        outline.add_row(at + 1, lines[at], row, wrapping.continuation(lines, shapes, at))
       } else {
         outline.add_other(at + 1, shape)
       }
@@ -104,18 +103,18 @@ fn Outline.place_first_rows(edit self, shapes: [Shape], found: rows.Table) {
 
 fn is_dot(name: Str) -> Bool { name is "." | ".." }
 
-// Returns the unreadable lines that come next, which may be the rest of a name that has a line
-// break in it, or that an editor wrapped.
-fn continuation(lines: [Text], shapes: [Shape]) -> List<Text> {
-  var rest = List<Text>(), size = 0
-  for at, shape in shapes {
-    if shape is :blank { continue }
-    size += lines[at].size + 1
-    if shape is not :other or size > names.max_written_name { break }
-    rest.push(lines[at])
+// Returns false if some folder's name has no slash after it, as it would with -F or -p.
+fn may_have_marks(lines: [Text], shapes: [Shape], table_rows: [Row?]) -> Bool {
+  for at, slot in table_rows {
+    if slot is some(row)
+        and row.kind is :folder
+        and not row.name.has('/')
+        and not wrapping.continuation(lines, shapes, at).any(piece => piece.ends_with("/")) {
+      return false
+    }
   }
 
-  rest
+  true
 }
 
 fn Outline.add_row(edit self, line: Int, text: Str, row: Row, rest: [Text]) -> Role {
@@ -125,9 +124,10 @@ fn Outline.add_row(edit self, line: Int, text: Str, row: Row, rest: [Text]) -> R
   @has_content = true
   var readings = names.readings(row, @may_have_marks)
   for count in 1..=rest.size {
-    for joint in ["\n", " ", ""] {
-      name = row.name + joint + rest[..count].join(joint)
-      readings.append(names.readings(Row { ..row, name }, @may_have_marks))
+    for name in wrapping.joins(row.name, rest[..count]) {
+      for reading in names.readings(Row { ..row, name }, @may_have_marks) {
+        readings.push(names.Reading { ..reading, is_joined: true })
+      }
     }
   }
 
@@ -136,8 +136,8 @@ fn Outline.add_row(edit self, line: Int, text: Str, row: Row, rest: [Text]) -> R
 
   // Two files in one folder can only be printed alike if some of their characters were lost.
   first = @seen.get_or_insert((@place, text), line)
-  may_be_twin =
-    first > @heading_line and (spelling.has_replacement(row.name) or not rest.is_empty())
+  goes_on = rest.first() is some(piece) and headings.shape_of(piece) is :other
+  may_be_twin = first > @heading_line and (spelling.has_replacement(row.name) or goes_on)
   if first != line and @place is not :unknown and not may_be_twin {
     @has_repeats = true
     return :repeat(first)
@@ -154,7 +154,7 @@ fn Outline.add_other(edit self, line: Int, shape: Shape) -> Role {
 
   match shape {
     :blank => :blank
-    :row | :other => :unread
+    :row | :nameless | :other => :unread
     :total => {
       if @has_content { @place = :unknown }  // A second total has lost its heading.
       @has_content = true
@@ -166,6 +166,9 @@ fn Outline.add_other(edit self, line: Int, shape: Shape) -> Role {
         return @open(line, heading, heading.path.size)
       }
 
+      @add_other(line, :stray)
+    }
+    :stray => {
       if @has_content { @place = :unknown }
       :unread
     }

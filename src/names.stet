@@ -11,7 +11,12 @@ const arrow = " -> "
 pub const max_written_name = 8 * 255
 
 // `targets` has the ways to read where a link leads, and is empty if the row doesn't say.
-pub data Reading { name: Text, targets: List<Text> = [], has_wrong_length: Bool = false }
+pub data Reading {
+  name: Text,
+  targets: List<Text> = [],
+  has_wrong_length: Bool = false,
+  is_joined: Bool = false,  // it takes in some of the lines after the row
+}
 
 // A link's size only rules out a reading if the listing counts bytes, which is worked out later.
 pub fn Reading.is_possible(self, units: Units) -> Bool { not @has_wrong_length or units.bare != 1 }

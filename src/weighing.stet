@@ -2,6 +2,7 @@
 import ./details { Assumptions, Differences }
 import ./listing { Listing, Place }
 import ./lookup { Index, Manner }
+import ./spelling
 import ./tree { Tree }
 
 // How much of a folder's contents is looked at to tell it from others that are spelled alike. If
@@ -54,7 +55,29 @@ pub fn Evidence.best_choice(
     if scores[at] == score { best.push(file) }
   }
 
+  if manner is :exactly and @may_be_only_a_piece(folder, entry, best[0], is_free) { return none }
   Choice { entry, score, files: best }
+}
+
+// The start of a broken name can spell one file exactly, while the whole name spells another
+// loosely. If the first contradicts the row, they have to be weighed together.
+fn Evidence.may_be_only_a_piece(
+  self,
+  folder: Size,
+  entry: Size,
+  exact: Size,
+  is_free: fn(Size) -> Bool,
+) -> Bool {
+  readings = @listed.entries[entry].readings
+  readings.any(reading => reading.is_joined)
+    and @differences(entry, exact) is some(found)
+    and found.is_change()
+    and @find(folder, entry, :loosely, file => file != exact and is_free(file)).any(file => {
+      readings.any(
+        reading => reading.is_joined
+          and spelling.may_stand_for(reading.name, @present.nodes[file].name)
+      )
+    })
 }
 
 // Like `find`, but if some files have the right size, it leaves out the rest. Those would score

@@ -93,6 +93,17 @@ test "a name is found however it was broken" {
   expect verdicts(lines + pieces[1..], archive([name]))[0] == "3 consistent {name}"
 }
 
+test "a piece of a name isn't taken for the heading of a listed folder" {
+  lines: List<Text> = [".:", "total 8", folder("boats"), file("two"), "boats:", file("log")]
+  expect verdicts(lines, archive(["boats/", "two boats:", "log"]))
+    == ["3 consistent boats", "4 consistent two boats:", "5 unread boats:", "6 unknown log"]
+}
+
+test "a name's first piece doesn't take a file that contradicts it, if the whole name fits another" {
+  expect verdicts([folder("boats"), "??t??"], archive(["boats", "boats été/"]))[0]
+    == "1 consistent boats été"
+}
+
 test "a link's target is found however it was broken" {
   expect verdicts([link("a ->", 4), "bo", "at"], tree_of([("a", a_link("boat"))]))[0]
     == "1 consistent a"

@@ -1,0 +1,45 @@
+// Puts back together a line that was broken, by an editor's wrapping or by a line break in a name.
+import system
+import ./headings { Shape }
+import ./names
+import ./paste
+
+// Each break doubles the ways to join the pieces. Past this many, they're taken to be all alike.
+const max_mixed_breaks = 6
+
+// Returns the lines after the row at this index that may be the rest of its name.
+pub fn continuation(lines: [Text], shapes: [Shape], row: Size) -> List<Text> {
+  var rest = List<Text>(), size = 0
+  for at in row + 1..shapes.size {
+    if shapes[at] is :blank { continue }
+    size += lines[at].size + 1
+
+    // A piece can look like a heading or a total, but ls puts a blank line before a real section.
+    is_adjacent = at == row + 1 + rest.size
+    is_piece =
+      shapes[at] is :other or (is_adjacent and shapes[at] is :possible(_) | :stray | :total)
+    if not is_piece or size > names.max_written_name { break }
+    rest.push(lines[at])
+  }
+
+  rest
+}
+
+// Returns what a line may have been before it was broken into `first` and `rest`. Each break may
+// have been inside a word, or at a space that was trimmed.
+pub fn joins(first: Str, rest: [Text]) -> List<Text> {
+  var found = ["\n", " ", ""].map(joint => first + joint + rest.join(joint))
+  if rest.size <= max_mixed_breaks {
+    for spaces in 1..(1 << rest.size) - 1 {
+      var joined = Text(first)
+      for at, piece in rest {
+        joined.add(if (spaces >> at) % 2 == 1 { " {piece}" } else { piece })
+      }
+
+      found.push(joined)
+    }
+  }
+
+  // A break may have split a character's bytes, or a color code.
+  found.map(text => paste.without_colors(system.decode_file_name(system.raw_name_bytes(text))))
+}
