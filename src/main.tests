@@ -150,3 +150,136 @@ test "a file may be called +0100" with scenarios {
     """
   expect_report(text, files, 0, expected)
 }
+
+test "a folder whose row is wrapped is one entry, under its whole name" with scenarios {
+  text = """
+    .:
+    total 4
+    drwxr-xr-x 2 crew crew 4096 Mar 14  2009 Committee minutes and correspondence 19
+    98-2004
+
+    ./Committee minutes and correspondence 1998-2004:
+    total 4
+    -rw-r--r-- 1 crew crew    4 Mar 14  2009 agm.doc
+    """
+  files: [(Str, [u8]); 1] = [
+    ("archive/Committee minutes and correspondence 1998-2004/agm.doc", "abc\n"),
+  ]
+  expected = """
+    {preface_for("Mar 14 09:26, or Mar 14 2009")}
+    3\tconsistent\tCommittee minutes and correspondence 1998-2004
+    4\tunread\t98-2004
+    8\tconsistent\tCommittee minutes and correspondence 1998-2004/agm.doc
+    # Entries: 2 consistent, 0 changed, 0 missing, 0 impossible to judge. Other lines: 0 repeated, 1 unread.
+
+    """
+  expect_report(text, files, 3, expected)
+}
+
+test "a wrapped folder's contents are judged" with scenarios {
+  text = """
+    .:
+    total 4
+    drwxr-xr-x 2 crew crew 4096 Mar 14  2009 Committee minutes and{" "}
+    correspondence 1998-2004
+
+    ./Committee minutes and correspondence 1998-2004:
+    total 8
+    -rw-r--r-- 1 crew crew    4 Mar 14  2009 agm.doc
+    -rw-r--r-- 1 crew crew    9 Mar 14  2009 rota.doc
+    """
+  files: [(Str, [u8]); 1] = [
+    ("archive/Committee minutes and correspondence 1998-2004/agm.doc", "abcdef\n"),
+  ]
+  expected = """
+    {preface_for("Mar 14 09:26, or Mar 14 2009")}
+    3\tconsistent\tCommittee minutes and correspondence 1998-2004
+    4\tunread\tcorrespondence 1998-2004
+    8\tchanged\tCommittee minutes and correspondence 1998-2004/agm.doc\tsize was 4, now 7 bytes
+    9\tmissing\tCommittee minutes and correspondence 1998-2004/rota.doc
+    # Entries: 1 consistent, 1 changed, 1 missing, 0 impossible to judge. Other lines: 0 repeated, 1 unread.
+
+    """
+  expect_report(text, files, 1, expected)
+}
+
+test "a wrapped folder that's gone is missing once, under its whole name" with scenarios {
+  text = """
+    .:
+    total 8
+    drwxr-xr-x 2 crew crew 4096 Mar 14  2009 Committee minutes and
+    correspondence 1998-2004
+    -rw-r--r-- 1 crew crew    4 Mar 14  2009 log
+
+    ./Committee minutes and correspondence 1998-2004:
+    total 4
+    -rw-r--r-- 1 crew crew    4 Mar 14  2009 agm.doc
+    """
+  files: [(Str, [u8]); 1] = [("archive/log", "abc\n")]
+  expected = """
+    {preface_for("Mar 14 09:26, or Mar 14 2009")}
+    3\tmissing\tCommittee minutes and correspondence 1998-2004
+    4\tunread\tcorrespondence 1998-2004
+    5\tconsistent\tlog
+    9\tmissing\tCommittee minutes and correspondence 1998-2004/agm.doc\tits folder is missing
+    # Entries: 1 consistent, 0 changed, 2 missing, 0 impossible to judge. Other lines: 0 repeated, 1 unread.
+
+    """
+  expect_report(text, files, 1, expected)
+}
+
+test "a folder whose name is a wrapped row's first piece keeps its own entry" with scenarios {
+  text = """
+    .:
+    total 8
+    drwxr-xr-x 2 crew crew 4096 Mar 14  2009 Photographs of the boathouse
+    drwxr-xr-x 2 crew crew 4096 Mar 14  2009 Photographs of the boathouse{" "}
+    rebuilding
+
+    ./Photographs of the boathouse:
+    total 4
+    -rw-r--r-- 1 crew crew    4 Mar 14  2009 door.jpg
+
+    ./Photographs of the boathouse rebuilding:
+    total 4
+    -rw-r--r-- 1 crew crew    6 Mar 14  2009 roof.jpg
+    """
+  files: [(Str, [u8]); 2] = [
+    ("archive/Photographs of the boathouse/door.jpg", "abc\n"),
+    ("archive/Photographs of the boathouse rebuilding/roof.jpg", "abcde\n"),
+  ]
+  expected = """
+    {preface_for("Mar 14 09:26, or Mar 14 2009")}
+    3\tconsistent\tPhotographs of the boathouse
+    4\tconsistent\tPhotographs of the boathouse rebuilding
+    5\tunread\trebuilding
+    9\tconsistent\tPhotographs of the boathouse/door.jpg
+    13\tconsistent\tPhotographs of the boathouse rebuilding/roof.jpg
+    # Entries: 4 consistent, 0 changed, 0 missing, 0 impossible to judge. Other lines: 0 repeated, 1 unread.
+
+    """
+  expect_report(text, files, 3, expected)
+}
+
+test "a remark after a folder's row isn't part of its name" with scenarios {
+  text = """
+    .:
+    total 4
+    drwxr-xr-x 2 crew crew 4096 Mar 14  2009 boats
+    (the list goes on below)
+
+    ./boats:
+    total 4
+    -rw-r--r-- 1 crew crew    4 Mar 14  2009 log
+    """
+  files: [(Str, [u8]); 1] = [("archive/boats/log", "abc\n")]
+  expected = """
+    {preface_for("Mar 14 09:26, or Mar 14 2009")}
+    3\tconsistent\tboats
+    4\tunread\t(the list goes on below)
+    8\tconsistent\tboats/log
+    # Entries: 2 consistent, 0 changed, 0 missing, 0 impossible to judge. Other lines: 0 repeated, 1 unread.
+
+    """
+  expect_report(text, files, 3, expected)
+}

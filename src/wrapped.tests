@@ -115,6 +115,49 @@ test "the marks of -F are still seen when a folder's is on the next line" {
     == ["1 consistent boats", "2 unread ats/", "3 consistent run"]
 }
 
+test "a wrapped folder doesn't take its neighbor's heading, even if it's listed first" {
+  lines: List<Text> = [
+    ".:",
+    "total 8",
+    folder("boats"),
+    "1998",
+    folder("boats"),
+    "",
+    "./boats 1998:",
+    "total 0",
+    "",
+    "./boats:",
+    "total 4",
+    file("log"),
+  ]
+  expect verdicts(lines, archive(["boats/", "boats/log"]))
+    == ["3 missing boats 1998", "4 unread 1998", "5 consistent boats", "12 consistent boats/log"]
+}
+
+test "folders whose pieces are alike get their headings in order" {
+  lines: List<Text> = [".:", folder("a"), "b", folder("a"), "b", "", "./ab:", "", "./a  b:"]
+  expect verdicts(lines, archive([]))
+    == ["2 missing ab", "3 unread b", "4 missing a  b", "5 unread b"]
+}
+
+test "a remark doesn't take a heading from the folder that has that name" {
+  lines: List<Text> = [".:", folder("a"), "b", folder("a b"), "", "./a:", "", "./a b:"]
+  expect verdicts(lines, archive(["a/", "a b/"]))
+    == ["2 consistent a", "3 unread b", "4 consistent a b"]
+}
+
+test "a wrapped folder is known by the heading of one inside it, if its own is lost" {
+  lines: List<Text> = [".:", "total 4", folder("bo"), "ats", "", "./boats/old:", "total 0"]
+  expect verdicts(lines, archive(["boats/", "boats/old/"]))
+    == ["3 consistent boats", "4 unread ats", "6 consistent boats/old"]
+}
+
+test "a wrapped folder that was pasted twice is one entry" {
+  once: List<Text> = [".:", "total 4", folder("bo"), "ats", "", "./boats:", "total 4", file("log")]
+  expect report_on(once + once, archive(["boats/", "boats/log"])).map(item => item.status)
+    == [:consistent, :unread, :consistent, :repeated, :unread, :repeated]
+}
+
 // Names are made of these, which are chosen to look like other parts of a listing.
 table Word   | text: Str {
   plain      | "boats"
