@@ -171,6 +171,7 @@ table Word   | text: Str {
   dot        | "Co."
   accents    | "été"
   cyrillic   | "фото"
+  twin       | "дома"
   apostrophe | "crew's"
   spaced     | "a  b"
 }
@@ -236,7 +237,16 @@ test "rows that break before their names are unread, and no other row's verdict 
 }
 
 type Quoting = literal | questions | escapes | double_quotes | shell
-data Style { date: Date, quoting: Quoting, marks: Bool }
+
+// BSD prints no heading for the top.
+table Top  | path: Str    | has_heading: Bool {
+  here     | "."          | true
+  named    | "boats"      | true
+  absolute | "/srv/boats" | true
+  bsd      | "."          | false
+}
+
+data Style { date: Date, quoting: Quoting, marks: Bool, top: Top }
 type Content = file | program | link(Word) | folder
 
 fn Content.facts(self) -> Facts {
@@ -296,9 +306,13 @@ fn Wrapper.wrap(self, line: Str) -> List<Text> {
   pieces + [system.decode_file_name(rest)]
 }
 
+// Where half of the names begin like the end of a date, that's misread with no wrapping at all.
+fn is_misread(lines: [Text], untouched: Tree) -> Bool {
+  report_on(lines, untouched).any(item => item.status is :changed | :missing)
+}
+
 fn expect_no_loss(lines: List<Text>, present: Tree, wrapper: Wrapper) {
-  // Where half of the names begin like the end of a date, that's misread with no wrapping at all.
-  if report_on(lines, present).any(item => item.status is :changed | :missing) { return }
+  if is_misread(lines, present) { return }
   wrapped = lines.flat_map(line => wrapper.wrap(line))
   expect report_on(wrapped, present).filter(item => item.status is :changed | :missing) == []
 }
@@ -315,4 +329,86 @@ test "wrapping an untouched folder's listing makes nothing missing or changed" (
     tree_of(files.map((name, content) => (Text(name), content.facts()))),
     wrapper,
   )
+}
+
+data Drawn { parent: u8, name: Name, content: Content, is_deleted: Bool }
+data Planted { folder: Text, name: Text, content: Content, is_deleted: Bool }
+
+// A folder is "" for the top, and otherwise ends with a slash.
+fn Planted.path(self) -> Text { @folder + @name }
+
+// Puts each item in the top, or in one of the folders before it.
+fn plant(drawn: [Drawn]) -> List<Planted> {
+  var planted = List<Planted>()
+  for item in drawn {
+    folders = planted.filter(other => other.content is :folder)
+    parent = folders.get(Int(item.parent) % (folders.size + 1))
+    new = Planted {
+      folder: parent.map(above => "{above.path()}/") else "",
+      name: item.name.text(),
+      content: item.content,
+      is_deleted: item.is_deleted or parent?.is_deleted == true,
+    }
+
+    if not planted.any(other => other.path() == new.path()) { planted.push(new) }
+  }
+
+  planted
+}
+
+fn snapshot(planted: [Planted]) -> Tree {
+  tree_of(planted.map(item => (item.path(), item.content.facts())))
+}
+
+fn Style.list(self, planted: [Planted], folder: Str = "") -> List<Text> {
+  inside = planted.filter(item => item.folder == folder)
+  heading = @quote("{@top.path}/{folder}".trim_suffix("/"))
+  var lines = List<Text>()
+  if folder != "" { lines.push("") }
+  if folder != "" or @top.has_heading { lines.push("{heading}:") }
+  lines.push("total 0")
+  for item in inside { lines.push(@row(item.name, item.content)) }
+  for item in inside {
+    if item.content is :folder { lines.append(@list(planted, "{item.path()}/")) }
+  }
+
+  lines
+}
+
+test "breaking the names of folders only adds their later pieces to the report" (
+  drawn: List<Drawn>,
+  style: Style,
+  breaks: [(Break, Break?); 3],
+) {
+  planted = plant(drawn)
+  whole = style.list(planted)
+  if is_misread(whole, snapshot(planted)) { return }
+  present = snapshot(planted.filter(item => not item.is_deleted))
+  unwrapped = report_on(whole, present)
+  var lines = List<Text>(), expected = List<Item>()
+  for at, line in whole {
+    for item in unwrapped {
+      if item.line == at + 1 { expected.push(Item { ..item, line: lines.size + 1 }) }
+    }
+
+    pieces = if line.starts_with("d") { break_name(line, style, breaks[at % 3]) } else { [line] }
+    for index, piece in pieces {
+      lines.push(piece)
+      if index > 0 {
+        expected.push(Item { line: lines.size, status: :unread, subject: piece })
+      }
+    }
+  }
+
+  expect report_on(lines, present) == expected
+}
+
+// Breaks a folder's row once or twice, after its name has begun.
+fn break_name(line: Str, style: Style, breaks: (Break, Break?)) -> List<Text> {
+  name_start = "drwxr-xr-x 1 ann crew 4096 {style.date.text} ".size
+  pieces = breaks.0.apply(line, name_start + 1, line.size - 1)
+  size = system.raw_name_bytes(pieces[1]).size
+  second = breaks.1 else return pieces
+  if size < 2 { return pieces }
+  (pieces[..1] + second.apply(pieces[1], 1, size - 1)).filter(piece => not piece.is_blank())
 }
