@@ -38,7 +38,9 @@ None.
   entries.
 - The rest of a name that was broken across lines is used to find the file, and is still shown as unread.
   Each break may be inside a word or at a space. If a piece looks like a heading or a total, the rows
-  after it in that folder are impossible to judge.
+  after it in that folder are impossible to judge, unless a heading shows that it's part of the name.
+- A folder's wrapped row and its heading are one entry, on the row's first line, under the heading's
+  whole name. A heading belongs to an unbroken row that spells it before any wrapped one.
 - A row that stops before its name is unread, and so is the line after it. A piece of its date, or the
   padding after it, isn't a name.
 - An empty listing is an error.

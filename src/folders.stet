@@ -1,12 +1,20 @@
 // Finds the entry of the folder that a heading names, though its row may spell it differently.
-import ./headings { Shape }
+import ./headings { Heading, Shape }
 import ./listing { Place }
 import ./quoting
+import ./rows { Row }
 import ./spelling
+import ./wrapping
 
 // The folders that are spelled alike in one place, as d? and d? are. Their headings come in the
 // same order as their rows, so `visits` says whose turn it is.
 type Namesakes { entries: List<Size> = [], visits: Size = 0 }
+
+// A folder's name as the heading at this index has it.
+pub data Mention { at: Int, name: Text, literal: Text }
+
+// The heading that spells a row's name together with this many of the pieces after it.
+pub data WholeName { mention: Mention, pieces: Size }
 
 pub type Folders {
   headed: Set<List<Text>>,  // the paths that have a heading
@@ -15,18 +23,72 @@ pub type Folders {
   // The rows that no heading spells exactly, by their names with the spaces tidied. An editor trims
   // the end of a row, but a heading's colon protects it.
   unheaded: Map<(Place, Text), Text> = Map(),
+  // The headings that no unbroken row spells, by the folder above and the name with its spaces
+  // tidied. Only these can belong to a wrapped row.
+  rowless: Map<List<Text>, Map<Text, List<Mention>>> = Map(),
+  taken: Set<Mention> = Set(),  // those that a wrapped row has been joined to
 }
 
-pub fn Folders.new(shapes: [Shape]) -> Folders {
+pub fn Folders.new(shapes: [Shape], table_rows: [Row?], top: [Text]) -> Folders {
   var folders = Folders { headed: Set(), has_quotes: false }
-  for shape in shapes {
+  for at, shape in shapes {
     if shape is :heading(heading) | :possible(heading) {
+      folders.add_mentions(at, heading)
       _ = folders.headed.add(heading.path)
       if heading.is_quoted { folders.has_quotes = true }
     }
   }
 
+  var path = copy top
+  for at, shape in shapes {
+    if shape is :heading(heading) | :possible(heading) { path = heading.path }
+    if table_rows[at] is some(row)
+        and row.kind is :folder
+        and not (shapes.get(at + 1) is some(next) and wrapping.may_be_piece(next)) {
+      name = folders.name_of(row.name)
+      edit by_name = folders.rowless.get(path) else continue
+      edit mentions = by_name.get(spelling.tidy_spaces(name)) else continue
+      _ = mentions.remove(mentions.find_last_where(mention => mention.name == name) else continue)
+    }
+  }
+
   folders
+}
+
+// Notes the heading's folder, and any above it whose own headings are lost.
+fn Folders.add_mentions(edit self, at: Int, heading: Heading) {
+  for depth in reverse 0..heading.path.size {
+    name = heading.path[depth]
+    above = heading.path[..depth]
+    edit by_name = @rowless.get_or_insert(above, Map())
+    mention = Mention { at, name, literal: heading.literal[depth] }
+    by_name.get_or_insert(spelling.tidy_spaces(name), []).push(mention)
+    if @headed.has(above) { return }
+  }
+}
+
+fn Folders.name_of(self, written: Str) -> Text {
+  text = written.trim_suffix("/")
+  unquoted = if @has_quotes { quoting.unquote(text) } else { none }
+  unquoted else quoting.unescape(text) else text
+}
+
+// Finds the heading of a folder whose name may go on in `rest`. Its row is under the heading with
+// this path. The most pieces win, and rows that fit several headings take them in order.
+pub fn Folders.take_whole_name(edit self, path: [Text], first: Str, rest: [Text]) -> WholeName? {
+  by_name = try @rowless.get(path)
+  for pieces in reverse 1..=rest.size {
+    var fitting = List<Mention>()
+    for written in wrapping.joins(first, rest[..pieces]) {
+      fitting.extend(by_name.get(spelling.tidy_spaces(@name_of(written))) else continue)
+    }
+
+    mention = fitting.min_by(mention => (@taken.has(mention), mention.at)) else continue
+    _ = @taken.add(mention)
+    return WholeName { mention, pieces }
+  }
+
+  none
 }
 
 pub fn Folders.add(edit self, place: Place, name: Str, entry: Size) {
@@ -35,9 +97,7 @@ pub fn Folders.add(edit self, place: Place, name: Str, entry: Size) {
 
 // Adds a row that's under the heading with this path.
 pub fn Folders.add_row(edit self, place: Place, path: [Text], written: Str, entry: Size) {
-  text = written.trim_suffix("/")
-  unquoted = if @has_quotes { quoting.unquote(text) } else { none }
-  name: Text = unquoted else quoting.unescape(text) else text
+  name = @name_of(written)
   @add(place, name, entry)
   if not @headed.has(path + [name]) { @unheaded[(place, spelling.tidy_spaces(name))] = name }
 }

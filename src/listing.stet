@@ -34,12 +34,14 @@ type Outline {
   may_have_marks: Bool,
   entries: List<Entry> = [],
   folders: Folders,
-  seen: Map<(Place, Text), Int> = Map(),  // the first line that had each text
+  // The first line that had each text, and each whole name if it was wrapped.
+  seen: Map<(Place, Text, Text?), Int> = Map(),
   place: Place = :top,
   path: List<Text>,  // of that place, as its heading has it
   heading_line: Int = 0,
   has_repeats: Bool = false,
   has_content: Bool = false,  // whether a total or a row has followed that heading
+  pieces_left: Size = 0,      // how many of the next lines are known to be the rest of a name
 }
 
 // True unless the role points to an entry that isn't this line's.
@@ -64,7 +66,7 @@ pub fn read(lines: [Text]) -> Listing {
   var outline = Outline {
     top,
     path: top,
-    folders: Folders.new(shapes),
+    folders: Folders.new(shapes, found.rows, top),
     may_have_marks: may_have_marks(lines, shapes, found.rows),
   }
 
@@ -122,6 +124,44 @@ fn Outline.add_row(edit self, line: Int, text: Str, row: Row, rest: [Text]) -> R
   claim is_role_of(result, line, @entries) and result is not :blank
 
   @has_content = true
+  whole = if row.kind is :folder and @place is not :unknown {
+    @folders.take_whole_name(@path, row.name, rest)
+  } else {
+    none
+  }
+
+  @pieces_left = whole?.pieces else 0
+  readings = if whole is some(found) {
+    names.readings_of_heading(found.mention.name, found.mention.literal)
+  } else {
+    @readings(row, rest)
+  }
+
+  entry = Entry { line, place: @place, row, readings }
+  if entry.is_folder() and is_dot(entry.name()) { return :dot }
+
+  // Two files in one folder can only be printed alike if some of their characters were lost.
+  first = @seen.get_or_insert((@place, text, whole?.mention.name), line)
+  goes_on = whole is none and rest.first() is some(piece) and headings.shape_of(piece) is :other
+  may_be_twin = first > @heading_line
+    and (spelling.has_replacement(whole?.mention.name else row.name) or goes_on)
+  if first != line and @place is not :unknown and not may_be_twin {
+    @has_repeats = true
+    return :repeat(first)
+  }
+
+  if whole is some(found) {
+    @folders.add(@place, found.mention.name, @entries.size)
+  } else if row.kind is :folder {
+    @folders.add_row(@place, @path, row.name, @entries.size)
+  }
+
+  @entries.push(entry)
+  :entry(@entries.size - 1)
+}
+
+// Returns the ways to read a row's name, which may go on in the first few of `rest`.
+fn Outline.readings(self, row: Row, rest: [Text]) -> List<names.Reading> {
   var readings = names.readings(row, @may_have_marks)
   for count in 1..=rest.size {
     for name in wrapping.joins(row.name, rest[..count]) {
@@ -131,26 +171,17 @@ fn Outline.add_row(edit self, line: Int, text: Str, row: Row, rest: [Text]) -> R
     }
   }
 
-  entry = Entry { line, place: @place, row, readings }
-  if entry.is_folder() and is_dot(entry.name()) { return :dot }
-
-  // Two files in one folder can only be printed alike if some of their characters were lost.
-  first = @seen.get_or_insert((@place, text), line)
-  goes_on = rest.first() is some(piece) and headings.shape_of(piece) is :other
-  may_be_twin = first > @heading_line and (spelling.has_replacement(row.name) or goes_on)
-  if first != line and @place is not :unknown and not may_be_twin {
-    @has_repeats = true
-    return :repeat(first)
-  }
-
-  if row.kind is :folder { @folders.add_row(@place, @path, row.name, @entries.size) }
-  @entries.push(entry)
-  :entry(@entries.size - 1)
+  readings
 }
 
 fn Outline.add_other(edit self, line: Int, shape: Shape) -> Role {
   claim keeps_lines(old @entries, @entries)
   claim result is not :entry(_) and (result is :blank) == (shape is :blank)
+
+  if @pieces_left > 0 and shape is not :blank {
+    @pieces_left -= 1
+    return :unread
+  }
 
   match shape {
     :blank => :blank
@@ -185,10 +216,7 @@ fn Outline.open(edit self, line: Int, heading: Heading, depth: Size) -> Role {
     name = heading.path[at]
     is_twin = at == depth - 1 and not @has_repeats and @folders.may_have_twin(place, name)
     if is_twin or @folders.find(place, name) is none {
-      readings: List<names.Reading> = [
-        names.Reading { name },
-        names.Reading { name: heading.literal[at] },
-      ]
+      readings = names.readings_of_heading(name, heading.literal[at])
       @folders.add(place, name, @entries.size)
       @entries.push(Entry { line, place, row: none, readings })
     }

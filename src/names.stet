@@ -29,6 +29,11 @@ pub fn readings(row: Row, may_have_marks: Bool) -> List<Reading> {
   found + readings_as_written(Row { ..row, name: " {row.name}" }, may_have_marks)
 }
 
+// `literal` is the same part of the heading with any backslashes left in.
+pub fn readings_of_heading(name: Str, literal: Str) -> List<Reading> {
+  [Reading { name }, Reading { name: literal }]
+}
+
 fn readings_as_written(row: Row, may_have_marks: Bool) -> List<Reading> {
   mark = if may_have_marks or row.kind is :folder { mark_of(row.kind, row.permissions) } else { "" }
   splits = if row.kind is :link { splits_at_arrows(row.name, mark, may_have_marks) } else { [] }

@@ -146,6 +146,26 @@ test "a remark doesn't take a heading from the folder that has that name" {
     == ["2 consistent a", "3 unread b", "4 consistent a b"]
 }
 
+test "a wrapped folder's first piece doesn't use up a heading, whatever the next piece looks like" {
+  piece = each("total 2004", "b:")
+  lines: List<Text> = [
+    ".:",
+    "total 8",
+    folder("ab"),
+    piece,
+    folder("a"),
+    "b",
+    "",
+    "./ab {piece}:",
+    "total 0",
+    "",
+    "./ab:",
+    "total 0",
+  ]
+  expect verdicts(lines, archive(["ab/"]))
+    == ["3 missing ab {piece}", "4 unread {piece}", "5 consistent ab", "6 unread b"]
+}
+
 test "a wrapped folder is known by the heading of one inside it, if its own is lost" {
   lines: List<Text> = [".:", "total 4", folder("bo"), "ats", "", "./boats/old:", "total 0"]
   expect verdicts(lines, archive(["boats/", "boats/old/"]))
@@ -311,9 +331,20 @@ fn is_misread(lines: [Text], untouched: Tree) -> Bool {
   report_on(lines, untouched).any(item => item.status is :changed | :missing)
 }
 
+// README.md's limit: pieces that read as a heading and its total are taken for them. The totals
+// that these tests write are all 0.
+fn has_false_section(lines: [Text]) -> Bool {
+  for at in 1..lines.size {
+    is_false_total = lines[at].words().list() is ["total", size] and size != "0"
+    if is_false_total and lines[at - 1].trim_end().ends_with(":") { return true }
+  }
+
+  false
+}
+
 fn expect_no_loss(lines: List<Text>, present: Tree, wrapper: Wrapper) {
-  if is_misread(lines, present) { return }
   wrapped = lines.flat_map(line => wrapper.wrap(line))
+  if is_misread(lines, present) or has_false_section(wrapped) { return }
   expect report_on(wrapped, present).filter(item => item.status is :changed | :missing) == []
 }
 
@@ -382,7 +413,15 @@ test "breaking the names of folders only adds their later pieces to the report" 
 ) {
   planted = plant(drawn)
   whole = style.list(planted)
-  if is_misread(whole, snapshot(planted)) { return }
+
+  // README.md's limit: the rows that plainly have the shorter date have to outnumber the others.
+  like_dates = planted.count(item => match style.date {
+    :iso => item.name.starts_with(Word.clock.text)
+    :no_offset => item.name.starts_with(Word.offset.text)
+    else => false
+  })
+
+  if like_dates > 0 and 2 * like_dates >= planted.size { return }
   present = snapshot(planted.filter(item => not item.is_deleted))
   unwrapped = report_on(whole, present)
   var lines = List<Text>(), expected = List<Item>()
@@ -400,7 +439,7 @@ test "breaking the names of folders only adds their later pieces to the report" 
     }
   }
 
-  expect report_on(lines, present) == expected
+  if not has_false_section(lines) { expect report_on(lines, present) == expected }
 }
 
 // Breaks a folder's row once or twice, after its name has begun.

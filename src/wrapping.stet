@@ -7,6 +7,9 @@ import ./paste
 // Each break doubles the ways to join the pieces. Past this many, they're taken to be all alike.
 const max_mixed_breaks = 6
 
+// Says whether a line that comes right after a row may be more of it.
+pub fn may_be_piece(shape: Shape) -> Bool { shape is :other | :stray | :possible(_) | :total }
+
 // Returns the lines after the row at this index that may be the rest of its name.
 pub fn continuation(lines: [Text], shapes: [Shape], row: Size) -> List<Text> {
   var rest = List<Text>(), size = 0
@@ -16,8 +19,7 @@ pub fn continuation(lines: [Text], shapes: [Shape], row: Size) -> List<Text> {
 
     // A piece can look like a heading or a total, but ls puts a blank line before a real section.
     is_adjacent = at == row + 1 + rest.size
-    is_piece =
-      shapes[at] is :other or (is_adjacent and shapes[at] is :possible(_) | :stray | :total)
+    is_piece = if is_adjacent { may_be_piece(shapes[at]) } else { shapes[at] is :other }
     if not is_piece or size > names.max_written_name { break }
     rest.push(lines[at])
   }
