@@ -1,6 +1,6 @@
 // Listings that mail or an editor has wrapped.
 import system
-import ./report { Item }
+import ./report { Item, Status }
 import ./samples { a_file, a_folder, a_link, file, folder, link, report_on, tree_of }
 import ./tree { Facts, Tree }
 
@@ -176,6 +176,75 @@ test "a wrapped folder that was pasted twice is one entry" {
   once: List<Text> = [".:", "total 4", folder("bo"), "ats", "", "./boats:", "total 4", file("log")]
   expect report_on(once + once, archive(["boats/", "boats/log"])).map(item => item.status)
     == [:consistent, :unread, :consistent, :repeated, :unread, :repeated]
+}
+
+test "the end of a wrapped heading isn't taken for another folder's" {
+  heading: List<Text> = each(
+    ["./old photos of ", "boats:"],
+    ["./old photos of boats", "/boats:"],
+    ["./Smith & Co", ".:"],
+    ["./old photos", "of", "boats:"],
+    ["./boats:", "photos of the launch of the new lifeboat in 2004:"],
+  )
+  start: List<Text> = [".:", "total 4", folder("boats"), "", "./boats:", "total 0", ""]
+  items = report_on(start + heading + ["total 4", file("log")], archive(["boats/"]))
+  expect items.map(item => item.status)
+    == [:consistent] + heading.map(_ => Status.unread) + [:unknown]
+}
+
+test "the end of a wrapped heading doesn't move the top" {
+  lines: List<Text> = [
+    "old:",
+    "total 4",
+    file("log"),
+    "",
+    "old/Committee minutes:",
+    "correspondence of the crew:",
+    "total 4",
+    file("agm"),
+  ]
+  expect report_on(lines, archive(["log"])).map(item => item.status)
+    == [:consistent, :unread, :unread, :unknown]
+}
+
+test "a wrapped heading ends the folder before it, even with no totals" {
+  lines: List<Text> = [".:", file("log"), "", "./boats", ":", file("rota")]
+  expect verdicts(lines, archive(["log"]))
+    == ["2 consistent log", "4 unread ./boats", "5 unread :", "6 unknown rota"]
+}
+
+test "a folder whose heading is wrapped too has its whole name, and not its neighbor's heading" {
+  lines: List<Text> = [
+    ".:",
+    "total 8",
+    folder("??t??"),
+    "with the crew and their families in 1998",
+    folder("??t??"),
+    "",
+    "./??t?? with the crew and their families in 19",
+    "98:",
+    "total 0",
+    "",
+    "./??t??:",
+    "total 4",
+    file("log"),
+  ]
+  whole = "été with the crew and their families in 1998"
+  neighbor: List<Text> = ["5 consistent été", "13 consistent été/log"]
+  (paths, verdict): (List<Text>, Text) = each(
+    (["été/", "été/log", "{whole}/"], "3 consistent {whole}"),
+    (["été/", "été/log"], "3 missing {whole.replace("é", "??")}"),
+  )
+  expect verdicts(lines, archive(paths)).filter(item => not item.contains("unread"))
+    == [verdict] + neighbor
+}
+
+test "a remark beside a heading isn't a piece of it" {
+  section: List<Text> = each(["ls: can't open './x'", "./boats:"], ["./boats:", "Page 2:"])
+  start: List<Text> = [".:", "total 4", folder("boats"), ""]
+  expect verdicts(start + section + ["total 4", file("log")], archive(["boats/", "boats/log"]))
+      .last()
+    == "8 consistent boats/log"
 }
 
 // Names are made of these, which are chosen to look like other parts of a listing.
