@@ -520,3 +520,12 @@ fn break_name(line: Str, style: Style, breaks: (Break, Break?)) -> List<Text> {
   if size < 2 { return pieces }
   (pieces[..1] + second.apply(pieces[1], 1, size - 1)).filter(piece => not piece.is_blank())
 }
+
+test "wrapping an untouched tree's listing makes nothing missing or changed" (
+  drawn: List<Drawn>,
+  style: Style,
+  wrapper: Wrapper,
+) {
+  planted = plant(drawn)
+  expect_no_loss(style.list(planted), snapshot(planted), wrapper)
+}
