@@ -67,7 +67,8 @@ or else with 0. It exits with 2 if it can't run.
 ## Wrapped listings
 Mail and editors wrap long lines. The later pieces of a line are shown as unread, and so is the whole
 of a row that stops before its name. A name's pieces are put back together to find its file. A folder's
-wrapped row and its heading are one entry, on the row's first line.
+wrapped row and its heading are one entry, on the row's first line. The rows under a heading that's
+itself wrapped are impossible to judge.
 
 A row that ends in `09:26:53 +0100` may have stopped before its name, or may be a file called `+0100`.
 If an unread line follows that could finish it, it's taken to have stopped, unless at least as many
@@ -75,6 +76,7 @@ rows plainly have the shorter date. A row that ends in padding before such a lin
 So a file that's really called `+0100`, `02:04` or ` ` can go unread, but isn't called missing on a guess.
 
 Wrapping the listing of an untouched archive makes nothing missing or changed, within these limits:
+- The listing is of one folder, and has kept its totals and blank lines, with none added between pieces.
 - Pieces that by themselves read as a row, or as a heading and its total, are taken for that.
 - A name in over seven pieces is only found if all or none of its breaks are at trimmed spaces, and
   only about 2,000 bytes of later pieces are used.

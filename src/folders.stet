@@ -13,8 +13,11 @@ type Namesakes { entries: List<Size> = [], visits: Size = 0 }
 // A folder's name as the heading at this index has it.
 pub data Mention { at: Int, name: Text, literal: Text }
 
-// The heading that spells a row's name together with this many of the pieces after it.
-pub data WholeName { mention: Mention, pieces: Size }
+// The heading that spells a row's name together with this many of the pieces after it. There's only
+// more than one mention if the heading was wrapped too, which can leave a space in doubt.
+pub data WholeName { mentions: List<Mention>, pieces: Size }
+
+pub fn WholeName.name(self) -> Str { @mentions[0].name }
 
 pub type Folders {
   headed: Set<List<Text>>,  // the paths that have a heading
@@ -26,16 +29,26 @@ pub type Folders {
   // The headings that no unbroken row spells, by the folder above and the name with its spaces
   // tidied. Only these can belong to a wrapped row.
   rowless: Map<List<Text>, Map<Text, List<Mention>>> = Map(),
-  taken: Set<Mention> = Set(),  // those that a wrapped row has been joined to
+  taken: Set<Int> = Set(),  // the indexes of those that a wrapped row has been joined to
 }
 
 pub fn Folders.new(shapes: [Shape], table_rows: [Row?], top: [Text]) -> Folders {
-  var folders = Folders { headed: Set(), has_quotes: false }
+  var folders = Folders { headed: Set.of([copy top]), has_quotes: false }
   for at, shape in shapes {
     if shape is :heading(heading) | :possible(heading) {
       folders.add_mentions(at, heading)
       _ = folders.headed.add(heading.path)
       if heading.is_quoted { folders.has_quotes = true }
+    } else if shape is :broken(wholes) {
+      // In reverse, a space comes before a line break, as the likelier.
+      for heading in reverse wholes {
+        if not folders.headed.has(heading.path.first_items(max(heading.path.size - 1, 0))) {
+          continue
+        }
+
+        folders.add_mentions(at, heading)
+        if heading.is_quoted { folders.has_quotes = true }
+      }
     }
   }
 
@@ -83,9 +96,10 @@ pub fn Folders.take_whole_name(edit self, path: [Text], first: Str, rest: [Text]
       fitting.extend(by_name.get(spelling.tidy_spaces(@name_of(written))) else continue)
     }
 
-    mention = fitting.min_by(mention => (@taken.has(mention), mention.at)) else continue
-    _ = @taken.add(mention)
-    return WholeName { mention, pieces }
+    at = fitting.map(mention => mention.at).min_by(index => (@taken.has(index), index))
+      else continue
+    _ = @taken.add(at)
+    return WholeName { mentions: fitting.filter(mention => mention.at == at), pieces }
   }
 
   none

@@ -3,6 +3,7 @@ import unicode
 import ./quoting
 import ./rows
 import ./sizes
+import ./wrapping
 
 // Where a path starts, if it begins with . or /.
 pub type Anchor = here | root
@@ -13,6 +14,8 @@ pub data Heading { path: List<Text>, literal: List<Text>, is_quoted: Bool, ancho
 
 // Any line can end in a colon, so a `possible` heading has to name a listed folder to be believed.
 // A `stray` one is never believed. A `nameless` line is a row that was wrapped before its name.
+// `broken` starts a heading that's in several pieces, and has what it may have been if it was
+// wrapped.
 pub type Shape =
   | blank
   | total
@@ -20,8 +23,11 @@ pub type Shape =
   | nameless
   | heading(Heading)
   | possible(Heading)
+  | broken(List<Heading>)
   | stray
   | other
+
+const quotes = ascii_set("'\"")
 
 const total_words: List<Text> = [
   "total", "totale", "totaal", "totalt", "insgesamt", "gesamt", "razem", "celkem", "итого", "合計",
@@ -36,7 +42,7 @@ pub fn classify(lines: [Text], found: rows.Table) -> List<Shape> {
     if shape is :blank { lines[at].trim().is_empty() }
   }
 
-  shapes = List.filled_by(lines.size, at => {
+  var shapes = List.filled_by(lines.size, at => {
     if found.rows[at] is not none { return :row }
     if found.nameless.has(at) { return :nameless }
 
@@ -48,6 +54,7 @@ pub fn classify(lines: [Text], found: rows.Table) -> List<Shape> {
     }
   })
 
+  mark_broken(lines, edit shapes)
   has_totals = shapes.has(:total)
   anchored = shapes.count(shape => shape is :possible(heading) and heading.anchor is not none)
   needs_anchor = 2 * anchored >= shapes.count(shape => shape is :possible(_))
@@ -73,6 +80,46 @@ pub fn classify(lines: [Text], found: rows.Table) -> List<Shape> {
       :possible(heading)
     }
   })
+}
+
+// Finds the headings that are in several pieces, so that no piece is believed by itself. Such a
+// heading follows a blank line, starts as the whole ones do, and ends in a colon.
+fn mark_broken(lines: [Text], edit shapes: [Shape]) {
+  require shapes.size == lines.size
+  claim every at, shape in shapes {
+    if shape is :blank { (old shapes)[at] is :blank }
+  }
+
+  first_content = shapes.find_where(shape => shape is :total | :row | :nameless) else return
+  var starts = Set.of([Start.anchor(:here)]), widest_row = 0
+  for at, shape in shapes {
+    if shape is :row | :nameless { widest_row = max(widest_row, lines[at].char_count()) }
+    if shape is :possible(heading) and (at < first_content or shapes[at - 1] is :blank) {
+      _ = starts.add(heading.start())
+    }
+  }
+
+  for at in first_content + 1..shapes.size {
+    if shapes[at - 1] is not :blank { continue }
+    count =
+      shapes[at..].find_where(shape => shape is not :other | :possible(_)) else shapes.size - at
+    pieces = lines[at..at + count]
+    if count < 2 or not pieces[count - 1].trim_end().ends_with(":") { continue }
+    if not starts.has(parse(pieces[0].trim_start_chars(quotes)).start()) { continue }
+
+    // What would have fit on one line is a heading and a remark, or has a line break in a name.
+    is_wrapped = pieces.sum(piece => piece.size + 1) - 1 > widest_row
+    if not is_wrapped and shapes[at] is :possible(_) { continue }
+    wholes = if is_wrapped { wrapping.joins(pieces[0], pieces[1..]) } else { [] }
+    shapes[at] = :broken(wholes.map(whole => parse(whole.trim().trim_suffix(":"))))
+    for later in at + 1..at + count { shapes[later] = :stray }
+  }
+}
+
+type Start = anchor(Anchor) | name(Text?)
+
+fn Heading.start(self) -> Start {
+  if @anchor is some(anchor) { :anchor(anchor) } else { :name(@path.first()) }
 }
 
 pub fn shape_of(line: Str) -> Shape {

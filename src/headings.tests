@@ -13,6 +13,7 @@ fn letters(lines: List<Text>) -> Text {
       :nameless => "n"
       :heading(_) => "H"
       :possible(_) => "h"
+      :broken(_) => "b"
       :stray => "s"
       :other => "?"
     })
@@ -37,6 +38,7 @@ test "remarks and broken headings are only possible ones" {
   expect letters(["Here it is:", "total 4", row, "./a:", "total 0"]) == "htrHt"
   expect letters(["a:", "total 4", row, "Page 2:", row]) == "Htrsr"
   expect letters(["a:", "total 4", "a/new", "line:", "total 0"]) == "Ht?ht"
+  expect letters(["a:", "total 4", "", "a/new", "line:", "total 0"]) == "Ht_bst"
 }
 
 test "a heading's quotes are undone" {

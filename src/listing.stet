@@ -90,6 +90,12 @@ pub fn read(lines: [Text]) -> Listing {
 // Finds the folder of any rows that come before the first heading. If one of them is a folder, that
 // heading is for it. If none is, they're ls's own operands, or else the listing's start is lost.
 fn Outline.place_first_rows(edit self, shapes: [Shape], found: rows.Table) {
+  first = shapes.first_where(shape => shape is :total | :heading(_) | :broken(_))
+  if first is some(:broken(_)) and shapes.has(:total) {
+    @place = :unknown  // The start is lost, and so is the heading that would place it.
+    return
+  }
+
   (at, heading) = headings.first_heading(shapes) else return
   has_folder = found.nameless.any((index, kind) => index < at and kind is :folder)
     or found.rows[..at].any(
@@ -132,7 +138,7 @@ fn Outline.add_row(edit self, line: Int, text: Str, row: Row, rest: [Text]) -> R
 
   @pieces_left = whole?.pieces else 0
   readings = if whole is some(found) {
-    names.readings_of_heading(found.mention.name, found.mention.literal)
+    found.mentions.flat_map(mention => names.readings_of_heading(mention.name, mention.literal))
   } else {
     @readings(row, rest)
   }
@@ -141,17 +147,17 @@ fn Outline.add_row(edit self, line: Int, text: Str, row: Row, rest: [Text]) -> R
   if entry.is_folder() and is_dot(entry.name()) { return :dot }
 
   // Two files in one folder can only be printed alike if some of their characters were lost.
-  first = @seen.get_or_insert((@place, text, whole?.mention.name), line)
+  first = @seen.get_or_insert((@place, text, whole?.name()), line)
   goes_on = whole is none and rest.first() is some(piece) and headings.shape_of(piece) is :other
-  may_be_twin = first > @heading_line
-    and (spelling.has_replacement(whole?.mention.name else row.name) or goes_on)
+  may_be_twin =
+    first > @heading_line and (spelling.has_replacement(whole?.name() else row.name) or goes_on)
   if first != line and @place is not :unknown and not may_be_twin {
     @has_repeats = true
     return :repeat(first)
   }
 
   if whole is some(found) {
-    @folders.add(@place, found.mention.name, @entries.size)
+    @folders.add(@place, found.name(), @entries.size)
   } else if row.kind is :folder {
     @folders.add_row(@place, @path, row.name, @entries.size)
   }
@@ -198,6 +204,10 @@ fn Outline.add_other(edit self, line: Int, shape: Shape) -> Role {
       }
 
       @add_other(line, :stray)
+    }
+    :broken(_) => {
+      @place = :unknown
+      :unread
     }
     :stray => {
       if @has_content { @place = :unknown }

@@ -239,6 +239,11 @@ test "a folder whose heading is wrapped too has its whole name, and not its neig
     == [verdict] + neighbor
 }
 
+test "the rows of a listing whose start is cut off aren't placed by a later heading than their own" {
+  lines: List<Text> = [folder("b c"), "", "./a/b", "c:", "total 0", "", "./d:", "total 0"]
+  expect verdicts(lines, archive(["a/", "a/b c/", "d/"]))[0] == "1 unknown b c"
+}
+
 test "a remark beside a heading isn't a piece of it" {
   section: List<Text> = each(["ls: can't open './x'", "./boats:"], ["./boats:", "Page 2:"])
   start: List<Text> = [".:", "total 4", folder("boats"), ""]
@@ -397,7 +402,7 @@ fn Wrapper.wrap(self, line: Str) -> List<Text> {
 
 // Where half of the names begin like the end of a date, that's misread with no wrapping at all.
 fn is_misread(lines: [Text], untouched: Tree) -> Bool {
-  report_on(lines, untouched).any(item => item.status is :changed | :missing)
+  report_on(lines, untouched).any(item => item.status is :changed | :missing | :unread)
 }
 
 // README.md's limit: pieces that read as a heading and its total are taken for them. The totals
