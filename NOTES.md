@@ -42,7 +42,7 @@ None.
 - A folder's wrapped row and its heading are one entry, on the row's first line, under the heading's
   whole name. A heading belongs to an unbroken row that spells it before any wrapped one.
 - The rows under a heading that's in several pieces are impossible to judge, and no piece is believed by
-  itself. A heading and a remark that ends in a colon count as such, if together they're wider than any row.
+  itself. A line that's a whole heading, for a folder that has a row, isn't a piece.
 - A row that stops before its name is unread, and so is the line after it. A piece of its date, or the
   padding after it, isn't a name.
 - An empty listing is an error.

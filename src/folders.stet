@@ -55,9 +55,7 @@ pub fn Folders.new(shapes: [Shape], table_rows: [Row?], top: [Text]) -> Folders 
   var path = copy top
   for at, shape in shapes {
     if shape is :heading(heading) | :possible(heading) { path = heading.path }
-    if table_rows[at] is some(row)
-        and row.kind is :folder
-        and not (shapes.get(at + 1) is some(next) and wrapping.may_be_piece(next)) {
+    if table_rows[at] is some(row) and row.kind is :folder and not wrapping.may_go_on(shapes, at) {
       name = folders.name_of(row.name)
       edit by_name = folders.rowless.get(path) else continue
       edit mentions = by_name.get(spelling.tidy_spaces(name)) else continue

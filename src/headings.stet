@@ -1,7 +1,7 @@
 // The lines that say which folder the next rows are in, such as "./photos/2009:".
 import unicode
 import ./quoting
-import ./rows
+import ./rows { Row }
 import ./sizes
 import ./wrapping
 
@@ -29,6 +29,8 @@ pub type Shape =
 
 const quotes = ascii_set("'\"")
 
+const adornments = ascii_set("'\"\\/ ")
+
 const total_words: List<Text> = [
   "total", "totale", "totaal", "totalt", "insgesamt", "gesamt", "razem", "celkem", "итого", "合計",
   "总用量", "总计", "összesen", "yhteensä",
@@ -54,7 +56,7 @@ pub fn classify(lines: [Text], found: rows.Table) -> List<Shape> {
     }
   })
 
-  mark_broken(lines, edit shapes)
+  mark_broken(lines, found.rows, edit shapes)
   has_totals = shapes.has(:total)
   anchored = shapes.count(shape => shape is :possible(heading) and heading.anchor is not none)
   needs_anchor = 2 * anchored >= shapes.count(shape => shape is :possible(_))
@@ -84,14 +86,14 @@ pub fn classify(lines: [Text], found: rows.Table) -> List<Shape> {
 
 // Finds the headings that are in several pieces, so that no piece is believed by itself. Such a
 // heading follows a blank line, starts as the whole ones do, and ends in a colon.
-fn mark_broken(lines: [Text], edit shapes: [Shape]) {
+fn mark_broken(lines: [Text], table_rows: [Row?], edit shapes: [Shape]) {
   require shapes.size == lines.size
   claim every at, shape in shapes {
     if shape is :blank { (old shapes)[at] is :blank }
   }
 
   first_content = shapes.find_where(shape => shape is :total | :row | :nameless) else return
-  var starts = Set.of([Start.anchor(:here)]), widest_row = 0
+  var starts = Set<Start>(), widest_row = 0
   for at, shape in shapes {
     if shape is :row | :nameless { widest_row = max(widest_row, lines[at].char_count()) }
     if shape is :possible(heading) and (at < first_content or shapes[at - 1] is :blank) {
@@ -99,22 +101,59 @@ fn mark_broken(lines: [Text], edit shapes: [Shape]) {
     }
   }
 
+  spare = spare_headings(lines, table_rows, shapes)
   for at in first_content + 1..shapes.size {
     if shapes[at - 1] is not :blank { continue }
     count =
       shapes[at..].find_where(shape => shape is not :other | :possible(_)) else shapes.size - at
     pieces = lines[at..at + count]
-    if count < 2 or not pieces[count - 1].trim_end().ends_with(":") { continue }
-    if not starts.has(parse(pieces[0].trim_start_chars(quotes)).start()) { continue }
+    if count < 2 or not is_one_heading(pieces, starts) { continue }
 
-    // What would have fit on one line is a heading and a remark, or has a line break in a name.
+    // What would have fit on one line has a line break in a name, or is a heading and a remark. So
+    // is a longer one whose first line has a folder's row to itself.
     is_wrapped = pieces.sum(piece => piece.size + 1) - 1 > widest_row
-    if not is_wrapped and shapes[at] is :possible(_) { continue }
+    if shapes[at] is :possible(_) and not (is_wrapped and spare[last_name(pieces[0])] > 0) {
+      continue
+    }
+
     wholes = if is_wrapped { wrapping.joins(pieces[0], pieces[1..]) } else { [] }
     shapes[at] = :broken(wholes.map(whole => parse(whole.trim().trim_suffix(":"))))
     for later in at + 1..at + count { shapes[later] = :stray }
   }
 }
+
+// `starts` says how the whole headings start. It's empty if the top has none, and the rest are
+// broken.
+fn is_one_heading(pieces: [Text], starts: Set<Start>) -> Bool {
+  first = pieces[0].trim_start_chars(quotes)
+  last = pieces[pieces.size - 1].trim()
+  if not last.ends_with(":") { return false }
+  start = parse(first).start()
+  start == :anchor(:here)
+    or starts.has(start)
+    or (starts.is_empty() and first.has('/') and not last.starts_with("./"))
+}
+
+// Returns by how many the headings that end in each name outnumber the unbroken rows of folders.
+fn spare_headings(lines: [Text], table_rows: [Row?], shapes: [Shape]) -> Map<Text, Int> {
+  var spare = Map<Text, Int>()
+  for at, shape in shapes {
+    if shape is :possible(_) { spare.increment(last_name(lines[at])) }
+    if table_rows[at] is some(row) and row.kind is :folder and not wrapping.may_go_on(shapes, at) {
+      spare.get_or_insert(unadorned(row.name), 0) -= 1
+    }
+  }
+
+  spare
+}
+
+fn last_name(heading: Str) -> Text {
+  path = heading.trim().trim_suffix(":")
+  unadorned(path.cut_last('/').1 else path)
+}
+
+// Leaves out what a row and a heading may write differently in the same name.
+fn unadorned(name: Str) -> Text { name.split_in(adornments).join("") }
 
 type Start = anchor(Anchor) | name(Text?)
 

@@ -244,6 +244,41 @@ test "the rows of a listing whose start is cut off aren't placed by a later head
   expect verdicts(lines, archive(["a/", "a/b c/", "d/"]))[0] == "1 unknown b c"
 }
 
+test "a remark after a long heading isn't a piece of it" {
+  name = "photographs of the launch of the new lifeboat"
+  lines: List<Text> = [
+    ".:",
+    "total 4",
+    folder("a"),
+    "",
+    "./a:",
+    "total 4",
+    folder(name),
+    "",
+    "./a/{name}:",
+    "Page 2 of the listing of the old archive:",
+    "total 4",
+    file("log"),
+  ]
+  expect verdicts(lines, archive(["a/", "a/{name}/", "a/{name}/log"])).last()
+    == "12 consistent a/{name}/log"
+}
+
+test "a wrapped heading is recognized when no heading is whole" {
+  lines: List<Text> = [
+    "total 4",
+    file("log"),
+    "",
+    "old/minutes of",
+    "the crew:",
+    "2004:",
+    "total 4",
+    file("agm"),
+  ]
+  expect report_on(lines, archive(["log"])).map(item => item.status)
+    == [:consistent, :unread, :unread, :unread, :unknown]
+}
+
 test "a remark beside a heading isn't a piece of it" {
   section: List<Text> = each(["ls: can't open './x'", "./boats:"], ["./boats:", "Page 2:"])
   start: List<Text> = [".:", "total 4", folder("boats"), ""]

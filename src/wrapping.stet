@@ -8,7 +8,11 @@ import ./paste
 const max_mixed_breaks = 6
 
 // Says whether a line that comes right after a row may be more of it.
-pub fn may_be_piece(shape: Shape) -> Bool { shape is :other | :stray | :possible(_) | :total }
+fn may_be_piece(shape: Shape) -> Bool { shape is :other | :stray | :possible(_) | :total }
+
+pub fn may_go_on(shapes: [Shape], row: Size) -> Bool {
+  shapes.get(row + 1) is some(next) and may_be_piece(next)
+}
 
 // Returns the lines after the row at this index that may be the rest of its name.
 pub fn continuation(lines: [Text], shapes: [Shape], row: Size) -> List<Text> {
