@@ -109,6 +109,18 @@ test "a link's target is found however it was broken" {
     == "1 consistent a"
 }
 
+test "the rows for . and .. aren't entries when a wrapped line hides what they are" {
+  lines: List<Text> = each(
+    [folder(" ."), folder(" .."), "-rw-r--r-- 1 ann 5 Mar 14  2009 ", "'a b'"],
+    [folder("\u{1b}[01"), ";34m.", folder("..\u{1b}[0"), "m"],
+  )
+  expect report_on(lines, archive(["a b"])).map(item => item.status) == [:unread, :unread]
+}
+
+test "a folder that's called a space and a dot is an entry if it has a heading" {
+  expect verdicts([".:", folder(" ."), "", "./ .:"], archive([" ./"])) == ["2 consistent  ."]
+}
+
 test "the marks of -F are still seen when a folder's is on the next line" {
   present = tree_of([("boats", a_folder()), ("run", Facts { ..a_file(), permissions: 0o755 })])
   expect verdicts([folder("bo"), "ats/", "-rwxr-xr-x 1 ann 5 Mar 14  2009 run*"], present)
