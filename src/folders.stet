@@ -111,7 +111,11 @@ pub fn Folders.add(edit self, place: Place, name: Str, entry: Size) {
 pub fn Folders.add_row(edit self, place: Place, path: [Text], written: Str, entry: Size) {
   name = @name_of(written)
   @add(place, name, entry)
-  if not @headed.has(path + [name]) { @unheaded[(place, spelling.tidy_spaces(name))] = name }
+  if not @has_heading(path, name) { @unheaded[(place, spelling.tidy_spaces(name))] = name }
+}
+
+pub fn Folders.has_heading(self, path: [Text], name: Str) -> Bool {
+  @headed.has(path + [Text(name)])
 }
 
 fn Folders.key(self, place: Place, name: Str) -> (Place, Text) {

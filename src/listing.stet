@@ -144,7 +144,7 @@ fn Outline.add_row(edit self, line: Int, text: Str, row: Row, rest: [Text]) -> R
   }
 
   entry = Entry { line, place: @place, row, readings }
-  if entry.is_folder() and is_dot(entry.name()) { return :dot }
+  if entry.is_folder() and readings.any(reading => @is_dot_here(reading.name)) { return :dot }
 
   // Two files in one folder can only be printed alike if some of their characters were lost.
   first = @seen.get_or_insert((@place, text, whole?.name()), line)
@@ -164,6 +164,12 @@ fn Outline.add_row(edit self, line: Int, text: Str, row: Row, rest: [Text]) -> R
 
   @entries.push(entry)
   :entry(@entries.size - 1)
+}
+
+// The space that lines a dot up with quoted names is still there if those were wrapped away. A
+// folder that really has such a name has a heading too.
+fn Outline.is_dot_here(self, name: Str) -> Bool {
+  is_dot(name) or (is_dot(name.trim_prefix(" ")) and not @folders.has_heading(@path, name))
 }
 
 // Returns the ways to read a row's name, which may go on in the first few of `rest`.
