@@ -126,7 +126,7 @@ fn mark_broken(lines: [Text], table_rows: [Row?], edit shapes: [Shape]) {
 // broken.
 fn is_one_heading(pieces: [Text], starts: Set<Start>) -> Bool {
   first = pieces[0].trim_start_chars(quotes)
-  last = pieces[pieces.size - 1].trim()
+  last = pieces[pieces.size - 1].trim().trim_start_chars(quotes)
   if not last.ends_with(":") { return false }
   start = parse(first).start()
   start == :anchor(:here)

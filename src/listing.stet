@@ -178,7 +178,8 @@ fn Outline.readings(self, row: Row, rest: [Text]) -> List<names.Reading> {
   for count in 1..=rest.size {
     for name in wrapping.joins(row.name, rest[..count]) {
       for reading in names.readings(Row { ..row, name }, @may_have_marks) {
-        readings.push(names.Reading { ..reading, is_joined: true })
+        // Spaces may be lost at a break, so a link's size can't rule out an arrow.
+        readings.push(names.Reading { ..reading, is_joined: true, has_wrong_length: false })
       }
     }
   }

@@ -109,6 +109,11 @@ test "a link's target is found however it was broken" {
     == "1 consistent a"
 }
 
+test "a link's size doesn't pick the wrong arrow when spaces were trimmed at a break" {
+  present = tree_of([("a -> b", a_link("c      d"))])
+  expect verdicts([link("a -> b -> c", 8), "d"], present)[0] == "1 consistent a -> b"
+}
+
 test "the rows for . and .. aren't entries when a wrapped line hides what they are" {
   lines: List<Text> = each(
     [folder(" ."), folder(" .."), "-rw-r--r-- 1 ann 5 Mar 14  2009 ", "'a b'"],
@@ -254,6 +259,20 @@ test "a folder whose heading is wrapped too has its whole name, and not its neig
 test "the rows of a listing whose start is cut off aren't placed by a later heading than their own" {
   lines: List<Text> = [folder("b c"), "", "./a/b", "c:", "total 0", "", "./d:", "total 0"]
   expect verdicts(lines, archive(["a/", "a/b c/", "d/"]))[0] == "1 unknown b c"
+}
+
+test "a remark before the only heading isn't a piece of it" {
+  heading = each("./a b:", "'./a b':")
+  lines: List<Text> = [
+    "total 4",
+    folder("a b"),
+    "",
+    "ls: can't open ./x",
+    heading,
+    "total 4",
+    file("log"),
+  ]
+  expect verdicts(lines, archive(["a b/", "a b/log"])).last() == "7 consistent a b/log"
 }
 
 test "a remark after a long heading isn't a piece of it" {
