@@ -10,6 +10,8 @@ None.
 4. Every entry gets exactly one verdict: consistent, changed, missing or impossible to judge.
 5. Nothing is called missing because the program couldn't look, or couldn't tell where to look.
 6. The surviving tree and the listing are never modified.
+7. Wrapping the listing of an untouched archive makes nothing missing or changed, within the limits
+   that README.md gives.
 
 ## Other rules
 - A listing is the output of `ls -lR`, from GNU, BSD or BusyBox.
@@ -35,7 +37,7 @@ None.
   read, is impossible to judge.
 - A row is impossible to judge if its heading is lost, or if its name has a slash, as from `find -ls`.
 - A folder that only a heading mentions is an entry on that heading's line. Rows for `.` and `..` aren't
-  entries.
+  entries, even with a space in front, unless a heading names such a folder.
 - The rest of a name that was broken across lines is used to find the file, and is still shown as unread.
   Each break may be inside a word or at a space. If a piece looks like a heading or a total, the rows
   after it in that folder are impossible to judge, unless a heading shows that it's part of the name.

@@ -65,26 +65,31 @@ or else with 0. It exits with 2 if it can't run.
   spaces trimmed or run together, or broken across lines.
 
 ## Wrapped listings
-Mail and editors wrap long lines. The later pieces of a line are shown as unread, and so is the whole
-of a row that stops before its name. A name's pieces are put back together to find its file. A folder's
-wrapped row and its heading are one entry, on the row's first line. The rows under a heading that's
-itself wrapped are impossible to judge.
+Mail and editors wrap long lines, inside words or at spaces, which they may trim.
+- The later pieces of a line are shown as unread, but are still used to find the file.
+- A folder's wrapped row and its heading are one entry, on the row's first line, under the whole name.
+- A row that stops before its name is unread, and so is the line after it.
+- The rows under a heading that's itself wrapped are impossible to judge.
 
 A row that ends in `09:26:53 +0100` may have stopped before its name, or may be a file called `+0100`.
-If an unread line follows that could finish it, it's taken to have stopped, unless at least as many
-rows plainly have the shorter date. A row that ends in padding before such a line has always stopped.
-So a file that's really called `+0100`, `02:04` or ` ` can go unread, but isn't called missing on a guess.
+The rule is that if an unread line follows which could finish it, it has stopped, unless the rows that
+plainly have the shorter date are at least as many as those that may have the longer. A row that ends
+in padding before such a line has always stopped. So a file that's really called `+0100`, `02:04` or
+a single space can go unread, but isn't called missing on a guess.
 
 Wrapping the listing of an untouched archive makes nothing missing or changed, within these limits:
-- The listing is of one folder, and has kept its totals and blank lines, with none added between pieces.
-- Pieces that by themselves read as a row, or as a heading and its total, are taken for that.
-- A name in over seven pieces is only found if all or none of its breaks are at trimmed spaces, and
-  only about 2,000 bytes of later pieces are used.
+- The listing is of one folder, isn't cut off, and has its own totals and blank lines and no others.
+- A piece that by itself reads as a row, as a heading with a slash in it, or with the next piece as a
+  heading and its total, may be taken for that.
+- A name in over seven pieces is only found if all or none of its breaks are at trimmed spaces. Only
+  about 2,000 bytes of later pieces are used.
 
 ## Speed
-500,000 entries take about 3 s and 500 MB. Names that were all printed alike are compared in pairs, so
-10,000 of them in one folder take 2 s, and 30 such folders of 30 such folders take 10 s. If their sizes and
-dates are alike too, memory grows with the pairs: 170 MB for 3,000.
+500,000 entries take about 3 s and 600 MB, or 4 s and 800 MB if they're wrapped.
+
+Names that were all printed alike are compared in pairs, so 10,000 of them in one folder take 2 s, and
+30 such folders of 30 such folders take 10 s. If their sizes and dates are alike too, memory grows with
+the pairs: 170 MB for 3,000.
 
 ## How sure it is
 Proved, for every input:
@@ -98,7 +103,9 @@ Proved, for every input:
 Checked on every run, with a proof that the check can't be bypassed: no present file accounts for two
 entries, and every entry gets one verdict.
 
-Only tested: reading the rows and headings, working out the units, zone and years, converting to local
-time, choosing which file an entry is, carrying each comparison through to its verdict, and printing.
-The tests use generated trees, and GNU `ls` in 48 styles. Other versions' and languages' lines are
-written by hand. The runtime lets the program read its arguments and the time zone files, and write no file.
+Only tested: reading the rows and headings, all that's said of wrapped listings, working out the units,
+zone and years, converting to local time, choosing which file an entry is, carrying each comparison
+through to its verdict, and printing. The tests use generated trees, GNU `ls` in 48 styles, and 160 mixes
+of `ls` and `fold`. Other versions' and languages' lines are written by hand.
+
+The runtime lets the program read its arguments and the time zone files, and write no file.

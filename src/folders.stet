@@ -42,10 +42,8 @@ pub fn Folders.new(shapes: [Shape], table_rows: [Row?], top: [Text]) -> Folders 
     } else if shape is :broken(wholes) {
       // In reverse, a space comes before a line break, as the likelier.
       for heading in reverse wholes {
-        if not folders.headed.has(heading.path.first_items(max(heading.path.size - 1, 0))) {
-          continue
-        }
-
+        above = heading.path.first_items(max(heading.path.size - 1, 0))
+        if not folders.headed.has(above) { continue }  // Its row couldn't be placed.
         folders.add_mentions(at, heading)
         if heading.is_quoted { folders.has_quotes = true }
       }

@@ -122,8 +122,7 @@ fn mark_broken(lines: [Text], table_rows: [Row?], edit shapes: [Shape]) {
   }
 }
 
-// `starts` says how the whole headings start. It's empty if the top has none, and the rest are
-// broken.
+// `starts` says how the whole headings start. BSD prints none for the top, so there may be none.
 fn is_one_heading(pieces: [Text], starts: Set<Start>) -> Bool {
   first = pieces[0].trim_start_chars(quotes)
   last = pieces[pieces.size - 1].trim().trim_start_chars(quotes)

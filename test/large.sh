@@ -1,6 +1,6 @@
 #!/bin/sh
 # Runs a listing of 100,000 files, a folder of 2,000 names that were all printed alike, a tree that's
-# deeper than a path can be long, and input that isn't a listing.
+# deeper than a path can be long, and input that isn't a listing. The first and third are wrapped too.
 set -eu
 export TZ=UTC LC_ALL=C
 
@@ -19,6 +19,8 @@ for folder in $(seq 100); do
   mkdir -p "old/$folder"
   (cd "old/$folder" && touch $(seq 1000))
 done
+ls -lR --full-time old | sed '/^-/s/[0-9]*$/\n&/' > listing
+check 3 '100 consistent, 0 changed, 0 missing, 0 impossible to judge. Other lines: 0 repeated, 200000 unread'
 TZ=Asia/Kolkata ls -lR old > listing
 rm -r old/7
 echo more > old/8/8
@@ -42,6 +44,8 @@ for level in $(seq 300); do
 done
 (umask 022 && mkdir -p "old/$path")
 check 0 '300 consistent, 0 changed, 0 missing, 0 impossible'
+fold -w 72 listing > wrapped && mv wrapped listing
+check 3 '3 consistent, 0 changed, 0 missing, 297 impossible'
 
 head -c 2000000 "$PROGRAM" > listing
 check 3 '0 consistent, 0 changed, 0 missing, 0 impossible'
