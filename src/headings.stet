@@ -27,8 +27,6 @@ pub type Shape =
   | stray
   | other
 
-const quotes = ascii_set("'\"")
-
 const adornments = ascii_set("'\"\\/ ")
 
 const total_words: List<Text> = [
@@ -93,15 +91,15 @@ fn mark_broken(lines: [Text], table_rows: [Row?], edit shapes: [Shape]) {
   }
 
   first_content = shapes.find_where(shape => shape is :total | :row | :nameless) else return
-  var starts = Set<Start>(), widest_row = 0
+  var starts = Set<Text>(), widest_row = 0
   for at, shape in shapes {
     if shape is :row | :nameless { widest_row = max(widest_row, lines[at].char_count()) }
-    if shape is :possible(heading) and (at < first_content or shapes[at - 1] is :blank) {
-      _ = starts.add(heading.start())
+    if shape is :possible(_) and (at < first_content or shapes[at - 1] is :blank) {
+      _ = starts.add(start_of(lines[at]))
     }
   }
 
-  spare = spare_headings(lines, table_rows, shapes)
+  spare = spare_headings(lines, table_rows, shapes, first_content)
   for at in first_content + 1..shapes.size {
     if shapes[at - 1] is not :blank { continue }
     count =
@@ -112,7 +110,7 @@ fn mark_broken(lines: [Text], table_rows: [Row?], edit shapes: [Shape]) {
     // What would have fit on one line has a line break in a name, or is a heading and a remark. So
     // is a longer one whose first line has a folder's row to itself.
     is_wrapped = pieces.sum(piece => piece.size + 1) - 1 > widest_row
-    if shapes[at] is :possible(_) and not (is_wrapped and spare[last_name(pieces[0])] > 0) {
+    if shapes[at] is :possible(_) and not (is_wrapped and spare[path_of(pieces[0])] > 0) {
       continue
     }
 
@@ -123,42 +121,42 @@ fn mark_broken(lines: [Text], table_rows: [Row?], edit shapes: [Shape]) {
 }
 
 // `starts` says how the whole headings start. BSD prints none for the top, so there may be none.
-fn is_one_heading(pieces: [Text], starts: Set<Start>) -> Bool {
-  first = pieces[0].trim_start_chars(quotes)
-  last = pieces[pieces.size - 1].trim().trim_start_chars(quotes)
-  if not last.ends_with(":") { return false }
-  start = parse(first).start()
-  start == :anchor(:here)
+fn is_one_heading(pieces: [Text], starts: Set<Text>) -> Bool {
+  last = pieces[pieces.size - 1]
+  if not last.trim_end().ends_with(":") { return false }
+  start = start_of(pieces.join(""))
+  start == "."
     or starts.has(start)
-    or (starts.is_empty() and first.has('/') and not last.starts_with("./"))
+    or (starts.is_empty() and pieces[0].has('/') and start_of(last) != ".")
 }
 
-// Returns by how many the headings that end in each name outnumber the unbroken rows of folders.
-fn spare_headings(lines: [Text], table_rows: [Row?], shapes: [Shape]) -> Map<Text, Int> {
-  var spare = Map<Text, Int>()
+// Returns by how many the headings of each path outnumber its unbroken rows.
+fn spare_headings(
+  lines: [Text],
+  table_rows: [Row?],
+  shapes: [Shape],
+  first_content: Size,
+) -> Map<Text, Int> {
+  var spare = Map<Text, Int>(), above = "."
   for at, shape in shapes {
-    if shape is :possible(_) { spare.increment(last_name(lines[at])) }
+    if shape is :possible(_) { spare.increment(path_of(lines[at])) }
+    is_first_line = at < first_content or shapes.get(at - 1) is some(:blank)
+    if is_first_line and shape is :possible(_) | :other { above = path_of(lines[at]) }
+
     if table_rows[at] is some(row) and row.kind is :folder and not wrapping.may_go_on(shapes, at) {
-      spare.get_or_insert(unadorned(row.name), 0) -= 1
+      spare.get_or_insert(above + unadorned(row.name), 0) -= 1
     }
   }
 
   spare
 }
 
-fn last_name(heading: Str) -> Text {
-  path = heading.trim().trim_suffix(":")
-  unadorned(path.cut_last('/').1 else path)
-}
+// Leaves out what a row, a heading and a piece of one may write differently in the same name.
+fn unadorned(text: Str) -> Text { text.split_in(adornments).join("") }
 
-// Leaves out what a row and a heading may write differently in the same name.
-fn unadorned(name: Str) -> Text { name.split_in(adornments).join("") }
+fn path_of(heading: Str) -> Text { unadorned(heading.trim().trim_suffix(":")) }
 
-type Start = anchor(Anchor) | name(Text?)
-
-fn Heading.start(self) -> Start {
-  if @anchor is some(anchor) { :anchor(anchor) } else { :name(@path.first()) }
-}
+fn start_of(heading: Str) -> Text { path_of(heading.cut('/').0) }
 
 pub fn shape_of(line: Str) -> Shape {
   claim (result is :blank) == line.trim().is_empty()

@@ -295,13 +295,28 @@ test "a remark after a long heading isn't a piece of it" {
     == "12 consistent a/{name}/log"
 }
 
+test "a heading that breaks after a colon isn't whole because of a folder somewhere else" {
+  lines: List<Text> = [
+    "old:",
+    "total 4",
+    folder("boats"),
+    "",
+    "old/photographs of the launch/boats:",
+    "the new one in 2004:",
+    "total 4",
+    file("log"),
+  ]
+  expect report_on(lines, archive(["boats/"])).map(item => item.status)
+    == [:consistent, :unread, :unread, :unknown]
+}
+
 test "a wrapped heading is recognized when no heading is whole" {
   lines: List<Text> = [
     "total 4",
     file("log"),
     "",
-    "old/minutes of",
-    "the crew:",
+    each("old/minutes of", "'old/minutes:"),
+    "the crew and of the committee:",
     "2004:",
     "total 4",
     file("agm"),
