@@ -74,8 +74,8 @@ Mail and editors wrap long lines, inside words or at spaces, which they may trim
 A row that ends in `09:26:53 +0100` may have stopped before its name, or may be a file called `+0100`.
 The rule is that if an unread line follows which could finish it, it has stopped, unless the rows that
 plainly have the shorter date are at least as many as those that may have the longer. A row that ends
-in padding before such a line has always stopped. So a file that's really called `+0100`, `02:04` or
-a single space can go unread, but isn't called missing on a guess.
+in padding before such a line has always stopped. So a file that's really called `+0100` or a single
+space can go unread, but isn't called missing on a guess.
 
 Wrapping the listing of an untouched archive makes nothing missing or changed, within these limits:
 - The listing is of one folder, isn't cut off, and has its own totals and blank lines and no others.

@@ -129,10 +129,17 @@ fn readings_in_context(line: Str, later: [Text]) -> List<Reading> {
     whole = line + joint + rest
     readings(whole)
       .filter(reading => whole.size - reading.row.name.trim_start().size >= line.size)
+      .filter(reading => not reads_past_padding(reading, line))
       .map(reading => Reading { ..reading, is_nameless: true })
   })
 
   (nameless + own).sorted_by(reading => reading.layout.between)
+}
+
+// ls only pads an ISO day that has no time after it.
+fn reads_past_padding(reading: Reading, line: Str) -> Bool {
+  reading.layout.style is :long_iso | :full_iso
+    and line.contains("{reading.row.date_text.cut(' ').0}  ")
 }
 
 // Finds the next line that isn't blank, unless it's a row or a heading of its own.

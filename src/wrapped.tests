@@ -49,6 +49,11 @@ test "a name that's like an offset or like padding is an entry where the lines s
     == ["1 missing +0100", "2 unread a remark", "3 consistent log"]
 }
 
+test "a name that's like a time is an entry after a padded day, whatever follows it" {
+  expect verdicts([dated("  09:32"), "a remark"], archive(["09:32"]))
+    == ["1 consistent 09:32", "2 unread a remark"]
+}
+
 test "a piece that only finishes the date needs a name after it" {
   lines: List<Text> = [dated(" 10:26:53.000000000"), "+0100", "a"]
   expect report_on(lines, archive(["a"])).map(item => item.status) == [:unread, :unread, :unread]
