@@ -156,7 +156,7 @@ fn unadorned(text: Str) -> Text { text.split_in(adornments).join("") }
 
 fn path_of(heading: Str) -> Text { unadorned(heading.trim().trim_suffix(":")) }
 
-fn start_of(heading: Str) -> Text { path_of(heading.cut('/').0) }
+fn start_of(heading: Str) -> Text { unadorned(heading.trim().trim_suffix(":").cut('/').0) }
 
 pub fn shape_of(line: Str) -> Shape {
   claim (result is :blank) == line.trim().is_empty()

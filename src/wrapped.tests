@@ -280,6 +280,20 @@ test "a remark before the only heading isn't a piece of it" {
   expect verdicts(lines, archive(["a b/", "a b/log"])).last() == "7 consistent a b/log"
 }
 
+test "a remark that ends in a colon isn't the start of the heading after it" {
+  lines: List<Text> = [
+    "/old:",
+    "total 4",
+    folder("boats"),
+    "",
+    "Page 2 of the listing of the old archive:",
+    "/old/boats:",
+    "total 4",
+    file("log"),
+  ]
+  expect verdicts(lines, archive(["boats/", "boats/log"])).last() == "8 consistent boats/log"
+}
+
 test "a remark after a long heading isn't a piece of it" {
   name = "photographs of the launch of the new lifeboat"
   lines: List<Text> = [
