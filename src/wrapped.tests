@@ -387,6 +387,18 @@ table Date     | text: Str {
   full_iso     | "2009-03-14 09:26:53.000000000 +0000"
 }
 
+// README.md's limit: the rows that plainly have the shorter date have to outnumber the others.
+// Tests skip a listing by what was drawn, and never by what the program makes of it.
+fn Date.is_hidden_by(self, names: [Text]) -> Bool {
+  like_dates = names.count(name => match self {
+    :iso => name.starts_with(Word.clock.text)
+    :no_offset => name.starts_with(Word.offset.text)
+    else => false
+  })
+
+  like_dates > 0 and 2 * like_dates >= names.size
+}
+
 // Some wrappers keep the spaces at a break, and some trim them.
 data Break { at: u8, trims: Bool }
 
@@ -408,13 +420,14 @@ test "rows that break before their names are unread, and no other row's verdict 
   date: Date,
 ) {
   files = Map.of(drawn, ((name, cut)) => (name.text(), cut))
+  if date.is_hidden_by(files.keys()) { return }
   columns = "-rw-r--r-- 1 ann crew 5 {date.text} "
   present = archive(files.keys())
   var lines: List<Text> = [".:", "total 0"], expected = List<Item>()
   unwrapped = report_on(lines + files.keys().map(name => columns + name), present)
+  expect unwrapped.map(item => (item.status, item.subject))
+    == files.keys().map(name => (Status.consistent, name))
 
-  // Where half of the names begin like the end of a date, that's misread with no wrapping at all.
-  if unwrapped.any(item => item.status is not :consistent) { return }
   for name, slot in files {
     if slot is some(cut) {
       for piece in cut.apply(columns + name, "-rw-r--r--".size, columns.size) {
@@ -500,9 +513,18 @@ fn Wrapper.wrap(self, line: Str) -> List<Text> {
   pieces + [system.decode_file_name(rest)]
 }
 
-// Where half of the names begin like the end of a date, that's misread with no wrapping at all.
-fn is_misread(lines: [Text], untouched: Tree) -> Bool {
-  report_on(lines, untouched).any(item => item.status is :changed | :missing | :unread)
+// Only names that were printed alike may leave an untouched file in doubt.
+fn expect_read_in_full(lines: [Text], untouched: Tree, style: Style) {
+  items = report_on(lines, untouched)
+  expect items.size == untouched.nodes.size - 1
+  expect items.all(item => {
+    item.status is :consistent or (item.status is :unknown and style.quoting is :questions)
+  })
+}
+
+// A name in quotes doesn't look like the rest of a date.
+fn Style.hides_date(self, names: [Text]) -> Bool {
+  @date.is_hidden_by(names.map(name => @quote(name)))
 }
 
 // README.md's limit: pieces that read as a heading and its total are taken for them. The totals
@@ -516,9 +538,11 @@ fn has_false_section(lines: [Text]) -> Bool {
   false
 }
 
-fn expect_no_loss(lines: List<Text>, present: Tree, wrapper: Wrapper) {
+fn expect_no_loss(lines: List<Text>, present: Tree, style: Style, wrapper: Wrapper) {
+  if style.hides_date(present.nodes[1..].map(node => node.name)) { return }
+  expect_read_in_full(lines, present, style)
   wrapped = lines.flat_map(line => wrapper.wrap(line))
-  if is_misread(lines, present) or has_false_section(wrapped) { return }
+  if has_false_section(wrapped) { return }
   expect report_on(wrapped, present).filter(item => item.status is :changed | :missing) == []
 }
 
@@ -532,6 +556,7 @@ test "wrapping an untouched folder's listing makes nothing missing or changed" (
   expect_no_loss(
     start + files.map((name, content) => style.row(name, content)),
     tree_of(files.map((name, content) => (Text(name), content.facts()))),
+    style,
     wrapper,
   )
 }
@@ -587,15 +612,7 @@ test "breaking the names of folders only adds their later pieces to the report" 
 ) {
   planted = plant(drawn)
   whole = style.list(planted)
-
-  // README.md's limit: the rows that plainly have the shorter date have to outnumber the others.
-  like_dates = planted.count(item => match style.date {
-    :iso => item.name.starts_with(Word.clock.text)
-    :no_offset => item.name.starts_with(Word.offset.text)
-    else => false
-  })
-
-  if like_dates > 0 and 2 * like_dates >= planted.size { return }
+  if style.date.is_hidden_by(planted.map(item => item.name)) { return }
   present = snapshot(planted.filter(item => not item.is_deleted))
   unwrapped = report_on(whole, present)
   var lines = List<Text>(), expected = List<Item>()
@@ -632,5 +649,5 @@ test "wrapping an untouched tree's listing makes nothing missing or changed" (
   wrapper: Wrapper,
 ) {
   planted = plant(drawn)
-  expect_no_loss(style.list(planted), snapshot(planted), wrapper)
+  expect_no_loss(style.list(planted), snapshot(planted), style, wrapper)
 }
