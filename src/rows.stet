@@ -50,6 +50,7 @@ pub fn read(lines: [Text]) -> Table {
     likeliest = options.first() else continue
     if not likeliest.is_nameless {
       edit count = votes.get_or_insert(likeliest.layout, Votes {})
+      if reads_past_padding(likeliest, lines[at]) { continue }  // The plainer rows decide.
       count.all += 1
       count.with_names += 1
       continue
@@ -65,7 +66,12 @@ pub fn read(lines: [Text]) -> Table {
   usual = votes.entry_list().min_by(vote => vote.value.rank())?.key
   var nameless = Map<Int, FileKind>(), start = 0
   var found = List.filled_by(lines.size, at => {
-    chosen = try choose(readings_in_context(lines[at], lines[at + 1..]), votes, try usual)
+    var options = readings_in_context(lines[at], lines[at + 1..])
+    if usual?.style is some(:old_iso | :recent_iso) {
+      options.retain(option => not reads_past_padding(option, lines[at]))
+    }
+
+    chosen = try choose(options, votes, try usual)
     if not chosen.is_nameless { return chosen.row }
     nameless[at] = chosen.row.kind
     none
@@ -129,7 +135,7 @@ fn readings_in_context(line: Str, later: [Text]) -> List<Reading> {
     whole = line + joint + rest
     readings(whole)
       .filter(reading => whole.size - reading.row.name.trim_start().size >= line.size)
-      .filter(reading => not reads_past_padding(reading, line))
+      .filter(reading => not reads_past_padding(reading, whole))
       .map(reading => Reading { ..reading, is_nameless: true })
   })
 

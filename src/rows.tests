@@ -34,6 +34,16 @@ test "the other lines decide between two readings" {
   ]) == ["a", "b", "12:00 lunch"]
 }
 
+test "one row with a plain ISO day shows that the times after other padded days are names" {
+  start = "-rw-r--r-- 1 ann 5"
+  timed: List<Text> = ["{start} 2009-03-14  12:00 lunch", "{start} 2009-03-14  18:00 tea"]
+  plain = each("{start} 2009-03-14  a", "{start} 03-14 09:26 a")
+  expect names(timed + [plain]) == ["12:00 lunch", "18:00 tea", "a"]
+  expect names(timed) == ["lunch", "tea"]
+  expect names([timed[0], "-rw-r--r--", timed[1].trim_prefix("-rw-r--r--"), plain])[0]
+    == "12:00 lunch"
+}
+
 test "a damaged date isn't read as a shorter style" {
   whole = "-rw-r--r-- 1 ann 5 2009-03-14 09:26 a"
   expect names([whole, whole, "-rw-r--r-- 1 ann 5 2009-03-14 09:2x b"]) == ["a", "a", "unread"]
