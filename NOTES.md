@@ -37,7 +37,8 @@ None.
   read, is impossible to judge.
 - A row is impossible to judge if its heading is lost, or if its name has a slash, as from `find -ls`.
 - A folder that only a heading mentions is an entry on that heading's line. Rows for `.` and `..` aren't
-  entries, even with a space in front, unless a heading names such a folder.
+  entries, even with a space in front or quotes, unless a heading names such a folder.
+- A total is unread if it follows a row with no heading or blank line between them.
 - The rest of a name that was broken across lines is used to find the file, and is still shown as unread.
   Each break may be inside a word or at a space. If a piece looks like a heading or a total, the rows
   after it in that folder are impossible to judge, unless a heading shows that it's part of the name.

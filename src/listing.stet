@@ -41,6 +41,7 @@ type Outline {
   heading_line: Int = 0,
   has_repeats: Bool = false,
   has_content: Bool = false,  // whether a total or a row has followed that heading
+  follows_row: Bool = false,  // whether a row has come since the last heading or blank line
   pieces_left: Size = 0,      // how many of the next lines are known to be the rest of a name
 }
 
@@ -130,6 +131,7 @@ fn Outline.add_row(edit self, line: Int, text: Str, row: Row, rest: [Text]) -> R
   claim is_role_of(result, line, @entries) and result is not :blank
 
   @has_content = true
+  @follows_row = true
   whole = if row.kind is :folder and @place is not :unknown {
     @folders.take_whole_name(@path, row.name, rest)
   } else {
@@ -144,7 +146,7 @@ fn Outline.add_row(edit self, line: Int, text: Str, row: Row, rest: [Text]) -> R
   }
 
   entry = Entry { line, place: @place, row, readings }
-  if entry.is_folder() and readings.any(reading => @is_dot_here(reading.name)) { return :dot }
+  if entry.is_folder() and @is_dot_row(row, readings) { return :dot }
 
   // Two files in one folder can only be printed alike if some of their characters were lost.
   first = @seen.get_or_insert((@place, text, whole?.name()), line)
@@ -167,9 +169,13 @@ fn Outline.add_row(edit self, line: Int, text: Str, row: Row, rest: [Text]) -> R
 }
 
 // The space that lines a dot up with quoted names is still there if those were wrapped away. A
-// folder that really has such a name has a heading too.
-fn Outline.is_dot_here(self, name: Str) -> Bool {
-  is_dot(name) or (is_dot(name.trim_prefix(" ")) and not @folders.has_heading(@path, name))
+// folder that really has such a space in its name, or quotes, has a heading too.
+fn Outline.is_dot_row(self, row: Row, readings: [names.Reading]) -> Bool {
+  written = row.name.trim_suffix("/")
+  (is_dot(written) or not @folders.has_heading(@path, written)) and readings.any(reading => {
+    is_dot(reading.name)
+      or (is_dot(reading.name.trim_prefix(" ")) and not @folders.has_heading(@path, reading.name))
+  })
 }
 
 // Returns the ways to read a row's name, which may go on in the first few of `rest`.
@@ -191,6 +197,7 @@ fn Outline.add_other(edit self, line: Int, shape: Shape) -> Role {
   claim keeps_lines(old @entries, @entries)
   claim result is not :entry(_) and (result is :blank) == (shape is :blank)
 
+  if shape is :blank | :nameless { @follows_row = shape is :nameless }
   if @pieces_left > 0 and shape is not :blank {
     @pieces_left -= 1
     return :unread
@@ -202,7 +209,9 @@ fn Outline.add_other(edit self, line: Int, shape: Shape) -> Role {
     :total => {
       if @has_content { @place = :unknown }  // A second total has lost its heading.
       @has_content = true
-      :total
+
+      // ls prints no total right after a row, so this may be the rest of a name.
+      if @follows_row { :unread } else { :total }
     }
     :heading(heading) => @open(line, heading, heading.path.size)
     :possible(heading) => {
@@ -246,6 +255,7 @@ fn Outline.open(edit self, line: Int, heading: Heading, depth: Size) -> Role {
   @path = heading.path[..depth]
   @heading_line = line
   @has_content = false
+  @follows_row = false
   :heading
 }
 

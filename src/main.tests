@@ -44,6 +44,7 @@ test "each entry and each unread line is reported with its number" with scenario
       "6\tconsistent\td",
       "10\tmissing\td/gone",
       "11\trepeated\t-rw-r--r-- 1 ann 0 Mar 14  2009 gone\tsame as line 10",
+      "12\tunread\ttotal 0",
       "13\tunknown\tstray\tthe heading of its folder is lost",
     ]
     expect check("--quiet", mixed).1 == report.filter(line => not line.contains("consistent"))

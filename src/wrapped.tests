@@ -93,9 +93,11 @@ test "a name is found however it was broken" {
     ("boathouse", ["boat\u{1b}[", "0mhouse"]),
     ("see also:", ["see", "also:"]),
     ("grand total 2004", ["grand", "total 2004"]),
+    ("the grand total 2004", ["the", "grand", "total 2004"]),
   )
   lines: List<Text> = [".:", "total 4", file(pieces[0])]
-  expect verdicts(lines + pieces[1..], archive([name]))[0] == "3 consistent {name}"
+  later = List.filled_by(pieces.size - 1, at => "{at + 4} unread {pieces[at + 1]}")
+  expect verdicts(lines + pieces[1..], archive([name])) == ["3 consistent {name}"] + later
 }
 
 test "a piece of a name isn't taken for the heading of a listed folder" {
@@ -127,8 +129,10 @@ test "the rows for . and .. aren't entries when a wrapped line hides what they a
   expect report_on(lines, archive(["a b"])).map(item => item.status) == [:unread, :unread]
 }
 
-test "a folder that's called a space and a dot is an entry if it has a heading" {
-  expect verdicts([".:", folder(" ."), "", "./ .:"], archive([" ./"])) == ["2 consistent  ."]
+test "a folder that's called a dot with a space or quotes is an entry if it has a heading" {
+  name = each(" .", "'.'", "\"..\"")
+  expect verdicts([".:", folder("."), folder(name), "", "./{name}:"], archive(["{name}/"]))
+    == ["3 consistent {name}"]
 }
 
 test "the marks of -F are still seen when a folder's is on the next line" {
@@ -544,7 +548,19 @@ fn expect_no_loss(lines: List<Text>, present: Tree, style: Style, wrapper: Wrapp
   expect_read_in_full(lines, present, style)
   wrapped = lines.flat_map(line => wrapper.wrap(line))
   if has_false_section(wrapped) { return }
-  expect report_on(wrapped, present).filter(item => item.status is :changed | :missing) == []
+  items = report_on(wrapped, present)
+  expect items.filter(item => item.status is :changed | :missing) == []
+
+  // Every piece of every row is in the report.
+  var number = 0
+  for line in lines {
+    for piece in wrapper.wrap(line) {
+      number += 1
+      if line.contains(" ann crew ") and not piece.is_blank() {
+        expect items.any(item => item.line == number)
+      }
+    }
+  }
 }
 
 test "wrapping an untouched folder's listing makes nothing missing or changed" (
