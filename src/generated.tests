@@ -124,6 +124,50 @@ test "a remark anywhere is reported with its number" (drawn: List<Planted>, styl
   expect not items.any(item => item.status is :changed | :missing)
 }
 
+// Each of these is nearly a total, a heading or a row for . or .., and has to be reported.
+table Lookalike | line: Str {
+  no_size       | "total loss"
+  more_words    | "total 8 files"
+  other_word    | "subtotal 8"
+  colon         | ":"
+  remark        | "see the other box:"
+  dot_file      | "-rw-r--r-- 1 ann staff 5 Mar 14 09:26 ."
+  dot_link      | "lrwxrwxrwx 1 ann staff 1 Mar 14 09:26 .. -> a"
+  three_dots    | "drwxr-xr-x 1 ann staff 4096 Mar 14 09:26 .../"
+  hidden        | "drwxr-xr-x 1 ann staff 4096 Mar 14 09:26 .a/"
+  ends_in_dot   | "drwxr-xr-x 1 ann staff 4096 Mar 14 09:26 a./"
+  row_and_colon | "-rw-r--r-- 1 ann staff 5 Mar 14 09:26 b:"
+}
+
+test "just the blank lines, headings, totals and dot rows that ls wrote go unreported" (
+  drawn: List<Planted>,
+  style: Style,
+  extras: [Lookalike?; 5],
+) {
+  planted = as_tree(drawn)
+  var lines = List<Text>(), expected = List<Int>()
+  for at, line in style.list(planted) {
+    lines.push(line)
+    if line.contains(" staff ") { expected.push(lines.size) }
+    if line == "total 0" {
+      for dot in [".", ".."] {
+        lines.push(
+          "drwxr-xr-x 1 ann staff 4096 Mar 14 09:26 {dot}{if style.marks { "/" } else { "" }}"
+        )
+      }
+    }
+
+    if line != "" and not line.ends_with(":") and extras[at % 5] is some(extra) {
+      lines.push(extra.line)
+      expected.push(lines.size)
+    }
+  }
+
+  // A heading is reported too if a remark has cost its folder's row its place.
+  reported = report_on(lines, snapshot(planted)).map(item => item.line)
+  expect reported.filter(line => not lines[line - 1].starts_with("./")) == expected
+}
+
 const around_a_name = ascii_set("'\"\\/")
 
 test "a damaged listing is still reported on in full" (

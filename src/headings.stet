@@ -34,13 +34,21 @@ const total_words: List<Text> = [
   "总用量", "总计", "összesen", "yhteensä",
 ]
 
+// The shapes that can keep a line out of the report have to be borne out by its text.
+pub spec fn may_have_shape(line: Str, shape: Shape) -> Bool {
+  match shape {
+    :blank => line.trim().is_empty()
+    :total => is_total(line)
+    :heading(_) | :possible(_) => line.trim().ends_with(":")
+    :row | :nameless | :broken(_) | :stray | :other => true
+  }
+}
+
 // Returns the shape of each line.
 pub fn classify(lines: [Text], found: rows.Table) -> List<Shape> {
   require found.rows.size == lines.size
   claim result.size == lines.size
-  claim every at, shape in result {
-    if shape is :blank { lines[at].trim().is_empty() }
-  }
+  claim every at, shape in result { may_have_shape(lines[at], shape) }
 
   var shapes = List.filled_by(lines.size, at => {
     if found.rows[at] is not none { return :row }
@@ -86,9 +94,7 @@ pub fn classify(lines: [Text], found: rows.Table) -> List<Shape> {
 // heading follows a blank line, starts as the whole ones do, and ends in a colon.
 fn mark_broken(lines: [Text], table_rows: [Row?], edit shapes: [Shape]) {
   require shapes.size == lines.size
-  claim every at, shape in shapes {
-    if shape is :blank { (old shapes)[at] is :blank }
-  }
+  claim every at, shape in shapes { shape is :broken(_) | :stray or shape == (old shapes)[at] }
 
   first_content = shapes.find_where(shape => shape is :total | :row | :nameless) else return
   var starts = Set<Text>(), widest_row = 0
@@ -160,20 +166,23 @@ fn start_of(heading: Str) -> Text { unadorned(heading.trim().trim_suffix(":").cu
 
 pub fn shape_of(line: Str) -> Shape {
   claim (result is :blank) == line.trim().is_empty()
+  claim may_have_shape(line, result)
 
   text = line.trim()
   if text.is_empty() { return :blank }
-  if text.words_n(3) is [word, size]
-      and total_words.has(unicode.lower(word))
-      and sizes.parse(size) is not none {
-    return :total
-  }
-
+  if is_total(line) { return :total }
   if text.strip_suffix(":") is some(path) and not path.is_empty() {
     :possible(parse(path))
   } else {
     :other
   }
+}
+
+// Returns true if the line is just a word for "total" and a size.
+pub fn is_total(line: Str) -> Bool {
+  line.trim().words_n(3) is [word, size]
+    and total_words.has(unicode.lower(word))
+    and sizes.parse(size) is not none
 }
 
 fn parse(written: Str) -> Heading {

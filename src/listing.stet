@@ -45,20 +45,47 @@ type Outline {
   pieces_left: Size = 0,      // how many of the next lines are known to be the rest of a name
 }
 
-// True unless the role points to an entry that isn't this line's.
-spec fn is_role_of(role: Role, line: Int, entries: [Entry]) -> Bool {
-  if role is :entry(index) { index < entries.size and entries[index].line == line }
+// A row is an entry with its own line's number and details, or is reported as a repeat, unless it's
+// a folder's and can be read as . or .., alone or with the first few of `rest`.
+spec fn is_role_of_row(role: Role, line: Int, row: Row, rest: [Text], entries: [Entry]) -> Bool {
+  match role {
+    :entry(at) => at < entries.size and entries[at].line == line and entries[at].row == row
+    :repeat(_) => true
+    :dot => row.kind is :folder and any marks: Bool { has_dot(readings_of(row, rest, marks)) }
+    :blank | :total | :heading | :unread => false
+  }
 }
 
-spec fn keeps_lines(before: [Entry], after: [Entry]) -> Bool {
-  before.size <= after.size and every at, entry in before { after[at].line == entry.line }
+// Any other line is unread, unless it's blank, is a total, or ends in a colon.
+spec fn is_role_of_other(role: Role, text: Str) -> Bool {
+  match role {
+    :blank => text.trim().is_empty()
+    :total => headings.is_total(text)
+    :heading => text.trim().ends_with(":")
+    :unread => true
+    :dot | :entry(_) | :repeat(_) => false
+  }
+}
+
+spec fn keeps_rows(before: [Entry], after: [Entry]) -> Bool {
+  before.size <= after.size
+    and every at, entry in before { after[at].line == entry.line and after[at].row == entry.row }
 }
 
 pub fn read(lines: [Text]) -> Listing {
   claim result.roles.size == lines.size
-  claim every at, role in result.roles { is_role_of(role, at + 1, result.entries) }
   claim every at, role in result.roles {
-    if role is :blank { lines[at].trim().is_empty() }
+    if rows.read(lines).rows[at] is some(row) {
+      rest = wrapping.continuation(lines, headings.classify(lines, rows.read(lines)), at)
+      is_role_of_row(role, at + 1, row, rest, result.entries)
+    } else {
+      is_role_of_other(role, lines[at])
+    }
+  }
+
+  // What comes right after a row may be the rest of its name, and is never a total.
+  claim every at in 1..lines.size {
+    if result.roles[at] is :total { rows.read(lines).rows[at - 1] is none }
   }
 
   found = rows.read(lines)
@@ -75,6 +102,10 @@ pub fn read(lines: [Text]) -> Listing {
   var roles = List<Role>()
   for at, shape in shapes {
     invariant roles.size == at
+    invariant if at > 0 and found.rows[at - 1] is not none { outline.follows_row }
+    invariant every i in 1..at {
+      if roles[i] is :total { found.rows[i - 1] is none }
+    }
 
     roles.push(
       if found.rows[at] is some(row) {
@@ -112,6 +143,10 @@ fn Outline.place_first_rows(edit self, shapes: [Shape], found: rows.Table) {
 
 fn is_dot(name: Str) -> Bool { name is "." | ".." }
 
+spec fn has_dot(readings: [names.Reading]) -> Bool {
+  any reading in readings { reading.name is "." | ".." | " ." | " .." }
+}
+
 // Returns false if some folder's name has no slash after it, as it would with -F or -p.
 fn may_have_marks(lines: [Text], shapes: [Shape], table_rows: [Row?]) -> Bool {
   for at, slot in table_rows {
@@ -127,8 +162,8 @@ fn may_have_marks(lines: [Text], shapes: [Shape], table_rows: [Row?]) -> Bool {
 }
 
 fn Outline.add_row(edit self, line: Int, text: Str, row: Row, rest: [Text]) -> Role {
-  claim keeps_lines(old @entries, @entries)
-  claim is_role_of(result, line, @entries) and result is not :blank
+  claim keeps_rows(old @entries, @entries) and @follows_row
+  claim is_role_of_row(result, line, row, rest, @entries)
 
   @has_content = true
   @follows_row = true
@@ -142,11 +177,11 @@ fn Outline.add_row(edit self, line: Int, text: Str, row: Row, rest: [Text]) -> R
   readings = if whole is some(found) {
     found.mentions.flat_map(mention => names.readings_of_heading(mention.name, mention.literal))
   } else {
-    @readings(row, rest)
+    readings_of(row, rest, @may_have_marks)
   }
 
   entry = Entry { line, place: @place, row, readings }
-  if entry.is_folder() and @is_dot_row(row, readings) { return :dot }
+  if entry.is_folder() and whole is none and @is_dot_row(row, readings) { return :dot }
 
   // Two files in one folder can only be printed alike if some of their characters were lost.
   first = @seen.get_or_insert((@place, text, whole?.name()), line)
@@ -171,19 +206,21 @@ fn Outline.add_row(edit self, line: Int, text: Str, row: Row, rest: [Text]) -> R
 // The space that lines a dot up with quoted names is still there if those were wrapped away. A
 // folder that really has such a space in its name, or quotes, has a heading too.
 fn Outline.is_dot_row(self, row: Row, readings: [names.Reading]) -> Bool {
+  claim if result { has_dot(readings) }
+
   written = row.name.trim_suffix("/")
   (is_dot(written) or not @folders.has_heading(@path, written)) and readings.any(reading => {
     is_dot(reading.name)
-      or (is_dot(reading.name.trim_prefix(" ")) and not @folders.has_heading(@path, reading.name))
+      or (reading.name is " ." | " .." and not @folders.has_heading(@path, reading.name))
   })
 }
 
 // Returns the ways to read a row's name, which may go on in the first few of `rest`.
-fn Outline.readings(self, row: Row, rest: [Text]) -> List<names.Reading> {
-  var readings = names.readings(row, @may_have_marks)
+fn readings_of(row: Row, rest: [Text], may_have_marks: Bool) -> List<names.Reading> {
+  var readings = names.readings(row, may_have_marks)
   for count in 1..=rest.size {
     for name in wrapping.joins(row.name, rest[..count]) {
-      for reading in names.readings(Row { ..row, name }, @may_have_marks) {
+      for reading in names.readings(Row { ..row, name }, may_have_marks) {
         // Spaces may be lost at a break, so a link's size can't rule out an arrow.
         readings.push(names.Reading { ..reading, is_joined: true, has_wrong_length: false })
       }
@@ -194,8 +231,14 @@ fn Outline.readings(self, row: Row, rest: [Text]) -> List<names.Reading> {
 }
 
 fn Outline.add_other(edit self, line: Int, shape: Shape) -> Role {
-  claim keeps_lines(old @entries, @entries)
-  claim result is not :entry(_) and (result is :blank) == (shape is :blank)
+  claim keeps_rows(old @entries, @entries)
+  claim match result {
+    :blank => shape is :blank
+    :total => shape is :total and not old @follows_row
+    :heading => shape is :heading(_) | :possible(_)
+    :unread => true
+    :dot | :entry(_) | :repeat(_) => false
+  }
 
   if shape is :blank | :nameless { @follows_row = shape is :nameless }
   if @pieces_left > 0 and shape is not :blank {
@@ -235,7 +278,7 @@ fn Outline.add_other(edit self, line: Int, shape: Shape) -> Role {
 // Starts the section of the folder that the first `depth` parts of the heading name, and adds
 // entries for the parts that have none.
 fn Outline.open(edit self, line: Int, heading: Heading, depth: Size) -> Role {
-  claim keeps_lines(old @entries, @entries) and result is :heading
+  claim keeps_rows(old @entries, @entries) and result is :heading
 
   var place = Place.top
   for at in @top.size..depth {
