@@ -34,7 +34,8 @@ None.
 - An entry that fits several files equally is consistent if it agrees with them all, and is otherwise
   impossible to judge. So are entries that outnumber the files that fit them equally.
 - No link is followed below TREE. What was listed in a folder that's now a link, or that can't be
-  read, is impossible to judge.
+  read, is impossible to judge. So is whatever isn't found below a folder whose listed name fits another
+  present one too, if any part of that other one can't be read.
 - A row is impossible to judge if its heading is lost, or if its name has a slash, as from `find -ls`.
 - A folder that only a heading mentions is an entry on that heading's line. Rows for `.` and `..` aren't
   entries, even with a space in front or quotes, unless a heading names such a folder.

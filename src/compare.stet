@@ -24,15 +24,27 @@ pub fn compare(
 ) -> List<Finding> {
   claim result.size == listed.entries.size and ledger.are_distinct(result)
 
-  evidence = Evidence { listed, present, index, assumed, contents: listed.contents() }
+  evidence = Evidence {
+    listed,
+    present,
+    index,
+    assumed,
+    contents: listed.contents(),
+    blind_spots: present.blind_spots(),
+  }
+
   var tally = Tally { ledger: Ledger.new(listed.entries.size, present.nodes.size) }
 
   // A folder's own entry comes before those inside it, so it has been judged by its turn.
   for place, entries in evidence.contents {
-    match tally.locate(evidence, place) {
-      :in_folder(folder) => tally.judge_folder(evidence, folder, entries)
-      :nowhere(verdict) => for entry in entries { tally.ledger.record(entry, Finding { verdict }) }
+    location = tally.locate(evidence, place)
+    if location is :in_folder(folder) {
+      for manner in Manner.all {
+        tally.assign(evidence, folder, tally.unjudged(entries), manner)
+      }
     }
+
+    tally.judge_rest(evidence, place, location, entries)
   }
 
   tally.ledger.finish()
@@ -70,11 +82,40 @@ fn locate_inside(folder: Finding, present: Tree) -> Location {
   }
 }
 
-fn Tally.judge_folder(edit self, evidence: Evidence, folder: Size, entries: [Size]) {
-  for manner in Manner.all { @assign(evidence, folder, @unjudged(entries), manner) }
+// Judges those of a place's entries that no file was found for.
+fn Tally.judge_rest(
+  edit self,
+  evidence: Evidence,
+  place: Place,
+  location: Location,
+  entries: [Size],
+) {
+  rival = @unread_rival(evidence, place)
   for entry in @unjudged(entries) {
-    @ledger.record(entry, Finding { verdict: @verdict_without_file(evidence, folder, entry) })
+    var verdict = match location {
+      :in_folder(folder) => @verdict_without_file(evidence, folder, entry)
+      :nowhere(shared) => shared
+    }
+
+    if verdict is :missing(_) and rival is some(node) { verdict = :unknown(:unreadable(node)) }
+    @ledger.record(entry, Finding { verdict })
   }
+}
+
+// Returns a node that couldn't be read, if this place or one above it may really be where that is.
+fn Tally.unread_rival(self, evidence: Evidence, place: Place) -> Size? {
+  if evidence.blind_spots.is_empty() { return none }
+  var above = place
+  while above is :inside(entry) {
+    if @ledger.findings[entry]?.file is some(taken)
+        and evidence.unread_rival(entry, taken) is some(node) {
+      return node
+    }
+
+    above = evidence.listed.entries[entry].place
+  }
+
+  none
 }
 
 fn Tally.unjudged(self, entries: [Size]) -> List<Size> {

@@ -44,6 +44,49 @@ test "nothing is missing from a folder that couldn't be read" {
     == [:consistent, :unknown(:unreadable(1)), :unknown(:unreadable(1))]
 }
 
+test "nothing is missing from a folder that may really be one that couldn't be read" {
+  lines: List<Text> = [
+    folder("?"),
+    "./?:",
+    file("a"),
+    file("b"),
+    folder("d"),
+    "./?/d:",
+    file("c"),
+    file("e"),
+  ]
+  var present = tree_of([
+    ("è", a_folder()),
+    ("è/a", a_file()),
+    ("è/d", a_folder()),
+    ("è/d/c", a_file()),
+    ("é", a_folder()),
+    ("é/d", a_folder()),
+  ])
+  locked = each(5, 6)
+  present.nodes[locked].trouble = "permission denied"
+  present.nodes.truncate(locked + 1)
+  unseen = Verdict.unknown(:unreadable(locked))
+  expect findings(lines, present).map(finding => finding.verdict)
+    == [:consistent, :consistent, unseen, :consistent, :consistent, unseen]
+}
+
+test "a folder that couldn't be read is still a rival when another entry has taken it" {
+  lines: List<Text> = [folder("?"), folder("?"), "./?:", file("a"), file("b"), "./?:", file("c")]
+  var present = tree_of([("è", a_folder()), ("è/a", a_file()), ("é", a_folder())])
+  present.nodes[3].trouble = "permission denied"
+  expect findings(lines, present)[3..].all(finding => finding.verdict == :unknown(:unreadable(3)))
+}
+
+test "a folder that couldn't be read hides no loss from one that isn't mistaken for it" {
+  (listed, locked) = each(("?", "x"), ("?", "éé"), ("è", "é"), ("è", "è "))
+  lines: List<Text> = [folder(listed), "./{listed}:", file("a"), file("b")]
+  var present = tree_of([("è", a_folder()), ("è/a", a_file()), (locked, a_folder())])
+  present.nodes[3].trouble = "permission denied"
+  expect findings(lines, present)[1..].map(finding => finding.verdict)
+    == [:consistent, :missing(:not_found)]
+}
+
 test "an exact name keeps its file, even from a better fit" {
   expect verdicts([file("a?", 6), file("aé")], [("aé", a_file(6))]) == ["missing", "changed aé"]
 }

@@ -2,7 +2,7 @@
 import ./paste
 import ./report { Item }
 import ./samples { a_file, a_folder, a_link, report_on, tree_of }
-import ./tree { Facts, Tree }
+import ./tree { Facts, Node, Tree }
 
 // These are chosen to be mistaken for each other.
 table Name | text: Str {
@@ -111,6 +111,40 @@ test "a deleted file is never covered for by another" (drawn: List<Planted>, sty
   expect Set.of(found).size == found.size
   expect found.all(path => left.any(item => item.path() == path))
   expect items.count(item => item.status is :missing) <= planted.size - left.size
+}
+
+// How much of a folder at the top can be read.
+type Access = full | names_only | denied
+
+// Leaves out what `access` hides in each folder, as `tree.read` would.
+fn snapshot_with(planted: [Planted], access: [Access; 10]) -> Tree {
+  seen = planted.filter(item => not (item.inside is some(above) and access[Int(above)] is :denied))
+  var present = snapshot(seen)
+  for at, item in seen {
+    edit node = present.nodes[at + 1]
+    if item.inside is some(above) {
+      if access[Int(above)] is :names_only {
+        node = Node { ..node, facts: none, trouble: "denied" }
+      }
+    } else if item.content is :folder and access[Int(item.name)] is :denied {
+      node.trouble = "denied"
+    }
+  }
+
+  present
+}
+
+test "nothing is missing from a tree that has only gained a folder, however little can be read" (
+  drawn: List<Planted>,
+  style: Style,
+  access: [Access; 10],
+  new: Name,
+) {
+  planted = as_tree(drawn)
+  listed = planted.filter(item => (item.inside else item.name) != new)
+  items = report_on(style.list(listed), snapshot_with(planted, access))
+  expect items.size == listed.size
+  expect items.filter(item => item.status is :missing) == []
 }
 
 test "a remark anywhere is reported with its number" (drawn: List<Planted>, style: Style, at: u8) {

@@ -60,6 +60,21 @@ fn describe(failure: io.Error) -> Text {
   }
 }
 
+// Maps each node that couldn't be read in full to the first one in it that has trouble.
+pub fn Tree.blind_spots(self) -> Map<Size, Size> {
+  var spots = Map<Size, Size>()
+  for troubled, node in @nodes {
+    if node.trouble is none { continue }
+    var at: Size = troubled
+    while not spots.has(at) {
+      spots[at] = troubled
+      at = @nodes[at].parent
+    }
+  }
+
+  spots
+}
+
 pub fn Tree.path(self, node: Size) -> Text {
   var parts = List<Str>(), at = node
   while at != top {

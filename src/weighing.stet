@@ -17,6 +17,7 @@ pub data Evidence {
   index: read Index,
   assumed: read Assumptions,
   contents: Map<Place, List<Size>>,
+  blind_spots: Map<Size, Size>,
 }
 
 // The files that fit an entry best, which all have this score.
@@ -78,6 +79,20 @@ fn Evidence.may_be_only_a_piece(
           and spelling.may_stand_for(reading.name, @present.nodes[file].name)
       )
     })
+}
+
+// Folders that are spelled alike are known by their contents, so another may have lost to `taken`
+// only because part of it couldn't be read. Returns that part.
+pub fn Evidence.unread_rival(self, entry: Size, taken: Size) -> Size? {
+  folder = @present.nodes[taken].parent
+  manner: Manner = if @find(folder, entry, :exactly, _ => true).has(taken) {
+    :exactly
+  } else {
+    :loosely
+  }
+
+  rivals = @find(folder, entry, manner, node => node != taken and @blind_spots.has(node))
+  @blind_spots[try rivals.first()]
 }
 
 // Like `find`, but if some files have the right size, it leaves out the rest. Those would score
