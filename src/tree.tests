@@ -1,6 +1,7 @@
 import file_details
 import io
 import system { FakeDisk }
+import ./samples { folder, link, report_on }
 
 fn sample_disk() -> FakeDisk {
   var disk = FakeDisk.new()
@@ -31,4 +32,27 @@ test "a folder that can't be read says so, and the rest is still read" {
 test "the top has to be a folder" {
   expect read("old/b") fails io.Error { reason: :not_folder, .. }
   expect read("new") fails io.Error { reason: :missing, .. }
+}
+
+test "whichever call to the disk fails, what it hides is impossible to judge" {
+  file_details.make_symlink("a", "old/c")
+  lines: List<Text> = [
+    folder("a"),
+    "-rw-r--r-- 1 ann 0 Mar  1  2027 b",
+    link("c -> a", 1),
+    "./a:",
+    "-rw-r--r-- 1 ann 5 Mar  1  2027 x",
+  ]
+
+  var hidden = Set<Text>()
+  for calls_before in 0..40 {
+    Fs.failing_calls = [calls_before]
+    present = read("old") catch _ { continue }
+    for item in report_on(lines, present).filter(item => item.status is not :consistent) {
+      expect item.status == :unknown and item.note.starts_with("can't read")
+      _ = hidden.add(item.subject)
+    }
+  }
+
+  expect hidden == Set.of<Text>(["a", "a/x", "b", "c"])
 }

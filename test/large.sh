@@ -44,6 +44,7 @@ for level in $(seq 300); do
 done
 (umask 022 && mkdir -p "old/$path")
 check 0 '300 consistent, 0 changed, 0 missing, 0 impossible'
+(ulimit -n 100 && check 3 ' 0 changed, 0 missing, ')  # It runs out of open files on the way down.
 fold -w 72 listing > wrapped && mv wrapped listing
 check 3 '3 consistent, 0 changed, 0 missing, 297 impossible'
 
