@@ -44,8 +44,23 @@ pub spec fn is_inside(wall: WallTime, stamp: Stamp) -> Bool {
   is_on_day(wall, stamp) and stamp.start <= wall.nanos < stamp.start + stamp.span
 }
 
+// True if the time is a whole number of grains, and one within the next grain would be inside.
+spec fn may_be_cut_to(grain_nanos: Span, wall: WallTime, stamp: Stamp) -> Bool {
+  is_on_day(wall, stamp)
+    and wall.nanos % grain_nanos == 0
+    and wall.nanos < stamp.start < wall.nanos + grain_nanos
+}
+
+pub spec fn is_within_precision(wall: WallTime, stamp: Stamp) -> Bool {
+  is_inside(wall, stamp)
+    or may_be_cut_to(second, wall, stamp)
+    or may_be_cut_to(1000, wall, stamp)
+    or may_be_cut_to(100, wall, stamp)
+}
+
 // Returns true if a file with this time could have been listed with this date.
 pub fn Stamp.allows(self, wall: WallTime) -> Bool {
+  claim result == is_within_precision(wall, self)
   claim if is_inside(wall, self) { result }
   claim if result {
     is_on_day(wall, self) and @start - second < wall.nanos < @start + @span

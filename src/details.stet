@@ -25,9 +25,48 @@ pub fn Differences.is_change(self) -> Bool {
   @kind or @target or @size or @time is :differs or @permissions
 }
 
+// True if one reading of the row has both the link's name and its target, or gives no target.
+spec fn lists_target(entry: Entry, name: Str, target: Str, units: Units) -> Bool {
+  any reading in entry.readings {
+    (not reading.has_wrong_length or units.bare != 1)
+      and spelling.may_stand_for(reading.name, name)
+      and (reading.targets.size == 0
+        or any listed in reading.targets { spelling.may_stand_for(listed, target) })
+  }
+}
+
+// True if `found` has every difference between the entry and the file, and no other.
+pub spec fn are_differences(
+  found: Differences,
+  entry: Entry,
+  name: Str,
+  facts: Facts,
+  assumed: Assumptions,
+) -> Bool {
+  row = entry.row else return found == Differences { kind: facts.kind != :folder }
+  if row.kind != facts.kind { return found == Differences { kind: true } }
+  is_link = row.kind is :link
+  is_file = row.kind is :file
+  is_dated = is_file and not assumed.ignores_times
+  not found.kind
+    and found.target == (is_link and not lists_target(entry, name, facts.target, assumed.units))
+    and found.size
+      == (is_file
+        and row.size is some(size)
+        and not sizes.is_within_precision(size, assumed.units, facts.size))
+    and (found.time is :differs)
+      == (is_dated and calendar.rules_out(assumed.calendar, row.date, facts.modified))
+    and (found.time is :fits)
+      == (not is_dated or calendar.confirms(assumed.calendar, row.date, facts.modified))
+    and found.permissions
+      == (not is_link and not assumed.ignores_permissions and row.permissions != facts.permissions)
+}
+
 // Only a regular file's size and time are compared. A folder's depend on the disk and on what's in
 // it, and a link's say nothing that its target doesn't.
 pub fn differences(entry: Entry, name: Str, facts: Facts, assumed: Assumptions) -> Differences {
+  claim are_differences(result, entry, name, facts, assumed)
+
   // A file's size is a change exactly when it's off by the listing's precision or more.
   claim result.size
     == (facts.kind is :file
@@ -60,6 +99,8 @@ pub fn differences(entry: Entry, name: Str, facts: Facts, assumed: Assumptions) 
 
 // The name and the target have to come from the same reading of the arrows.
 fn allows_target(entry: Entry, name: Str, target: Str, units: Units) -> Bool {
+  claim result == lists_target(entry, name, target, units)
+
   entry.readings.any(reading => {
     reading.is_possible(units)
       and spelling.may_stand_for(reading.name, name)
