@@ -2,19 +2,44 @@
 import ./listing { Entry }
 import ./sizes { Units }
 import ./spelling
-import ./tree { Tree }
+import ./tree { Node, Tree }
 
 // A name is matched `exactly` if some reading spells it with nothing replaced.
 pub type Manner = exactly | loosely
 
 // Both keys begin with a folder. A plain name is its own skeleton, so it's only in `by_name`.
-pub type Index { by_name: Map<(Size, Text), Size>, by_skeleton: Map<(Size, Text), List<Unusual>> }
+pub type Index {
+  by_name: Map<(Size, Text), Size>,
+  by_skeleton: Map<(Size, Text), List<Unusual>>,
+  pub readonly nodes: ProofOnly<List<Node>>,  // those of the tree that it was made from
+}
+  claim every key, node in @by_name { is_in(@nodes, node, key.0) and @nodes[node].name == key.1 }
+  claim every key, unusual in @by_skeleton {
+    every other in unusual {
+      is_in(@nodes, other.node, key.0) and other.forms == spelling.forms(@nodes[other.node].name)
+    }
+  }
+
+spec fn is_in(nodes: [Node], node: Int, folder: Int) -> Bool {
+  0 < node < nodes.size and nodes[node].parent == folder
+}
+
+// True if the node is in this folder, and some reading of the entry may be a spelling of its name.
+pub spec fn is_candidate(nodes: [Node], node: Int, folder: Int, entry: Entry) -> Bool {
+  is_in(nodes, node, folder) and any reading in entry.readings {
+    reading.name == nodes[node].name
+      or spelling.forms(reading.name).has(nodes[node].name)
+      or spelling.any_form_fits(spelling.forms(reading.name), spelling.forms(nodes[node].name))
+  }
+}
 
 // The forms are kept because a name full of replacements is tried against many files.
 data Unusual { node: Size, forms: List<Text> }
 
 pub fn Index.new(present: Tree) -> Index {
-  var index = Index { by_name: Map(), by_skeleton: Map() }
+  claim result.nodes == present.nodes
+
+  var index = Index { by_name: Map(), by_skeleton: Map(), nodes: proof_only(present.nodes) }
   for at in 1..present.nodes.size {
     node = present.nodes[at]
     index.by_name[(node.parent, node.name)] = at
@@ -37,6 +62,8 @@ pub fn Index.find(
   units: Units,
   wanted: fn(Size) -> Bool,
 ) -> List<Size> {
+  claim every node in result { is_candidate(@nodes, node, folder, entry) }
+
   var found = List<Size>()
   for reading in entry.readings {
     if not reading.is_possible(units) { continue }

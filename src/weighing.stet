@@ -20,6 +20,16 @@ pub data Evidence {
   blind_spots: Map<Size, Size>,
 }
 
+// True if the file is in this folder, and has a name that the entry may stand for.
+pub spec fn Evidence.is_candidate(self, file: Int, folder: Int, entry: Int) -> Bool {
+  0 <= entry < @listed.entries.size
+    and lookup.is_candidate(@index.nodes, file, folder, @listed.entries[entry])
+}
+
+pub spec fn Evidence.is_choice_in(self, folder: Int, choice: Choice) -> Bool {
+  every file in choice.files { @is_candidate(file, folder, choice.entry) }
+}
+
 // The files that fit an entry best, which all have this score.
 pub data Choice { entry: Size, score: Int, files: List<Size> }
 
@@ -48,11 +58,17 @@ pub fn Evidence.best_choice(
   manner: Manner,
   is_free: fn(Size) -> Bool,
 ) -> Choice? {
+  claim if result is some(choice) {
+    choice.entry == entry and choice.files.size > 0 and @is_choice_in(folder, choice)
+  }
+
   files = @likeliest(folder, entry, manner, is_free)
   scores = files.map(file => @score(entry, file))
   score = try scores.max()
   var best = List<Size>()
   for at, file in files {
+    invariant best.size > 0 or every i in 0..at { scores[i] != score }
+
     if scores[at] == score { best.push(file) }
   }
 
@@ -104,6 +120,8 @@ fn Evidence.likeliest(
   manner: Manner,
   wanted: fn(Size) -> Bool,
 ) -> List<Size> {
+  claim every file in result { @is_candidate(file, folder, entry) }
+
   if manner is :loosely
       and @listed.entries[entry].row is some(row)
       and row.kind is :file
