@@ -5,9 +5,12 @@ import ./ledger { Finding, Ledger, Verdict }
 import ./listing { Listing, Place }
 import ./lookup { Index, Manner }
 import ./matching
+import ./rules
 import ./spelling
 import ./tree { Tree }
 import ./weighing { Choice, Evidence }
+
+part proofs/compare
 
 type Tally {
   ledger: Ledger,
@@ -22,7 +25,8 @@ pub fn compare(
   index: Index,
   assumed: Assumptions,
 ) -> List<Finding> {
-  claim result.size == listed.entries.size and ledger.are_distinct(result)
+  proved require index.nodes == present.nodes
+  claim rules.are_justified(result, listed, present, assumed)
 
   evidence = Evidence {
     listed,
@@ -37,14 +41,9 @@ pub fn compare(
 
   // A folder's own entry comes before those inside it, so it has been judged by its turn.
   for place, entries in evidence.contents {
-    location = tally.locate(evidence, place)
-    if location is :in_folder(folder) {
-      for manner in Manner.all {
-        tally.assign(evidence, folder, tally.unjudged(entries), manner)
-      }
-    }
+    invariant are_justified_so_far(evidence, tally.ledger.findings)
 
-    tally.judge_rest(evidence, place, location, entries)
+    tally.judge_place(evidence, place, entries)
   }
 
   tally.ledger.finish()
@@ -82,16 +81,27 @@ fn locate_inside(folder: Finding, present: Tree) -> Location {
   }
 }
 
-// Judges those of a place's entries that no file was found for.
-fn Tally.judge_rest(
-  edit self,
-  evidence: Evidence,
-  place: Place,
-  location: Location,
-  entries: [Size],
-) {
+fn Tally.judge_place(edit self, evidence: Evidence, place: Place, entries: [Size]) {
+  proved require evidence.is_coherent() and are_justified_so_far(evidence, @ledger.findings)
+  proved require every at in entries { evidence.listed.entries.get(at)?.place == place }
+  claim are_justified_so_far(evidence, @ledger.findings)
+
+  location = @locate(evidence, place)
+  spec above = finding_of(place, @ledger.findings)
+  if location is :in_folder(folder) {
+    for manner in Manner.all {
+      invariant are_justified_so_far(evidence, @ledger.findings)
+      invariant finding_of(place, @ledger.findings) == above
+
+      @assign(evidence, folder, @unjudged(entries), manner)
+    }
+  }
+
   rival = @unread_rival(evidence, place)
   for entry in @unjudged(entries) {
+    invariant are_justified_so_far(evidence, @ledger.findings)
+    invariant finding_of(place, @ledger.findings) == above
+
     var verdict = match location {
       :in_folder(folder) => @verdict_without_file(evidence, folder, entry)
       :nowhere(shared) => shared
@@ -104,6 +114,10 @@ fn Tally.judge_rest(
 
 // Returns a node that couldn't be read, if this place or one above it may really be where that is.
 fn Tally.unread_rival(self, evidence: Evidence, place: Place) -> Size? {
+  claim if evidence.is_coherent() and result is some(node) {
+    rules.is_unreadable(evidence.present, node)
+  }
+
   if evidence.blind_spots.is_empty() { return none }
   var above = place
   while above is :inside(entry) {
@@ -128,9 +142,18 @@ fn Tally.is_free(self, node: Size) -> Bool {
 
 // Judges each of these entries that has a free file to fit it.
 fn Tally.assign(edit self, evidence: Evidence, folder: Size, entries: [Size], manner: Manner) {
+  proved require evidence.is_coherent()
+  claim only_judges(old @ledger.findings, @ledger.findings, evidence, entries, folder)
+
   var waiting = Map<Int, List<Choice>>(), choosing = copy entries
   loop {
+    invariant only_judges(old @ledger.findings, @ledger.findings, evidence, entries, folder)
+    invariant every entry in choosing { entries.has(entry) }
+    invariant every _, choices in waiting { are_choices(choices, evidence, entries, folder) }
+
     for entry in choosing {
+      invariant every _, choices in waiting { are_choices(choices, evidence, entries, folder) }
+
       choice = evidence.best_choice(
         folder,
         entry,
@@ -142,28 +165,40 @@ fn Tally.assign(edit self, evidence: Evidence, folder: Size, entries: [Size], ma
 
     best = waiting.keys().max() else return
     var round = waiting.swap_remove(best) else panic("it's a key")
+    prove are_choices(round, evidence, entries, folder)
 
     // If a favorite was taken by chance, it may really be this entry's, so the next best won't do.
     for choice in round {
+      invariant only_judges(old @ledger.findings, @ledger.findings, evidence, entries, folder)
+
       if choice.files.any(node => @uncertain.has(node)) {
         @ledger.record(choice.entry, Finding { verdict: :unknown(:contested(choice.files)) })
       }
     }
 
     round.retain(choice => @ledger.findings[choice.entry] is none)
+    prove are_choices(round, evidence, entries, folder)
     for edit choice in round { choice.files.retain(node => @is_free(node)) }
+    prove are_choices(round, evidence, entries, folder)
 
     // An entry whose favorites went to better fits chooses again.
     choosing = round.filter(choice => choice.files.is_empty()).map(choice => choice.entry)
     round.retain(choice => not choice.files.is_empty())
+    prove are_choices(round, evidence, entries, folder)
+    spec before = @ledger.findings
     @settle(evidence, round)
+    proof settling_judges(before, @ledger.findings, evidence, round, entries, folder)
   }
 }
 
 // Judges entries whose files all fit equally well.
 fn Tally.settle(edit self, evidence: Evidence, round: [Choice]) {
+  claim only_settles(old @ledger.findings, @ledger.findings, evidence, round)
+
   shares = matching.share(round.map(choice => choice.files))
   for at, choice in round {
+    invariant only_settles(old @ledger.findings, @ledger.findings, evidence, round)
+
     :file(file) = shares[at] else continue
     finding = judge_choice(evidence, choice, file)
     if finding.file is none { _ = @reserved.add(file) }
@@ -171,6 +206,8 @@ fn Tally.settle(edit self, evidence: Evidence, round: [Choice]) {
   }
 
   for at, choice in round {
+    invariant only_settles(old @ledger.findings, @ledger.findings, evidence, round)
+
     if shares[at] is :contested {
       @reserved.extend(choice.files)
       @ledger.record(choice.entry, Finding { verdict: :unknown(:contested(choice.files)) })
@@ -185,6 +222,8 @@ fn Tally.settle(edit self, evidence: Evidence, round: [Choice]) {
 
 // An entry that fits several files is only judged if it's consistent with whichever is its own.
 fn judge_choice(evidence: Evidence, choice: Choice, file: Size) -> Finding {
+  claim if choice.files.has(file) { is_outcome(result, evidence, choice) }
+
   verdict = if evidence.differences(choice.entry, file) is some(found) {
     ledger.verdict_for(found)
   } else {
@@ -200,6 +239,11 @@ fn judge_choice(evidence: Evidence, choice: Choice, file: Size) -> Finding {
 }
 
 fn Tally.verdict_without_file(self, evidence: Evidence, folder: Size, entry: Size) -> Verdict {
+  claim result is :missing(:not_found) | :unknown(:has_slash | :listed_twice(_))
+  claim if result is :unknown(:has_slash) {
+    every reading in evidence.listed.entries[entry].readings { reading.name.has('/') }
+  }
+
   wanted = evidence.listed.entries[entry]
   if wanted.readings.all(reading => reading.name.has('/')) { return :unknown(:has_slash) }
 

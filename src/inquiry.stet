@@ -9,6 +9,7 @@ import ./details { Assumptions }
 import ./ledger { Finding }
 import ./listing { Listing }
 import ./lookup { Index }
+import ./rules
 import ./sizes { Unit, Units }
 import ./tree { Tree }
 
@@ -25,7 +26,18 @@ pub data Given {
 pub data Conclusion { assumed: Assumptions, findings: List<Finding> }
 
 pub fn conclude(listed: Listing, present: Tree, given: Given) -> Conclusion {
-  claim result.findings.size == listed.entries.size and ledger.are_distinct(result.findings)
+  claim rules.are_justified(result.findings, listed, present, result.assumed)
+
+  // What the user has said is never overruled.
+  claim result.assumed.ignores_times == given.ignores_times
+  claim result.assumed.ignores_permissions == given.ignores_permissions
+  claim if given.block_size is some(unit) { result.assumed.units.bare == unit }
+  claim if given.is_zone_known { result.assumed.calendar.zones == [given.zone] }
+  claim match given.listed_on {
+    some(date) =>
+      result.assumed.calendar.recent is :known(middle) and middle == date.start_of_day().seconds()
+    none => result.assumed.calendar.recent is not :known(_)
+  }
 
   index = Index.new(present)
   given_recent: Recent? = given.listed_on.map(date => Recent.known(date.start_of_day().seconds()))

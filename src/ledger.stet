@@ -50,7 +50,7 @@ pub fn Ledger.new(entry_count: Size, node_count: Size) -> Ledger {
 pub fn Ledger.record(edit self, entry: Size, take finding: Finding) {
   require entry < @findings.size and @findings[entry] is none
   require if finding.file is some(file) { file < @owners.size and @owners[file] is none }
-  claim @findings.size == (old @findings).size
+  claim @findings == (old @findings).with_item_at(entry, some(finding))
 
   if finding.file is some(file) { @owners[file] = entry }
   @findings[entry] = finding
@@ -58,6 +58,7 @@ pub fn Ledger.record(edit self, entry: Size, take finding: Finding) {
 
 pub fn Ledger.finish(self) -> List<Finding> {
   claim result.size == @findings.size and are_distinct(result)
+  claim every at, finding in result { @findings[at] == finding }
 
   List.filled_by(@findings.size, at => @findings[at] else panic("every entry is in some place"))
 }

@@ -316,6 +316,10 @@ pub fn Listing.path(self, index: Size) -> Text {
 
 // Returns the entries in each place that has any. A place comes after the one that it's in.
 pub fn Listing.contents(self) -> Map<Place, List<Size>> {
+  claim every place, inside in result {
+    every at in inside { at < @entries.size and @entries[at].place == place }
+  }
+
   var contents = Map<Place, List<Size>>()
   for at, entry in @entries { contents.get_or_insert(entry.place, []).push(at) }
   contents

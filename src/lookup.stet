@@ -26,6 +26,8 @@ spec fn is_in(nodes: [Node], node: Int, folder: Int) -> Bool {
 
 // True if the node is in this folder, and some reading of the entry may be a spelling of its name.
 pub spec fn is_candidate(nodes: [Node], node: Int, folder: Int, entry: Entry) -> Bool {
+  opaque
+
   is_in(nodes, node, folder) and any reading in entry.readings {
     reading.name == nodes[node].name
       or spelling.forms(reading.name).has(nodes[node].name)

@@ -62,6 +62,10 @@ fn describe(failure: io.Error) -> Text {
 
 // Maps each node that couldn't be read in full to the first one in it that has trouble.
 pub fn Tree.blind_spots(self) -> Map<Size, Size> {
+  claim every _, troubled in result {
+    troubled < @nodes.size and @nodes[troubled].trouble is not none
+  }
+
   var spots = Map<Size, Size>()
   for troubled, node in @nodes {
     if node.trouble is none { continue }

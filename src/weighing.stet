@@ -2,6 +2,7 @@
 import ./details { Assumptions, Differences }
 import ./listing { Listing, Place }
 import ./lookup { Index, Manner }
+import ./rules
 import ./spelling
 import ./tree { Tree }
 
@@ -20,6 +21,12 @@ pub data Evidence {
   blind_spots: Map<Size, Size>,
 }
 
+// True if the index and the blind spots are those of the present tree.
+pub spec fn Evidence.is_coherent(self) -> Bool {
+  @index.nodes == @present.nodes
+    and every _, node in @blind_spots { rules.is_unreadable(@present, node) }
+}
+
 // True if the file is in this folder, and has a name that the entry may stand for.
 pub spec fn Evidence.is_candidate(self, file: Int, folder: Int, entry: Int) -> Bool {
   0 <= entry < @listed.entries.size
@@ -27,7 +34,8 @@ pub spec fn Evidence.is_candidate(self, file: Int, folder: Int, entry: Int) -> B
 }
 
 pub spec fn Evidence.is_choice_in(self, folder: Int, choice: Choice) -> Bool {
-  every file in choice.files { @is_candidate(file, folder, choice.entry) }
+  choice.entry < @listed.entries.size
+    and every file in choice.files { @is_candidate(file, folder, choice.entry) }
 }
 
 // The files that fit an entry best, which all have this score.

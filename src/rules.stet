@@ -1,0 +1,119 @@
+// What has to be true of every verdict. Only claims use this module.
+import ./details { Assumptions, Differences }
+import ./ledger { Doubt, Finding, Verdict }
+import ./listing { Entry, Listing }
+import ./lookup
+import ./tree { Node, Tree }
+
+// True if each entry has one finding, which the tree bears out, and no two of them share a file.
+pub spec fn are_justified(
+  findings: [Finding],
+  listed: Listing,
+  present: Tree,
+  assumed: Assumptions,
+) -> Bool {
+  findings.size == listed.entries.size
+    and ledger.are_distinct(findings)
+    and every at, entry in listed.entries {
+      above = if entry.place is :inside(folder) { findings.get(folder) } else { none }
+      is_justified(findings[at], entry, above, present, assumed)
+    }
+}
+
+// `above` is the finding of the listed folder that the entry is in, if it's in one.
+pub spec fn is_justified(
+  finding: Finding,
+  entry: Entry,
+  above: Finding?,
+  present: Tree,
+  assumed: Assumptions,
+) -> Bool {
+  match entry.place {
+    :top => is_justified_in(tree.top, finding, entry, present, assumed)
+    :unknown => finding == Finding { verdict: :unknown(:lost_heading) }
+    :inside(_) => above is some(folder)
+      and if folder.file is some(at) and is_open(present, at) {
+        is_justified_in(at, finding, entry, present, assumed)
+      } else {
+        finding.file is none and shares_fate(finding.verdict, folder, present)
+      }
+  }
+}
+
+// True if this node is a folder whose names were all read.
+pub spec fn is_open(present: Tree, at: Int) -> Bool {
+  present.nodes.get(at) is some(node)
+    and node.trouble is none
+    and node.facts is some(facts)
+    and facts.kind is :folder
+}
+
+// True if something kept this node from being examined or listed.
+pub spec fn is_unreadable(present: Tree, at: Int) -> Bool {
+  present.nodes.get(at) is some(node) and (node.facts is none or node.trouble is not none)
+}
+
+// The rule for an entry that was looked for in this present folder.
+pub spec fn is_justified_in(
+  folder: Int,
+  finding: Finding,
+  entry: Entry,
+  present: Tree,
+  assumed: Assumptions,
+) -> Bool {
+  if finding.file is some(file) {
+    return lookup.is_candidate(present.nodes, file, folder, entry)
+      and is_verdict_on(file, finding.verdict, entry, present, assumed)
+  }
+
+  match finding.verdict {
+    :missing(:not_found) => true
+    :unknown(:several(files) | :contested(files)) => files.size > 0
+      and every file in files { lookup.is_candidate(present.nodes, file, folder, entry) }
+    :unknown(:has_slash) => every reading in entry.readings { reading.name.has('/') }
+    :unknown(:unreadable(node)) => is_unreadable(present, node)
+    :unknown(:listed_twice(_)) => true
+    else => false
+  }
+}
+
+// The rule for an entry that this file accounts for.
+pub spec fn is_verdict_on(
+  file: Int,
+  verdict: Verdict,
+  entry: Entry,
+  present: Tree,
+  assumed: Assumptions,
+) -> Bool {
+  opaque
+
+  node = present.nodes.get(file) else return false
+  facts = node.facts else return verdict is :unknown(:unreadable(named)) and named == file
+  found: Differences = match verdict {
+    :consistent => Differences {}
+    :changed(differences) => differences
+    :unknown(:time_zone) => Differences { time: :zone_in_doubt }
+    :unknown(:year) => Differences { time: :year_in_doubt }
+    else => return false
+  }
+
+  is_change =
+    found.kind or found.target or found.size or found.time is :differs or found.permissions
+  (verdict is :changed(_)) == is_change
+    and details.are_differences(found, entry, node.name, facts, assumed)
+}
+
+// The rule for an entry whose folder has this finding, and couldn't be looked in. It's only missing
+// if that folder is, or was seen to be neither a folder nor a link.
+pub spec fn shares_fate(verdict: Verdict, folder: Finding, present: Tree) -> Bool {
+  kind = if folder.file is some(at) { present.nodes.get(at)?.facts?.kind } else { none }
+  match verdict {
+    :missing(:folder_missing) => folder.verdict is :missing(_)
+    :missing(:folder_replaced) => kind is some(other) and other is not :folder | :link
+    :unknown(:unreadable(node)) => is_unreadable(present, node)
+    :unknown(:behind_link) => kind is some(:link) or folder.verdict == verdict
+    :unknown(:lost_heading) => folder.verdict == verdict
+    :unknown(:folder_in_doubt) => folder.file is none and folder.verdict is :unknown(_)
+    else => false
+  }
+}
