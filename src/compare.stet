@@ -17,6 +17,7 @@ type Tally {
   reserved: Set<Size> = Set(),   // nodes that belong to some entry, though nobody knows which
   uncertain: Set<Size> = Set(),  // nodes that an entry took when another would have done as well
 }
+  claim every node in @reserved { is_spoken_for(@ledger.findings, node) }
 
 // Returns a finding for each entry.
 pub fn compare(
@@ -27,6 +28,7 @@ pub fn compare(
 ) -> List<Finding> {
   proved require index.nodes == present.nodes
   claim rules.are_justified(result, listed, present, assumed)
+  claim rules.overlook_nothing(result, listed, present, assumed.units)
 
   evidence = Evidence {
     listed,
@@ -41,7 +43,7 @@ pub fn compare(
 
   // A folder's own entry comes before those inside it, so it has been judged by its turn.
   for place, entries in evidence.contents {
-    invariant are_justified_so_far(evidence, tally.ledger.findings)
+    invariant tally.is_for(evidence) and tally.follows_rules(evidence)
 
     tally.judge_place(evidence, place, entries)
   }
@@ -82,25 +84,32 @@ fn locate_inside(folder: Finding, present: Tree) -> Location {
 }
 
 fn Tally.judge_place(edit self, evidence: Evidence, place: Place, entries: [Size]) {
-  proved require evidence.is_coherent() and are_justified_so_far(evidence, @ledger.findings)
-  proved require every at in entries { evidence.listed.entries.get(at)?.place == place }
-  claim are_justified_so_far(evidence, @ledger.findings)
+  proved require @is_for(evidence) and @follows_rules(evidence)
+  proved require are_in(entries, place, evidence)
+  claim @is_for(evidence) and @follows_rules(evidence)
 
   location = @locate(evidence, place)
   spec above = finding_of(place, @ledger.findings)
   if location is :in_folder(folder) {
-    for manner in Manner.all {
-      invariant are_justified_so_far(evidence, @ledger.findings)
-      invariant finding_of(place, @ledger.findings) == above
-
-      @assign(evidence, folder, @unjudged(entries), manner)
-    }
+    prove rules.folder_of(place, above, evidence.present) == folder
+    spec start = @ledger.findings
+    @assign(evidence, folder, @unjudged(entries), :exactly)
+    spec between = @ledger.findings
+    @assign(evidence, folder, @unjudged(entries), :loosely)
+    prove only_judges(start, @ledger.findings, evidence, entries, folder)
+    prove every entry in entries { is_dealt_with(between, evidence, folder, entry) }
+    proof judging_keeps_rules(start, @ledger.findings, evidence, place, entries, folder)
+    proof stays_dealt_with(between, @ledger.findings, evidence, folder)
   }
 
   rival = @unread_rival(evidence, place)
-  for entry in @unjudged(entries) {
-    invariant are_justified_so_far(evidence, @ledger.findings)
+  rest = @unjudged(entries)
+  for entry in rest {
+    invariant @is_for(evidence) and @follows_rules(evidence)
     invariant finding_of(place, @ledger.findings) == above
+    invariant if location is :in_folder(folder) {
+      every other in rest { is_outbid(@ledger.findings, evidence, folder, other) }
+    }
 
     var verdict = match location {
       :in_folder(folder) => @verdict_without_file(evidence, folder, entry)
@@ -142,62 +151,133 @@ fn Tally.is_free(self, node: Size) -> Bool {
 
 // Judges each of these entries that has a free file to fit it.
 fn Tally.assign(edit self, evidence: Evidence, folder: Size, entries: [Size], manner: Manner) {
-  proved require evidence.is_coherent()
+  proved require @is_for(evidence)
+  claim @is_for(evidence)
   claim only_judges(old @ledger.findings, @ledger.findings, evidence, entries, folder)
+  claim if manner is :exactly {
+    every entry in entries { is_dealt_with(@ledger.findings, evidence, folder, entry) }
+  }
 
   var waiting = Map<Int, List<Choice>>(), choosing = copy entries
   loop {
+    invariant @is_for(evidence)
     invariant only_judges(old @ledger.findings, @ledger.findings, evidence, entries, folder)
     invariant every entry in choosing { entries.has(entry) }
     invariant every _, choices in waiting { are_choices(choices, evidence, entries, folder) }
-
-    for entry in choosing {
-      invariant every _, choices in waiting { are_choices(choices, evidence, entries, folder) }
-
-      choice = evidence.best_choice(
-        folder,
-        entry,
-        manner,
-        node => @is_free(node) or @uncertain.has(node),
-      ) else continue
-      waiting.get_or_insert(choice.score, []).push(choice)
-    }
-
-    best = waiting.keys().max() else return
-    var round = waiting.swap_remove(best) else panic("it's a key")
-    prove are_choices(round, evidence, entries, folder)
-
-    // If a favorite was taken by chance, it may really be this entry's, so the next best won't do.
-    for choice in round {
-      invariant only_judges(old @ledger.findings, @ledger.findings, evidence, entries, folder)
-
-      if choice.files.any(node => @uncertain.has(node)) {
-        @ledger.record(choice.entry, Finding { verdict: :unknown(:contested(choice.files)) })
+    invariant if manner is :exactly {
+      every entry in entries {
+        is_dealt_with(@ledger.findings, evidence, folder, entry)
+          or is_waiting(waiting, entry)
+          or choosing.has(entry)
       }
     }
 
-    round.retain(choice => @ledger.findings[choice.entry] is none)
-    prove are_choices(round, evidence, entries, folder)
-    for edit choice in round { choice.files.retain(node => @is_free(node)) }
-    prove are_choices(round, evidence, entries, folder)
+    @choose(evidence, folder, choosing, manner, edit waiting)
+    best = waiting.keys().max() else return
+    spec all_waiting = waiting
+    round = waiting.swap_remove(best) else panic("it's a key")
+    prove every entry in entries {
+      if is_waiting(all_waiting, entry) { is_waiting(waiting, entry) or has_entry(round, entry) }
+    }
 
-    // An entry whose favorites went to better fits chooses again.
-    choosing = round.filter(choice => choice.files.is_empty()).map(choice => choice.entry)
-    round.retain(choice => not choice.files.is_empty())
-    prove are_choices(round, evidence, entries, folder)
     spec before = @ledger.findings
-    @settle(evidence, round)
+    choosing = @judge_round(evidence, round)
     proof settling_judges(before, @ledger.findings, evidence, round, entries, folder)
+    proof stays_dealt_with(before, @ledger.findings, evidence, folder)
   }
+}
+
+// Has each of these entries wait for its best files, under their score, unless it has none.
+fn Tally.choose(
+  self,
+  evidence: Evidence,
+  folder: Size,
+  choosing: [Size],
+  manner: Manner,
+  edit waiting: Map<Int, List<Choice>>,
+) {
+  proved require @is_for(evidence)
+  claim only_adds_choices(old waiting, waiting, evidence, choosing, folder)
+  claim if manner is :exactly {
+    every entry in choosing {
+      is_waiting(waiting, entry) or is_outbid(@ledger.findings, evidence, folder, entry)
+    }
+  }
+
+  for at, entry in choosing {
+    invariant only_adds_choices(old waiting, waiting, evidence, choosing, folder)
+    invariant if manner is :exactly {
+      every other in choosing[..at] {
+        is_waiting(waiting, other) or is_outbid(@ledger.findings, evidence, folder, other)
+      }
+    }
+
+    choice = evidence.best_choice(
+      folder,
+      entry,
+      manner,
+      node => @is_free(node) or @uncertain.has(node),
+    ) else continue
+    waiting.get_or_insert(choice.score, []).push(choice)
+  }
+}
+
+// Judges entries whose choices have the same score, and returns those whose favorites went to
+// better fits, which have to choose again.
+fn Tally.judge_round(edit self, evidence: Evidence, choices: [Choice]) -> List<Size> {
+  claim @ledger.owners.size == (old @ledger.owners).size
+  claim only_settles(old @ledger.findings, @ledger.findings, evidence, choices)
+  claim every choice in choices {
+    is_judged(@ledger.findings, choice.entry) or result.has(choice.entry)
+  }
+
+  claim every entry in result { has_entry(choices, entry) }
+
+  var round = List<Choice>(), outbid = List<Size>()
+  for at, choice in choices {
+    invariant only_settles(old @ledger.findings, @ledger.findings, evidence, choices)
+    invariant every done in choices[..at] {
+      is_judged(@ledger.findings, done.entry)
+        or outbid.has(done.entry)
+        or has_entry(round, done.entry)
+    }
+
+    invariant every entry in outbid { has_entry(choices, entry) }
+    invariant every narrowed in round {
+      any wide in choices { is_part_of(narrowed, wide) }
+    }
+
+    // If a favorite was taken by chance, it may really be this entry's, so the next best won't do.
+    if choice.files.any(node => @uncertain.has(node)) {
+      @ledger.record(choice.entry, Finding { verdict: :unknown(:contested(choice.files)) })
+      continue
+    }
+
+    files = choice.files.filter(node => @is_free(node))
+    if files.is_empty() {
+      outbid.push(choice.entry)
+    } else {
+      round.push(Choice { ..choice, files })
+    }
+  }
+
+  @settle(evidence, round)
+  outbid
 }
 
 // Judges entries whose files all fit equally well.
 fn Tally.settle(edit self, evidence: Evidence, round: [Choice]) {
+  proved require every choice in round { choice.files.size > 0 }
+  claim @ledger.owners.size == (old @ledger.owners).size
   claim only_settles(old @ledger.findings, @ledger.findings, evidence, round)
+  claim every choice in round { is_judged(@ledger.findings, choice.entry) }
 
   shares = matching.share(round.map(choice => choice.files))
   for at, choice in round {
     invariant only_settles(old @ledger.findings, @ledger.findings, evidence, round)
+    invariant every i in 0..at {
+      shares[i] is :contested or is_judged(@ledger.findings, round[i].entry)
+    }
 
     :file(file) = shares[at] else continue
     finding = judge_choice(evidence, choice, file)
@@ -207,6 +287,9 @@ fn Tally.settle(edit self, evidence: Evidence, round: [Choice]) {
 
   for at, choice in round {
     invariant only_settles(old @ledger.findings, @ledger.findings, evidence, round)
+    invariant every i in 0..round.size {
+      (at <= i and shares[i] is :contested) or is_judged(@ledger.findings, round[i].entry)
+    }
 
     if shares[at] is :contested {
       @reserved.extend(choice.files)

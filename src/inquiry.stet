@@ -27,6 +27,7 @@ pub data Conclusion { assumed: Assumptions, findings: List<Finding> }
 
 pub fn conclude(listed: Listing, present: Tree, given: Given) -> Conclusion {
   claim rules.are_justified(result.findings, listed, present, result.assumed)
+  claim rules.overlook_nothing(result.findings, listed, present, result.assumed.units)
 
   // What the user has said is never overruled.
   claim result.assumed.ignores_times == given.ignores_times

@@ -33,6 +33,9 @@ pub type Ledger {
       file < @owners.size and @owners[file] == entry
     }
   }
+  claim every file, owner in @owners {
+    if owner is some(entry) { entry < @findings.size and @findings[entry]?.file == file }
+  }
 
 // True if no present file accounts for two entries.
 pub spec fn are_distinct(findings: [Finding]) -> Bool {
@@ -51,6 +54,7 @@ pub fn Ledger.record(edit self, entry: Size, take finding: Finding) {
   require entry < @findings.size and @findings[entry] is none
   require if finding.file is some(file) { file < @owners.size and @owners[file] is none }
   claim @findings == (old @findings).with_item_at(entry, some(finding))
+  claim @owners.size == (old @owners).size
 
   if finding.file is some(file) { @owners[file] = entry }
   @findings[entry] = finding

@@ -19,6 +19,7 @@ pub type Index {
       is_in(@nodes, other.node, key.0) and other.forms == spelling.forms(@nodes[other.node].name)
     }
   }
+  claim every node in 1..@nodes.size { @by_name.has((@nodes[node].parent, @nodes[node].name)) }
 
 spec fn is_in(nodes: [Node], node: Int, folder: Int) -> Bool {
   0 < node < nodes.size and nodes[node].parent == folder
@@ -35,24 +36,39 @@ pub spec fn is_candidate(nodes: [Node], node: Int, folder: Int, entry: Entry) ->
   }
 }
 
+// True if the entry spells this node's name exactly, and no other in the folder has that name.
+pub spec fn is_exact(nodes: [Node], node: Int, folder: Int, entry: Entry, units: Units) -> Bool {
+  opaque
+
+  is_in(nodes, node, folder)
+    and (every other in 1..nodes.size {
+      if nodes[other].parent == folder and nodes[other].name == nodes[node].name { other == node }
+    })
+    and any reading in entry.readings {
+      reading.name == nodes[node].name
+        and not spelling.has_replacement(reading.name)
+        and (not reading.has_wrong_length or units.bare != 1)
+    }
+}
+
 // The forms are kept because a name full of replacements is tried against many files.
 data Unusual { node: Size, forms: List<Text> }
 
 pub fn Index.new(present: Tree) -> Index {
   claim result.nodes == present.nodes
 
-  var index = Index { by_name: Map(), by_skeleton: Map(), nodes: proof_only(present.nodes) }
+  var by_name = Map<(Size, Text), Size>(), by_skeleton = Map<(Size, Text), List<Unusual>>()
   for at in 1..present.nodes.size {
     node = present.nodes[at]
-    index.by_name[(node.parent, node.name)] = at
+    by_name[(node.parent, node.name)] = at
     if spelling.is_plain(node.name) { continue }
     forms = spelling.forms(node.name)
     for skeleton in skeletons(forms) {
-      index.by_skeleton.get_or_insert((node.parent, skeleton), []).push(Unusual { node: at, forms })
+      by_skeleton.get_or_insert((node.parent, skeleton), []).push(Unusual { node: at, forms })
     }
   }
 
-  index
+  Index { by_name, by_skeleton, nodes: proof_only(present.nodes) }
 }
 
 // Returns the fitting nodes that are `wanted`, in order. That test comes first, as it's cheaper.
@@ -65,9 +81,26 @@ pub fn Index.find(
   wanted: fn(Size) -> Bool,
 ) -> List<Size> {
   claim every node in result { is_candidate(@nodes, node, folder, entry) }
+  claim every node in 0..@nodes.size {
+    if manner is :exactly and is_exact(@nodes, node, folder, entry, units) and wanted(node) {
+      result.has(node)
+    }
+  }
 
   var found = List<Size>()
-  for reading in entry.readings {
+  for at, reading in entry.readings {
+    invariant every node in found { is_candidate(@nodes, node, folder, entry) }
+    invariant if manner is :exactly {
+      every earlier in entry.readings[..at] {
+        if earlier.is_possible(units)
+            and not spelling.has_replacement(earlier.name)
+            and @by_name.get((folder, earlier.name)) is some(node)
+            and wanted(node) {
+          found.has(node)
+        }
+      }
+    }
+
     if not reading.is_possible(units) { continue }
     if manner is :exactly {
       if spelling.has_replacement(reading.name) { continue }
@@ -77,6 +110,8 @@ pub fn Index.find(
 
     forms = spelling.forms(reading.name)
     for skeleton in skeletons(forms) {
+      invariant every node in found { is_candidate(@nodes, node, folder, entry) }
+
       key: (Size, Text) = (folder, skeleton)
       if @by_name.get(key) is some(node) and wanted(node) and forms.has(skeleton) {
         found.push(node)
@@ -84,6 +119,8 @@ pub fn Index.find(
 
       unusual = @by_skeleton.get(key) else continue
       for other in unusual {
+        invariant every node in found { is_candidate(@nodes, node, folder, entry) }
+
         if wanted(other.node) and spelling.any_form_fits(forms, other.forms) {
           found.push(other.node)
         }

@@ -1,8 +1,9 @@
 // What has to be true of every verdict. Only claims use this module.
 import ./details { Assumptions, Differences }
 import ./ledger { Doubt, Finding, Verdict }
-import ./listing { Entry, Listing }
+import ./listing { Entry, Listing, Place }
 import ./lookup
+import ./sizes { Units }
 import ./tree { Node, Tree }
 
 // True if each entry has one finding, which the tree bears out, and no two of them share a file.
@@ -18,6 +19,53 @@ pub spec fn are_justified(
       above = if entry.place is :inside(folder) { findings.get(folder) } else { none }
       is_justified(findings[at], entry, above, present, assumed)
     }
+}
+
+// True if no entry was given up on while a file in its folder had exactly its name, unless some
+// entry has that file, or may have.
+pub spec fn overlook_nothing(
+  findings: [Finding],
+  listed: Listing,
+  present: Tree,
+  units: Units,
+) -> Bool {
+  every at, entry in listed.entries {
+    above = if entry.place is :inside(folder) { findings.get(folder) } else { none }
+    if findings.get(at) is some(finding)
+        and is_given_up(finding)
+        and folder_of(entry.place, above, present) is some(folder) {
+      every file in 0..present.nodes.size {
+        if is_named(file, folder, entry, present, units) {
+          any other in findings { speaks_for(other, file) }
+        }
+      }
+    }
+  }
+}
+
+pub spec fn is_given_up(finding: Finding) -> Bool {
+  finding.file is none and finding.verdict is not :unknown(:several(_) | :contested(_))
+}
+
+pub spec fn speaks_for(finding: Finding, file: Int) -> Bool {
+  finding.file == file
+    or (finding.verdict is :unknown(:several(files) | :contested(files))
+      and any named in files { named == file })
+}
+
+// This leaves out a name that may go on in the next line.
+pub spec fn is_named(file: Int, folder: Int, entry: Entry, present: Tree, units: Units) -> Bool {
+  lookup.is_exact(present.nodes, file, folder, entry, units)
+    and every reading in entry.readings { not reading.is_joined }
+}
+
+// Returns the present folder that a place stands for, if it could be looked in.
+pub spec fn folder_of(place: Place, above: Finding?, present: Tree) -> Size? {
+  match place {
+    :top => tree.top
+    :unknown => none
+    :inside(_) => if above?.file is some(at) and is_open(present, at) { at } else { none }
+  }
 }
 
 // `above` is the finding of the listed folder that the entry is in, if it's in one.

@@ -33,6 +33,11 @@ pub spec fn Evidence.is_candidate(self, file: Int, folder: Int, entry: Int) -> B
     and lookup.is_candidate(@index.nodes, file, folder, @listed.entries[entry])
 }
 
+pub spec fn Evidence.is_named(self, file: Int, folder: Int, entry: Int) -> Bool {
+  @listed.entries.get(entry) is some(wanted)
+    and rules.is_named(file, folder, wanted, @present, @assumed.units)
+}
+
 pub spec fn Evidence.is_choice_in(self, folder: Int, choice: Choice) -> Bool {
   choice.entry < @listed.entries.size
     and every file in choice.files { @is_candidate(file, folder, choice.entry) }
@@ -68,6 +73,12 @@ pub fn Evidence.best_choice(
 ) -> Choice? {
   claim if result is some(choice) {
     choice.entry == entry and choice.files.size > 0 and @is_choice_in(folder, choice)
+  }
+
+  claim if result is none and manner is :exactly and @index.nodes == @present.nodes {
+    every file in 0..@present.nodes.size {
+      if @is_named(file, folder, entry) { not is_free(file) }
+    }
   }
 
   files = @likeliest(folder, entry, manner, is_free)
@@ -129,6 +140,11 @@ fn Evidence.likeliest(
   wanted: fn(Size) -> Bool,
 ) -> List<Size> {
   claim every file in result { @is_candidate(file, folder, entry) }
+  claim if manner is :exactly and @index.nodes == @present.nodes {
+    every file in 0..@present.nodes.size {
+      if @is_named(file, folder, entry) and wanted(file) { result.has(file) }
+    }
+  }
 
   if manner is :loosely
       and @listed.entries[entry].row is some(row)

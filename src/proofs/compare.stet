@@ -33,6 +33,7 @@ spec fn only_judges(
       or (before[at] is none
         and entries.has(at)
         and after[at] is some(finding)
+        and not rules.is_given_up(finding)
         and evidence.listed.entries.get(at) is some(entry)
         and rules.is_justified_in(folder, finding, entry, evidence.present, evidence.assumed))
   }
@@ -63,7 +64,7 @@ spec fn only_settles(
 spec fn is_outcome(finding: Finding, evidence: Evidence, choice: Choice) -> Bool {
   file = finding.file
     else return finding.verdict is :unknown(:several(files) | :contested(files))
-      and files == choice.files
+      and are_among(files, choice)
   choice.files.has(file)
     and evidence.listed.entries.get(choice.entry) is some(entry)
     and rules.is_verdict_on(file, finding.verdict, entry, evidence.present, evidence.assumed)
@@ -78,7 +79,110 @@ proof fn settling_judges(
   folder: Int,
 ) {
   require evidence.is_coherent() and are_choices(round, evidence, entries, folder)
-  require every choice in round { choice.files.size > 0 }
   require only_settles(before, after, evidence, round)
   claim only_judges(before, after, evidence, entries, folder)
+}
+
+spec fn is_spoken_for(findings: [Finding?], file: Int) -> Bool {
+  any slot in findings { slot is some(finding) and rules.speaks_for(finding, file) }
+}
+
+// True if every file that has exactly this entry's name is spoken for.
+spec fn is_outbid(findings: [Finding?], evidence: Evidence, folder: Int, entry: Int) -> Bool {
+  every file in 0..evidence.present.nodes.size {
+    if evidence.is_named(file, folder, entry) { is_spoken_for(findings, file) }
+  }
+}
+
+spec fn is_judged(findings: [Finding?], entry: Int) -> Bool {
+  0 <= entry < findings.size and findings[entry] is not none
+}
+
+spec fn is_dealt_with(findings: [Finding?], evidence: Evidence, folder: Int, entry: Int) -> Bool {
+  is_judged(findings, entry) or is_outbid(findings, evidence, folder, entry)
+}
+
+spec fn is_waiting(waiting: Map<Int, List<Choice>>, entry: Int) -> Bool {
+  any _, choices in waiting { has_entry(choices, entry) }
+}
+
+spec fn has_entry(choices: [Choice], entry: Int) -> Bool {
+  any choice in choices { choice.entry == entry }
+}
+
+spec fn overlook_nothing_so_far(evidence: Evidence, findings: [Finding?]) -> Bool {
+  every at, entry in evidence.listed.entries {
+    if findings.get(at) is some(some(finding))
+        and rules.is_given_up(finding)
+        and rules.folder_of(entry.place, finding_of(entry.place, findings), evidence.present)
+          is some(folder) {
+      is_outbid(findings, evidence, folder, at)
+    }
+  }
+}
+
+spec fn are_among(files: [Size], choice: Choice) -> Bool {
+  files.size > 0 and every file in files { choice.files.has(file) }
+}
+
+spec fn is_part_of(narrowed: Choice, wide: Choice) -> Bool {
+  narrowed.entry == wide.entry and are_among(narrowed.files, wide)
+}
+
+spec fn Tally.is_for(self, evidence: Evidence) -> Bool {
+  evidence.is_coherent() and @ledger.owners.size == evidence.present.nodes.size
+}
+
+spec fn Tally.follows_rules(self, evidence: Evidence) -> Bool {
+  are_justified_so_far(evidence, @ledger.findings)
+    and overlook_nothing_so_far(evidence, @ledger.findings)
+}
+
+spec fn are_in(entries: [Size], place: Place, evidence: Evidence) -> Bool {
+  every at in entries { evidence.listed.entries.get(at)?.place == place }
+}
+
+// True if every choice is still waiting, and any new one is in the folder, for one of the entries.
+spec fn only_adds_choices(
+  before: Map<Int, List<Choice>>,
+  after: Map<Int, List<Choice>>,
+  evidence: Evidence,
+  entries: [Size],
+  folder: Int,
+) -> Bool {
+  (every entry: Size {
+    if is_waiting(before, entry) { is_waiting(after, entry) }
+  })
+    and every score, choices in after {
+      every choice in choices {
+        (before.get(score) is some(earlier) and earlier.has(choice))
+          or (entries.has(choice.entry) and evidence.is_choice_in(folder, choice))
+      }
+    }
+}
+
+proof fn stays_dealt_with(before: [Finding?], after: [Finding?], evidence: Evidence, folder: Int) {
+  require before.size == after.size
+  require every at, slot in before { slot is none or after[at] == slot }
+  claim every entry: Size {
+    if is_dealt_with(before, evidence, folder, entry) {
+      is_dealt_with(after, evidence, folder, entry)
+    }
+  }
+}
+
+proof fn judging_keeps_rules(
+  before: [Finding?],
+  after: [Finding?],
+  evidence: Evidence,
+  place: Place,
+  entries: [Size],
+  folder: Int,
+) {
+  require are_in(entries, place, evidence)
+  require rules.folder_of(place, finding_of(place, before), evidence.present) == folder
+  require only_judges(before, after, evidence, entries, folder)
+  require are_justified_so_far(evidence, before) and overlook_nothing_so_far(evidence, before)
+  claim are_justified_so_far(evidence, after)
+  claim overlook_nothing_so_far(evidence, after)
 }
