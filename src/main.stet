@@ -8,9 +8,14 @@ import ./inquiry { Conclusion, Given }
 import ./listing
 import ./paste
 import ./preface
-import ./report { Results }
+import ./report { Item, Results }
+import ./rules
 import ./sizes
 import ./tree
+
+// The tree and the listing are never modified.
+claim never uses files except [files.read]
+claim never uses programs
 
 // Compares a tree with a listing that ls -lR made of it.
 data Options {
@@ -44,6 +49,12 @@ fn starting_zone(name: Text?) -> Zone {
 }
 
 fn run(options: Options) -> u8 {
+  claim never uses Stdout except [publish]
+  claim publish.calls.size <= 1
+  claim if succeeds {
+    any publish(_, _) returned code { result == code }
+  }
+
   given = Given {
     zone: starting_zone(options.zone),
     is_zone_known: options.zone is not none,
@@ -58,18 +69,58 @@ fn run(options: Options) -> u8 {
   listed = listing.read(lines)
   present = tree.read(options.tree.path())
   Conclusion { assumed, findings } = inquiry.conclude(listed, present, given)
-  items = Results { lines, listed, present, assumed, findings }.items()
+  publish(Results { lines, listed, present, assumed, findings }, options.quiet)
+}
 
-  io.with_stdout(add => {
-    for line in preface.lines(listed, assumed) { add("{line}\n") }
-    for item in items {
-      if not (options.quiet and item.status is :consistent) { add("{item.text()}\n") }
-    }
+// Prints the report, and returns the exit code.
+fn publish(results: Results, quiet: Bool) -> u8 {
+  // Only findings that follow the rules are ever printed.
+  proved require results.listed == listing.read(results.lines)
+  proved require rules.are_justified(
+    results.findings, results.listed, results.present, results.assumed,
+  )
+  proved require rules.overlook_nothing(
+    results.findings, results.listed, results.present, results.assumed.units,
+  )
+  claim if succeeds { result == report.exit_code(results.items()) }
+  claim if succeeds {
+    io.printed()
+      == as_printed(preface.lines(results.listed, results.assumed))
+        + items_as_printed(results.items(), quiet)
+        + as_printed([report.totals(results.items())])
+  }
 
-    add("{report.totals(items)}\n")
-  })
-
+  items = results.items()
+  print_lines(preface.lines(results.listed, results.assumed))
+  print_items(items, quiet)
+  print_lines([report.totals(items)])
   report.exit_code(items)
+}
+
+spec fn as_printed(lines: [Text]) -> [u8] { lines.flat_map(line => "{line}\n".bytes) }
+
+spec fn items_as_printed(items: [Item], quiet: Bool) -> [u8] {
+  items.flat_map(item => if quiet and item.status is :consistent {
+    []
+  } else {
+    "{item.text()}\n".bytes
+  })
+}
+
+fn print_lines(lines: [Text]) {
+  claim if succeeds { io.printed() == as_printed(lines) }
+
+  io.with_stdout(add => for line in lines { add("{line}\n") })
+}
+
+fn print_items(items: [Item], quiet: Bool) {
+  claim if succeeds { io.printed() == items_as_printed(items, quiet) }
+
+  io.with_stdout(
+    add => for item in items {
+      if not (quiet and item.status is :consistent) { add("{item.text()}\n") }
+    }
+  )
 }
 
 fn main() -> u8 {

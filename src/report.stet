@@ -32,10 +32,50 @@ pub data Results {
   findings: [Finding],
 }
 
+// True if the item gives this entry's line and verdict, and the path of its file if it has one.
+spec fn Results.is_entry_item(self, item: Item, at: Size) -> Bool {
+  entry = @listed.entries.get(at) else return false
+  finding = @findings.get(at) else return false
+  is_same_verdict = match finding.verdict {
+    :consistent => item.status is :consistent
+    :changed(_) => item.status is :changed
+    :missing(_) => item.status is :missing
+    :unknown(_) => item.status is :unknown
+  }
+
+  is_same_verdict
+    and item.line == entry.line
+    and item.subject
+      == if finding.file is some(file) { @present.path(file) } else { @listed.path(at) }
+}
+
+// True if the item gives the number and the text of this line, which is unread or repeated.
+spec fn Results.is_line_item(self, item: Item, at: Int) -> Bool {
+  text = @lines.get(at) else return false
+  item.line == at + 1 and item.subject == text and match @listed.roles.get(at) {
+    some(:unread) => item.status is :unread
+    some(:repeat(_)) => item.status is :repeated
+    else => false
+  }
+}
+
 pub fn Results.items(self) -> List<Item> {
-  claim every entry in @listed.entries { result.any(item => item.line == entry.line) }
+  // Each entry has an item, as has each line that's unread or repeated, and there are no others.
+  claim every at in 0..@listed.entries.size {
+    any item in result { @is_entry_item(item, at) }
+  }
+
   claim every at, role in @listed.roles {
-    if role is :unread | :repeat(_) { result.any(item => item.line == at + 1) }
+    if role is :unread | :repeat(_) {
+      any item in result { @is_line_item(item, at) }
+    }
+  }
+
+  claim result.size
+    == @listed.entries.size + @listed.roles.count(role => role is :unread | :repeat(_))
+  claim every item in result {
+    (any at in 0..@listed.entries.size { @is_entry_item(item, at) })
+      or any at in 0..@listed.roles.size { @is_line_item(item, at) }
   }
 
   var items = List<Item>()
@@ -60,6 +100,8 @@ pub fn Results.items(self) -> List<Item> {
 }
 
 fn Results.entry_item(self, at: Size) -> Item {
+  claim @is_entry_item(result, at)
+
   entry = @listed.entries[at]
   finding = @findings[at]
   var notes = List<Text>()
@@ -175,6 +217,8 @@ fn Results.alternatives(self, files: [Size]) -> Text {
 
 // Returns a line with tabs between its fields.
 pub fn Item.text(self) -> Text {
+  claim result.starts_with("{@line}\t{@status.name}\t{escape(@subject)}")
+
   start = "{@line}\t{@status.name}\t{escape(@subject)}"
   if @note.is_empty() { start } else { "{start}\t{escape(@note)}" }
 }
@@ -202,6 +246,10 @@ pub fn totals(items: [Item]) -> Text {
 }
 
 pub fn exit_code(items: [Item]) -> u8 {
+  claim (result == 1) == any item in items { item.status is :changed | :missing }
+  claim (result == 0) == every item in items { item.status is :consistent | :repeated }
+  claim result is 0 | 1 | 3
+
   if items.any(item => item.status is :changed | :missing) { return 1 }
   if items.any(item => item.status is :unknown | :unread) { 3 } else { 0 }
 }
