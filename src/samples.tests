@@ -43,8 +43,8 @@ pub fn tree_of(files: List<(Text, Facts)>) -> Tree {
   Tree { nodes }
 }
 
-pub fn report_on(lines: [Text], present: Tree) -> List<Item> {
+pub fn report_on(lines: [Text], present: Tree, given: Given? = none) -> List<Item> {
   listed = listing.read(lines)
-  found = inquiry.conclude(listed, present, Given { zone: Zone.new_utc() })
+  found = inquiry.conclude(listed, present, given else Given { zone: Zone.new_utc() })
   Results { lines, listed, present, assumed: found.assumed, findings: found.findings }.items()
 }
