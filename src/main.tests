@@ -95,6 +95,30 @@ test "the report says how the listing was understood" with scenarios {
   })
 }
 
+test "the report states the units that sizes were compared in" with scenarios {
+  (options, size, units, verdict) = each(
+    ("", "5", "exact, in bytes", "consistent"),
+    ("--block-size 4", "2", "rounded, in blocks of 4 bytes", "consistent"),
+    ("--block-size 4", "5", "rounded, in blocks of 4 bytes", "changed"),
+    ("", "1kB", "rounded, in powers of 1000", "consistent"),
+    ("", "1M", "rounded, in powers of 1024 or 1000", "consistent"),
+  )
+  with_tree(() => {
+    result = run_command("- old {options}", input: "-rw-r--r-- 1 ann {size} Mar  1  2027 a")
+    expect result.stdout.lines().has("# Sizes: {units}")
+    expect result.stdout.contains("\n1\t{verdict}\ta")
+  })
+}
+
+test "each option that ignores a detail ignores no other" with scenarios {
+  with_tree(() => {
+    row = "-rwx------ 1 ann 5 Mar 14  2009 a"
+    expect check("--ignore-times", row).1 == ["1\tchanged\ta\tpermissions were 700, now 644"]
+    expect check("--ignore-permissions", row).1
+      == ["1\tchanged\ta\tdate was Mar 14 2009, now 2027-03-01 08:59:59"]
+  })
+}
+
 // Compares a listing with an archive that was copied without its times and permissions.
 fn expect_report(text: Str, files: [(Str, [u8])], exit_code: u8, stdout: Str) {
   scenarios.run(main, autostart: false, files: files, () => {

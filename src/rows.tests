@@ -47,6 +47,9 @@ test "one row with a plain ISO day shows that the times after other padded days 
 test "a damaged date isn't read as a shorter style" {
   whole = "-rw-r--r-- 1 ann 5 2009-03-14 09:26 a"
   expect names([whole, whole, "-rw-r--r-- 1 ann 5 2009-03-14 09:2x b"]) == ["a", "a", "unread"]
+  full = "-rw-r--r-- 1 ann 5 2009-03-14 09:26:53 +0100 a"
+  expect names([full, full, "-rw-r--r-- 1 ann 5 2009-03-14 09:26:53 +01x0 b"])
+    == ["a", "a", "unread"]
 }
 
 test "a device has no size" {
