@@ -242,6 +242,7 @@ fn Tally.judge_round(edit self, evidence: Evidence, choices: [Choice]) -> List<S
         or has_entry(round, done.entry)
     }
 
+    invariant are_unowned(round, @ledger.owners)
     invariant every entry in outbid { has_entry(choices, entry) }
     invariant every narrowed in round {
       any wide in choices { is_part_of(narrowed, wide) }
@@ -268,6 +269,7 @@ fn Tally.judge_round(edit self, evidence: Evidence, choices: [Choice]) -> List<S
 // Judges entries whose files all fit equally well.
 fn Tally.settle(edit self, evidence: Evidence, round: [Choice]) {
   proved require every choice in round { choice.files.size > 0 }
+  proved require are_unowned(round, @ledger.owners)
   claim @ledger.owners.size == (old @ledger.owners).size
   claim only_settles(old @ledger.findings, @ledger.findings, evidence, round)
   claim every choice in round { is_judged(@ledger.findings, choice.entry) }
@@ -279,8 +281,13 @@ fn Tally.settle(edit self, evidence: Evidence, round: [Choice]) {
       shares[i] is :contested or is_judged(@ledger.findings, round[i].entry)
     }
 
+    invariant every i in at..round.size {
+      if shares[i] is :file(file) { @ledger.owners.get(file) is some(none) }
+    }
+
     :file(file) = shares[at] else continue
     finding = judge_choice(evidence, choice, file)
+    prove is_outcome(finding, evidence, choice)
     if finding.file is none { _ = @reserved.add(file) }
     @ledger.record(choice.entry, finding)
   }
@@ -306,6 +313,7 @@ fn Tally.settle(edit self, evidence: Evidence, round: [Choice]) {
 // An entry that fits several files is only judged if it's consistent with whichever is its own.
 fn judge_choice(evidence: Evidence, choice: Choice, file: Size) -> Finding {
   claim if choice.files.has(file) { is_outcome(result, evidence, choice) }
+  claim result.file is none or result.file == file
 
   verdict = if evidence.differences(choice.entry, file) is some(found) {
     ledger.verdict_for(found)

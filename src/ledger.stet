@@ -53,8 +53,16 @@ pub fn Ledger.new(entry_count: Size, node_count: Size) -> Ledger {
 pub fn Ledger.record(edit self, entry: Size, take finding: Finding) {
   require entry < @findings.size and @findings[entry] is none
   require if finding.file is some(file) { file < @owners.size and @owners[file] is none }
+
+  // No caller ever tries to give a file to a second entry.
+  proved require if finding.file is some(file) { @owners.get(file) is some(none) }
   claim @findings == (old @findings).with_item_at(entry, some(finding))
-  claim @owners.size == (old @owners).size
+  claim @owners
+    == if finding.file is some(file) {
+      (old @owners).with_item_at(file, some(entry))
+    } else {
+      old @owners
+    }
 
   if finding.file is some(file) { @owners[file] = entry }
   @findings[entry] = finding

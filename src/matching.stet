@@ -11,11 +11,19 @@ pub fn share(options: [List<Size>]) -> List<Share> {
     if given is :file(file) { options[entry].has(file) }
   }
 
+  claim every j in 0..result.size {
+    every i in 0..j { result[i] is :contested or result[i] != result[j] }
+  }
+
   var holders = Map<Size, Size>(), is_contested = List.filled(options.size, false)
   for entry in 0..options.size { place(entry, options, edit holders, edit is_contested) }
 
   var shares = List.filled(options.size, Share.contested)
   for file, entry in holders {
+    invariant every at, given in shares {
+      if given is :file(held) { holders.get(held) == at }
+    }
+
     if not is_contested[entry] { shares[entry] = :file(file) }
   }
 

@@ -62,6 +62,8 @@ spec fn only_settles(
 
 // True if the finding is a verdict on one of the choice's files, or says that it could be any.
 spec fn is_outcome(finding: Finding, evidence: Evidence, choice: Choice) -> Bool {
+  opaque
+
   file = finding.file
     else return finding.verdict is :unknown(:several(files) | :contested(files))
       and are_among(files, choice)
@@ -185,4 +187,10 @@ proof fn judging_keeps_rules(
   require are_justified_so_far(evidence, before) and overlook_nothing_so_far(evidence, before)
   claim are_justified_so_far(evidence, after)
   claim overlook_nothing_so_far(evidence, after)
+}
+
+spec fn are_unowned(choices: [Choice], owners: [Size?]) -> Bool {
+  every choice in choices {
+    every file in choice.files { owners.get(file) is some(none) }
+  }
 }
