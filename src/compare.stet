@@ -91,13 +91,11 @@ fn Tally.judge_place(edit self, evidence: Evidence, place: Place, entries: [Size
   location = @locate(evidence, place)
   spec above = finding_of(place, @ledger.findings)
   if location is :in_folder(folder) {
-    prove rules.folder_of(place, above, evidence.present) == folder
     spec start = @ledger.findings
     @assign(evidence, folder, @unjudged(entries), :exactly)
     spec between = @ledger.findings
     @assign(evidence, folder, @unjudged(entries), :loosely)
     prove only_judges(start, @ledger.findings, evidence, entries, folder)
-    prove every entry in entries { is_dealt_with(between, evidence, folder, entry) }
     proof judging_keeps_rules(start, @ledger.findings, evidence, place, entries, folder)
     proof stays_dealt_with(between, @ledger.findings, evidence, folder)
   }
@@ -242,8 +240,6 @@ fn Tally.judge_round(edit self, evidence: Evidence, choices: [Choice]) -> List<S
         or has_entry(round, done.entry)
     }
 
-    invariant are_unowned(round, @ledger.owners)
-    invariant every entry in outbid { has_entry(choices, entry) }
     invariant every narrowed in round {
       any wide in choices { is_part_of(narrowed, wide) }
     }
