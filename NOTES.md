@@ -49,4 +49,6 @@ None.
   itself. A line that's a whole heading, for a folder that has a row, isn't a piece.
 - A row that stops before its name is unread, and so is the line after it. A piece of its date, or the
   padding after it, isn't a name.
+- Two spaces after an ISO day end the date, even before a name like `02:04 a`, if other rows plainly
+  have a day alone or are like `03-14 09:26`.
 - An empty listing is an error.

@@ -64,6 +64,11 @@ or else with 0. It exits with 2 if it can't run.
   for characters, in Windows-1252 or garbled from it, with composed or separate accents, with their
   spaces trimmed or run together, or broken across lines.
 
+Names can be taken for the end of the date, and then called missing, in two cases: if every row has a
+day such as `2009-03-14` and a name that begins like `02:04 `, or if the times have seconds but no
+offset and half of the names begin like `+0100 `. Where rows break before their names, half of the
+names are enough in the first case too.
+
 ## Wrapped listings
 Mail and editors wrap long lines, inside words or at spaces, which they may trim.
 - The later pieces of a line are shown as unread, but are still used to find the file.
@@ -92,20 +97,47 @@ Names that were all printed alike are compared in pairs, so 10,000 of them in on
 the pairs: 170 MB for 3,000.
 
 ## How sure it is
-Proved, for every input:
-- Comparing a row with a file finds a change of size exactly when the file is at least one last digit
-  from the printed size, in the units that the report states.
-- It finds no change of date if the file's local time is inside the printed day, minute or second, in
-  a zone that the report states, unless `--listed-on` rules out the year.
-- Every row that's read as an entry, and every line that's unread or repeated, becomes an item of the
-  report with its own line number. A line that's skipped as blank is blank.
+The proofs start from the rows as they were read, the tree as it was read, and the units, zones and
+years that were settled on. They cover every run that prints its report. `src/rules.stet` has the rules
+for a verdict.
 
-Checked on every run, with a proof that the check can't be bypassed: no present file accounts for two
-entries, and every entry gets one verdict.
+**Proved:**
+- **One file, one entry.** No present file accounts for two entries.
+- **The right place.** A consistent or changed entry has a file. That's in the present folder that its
+  listed folder was matched with, and has a name that the row may stand for.
+- **Every change, and no other.** Such an entry is changed exactly if one of these differs: its kind, a
+  link's target, the permissions of anything but a link, or a file's size or date.
+  - A size differs if it's at least one last digit from the printed one.
+  - A date differs if, in every zone that's assumed, the file's time is outside the printed day, minute
+    or second, and wasn't just cut short by a copy. It also differs if `--listed-on` rules out the year.
+  - A date that fits only some of the zones, or an unlikely year, is never consistent.
+  - What you give for the zone, the day or the block size, or ask to ignore, is never overruled.
+- **Missing means that it looked.** An entry is only missing if its folder was read without trouble, is
+  itself missing, or was seen to be neither a folder nor a link.
+- **What's plainly there is found.** If a file in that folder has exactly the listed name, the entry is
+  only missing when another entry has that file, or may have. This leaves out names with `?` or `�`, and
+  a row that's followed by what may be more of its name.
+- **No line vanishes.** Each row is an entry or is shown as repeated, unless it's a folder's and can be
+  read as `.` or `..`. Each other line is shown as unread, unless it's blank, ends in a colon, or is a
+  word for "total" and a size that doesn't come right after a row.
+- **That's what is printed.** The report has one item for each entry, with its line number and verdict,
+  and one for each unread or repeated line, and no others. `--quiet` leaves out just the consistent ones.
+  The exit code follows from the items.
+- **Nothing is modified.** The program only reads files, and runs no other program. The runtime also
+  limits it to its arguments and the time zone files.
 
-Only tested: reading the rows and headings, all that's said of wrapped listings, working out the units,
-zone and years, converting to local time, choosing which file an entry is, carrying each comparison
-through to its verdict, and printing. The tests use generated trees, GNU `ls` in 48 styles, and 160 mixes
-of `ls` and `fold`. Other versions' and languages' lines are written by hand.
+**Checked on every run:** every entry gets a verdict, and only one. The program would stop otherwise.
 
-The runtime lets the program read its arguments and the time zone files, and write no file.
+**Only tested:**
+- Splitting the listing into lines, reading its rows, and all that's said of wrapped listings.
+- Which lines that end in a colon are headings, which folder each names, and which rows are repeats.
+- Working out the units, zone and years, and the offset from UTC that applies to each file.
+- Which spellings may stand for a name or a target. The proofs use the program's own test for that.
+- Choosing among several files that fit, and that an entry is only in doubt when it has to be. That
+  includes the doubt over a folder that may really be an unreadable one.
+- That each failure to read the tree is noticed. This is tried on the real disk, and by failing each
+  call in turn on a fake one.
+- Passing on the options, and the report's order, paths, escapes, reasons and `#` lines.
+
+The tests use generated trees, GNU `ls` in 48 styles, and 160 mixes of `ls` and `fold`. Other versions'
+and languages' lines are written by hand.
