@@ -12,3 +12,67 @@ test "an escaped name is found when the space at its end was trimmed" {
   expect statuses([".:", folder(`boats\`), "", "./boats :"], [("boats ", a_folder())])
     == [:consistent]
 }
+
+// Names are made of these, which are chosen to be changed by ls or by an editor.
+table Piece  | text: Str {
+  letter     | "a"
+  space      | " "
+  accent     | "é"
+  cyrillic   | "фото"
+  question   | "?"
+  backslash  | "\\"
+  apostrophe | "'"
+  quote      | "\""
+  star       | "*"
+  arrow      | " -> "
+}
+
+// There's always a letter, since a row with nothing left of its name is unread.
+data Name { before: [Piece?; 3], after: [Piece?; 3] }
+
+fn Name.text(self) -> Text { "{spell(@before)}a{spell(@after)}" }
+
+fn spell(pieces: [Piece?]) -> Text { pieces.filter_map(piece => piece?.text).join("") }
+
+// Puts a backslash before each of the `special` bytes, and writes those beyond ASCII in octal.
+fn escaped(name: Str, special: Str) -> Text {
+  name.bytes
+    .map(byte => if byte > 127 {
+      "\\{Int(byte).to_radix(8, 3)}"
+    } else if special.has(byte) {
+      "\\{Char(byte)}"
+    } else {
+      "{Char(byte)}"
+    })
+    .join("")
+}
+
+type Quoting = literal | questions | escapes | double_quotes
+
+fn Quoting.print(self, name: Str) -> Text {
+  match self {
+    :literal => name
+    :questions => name.bytes.map(byte => if byte > 127 { '?' } else { byte }).utf8_lossy()
+    :escapes => escaped(name, "\\ ")
+    :double_quotes => "\"{escaped(name, "\\\"")}\""
+  }
+}
+
+type Mishap = intact | trimmed | squeezed | only_ascii
+
+fn Mishap.befall(self, line: Str) -> Text {
+  match self {
+    :intact => line
+    :trimmed => line.trim_end()
+    :squeezed => line.words().list().join(" ")
+    :only_ascii => line.chars.map(letter => if letter > '~' { "?" } else { "{letter}" }).join("")
+  }
+}
+
+test "a file is found however its name was printed and kept" (name: Name) {
+  quoting = each(Quoting.all)
+  mishap = each(Mishap.all)
+  row = mishap.befall(file(quoting.print(name.text())))
+  expect statuses([row], [(name.text(), a_file())]) == [:consistent]
+  expect statuses([row], [("b", a_file())]) == [:missing]
+}
