@@ -109,7 +109,8 @@ pub fn Folders.add(edit self, place: Place, name: Str, entry: Size) {
 pub fn Folders.add_row(edit self, place: Place, path: [Text], written: Str, entry: Size) {
   name = @name_of(written)
   @add(place, name, entry)
-  if not @has_heading(path, name) { @unheaded[(place, spelling.tidy_spaces(name))] = name }
+  if @has_heading(path, name) { return }
+  @unheaded[(place, spelling.tidy_spaces(quoting.unescape_trimmed(written) else name))] = name
 }
 
 pub fn Folders.has_heading(self, path: [Text], name: Str) -> Bool {

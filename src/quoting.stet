@@ -37,6 +37,11 @@ pub fn unescape(text: Str) -> Text? {
   system.decode_file_name(name)
 }
 
+// Reads noir\, which is what's left of an escaped space once an editor has trimmed it.
+pub fn unescape_trimmed(text: Str) -> Text? {
+  if text.ends_with("\\") and unescape(text) is none { unescape("{text} ") } else { none }
+}
+
 // Reads up to the closing quote, or to the end if there's none, and returns the position after it.
 fn read_escaped(raw: [u8], start: Int, closing: u8?, edit name: List<u8>) -> Int? {
   var at = start
