@@ -13,6 +13,11 @@ test "an escaped name is found when the space at its end was trimmed" {
     == [:consistent]
 }
 
+test "a name is found when GNU ls leaves the $ out of its first quotes" {
+  written = `'\303\251''t'$'\303\251'' d'\'''$'\303\251''t'$'\303\251'`
+  expect statuses([file(written)], [("été d'été", a_file())]) == [:consistent]
+}
+
 // Names are made of these, which are chosen to be changed by ls or by an editor.
 table Piece  | text: Str {
   letter     | "a"
