@@ -52,7 +52,26 @@ fn escaped(name: Str, special: Str) -> Text {
     .join("")
 }
 
-type Quoting = literal | questions | escapes | double_quotes
+// As GNU ls 9.1 does on a terminal in the C locale. It goes over a name with an apostrophe twice,
+// and starts the second time as it ended the first, which may be inside $'…'.
+fn shell_quoted(name: Str) -> Text {
+  if name.bytes.all(byte => byte is 'a') { return name }
+  if name.has('\'') and name.bytes.all(byte => byte is 'a' | ' ' | '\'') { return "\"{name}\"" }
+  var written = "'", is_escaping = name.has('\'') and name[name.size - 1] > 127
+  for byte in name.bytes {
+    written.add(match byte {
+      128..=255 => "{if is_escaping { "" } else { "'$'" }}\\{Int(byte).to_radix(8, 3)}"
+      '\'' => `'\''`
+      else => "{if is_escaping { "''" } else { "" }}{Char(byte)}"
+    })
+
+    is_escaping = byte > 127
+  }
+
+  "{written}'"
+}
+
+type Quoting = literal | questions | escapes | double_quotes | shell
 
 fn Quoting.print(self, name: Str) -> Text {
   match self {
@@ -60,6 +79,7 @@ fn Quoting.print(self, name: Str) -> Text {
     :questions => name.bytes.map(byte => if byte > 127 { '?' } else { byte }).utf8_lossy()
     :escapes => escaped(name, "\\ ")
     :double_quotes => "\"{escaped(name, "\\\"")}\""
+    :shell => shell_quoted(name)
   }
 }
 
