@@ -7,7 +7,7 @@ pub fn decode(text: Str) -> Text? { unquote(text) else unescape(text) }
 // Reads "a\nb" or 'a'$'\n''b'.
 pub fn unquote(text: Str) -> Text? {
   if not (text.starts_with("'") or text.starts_with("\"")) { return none }
-  raw = system.raw_name_bytes(text)
+  raw = system.raw_name_bytes(if has_lost_dollar(text) { "${text}" } else { text })
   var name = List<u8>(), at = 0
   while at < raw.size {
     match raw[at..] {
@@ -27,6 +27,14 @@ pub fn unquote(text: Str) -> Text? {
   }
 
   if name.is_empty() { none } else { system.decode_file_name(name) }
+}
+
+// GNU ls writes é'é as '\303\251'\'''$'\303\251'. It leaves out the first $ if a name has an
+// apostrophe, and begins and ends with escapes.
+fn has_lost_dollar(text: Str) -> Bool {
+  text.strip_prefix(`'\`)?.slice(0, 3)?.parse_digits(8) is not none
+    and text.contains(`'\''`)
+    and text.cut_last('$').1?.count("'") == 2
 }
 
 // Reads caf\303\251\ noir.
