@@ -24,6 +24,12 @@ test "months are read in other languages, however their accents fared" {
     == Stamp { year: 2009, month: 3, day: 14 }
 }
 
+test "an Italian time has a dot in it" {
+  expect allows(:day_first, "14 mar 09.26", "2009-03-14", each("09:26:00", "09:26:59"))
+  expect not allows(:day_first, "14 mar 09.26", "2009-03-14", "09:27:00")
+  expect read(:day_first, each("14 mar 09.60", "14 mar 9.2", "14 mar 09.26.53")) is none
+}
+
 test "impossible dates are refused" {
   expect read(:month_first, each("Feb 30 12:00", "Feb 29 2009", "Mar 1 24:00", "Mar 1", "X 1 2009"))
     is none
