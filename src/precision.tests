@@ -124,3 +124,33 @@ test "a file is changed as soon as it's outside what was printed" (files: Files,
       == [status] + others.map(_ => Status.consistent)
   }
 }
+
+// The formats are those of GNU ls's translations, and the months are glibc's.
+table Language | old_format: Str | recent_format: Str | months: Str {
+  english      | "%b %e  %Y"     | "%b %e %H:%M"      | "Jan Feb Mar Apr May Jun Jul Aug Sep Oct Nov Dec"
+  german       | "%e. %b %Y "    | "%e. %b %H:%M"     | "Jan Feb Mär Apr Mai Jun Jul Aug Sep Okt Nov Dez"
+  french       | "%e %b  %Y"     | "%e %b %H:%M"      | "janv. févr. mars avril mai juin juil. août sept. oct. nov. déc."
+  spanish      | "%b %e  %Y"     | "%b %e %H:%M"      | "ene feb mar abr may jun jul ago sep oct nov dic"
+  italian      | "%e %b  %Y"     | "%e %b %H.%M"      | "gen feb mar apr mag giu lug ago set ott nov dic"
+  dutch        | "%e %b  %Y"     | "%e %b %H:%M"      | "jan feb mrt apr mei jun jul aug sep okt nov dec"
+  portuguese   | "%b %e  %Y"     | "%b %e %H:%M"      | "jan fev mar abr mai jun jul ago set out nov dez"
+}
+
+fn Language.print(self, format: Str, seconds: Int) -> Text {
+  date = time.date(Moment.from_seconds(seconds))
+  format
+    .replace("%Y", "{date.year}")
+    .replace("%b", @months.words().list()[date.month - 1])
+    .replace("%e", "{date.day}".pad_start(2))
+    .replace("%H", (seconds / 3600 % 24).zero_pad(2))
+    .replace("%M", (seconds / 60 % 60).zero_pad(2))
+}
+
+test "a date is judged in each language that README.md names" (seconds: u32, language: Language) {
+  format = each(language.old_format, language.recent_format)
+  row = "-rw-r--r-- 1 ann crew 5 {language.print(format, seconds)} f"
+  (delay, status) = each((0, Status.consistent), (86_400, Status.changed))
+  present = tree_of([("f", Facts { ..a_file(), modified: FileTime.from_seconds(seconds + delay) })])
+  given = Given { zone: Zone.new_utc(), is_zone_known: true }
+  expect report_on([row], present, given).map(item => item.status) == [status]
+}
