@@ -58,8 +58,8 @@ or else with 0. It exits with 2 if it can't run.
 ## What it reads
 - **Columns:** with or without inodes, blocks, owners, groups and labels.
 - **Sizes:** bytes, `1,234`, `1.3K`, `1,3k`, `68B`, `2kB` or a bare count of blocks.
-- **Dates:** `Mar 14 09:26`, `14. Mär 2009`, the three ISO styles and BSD's `-T`, with the months of
-  English, German, French, Spanish, Italian, Dutch and Portuguese.
+- **Dates:** `Mar 14 09:26`, `14. Mär 2009`, `14 mar 09.26`, the three ISO styles and BSD's `-T`, with
+  the months of English, German, French, Spanish, Italian, Dutch and Portuguese.
 - **Names:** raw, quoted or escaped, with the marks of `-F`, with arrows of their own, with `?` or `�`
   for characters, in Windows-1252 or garbled from it, with composed or separate accents, with their
   spaces trimmed or run together, or broken across lines.

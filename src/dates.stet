@@ -158,8 +158,10 @@ fn iso_day(word: Str) -> Stamp? {
   Stamp { year: date.year, month: date.month, day: date.day }
 }
 
+// Reads 09:26, the Italian 09.26, or 2009.
 fn with_time_or_year(stamp: Stamp, word: Str) -> Stamp? {
-  if word.size <= 5 and word.has(':') { with_time(stamp, word) } else { with_year(stamp, word) }
+  if word.size > 5 { return none }
+  with_year(stamp, word) else with_time(stamp, word.replace(".", ":"))
 }
 
 fn with_seconds(stamp: Stamp, clock: Str, year: Str) -> Stamp? {
