@@ -1,6 +1,6 @@
 // Follows one name from the disk, through ls and whatever became of its listing, to its verdict.
 import ./report { Status }
-import ./samples { a_file, a_folder, file, folder, report_on, tree_of }
+import ./samples { a_file, a_folder, a_link, file, folder, link, report_on, tree_of }
 import ./tree { Facts }
 
 fn statuses(lines: List<Text>, files: List<(Text, Facts)>) -> List<Status> {
@@ -16,6 +16,12 @@ test "an escaped name is found when the space at its end was trimmed" {
 test "a name is found when GNU ls leaves the $ out of its first quotes" {
   written = `'\303\251''t'$'\303\251'' d'\'''$'\303\251''t'$'\303\251'`
   expect statuses([file(written)], [("été d'été", a_file())]) == [:consistent]
+}
+
+test "a link's size doesn't rule out an arrow whose target has lost some bytes" {
+  (written, target) = each(("?????", "лодка"), ("b c", "b      c"))
+  expect statuses([link("old -> a -> {written}", target.size)], [("old -> a", a_link(target))])
+    == [:consistent]
 }
 
 // Names are made of these, which are chosen to be changed by ls or by an editor.
