@@ -107,3 +107,18 @@ test "a file is found however its name was printed and kept" (name: Name) {
   expect statuses([row], [(name.text(), a_file())]) == [:consistent]
   expect statuses([row], [("b", a_file())]) == [:missing]
 }
+
+// The name has an arrow of its own, so the row can always be read in more than one way.
+test "a link is found however its name and its target were printed and kept" (
+  before: Name,
+  after: Piece,
+  target: Name,
+) {
+  quoting = each(Quoting.all)
+  mishap = each(Mishap.all)
+  name = "{before.text()} -> {after.text}"
+  written = "{quoting.print(name)} -> {quoting.print(target.text())}"
+  row = mishap.befall(link(written, target.text().size))
+  expect statuses([row], [(name, a_link(target.text()))]) == [:consistent]
+  expect statuses([row], [(name, a_link("b"))]) == [:changed]
+}
