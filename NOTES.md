@@ -29,6 +29,8 @@ None.
 - Bare sizes are bytes, unless most of the files, and at least two entries, fit a block size instead.
 - K means 1,024 and kB 1,000. If neither the suffixes nor the files show which, both are allowed.
 - A `?` stands for itself, or for a character or a byte that isn't printable ASCII. Case matters.
+- If a link's row has several arrows and its size fits the text after one of them, the others only count
+  for a present link of that size.
 - An exact spelling gets its file before a loose one, and then a better fit before a worse. Folders
   that were printed alike are told apart by a sample of their contents.
 - An entry that fits several files equally is consistent if it agrees with them all, and is otherwise

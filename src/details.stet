@@ -26,12 +26,12 @@ pub fn Differences.is_change(self) -> Bool {
 }
 
 // True if one reading of the row has both the link's name and its target, or gives no target.
-spec fn lists_target(entry: Entry, name: Str, target: Str, units: Units) -> Bool {
+spec fn lists_target(entry: Entry, name: Str, link: Facts, units: Units) -> Bool {
   any reading in entry.readings {
-    (not reading.has_wrong_length or units.bare != 1)
+    (not reading.has_wrong_length or units.bare != 1 or entry.row?.size?.steps == link.size)
       and spelling.may_stand_for(reading.name, name)
       and (reading.targets.size == 0
-        or any listed in reading.targets { spelling.may_stand_for(listed, target) })
+        or any listed in reading.targets { spelling.may_stand_for(listed, link.target) })
   }
 }
 
@@ -49,7 +49,7 @@ pub spec fn are_differences(
   is_file = row.kind is :file
   is_dated = is_file and not assumed.ignores_times
   not found.kind
-    and found.target == (is_link and not lists_target(entry, name, facts.target, assumed.units))
+    and found.target == (is_link and not lists_target(entry, name, facts, assumed.units))
     and found.size
       == (is_file
         and row.size is some(size)
@@ -81,7 +81,7 @@ pub fn differences(entry: Entry, name: Str, facts: Facts, assumed: Assumptions) 
   if facts.kind != entry.kind() { return Differences { kind: true } }
   row = entry.row else return Differences {}
   if facts.kind is :link {
-    return Differences { target: not allows_target(entry, name, facts.target, assumed.units) }
+    return Differences { target: not allows_target(entry, name, facts, assumed.units) }
   }
 
   permissions = not assumed.ignores_permissions and row.permissions != facts.permissions
@@ -98,14 +98,14 @@ pub fn differences(entry: Entry, name: Str, facts: Facts, assumed: Assumptions) 
 }
 
 // The name and the target have to come from the same reading of the arrows.
-fn allows_target(entry: Entry, name: Str, target: Str, units: Units) -> Bool {
-  claim result == lists_target(entry, name, target, units)
+fn allows_target(entry: Entry, name: Str, link: Facts, units: Units) -> Bool {
+  claim result == lists_target(entry, name, link, units)
 
   entry.readings.any(reading => {
-    reading.is_possible(units)
+    entry.allows(reading, units, link.size)
       and spelling.may_stand_for(reading.name, name)
       and (reading.targets.is_empty()
-        or reading.targets.any(listed => spelling.may_stand_for(listed, target)))
+        or reading.targets.any(listed => spelling.may_stand_for(listed, link.target)))
   })
 }
 

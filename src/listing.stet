@@ -4,6 +4,7 @@ import ./folders { Folders }
 import ./headings { Heading, Shape }
 import ./names
 import ./rows { Row }
+import ./sizes { Units }
 import ./spelling
 import ./wrapping
 
@@ -18,6 +19,12 @@ pub fn Entry.name(self) -> Str { @readings[0].name }
 pub fn Entry.kind(self) -> FileKind { @row?.kind else :folder }
 
 pub fn Entry.is_folder(self) -> Bool { @kind() is :folder }
+
+// A target can lose bytes on its way into the listing, so that the size fits the wrong arrow. No
+// reading is ruled out for a link that has the listed size.
+pub fn Entry.allows(self, reading: names.Reading, units: Units, link_size: Int?) -> Bool {
+  reading.is_possible(units) or (link_size is not none and link_size == @row?.size?.steps)
+}
 
 // `dot` is a row for . or .., and `repeat` holds the number of the line that this one repeats.
 pub type Role = blank | total | heading | dot | entry(Size) | repeat(Int) | unread

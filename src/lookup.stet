@@ -11,6 +11,7 @@ pub type Manner = exactly | loosely
 pub type Index {
   by_name: Map<(Size, Text), Size>,
   by_skeleton: Map<(Size, Text), List<Unusual>>,
+  link_sizes: Map<Size, Int>,
   pub readonly nodes: ProofOnly<List<Node>>,  // those of the tree that it was made from
 }
   claim every key, node in @by_name { is_in(@nodes, node, key.0) and @nodes[node].name == key.1 }
@@ -58,8 +59,10 @@ pub fn Index.new(present: Tree) -> Index {
   claim result.nodes == present.nodes
 
   var by_name = Map<(Size, Text), Size>(), by_skeleton = Map<(Size, Text), List<Unusual>>()
+  var link_sizes = Map<Size, Int>()
   for at in 1..present.nodes.size {
     node = present.nodes[at]
+    if node.facts is some(facts) and facts.kind is :link { link_sizes[at] = facts.size }
     by_name[(node.parent, node.name)] = at
     if spelling.is_plain(node.name) { continue }
     forms = spelling.forms(node.name)
@@ -68,7 +71,7 @@ pub fn Index.new(present: Tree) -> Index {
     }
   }
 
-  Index { by_name, by_skeleton, nodes: proof_only(present.nodes) }
+  Index { by_name, by_skeleton, link_sizes, nodes: proof_only(present.nodes) }
 }
 
 // Returns the fitting nodes that are `wanted`, in order. That test comes first, as it's cheaper.
@@ -101,10 +104,14 @@ pub fn Index.find(
       }
     }
 
-    if not reading.is_possible(units) { continue }
     if manner is :exactly {
       if spelling.has_replacement(reading.name) { continue }
-      if @by_name.get((folder, reading.name)) is some(node) and wanted(node) { found.push(node) }
+      if @by_name.get((folder, reading.name)) is some(node)
+          and wanted(node)
+          and entry.allows(reading, units, @link_sizes.get(node)) {
+        found.push(node)
+      }
+
       continue
     }
 
@@ -113,7 +120,10 @@ pub fn Index.find(
       invariant every node in found { is_candidate(@nodes, node, folder, entry) }
 
       key: (Size, Text) = (folder, skeleton)
-      if @by_name.get(key) is some(node) and wanted(node) and forms.has(skeleton) {
+      if @by_name.get(key) is some(node)
+          and wanted(node)
+          and forms.has(skeleton)
+          and entry.allows(reading, units, @link_sizes.get(node)) {
         found.push(node)
       }
 
@@ -121,7 +131,9 @@ pub fn Index.find(
       for other in unusual {
         invariant every node in found { is_candidate(@nodes, node, folder, entry) }
 
-        if wanted(other.node) and spelling.any_form_fits(forms, other.forms) {
+        if wanted(other.node)
+            and spelling.any_form_fits(forms, other.forms)
+            and entry.allows(reading, units, @link_sizes.get(other.node)) {
           found.push(other.node)
         }
       }

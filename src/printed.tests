@@ -24,6 +24,11 @@ test "a link's size doesn't rule out an arrow whose target has lost some bytes" 
     == [:consistent]
 }
 
+test "a link's size still rules out another link that the row could be read as" {
+  expect statuses([link("a -> b -> c", 6)], [("a -> b", a_link("c"))]) == [:missing]
+  expect statuses([link("a -> b -> c", 1)], [("a", a_link("b -> c"))]) == [:missing]
+}
+
 // Names are made of these, which are chosen to be changed by ls or by an editor.
 table Piece  | text: Str {
   letter     | "a"
@@ -120,5 +125,5 @@ test "a link is found however its name and its target were printed and kept" (
   written = "{quoting.print(name)} -> {quoting.print(target.text())}"
   row = mishap.befall(link(written, target.text().size))
   expect statuses([row], [(name, a_link(target.text()))]) == [:consistent]
-  expect statuses([row], [(name, a_link("b"))]) == [:changed]
+  expect statuses([row], [(name, a_link("b".repeat(target.text().size)))]) == [:changed]
 }
