@@ -13,6 +13,14 @@ test "an escaped name is found when the space at its end was trimmed" {
     == [:consistent]
 }
 
+test "an escaped name may have quotes of its own around it" {
+  quote = each("\"", "'")
+  expect statuses(
+    [file("{quote}Grace\\ Darling{quote}")],
+    [("{quote}Grace Darling{quote}", a_file())],
+  ) == [:consistent]
+}
+
 test "a name is found when GNU ls leaves the $ out of its first quotes" {
   written = `'\303\251''t'$'\303\251'' d'\'''$'\303\251''t'$'\303\251'`
   expect statuses([file(written)], [("été d'été", a_file())]) == [:consistent]
