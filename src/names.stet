@@ -90,7 +90,8 @@ fn spellings(text: Str, marks: Str) -> List<Text> {
 }
 
 fn add_spellings(text: Str, edit found: List<Text>) {
-  if quoting.decode(text) is some(decoded) { found.push(decoded) }
+  if quoting.unquote(text) is some(decoded) { found.push(decoded) }
+  if quoting.unescape(text) is some(decoded) { found.push(decoded) }
   found.push(text)
   if quoting.unescape_trimmed(text) is some(decoded) { found.push(decoded) }
 }

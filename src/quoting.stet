@@ -1,9 +1,6 @@
 // Undoes the ways that ls quotes a name: -b, -Q, and the shell style that it uses on a terminal.
 import system
 
-// Returns the name that `text` stands for, or none if it isn't validly quoted or escaped.
-pub fn decode(text: Str) -> Text? { unquote(text) else unescape(text) }
-
 // Reads "a\nb" or 'a'$'\n''b'.
 pub fn unquote(text: Str) -> Text? {
   if not (text.starts_with("'") or text.starts_with("\"")) { return none }

@@ -1,5 +1,7 @@
 import system
 
+fn decode(text: Str) -> Text? { unquote(text) else unescape(text) }
+
 test "each style of quoting is undone" {
   expect decode(each(`caf\303\251\ noir`, `"caf\303\251 noir"`, `'caf'$'\303\251'' noir'`))
     == "café noir"
