@@ -1,5 +1,6 @@
 // Listings that mail or an editor has wrapped.
 import system
+import ./model { Content, Date, Drawn, Name, Style, Word, plant, snapshot }
 import ./report { Item, Status }
 import ./samples { a_file, a_folder, a_link, file, folder, link, report_on, tree_of }
 import ./tree { Facts, Tree }
@@ -356,51 +357,6 @@ test "a remark beside a heading isn't a piece of it" {
     == "8 consistent boats/log"
 }
 
-// Names are made of these, which are chosen to look like other parts of a listing.
-table Word   | text: Str {
-  plain      | "boats"
-  long       | "correspondence"
-  offset     | "+0100"
-  clock      | "02:04"
-  month      | "Jun"
-  year       | "2004"
-  total      | "total"
-  colon      | "boats:"
-  dot        | "Co."
-  accents    | "été"
-  cyrillic   | "фото"
-  twin       | "дома"
-  apostrophe | "crew's"
-  spaced     | "a  b"
-}
-
-data Name { first: Word, more: List<Word> }
-
-fn Name.text(self) -> Text {
-  @first.text + @more.first_items(11).map(word => " {word.text}").join("")
-}
-
-// The time of every sample file, as each style prints it.
-table Date     | text: Str {
-  with_year    | "Mar 14  2009"
-  with_time    | "Mar 14 09:26"
-  with_seconds | "Mar 14 09:26:53 2009"
-  iso          | "2009-03-14 "
-  long_iso     | "2009-03-14 09:26"
-  no_offset    | "2009-03-14 09:26:53"
-  full_iso     | "2009-03-14 09:26:53.000000000 +0000"
-}
-
-// README.md's limit: some rows have to show plainly that the date is the shorter one. Tests skip a
-// listing by what was drawn, and never by what the program makes of it.
-fn Date.is_hidden_by(self, names: [Text]) -> Bool {
-  not names.is_empty() and match self {
-    :iso => names.all(name => name.starts_with(Word.clock.text))
-    :no_offset => 2 * names.count(name => name.starts_with(Word.offset.text)) >= names.size
-    else => false
-  }
-}
-
 // Some wrappers keep the spaces at a break, and some trim them.
 data Break { at: u8, trims: Bool }
 
@@ -448,60 +404,6 @@ test "rows that break before their names are unread, and no other row's verdict 
   expect report_on(lines, present) == expected
 }
 
-type Quoting = literal | questions | escapes | double_quotes | shell
-
-// BSD prints no heading for the top.
-table Top  | path: Str    | has_heading: Bool {
-  here     | "."          | true
-  named    | "boats"      | true
-  absolute | "/srv/boats" | true
-  bsd      | "."          | false
-}
-
-data Style { date: Date, quoting: Quoting, marks: Bool, top: Top }
-type Content = file | program | link(Word) | folder
-
-fn Content.facts(self) -> Facts {
-  match self {
-    :file => a_file()
-    :program => Facts { ..a_file(), permissions: 0o755 }
-    :link(target) => a_link(target.text)
-    :folder => a_folder()
-  }
-}
-
-fn escaped(name: Str, space: Str) -> Text {
-  name.bytes
-    .map(byte => match byte {
-      ' ' => Text(space)
-      128..=255 => "\\{Int(byte).to_radix(8, 3)}"
-      else => "{Char(byte)}"
-    })
-    .join("")
-}
-
-fn Style.quote(self, name: Str) -> Text {
-  match @quoting {
-    :literal => name
-    :questions => name.bytes.map(byte => if byte > 127 { '?' } else { byte }).utf8_lossy()
-    :escapes => escaped(name, "\\ ")
-    :double_quotes => "\"{escaped(name, " ")}\""
-    :shell if name.has('\'') => "\"{name}\""
-    :shell => if name.has(' ') { "'{name}'" } else { name }
-  }
-}
-
-fn Style.row(self, name: Str, content: Content) -> Text {
-  (mode, ending): (Str, Text) = match content {
-    :file => ("-rw-r--r--", "")
-    :program => ("-rwxr-xr-x", if @marks { "*" } else { "" })
-    :link(target) => ("lrwxrwxrwx", " -> {@quote(target.text)}")
-    :folder => ("drwxr-xr-x", if @marks { "/" } else { "" })
-  }
-
-  "{mode} 1 ann crew {content.facts().size} {@date.text} {@quote(name)}{ending}"
-}
-
 type Width = Int where 72 <= it <= 80
 data Wrapper { width: Width, prefers_spaces: Bool, trims: Bool }
 
@@ -525,11 +427,6 @@ fn expect_read_in_full(lines: [Text], untouched: Tree, style: Style) {
   expect items.all(item => {
     item.status is :consistent or (item.status is :unknown and style.quoting is :questions)
   })
-}
-
-// A name in quotes doesn't look like the rest of a date.
-fn Style.hides_date(self, names: [Text]) -> Bool {
-  @date.is_hidden_by(names.map(name => @quote(name)))
 }
 
 // README.md's limit: pieces that read as a heading and its total are taken for them. The totals
@@ -576,50 +473,6 @@ test "wrapping an untouched folder's listing makes nothing missing or changed" (
     style,
     wrapper,
   )
-}
-
-data Drawn { parent: u8, name: Name, content: Content, is_deleted: Bool }
-data Planted { folder: Text, name: Text, content: Content, is_deleted: Bool }
-
-// A folder is "" for the top, and otherwise ends with a slash.
-fn Planted.path(self) -> Text { @folder + @name }
-
-// Puts each item in the top, or in one of the folders before it.
-fn plant(drawn: [Drawn]) -> List<Planted> {
-  var planted = List<Planted>()
-  for item in drawn {
-    folders = planted.filter(other => other.content is :folder)
-    parent = folders.get(Int(item.parent) % (folders.size + 1))
-    new = Planted {
-      folder: parent.map(above => "{above.path()}/") else "",
-      name: item.name.text(),
-      content: item.content,
-      is_deleted: item.is_deleted or parent?.is_deleted == true,
-    }
-
-    if not planted.any(other => other.path() == new.path()) { planted.push(new) }
-  }
-
-  planted
-}
-
-fn snapshot(planted: [Planted]) -> Tree {
-  tree_of(planted.map(item => (item.path(), item.content.facts())))
-}
-
-fn Style.list(self, planted: [Planted], folder: Str = "") -> List<Text> {
-  inside = planted.filter(item => item.folder == folder)
-  heading = @quote("{@top.path}/{folder}".trim_suffix("/"))
-  var lines = List<Text>()
-  if folder != "" { lines.push("") }
-  if folder != "" or @top.has_heading { lines.push("{heading}:") }
-  lines.push("total 0")
-  for item in inside { lines.push(@row(item.name, item.content)) }
-  for item in inside {
-    if item.content is :folder { lines.append(@list(planted, "{item.path()}/")) }
-  }
-
-  lines
 }
 
 test "breaking the names of folders only adds their later pieces to the report" (

@@ -1,0 +1,151 @@
+// Draws trees, and lists them with a plain model of ls, for the tests of what befalls a listing.
+import ./samples { a_file, a_folder, a_link, tree_of }
+import ./tree { Facts, Tree }
+
+// Names are made of these, which are chosen to look like other parts of a listing.
+pub table Word | text: Str {
+  plain        | "boats"
+  long         | "correspondence"
+  offset       | "+0100"
+  clock        | "02:04"
+  month        | "Jun"
+  year         | "2004"
+  total        | "total"
+  colon        | "boats:"
+  dot          | "Co."
+  accents      | "été"
+  cyrillic     | "фото"
+  twin         | "дома"
+  apostrophe   | "crew's"
+  spaced       | "a  b"
+}
+
+pub data Name { first: Word, more: List<Word> }
+
+pub fn Name.text(self) -> Text {
+  @first.text + @more.first_items(11).map(word => " {word.text}").join("")
+}
+
+// The time of every sample file, as each style prints it.
+pub table Date | text: Str {
+  with_year    | "Mar 14  2009"
+  with_time    | "Mar 14 09:26"
+  with_seconds | "Mar 14 09:26:53 2009"
+  iso          | "2009-03-14 "
+  long_iso     | "2009-03-14 09:26"
+  no_offset    | "2009-03-14 09:26:53"
+  full_iso     | "2009-03-14 09:26:53.000000000 +0000"
+}
+
+// README.md's limit: some rows have to show plainly that the date is the shorter one. Tests skip a
+// listing by what was drawn, and never by what the program makes of it.
+pub fn Date.is_hidden_by(self, names: [Text]) -> Bool {
+  not names.is_empty() and match self {
+    :iso => names.all(name => name.starts_with(Word.clock.text))
+    :no_offset => 2 * names.count(name => name.starts_with(Word.offset.text)) >= names.size
+    else => false
+  }
+}
+
+pub type Quoting = literal | questions | escapes | double_quotes | shell
+
+// BSD prints no heading for the top.
+pub table Top | path: Str    | has_heading: Bool {
+  here        | "."          | true
+  named       | "boats"      | true
+  absolute    | "/srv/boats" | true
+  bsd         | "."          | false
+}
+
+pub data Style { date: Date, quoting: Quoting, marks: Bool, top: Top }
+pub type Content = file | program | link(Word) | folder
+
+pub fn Content.facts(self) -> Facts {
+  match self {
+    :file => a_file()
+    :program => Facts { ..a_file(), permissions: 0o755 }
+    :link(target) => a_link(target.text)
+    :folder => a_folder()
+  }
+}
+
+fn escaped(name: Str, space: Str) -> Text {
+  name.bytes
+    .map(byte => match byte {
+      ' ' => Text(space)
+      128..=255 => "\\{Int(byte).to_radix(8, 3)}"
+      else => "{Char(byte)}"
+    })
+    .join("")
+}
+
+pub fn Style.quote(self, name: Str) -> Text {
+  match @quoting {
+    :literal => name
+    :questions => name.bytes.map(byte => if byte > 127 { '?' } else { byte }).utf8_lossy()
+    :escapes => escaped(name, "\\ ")
+    :double_quotes => "\"{escaped(name, " ")}\""
+    :shell if name.has('\'') => "\"{name}\""
+    :shell => if name.has(' ') { "'{name}'" } else { name }
+  }
+}
+
+pub fn Style.row(self, name: Str, content: Content) -> Text {
+  (mode, ending): (Str, Text) = match content {
+    :file => ("-rw-r--r--", "")
+    :program => ("-rwxr-xr-x", if @marks { "*" } else { "" })
+    :link(target) => ("lrwxrwxrwx", " -> {@quote(target.text)}")
+    :folder => ("drwxr-xr-x", if @marks { "/" } else { "" })
+  }
+
+  "{mode} 1 ann crew {content.facts().size} {@date.text} {@quote(name)}{ending}"
+}
+
+// A name in quotes doesn't look like the rest of a date.
+pub fn Style.hides_date(self, names: [Text]) -> Bool {
+  @date.is_hidden_by(names.map(name => @quote(name)))
+}
+
+pub data Drawn { parent: u8, name: Name, content: Content, is_deleted: Bool }
+pub data Planted { folder: Text, name: Text, content: Content, is_deleted: Bool }
+
+// A folder is "" for the top, and otherwise ends with a slash.
+pub fn Planted.path(self) -> Text { @folder + @name }
+
+// Puts each item in the top, or in one of the folders before it.
+pub fn plant(drawn: [Drawn]) -> List<Planted> {
+  var planted = List<Planted>()
+  for item in drawn {
+    folders = planted.filter(other => other.content is :folder)
+    parent = folders.get(Int(item.parent) % (folders.size + 1))
+    new = Planted {
+      folder: parent.map(above => "{above.path()}/") else "",
+      name: item.name.text(),
+      content: item.content,
+      is_deleted: item.is_deleted or parent?.is_deleted == true,
+    }
+
+    if not planted.any(other => other.path() == new.path()) { planted.push(new) }
+  }
+
+  planted
+}
+
+pub fn snapshot(planted: [Planted]) -> Tree {
+  tree_of(planted.map(item => (item.path(), item.content.facts())))
+}
+
+pub fn Style.list(self, planted: [Planted], folder: Str = "") -> List<Text> {
+  inside = planted.filter(item => item.folder == folder)
+  heading = @quote("{@top.path}/{folder}".trim_suffix("/"))
+  var lines = List<Text>()
+  if folder != "" { lines.push("") }
+  if folder != "" or @top.has_heading { lines.push("{heading}:") }
+  lines.push("total 0")
+  for item in inside { lines.push(@row(item.name, item.content)) }
+  for item in inside {
+    if item.content is :folder { lines.append(@list(planted, "{item.path()}/")) }
+  }
+
+  lines
+}
