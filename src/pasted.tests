@@ -1,0 +1,38 @@
+// Listings that were padded, cut off, introduced or partly repeated on their way into a text file.
+import ./samples { a_file, a_folder, a_link, file, folder, link, report_on, tree_of }
+import ./tree { Facts, Tree }
+
+fn verdicts(lines: List<Text>, present: Tree) -> List<Text> {
+  report_on(lines, present).map(item => "{item.line} {item.status.name} {item.subject}")
+}
+
+test "the blanks that a terminal adds to a line aren't part of its name" {
+  lines: List<Text> = [
+    ".:",
+    "total 8",
+    folder("./"),
+    folder("../"),
+    folder("boats/"),
+    file("'crew list'"),
+    link("latest -> 'crew list'", 9),
+    "-rwxr-xr-x 1 ann 5 Mar 14  2009 run*",
+    "",
+    "./boats:",
+    "total 4",
+    file("log"),
+  ]
+  present = tree_of([
+    ("boats", a_folder()),
+    ("crew list", a_file()),
+    ("latest", a_link("crew list")),
+    ("run", Facts { ..a_file(), permissions: 0o755 }),
+  ])
+  padding = each(" ", "        ", "\t", "\r")
+  expect verdicts(lines.map(line => line + padding), present) == [
+    "5 consistent boats",
+    "6 consistent crew list",
+    "7 consistent latest",
+    "8 consistent run",
+    "12 missing boats/log",
+  ]
+}
