@@ -1,4 +1,5 @@
 // Listings that were padded, cut off, introduced or partly repeated on their way into a text file.
+import ./model { Drawn, Style, plant, snapshot }
 import ./samples { a_file, a_folder, a_link, file, folder, link, report_on, tree_of }
 import ./tree { Facts, Tree }
 
@@ -35,4 +36,28 @@ test "the blanks that a terminal adds to a line aren't part of its name" {
     "8 consistent run",
     "12 missing boats/log",
   ]
+}
+
+// Adds the rows that ls -a does.
+fn with_dots(lines: [Text], style: Style) -> List<Text> {
+  dots = [".", ".."].map(dot => style.row(dot, :folder))
+  lines.flat_map(line => if line == "total 0" { [line] + dots } else { [line] })
+}
+
+test "blanks at the ends of lines change no verdict" (
+  drawn: List<Drawn>,
+  style: Style,
+  is_padded: [Bool; 5],
+) {
+  planted = plant(drawn)
+  if style.hides_date(planted.map(item => item.name)) { return }
+  lines = with_dots(style.list(planted), style)
+  present = snapshot(planted.filter(item => not item.is_deleted))
+  expected = report_on(lines, present)
+  expect report_on(lines.map(line => "{line} ".pad_end(80)), present) == expected
+
+  // Here a name may keep its blanks, which could be its own.
+  ragged = List.filled_by(lines.size, at => lines[at] + if is_padded[at % 5] { "  " } else { "" })
+  expect report_on(ragged, present).map(item => (item.line, item.status))
+    == expected.map(item => (item.line, item.status))
 }

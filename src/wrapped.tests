@@ -420,6 +420,10 @@ fn Wrapper.wrap(self, line: Str) -> List<Text> {
   pieces + [system.decode_file_name(rest)]
 }
 
+fn Wrapper.pad(self, piece: Str) -> Text {
+  piece + " ".repeat(@width - system.raw_name_bytes(piece).size)
+}
+
 // Only names that were printed alike may leave an untouched file in doubt.
 fn expect_read_in_full(lines: [Text], untouched: Tree, style: Style) {
   items = report_on(lines, untouched)
@@ -445,6 +449,8 @@ fn expect_no_loss(lines: List<Text>, present: Tree, style: Style, wrapper: Wrapp
   expect_read_in_full(lines, present, style)
   wrapped = lines.flat_map(line => wrapper.wrap(line))
   if has_false_section(wrapped) { return }
+  padded = wrapped.map(line => wrapper.pad(line))
+  expect report_on(padded, present).filter(item => item.status is :changed | :missing) == []
   items = report_on(wrapped, present)
   expect items.filter(item => item.status is :changed | :missing) == []
 
