@@ -31,6 +31,8 @@ None.
 - A `?` stands for itself, or for a character or a byte that isn't printable ASCII. Case matters.
 - If a link's row has several arrows and its size fits the text after one of them, the others only count
   for a present link of that size.
+- Blanks at the end of a row are padding if the first total has some too. Otherwise they're the name's
+  own, though after a quote, a mark, `.` or `..` they may be either.
 - An exact spelling gets its file before a loose one, and then a better fit before a worse. Folders
   that were printed alike are told apart by a sample of their contents.
 - An entry that fits several files equally is consistent if it agrees with them all, and is otherwise

@@ -62,7 +62,7 @@ or else with 0. It exits with 2 if it can't run.
   the months of English, German, French, Spanish, Italian, Dutch and Portuguese.
 - **Names:** raw, quoted or escaped, with the marks of `-F`, with arrows of their own, with `?` or `�`
   for characters, in Windows-1252 or garbled from it, with composed or separate accents, with their
-  spaces trimmed or run together, or broken across lines.
+  spaces trimmed or run together, with a terminal's blanks after them, or broken across lines.
 
 Names can be taken for the end of the date, and then called missing, in two cases: if every row has a
 day such as `2009-03-14` and a name that begins like `02:04 `, or if the times have seconds but no
@@ -139,5 +139,5 @@ for a verdict.
   call in turn on a fake one.
 - Passing on the options, and the report's order, paths, escapes, reasons and `#` lines.
 
-The tests use generated trees, GNU `ls` in 48 styles, and 160 mixes of `ls` and `fold`. Other versions'
+The tests use generated trees, GNU `ls` in 49 styles, and 160 mixes of `ls` and `fold`. Other versions'
 and languages' lines are written by hand.

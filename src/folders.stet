@@ -106,11 +106,20 @@ pub fn Folders.add(edit self, place: Place, name: Str, entry: Size) {
 }
 
 // Adds a row that's under the heading with this path.
-pub fn Folders.add_row(edit self, place: Place, path: [Text], written: Str, entry: Size) {
+pub fn Folders.add_row(edit self, place: Place, path: [Text], row: Row, entry: Size) {
+  written = @with_own_blanks(path, row)
   name = @name_of(written)
   @add(place, name, entry)
   if @has_heading(path, name) { return }
   @unheaded[(place, spelling.tidy_spaces(quoting.unescape_trimmed(written) else name))] = name
+}
+
+// A heading shows whether the blanks after a folder's name are its own. Names that were printed
+// alike have to lose any others now, to take their headings in turn.
+fn Folders.with_own_blanks(self, path: [Text], row: Row) -> Text {
+  if @has_heading(path, row.name + row.padding) { return row.name + row.padding }
+  trimmed = row.name.trim_end()
+  if spelling.has_replacement(trimmed) and @has_heading(path, trimmed) { trimmed } else { row.name }
 }
 
 pub fn Folders.has_heading(self, path: [Text], name: Str) -> Bool {

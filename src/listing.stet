@@ -160,7 +160,8 @@ fn may_have_marks(lines: [Text], shapes: [Shape], table_rows: [Row?]) -> Bool {
     if slot is some(row)
         and row.kind is :folder
         and not row.name.has('/')
-        and not wrapping.continuation(lines, shapes, at).any(piece => piece.ends_with("/")) {
+        and not wrapping.continuation(lines, shapes, at)
+          .any(piece => piece.trim_end().ends_with("/")) {
       return false
     }
   }
@@ -203,7 +204,7 @@ fn Outline.add_row(edit self, line: Int, text: Str, row: Row, rest: [Text]) -> R
   if whole is some(found) {
     @folders.add(@place, found.name(), @entries.size)
   } else if row.kind is :folder {
-    @folders.add_row(@place, @path, row.name, @entries.size)
+    @folders.add_row(@place, @path, row, @entries.size)
   }
 
   @entries.push(entry)
@@ -215,7 +216,7 @@ fn Outline.add_row(edit self, line: Int, text: Str, row: Row, rest: [Text]) -> R
 fn Outline.is_dot_row(self, row: Row, readings: [names.Reading]) -> Bool {
   claim if result { has_dot(readings) }
 
-  written = row.name.trim_suffix("/")
+  written = row.name.trim_suffix("/") + row.padding
   (is_dot(written) or not @folders.has_heading(@path, written)) and readings.any(reading => {
     is_dot(reading.name)
       or (reading.name is " ." | " .." and not @folders.has_heading(@path, reading.name))

@@ -24,9 +24,16 @@ pub fn Reading.is_possible(self, units: Units) -> Bool { not @has_wrong_length o
 // Returns the likeliest reading first. `may_have_marks` says whether ls may have been given -F
 // or -p.
 pub fn readings(row: Row, may_have_marks: Bool) -> List<Reading> {
-  found = readings_as_written(row, may_have_marks)
-  if not row.was_aligned { return found }
-  found + readings_as_written(Row { ..row, name: " {row.name}" }, may_have_marks)
+  var found = readings_as_written(row, may_have_marks)
+  if row.was_aligned {
+    found.append(readings(Row { ..row, name: " {row.name}", was_aligned: false }, may_have_marks))
+  }
+
+  if not row.padding.is_empty() {
+    found.append(readings_as_written(Row { ..row, name: row.name + row.padding }, may_have_marks))
+  }
+
+  found
 }
 
 // `literal` is the same part of the heading with any backslashes left in.

@@ -38,6 +38,19 @@ test "the blanks that a terminal adds to a line aren't part of its name" {
   ]
 }
 
+test "blanks after a quote or a mark may be the name's own" {
+  lines: List<Text> = [".:", folder("'a'"), folder("'a' "), file("b* "), "./'a':", "./'a' :"]
+  expect verdicts(lines, tree_of([("'a'", a_folder()), ("'a' ", a_folder()), ("b* ", a_file())]))
+    == ["2 consistent 'a'", "3 consistent 'a' ", "4 consistent b* "]
+}
+
+test "folders that were printed alike take their headings in turn, though only one is padded" {
+  lines: List<Text> = [".:", folder("?"), folder("?  "), "./?:", file("a"), "./?:", file("b")]
+  present = tree_of([("è", a_folder()), ("è/a", a_file()), ("é", a_folder()), ("é/b", a_file())])
+  expect verdicts(lines, present)
+    == ["2 consistent è", "3 consistent é", "5 consistent è/a", "7 consistent é/b"]
+}
+
 // Adds the rows that ls -a does.
 fn with_dots(lines: [Text], style: Style) -> List<Text> {
   dots = [".", ".."].map(dot => style.row(dot, :folder))

@@ -1,6 +1,7 @@
 // The lines of a listing that describe a file, and the columns that they share.
 import system { FileKind }
 import ./dates
+import ./headings
 import ./sizes
 
 // An owner, a group, an author, flags and a security label, some of which may hold spaces.
@@ -11,6 +12,8 @@ const max_name_bytes = 4 * (4096 + 256)
 
 const needs_no_quotes =
   ascii_set_where(byte => byte.is_letter() or byte.is_digit() or byte is '.' | '_' | '-')
+
+const quotes_and_marks = ascii_set("'\"/*|=@")
 
 pub data Layout {
   before_mode: Size,  // the inode and the block count
@@ -27,6 +30,7 @@ pub data Row {
   date_text: Text,
   name: Text,                 // the rest of the line, with any quotes, marks and arrows
   was_aligned: Bool = false,  // a space before the name was taken for padding
+  padding: Text = "",         // blanks that were taken for padding, but may be the name's own
 }
 
 // `rows` has an item for each line. `layout` is the commonest one. `nameless` has the index and the
@@ -77,6 +81,13 @@ pub fn read(lines: [Text]) -> Table {
     none
   })
 
+  // ls puts nothing after a total, so any blanks there were added to the other lines too.
+  is_padded =
+    lines.first_where(line => headings.is_total(line)) is some(total) and total != total.trim_end()
+  for edit slot in found {
+    if edit slot is some(row) { remove_padding(edit row, is_padded) }
+  }
+
   for at in 0..=lines.size {
     if at == lines.size or (found[at] is none and not lines[at].is_blank()) {
       remove_alignment(edit found[start..at])
@@ -89,6 +100,20 @@ pub fn read(lines: [Text]) -> Table {
     rows: found,
     nameless,
   }
+}
+
+// A terminal pads the lines that are copied from it. Unless it plainly did, blanks are only removed
+// where they would hide a quote, a mark or a dot row.
+fn remove_padding(edit row: Row, is_padded: Bool) {
+  name = Text(row.name.trim_end())
+  if name.is_empty() or name.size == row.name.size { return }
+  is_dot = row.kind is :folder and name.trim_start() is "." | ".."
+  if not is_padded {
+    if not is_dot and not quotes_and_marks.has(name[name.size - 1]) { return }
+    row.padding = row.name.last_bytes(row.name.size - name.size)
+  }
+
+  row.name = name
 }
 
 // If ls quotes some of a folder's names, it puts a space before the others, to line them up.

@@ -117,6 +117,11 @@ test "a link's target is found however it was broken" {
     == "1 consistent a"
 }
 
+test "a link's target is found when the piece before it is padded" {
+  expect verdicts([link("'a", 3), "b' ->      ", "'c d'    "], tree_of([("a b", a_link("c d"))]))[0]
+    == "1 consistent a b"
+}
+
 test "a link's size doesn't pick the wrong arrow when spaces were trimmed at a break" {
   present = tree_of([("a -> b", a_link("c      d"))])
   expect verdicts([link("a -> b -> c", 8), "d"], present)[0] == "1 consistent a -> b"
@@ -131,7 +136,7 @@ test "the rows for . and .. aren't entries when a wrapped line hides what they a
 }
 
 test "a folder that's called a dot with a space or quotes is an entry if it has a heading" {
-  name = each(" .", "'.'", "\"..\"")
+  name = each(" .", ". ", "'.'", "\"..\"")
   expect verdicts([".:", folder("."), folder(name), "", "./{name}:"], archive(["{name}/"]))
     == ["3 consistent {name}"]
 }

@@ -25,7 +25,10 @@ pub fn continuation(lines: [Text], shapes: [Shape], row: Size) -> List<Text> {
     is_adjacent = at == row + 1 + rest.size
     is_piece = if is_adjacent { may_be_piece(shapes[at]) } else { shapes[at] is :other }
     if not is_piece or size > names.max_written_name { break }
-    rest.push(lines[at])
+
+    // Padding is cut down to one space, since the line may have been broken after it.
+    piece = lines[at].trim_end()
+    rest.push(if piece.size < lines[at].size { "{piece} " } else { piece })
   }
 
   rest
@@ -46,6 +49,8 @@ pub fn joins(first: Str, rest: [Text]) -> List<Text> {
     }
   }
 
-  // A break may have split a character's bytes, or a color code.
-  found.map(text => paste.without_colors(system.decode_file_name(system.raw_name_bytes(text))))
+  // A break may have split a character's bytes, or a color code. The last piece may be padded.
+  found.map(
+    text => paste.without_colors(system.decode_file_name(system.raw_name_bytes(text.trim_end())))
+  )
 }

@@ -56,6 +56,7 @@ done
 list sh -c "ls -lRq | tail -n +2"
 list sh -c "ls -lRq | tr -s ' ' | sed 's/ *\$/\r/'"
 list sh -c "ls -lRq | sed G"
+list sh -c "ls -laRF --quoting-style=shell-escape | sed 's/\$/    /'"
 list sh -c "ls -lRq; ls -lRq"
 list sh -c "ls -lRq | iconv -t UTF-16"
 
