@@ -1,11 +1,9 @@
 // Listings that were padded, cut off, introduced or partly repeated on their way into a text file.
 import ./model { Drawn, Style, plant, snapshot }
-import ./samples { a_file, a_folder, a_link, file, folder, link, report_on, tree_of }
-import ./tree { Facts, Tree }
-
-fn verdicts(lines: List<Text>, present: Tree) -> List<Text> {
-  report_on(lines, present).map(item => "{item.line} {item.status.name} {item.subject}")
+import ./samples {
+  a_file, a_folder, a_link, archive, file, folder, link, report_on, tree_of, verdicts,
 }
+import ./tree { Facts, Tree }
 
 test "the blanks that a terminal adds to a line aren't part of its name" {
   lines: List<Text> = [
@@ -73,4 +71,30 @@ test "blanks at the ends of lines change no verdict" (
   ragged = List.filled_by(lines.size, at => lines[at] + if is_padded[at % 5] { "  " } else { "" })
   expect report_on(ragged, present).map(item => (item.line, item.status))
     == expected.map(item => (item.line, item.status))
+}
+
+test "rows aren't put in the top when their heading was cut off" {
+  start: List<Text> = each(["total 4", file("log")], [file("log")])
+  lines = start + ["", "old/crew:", "total 0", "", "old/minutes:", "total 0"]
+  present = archive(["boats/", "boats/log", "crew/", "minutes/"])
+  expect verdicts(lines, present)[0] == "{start.size} unknown log"
+}
+
+test "the top's rows aren't put in a folder whose heading is lost, or follows a remark" {
+  (between, verdict): (List<Text>, Text) =
+    each(([""], "unknown"), (["", "ls: ./private: Permission denied", "./boats:"], "consistent"))
+  start: List<Text> = ["total 8", folder("boats"), folder("crew")]
+  end: List<Text> = [
+    "total 4",
+    folder("old"),
+    "",
+    "./boats/old:",
+    "total 0",
+    "",
+    "./crew:",
+    "total 0",
+  ]
+  expect verdicts(start + between + end, archive(["boats/", "boats/old/", "crew/"]))
+      .filter(item => item.starts_with("2 ") or item.starts_with("3 "))
+    == ["2 {verdict} boats", "3 {verdict} crew"]
 }

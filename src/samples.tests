@@ -48,3 +48,14 @@ pub fn report_on(lines: [Text], present: Tree, given: Given? = none) -> List<Ite
   found = inquiry.conclude(listed, present, given else Given { zone: Zone.new_utc() })
   Results { lines, listed, present, assumed: found.assumed, findings: found.findings }.items()
 }
+
+// Returns a tree of these paths. One that ends with a slash is a folder.
+pub fn archive(paths: List<Text>) -> Tree {
+  tree_of(paths.map(path => {
+    (Text(path.trim_suffix("/")), if path.ends_with("/") { a_folder() } else { a_file() })
+  }))
+}
+
+pub fn verdicts(lines: List<Text>, present: Tree) -> List<Text> {
+  report_on(lines, present).map(item => "{item.line} {item.status.name} {item.subject}")
+}

@@ -2,19 +2,10 @@
 import system
 import ./model { Content, Date, Drawn, Name, Style, Word, plant, snapshot }
 import ./report { Item, Status }
-import ./samples { a_file, a_folder, a_link, file, folder, link, report_on, tree_of }
+import ./samples {
+  a_file, a_folder, a_link, archive, file, folder, link, report_on, tree_of, verdicts,
+}
 import ./tree { Facts, Tree }
-
-// Returns a tree of these paths. One that ends with a slash is a folder.
-fn archive(paths: List<Text>) -> Tree {
-  tree_of(paths.map(path => {
-    (Text(path.trim_suffix("/")), if path.ends_with("/") { a_folder() } else { a_file() })
-  }))
-}
-
-fn verdicts(lines: List<Text>, present: Tree) -> List<Text> {
-  report_on(lines, present).map(item => "{item.line} {item.status.name} {item.subject}")
-}
 
 fn dated(rest: Str) -> Text { "-rw-r--r-- 1 ann 5 2009-03-14{rest}" }
 
