@@ -55,6 +55,7 @@ pub table Top | path: Str    | has_heading: Bool {
   named       | "boats"      | true
   absolute    | "/srv/boats" | true
   bsd         | "."          | false
+  bsd_named   | "boats"      | false
 }
 
 pub data Style { date: Date, quoting: Quoting, marks: Bool, top: Top }

@@ -1,5 +1,5 @@
 // Listings that were padded, cut off, introduced or partly repeated on their way into a text file.
-import ./model { Drawn, Style, plant, snapshot }
+import ./model { Drawn, Planted, Style, plant, snapshot }
 import ./samples {
   a_file, a_folder, a_link, archive, file, folder, link, report_on, tree_of, verdicts,
 }
@@ -97,4 +97,28 @@ test "the top's rows aren't put in a folder whose heading is lost, or follows a 
   expect verdicts(start + between + end, archive(["boats/", "boats/old/", "crew/"]))
       .filter(item => item.starts_with("2 ") or item.starts_with("3 "))
     == ["2 {verdict} boats", "3 {verdict} crew"]
+}
+
+fn expect_no_loss(lines: [Text], untouched: Tree) {
+  expect report_on(lines, untouched).filter(item => item.status is :changed | :missing) == []
+}
+
+// Returns a tree that ends with two folders in its top, whose headings show where the top is.
+fn plant_with_ending(drawn: [Drawn]) -> List<Planted> {
+  plant(drawn)
+    + ["y", "z"].map(name => Planted { folder: "", name, content: :folder, is_deleted: false })
+}
+
+test "nothing is missing because a listing has lost its start, or a heading" (
+  drawn: List<Drawn>,
+  style: Style,
+) {
+  planted = plant_with_ending(drawn.first_items(12))
+  lines = style.list(planted)
+  for at in 1..lines.size - 5 {
+    expect_no_loss(lines[at..], snapshot(planted))
+    if lines[at].ends_with(":") and lines[at - 1] == "" {
+      expect_no_loss(lines[..at] + lines[at + 1..], snapshot(planted))
+    }
+  }
 }
