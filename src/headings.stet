@@ -1,5 +1,6 @@
 // The lines that say which folder the next rows are in, such as "./photos/2009:".
 import unicode
+import ./names
 import ./quoting
 import ./rows { Row }
 import ./sizes
@@ -67,6 +68,7 @@ pub fn classify(lines: [Text], found: rows.Table) -> List<Shape> {
   anchored = shapes.count(shape => shape is :possible(heading) and heading.anchor is not none)
   needs_anchor = 2 * anchored >= shapes.count(shape => shape is :possible(_))
   first_content = shapes.find_where(shape => shape is :total | :row) else shapes.size
+  first_inner = first_inner_heading(shapes, found.rows, first_content)
 
   List.filled_by(shapes.size, at => {
     :possible(heading) = shapes[at] else return shapes[at]
@@ -81,13 +83,37 @@ pub fn classify(lines: [Text], found: rows.Table) -> List<Shape> {
     if needs_anchor and heading.anchor is none { return :possible(heading) }
 
     // This could be the second half of a heading that was broken across lines.
-    if at > first_content and shapes[at - 1] is :other { return :possible(heading) }
+    if at > first_content and shapes[at - 1] is :other and first_inner?.0 != at {
+      return :possible(heading)
+    }
+
     if next is :total or (next is :row and not has_totals) {
       :heading(heading)
     } else {
       :possible(heading)
     }
   })
+}
+
+// Returns the heading that ends the first rows, after its index, if it names one of their folders.
+fn first_inner_heading(
+  shapes: [Shape],
+  table_rows: [Row?],
+  first_content: Size,
+) -> (Int, Heading)? {
+  later = try shapes.slice(first_content + 1, shapes.size)
+  at = first_content
+    + 1
+    + (try later.find_where(shape => shape is :possible(_) | :broken(_) | :total))
+  :possible(heading) = shapes[at] else return none
+  name = unadorned(try heading.path.last())
+  is_listed = table_rows[..at].any(slot => {
+    slot is some(row)
+      and row.kind is :folder
+      and names.readings(row, true).any(reading => unadorned(reading.name) == name)
+  })
+
+  if is_listed { (at, heading) } else { none }
 }
 
 // Finds the headings that are in several pieces, so that no piece is believed by itself. Such a

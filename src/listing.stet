@@ -127,7 +127,8 @@ pub fn read(lines: [Text]) -> Listing {
 }
 
 // Finds the folder of any rows that come before the first heading. If one of them is a folder, that
-// heading is for it. If none is, they're ls's own operands, or else the listing's start is lost.
+// heading is inside theirs, unless one between them is lost. If none is, they're ls's own operands,
+// or else the listing's start is lost.
 fn Outline.place_first_rows(edit self, shapes: [Shape], found: rows.Table) {
   first = shapes.first_where(shape => shape is :total | :heading(_) | :broken(_))
   if first is some(:broken(_)) and shapes.has(:total) {
@@ -140,12 +141,27 @@ fn Outline.place_first_rows(edit self, shapes: [Shape], found: rows.Table) {
     or found.rows[..at].any(
       row => row is some(r) and r.kind is :folder and not is_dot(r.name.trim_suffix("/"))
     )
-  if has_folder and heading.path.size > @top.size {
+
+  // Operands have no total, and those with bare names come before a heading with one.
+  may_be_operands = first is not some(:total) and heading.anchor is none and heading.path.size == 1
+  if has_lost_heading(shapes[..at]) {
+    @place = :unknown
+  } else if has_folder and heading.path.size > @top.size {
     _ = @open(at + 1, heading, heading.path.size - 1)
     @heading_line = 0
-  } else if heading.anchor is not none {
+  } else if not may_be_operands {
     @place = :unknown
   }
+}
+
+// Returns true if a second section starts in these lines, which have no sure heading.
+fn has_lost_heading(shapes: [Shape]) -> Bool {
+  first = shapes.find_where(shape => shape is :total | :row | :nameless) else return false
+  for at in first + 1..shapes.size {
+    if shapes[at] is :total and shapes[at - 1] is :blank | :possible(_) { return true }
+  }
+
+  false
 }
 
 fn is_dot(name: Str) -> Bool { name is "." | ".." }

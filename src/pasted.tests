@@ -103,6 +103,11 @@ fn expect_no_loss(lines: [Text], untouched: Tree) {
   expect report_on(lines, untouched).filter(item => item.status is :changed | :missing) == []
 }
 
+// One name that's like the end of a date can be half of those in a part of the listing.
+fn may_hide_date(planted: [Planted], style: Style) -> Bool {
+  planted.any(item => style.hides_date([item.name]))
+}
+
 // Returns a tree that ends with two folders in its top, whose headings show where the top is.
 fn plant_with_ending(drawn: [Drawn]) -> List<Planted> {
   plant(drawn)
@@ -114,6 +119,7 @@ test "nothing is missing because a listing has lost its start, or a heading" (
   style: Style,
 ) {
   planted = plant_with_ending(drawn.first_items(12))
+  if may_hide_date(planted, style) { return }
   lines = style.list(planted)
   for at in 1..lines.size - 5 {
     expect_no_loss(lines[at..], snapshot(planted))
