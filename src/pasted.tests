@@ -128,3 +128,9 @@ test "nothing is missing because a listing has lost its start, or a heading" (
     }
   }
 }
+
+test "a remark that introduces BSD's listing isn't a folder" {
+  start: List<Text> = ["Here is the list:", "", "total 4", folder("boats"), ""]
+  expect verdicts(start + ["old/boats:", "total 4", file("log")], archive(["boats/", "boats/log"]))
+    == ["1 unread Here is the list:", "4 consistent boats", "8 consistent boats/log"]
+}
