@@ -134,3 +134,16 @@ test "a remark that introduces BSD's listing isn't a folder" {
   expect verdicts(start + ["old/boats:", "total 4", file("log")], archive(["boats/", "boats/log"]))
     == ["1 unread Here is the list:", "4 consistent boats", "8 consistent boats/log"]
 }
+
+test "remarks that end in a colon make nothing missing, wherever they are" (
+  drawn: List<Drawn>,
+  style: Style,
+) {
+  planted = plant_with_ending(drawn.first_items(12))
+  if may_hide_date(planted, style) { return }
+  lines = style.list(planted)
+  remarks: List<Text> = each(["Page 2:"], ["Ann wrote:", "", "Here is the list:", ""])
+  for at in 0..=lines.size {
+    expect_no_loss(lines[..at] + remarks + lines[at..], snapshot(planted))
+  }
+}
