@@ -64,6 +64,7 @@ pub fn classify(lines: [Text], found: rows.Table) -> List<Shape> {
   })
 
   mark_broken(lines, found.rows, edit shapes)
+  mark_interruptions(lines, edit shapes)
   has_totals = shapes.has(:total)
   anchored = shapes.count(shape => shape is :possible(heading) and heading.anchor is not none)
   needs_anchor = 2 * anchored >= shapes.count(shape => shape is :possible(_))
@@ -72,7 +73,7 @@ pub fn classify(lines: [Text], found: rows.Table) -> List<Shape> {
 
   List.filled_by(shapes.size, at => {
     :possible(heading) = shapes[at] else return shapes[at]
-    next = shapes[at + 1..].first_where(shape => shape is not :blank) else :other
+    next = shapes[at + 1..].first_where(shape => shape is not :blank | :stray) else :other
 
     // With no blank line before it and no total after it, a lone name is the end of a row.
     is_in_section = at > first_content and shapes[at - 1] is not :blank
@@ -87,12 +88,48 @@ pub fn classify(lines: [Text], found: rows.Table) -> List<Shape> {
       return :possible(heading)
     }
 
+    // BSD prints no heading for the top, so a remark can stand where one would.
+    if at < first_content
+        and first_inner is some((_, inner))
+        and not is_within(inner.path, heading.path) {
+      return :stray
+    }
+
     if next is :total or (next is :row and not has_totals) {
       :heading(heading)
     } else {
       :possible(heading)
     }
   })
+}
+
+// Finds the remarks that have come between a heading and its total, as at the top of a page. A real
+// heading starts as others do. But an empty folder may have no total, so a line is let be if it's
+// spaced as ls spaces a heading.
+fn mark_interruptions(lines: [Text], edit shapes: [Shape]) {
+  require shapes.size == lines.size
+  claim every at, shape in shapes { shape is :stray or shape == (old shapes)[at] }
+
+  var texts = Set<Str>(), starts = Map<Text, Int>()
+  for at, shape in shapes {
+    if shape is :possible(_) and texts.add(lines[at]) { starts.increment(start_of(lines[at])) }
+  }
+
+  for total in 2..shapes.size {
+    if shapes[total] is not :total { continue }
+    if shapes[total - 1] is :possible(_) and shapes[total - 2] is :blank { continue }
+    var remarks = List<Size>()
+    for at in reverse 0..total {
+      if shapes[at] is :blank | :stray { continue }
+      if shapes[at] is not :possible(_) | :broken(_) { break }
+      if shapes[at] is :broken(_) or starts[start_of(lines[at])] > 1 {
+        for remark in remarks { shapes[remark] = :stray }
+        break
+      }
+
+      remarks.push(at)
+    }
+  }
 }
 
 // Returns the heading that ends the first rows, after its index, if it names one of their folders.
@@ -169,7 +206,10 @@ fn spare_headings(
   shapes: [Shape],
   first_content: Size,
 ) -> Map<Text, Int> {
-  var spare = Map<Text, Int>(), above = "."
+  // If the top has no heading, as in BSD, the first one is of a folder in it.
+  first = shapes.find_where(shape => shape is :possible(_))
+  var spare = Map<Text, Int>()
+  var above = first.map(at => unadorned(lines[at].cut_last('/').0)) else "."
   for at, shape in shapes {
     if shape is :possible(_) { spare.increment(path_of(lines[at])) }
     is_first_line = at < first_content or shapes.get(at - 1) is some(:blank)

@@ -135,6 +135,29 @@ test "a remark that introduces BSD's listing isn't a folder" {
     == ["1 unread Here is the list:", "4 consistent boats", "8 consistent boats/log"]
 }
 
+test "a remark between a heading and its total isn't a folder, but the next operand is" {
+  start: List<Text> = ["old:", "total 4", folder("boats"), "", "old/boats:"]
+  end: List<Text> = ["total 4", file("log")]
+  expect verdicts(start + ["Page 2:"] + end, archive(["boats/", "boats/log"])).last()
+    == "8 consistent boats/log"
+  expect verdicts(start + ["", "new:"] + end, archive(["old/", "old/boats/", "new/", "new/log"]))
+      .last()
+    == "9 consistent new/log"
+}
+
+test "a remark after BSD's first heading isn't a piece of it" {
+  name = "photographs of the launch of the new lifeboat"
+  start: List<Text> = [
+    "total 4",
+    folder(name),
+    "",
+    "old/{name}:",
+    "Page 2 of the long listing of the old archive:",
+  ]
+  lines = start + ["total 4", folder("a"), "", "old/{name}/a:", "total 0"]
+  expect verdicts(lines, archive(["{name}/", "{name}/a/"]))[0] == "2 consistent {name}"
+}
+
 test "remarks that end in a colon make nothing missing, wherever they are" (
   drawn: List<Drawn>,
   style: Style,
