@@ -99,6 +99,35 @@ test "the top's rows aren't put in a folder whose heading is lost, or follows a 
     == ["2 {verdict} boats", "3 {verdict} crew"]
 }
 
+test "folders that were printed alike aren't mixed up when one's heading is lost" {
+  lines: List<Text> = [
+    ".:",
+    "total 8",
+    folder("?"),
+    folder("?"),
+    "",
+    "./?:",
+    "total 4",
+    folder("a"),
+    "",
+    "./?/a:",
+    "total 0",
+    "",
+    "./?:",
+    "total 4",
+    folder("b"),
+    "",
+    "./?/b:",
+    "total 4",
+    file("log"),
+  ]
+  expect_no_loss(
+    each(lines[..5] + lines[6..], lines[..12] + lines[13..], copy lines[9..])
+      + ["", "./z:", "total 0"],
+    archive(["è/", "è/a/", "é/", "é/b/", "é/b/log", "z/"]),
+  )
+}
+
 fn expect_no_loss(lines: [Text], untouched: Tree) {
   expect report_on(lines, untouched).filter(item => item.status is :changed | :missing) == []
 }
