@@ -41,6 +41,7 @@ None.
   read, is impossible to judge. So is whatever isn't found below a folder whose listed name fits another
   present one too, if any part of that other one can't be read.
 - A row is impossible to judge if its heading is lost, or if its name has a slash, as from `find -ls`.
+  So are the rows below a folder, if a heading that was just lost may be that of one printed like it.
 - Rows before the first heading are in the folder above that heading's, if one of them is a folder and no
   other heading is lost in between. With no folder and no total, before a heading such as `boats:`,
   they're in the top, as from `ls -lR *`. Otherwise their heading is lost.

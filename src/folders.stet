@@ -149,6 +149,12 @@ pub fn Folders.may_have_twin(self, place: Place, name: Str) -> Bool {
     and namesakes.visits == namesakes.entries.size
 }
 
+// Returns true if several folders were printed as this name, and some haven't had their heading.
+pub fn Folders.awaits_twin(self, place: Place, name: Str) -> Bool {
+  @by_name.get((place, name)) is some(namesakes)
+    and namesakes.entries.size > max(namesakes.visits, 1)
+}
+
 pub fn Folders.find(self, place: Place, name: Str) -> Size? {
   namesakes = try @by_name.get(@key(place, name))
   namesakes.entries[max(namesakes.visits - 1, 0) % namesakes.entries.size]

@@ -304,25 +304,30 @@ fn Outline.add_other(edit self, line: Int, shape: Shape) -> Role {
 fn Outline.open(edit self, line: Int, heading: Heading, depth: Size) -> Role {
   claim keeps_rows(old @entries, @entries) and result is :heading
 
+  @has_content = false
+  @follows_row = false
   var place = Place.top
   for at in @top.size..depth {
     name = heading.path[at]
-    is_twin = at == depth - 1 and not @has_repeats and @folders.may_have_twin(place, name)
-    if is_twin or @folders.find(place, name) is none {
+    is_last = at == depth - 1
+
+    // The heading that was just lost may have been that of the next folder that's printed alike.
+    if not is_last and @place is :unknown and @folders.awaits_twin(place, name) { return :heading }
+    is_twin = is_last and not @has_repeats and @folders.may_have_twin(place, name)
+    is_new = is_twin or @folders.find(place, name) is none
+    if is_new {
       readings = names.readings_of_heading(name, heading.literal[at])
       @folders.add(place, name, @entries.size)
       @entries.push(Entry { line, place, row: none, readings })
     }
 
-    if at == depth - 1 { @folders.visit(place, name) }
+    if is_last or is_new { @folders.visit(place, name) }
     place = :inside(@folders.find(place, name) else panic("it was just added"))
   }
 
   @place = place
   @path = heading.path[..depth]
   @heading_line = line
-  @has_content = false
-  @follows_row = false
   :heading
 }
 
