@@ -199,3 +199,12 @@ test "remarks that end in a colon make nothing missing, wherever they are" (
     expect_no_loss(lines[..at] + remarks + lines[at..], snapshot(planted))
   }
 }
+
+test "a name with a ? isn't missing because it was listed twice" {
+  lines: List<Text> = each(
+    [".:", folder("?"), folder("?"), "./?:", file("a"), file("b")],
+    [".:", folder("?"), "./?:", file("a"), "./?:", file("b"), file("a")],
+    [".:", file("a?", 4), ".:", file("a?")],
+  )
+  expect_no_loss(lines, archive(["é/", "é/a", "é/b", "aé"]))
+}
