@@ -208,3 +208,22 @@ test "a name with a ? isn't missing because it was listed twice" {
   )
   expect_no_loss(lines, archive(["é/", "é/a", "é/b", "aé"]))
 }
+
+test "nothing is missing because a row is repeated, or an older listing comes first" (
+  drawn: List<Drawn>,
+  style: Style,
+) {
+  planted = plant(drawn.first_items(12))
+  if may_hide_date(planted, style) { return }
+  lines = style.list(planted)
+  for at, line in lines {
+    if line.contains(" ann crew ") {
+      expect_no_loss(lines[..at + 1] + lines[at..], snapshot(planted))
+    }
+  }
+
+  if style.top.has_heading {
+    older = lines.map(line => line.replace(" ann crew 5 ", " ann crew 4 "))
+    expect_no_loss(older + [""] + lines, snapshot(planted))
+  }
+}
