@@ -6,7 +6,6 @@ import ./listing { Listing, Place }
 import ./lookup { Index, Manner }
 import ./matching
 import ./rules
-import ./spelling
 import ./tree { Tree }
 import ./weighing { Choice, Evidence }
 
@@ -334,15 +333,11 @@ fn Tally.verdict_without_file(self, evidence: Evidence, folder: Size, entry: Siz
   wanted = evidence.listed.entries[entry]
   if wanted.readings.all(reading => reading.name.has('/')) { return :unknown(:has_slash) }
 
-  // Rows with replacements can share a name and still be different files.
-  if wanted.row is not none and spelling.has_replacement(wanted.name()) {
-    return :missing(:not_found)
-  }
+  repeats = evidence.find(folder, entry, :loosely, node => {
+    @ledger.owners[node] is some(owner) and wanted.may_repeat(evidence.listed.entries[owner])
+  })
 
-  for node in evidence.find(folder, entry, :loosely, _ => true) {
-    owner = evidence.listed.entries[@ledger.owners[node] else continue]
-    if owner.name() == wanted.name() { return :unknown(:listed_twice(owner.line)) }
-  }
-
-  :missing(:not_found)
+  node = repeats.first() else return :missing(:not_found)
+  owner = @ledger.owners[node] else panic("it was found by its owner")
+  :unknown(:listed_twice(evidence.listed.entries[owner].line))
 }

@@ -12,13 +12,28 @@ import ./wrapping
 pub type Place = top | inside(Size) | unknown
 
 // `row` is none for a folder that only a heading mentions. There's always at least one reading.
-pub data Entry { line: Int, place: Place, row: Row?, readings: List<names.Reading> }
+pub data Entry {
+  line: Int,
+  place: Place,
+  row: Row?,
+  readings: List<names.Reading>,
+  section: Int? = none,       // the line of the heading that the row is under, or 0 before any
+  has_heading: Bool = false,  // of its own
+}
 
 pub fn Entry.name(self) -> Str { @readings[0].name }
 
 pub fn Entry.kind(self) -> FileKind { @row?.kind else :folder }
 
 pub fn Entry.is_folder(self) -> Bool { @kind() is :folder }
+
+// Returns true if both entries may be one file that was listed twice. Names with replacements can
+// be printed alike and still be two files, if ls listed them side by side and treated them alike.
+pub fn Entry.may_repeat(self, other: Entry) -> Bool {
+  are_side_by_side =
+    @section is not none and @section == other.section and @has_heading == other.has_heading
+  @name() == other.name() and not (are_side_by_side and spelling.has_replacement(@name()))
+}
 
 // A target can lose bytes on its way into the listing, so that the size fits the wrong arrow. No
 // reading is ruled out for a link that has the listed size.
@@ -204,7 +219,7 @@ fn Outline.add_row(edit self, line: Int, text: Str, row: Row, rest: [Text]) -> R
     readings_of(row, rest, @may_have_marks)
   }
 
-  entry = Entry { line, place: @place, row, readings }
+  entry = Entry { line, place: @place, row, readings, section: @heading_line }
   if entry.is_folder() and whole is none and @is_dot_row(row, readings) { return :dot }
 
   // Two files in one folder can only be printed alike if some of their characters were lost.
@@ -322,7 +337,9 @@ fn Outline.open(edit self, line: Int, heading: Heading, depth: Size) -> Role {
     }
 
     if is_last or is_new { @folders.visit(place, name) }
-    place = :inside(@folders.find(place, name) else panic("it was just added"))
+    folder = @folders.find(place, name) else panic("it was just added")
+    if is_last { @entries[folder].has_heading = true }
+    place = :inside(folder)
   }
 
   @place = place
