@@ -227,3 +227,17 @@ test "nothing is missing because a row is repeated, or an older listing comes fi
     expect_no_loss(older + [""] + lines, snapshot(planted))
   }
 }
+
+test "rows that are pasted again after the next heading stay in their own folder" {
+  top: List<Text> = [".:", "total 8", folder("boats"), file("rota")]
+  boats: List<Text> = ["", "./boats:", "total 8", file("log")]
+  lines = top + boats + [file("rota")] + boats + [file("oars")]
+  expect verdicts(lines, archive(["boats/", "boats/log", "rota"])) == [
+    "3 consistent boats",
+    "4 consistent rota",
+    "8 consistent boats/log",
+    "9 repeated {file("rota")}",
+    "13 repeated {file("log")}",
+    "14 missing boats/oars",
+  ]
+}
