@@ -1,5 +1,6 @@
 // Listings that were padded, cut off, introduced or partly repeated on their way into a text file.
 import ./model { Drawn, Planted, Style, plant, snapshot }
+import ./report { Item, Status }
 import ./samples {
   a_file, a_folder, a_link, archive, file, folder, link, report_on, tree_of, verdicts,
 }
@@ -240,4 +241,29 @@ test "rows that are pasted again after the next heading stay in their own folder
     "13 repeated {file("log")}",
     "14 missing boats/oars",
   ]
+}
+
+fn entries(items: [Item]) -> List<(Status, Text)> {
+  items
+    .filter(item => item.status is not :repeated | :unread)
+    .map(item => (item.status, item.subject))
+}
+
+test "pastes that overlap across a heading give the entries of the whole listing" (
+  drawn: List<Drawn>,
+  style: Style,
+  before: u8,
+  after: u8,
+) {
+  planted = plant(drawn.first_items(12))
+  if may_hide_date(planted, style) { return }
+  lines = style.list(planted)
+  present = snapshot(planted.filter(item => not item.is_deleted))
+  expected = entries(report_on(lines, present))
+  for at in 1..lines.size {
+    if lines[at - 1] != "" { continue }
+    start = at - Int(before) % (at + 1)
+    end = at + 1 + Int(after) % (lines.size - at)
+    expect entries(report_on(lines[..end] + lines[start..], present)) == expected
+  }
 }
