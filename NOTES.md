@@ -52,6 +52,8 @@ None.
   blank line before it and the total right after it.
 - A folder that only a heading mentions is an entry on that heading's line. Rows for `.` and `..` aren't
   entries, even with a space in front or quotes, unless a heading names such a folder.
+- If a run of lines with a heading in it comes twice in a row, the second is a repeat. But if all of its
+  headings have a `?`, one of them has to come more often than its row.
 - A total is unread if it follows a row with no heading or blank line between them.
 - The rest of a name that was broken across lines is used to find the file, and is still shown as unread.
   Each break may be inside a word or at a space. If a piece looks like a heading or a total, the rows

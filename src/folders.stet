@@ -7,8 +7,9 @@ import ./spelling
 import ./wrapping
 
 // The folders that are spelled alike in one place, as d? and d? are. Their headings come in the
-// same order as their rows, so `visits` says whose turn it is.
-type Namesakes { entries: List<Size> = [], visits: Size = 0 }
+// same order as their rows, so `visits` says whose turn it is. If their rows are repeated, so are
+// their headings.
+type Namesakes { entries: List<Size> = [], visits: Size = 0, is_repeated: Bool = false }
 
 // A folder's name as the heading at this index has it.
 pub data Mention { at: Int, name: Text, literal: Text }
@@ -122,6 +123,12 @@ fn Folders.with_own_blanks(self, path: [Text], row: Row) -> Text {
   if spelling.has_replacement(trimmed) and @has_heading(path, trimmed) { trimmed } else { row.name }
 }
 
+pub fn Folders.note_repeat(edit self, place: Place, written: Str) {
+  if edit @by_name.get((place, @name_of(written))) is some(namesakes) {
+    namesakes.is_repeated = true
+  }
+}
+
 pub fn Folders.has_heading(self, path: [Text], name: Str) -> Bool {
   @headed.has(path + [Text(name)])
 }
@@ -147,6 +154,7 @@ pub fn Folders.may_have_twin(self, place: Place, name: Str) -> Bool {
   spelling.has_replacement(name)
     and @by_name.get((place, name)) is some(namesakes)
     and namesakes.visits == namesakes.entries.size
+    and not namesakes.is_repeated
 }
 
 // Returns true if several folders were printed as this name, and some haven't had their heading.

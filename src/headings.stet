@@ -169,8 +169,15 @@ fn mark_broken(lines: [Text], table_rows: [Row?], edit shapes: [Shape]) {
   }
 
   spare = spare_headings(lines, table_rows, shapes, first_content)
+  var earlier = Set<Str>()
   for at in first_content + 1..shapes.size {
     if shapes[at - 1] is not :blank { continue }
+    if shapes[at] is :possible(_) and lines[at].has('/') {
+      // A second paste may start with a heading that has come already.
+      _ = earlier.add(lines[at])
+      if lines.get(at + 1) is some(next) and earlier.has(next) { continue }
+    }
+
     count =
       shapes[at..].find_where(shape => shape is not :other | :possible(_)) else shapes.size - at
     pieces = lines[at..at + count]
@@ -206,10 +213,7 @@ fn spare_headings(
   shapes: [Shape],
   first_content: Size,
 ) -> Map<Text, Int> {
-  // If the top has no heading, as in BSD, the first one is of a folder in it.
-  first = shapes.find_where(shape => shape is :possible(_))
-  var spare = Map<Text, Int>()
-  var above = first.map(at => unadorned(lines[at].cut_last('/').0)) else "."
+  var spare = Map<Text, Int>(), above = first_parent(lines, shapes)
   for at, shape in shapes {
     if shape is :possible(_) { spare.increment(path_of(lines[at])) }
     is_first_line = at < first_content or shapes.get(at - 1) is some(:blank)
@@ -223,10 +227,16 @@ fn spare_headings(
   spare
 }
 
-// Leaves out what a row, a heading and a piece of one may write differently in the same name.
-fn unadorned(text: Str) -> Text { text.split_in(adornments).join("") }
+// Returns the path above the first heading's. That's the top's if it has no heading, as in BSD.
+pub fn first_parent(lines: [Text], shapes: [Shape]) -> Text {
+  first = shapes.find_where(shape => shape is :heading(_) | :possible(_)) else return "."
+  unadorned(lines[first].cut_last('/').0)
+}
 
-fn path_of(heading: Str) -> Text { unadorned(heading.trim().trim_suffix(":")) }
+// Leaves out what a row, a heading and a piece of one may write differently in the same name.
+pub fn unadorned(text: Str) -> Text { text.split_in(adornments).join("") }
+
+pub fn path_of(heading: Str) -> Text { unadorned(heading.trim().trim_suffix(":")) }
 
 fn start_of(heading: Str) -> Text { unadorned(heading.trim().trim_suffix(":").cut('/').0) }
 

@@ -3,6 +3,7 @@ import system { FileKind }
 import ./folders { Folders }
 import ./headings { Heading, Shape }
 import ./names
+import ./overlaps
 import ./rows { Row }
 import ./sizes { Units }
 import ./spelling
@@ -61,7 +62,6 @@ type Outline {
   place: Place = :top,
   path: List<Text>,  // of that place, as its heading has it
   heading_line: Int = 0,
-  has_repeats: Bool = false,
   has_content: Bool = false,  // whether a total or a row has followed that heading
   follows_row: Bool = false,  // whether a row has come since the last heading or blank line
   pieces_left: Size = 0,      // how many of the next lines are known to be the rest of a name
@@ -121,6 +121,7 @@ pub fn read(lines: [Text]) -> Listing {
   }
 
   outline.place_first_rows(shapes, found)
+  copies = overlaps.find(lines, shapes, found.rows)
   var roles = List<Role>()
   for at, shape in shapes {
     invariant roles.size == at
@@ -129,9 +130,17 @@ pub fn read(lines: [Text]) -> Listing {
       if roles[i] is :total { found.rows[i - 1] is none }
     }
 
+    original = copies.get(at)
     roles.push(
       if found.rows[at] is some(row) {
-        outline.add_row(at + 1, lines[at], row, wrapping.continuation(lines, shapes, at))
+        if original is some(first) and roles[first] is not :dot {
+          outline.follows_row = true
+          :repeat(first + 1)
+        } else {
+          outline.add_row(at + 1, lines[at], row, wrapping.continuation(lines, shapes, at))
+        }
+      } else if original is some(first) {
+        outline.pass_over(shape, roles[first])
       } else {
         outline.add_other(at + 1, shape)
       }
@@ -228,7 +237,7 @@ fn Outline.add_row(edit self, line: Int, text: Str, row: Row, rest: [Text]) -> R
   may_be_twin =
     first > @heading_line and (spelling.has_replacement(whole?.name() else row.name) or goes_on)
   if first != line and @place is not :unknown and not may_be_twin {
-    @has_repeats = true
+    if row.kind is :folder { @folders.note_repeat(@place, whole?.name() else row.name) }
     return :repeat(first)
   }
 
@@ -314,6 +323,23 @@ fn Outline.add_other(edit self, line: Int, shape: Shape) -> Role {
   }
 }
 
+// Goes past a line that was pasted again, without leaving the folder that the first paste ended in.
+fn Outline.pass_over(edit self, shape: Shape, original: Role) -> Role {
+  claim @entries == old @entries
+  claim match result {
+    :total => shape is :total and not old @follows_row
+    :heading => shape is :heading(_) | :possible(_)
+    else => result is :unread
+  }
+
+  if shape is :heading(_) | :possible(_) and original is :heading {
+    @follows_row = false
+    return :heading
+  }
+
+  if shape is :total and not @follows_row { :total } else { :unread }
+}
+
 // Starts the section of the folder that the first `depth` parts of the heading name, and adds
 // entries for the parts that have none.
 fn Outline.open(edit self, line: Int, heading: Heading, depth: Size) -> Role {
@@ -328,7 +354,7 @@ fn Outline.open(edit self, line: Int, heading: Heading, depth: Size) -> Role {
 
     // The heading that was just lost may have been that of the next folder that's printed alike.
     if not is_last and @place is :unknown and @folders.awaits_twin(place, name) { return :heading }
-    is_twin = is_last and not @has_repeats and @folders.may_have_twin(place, name)
+    is_twin = is_last and @folders.may_have_twin(place, name)
     is_new = is_twin or @folders.find(place, name) is none
     if is_new {
       readings = names.readings_of_heading(name, heading.literal[at])

@@ -260,10 +260,50 @@ test "pastes that overlap across a heading give the entries of the whole listing
   lines = style.list(planted)
   present = snapshot(planted.filter(item => not item.is_deleted))
   expected = entries(report_on(lines, present))
+  has_lookalikes = Set.of(planted.map(item => style.quote(item.name))).size < planted.size
   for at in 1..lines.size {
     if lines[at - 1] != "" { continue }
     start = at - Int(before) % (at + 1)
     end = at + 1 + Int(after) % (lines.size - at)
-    expect entries(report_on(lines[..end] + lines[start..], present)) == expected
+    pasted = lines[..end] + lines[start..]
+    expect_no_loss(pasted, snapshot(planted))
+
+    // Some rows may be in doubt if a heading is cut off from its total, or may be a look-alike's.
+    if lines[end - 2] != "" and not (style.quoting is :questions and has_lookalikes) {
+      expect entries(report_on(pasted, present)) == expected
+    }
   }
+}
+
+test "look-alike folders that hold the same aren't taken for an overlap" {
+  section: List<Text> = ["", "./?:", "total 4", file("log")]
+  start: List<Text> = [".:", "total 8", folder("?"), folder("?")]
+  expect report_on(start + section + section, archive(["è/", "è/log", "é/"]))
+      .map(item => item.status)
+    == [:unknown, :unknown, :unknown, :unknown]
+}
+
+test "a repeated row doesn't mix up the look-alike folders after it" {
+  first: List<Text> = ["./?:", file("a")]
+  start: List<Text> = [".:", file("log"), file("log"), folder("?"), folder("?")]
+  expect_no_loss(start + first + first + [file("b"), "./?:", file("c"), file("d")], archive([
+    "log", "è/", "è/a", "è/b", "é/", "é/c", "é/d",
+  ]))
+}
+
+test "lines that repeat by chance around look-alike folders aren't an overlap" (
+  drawn: [List<Bool>; 4],
+) {
+  var lines: List<Text> = [".:", "total 4", folder("a"), folder("?"), folder("?"), folder("?")]
+  var paths = List<Text>()
+  for at, name in ["a", "è", "é", "ê"] {
+    files = Set.of(drawn[at].map(is_log => if is_log { "log" } else { "rota" })).keys()
+    lines.append(["", if at == 0 { "./a:" } else { "./?:" }, "total {files.size}"])
+    lines.append(files.map(listed => file(listed)))
+    paths.append(["{name}/"] + files.map(listed => "{name}/{listed}"))
+  }
+
+  items = report_on(lines, archive(paths))
+  expect items.size == paths.size
+  expect items.all(item => item.status is :consistent | :unknown)
 }

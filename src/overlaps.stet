@@ -1,0 +1,79 @@
+// Finds where a listing was pasted in parts that overlap, so that a run of lines with a heading in
+// it comes twice in a row. The rows before that heading would otherwise land in the wrong folder.
+import ./headings { Shape }
+import ./rows { Row }
+import ./spelling
+
+// A line that isn't blank.
+data Line { at: Size, text: Str, is_heading: Bool }
+
+// Maps the index of each line in the second of two such runs to that of the same line in the first.
+pub fn find(lines: [Text], shapes: [Shape], table_rows: [Row?]) -> Map<Size, Size> {
+  var filled = List<Line>()
+  for at, shape in shapes {
+    if shape is :blank { continue }
+    filled.push(Line { at, text: lines[at], is_heading: is_heading(lines[at], shape) })
+  }
+
+  var spare = spare_headings(lines, shapes, table_rows)
+  var copies = Map<Size, Size>(), latest = Map<Str, Size>(), settled = 0
+  var compared = Map<Int, Int>()  // how far the lines at each distance have been compared
+  for at, line in filled {
+    if not line.is_heading { continue }
+    before = latest.get(line.text)
+    latest[line.text] = at
+    distance = at - (before else continue)
+    if at < max(settled, compared.get(distance) else 0) { continue }
+
+    var start = at, end = at
+    while start > settled and repeats(filled, start - 1, distance) { start -= 1 }
+    while end < start + distance and repeats(filled, end, distance) { end += 1 }
+    compared[distance] = end
+    if end - start < distance { continue }
+
+    // Folders that were printed alike can be listed alike too, but each has a row for its heading.
+    paths = filled[start..end]
+      .filter(later => later.is_heading)
+      .map(later => headings.path_of(later.text))
+    if paths.all(path => spelling.has_replacement(path) and (spare.get(path) else 0) <= 0) {
+      continue
+    }
+
+    for path in paths { spare.get_or_insert(path, 0) -= 1 }
+    for later in start..end { copies[filled[later].at] = filled[later - distance].at }
+    settled = end
+  }
+
+  copies
+}
+
+// An empty folder's heading may have no total after it, and so not be sure.
+fn is_heading(text: Str, shape: Shape) -> Bool {
+  shape is :heading(_) or (shape is :possible(_) and text.has('/'))
+}
+
+fn repeats(filled: [Line], at: Int, distance: Int) -> Bool {
+  distance <= at < filled.size and filled[at].text == filled[at - distance].text
+}
+
+// Returns by how many the headings of each path outnumber its rows. It leaves out a path that has
+// no row, or may have more among the lines that weren't read.
+fn spare_headings(lines: [Text], shapes: [Shape], table_rows: [Row?]) -> Map<Text, Int> {
+  var spare = Map<Text, Int>(), parents = Map<Text, Text>(), unsure = Set<Text>()
+  var above = headings.first_parent(lines, shapes)
+  for at, shape in shapes {
+    if is_heading(lines[at], shape) {
+      above = headings.path_of(lines[at])
+      spare.increment(above)
+    } else if shape is :other | :nameless {
+      _ = unsure.add(above)
+    } else if table_rows[at] is some(row) and row.kind is :folder {
+      path = above + headings.unadorned(row.name)
+      spare.get_or_insert(path, 0) -= 1
+      parents[path] = above
+    }
+  }
+
+  spare.retain((path, _) => parents.get(path) is some(parent) and not unsure.has(parent))
+  spare
+}
