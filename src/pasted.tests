@@ -144,7 +144,7 @@ fn plant_with_ending(drawn: [Drawn]) -> List<Planted> {
     + ["y", "z"].map(name => Planted { folder: "", name, content: :folder, is_deleted: false })
 }
 
-test "nothing is missing because a listing has lost its start, or a heading" (
+test "nothing is missing because a listing has lost its start, a heading or a total" (
   drawn: List<Drawn>,
   style: Style,
 ) {
@@ -153,7 +153,7 @@ test "nothing is missing because a listing has lost its start, or a heading" (
   lines = style.list(planted)
   for at in 1..lines.size - 5 {
     expect_no_loss(lines[at..], snapshot(planted))
-    if lines[at].ends_with(":") and lines[at - 1] == "" {
+    if lines[at] == "total 0" or (lines[at].ends_with(":") and lines[at - 1] == "") {
       expect_no_loss(lines[..at] + lines[at + 1..], snapshot(planted))
     }
   }
@@ -186,6 +186,21 @@ test "a remark after BSD's first heading isn't a piece of it" {
   ]
   lines = start + ["total 4", folder("a"), "", "old/{name}/a:", "total 0"]
   expect verdicts(lines, archive(["{name}/", "{name}/a/"]))[0] == "2 consistent {name}"
+}
+
+test "BSD's first heading is believed for naming a folder, whatever has become of its total" {
+  between: List<Text> = each([], ["Page 2:", "", "total 4"])
+  start: List<Text> = ["total 4", folder("boats"), "", "old/boats:"]
+  end: List<Text> = each([file("log")], [folder("a"), "", "old/boats/a:", "total 0"])
+  present = archive(["boats/", "boats/a/", "boats/log"])
+  expect verdicts(start + between + end, present)[0] == "2 consistent boats"
+  expect_no_loss(start + between + end, present)
+}
+
+test "a piece of a name that's like a folder's doesn't make a remark of the top's heading" {
+  lines: List<Text> = ["old:", "total 8", folder("boats"), file("two"), "boats:"]
+  expect verdicts(lines, archive(["boats/", "two boats:"]))
+    == ["3 consistent boats", "4 consistent two boats:", "5 unread boats:"]
 }
 
 test "remarks that end in a colon make nothing missing, wherever they are" (
