@@ -47,7 +47,7 @@ None.
 - Rows before the first heading are in the folder above that heading's, if one of them is a folder and no
   other heading is lost in between. With no folder and no total, before a heading such as `boats:`,
   they're in the top, as from `ls -lR *`. Otherwise their heading is lost.
-- A line that ends in a colon isn't the top's heading if the next heading names one of its rows' folders
+- A line that ends in a colon isn't the top's heading if the next heading puts one of the top's folders
   somewhere else. Nor is it a heading if it comes between a real one and its total, unless it has a
   blank line before it and the total right after it.
 - A folder that only a heading mentions is an entry on that heading's line. Rows for `.` and `..` aren't

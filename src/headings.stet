@@ -64,15 +64,16 @@ pub fn classify(lines: [Text], found: rows.Table) -> List<Shape> {
   })
 
   mark_broken(lines, found.rows, edit shapes)
-  mark_interruptions(lines, edit shapes)
+  first_content = shapes.find_where(shape => shape is :total | :row) else shapes.size
+  first_inner = first_inner_heading(lines, shapes, found.rows, first_content)
+  mark_interruptions(lines, first_inner?.0, edit shapes)
   has_totals = shapes.has(:total)
   anchored = shapes.count(shape => shape is :possible(heading) and heading.anchor is not none)
   needs_anchor = 2 * anchored >= shapes.count(shape => shape is :possible(_))
-  first_content = shapes.find_where(shape => shape is :total | :row) else shapes.size
-  first_inner = first_inner_heading(shapes, found.rows, first_content)
 
   List.filled_by(shapes.size, at => {
     :possible(heading) = shapes[at] else return shapes[at]
+    if first_inner?.0 == at { return :heading(heading) }
     next = shapes[at + 1..].first_where(shape => shape is not :blank | :stray) else :other
 
     // With no blank line before it and no total after it, a lone name is the end of a row.
@@ -84,9 +85,7 @@ pub fn classify(lines: [Text], found: rows.Table) -> List<Shape> {
     if needs_anchor and heading.anchor is none { return :possible(heading) }
 
     // This could be the second half of a heading that was broken across lines.
-    if at > first_content and shapes[at - 1] is :other and first_inner?.0 != at {
-      return :possible(heading)
-    }
+    if at > first_content and shapes[at - 1] is :other { return :possible(heading) }
 
     // BSD prints no heading for the top, so a remark can stand where one would.
     if at < first_content
@@ -106,7 +105,7 @@ pub fn classify(lines: [Text], found: rows.Table) -> List<Shape> {
 // Finds the remarks that have come between a heading and its total, as at the top of a page. A real
 // heading starts as others do. But an empty folder may have no total, so a line is let be if it's
 // spaced as ls spaces a heading.
-fn mark_interruptions(lines: [Text], edit shapes: [Shape]) {
+fn mark_interruptions(lines: [Text], first_inner: Int?, edit shapes: [Shape]) {
   require shapes.size == lines.size
   claim every at, shape in shapes { shape is :stray or shape == (old shapes)[at] }
 
@@ -122,7 +121,7 @@ fn mark_interruptions(lines: [Text], edit shapes: [Shape]) {
     for at in reverse 0..total {
       if shapes[at] is :blank | :stray { continue }
       if shapes[at] is not :possible(_) | :broken(_) { break }
-      if shapes[at] is :broken(_) or starts[start_of(lines[at])] > 1 {
+      if shapes[at] is :broken(_) or first_inner == at or starts[start_of(lines[at])] > 1 {
         for remark in remarks { shapes[remark] = :stray }
         break
       }
@@ -134,6 +133,7 @@ fn mark_interruptions(lines: [Text], edit shapes: [Shape]) {
 
 // Returns the heading that ends the first rows, after its index, if it names one of their folders.
 fn first_inner_heading(
+  lines: [Text],
   shapes: [Shape],
   table_rows: [Row?],
   first_content: Size,
@@ -143,6 +143,12 @@ fn first_inner_heading(
     + 1
     + (try later.find_where(shape => shape is :possible(_) | :broken(_) | :total))
   :possible(heading) = shapes[at] else return none
+
+  // These may be remarks, or the ends of names.
+  if not lines[at].has('/') or shapes[at - 1] is :row or shapes.get(at + 1) is some(:other) {
+    return none
+  }
+
   name = unadorned(try heading.path.last())
   is_listed = table_rows[..at].any(slot => {
     slot is some(row)

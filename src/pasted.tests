@@ -203,6 +203,13 @@ test "a piece of a name that's like a folder's doesn't make a remark of the top'
     == ["3 consistent boats", "4 consistent two boats:", "5 unread boats:"]
 }
 
+test "a complaint that names a folder doesn't make a remark of the top's heading" {
+  start: List<Text> = ["old:", "total 8", folder("boats"), file("log")]
+  complaint: List<Text> = each(["ls: old/boats:"], ["", "ls: old/boats:", "Permission denied"])
+  expect verdicts(start + complaint, archive(["boats/", "log"]))[..2]
+    == ["3 consistent boats", "4 consistent log"]
+}
+
 test "remarks that end in a colon make nothing missing, wherever they are" (
   drawn: List<Drawn>,
   style: Style,
