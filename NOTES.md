@@ -38,7 +38,7 @@ None.
 - An entry that fits several files equally is consistent if it agrees with them all, and is otherwise
   impossible to judge. So are entries that outnumber the files that fit them equally.
 - A name that's listed twice for one file is impossible to judge the second time. Names with a `?` count
-  as two files if they're rows under one heading, and both or neither have a heading of their own.
+  as two files if they're rows under one heading, unless they're folders and only one has its own.
 - No link is followed below TREE. What was listed in a folder that's now a link, or that can't be
   read, is impossible to judge. So is whatever isn't found below a folder whose listed name fits another
   present one too, if any part of that other one can't be read.

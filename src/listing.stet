@@ -31,8 +31,9 @@ pub fn Entry.is_folder(self) -> Bool { @kind() is :folder }
 // Returns true if both entries may be one file that was listed twice. Names with replacements can
 // be printed alike and still be two files, if ls listed them side by side and treated them alike.
 pub fn Entry.may_repeat(self, other: Entry) -> Bool {
-  are_side_by_side =
-    @section is not none and @section == other.section and @has_heading == other.has_heading
+  are_side_by_side = @section is not none
+    and @section == other.section
+    and (@has_heading == other.has_heading or @kind() != other.kind())
   @name() == other.name() and not (are_side_by_side and spelling.has_replacement(@name()))
 }
 

@@ -232,6 +232,11 @@ test "a name with a ? isn't missing because it was listed twice" {
   expect_no_loss(lines, archive(["é/", "é/a", "é/b", "aé"]))
 }
 
+test "a lost file isn't taken for a repeat of a folder that was printed like it" {
+  expect verdicts([".:", folder("?"), file("?"), "./?:"], archive(["é/"]))
+    == ["2 consistent é", "3 missing ?"]
+}
+
 test "nothing is missing because a row is repeated, or an older listing comes first" (
   drawn: List<Drawn>,
   style: Style,
