@@ -109,11 +109,16 @@ fn remove_padding(edit row: Row, is_padded: Bool) {
   if name.is_empty() or name.size == row.name.size { return }
   is_dot = row.kind is :folder and name.trim_start() is "." | ".."
   if not is_padded {
-    if not is_dot and not quotes_and_marks.has(name[name.size - 1]) { return }
+    if not is_dot and not hides_quote_or_mark(row.name) { return }
     row.padding = row.name.last_bytes(row.name.size - name.size)
   }
 
   row.name = name
+}
+
+pub fn hides_quote_or_mark(text: Str) -> Bool {
+  trimmed = text.trim_end()
+  trimmed.size < text.size and trimmed.bytes.last() is some(last) and quotes_and_marks.has(last)
 }
 
 // If ls quotes some of a folder's names, it puts a space before the others, to line them up.

@@ -113,6 +113,11 @@ test "a link's target is found when the piece before it is padded" {
     == "1 consistent a b"
 }
 
+test "a wrapped name keeps a space of its own at its end" {
+  lines: List<Text> = [".:", folder("bo"), `ats\ `, "", "./boats :"]
+  expect verdicts(lines, archive(["boats /"])) == ["2 consistent boats ", `3 unread ats\ `]
+}
+
 test "a link's size doesn't pick the wrong arrow when spaces were trimmed at a break" {
   present = tree_of([("a -> b", a_link("c      d"))])
   expect verdicts([link("a -> b -> c", 8), "d"], present)[0] == "1 consistent a -> b"

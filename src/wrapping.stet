@@ -3,6 +3,7 @@ import system
 import ./headings { Shape }
 import ./names
 import ./paste
+import ./rows
 
 // Each break doubles the ways to join the pieces. Past this many, they're taken to be all alike.
 const max_mixed_breaks = 6
@@ -49,8 +50,11 @@ pub fn joins(first: Str, rest: [Text]) -> List<Text> {
     }
   }
 
-  // A break may have split a character's bytes, or a color code. The last piece may be padded.
-  found.map(
-    text => paste.without_colors(system.decode_file_name(system.raw_name_bytes(text.trim_end())))
-  )
+  // The last piece may be padded.
+  if rest.last() is some(last) and rows.hides_quote_or_mark(last) {
+    found.append(found.map(text => Text(text.trim_end())))
+  }
+
+  // A break may have split a character's bytes, or a color code.
+  found.map(text => paste.without_colors(system.decode_file_name(system.raw_name_bytes(text))))
 }
