@@ -81,6 +81,11 @@ test "rows aren't put in the top when their heading was cut off" {
   expect verdicts(lines, present)[0] == "{start.size} unknown log"
 }
 
+test "the rows for . and .. don't place a cut-off listing's first rows, even in quotes" {
+  lines: List<Text> = ["total 4", folder(`"."`), file(`"log"`), "", `"./crew":`, "total 0"]
+  expect verdicts(lines, archive(["boats/", "boats/log", "crew/"]))[0] == "3 unknown log"
+}
+
 test "the top's rows aren't put in a folder whose heading is lost, or follows a remark" {
   (between, verdict): (List<Text>, Text) =
     each(([""], "unknown"), (["", "ls: ./private: Permission denied", "./boats:"], "consistent"))
@@ -150,8 +155,10 @@ test "nothing is missing because a listing has lost its start, a heading or a to
 ) {
   planted = plant_with_ending(drawn.first_items(12))
   if may_hide_date(planted, style) { return }
-  lines = style.list(planted)
-  for at in 1..lines.size - 5 {
+  lines = each(style.list(planted), with_dots(style.list(planted), style))
+  last_but_one = lines[..lines.size - 1].find_last_where(line => line.contains("/y"))
+    else panic("it was planted")
+  for at in 1..last_but_one {
     expect_no_loss(lines[at..], snapshot(planted))
     if lines[at] == "total 0" or (lines[at].ends_with(":") and lines[at - 1] == "") {
       expect_no_loss(lines[..at] + lines[at + 1..], snapshot(planted))
