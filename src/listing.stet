@@ -164,7 +164,9 @@ fn Outline.place_first_rows(edit self, shapes: [Shape], found: rows.Table) {
   (at, heading) = headings.first_heading(shapes) else return
   has_folder = found.nameless.any((index, kind) => index < at and kind is :folder)
     or found.rows[..at].any(
-      row => row is some(r) and r.kind is :folder and not is_dot(r.name.trim_suffix("/"))
+      row => row is some(r)
+        and r.kind is :folder
+        and not names.readings(r, true).any(reading => is_dot(reading.name))
     )
 
   // Operands have no total, and those with bare names come before a heading with one.
