@@ -90,6 +90,15 @@ spec fn is_role_of_other(role: Role, text: Str) -> Bool {
   }
 }
 
+// True if the line numbered `first` has this text, and comes before the one numbered `line`.
+spec fn is_earlier(lines: [Text], first: Int, text: Str, line: Int) -> Bool {
+  1 <= first < line and first <= lines.size and lines[first - 1] == text
+}
+
+spec fn Outline.has_seen_before(self, lines: [Text], line: Int) -> Bool {
+  every key, first in @seen { is_earlier(lines, first, key.1, line) }
+}
+
 spec fn keeps_rows(before: [Entry], after: [Entry]) -> Bool {
   before.size <= after.size
     and every at, entry in before { after[at].line == entry.line and after[at].row == entry.row }
@@ -104,6 +113,11 @@ pub fn read(lines: [Text]) -> Listing {
     } else {
       is_role_of_other(role, lines[at])
     }
+  }
+
+  // Only a row that's the same as an earlier line, letter for letter, is let off as a repeat.
+  claim every at, role in result.roles {
+    if role is :repeat(first) { is_earlier(lines, first, lines[at], at + 1) }
   }
 
   // What comes right after a row may be the rest of its name, and is never a total.
@@ -125,7 +139,7 @@ pub fn read(lines: [Text]) -> Listing {
   copies = overlaps.find(lines, shapes, found.rows)
   var roles = List<Role>()
   for at, shape in shapes {
-    invariant roles.size == at
+    invariant roles.size == at and outline.has_seen_before(lines, at + 1)
     invariant if at > 0 and found.rows[at - 1] is not none { outline.follows_row }
     invariant every i in 1..at {
       if roles[i] is :total { found.rows[i - 1] is none }
@@ -138,7 +152,7 @@ pub fn read(lines: [Text]) -> Listing {
           outline.follows_row = true
           :repeat(first + 1)
         } else {
-          outline.add_row(at + 1, lines[at], row, wrapping.continuation(lines, shapes, at))
+          outline.add_row(lines, at + 1, row, wrapping.continuation(lines, shapes, at))
         }
       } else if original is some(first) {
         outline.pass_over(shape, roles[first])
@@ -212,7 +226,10 @@ fn may_have_marks(lines: [Text], shapes: [Shape], table_rows: [Row?]) -> Bool {
   true
 }
 
-fn Outline.add_row(edit self, line: Int, text: Str, row: Row, rest: [Text]) -> Role {
+fn Outline.add_row(edit self, lines: [Text], line: Int, row: Row, rest: [Text]) -> Role {
+  proved require 1 <= line <= lines.size and @has_seen_before(lines, line)
+  claim @has_seen_before(lines, line + 1)
+  claim if result is :repeat(first) { is_earlier(lines, first, lines[line - 1], line) }
   claim keeps_rows(old @entries, @entries) and @follows_row
   claim is_role_of_row(result, line, row, rest, @entries)
 
@@ -235,7 +252,7 @@ fn Outline.add_row(edit self, line: Int, text: Str, row: Row, rest: [Text]) -> R
   if entry.is_folder() and whole is none and @is_dot_row(row, readings) { return :dot }
 
   // Two files in one folder can only be printed alike if some of their characters were lost.
-  first = @seen.get_or_insert((@place, text, whole?.name()), line)
+  first = @seen.get_or_insert((@place, lines[line - 1], whole?.name()), line)
   goes_on = whole is none and rest.first() is some(piece) and headings.shape_of(piece) is :other
   may_be_twin =
     first > @heading_line and (spelling.has_replacement(whole?.name() else row.name) or goes_on)

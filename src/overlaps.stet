@@ -7,10 +7,24 @@ import ./spelling
 // A line that isn't blank.
 data Line { at: Size, text: Str, is_heading: Bool }
 
+spec fn are_copies(copies: Map<Size, Size>, lines: [Text]) -> Bool {
+  every later, first in copies { first < later < lines.size and lines[first] == lines[later] }
+}
+
 // Maps the index of each line in the second of two such runs to that of the same line in the first.
 pub fn find(lines: [Text], shapes: [Shape], table_rows: [Row?]) -> Map<Size, Size> {
+  claim are_copies(result, lines)
+
   var filled = List<Line>()
   for at, shape in shapes {
+    invariant every line in filled {
+      line.at < min(at, lines.size) and line.text == lines[line.at]
+    }
+
+    invariant every j in 0..filled.size {
+      every i in 0..j { filled[i].at < filled[j].at }
+    }
+
     if shape is :blank { continue }
     filled.push(Line { at, text: lines[at], is_heading: is_heading(lines[at], shape) })
   }
@@ -19,6 +33,8 @@ pub fn find(lines: [Text], shapes: [Shape], table_rows: [Row?]) -> Map<Size, Siz
   var copies = Map<Size, Size>(), latest = Map<Str, Size>(), settled = 0
   var compared = Map<Int, Int>()  // how far the lines at each distance have been compared
   for at, line in filled {
+    invariant are_copies(copies, lines) and every _, before in latest { before < at }
+
     if not line.is_heading { continue }
     before = latest.get(line.text)
     latest[line.text] = at
@@ -26,8 +42,18 @@ pub fn find(lines: [Text], shapes: [Shape], table_rows: [Row?]) -> Map<Size, Siz
     if at < max(settled, compared.get(distance) else 0) { continue }
 
     var start = at, end = at
-    while start > settled and repeats(filled, start - 1, distance) { start -= 1 }
-    while end < start + distance and repeats(filled, end, distance) { end += 1 }
+    while start > settled and end - start < distance and repeats(filled, start - 1, distance) {
+      invariant every i in start..end { repeats(filled, i, distance) }
+
+      start -= 1
+    }
+
+    while end - start < distance and repeats(filled, end, distance) {
+      invariant every i in start..end { repeats(filled, i, distance) }
+
+      end += 1
+    }
+
     compared[distance] = end
     if end - start < distance { continue }
 
@@ -40,7 +66,12 @@ pub fn find(lines: [Text], shapes: [Shape], table_rows: [Row?]) -> Map<Size, Siz
     }
 
     for path in paths { spare.get_or_insert(path, 0) -= 1 }
-    for later in start..end { copies[filled[later].at] = filled[later - distance].at }
+    for later in start..end {
+      invariant are_copies(copies, lines)
+
+      copies[filled[later].at] = filled[later - distance].at
+    }
+
     settled = end
   }
 
