@@ -1,7 +1,31 @@
 # Notes
 
 ## Open questions about the spec
-None.
+Each of these can give a wrong answer today. In each, the text could also be an honest listing.
+1. **Should a listing that's lost its start be searched for in the tree?** If all its headings are inside
+   one folder, or it has none, that folder is taken for TREE, and its files are called missing. `# Top
+   folder` shows it. The alternative is to try each present folder, and use the one that fits best.
+2. **Should a last line with no line break be trusted?** If it was cut inside a name, that piece is
+   called missing. The alternative is to leave it unread, which costs every whole paste its last row.
+3. **Should rows be trusted after a gap that leaves no trace?** If a heading and its total are both
+   lost, the rows go to the folder before, and are called missing. So do the first rows of a cut-off
+   `ls -lR *`. The alternative is to doubt any row that's out of alphabetical order.
+4. **Should a row that's repeated exactly count as a doubt?** Two files whose names differed only in
+   spaces that an editor removed, with the same size and date, are one entry and a repeat. The loss of
+   one then exits with 0. The alternative is to exit with 3 for any repeat.
+5. **Should the files outvote this machine's zone?** If a copy moved most times by an hour, those are
+   called consistent and the untouched ones changed. The alternative is to call both impossible to
+   judge until `--zone` is given.
+6. **Is one file enough to show a block size?** A listing in blocks with a single file calls it changed.
+   The alternative would miss a lone file that really grew about a thousandfold.
+7. **May the tree settle where a date ends?** README.md's two cases of names like `02:04 a` and
+   `+0100 a` are called missing. The alternative is to compare both readings, or an option for the style.
+8. **May a remark that's laid out as a heading be doubted?** In a listing of a named folder, `Page 2:`
+   between a blank line and a total is taken for a second folder, and nearly everything is called
+   missing. The alternative is to refuse listings of several folders, such as `ls -lR a b`.
+9. **Are README.md's limits on wrapping acceptable?** A name in eight or more pieces with mixed breaks,
+   or with a piece that reads as a row, is called missing. The alternative is to call any wrapped name
+   that isn't found impossible to judge, which would hide real losses.
 
 ## Rules that must always hold
 1. A difference smaller than the listing's precision is never reported as a change.

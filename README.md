@@ -69,6 +69,17 @@ day such as `2009-03-14` and a name that begins like `02:04 `, or if the times h
 offset and half of the names begin like `+0100 `. Where rows break before their names, half of the
 names are enough in the first case too.
 
+## Damaged listings
+Remarks, pastes that overlap, and a lost start or heading make nothing missing or changed, though some
+rows may be impossible to judge. These leave too little trace, and can make files look missing:
+- The start is lost, and all that's left is inside one folder. Give that folder as TREE. If there's a
+  heading, `# Top folder` names it.
+- The end is cut off inside a name, a heading is lost along with its total, or the start of
+  `ls -lR *` is lost.
+- A remark that ends in a colon stands just where a heading would, between a blank line and a total.
+- An overlap isn't an exact copy, or its headings all have a `?` and their rows are lost or among unread
+  lines.
+
 ## Wrapped listings
 Mail and editors wrap long lines, inside words or at spaces, which they may trim.
 - The later pieces of a line are shown as unread, but are still used to find the file.
@@ -115,11 +126,12 @@ for a verdict.
 - **Missing means that it looked.** An entry is only missing if its folder was read without trouble, is
   itself missing, or was seen to be neither a folder nor a link.
 - **What's plainly there is found.** If a file in that folder has exactly the listed name, the entry is
-  only missing when another entry has that file, or may have. This leaves out names with `?` or `�`, and
-  a row that's followed by what may be more of its name.
+  only missing when another entry has that file, or may have. This leaves out names with `?` or `�`, a
+  row that's followed by what may be more of its name, and a link whose size points to another arrow.
 - **No line vanishes.** Each row is an entry or is shown as repeated, unless it's a folder's and can be
-  read as `.` or `..`. Each other line is shown as unread, unless it's blank, ends in a colon, or is a
-  word for "total" and a size that doesn't come right after a row.
+  read as `.` or `..`. It's only repeated if an earlier line is the same, letter for letter. Each other
+  line is shown as unread, unless it's blank, ends in a colon, or is a word for "total" and a size that
+  doesn't come right after a row.
 - **That's what is printed.** The report has one item for each entry, with its line number and verdict,
   and one for each unread or repeated line, and no others. `--quiet` leaves out just the consistent ones.
   The exit code follows from the items.
@@ -129,8 +141,9 @@ for a verdict.
 **Checked on every run:** every entry gets a verdict, and only one. The program would stop otherwise.
 
 **Only tested:**
-- Splitting the listing into lines, reading its rows, and all that's said of wrapped listings.
-- Which lines that end in a colon are headings, which folder each names, and which rows are repeats.
+- Splitting the listing into lines, reading its rows, and all that's said of damaged and wrapped ones.
+- Which lines that end in a colon are headings, which folder each names, and whether two rows that
+  are the same stand for one file.
 - Working out the units, zone and years, and the offset from UTC that applies to each file.
 - Which spellings may stand for a name or a target. The proofs use the program's own test for that.
 - Choosing among several files that fit, and that an entry is only in doubt when it has to be. That
