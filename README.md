@@ -72,8 +72,8 @@ names are enough in the first case too.
 ## Damaged listings
 Remarks, pastes that overlap, and a lost start or heading make nothing missing or changed, though some
 rows may be impossible to judge. These leave too little trace, and can make files look missing:
-- The start is lost, and all that's left is inside one folder. Give that folder as TREE. If there's a
-  heading, `# Top folder` names it.
+- The start or BSD's first heading is lost, and any headings that are left are inside one folder. Give
+  that folder as TREE. If there's a heading, `# Top folder` names it.
 - The end is cut off inside a name, a heading is lost along with its total, or the start of
   `ls -lR *` is lost.
 - A remark that ends in a colon stands just where a heading would, between a blank line and a total.
