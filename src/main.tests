@@ -127,9 +127,9 @@ fn expect_report(text: Str, files: [(Str, [u8])], exit_code: u8, stdout: Str) {
   })
 }
 
-fn preface_for(dates: Str) -> Text {
+fn preface_for(dates: Str, top: Str = ".") -> Text {
   """
-    # Top folder: .
+    # Top folder: {top}
     # Columns: mode, links, owner, group, size, date, name
     # Sizes: exact, in bytes
     # Dates: like {dates}
@@ -307,4 +307,112 @@ test "a remark after a folder's row isn't part of its name" with scenarios {
 
     """
   expect_report(text, files, 3, expected)
+}
+
+test "a listing whose headings are all in one folder is found there" with scenarios {
+  text = """
+    ./photos:
+    total 12
+    drwxr-xr-x 2 crew crew 4096 Mar 14  2009 2009
+    -rw-r--r-- 1 crew crew    4 Mar 14  2009 Thumbs.db
+    -rw-r--r-- 1 crew crew    4 Mar 14  2009 index.txt
+
+    ./photos/2009:
+    total 4
+    -rw-r--r-- 1 crew crew    4 Mar 14  2009 roof.jpg
+
+    """
+  files: [(Str, [u8]); 5] = [
+    ("archive/rota", "abc\n"),
+    ("archive/Thumbs.db", "abcdef\n"),
+    ("archive/photos/Thumbs.db", "abc\n"),
+    ("archive/photos/index.txt", "abc\n"),
+    ("archive/photos/2009/roof.jpg", "abc\n"),
+  ]
+  expected = """
+    {preface_for("Mar 14 09:26, or Mar 14 2009")}
+    1\tconsistent\tphotos
+    3\tconsistent\tphotos/2009
+    4\tconsistent\tphotos/Thumbs.db
+    5\tconsistent\tphotos/index.txt
+    9\tconsistent\tphotos/2009/roof.jpg
+    # Entries: 5 consistent, 0 changed, 0 missing, 0 impossible to judge. Other lines: 0 repeated, 0 unread.
+
+    """
+  expect_report(text, files, 0, expected)
+}
+
+test "the top is what's left of a whole path without the ending that fits" with scenarios {
+  text = """
+    /home/ann/archive/photos/2009:
+    total 8
+    -rw-r--r-- 1 crew crew    4 Mar 14  2009 roof.jpg
+    -rw-r--r-- 1 crew crew    4 Mar 14  2009 slipway.jpg
+
+    """
+  files: [(Str, [u8]); 3] = [
+    ("archive/rota", "abc\n"),
+    ("archive/2009/agm.doc", "abc\n"),
+    ("archive/photos/2009/roof.jpg", "abc\n"),
+  ]
+  expected = """
+    {preface_for("Mar 14 09:26, or Mar 14 2009", top: "home/ann/archive")}
+    1\tconsistent\tphotos
+    1\tconsistent\tphotos/2009
+    3\tconsistent\tphotos/2009/roof.jpg
+    4\tmissing\tphotos/2009/slipway.jpg
+    # Entries: 3 consistent, 0 changed, 1 missing, 0 impossible to judge. Other lines: 0 repeated, 0 unread.
+
+    """
+  expect_report(text, files, 1, expected)
+}
+
+test "a tie for the top goes to TREE" with scenarios {
+  text = """
+    photos:
+    total 8
+    -rw-r--r-- 1 crew crew    4 Mar 14  2009 door.jpg
+    -rw-r--r-- 1 crew crew    4 Mar 14  2009 roof.jpg
+
+    """
+  files: [(Str, [u8]); 2] = [("archive/roof.jpg", "abc\n"), ("archive/photos/door.jpg", "abc\n")]
+  expected = """
+    {preface_for("Mar 14 09:26, or Mar 14 2009", top: "photos")}
+    3\tmissing\tdoor.jpg
+    4\tconsistent\troof.jpg
+    # Entries: 1 consistent, 0 changed, 1 missing, 0 impossible to judge. Other lines: 0 repeated, 0 unread.
+
+    """
+  expect_report(text, files, 1, expected)
+}
+
+test "an ending isn't tried if it starts with a folder that's listed in the top" with scenarios {
+  text = """
+    photos:
+    total 12
+    -rw-r--r-- 1 crew crew    4 Mar 14  2009 door.jpg
+    drwxr-xr-x 2 crew crew 4096 Mar 14  2009 photos
+    -rw-r--r-- 1 crew crew    4 Mar 14  2009 roof.jpg
+
+    photos/photos:
+    total 8
+    -rw-r--r-- 1 crew crew    4 Mar 14  2009 door.jpg
+    -rw-r--r-- 1 crew crew    4 Mar 14  2009 roof.jpg
+
+    """
+  files: [(Str, [u8]); 2] = [
+    ("archive/photos/door.jpg", "abc\n"),
+    ("archive/photos/roof.jpg", "abc\n"),
+  ]
+  expected = """
+    {preface_for("Mar 14 09:26, or Mar 14 2009", top: "photos")}
+    3\tmissing\tdoor.jpg
+    4\tconsistent\tphotos
+    5\tmissing\troof.jpg
+    9\tconsistent\tphotos/door.jpg
+    10\tconsistent\tphotos/roof.jpg
+    # Entries: 3 consistent, 0 changed, 2 missing, 0 impossible to judge. Other lines: 0 repeated, 0 unread.
+
+    """
+  expect_report(text, files, 1, expected)
 }
