@@ -1,0 +1,50 @@
+// Listings that have lost their start or their end.
+import ./model { Drawn, Name, Planted, Style, Word, plant, snapshot }
+import ./samples { file, report_on }
+
+// README.md's limit is a name that's used again further down. So here a name has a word for each
+// folder above it, and the first two items are folders, one inside the other.
+fn plant_deep(drawn: [Drawn]) -> List<Planted> {
+  var deep = List<Drawn>()
+  for at, item in drawn.first_items(12) {
+    folders = plant(deep).filter(other => other.content is :folder)
+    parent = if at < 2 { 0 } else { Int(item.parent) % (folders.size + 1) }
+    depth = folders.get(parent).map(above => above.folder.count("/") + 1) else 0
+    deep.push(Drawn {
+      ..item,
+      parent: u8(parent),
+      name: Name { first: item.name.first, more: List.filled(depth, Word.long) },
+      content: if at < 2 { :folder } else { item.content },
+    })
+  }
+
+  plant(deep)
+}
+
+test "an untouched tree is found from any end of its listing that has a heading" (
+  drawn: List<Drawn>,
+  style: Style,
+) {
+  planted = plant_deep(drawn)
+  if planted.any(item => style.hides_date([item.name])) { return }
+  lines = style.list(planted)
+  last_total = lines.find_last_where(line => line == "total 0") else panic("the top has one")
+  for at in 0..last_total {
+    items = report_on(lines[at..], snapshot(planted))
+    expect items.filter(item => item.status is :changed | :missing) == []
+  }
+}
+
+test "a lost file is missing under its whole path, whichever folder's listing is left" (
+  drawn: List<Drawn>,
+  anchor: Bool,
+) {
+  planted = plant_deep(drawn)
+  for above in planted.filter(item => item.content is :folder) {
+    heading = "{if anchor { "." } else { "/srv/old" }}/{above.path()}:"
+    kept = Planted { ..above, folder: "{above.path()}/", name: "kept", content: :file }
+    items = report_on([heading, "total 8", file("gone"), file("kept")], snapshot(planted + [kept]))
+    expect items.filter(item => item.status is not :consistent).map(item => item.text())
+      == ["3\tmissing\t{above.path()}/gone"]
+  }
+}
