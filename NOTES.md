@@ -2,9 +2,6 @@
 
 ## Open questions about the spec
 Each of these can give a wrong answer today. In each, the text could also be an honest listing.
-1. **Should a listing that's lost its start be searched for in the tree?** If all its headings are inside
-   one folder, or it has none, that folder is taken for TREE, and its files are called missing. `# Top
-   folder` shows it. The alternative is to try each present folder, and use the one that fits best.
 2. **Should a last line with no line break be trusted?** If it was cut inside a name, that piece is
    called missing. The alternative is to leave it unread, which costs every whole paste its last row.
 3. **Should rows be trusted after a gap that leaves no trace?** If a heading and its total are both
@@ -68,6 +65,12 @@ Each of these can give a wrong answer today. In each, the text could also be an 
   present one too, if any part of that other one can't be read.
 - A row is impossible to judge if its heading is lost, or if its name has a slash, as from `find -ls`.
   So are the rows below a folder, if a heading that was just lost may be that of one printed like it.
+- If all the headings are inside one folder, each ending of its path is tried as a folder below TREE,
+  unless its first name is a folder that's listed directly in that one. Of these and TREE itself, the
+  one that has names for the most of that folder's entries wins. A tie goes to TREE, and then to the
+  shorter ending. The winning ending's folders are entries, and paths run from TREE.
+- An ending that can't be read counts as having all those names, but loses a tie. So by rule 5, what
+  may be in it is impossible to judge, and not missing.
 - Rows before the first heading are in the folder above that heading's, if one of them is a folder and no
   other heading is lost in between. With no folder and no total, before a heading such as `boats:`,
   they're in the top, as from `ls -lR *`. Otherwise their heading is lost.

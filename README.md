@@ -71,9 +71,16 @@ names are enough in the first case too.
 
 ## Damaged listings
 Remarks, pastes that overlap, and a lost start or heading make nothing missing or changed, though some
-rows may be impossible to judge. These leave too little trace, and can make files look missing:
-- The start or BSD's first heading is lost, and any headings that are left are inside one folder. Give
-  that folder as TREE. If there's a heading, `# Top folder` names it.
+rows may be impossible to judge. If all the headings are inside one folder, such as
+`/home/ann/archive/photos`, it's also looked for below TREE, as `photos`, `archive/photos` and so on.
+The place that has the most of its names wins.
+
+These leave too little trace, and can make files look missing:
+- The start is lost, and no heading is left. Give the rows' own folder as TREE.
+- The start or BSD's first heading is lost, the headings that are left are inside one folder, and the
+  search for it goes wrong. That happens if TREE or a shorter ending has as many of its names, if it
+  holds a folder with the same name as the first on the way to it, as `photos/photos` does, or if it's
+  gone or behind a link. Give that folder as TREE. `# Top folder` shows what TREE was taken for.
 - The end is cut off inside a name, a heading is lost along with its total, or the start of
   `ls -lR *` is lost.
 - A remark that ends in a colon stands just where a heading would, between a blank line and a total.
@@ -144,6 +151,7 @@ for a verdict.
 - Splitting the listing into lines, reading its rows, and all that's said of damaged and wrapped ones.
 - Which lines that end in a colon are headings, which folder each names, and whether two rows that
   are the same stand for one file.
+- Which folder of the listing TREE stands for.
 - Working out the units, zone and years, and the offset from UTC that applies to each file.
 - Which spellings may stand for a name or a target. The proofs use the program's own test for that.
 - Choosing among several files that fit, and that an entry is only in doubt when it has to be. That

@@ -285,7 +285,7 @@ fn parse(written: Str) -> Heading {
   }
 }
 
-// Returns the path of the folder that the listing was made of, which the surviving tree stands for.
+// Returns the path of the folder that holds everything listed.
 pub fn top_path(shapes: [Shape]) -> List<Text> {
   paths = shapes.filter_map(shape => if shape is :heading(heading) { heading.path } else { none })
   var top = copy (paths.first() else return [])

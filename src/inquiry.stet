@@ -11,6 +11,7 @@ import ./listing { Listing }
 import ./lookup { Index }
 import ./rules
 import ./sizes { Unit, Units }
+import ./top
 import ./tree { Tree }
 
 // What the user has said. Whatever is none is worked out.
@@ -23,11 +24,12 @@ pub data Given {
   ignores_permissions: Bool = false,
 }
 
-pub data Conclusion { assumed: Assumptions, findings: List<Finding> }
+pub data Conclusion { listed: Listing, assumed: Assumptions, findings: List<Finding> }
 
-pub fn conclude(listed: Listing, present: Tree, given: Given) -> Conclusion {
-  claim rules.are_justified(result.findings, listed, present, result.assumed)
-  claim rules.overlook_nothing(result.findings, listed, present, result.assumed.units)
+pub fn conclude(lines: [Text], present: Tree, given: Given) -> Conclusion {
+  claim listing.is_read_from(result.listed, lines)
+  claim rules.are_justified(result.findings, result.listed, present, result.assumed)
+  claim rules.overlook_nothing(result.findings, result.listed, present, result.assumed.units)
 
   // What the user has said is never overruled.
   claim result.assumed.ignores_times == given.ignores_times
@@ -41,6 +43,7 @@ pub fn conclude(listed: Listing, present: Tree, given: Given) -> Conclusion {
   }
 
   index = Index.new(present)
+  listed = read_listing(lines, present, index, Units { bare: given.block_size else 1 })
   given_recent: Recent? = given.listed_on.map(date => Recent.known(date.start_of_day().seconds()))
   first = Assumptions {
     units: Units { bare: given.block_size else 1, base: calibration.written_base(listed) },
@@ -61,9 +64,20 @@ pub fn conclude(listed: Listing, present: Tree, given: Given) -> Conclusion {
   zones = other_zones else first.calendar.zones
   recent = given_recent else calibration.recent(witnesses, zones)
   if units == first.units and other_zones is none and recent == first.calendar.recent {
-    return Conclusion { assumed: first, findings }
+    return Conclusion { listed, assumed: first, findings }
   }
 
   assumed = Assumptions { ..first, units, calendar: Calendar { zones, recent } }
-  Conclusion { findings: compare.compare(listed, present, index, assumed), assumed }
+  Conclusion { findings: compare.compare(listed, present, index, assumed), assumed, listed }
+}
+
+// Reads the listing again if TREE turns out to be above the folder that holds all of it.
+fn read_listing(lines: [Text], present: Tree, index: Index, units: Units) -> Listing {
+  claim listing.is_read_from(result, lines)
+
+  listed = listing.read(lines)
+  depth = top.depth(listed, present, index, units)
+  if depth == listed.top.size { return listed }
+  drop(listed)
+  listing.read(lines, depth)
 }

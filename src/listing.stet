@@ -51,6 +51,7 @@ pub data Listing {
   entries: List<Entry>,  // each after the folder that it is in
   layout: rows.Layout?,
   top: List<Text>,
+  literal_top: List<Text>,  // the same with any backslashes left in
 }
 
 type Outline {
@@ -104,7 +105,14 @@ spec fn keeps_rows(before: [Entry], after: [Entry]) -> Bool {
     and every at, entry in before { after[at].line == entry.line and after[at].row == entry.row }
 }
 
-pub fn read(lines: [Text]) -> Listing {
+// True if the claims of `read` hold of this listing and these lines, wherever its top is.
+pub spec fn is_read_from(listed: Listing, lines: [Text]) -> Bool {
+  any top_depth: Size? { listed == read(lines, top_depth) }
+}
+
+// The top is the folder that holds everything listed, or else the first `top_depth` parts of its
+// path.
+pub fn read(lines: [Text], top_depth: Size? = none) -> Listing {
   claim result.roles.size == lines.size
   claim every at, role in result.roles {
     if rows.read(lines).rows[at] is some(row) {
@@ -127,11 +135,12 @@ pub fn read(lines: [Text]) -> Listing {
 
   found = rows.read(lines)
   shapes = headings.classify(lines, found)
-  top = headings.top_path(shapes)
+  common = headings.top_path(shapes)
+  top = common.first_items(top_depth else common.size)
   var outline = Outline {
     top,
-    path: top,
-    folders: Folders.new(shapes, found.rows, top),
+    path: common,
+    folders: Folders.new(shapes, found.rows, common),
     may_have_marks: may_have_marks(lines, shapes, found.rows),
   }
 
@@ -162,7 +171,14 @@ pub fn read(lines: [Text]) -> Listing {
     )
   }
 
-  Listing { roles, entries: take outline.entries, layout: found.layout, top }
+  first = headings.first_heading(shapes)
+  literal_top: List<Text> = if first is some((_, heading)) {
+    heading.literal[..top.size]
+  } else {
+    []
+  }
+
+  Listing { roles, entries: take outline.entries, layout: found.layout, top, literal_top }
 }
 
 // Finds the folder of any rows that come before the first heading. If one of them is a folder, that

@@ -66,16 +66,15 @@ fn run(options: Options) -> u8 {
 
   lines = paste.lines(io.reader_or_stdin(options.listing.path()).read_all())
   if lines.all(line => line.is_blank()) { fail Trouble { message: "the listing is empty" } }
-  listed = listing.read(lines)
   present = tree.read(options.tree.path())
-  Conclusion { assumed, findings } = inquiry.conclude(listed, present, given)
+  Conclusion { listed, assumed, findings } = inquiry.conclude(lines, present, given)
   publish(Results { lines, listed, present, assumed, findings }, options.quiet)
 }
 
 // Prints the report, and returns the exit code.
 fn publish(results: Results, quiet: Bool) -> u8 {
   // Only findings that follow the rules are ever printed.
-  proved require results.listed == listing.read(results.lines)
+  proved require listing.is_read_from(results.listed, results.lines)
   proved require rules.are_justified(
     results.findings, results.listed, results.present, results.assumed,
   )

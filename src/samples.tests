@@ -3,8 +3,7 @@
 import system { FileTime }
 import time
 import zone { Zone }
-import ./inquiry { Given }
-import ./listing
+import ./inquiry { Conclusion, Given }
 import ./report { Item, Results }
 import ./tree { Facts, Node, Tree }
 
@@ -44,9 +43,9 @@ pub fn tree_of(files: List<(Text, Facts)>) -> Tree {
 }
 
 pub fn report_on(lines: [Text], present: Tree, given: Given? = none) -> List<Item> {
-  listed = listing.read(lines)
-  found = inquiry.conclude(listed, present, given else Given { zone: Zone.new_utc() })
-  Results { lines, listed, present, assumed: found.assumed, findings: found.findings }.items()
+  Conclusion { listed, assumed, findings } =
+    inquiry.conclude(lines, present, given else Given { zone: Zone.new_utc() })
+  Results { lines, listed, present, assumed, findings }.items()
 }
 
 // Returns a tree of these paths. One that ends with a slash is a folder.
