@@ -1,6 +1,9 @@
 // Listings that have lost their start or their end.
 import ./model { Drawn, Name, Planted, Style, Word, plant, snapshot }
-import ./samples { file, report_on }
+import ./samples {
+  a_file, a_folder, a_link, file, folder, link, report_on, report_on_saved, tree_of,
+}
+import ./tree { Facts, Tree }
 
 // README.md's limit is a name that's used again further down. So here a name has a word for each
 // folder above it, and the first two items are folders, one inside the other.
@@ -47,4 +50,23 @@ test "a lost file is missing under its whole path, whichever folder's listing is
     expect items.filter(item => item.status is not :consistent).map(item => item.text())
       == ["3\tmissing\t{above.path()}/gone"]
   }
+}
+
+// The last of these lines has no line break.
+fn cut_verdicts(lines: List<Text>, present: Tree) -> List<Text> {
+  report_on_saved(lines.join("\n"), present).map(item => "{item.status.name} {item.subject}")
+}
+
+test "a link's last row may be the start of a longer target" {
+  present = tree_of([("cur", a_link("rota.doc"))])
+  expect report_on_saved(link("cur -> rota.d", 8), present).map(item => item.text())
+    == ["1\tunknown\tcur\tthe listing may be cut off inside this line"]
+  expect cut_verdicts([link("cur -> rota.d", 8), ""], present) == ["changed cur"]
+  expect cut_verdicts([link("cur -> rota.x", 8)], present) == ["changed cur"]
+}
+
+test "a folder's last row that has lost its slash doesn't make other marks part of their names" {
+  present = tree_of([("run", Facts { ..a_file(), permissions: 0o755 }), ("zone", a_folder())])
+  expect cut_verdicts(["-rwxr-xr-x 1 ann 5 Mar 14  2009 run*", folder("zone")], present)
+    == ["consistent run", "consistent zone"]
 }

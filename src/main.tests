@@ -416,3 +416,41 @@ test "an ending isn't tried if it starts with a folder that's listed in the top"
     """
   expect_report(text, files, 1, expected)
 }
+
+test "a last row with no line break may be the start of a longer name" with scenarios {
+  text = """
+    .:
+    total 12
+    -rw-r--r-- 1 crew crew    4 Mar 14  2009 door.jpg
+    -rw-r--r-- 1 crew crew    4 Mar 14  2009 roof.jpg
+    -rw-r--r-- 1 crew crew    4 Mar 14  2009 slipwa
+    """
+  files: [(Str, [u8]); 2] = [("archive/roof.jpg", "abc\n"), ("archive/slipway.jpg", "abc\n")]
+  expected = """
+    {preface_for("Mar 14 09:26, or Mar 14 2009")}
+    3\tmissing\tdoor.jpg
+    4\tconsistent\troof.jpg
+    5\tunknown\tslipwa\tthe listing may be cut off inside this line
+    # Entries: 1 consistent, 0 changed, 1 missing, 1 impossible to judge. Other lines: 0 repeated, 0 unread.
+
+    """
+  expect_report(text, files, 1, expected)
+}
+
+test "a last row isn't the start of a name that another entry has" with scenarios {
+  text = """
+    .:
+    total 8
+    -rw-r--r-- 1 crew crew    4 Mar 14  2009 log.txt
+    -rw-r--r-- 1 crew crew    4 Mar 14  2009 log
+    """
+  files: [(Str, [u8]); 2] = [("archive/log.txt", "abc\n"), ("archive/rota", "abc\n")]
+  expected = """
+    {preface_for("Mar 14 09:26, or Mar 14 2009")}
+    3\tconsistent\tlog.txt
+    4\tmissing\tlog
+    # Entries: 1 consistent, 0 changed, 1 missing, 0 impossible to judge. Other lines: 0 repeated, 0 unread.
+
+    """
+  expect_report(text, files, 1, expected)
+}

@@ -4,6 +4,7 @@ import system { FileTime }
 import time
 import zone { Zone }
 import ./inquiry { Conclusion, Given }
+import ./paste
 import ./report { Item, Results }
 import ./tree { Facts, Node, Tree }
 
@@ -46,6 +47,11 @@ pub fn report_on(lines: [Text], present: Tree, given: Given? = none) -> List<Ite
   Conclusion { listed, assumed, findings } =
     inquiry.conclude(lines, present, given else Given { zone: Zone.new_utc() })
   Results { lines, listed, present, assumed, findings }.items()
+}
+
+// Reports on a listing as it was saved, which may not end with a line break.
+pub fn report_on_saved(contents: [u8], present: Tree) -> List<Item> {
+  report_on(paste.lines(contents), present)
 }
 
 // Returns a tree of these paths. One that ends with a slash is a folder.
