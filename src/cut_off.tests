@@ -70,3 +70,25 @@ test "a folder's last row that has lost its slash doesn't make other marks part 
   expect cut_verdicts(["-rwxr-xr-x 1 ann 5 Mar 14  2009 run*", folder("zone")], present)
     == ["consistent run", "consistent zone"]
 }
+
+test "an untouched tree has no loss, wherever a row of its listing is cut off" (
+  drawn: List<Drawn>,
+  style: Style,
+  choice: u8,
+) {
+  // As ls sorts them, a name that's the start of another comes before it.
+  planted = plant(drawn.first_items(8).map(item => Drawn {
+    ..item,
+    name: Name { ..item.name, more: item.name.more.first_items(2) },
+  })).sorted_by(item => item.path())
+
+  if planted.any(item => style.hides_date([item.name])) { return }
+  lines = style.list(planted)
+  rows = lines.filter(line => line.contains(" ann crew "))
+  row = rows.get(Int(choice) % max(rows.size, 1)) else return
+  before = lines[..lines.find(row) else panic("it's one")].map(line => "{line}\n").join("")
+  for size in 1..=row.size {
+    items = report_on_saved(concat([before, row.bytes[..size]]), snapshot(planted))
+    expect items.filter(item => item.status is :changed | :missing) == []
+  }
+}

@@ -1,6 +1,8 @@
 // Follows one name from the disk, through ls and whatever became of its listing, to its verdict.
 import ./report { Status }
-import ./samples { a_file, a_folder, a_link, file, folder, link, report_on, tree_of }
+import ./samples {
+  a_file, a_folder, a_link, file, folder, link, report_on, report_on_saved, tree_of,
+}
 import ./tree { Facts }
 
 fn statuses(lines: List<Text>, files: List<(Text, Facts)>) -> List<Status> {
@@ -134,4 +136,30 @@ test "a link is found however its name and its target were printed and kept" (
   row = mishap.befall(link(written, target.text().size))
   expect statuses([row], [(name, a_link(target.text()))]) == [:consistent]
   expect statuses([row], [(name, a_link("b".repeat(target.text().size)))]) == [:changed]
+}
+
+fn cut_statuses(row: [u8], files: List<(Text, Facts)>) -> List<Status> {
+  report_on_saved(row, tree_of(files)).map(item => item.status)
+}
+
+test "a last row is only missing if nothing could be the rest of it, however it was printed" (
+  name: Name,
+  target: Name?,
+  quoting: Quoting,
+  mishap: Mishap,
+) {
+  written = quoting.print(name.text())
+  (row, facts) = match target {
+    some(to) => (link("{written} -> {quoting.print(to.text())}", to.text().size), a_link(to.text()))
+    none => (file(written), a_file())
+  }
+
+  kept = mishap.befall(row)
+  for size in kept.cut_text("2009 ").0.size + 6..=kept.size {
+    expect cut_statuses(kept.bytes[..size], [(name.text(), facts)])
+      .all(status => { status is not :changed | :missing })
+    expect cut_statuses(kept.bytes[..size], []).all(status => status is :missing | :unread)
+  }
+
+  expect cut_statuses(kept, [("b{name.text()}", facts)]) == [:missing]
 }
