@@ -2,8 +2,6 @@
 
 ## Open questions about the spec
 Each of these can give a wrong answer today. In each, the text could also be an honest listing.
-2. **Should a last line with no line break be trusted?** If it was cut inside a name, that piece is
-   called missing. The alternative is to leave it unread, which costs every whole paste its last row.
 3. **Should rows be trusted after a gap that leaves no trace?** If a heading and its total are both
    lost, the rows go to the folder before, and are called missing. So do the first rows of a cut-off
    `ls -lR *`. The alternative is to doubt any row that's out of alphabetical order.
@@ -81,6 +79,12 @@ Each of these can give a wrong answer today. In each, the text could also be an 
   entries, even with a space in front or quotes, unless a heading names such a folder.
 - If a run of lines with a heading in it comes twice in a row, the second is a repeat. But if all of its
   headings have a `?`, one of them has to come more often than its row.
+- A row on a last line with no line break isn't missing, or changed in its target, if it could be the
+  start of the row of a file in its folder that accounts for no other entry. It's impossible to judge.
+  Only names and targets decide this, and `.` and `..` count for a folder's row. If its folder is
+  missing, so is the row.
+- Such a row doesn't show that the listing has no `-F` marks. Half a color code or half a UTF-16
+  character at its end is ignored.
 - A total is unread if it follows a row with no heading or blank line between them.
 - The rest of a name that was broken across lines is used to find the file, and is still shown as unread.
   Each break may be inside a word or at a space. If a piece looks like a heading or a total, the rows

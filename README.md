@@ -70,18 +70,25 @@ offset and half of the names begin like `+0100 `. Where rows break before their 
 names are enough in the first case too.
 
 ## Damaged listings
-Remarks, pastes that overlap, and a lost start or heading make nothing missing or changed, though some
-rows may be impossible to judge. If all the headings are inside one folder, such as
-`/home/ann/archive/photos`, it's also looked for below TREE, as `photos`, `archive/photos` and so on.
-The place that has the most of its names wins.
+Remarks, pastes that overlap, and a lost start, end or heading make nothing missing or changed, though
+some rows may be impossible to judge.
+- If all the headings are inside one folder, such as `/home/ann/archive/photos`, it's also looked for
+  below TREE, as `photos`, `archive/photos` and so on. The place that has the most of its names wins.
+- A last row with no line break may be cut off. It's impossible to judge, and not missing or changed in
+  its target, if it could be the start of the row of a file that no other entry has. If you know that
+  it's whole, add the line break.
 
-These leave too little trace, and can make files look missing:
+These leave too little trace, and can make files look missing or changed:
 - The start is lost, and no heading is left. Give the rows' own folder as TREE.
 - The start or BSD's first heading is lost, the headings that are left are inside one folder, and the
   search for it goes wrong. That happens if TREE or a shorter ending has as many of its names, if it
   holds a folder with the same name as the first on the way to it, as `photos/photos` does, or if it's
   gone or behind a link. Give that folder as TREE. `# Top folder` shows what TREE was taken for.
-- The end is cut off inside a name, a heading is lost along with its total, or the start of
+- The end is cut off inside a row, and a line break was added after it. Remove the line break.
+- The end is cut off, and what's left of the name may stand for the whole name of another file, as `log`
+  from `log.txt` does if `log` hadn't been listed yet. Or the cut is in the date of the only row, or in a
+  later piece of a wrapped one. Remove that row.
+- A heading is lost along with its total, or the start of
   `ls -lR *` is lost.
 - A remark that ends in a colon stands just where a heading would, between a blank line and a total.
 - An overlap isn't an exact copy, or its headings all have a `?` and their rows are lost or among unread

@@ -7,6 +7,7 @@ import ./lookup { Index, Manner }
 import ./matching
 import ./rules
 import ./tree { Tree }
+import ./unfinished { RowStart }
 import ./weighing { Choice, Evidence }
 
 part proofs/compare
@@ -47,7 +48,41 @@ pub fn compare(
     tally.judge_place(evidence, place, entries)
   }
 
-  tally.ledger.finish()
+  var findings = tally.ledger.finish()
+  if tally.cut_off_entry(evidence) is some(entry) { doubt_cut_off(edit findings, evidence, entry) }
+  findings
+}
+
+// Returns the last entry, if its row has no line break and may be the start of a longer one.
+fn Tally.cut_off_entry(self, evidence: Evidence) -> Size? {
+  claim if result is some(at) { evidence.listed.entries.get(at)?.unfinished is not none }
+
+  last = try evidence.listed.entries.last()
+  at = evidence.listed.entries.size - 1
+  start = RowStart.new(try last.unfinished)
+  :in_folder(folder) = @locate(evidence, last.place) else return none
+  if last.is_folder() and start.fits_name("..") { return at }
+  for file, node in evidence.present.nodes {
+    if file == tree.top or node.parent != folder { continue }
+    is_another_entrys =
+      @ledger.owners[file] is some(owner) and owner != at and not @uncertain.has(file)
+    if not is_another_entrys and start.fits(node) { return at }
+  }
+
+  none
+}
+
+// Takes back a verdict that the rest of the entry's row could have changed.
+fn doubt_cut_off(edit findings: [Finding], evidence: Evidence, entry: Size) {
+  require evidence.listed.entries.all(other => other.place != :inside(entry))
+  proved require evidence.listed.entries.get(entry)?.unfinished is not none
+  proved require are_sound(findings, evidence)
+  claim are_sound(findings, evidence)
+
+  verdict = findings[entry].verdict
+  if verdict is :missing(:not_found) or verdict == :changed(Differences { target: true }) {
+    findings[entry].verdict = :unknown(:cut_off)
+  }
 }
 
 type Location = in_folder(Size) | nowhere(Verdict)

@@ -1,8 +1,9 @@
 // Listings that have lost their start or their end.
 import ./model { Drawn, Name, Planted, Style, Word, plant, snapshot }
 import ./samples {
-  a_file, a_folder, a_link, file, folder, link, report_on, report_on_saved, tree_of,
+  a_file, a_folder, a_link, archive, file, folder, link, report_on, report_on_saved, tree_of,
 }
+import ./spelling
 import ./tree { Facts, Tree }
 
 // README.md's limit is a name that's used again further down. So here a name has a word for each
@@ -87,8 +88,60 @@ test "an untouched tree has no loss, wherever a row of its listing is cut off" (
   rows = lines.filter(line => line.contains(" ann crew "))
   row = rows.get(Int(choice) % max(rows.size, 1)) else return
   before = lines[..lines.find(row) else panic("it's one")].map(line => "{line}\n").join("")
-  for size in 1..=row.size {
+
+  // README.md's limit: with no other row to show the style, a date's start may be a shorter date.
+  name_start = row.cut_text(style.date.text).0.size + style.date.text.size + 1
+  for size in (if row == rows[0] { name_start + 1 } else { 1 })..=row.size {
+    // So is this: a few ? may stand for the whole name of another file, and be compared with that.
+    left = row.first_bytes(size).slice(name_start, size) else ""
+    if left.has('?') and planted.any(other => {
+      style.row(other.name, other.content) != row and spelling.may_stand_for(left, other.name)
+    }) {
+      continue
+    }
+
     items = report_on_saved(concat([before, row.bytes[..size]]), snapshot(planted))
     expect items.filter(item => item.status is :changed | :missing) == []
   }
+}
+
+test "only names and targets decide whether a row may be cut off" {
+  expect cut_verdicts([file("slip", 9)], tree_of([("slipway", each(a_folder(), a_link("a")))]))
+    == ["unknown slip"]
+  expect cut_verdicts([link("cur -> rota.d", 6)], tree_of([("cur", a_link("rota.doc"))]))
+    == ["unknown cur"]
+  expect cut_verdicts([file("log", 9)], archive(["log", "log.txt"])) == ["changed log"]
+}
+
+test "a last row whose name has plainly ended is missing" {
+  written = each("rota ", "rota*", `"rota"`, "'rota'", "rota?", "rotaè")
+  expect cut_verdicts([file(written)], archive(["rota.doc", "rotas"]))[0].starts_with("missing")
+  expect cut_verdicts(["total 4 ", file("rota  ")], archive(["rota.doc"])) == ["missing rota"]
+  expect cut_verdicts([file("cafè")], archive(["café.txt"])) == ["missing cafè"]
+}
+
+test "a last row is only the start of what's in its own folder, and is missing with that" {
+  lines: List<Text> = [".:", folder("a"), "./a:", file("slip")]
+  expect cut_verdicts(lines, archive(["slipway", "a/"])) == ["consistent a", "missing a/slip"]
+  expect cut_verdicts(lines, archive(["slipway"])) == ["missing a", "missing a/slip"]
+  expect cut_verdicts([file("slip"), " "], archive(["slipway"])) == ["missing slip"]
+}
+
+test "a last row may stop inside a name that's garbled, or in another encoding" {
+  written: List<u8> = each(
+    copy "cafÃ".bytes,
+    copy "cafÃ©.t".bytes,
+    copy "cafe\u{301}.".bytes,
+    concat(["caf", [0xe9], "."]),
+    copy "\u{1b}[01;32mcaf".bytes,
+  )
+  expect report_on_saved(concat([file(""), written]), archive(["café.txt"]))[0].status is :unknown
+}
+
+test "a last row may be the start of a dot row, or of a link that couldn't be examined" {
+  expect cut_verdicts([folder(each(`"`, `".`, `"..`))], archive([]))[0].starts_with("unknown")
+  var present = archive(["cur"])
+  present.nodes[1].facts = none
+  present.nodes[1].trouble = "permission denied"
+  expect cut_verdicts([link("cur -", 8)], present) == ["unknown cur -"]
 }

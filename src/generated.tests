@@ -1,7 +1,7 @@
 // Lists generated trees with a plain model of ls, and holds the program to the rules in NOTES.md.
 import ./paste
 import ./report { Item }
-import ./samples { a_file, a_folder, a_link, report_on, tree_of }
+import ./samples { a_file, a_folder, a_link, report_on, report_on_saved, tree_of }
 import ./tree { Facts, Node, Tree }
 
 // These are chosen to be mistaken for each other.
@@ -216,8 +216,8 @@ test "a damaged listing is still reported on in full" (
     if new_byte is some(byte) { contents[index] = byte } else { _ = contents.remove(index) }
   }
 
-  lines = paste.lines(contents)
-  items = report_on(lines, snapshot(planted))
+  lines = paste.read(contents).lines
+  items = report_on_saved(contents, snapshot(planted))
   for index, line in lines {
     is_structure = line.is_blank()
       or line.trim().ends_with(":")

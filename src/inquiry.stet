@@ -9,6 +9,7 @@ import ./details { Assumptions }
 import ./ledger { Finding }
 import ./listing { Listing }
 import ./lookup { Index }
+import ./paste { Paste }
 import ./rules
 import ./sizes { Unit, Units }
 import ./top
@@ -26,8 +27,8 @@ pub data Given {
 
 pub data Conclusion { listed: Listing, assumed: Assumptions, findings: List<Finding> }
 
-pub fn conclude(lines: [Text], present: Tree, given: Given) -> Conclusion {
-  claim listing.is_read_from(result.listed, lines)
+pub fn conclude(pasted: Paste, present: Tree, given: Given) -> Conclusion {
+  claim listing.is_read_from(result.listed, pasted.lines)
   claim rules.are_justified(result.findings, result.listed, present, result.assumed)
   claim rules.overlook_nothing(result.findings, result.listed, present, result.assumed.units)
 
@@ -43,7 +44,7 @@ pub fn conclude(lines: [Text], present: Tree, given: Given) -> Conclusion {
   }
 
   index = Index.new(present)
-  listed = read_listing(lines, present, index, Units { bare: given.block_size else 1 })
+  listed = read_listing(pasted, present, index, Units { bare: given.block_size else 1 })
   given_recent: Recent? = given.listed_on.map(date => Recent.known(date.start_of_day().seconds()))
   first = Assumptions {
     units: Units { bare: given.block_size else 1, base: calibration.written_base(listed) },
@@ -72,12 +73,12 @@ pub fn conclude(lines: [Text], present: Tree, given: Given) -> Conclusion {
 }
 
 // Reads the listing again if TREE turns out to be above the folder that holds all of it.
-fn read_listing(lines: [Text], present: Tree, index: Index, units: Units) -> Listing {
-  claim listing.is_read_from(result, lines)
+fn read_listing(pasted: Paste, present: Tree, index: Index, units: Units) -> Listing {
+  claim listing.is_read_from(result, pasted.lines)
 
-  listed = listing.read(lines)
+  listed = listing.read(pasted.lines, pasted.may_be_cut_off)
   depth = top.depth(listed, present, index, units)
   if depth == listed.top.size { return listed }
   drop(listed)
-  listing.read(lines, depth)
+  listing.read(pasted.lines, pasted.may_be_cut_off, depth)
 }

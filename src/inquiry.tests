@@ -8,7 +8,7 @@ fn in_utc() -> Given { Given { zone: Zone.new_utc() } }
 fn conclude_sizes(files: List<(Text, Int)>, given: Given = in_utc()) -> Conclusion {
   lines = List.filled_by(files.size, at => "-rw-r--r-- 1 ann {files[at].0} Mar 14  2009 f{at}")
   present = tree_of(List.filled_by(files.size, at => ("f{at}", a_file(files[at].1))))
-  conclude(lines, present, given)
+  conclude(Paste { lines }, present, given)
 }
 
 fn Conclusion.summary(self) -> Text {
@@ -42,7 +42,7 @@ test "folders from a disk that counts their entries don't change the unit" {
     files.push(("d{at}", a_folder()))
   }
 
-  expect conclude(lines, tree_of(files), in_utc()).assumed.units.bare == 1
+  expect conclude(Paste { lines }, tree_of(files), in_utc()).assumed.units.bare == 1
 }
 
 test "the base comes from a suffix, or else from the files" {
@@ -67,7 +67,7 @@ fn judge_dates(files: List<(Text, Text)>, given: Given = in_utc()) -> Text {
     ("f{index}", Facts { ..a_file(), modified: at("{files[index].1}:30Z") })
   }))
 
-  conclude(lines, present, given).summary()
+  conclude(Paste { lines }, present, given).summary()
 }
 
 test "another zone is assumed if it explains several dates, through a change of its clocks" {

@@ -18,6 +18,7 @@ pub type Doubt =
   | several(files: List<Size>)    // it could be any of these
   | contested(files: List<Size>)  // other entries fit these just as well
   | listed_twice(line: Int)
+  | cut_off
   | time_zone
   | year
 

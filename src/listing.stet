@@ -20,6 +20,7 @@ pub data Entry {
   readings: List<names.Reading>,
   section: Int? = none,       // the line of the heading that the row is under, or 0 before any
   has_heading: Bool = false,  // of its own
+  unfinished: Text? = none,   // what follows the date, if the row's line has no line break
 }
 
 pub fn Entry.name(self) -> Str { @readings[0].name }
@@ -107,12 +108,14 @@ spec fn keeps_rows(before: [Entry], after: [Entry]) -> Bool {
 
 // True if the claims of `read` hold of this listing and these lines, wherever its top is.
 pub spec fn is_read_from(listed: Listing, lines: [Text]) -> Bool {
-  any top_depth: Size? { listed == read(lines, top_depth) }
+  any may_be_cut_off: Bool {
+    any top_depth: Size? { listed == read(lines, may_be_cut_off, top_depth) }
+  }
 }
 
 // The top is the folder that holds everything listed, or else the first `top_depth` parts of its
 // path.
-pub fn read(lines: [Text], top_depth: Size? = none) -> Listing {
+pub fn read(lines: [Text], may_be_cut_off: Bool = false, top_depth: Size? = none) -> Listing {
   claim result.roles.size == lines.size
   claim every at, role in result.roles {
     if rows.read(lines).rows[at] is some(row) {
@@ -137,11 +140,12 @@ pub fn read(lines: [Text], top_depth: Size? = none) -> Listing {
   shapes = headings.classify(lines, found)
   common = headings.top_path(shapes)
   top = common.first_items(top_depth else common.size)
+  whole_lines = if may_be_cut_off { max(lines.size - 1, 0) } else { lines.size }
   var outline = Outline {
     top,
     path: common,
     folders: Folders.new(shapes, found.rows, common),
-    may_have_marks: may_have_marks(lines, shapes, found.rows),
+    may_have_marks: may_have_marks(lines, shapes, found.rows[..whole_lines]),
   }
 
   outline.place_first_rows(shapes, found)
@@ -171,6 +175,10 @@ pub fn read(lines: [Text], top_depth: Size? = none) -> Listing {
     )
   }
 
+  if roles.get(whole_lines) is some(:entry(at)) {
+    outline.entries[at].leave_unfinished(lines[whole_lines])
+  }
+
   first = headings.first_heading(shapes)
   literal_top: List<Text> = if first is some((_, heading)) {
     heading.literal[..top.size]
@@ -179,6 +187,12 @@ pub fn read(lines: [Text], top_depth: Size? = none) -> Listing {
   }
 
   Listing { roles, entries: take outline.entries, layout: found.layout, top, literal_top }
+}
+
+// Any blanks at the end of the line are kept, since they show that a word is whole.
+fn Entry.leave_unfinished(edit self, line: Str) {
+  name = @row?.name else panic("a line's own entry has a row")
+  @unfinished = name.trim_end() + line.last_bytes(line.size - line.trim_end().size)
 }
 
 // Finds the folder of any rows that come before the first heading. If one of them is a folder, that

@@ -64,11 +64,11 @@ fn run(options: Options) -> u8 {
     ignores_permissions: options.ignore_permissions,
   }
 
-  lines = paste.lines(io.reader_or_stdin(options.listing.path()).read_all())
-  if lines.all(line => line.is_blank()) { fail Trouble { message: "the listing is empty" } }
+  pasted = paste.read(io.reader_or_stdin(options.listing.path()).read_all())
+  if pasted.lines.all(line => line.is_blank()) { fail Trouble { message: "the listing is empty" } }
   present = tree.read(options.tree.path())
-  Conclusion { listed, assumed, findings } = inquiry.conclude(lines, present, given)
-  publish(Results { lines, listed, present, assumed, findings }, options.quiet)
+  Conclusion { listed, assumed, findings } = inquiry.conclude(pasted, present, given)
+  publish(Results { lines: pasted.lines, listed, present, assumed, findings }, options.quiet)
 }
 
 // Prints the report, and returns the exit code.

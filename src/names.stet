@@ -5,7 +5,7 @@ import ./quoting
 import ./rows { Row }
 import ./sizes { Units }
 
-const arrow = " -> "
+pub const arrow = " -> "
 
 // The longest name that Linux allows, with every byte escaped.
 pub const max_written_name = 8 * 255
@@ -86,7 +86,7 @@ fn splits_at_arrows(text: Str, name_mark: Str, may_have_marks: Bool) -> List<Rea
 }
 
 // Returns what `text` may stand for, if it may be quoted and may end with one of `marks`.
-fn spellings(text: Str, marks: Str) -> List<Text> {
+pub fn spellings(text: Str, marks: Str) -> List<Text> {
   var found = List<Text>()
   if text.size > 1 and marks.has(text[text.size - 1]) {
     add_spellings(text.first_bytes(text.size - 1), edit found)

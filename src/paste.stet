@@ -3,8 +3,11 @@ import system
 
 const color_code = ascii_set("0123456789;")
 
+// It may be cut off if its last line has no line break.
+pub data Paste { lines: List<Text>, may_be_cut_off: Bool = false }
+
 // Bytes that aren't UTF-8 are kept, in the same form as in a file's name.
-pub fn lines(contents: [u8]) -> List<Text> {
+pub fn read(contents: [u8]) -> Paste {
   text = match contents {
     [0xff, 0xfe, ..] => from_utf16(contents[2..], low: 0)
     [0xfe, 0xff, ..] => from_utf16(contents[2..], low: 1)
@@ -13,8 +16,17 @@ pub fn lines(contents: [u8]) -> List<Text> {
   }
 
   // Classic Mac OS ended lines with CR alone.
-  split = if text.has('\n') { text.lines() } else { text.trim_suffix("\r").split('\r').list() }
-  split.map(line => without_colors(line))
+  has_feeds = text.has('\n')
+  split = if has_feeds { text.lines() } else { text.trim_suffix("\r").split('\r').list() }
+  var lines = split.map(line => without_colors(line))
+  may_be_cut_off = not text.ends_with(if has_feeds { "\n" } else { "\r" })
+  if may_be_cut_off and edit lines.last() is some(last) {
+    has_half_letter = contents is [0xff, 0xfe, ..] | [0xfe, 0xff, ..] and contents.size % 2 == 1
+    kept = without_cut_color(if has_half_letter { last.trim_suffix("\u{fffd}") } else { last }).size
+    if kept > 0 { last.truncate(kept) }
+  }
+
+  Paste { lines, may_be_cut_off }
 }
 
 // `low` is the position of the low byte in each pair.
@@ -39,4 +51,9 @@ pub fn without_colors(line: Str) -> Text {
   }
 
   plain
+}
+
+// Removes the start of such a code from the end of a line.
+fn without_cut_color(line: Str) -> Str {
+  line.strip_suffix("\u{1b}") else line.trim_end_chars(color_code).strip_suffix("\u{1b}[") else line
 }

@@ -163,3 +163,11 @@ test "a last row is only missing if nothing could be the rest of it, however it 
 
   expect cut_statuses(kept, [("b{name.text()}", facts)]) == [:missing]
 }
+
+test "a last row may stop at a space inside its quotes, though its spaces were run together" {
+  expect cut_statuses(link("a -> ' b ", 4), [("a", a_link("  b "))]) == [:unknown]
+}
+
+test "a last row may stop after the empty quotes that GNU ls puts before some names" {
+  expect cut_statuses(file("''"), [("a'é", a_file())]) == [:unknown]
+}

@@ -47,6 +47,38 @@ pub fn unescape_trimmed(text: Str) -> Text? {
   if text.ends_with("\\") and unescape(text) is none { unescape("{text} ") } else { none }
 }
 
+// Returns what a name may begin with, if ls wrote `text` and the rest is lost.
+pub fn beginnings(text: Str) -> List<Text> {
+  var stems: List<Text> = [text]
+  if text.cut_last('\\') is (before, some(digits))
+      and digits.size < 3
+      and digits.bytes.all(byte => byte is '0'..='7') {
+    stems.push(before)  // It may stop inside an escape.
+  }
+
+  var found = copy stems
+  for stem in stems {
+    if unescape(stem) is some(decoded) { found.push(decoded) }
+    for whole in completions(stem) {
+      if unquote(whole) is some(decoded) { found.push(decoded.trim_suffix("x")) }
+    }
+  }
+
+  found
+}
+
+// Returns the ways to go on with an x and close the quotes. A shell's quotes are only closed early
+// for an apostrophe or an escape, which the ? stands for.
+fn completions(text: Str) -> List<Text> {
+  if not text.starts_with("'") { return ["{text}x\""] }
+  var endings: List<Text> = ["x'", `\''x'`, "$'?x'"]
+  if text.has('$') or text.has('\\') or text == "''" { endings.push("'x'") }
+
+  // What's left may be too little to show that GNU ls left out the first $.
+  starts: List<Text> = if text.starts_with(`'\`) { [text, "''${text}"] } else { [text] }
+  starts.flat_map(start => endings.map(ending => start + ending))
+}
+
 // Reads up to the closing quote, or to the end if there's none, and returns the position after it.
 fn read_escaped(raw: [u8], start: Int, closing: u8?, edit name: List<u8>) -> Int? {
   var at = start

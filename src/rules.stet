@@ -121,6 +121,7 @@ pub spec fn is_justified_in(
     :unknown(:has_slash) => every reading in entry.readings { reading.name.has('/') }
     :unknown(:unreadable(node)) => is_unreadable(present, node)
     :unknown(:listed_twice(_)) => true
+    :unknown(:cut_off) => entry.unfinished is not none
     else => false
   }
 }
@@ -140,6 +141,7 @@ pub spec fn is_verdict_on(
   found: Differences = match verdict {
     :consistent => Differences {}
     :changed(differences) => differences
+    :unknown(:cut_off) if entry.unfinished is not none => Differences { target: true }
     :unknown(:time_zone) => Differences { time: :zone_in_doubt }
     :unknown(:year) => Differences { time: :year_in_doubt }
     else => return false
@@ -147,7 +149,7 @@ pub spec fn is_verdict_on(
 
   is_change =
     found.kind or found.target or found.size or found.time is :differs or found.permissions
-  (verdict is :changed(_)) == is_change
+  (verdict is :changed(_) | :unknown(:cut_off)) == is_change
     and details.are_differences(found, entry, node.name, facts, assumed)
 }
 

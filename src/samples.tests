@@ -4,7 +4,7 @@ import system { FileTime }
 import time
 import zone { Zone }
 import ./inquiry { Conclusion, Given }
-import ./paste
+import ./paste { Paste }
 import ./report { Item, Results }
 import ./tree { Facts, Node, Tree }
 
@@ -44,14 +44,18 @@ pub fn tree_of(files: List<(Text, Facts)>) -> Tree {
 }
 
 pub fn report_on(lines: [Text], present: Tree, given: Given? = none) -> List<Item> {
-  Conclusion { listed, assumed, findings } =
-    inquiry.conclude(lines, present, given else Given { zone: Zone.new_utc() })
-  Results { lines, listed, present, assumed, findings }.items()
+  report_on_paste(Paste { lines }, present, given)
 }
 
 // Reports on a listing as it was saved, which may not end with a line break.
 pub fn report_on_saved(contents: [u8], present: Tree) -> List<Item> {
-  report_on(paste.lines(contents), present)
+  report_on_paste(paste.read(contents), present, none)
+}
+
+fn report_on_paste(pasted: Paste, present: Tree, given: Given?) -> List<Item> {
+  Conclusion { listed, assumed, findings } =
+    inquiry.conclude(pasted, present, given else Given { zone: Zone.new_utc() })
+  Results { lines: pasted.lines, listed, present, assumed, findings }.items()
 }
 
 // Returns a tree of these paths. One that ends with a slash is a folder.

@@ -49,6 +49,36 @@ pub fn any_form_fits(listed: [Text], present: [Text]) -> Bool {
   listed.any(pattern => present.any(name => fits(pattern, name)))
 }
 
+// The start of a name that was cut off. `patterns` has its forms that have replacements, and `raw`
+// has all of them as bytes, since it may end inside a character.
+pub type Start { patterns: Set<Text>, raw: Set<List<u8>> }
+
+pub fn Start.new(readings: [Text]) -> Start {
+  var start = Start { patterns: Set(), raw: Set() }
+  for text in readings {
+    for form in untrimmed_forms(text) {
+      if has_replacement(form) { _ = start.patterns.add(form) }
+      _ = start.raw.add(system.raw_name_bytes(form))
+    }
+
+    if to_windows(text) is some(repaired) { _ = start.raw.add(repaired) }
+  }
+
+  start
+}
+
+pub fn Start.may_begin(self, present: Str) -> Bool {
+  untrimmed_forms(present).any(name => {
+    @patterns.any(pattern => fits(pattern, name, is_cut: true))
+      or @raw.any(raw => system.raw_name_bytes(name).starts_with(raw))
+  })
+}
+
+// The x keeps a space at the end from being trimmed.
+fn untrimmed_forms(name: Str) -> List<Text> {
+  forms("{name}x").map(form => Text(form.trim_suffix("x")))
+}
+
 // Editors and web pages trim spaces, run them together, and swap them with tabs.
 pub fn tidy_spaces(name: Str) -> Text { name.replace("\u{a0}", " ").words().list().join(" ") }
 
@@ -81,8 +111,9 @@ fn to_windows(name: Str) -> List<u8>? {
   raw
 }
 
-// A replacement stands for one unusual character, or for one of its bytes, as in the C locale.
-fn fits(pattern: Str, name: Str) -> Bool {
+// A replacement stands for one unusual character, or for one of its bytes, as in the C locale. If
+// the pattern is cut, it only has to fit the start of the name.
+fn fits(pattern: Str, name: Str, is_cut: Bool = false) -> Bool {
   if not has_replacement(pattern) { return pattern == name }
   wanted = pattern.char_list()
 
@@ -91,6 +122,8 @@ fn fits(pattern: Str, name: Str) -> Bool {
   for letter in name.chars {
     is_unusual = not (letter is ' '..='~') or letter == '?'
     for at in reached {
+      left = wanted.size - at
+      if is_cut and left < letter.utf8_size() and are_replacements(wanted, at, left) { return true }
       if wanted.get(at) == letter or (is_unusual and are_replacements(wanted, at, 1)) {
         next.push(at + 1)
       }

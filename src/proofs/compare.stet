@@ -194,3 +194,8 @@ spec fn are_unowned(choices: [Choice], owners: [Size?]) -> Bool {
     every file in choice.files { owners.get(file) is some(none) }
   }
 }
+
+spec fn are_sound(findings: [Finding], evidence: Evidence) -> Bool {
+  rules.are_justified(findings, evidence.listed, evidence.present, evidence.assumed)
+    and rules.overlook_nothing(findings, evidence.listed, evidence.present, evidence.assumed.units)
+}
