@@ -98,3 +98,7 @@ test "a file from another year than the rest is in doubt, unless the listing's d
   expect judge_dates(copy files[1..]) == "??"
   expect judge_dates(files, Given { ..in_utc(), listed_on: time.Date.of(2009, 3, 1) }) == "==c"
 }
+
+test "a lone file that fits a block size isn't changed" {
+  expect conclude_sizes([("4883", 5_000_000)]).summary() == "?"
+}

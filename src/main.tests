@@ -454,3 +454,41 @@ test "a last row isn't the start of a name that another entry has" with scenario
     """
   expect_report(text, files, 1, expected)
 }
+
+test "a size that only fits as blocks is impossible to judge" with scenarios {
+  text = """
+    .:
+    total 3
+    -rw-r--r-- 1 crew crew    3 Mar 14  2009 minutes.doc
+
+    """
+  minutes = "call-outs\n".repeat(300)
+  files: [(Str, [u8]); 1] = [("archive/minutes.doc", minutes)]
+  expected = """
+    {preface_for("Mar 14 09:26, or Mar 14 2009")}
+    3\tunknown\tminutes.doc\tits size only fits if the listing counts blocks; try --block-size
+    # Entries: 0 consistent, 0 changed, 0 missing, 1 impossible to judge. Other lines: 0 repeated, 0 unread.
+
+    """
+  expect_report(text, files, 3, expected)
+}
+
+test "a size has changed if another file shows that the listing counts bytes" with scenarios {
+  text = """
+    .:
+    total 8
+    -rw-r--r-- 1 crew crew    3 Mar 14  2009 minutes.doc
+    -rw-r--r-- 1 crew crew   12 Mar 14  2009 rota
+
+    """
+  minutes = "call-outs\n".repeat(300)
+  files: [(Str, [u8]); 2] = [("archive/minutes.doc", minutes), ("archive/rota", "ann and bob\n")]
+  expected = """
+    {preface_for("Mar 14 09:26, or Mar 14 2009")}
+    3\tchanged\tminutes.doc\tsize was 3, now 3,000 bytes
+    4\tconsistent\trota
+    # Entries: 1 consistent, 1 changed, 0 missing, 0 impossible to judge. Other lines: 0 repeated, 0 unread.
+
+    """
+  expect_report(text, files, 1, expected)
+}
