@@ -154,3 +154,32 @@ test "a date is judged in each language that README.md names" (seconds: u32, lan
   given = Given { zone: Zone.new_utc(), is_zone_known: true }
   expect report_on([row], present, given).map(item => item.status) == [status]
 }
+
+table Block | bytes: Int {
+  sector    | 512
+  kilobyte  | 1000
+  kibibyte  | 1024
+  megabyte  | 1_000_000
+  mebibyte  | 1 << 20
+}
+
+// A size is shifted down, so that small files are as common as large ones.
+test "an untouched file is never changed, however few there are to show the block size" (
+  files: Files,
+  shifts: [u8; 6],
+  block: Block,
+  dating: Dating,
+  city: City,
+) {
+  style = Style { notation: :bytes, dating, city }
+  sizes = List.filled_by(files.size, at => files[at].bytes >> (shifts[at] % 32))
+  listed = List.filled_by(files.size, at => Drawn {
+    ..files[at],
+    bytes: u32(Int(sizes[at]).ceil_div(block.bytes)),
+  })
+
+  present = List.filled_by(files.size, at => style.facts(sizes[at], files[at].local_seconds))
+  verdicts = style.verdicts(listed, present, Given { zone: Zone.new_utc() })
+  expect verdicts.size == files.size
+  expect verdicts.all(status => status is :consistent | :unknown)
+}
