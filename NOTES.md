@@ -46,6 +46,10 @@ Each of these can give a wrong answer today. In each, the text could also be an 
 - Without `--listed-on`, a yearless date fits any year. But it's impossible to judge if the file is
   over six months from where most such files are, or if they don't agree on a year.
 - Bare sizes are bytes, unless most of the files, and at least two entries, fit a block size instead.
+- If they're taken as bytes, none has a suffix and `--block-size` isn't given, but one of those block
+  sizes fits every regular file that was found, a size that doesn't fit as bytes is impossible to judge.
+  That reason comes before a doubt about the date, and such a file still helps to show the zone. If it
+  differs in another way it's changed, but not in size. A file listed as 0 that has grown is changed.
 - K means 1,024 and kB 1,000. If neither the suffixes nor the files show which, both are allowed.
 - A `?` stands for itself, or for a character or a byte that isn't printable ASCII. Case matters.
 - If a link's row has several arrows and its size fits the text after one of them, the others only count

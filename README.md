@@ -69,6 +69,13 @@ day such as `2009-03-14` and a name that begins like `02:04 `, or if the times h
 offset and half of the names begin like `+0100 `. Where rows break before their names, half of the
 names are enough in the first case too.
 
+## Guesses that can be wrong
+- **Block size.** Bare sizes are taken for blocks of 512, 1,000, 1,024, 1,000,000 or 1,048,576 bytes if
+  enough files show it. With too few, a size that only fits as blocks is impossible to judge, even if
+  the file really grew that much. But if one of those few has changed so that no block size fits them
+  all, or the block is another size, untouched files are called changed. Give `--block-size`, which is 1
+  for bytes.
+
 ## Damaged listings
 Remarks, pastes that overlap, and a lost start, end or heading make nothing missing or changed, though
 some rows may be impossible to judge.
@@ -131,8 +138,10 @@ for a verdict.
 - **The right place.** A consistent or changed entry has a file. That's in the present folder that its
   listed folder was matched with, and has a name that the row may stand for.
 - **Every change, and no other.** Such an entry is changed exactly if one of these differs: its kind, a
-  link's target, the permissions of anything but a link, or a file's size or date.
-  - A size differs if it's at least one last digit from the printed one.
+  link's target, the permissions of anything but a link, or a file's size or date. The exception is a
+  target on a row that may be cut off, which can be impossible to judge.
+  - A size differs if it's at least one last digit from the printed one. But if it wasn't 0, and fits a
+    block size that the listing may be in, it's no difference, and the file isn't consistent either.
   - A date differs if, in every zone that's assumed, the file's time is outside the printed day, minute
     or second, and wasn't just cut short by a copy. It also differs if `--listed-on` rules out the year.
   - A date that fits only some of the zones, or an unlikely year, is never consistent.

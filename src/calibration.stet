@@ -33,6 +33,10 @@ fn Witness.fits_size(self, units: Units) -> Bool {
   @row.size is some(size) and size.allows(units, @facts.size)
 }
 
+fn Witness.may_count_blocks(self, units: Units) -> Bool {
+  @row.size is some(size) and size.may_count_blocks(units, @facts.size)
+}
+
 // Returns the base that the listing's suffixes show, unless they show both or neither.
 pub fn written_base(listed: Listing) -> Base? {
   bases = Set.of(listed.entries.filter_map(entry => entry.row?.size?.base)).keys()
@@ -63,6 +67,16 @@ pub fn bare_unit(witnesses: [Witness]) -> Unit {
   if is_clear and weight_for(files, best) > 2 * weight_for(files, 1) { best } else { 1 }
 }
 
+// Returns a block size that fits every file, unless they all fit as bytes too.
+pub fn possible_block(witnesses: [Witness]) -> Unit? {
+  if all_files_fit(witnesses, 1) { return none }
+  block_sizes.first_where(block => all_files_fit(witnesses, block))
+}
+
+fn all_files_fit(witnesses: [Witness], bare: Unit) -> Bool {
+  witnesses.all(witness => witness.facts.kind is not :file or witness.fits_size(Units { bare }))
+}
+
 fn weight_for(witnesses: [Witness], bare: Unit) -> Int {
   witnesses.sum(witness => if witness.fits_size(Units { bare }) { witness.weight() } else { 0 })
 }
@@ -89,7 +103,7 @@ pub fn zones(witnesses: [Witness], units: Units, local: Zone) -> List<Zone>? {
   usable = witnesses.filter(witness => {
     witness.facts.kind is :file
       and witness.row.date.offset_seconds is none
-      and witness.fits_size(units)
+      and (witness.fits_size(units) or witness.may_count_blocks(units))
       and (witness.fits_in(local) or witness.fits_somewhere())
   })
 

@@ -17,6 +17,7 @@ pub data Differences {
   kind: Bool = false,
   target: Bool = false,
   size: Bool = false,
+  size_in_doubt: Bool = false,  // it only fits if the listing counts blocks
   time: Fit = :fits,
   permissions: Bool = false,
 }
@@ -48,12 +49,15 @@ pub spec fn are_differences(
   is_link = row.kind is :link
   is_file = row.kind is :file
   is_dated = is_file and not assumed.ignores_times
+  is_off = is_file
+    and row.size is some(size)
+    and not sizes.is_within_precision(size, assumed.units, facts.size)
+  may_be_blocks =
+    row.size is some(size) and sizes.fits_possible_block(size, assumed.units, facts.size)
   not found.kind
     and found.target == (is_link and not lists_target(entry, name, facts, assumed.units))
-    and found.size
-      == (is_file
-        and row.size is some(size)
-        and not sizes.is_within_precision(size, assumed.units, facts.size))
+    and found.size == (is_off and not may_be_blocks)
+    and found.size_in_doubt == (is_off and may_be_blocks)
     and (found.time is :differs)
       == (is_dated and calendar.rules_out(assumed.calendar, row.date, facts.modified))
     and (found.time is :fits)
@@ -67,8 +71,9 @@ pub spec fn are_differences(
 pub fn differences(entry: Entry, name: Str, facts: Facts, assumed: Assumptions) -> Differences {
   claim are_differences(result, entry, name, facts, assumed)
 
-  // A file's size is a change exactly when it's off by the listing's precision or more.
-  claim result.size
+  // A file's size is a change, or in doubt, exactly when it's off by the listing's precision or
+  // more.
+  claim (result.size or result.size_in_doubt)
     == (facts.kind is :file
       and entry.row is some(row)
       and row.kind is :file
@@ -86,8 +91,11 @@ pub fn differences(entry: Entry, name: Str, facts: Facts, assumed: Assumptions) 
 
   permissions = not assumed.ignores_permissions and row.permissions != facts.permissions
   if facts.kind is not :file { return Differences { permissions } }
+  is_off = row.size is some(size) and not size.allows(assumed.units, facts.size)
+  may_be_blocks = row.size is some(size) and size.may_count_blocks(assumed.units, facts.size)
   Differences {
-    size: row.size is some(size) and not size.allows(assumed.units, facts.size),
+    size: is_off and not may_be_blocks,
+    size_in_doubt: is_off and may_be_blocks,
     time: if assumed.ignores_times {
       :fits
     } else {
@@ -118,7 +126,7 @@ pub fn Differences.score(self) -> Int {
     :differs => 0
   }
 
-  32 + points(16, @target) + points(8, @size) + time + points(1, @permissions)
+  32 + points(16, @target) + points(8, @size or @size_in_doubt) + time + points(1, @permissions)
 }
 
 fn points(worth: Int, differs: Bool) -> Int {

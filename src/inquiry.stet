@@ -35,7 +35,10 @@ pub fn conclude(pasted: Paste, present: Tree, given: Given) -> Conclusion {
   // What the user has said is never overruled.
   claim result.assumed.ignores_times == given.ignores_times
   claim result.assumed.ignores_permissions == given.ignores_permissions
-  claim if given.block_size is some(unit) { result.assumed.units.bare == unit }
+  claim if given.block_size is some(unit) {
+    result.assumed.units.bare == unit and result.assumed.units.possible_block is none
+  }
+
   claim if given.is_zone_known { result.assumed.calendar.zones == [given.zone] }
   claim match given.listed_on {
     some(date) =>
@@ -55,9 +58,12 @@ pub fn conclude(pasted: Paste, present: Tree, given: Given) -> Conclusion {
 
   findings = compare.compare(listed, present, index, first)
   witnesses = calibration.witnesses(listed, present, findings)
+  bare = given.block_size else calibration.bare_unit(witnesses)
+  may_count_blocks = bare == 1 and given.block_size is none and not listed.has_suffixes()
   units = Units {
-    bare: given.block_size else calibration.bare_unit(witnesses),
+    bare,
     base: first.units.base else calibration.base(witnesses),
+    possible_block: if may_count_blocks { calibration.possible_block(witnesses) } else { none },
   }
 
   keeps_zone = given.is_zone_known or given.ignores_times

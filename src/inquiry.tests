@@ -1,5 +1,5 @@
 import time
-import ./samples { a_file, a_folder, at, file, tree_of }
+import ./samples { a_file, a_folder, at, file, folder, report_on, tree_of }
 import ./tree { Facts }
 
 fn in_utc() -> Given { Given { zone: Zone.new_utc() } }
@@ -29,8 +29,10 @@ test "bare numbers count blocks if the files bear that out" {
 }
 
 test "a file or two that grew don't change the unit" {
-  expect conclude_sizes([("5", 5000)]).summary() == "c"
-  expect conclude_sizes([("1", 2), ("1", 3)]).summary() == "cc"
+  one = conclude_sizes([("5", 5000)])
+  two = conclude_sizes([("1", 2), ("1", 3)])
+  expect (one.assumed.units.bare, one.summary()) == (1, "?")
+  expect (two.assumed.units.bare, two.summary()) == (1, "??")
   expect conclude_sizes([("5", 5000), ("6", 6000), ("7", 7), ("8", 8)]).summary() == "cc=="
   expect conclude_sizes([("5", 5000)], Given { ..in_utc(), block_size: 1024 }).summary() == "="
 }
@@ -101,4 +103,41 @@ test "a file from another year than the rest is in doubt, unless the listing's d
 
 test "a lone file that fits a block size isn't changed" {
   expect conclude_sizes([("4883", 5_000_000)]).summary() == "?"
+}
+
+test "a size is only in doubt if one block size fits every file that was found" {
+  expect conclude_sizes([("5", 9000)]).summary() == "c"
+  expect conclude_sizes([("5", 5000), ("10", 5000), ("7", 7)]).summary() == "cc="
+  expect conclude_sizes([("1", 900), ("1", 1), ("0", 0)]).summary() == "?=="
+  expect conclude_sizes([("5", 5000)], Given { ..in_utc(), block_size: 1 }).summary() == "c"
+}
+
+test "a file that was listed as 0 and has grown is changed" {
+  expect conclude_sizes([("0", 1)]).summary() == "c"
+  expect conclude_sizes([("0", 1), ("5", 5000)]).summary() == "c?"
+}
+
+test "a suffix rules out blocks, even on a missing file, but a folder's size doesn't" {
+  present = tree_of([("f", a_file(5000)), ("d", a_folder())])
+  (other, summary) =
+    each(("-rw-r--r-- 1 ann 2K Mar 14  2009 gone", "cm"), (file("gone"), "?m"), (folder("d"), "?="))
+  expect conclude(Paste { lines: [file("f"), other] }, present, in_utc()).summary() == summary
+}
+
+test "a size that's in doubt comes before a doubt about the date, and isn't given as a change" {
+  present = tree_of([("f", a_file(5000))])
+  (row, status, note) = each(
+    (
+      "-rw-r--r-- 1 ann 5 Mar 14 10:26 f",
+      "unknown",
+      "its size only fits if the listing counts blocks; try --block-size",
+    ),
+    ("-rw------- 1 ann 5 Mar 14 09:26 f", "changed", "permissions were 600, now 644"),
+    (
+      "-rw-r--r-- 1 ann 5 Mar 14  2001 f",
+      "changed",
+      "date was Mar 14 2001, now 2009-03-14 09:26:53",
+    ),
+  )
+  expect report_on([row], present).map(item => item.text()) == ["1\t{status}\tf\t{note}"]
 }

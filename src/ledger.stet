@@ -19,6 +19,7 @@ pub type Doubt =
   | contested(files: List<Size>)  // other entries fit these just as well
   | listed_twice(line: Int)
   | cut_off
+  | block_size
   | time_zone
   | year
 
@@ -82,6 +83,7 @@ pub fn verdict_for(found: Differences) -> Verdict {
   claim (result is :consistent) == (found == Differences {})
 
   if found.is_change() { return :changed(found) }
+  if found.size_in_doubt { return :unknown(:block_size) }
   match found.time {
     :zone_in_doubt => :unknown(:time_zone)
     :year_in_doubt => :unknown(:year)

@@ -424,6 +424,10 @@ fn Outline.open(edit self, line: Int, heading: Heading, depth: Size) -> Role {
   :heading
 }
 
+pub fn Listing.has_suffixes(self) -> Bool {
+  @entries.any(entry => entry.row?.size?.power is not none)
+}
+
 // Returns the entry's path below the top, by the likeliest reading of each name.
 pub fn Listing.path(self, index: Size) -> Text {
   var parts = List<Str>(), place = Place.inside(index)

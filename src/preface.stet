@@ -10,11 +10,10 @@ import ./sizes { Units }
 pub fn lines(listed: Listing, assumed: Assumptions) -> List<Text> {
   layout = listed.layout else return ["# No line looks like a row of ls -l."]
   top = if listed.top.is_empty() { "." } else { report.escape(listed.top.join("/")) }
-  has_suffixes = listed.entries.any(entry => entry.row?.size?.power is not none)
   var found: List<Text> = [
     "# Top folder: {top}",
     "# Columns: {columns(layout)}",
-    "# Sizes: {describe_units(assumed.units, has_suffixes)}",
+    "# Sizes: {describe_units(assumed.units, listed.has_suffixes())}",
     "# Dates: like {layout.style.example}",
   ]
   if assumed.ignores_times { return found }

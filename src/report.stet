@@ -201,6 +201,7 @@ fn Results.doubt(self, doubt: Doubt) -> Text {
     :contested(files) => "could be {@alternatives(files)}, but so could another entry"
     :listed_twice(line) => "line {line} lists the same name"
     :cut_off => "the listing may be cut off inside this line"
+    :block_size => "its size only fits if the listing counts blocks; try --block-size"
     :time_zone => "its date only fits if the listing is from another time zone; try --zone"
     :year => "its date fits, but in another year than others that have none; try --listed-on"
   }

@@ -1,4 +1,5 @@
 // What has to be true of every verdict. Only claims use this module.
+import ./calendar { Fit }
 import ./details { Assumptions, Differences }
 import ./ledger { Doubt, Finding, Verdict }
 import ./listing { Entry, Listing, Place }
@@ -138,6 +139,19 @@ pub spec fn is_verdict_on(
 
   node = present.nodes.get(file) else return false
   facts = node.facts else return verdict is :unknown(:unreadable(named)) and named == file
+  if verdict is :unknown(:block_size) {
+    return any time: Fit {
+      time is not :differs
+        and details.are_differences(
+          Differences { size_in_doubt: true, time },
+          entry,
+          node.name,
+          facts,
+          assumed,
+        )
+    }
+  }
+
   found: Differences = match verdict {
     :consistent => Differences {}
     :changed(differences) => differences

@@ -22,8 +22,9 @@ pub data Printed {
 
 // How a whole listing counts.
 pub data Units {
-  bare: Unit = 1,      // the bytes in one unit of a number that has no suffix
-  base: Base? = none,  // none if it could be either
+  bare: Unit = 1,                // the bytes in one unit of a number that has no suffix
+  base: Base? = none,            // none if it could be either
+  possible_block: Unit? = none,  // what `bare` may really be, though too few files show it
 }
 
 const number_bytes = ascii_set("0123456789.,'")
@@ -96,6 +97,10 @@ pub spec fn is_within_precision(size: Printed, units: Units, bytes: Int) -> Bool
     or (known != :binary and is_within_a_step(size, unit_of(:decimal, power), bytes))
 }
 
+pub spec fn fits_possible_block(size: Printed, units: Units, bytes: Int) -> Bool {
+  size.steps != 0 and units.possible_block is some(block) and is_within_a_step(size, block, bytes)
+}
+
 // Returns true if `bytes` is less than one step from the printed size. GNU rounds up, BSD to the
 // nearest and some others down, and this range covers them all.
 fn Printed.allows_in(self, unit: Unit, bytes: Int) -> Bool {
@@ -119,4 +124,12 @@ pub fn Printed.allows(self, units: Units, bytes: Int) -> Bool {
     none =>
       @allows_in(unit_of(:binary, power), bytes) or @allows_in(unit_of(:decimal, power), bytes)
   }
+}
+
+// Returns true if the size would fit if the listing counted its possible block. A file that was
+// listed as 0 was empty, whatever the unit.
+pub fn Printed.may_count_blocks(self, units: Units, bytes: Int) -> Bool {
+  claim result == fits_possible_block(self, units, bytes)
+
+  @steps > 0 and units.possible_block is some(block) and @allows_in(block, bytes)
 }

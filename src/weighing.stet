@@ -107,7 +107,7 @@ fn Evidence.may_be_only_a_piece(
   readings = @listed.entries[entry].readings
   readings.any(reading => reading.is_joined)
     and @differences(entry, exact) is some(found)
-    and found.is_change()
+    and (found.is_change() or found.size_in_doubt)
     and @find(folder, entry, :loosely, file => file != exact and is_free(file)).any(file => {
       readings.any(
         reading => reading.is_joined
@@ -197,5 +197,11 @@ fn Evidence.worth(self, entry: Size, file: Size, depth: Int) -> Int {
   found = @differences(entry, file) else return 1
   if found.kind { return 1 }
   if @listed.entries[entry].is_folder() { return 2 + @support(entry, file, depth) }
-  if found.size or found.target { 2 } else if found.time is :differs { 4 } else { 6 }
+  if found.size or found.size_in_doubt or found.target {
+    2
+  } else if found.time is :differs {
+    4
+  } else {
+    6
+  }
 }
