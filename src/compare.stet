@@ -74,10 +74,13 @@ fn Tally.cut_off_entry(self, evidence: Evidence) -> Size? {
 
 // Takes back a verdict that the rest of the entry's row could have changed.
 fn doubt_cut_off(edit findings: [Finding], evidence: Evidence, entry: Size) {
-  require evidence.listed.entries.all(other => other.place != :inside(entry))
   proved require evidence.listed.entries.get(entry)?.unfinished is not none
   proved require are_sound(findings, evidence)
   claim are_sound(findings, evidence)
+
+  if evidence.listed.entries.any(other => other.place == :inside(entry)) {
+    panic("nothing is listed after the last line")
+  }
 
   verdict = findings[entry].verdict
   if verdict is :missing(:not_found) or verdict == :changed(Differences { target: true }) {
