@@ -27,7 +27,14 @@ pub data Given {
 
 pub data Conclusion { listed: Listing, assumed: Assumptions, findings: List<Finding> }
 
-pub fn conclude(pasted: Paste, present: Tree, given: Given) -> Conclusion {
+// `first_reading` takes the folder that holds all of the listing for its top.
+pub fn conclude(
+  pasted: Paste,
+  take first_reading: Listing,
+  present: Tree,
+  given: Given,
+) -> Conclusion {
+  proved require listing.is_read_from(first_reading, pasted.lines)
   claim listing.is_read_from(result.listed, pasted.lines)
   claim rules.are_justified(result.findings, result.listed, present, result.assumed)
   claim rules.overlook_nothing(result.findings, result.listed, present, result.assumed.units)
@@ -47,7 +54,8 @@ pub fn conclude(pasted: Paste, present: Tree, given: Given) -> Conclusion {
   }
 
   index = Index.new(present)
-  listed = read_listing(pasted, present, index, Units { bare: given.block_size else 1 })
+  listed =
+    with_real_top(pasted, first_reading, present, index, Units { bare: given.block_size else 1 })
   given_recent: Recent? = given.listed_on.map(date => Recent.known(date.start_of_day().seconds()))
   first = Assumptions {
     units: Units { bare: given.block_size else 1, base: calibration.written_base(listed) },
@@ -79,10 +87,16 @@ pub fn conclude(pasted: Paste, present: Tree, given: Given) -> Conclusion {
 }
 
 // Reads the listing again if TREE turns out to be above the folder that holds all of it.
-fn read_listing(pasted: Paste, present: Tree, index: Index, units: Units) -> Listing {
+fn with_real_top(
+  pasted: Paste,
+  take listed: Listing,
+  present: Tree,
+  index: Index,
+  units: Units,
+) -> Listing {
+  proved require listing.is_read_from(listed, pasted.lines)
   claim listing.is_read_from(result, pasted.lines)
 
-  listed = listing.read(pasted.lines, pasted.may_be_cut_off)
   depth = top.depth(listed, present, index, units)
   if depth == listed.top.size { return listed }
   drop(listed)

@@ -4,11 +4,15 @@ import ./tree { Facts }
 
 fn in_utc() -> Given { Given { zone: Zone.new_utc() } }
 
+fn conclude_lines(lines: List<Text>, present: Tree, given: Given) -> Conclusion {
+  conclude(Paste { lines }, listing.read(lines), present, given)
+}
+
 // Each file has the size that was listed, and its size now.
 fn conclude_sizes(files: List<(Text, Int)>, given: Given = in_utc()) -> Conclusion {
   lines = List.filled_by(files.size, at => "-rw-r--r-- 1 ann {files[at].0} Mar 14  2009 f{at}")
   present = tree_of(List.filled_by(files.size, at => ("f{at}", a_file(files[at].1))))
-  conclude(Paste { lines }, present, given)
+  conclude_lines(lines, present, given)
 }
 
 fn Conclusion.summary(self) -> Text {
@@ -44,7 +48,7 @@ test "folders from a disk that counts their entries don't change the unit" {
     files.push(("d{at}", a_folder()))
   }
 
-  expect conclude(Paste { lines }, tree_of(files), in_utc()).assumed.units.bare == 1
+  expect conclude_lines(lines, tree_of(files), in_utc()).assumed.units.bare == 1
 }
 
 test "the base comes from a suffix, or else from the files" {
@@ -69,7 +73,7 @@ fn judge_dates(files: List<(Text, Text)>, given: Given = in_utc()) -> Text {
     ("f{index}", Facts { ..a_file(), modified: at("{files[index].1}:30Z") })
   }))
 
-  conclude(Paste { lines }, present, given).summary()
+  conclude_lines(lines, present, given).summary()
 }
 
 test "another zone is assumed if it explains several dates, through a change of its clocks" {
@@ -121,7 +125,7 @@ test "a suffix rules out blocks, even on a missing file, but a folder's size doe
   present = tree_of([("f", a_file(5000)), ("d", a_folder())])
   (other, summary) =
     each(("-rw-r--r-- 1 ann 2K Mar 14  2009 gone", "cm"), (file("gone"), "?m"), (folder("d"), "?="))
-  expect conclude(Paste { lines: [file("f"), other] }, present, in_utc()).summary() == summary
+  expect conclude_lines([file("f"), other], present, in_utc()).summary() == summary
 }
 
 test "a size that's in doubt comes before a doubt about the date, and isn't given as a change" {

@@ -66,8 +66,11 @@ fn run(options: Options) -> u8 {
 
   pasted = paste.read(io.reader_or_stdin(options.listing.path()).read_all())
   if pasted.lines.all(line => line.is_blank()) { fail Trouble { message: "the listing is empty" } }
+
+  // The listing is read first, since that needs the most memory.
+  first_reading = listing.read(pasted.lines, pasted.may_be_cut_off)
   present = tree.read(options.tree.path())
-  Conclusion { listed, assumed, findings } = inquiry.conclude(pasted, present, given)
+  Conclusion { listed, assumed, findings } = inquiry.conclude(pasted, first_reading, present, given)
   publish(Results { lines: pasted.lines, listed, present, assumed, findings }, options.quiet)
 }
 

@@ -4,6 +4,7 @@ import system { FileTime }
 import time
 import zone { Zone }
 import ./inquiry { Conclusion, Given }
+import ./listing
 import ./paste { Paste }
 import ./report { Item, Results }
 import ./tree { Facts, Node, Tree }
@@ -53,8 +54,9 @@ pub fn report_on_saved(contents: [u8], present: Tree) -> List<Item> {
 }
 
 fn report_on_paste(pasted: Paste, present: Tree, given: Given?) -> List<Item> {
+  first_reading = listing.read(pasted.lines, pasted.may_be_cut_off)
   Conclusion { listed, assumed, findings } =
-    inquiry.conclude(pasted, present, given else Given { zone: Zone.new_utc() })
+    inquiry.conclude(pasted, first_reading, present, given else Given { zone: Zone.new_utc() })
   Results { lines: pasted.lines, listed, present, assumed, findings }.items()
 }
 
