@@ -1,6 +1,7 @@
 #!/bin/sh
-# Runs a listing of 100,000 files, a folder of 2,000 names that were all printed alike, a tree that's
-# deeper than a path can be long, and input that isn't a listing. The first and third are wrapped too.
+# Runs a listing of 100,000 files, also from a folder above, a folder of 2,000 names that were all
+# printed alike, a tree that's deeper than a path can be long, and input that isn't a listing. The first
+# and third are wrapped too.
 set -eu
 export TZ=UTC LC_ALL=C
 
@@ -25,6 +26,9 @@ TZ=Asia/Kolkata ls -lR old > listing
 rm -r old/7
 echo more > old/8/8
 check 1 '99098 consistent, 1 changed, 1001 missing, 0 impossible'
+mkdir above && mv old above/inner && mv above old
+ls -lR old/inner > listing
+check 0 '99100 consistent, 0 changed, 0 missing, 0 impossible'
 
 rm -r old && mkdir old
 for number in $(seq 1000 2999); do
