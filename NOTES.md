@@ -1,36 +1,21 @@
 # Notes
 
 ## Open questions about the spec
-Each of these can give a wrong answer today. In each, the text could also be an honest listing.
-3. **Should rows be trusted after a gap that leaves no trace?** If a heading and its total are both
-   lost, the rows go to the folder before, and are called missing. So do the first rows of a cut-off
-   `ls -lR *`. The alternative is to doubt any row that's out of alphabetical order.
-4. **Should a row that's repeated exactly count as a doubt?** Two files whose names differed only in
-   spaces that an editor removed, with the same size and date, are one entry and a repeat. The loss of
-   one then exits with 0. The alternative is to exit with 3 for any repeat.
-5. **Should the files outvote this machine's zone?** If a copy moved most times by an hour, those are
-   called consistent and the untouched ones changed. The alternative is to call both impossible to
-   judge until `--zone` is given.
-6. **Is one file enough to show a block size?** A listing in blocks with a single file calls it changed.
-   The alternative would miss a lone file that really grew about a thousandfold.
-7. **May the tree settle where a date ends?** README.md's two cases of names like `02:04 a` and
-   `+0100 a` are called missing. The alternative is to compare both readings, or an option for the style.
-8. **May a remark that's laid out as a heading be doubted?** In a listing of a named folder, `Page 2:`
-   between a blank line and a total is taken for a second folder, and nearly everything is called
-   missing. The alternative is to refuse listings of several folders, such as `ls -lR a b`.
-9. **Are README.md's limits on wrapping acceptable?** A name in eight or more pieces with mixed breaks,
-   or with a piece that reads as a row, is called missing. The alternative is to call any wrapped name
-   that isn't found impossible to judge, which would hide real losses.
+1. **May a folder that can't be read win the search for the top?** By a plain count it has no names and
+   loses, and what's listed in it is called missing. That breaks rule 5, so today it wins unless some
+   folder that can be read has every name. The cost is that the whole listing is then impossible to judge.
 
 ## Rules that must always hold
 1. A difference smaller than the listing's precision is never reported as a change.
-2. One present file never accounts for two listed paths.
+2. One present file never accounts for two listed paths, wherever the top turns out to be.
 3. Every input line is either interpreted or reported with its line number.
 4. Every entry gets exactly one verdict: consistent, changed, missing or impossible to judge.
 5. Nothing is called missing because the program couldn't look, or couldn't tell where to look.
 6. The surviving tree and the listing are never modified.
 7. Wrapping the listing of an untouched archive makes nothing missing or changed, within the limits
    that README.md gives.
+8. Losing the start of an untouched archive's listing, or cutting it off inside its last row, makes
+   nothing missing or changed, within the limits that README.md gives.
 
 ## Other rules
 - A listing is the output of `ls -lR`, from GNU, BSD or BusyBox.
@@ -46,10 +31,10 @@ Each of these can give a wrong answer today. In each, the text could also be an 
 - Without `--listed-on`, a yearless date fits any year. But it's impossible to judge if the file is
   over six months from where most such files are, or if they don't agree on a year.
 - Bare sizes are bytes, unless most of the files, and at least two entries, fit a block size instead.
-- If they're taken as bytes, none has a suffix and `--block-size` isn't given, but one of those block
-  sizes fits every regular file that was found, a size that doesn't fit as bytes is impossible to judge.
-  That reason comes before a doubt about the date, and such a file still helps to show the zone. If it
-  differs in another way it's changed, but not in size. A file listed as 0 that has grown is changed.
+- If they're taken as bytes, none has a suffix and `--block-size` isn't given, but one of README.md's
+  block sizes fits every regular file that was found, a size that doesn't fit as bytes is impossible to
+  judge. That reason comes before a doubt about the date, and such a file still helps to show the zone.
+  If it differs in another way it's changed, but not in size. A file listed as 0 that has grown is changed.
 - K means 1,024 and kB 1,000. If neither the suffixes nor the files show which, both are allowed.
 - A `?` stands for itself, or for a character or a byte that isn't printable ASCII. Case matters.
 - If a link's row has several arrows and its size fits the text after one of them, the others only count

@@ -64,17 +64,21 @@ or else with 0. It exits with 2 if it can't run.
   for characters, in Windows-1252 or garbled from it, with composed or separate accents, with their
   spaces trimmed or run together, with a terminal's blanks after them, or broken across lines.
 
-Names can be taken for the end of the date, and then called missing, in two cases: if every row has a
-day such as `2009-03-14` and a name that begins like `02:04 `, or if the times have seconds but no
-offset and half of the names begin like `+0100 `. Where rows break before their names, half of the
-names are enough in the first case too.
-
 ## Guesses that can be wrong
-- **Block size.** Bare sizes are taken for blocks of 512, 1,000, 1,024, 1,000,000 or 1,048,576 bytes if
-  enough files show it. With too few, a size that only fits as blocks is impossible to judge, even if
-  the file really grew that much. But if one of those few has changed so that no block size fits them
-  all, or the block is another size, untouched files are called changed. Give `--block-size`, which is 1
-  for bytes.
+- **The block size.** Bare sizes are taken for blocks of 512, 1,000, 1,024, 1,000,000 or 1,048,576 bytes
+  if enough files show it. If too few do, but one of those fits every file that was found, a size that
+  only fits as blocks is impossible to judge, even if the file really grew that much. If one of the few
+  has changed so that none fits them all, or the block is another size, untouched files are called
+  changed, and a link with several arrows can be called missing. Give `--block-size`, with 1 for bytes.
+- **The zone.** If a copy moved half or more of the times by an hour, those files can be called
+  consistent, and the untouched ones changed. Give `--zone`.
+- **Where the date ends.** Names can be taken for the end of the date, and then called missing, in two
+  cases: if every row has a day such as `2009-03-14` and a name that begins like `02:04 `, or if the times
+  have seconds but no offset and half of the names begin like `+0100 `. Where rows break before their
+  names, half of the names are enough in the first case too. Put those names in double quotes.
+- **Repeats.** If two files had the same size and date, and names that differed only in spaces that an
+  editor removed, they're one entry and a `repeated` line. The loss of one then goes unnoticed, and the
+  exit code can be 0. Check by hand any repeat that you can't explain.
 
 ## Damaged listings
 Remarks, pastes that overlap, and a lost start, end or heading make nothing missing or changed, though
@@ -85,7 +89,7 @@ some rows may be impossible to judge.
   its target, if it could be the start of the row of a file that no other entry has. If you know that
   it's whole, add the line break.
 
-These leave too little trace, and can make files look missing or changed:
+These leave too little trace, and can make files look missing or changed. Make any edits in a copy.
 - The start is lost, and no heading is left. Give the rows' own folder as TREE.
 - The start or BSD's first heading is lost, the headings that are left are inside one folder, and the
   search for it goes wrong. That happens if TREE or a shorter ending has as many of its names, if it
@@ -95,11 +99,13 @@ These leave too little trace, and can make files look missing or changed:
 - The end is cut off, and what's left of the name may stand for the whole name of another file, as `log`
   from `log.txt` does if `log` hadn't been listed yet. Or the cut is in the date of the only row, or in a
   later piece of a wrapped one. Remove that row.
-- A heading is lost along with its total, or the start of
-  `ls -lR *` is lost.
-- A remark that ends in a colon stands just where a heading would, between a blank line and a total.
+- A heading is lost along with its total, so that its rows go to the folder before, or the start of
+  `ls -lR *` is lost, so that its first rows go to the top. Put back the heading, with a blank line before
+  it and `total 0` after it, or remove those rows.
+- A remark that ends in a colon stands just where a heading would, between a blank line and a total. In
+  a listing of a named folder it's taken for a second one, and nearly everything is missing. Remove it.
 - An overlap isn't an exact copy, or its headings all have a `?` and their rows are lost or among unread
-  lines.
+  lines. Remove the second copy.
 
 ## Wrapped listings
 Mail and editors wrap long lines, inside words or at spaces, which they may trim.
@@ -121,15 +127,18 @@ Wrapping the listing of an untouched archive makes nothing missing or changed, w
 - A name in over seven pieces is only found if all or none of its breaks are at trimmed spaces. Only
   about 2,000 bytes of later pieces are used.
 
+Outside these limits a name can be called missing. Join its pieces by hand.
+
 ## Speed
-500,000 entries take about 3 s and 600 MB, or 4 s and 800 MB if they're wrapped.
+500,000 entries take about 3 s and 600 MB, or 4 s and 800 MB if they're wrapped. If their top is found
+below TREE, the listing is read twice, which takes about half as long again.
 
 Names that were all printed alike are compared in pairs, so 10,000 of them in one folder take 2 s, and
 30 such folders of 30 such folders take 10 s. If their sizes and dates are alike too, memory grows with
 the pairs: 170 MB for 3,000.
 
 ## How sure it is
-The proofs start from the rows as they were read, the tree as it was read, and the units, zones and
+The proofs start from the rows as they were read, the tree as it was read, and the top, units, zones and
 years that were settled on. They cover every run that prints its report. `src/rules.stet` has the rules
 for a verdict.
 
@@ -138,10 +147,10 @@ for a verdict.
 - **The right place.** A consistent or changed entry has a file. That's in the present folder that its
   listed folder was matched with, and has a name that the row may stand for.
 - **Every change, and no other.** Such an entry is changed exactly if one of these differs: its kind, a
-  link's target, the permissions of anything but a link, or a file's size or date. The exception is a
-  target on a row that may be cut off, which can be impossible to judge.
-  - A size differs if it's at least one last digit from the printed one. But if it wasn't 0, and fits a
-    block size that the listing may be in, it's no difference, and the file isn't consistent either.
+  link's target, the permissions of anything but a link, or a file's size or date. But a link whose
+  target differs can be impossible to judge if its row may be cut off.
+  - A size differs if it's at least one last digit from the printed one. But if it wasn't 0, and fits the
+    block size that too few files showed, it's no difference, and the file isn't consistent either.
   - A date differs if, in every zone that's assumed, the file's time is outside the printed day, minute
     or second, and wasn't just cut short by a copy. It also differs if `--listed-on` rules out the year.
   - A date that fits only some of the zones, or an unlikely year, is never consistent.
@@ -167,8 +176,9 @@ for a verdict.
 - Splitting the listing into lines, reading its rows, and all that's said of damaged and wrapped ones.
 - Which lines that end in a colon are headings, which folder each names, and whether two rows that
   are the same stand for one file.
-- Which folder of the listing TREE stands for.
-- Working out the units, zone and years, and the offset from UTC that applies to each file.
+- Which folder of the listing TREE stands for, which row may be cut off, and what it could be the start of.
+- Working out the units, any block size that too few files show, the zone and the years, and the offset
+  from UTC that applies to each file.
 - Which spellings may stand for a name or a target. The proofs use the program's own test for that.
 - Choosing among several files that fit, and that an entry is only in doubt when it has to be. That
   includes the doubt over a folder that may really be an unreadable one.
