@@ -94,7 +94,8 @@ These leave too little trace, and can make files look missing or changed. Make a
 - The start or BSD's first heading is lost, the headings that are left are inside one folder, and the
   search for it goes wrong. That happens if TREE or a shorter ending has as many of its names, if it
   holds a folder with the same name as the first on the way to it, as `photos/photos` does, or if it's
-  gone or behind a link. Give that folder as TREE. `# Top folder` shows what TREE was taken for.
+  behind a link. Give that folder as TREE. `# Top folder` shows what TREE was taken for. If the folder
+  is gone, TREE is taken for it, so the missing paths start inside it.
 - The end is cut off inside a row, and a line break was added after it. Remove the line break.
 - The end is cut off, and what's left of the name may stand for the whole name of another file, as `log`
   from `log.txt` does if `log` hadn't been listed yet. Or the cut is in the date of the only row, or in a
