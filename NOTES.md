@@ -1,13 +1,12 @@
 # Notes
 
 ## Open questions about the spec
-1. **May a folder that can't be read win the search for the top?** By a plain count it has no names and
-   loses, and what's listed in it is called missing. That breaks rule 5, so today it wins unless some
-   folder that can be read has every name. The cost is that the whole listing is then impossible to judge.
+1. **How is a tie worded if an entry has several places, and another entry claims one of them too?**
+   Today its reason ends in `but so could another entry`, whenever any of its places is claimed.
 
 ## Rules that must always hold
 1. A difference smaller than the listing's precision is never reported as a change.
-2. One present file never accounts for two listed paths, wherever the top turns out to be.
+2. One present file never accounts for two listed paths, moved or not, wherever the top turns out to be.
 3. Every input line is either interpreted or reported with its line number.
 4. Every entry gets exactly one verdict: consistent, changed, missing or impossible to judge.
 5. Nothing is called missing because the program couldn't look, or couldn't tell where to look.
@@ -16,6 +15,8 @@
    that README.md gives.
 8. Losing the start of an untouched archive's listing, or cutting it off inside its last row, makes
    nothing missing or changed, within the limits that README.md gives.
+9. `--moves` never alters the verdict, path or reason of an entry that wasn't missing without it.
+10. Nothing that accounts for an entry is ever called unlisted.
 
 ## Other rules
 - A listing is the output of `ls -lR`, from GNU, BSD or BusyBox.
@@ -24,7 +25,6 @@
 - A present file is one name in one folder, so two hard links can account for two listed paths.
 - A file's kind, size, date and permissions are compared, a link's kind and target, and anything
   else's kind and permissions. Owners, link counts and device numbers aren't.
-- A present file that the listing doesn't mention isn't reported, so a renamed file is missing.
 - A time that a copy cut to whole seconds, microseconds or 100 ns still matches a finer one.
 - Without `--zone`, the machine's zone is used unless another explains more dates. If it explains only
   one or two more, the dates that fit just one of the zones are impossible to judge.
@@ -87,3 +87,40 @@
 - Two spaces after an ISO day end the date, even before a name like `02:04 a`, if other rows plainly
   have a day alone or are like `03-14 09:26`.
 - An empty listing is an error.
+
+### What's spare
+- `--moves` and `--unlisted` start from the verdicts, top, units, zones and years that a run without them has.
+- A present name is spare unless it accounts for an entry, or it or a folder above it could be an entry
+  that's impossible to judge.
+- A row whose heading is lost could be its name in any folder. A row with a slash could be that path, or
+  any ending of it, from its own folder. A row that may be in a folder that can't be read in full could
+  be whatever has its listed path.
+
+### `--moves`
+- Only regular files not listed as 0 are evidence. One fits a spare regular file if its size, and its date
+  unless times are ignored, agree beyond doubt. Permissions and exact spellings settle no tie.
+- Folders come first. A missing folder's score at a spare folder is how many missing files listed below
+  it, at any depth, fit at the same relative path there, under a name they may stand for. It must be over
+  half of all the evidence listed below it.
+- The highest score is settled first, and the rest are scored on what's left. A tie goes to the shallower
+  spare folder, then to one with the listed name. If that leaves a tie, a folder is settled before those
+  listed inside it.
+- A moved folder's contents are judged in it as usual, among what's spare. Those not found keep their
+  listed paths, and are looked for too.
+- Then each file of evidence that's still missing has moved if it fits a spare file whose name it may
+  stand for.
+- An entry is impossible to judge if it has several equally good places, or another entry has as good a
+  claim to its place. Its reason names them by whole paths, in byte order. Such a folder's missing
+  contents get `its folder couldn't be identified`.
+- A file of evidence that's still missing gets a hint if exactly one spare regular file fits it under
+  another name, or else exactly one has its name. If several entries would get the same hint, none does.
+  The hinted file stays spare.
+- A moved entry is changed, at its present path. `moved from` comes before its other differences, and
+  takes the place of `listed as`. What merely moved along with its folder is consistent.
+
+### `--unlisted`
+- What's still spare comes after the numbered lines, in byte order of path. `# Unlisted` counts every
+  spare name, and comes just before `# Entries`.
+- A folder with only spare things inside is one line, which counts them at every depth.
+- A folder that can't be read, or a name that can't be examined, has the reason `can't be read`, and the
+  folders above it aren't collapsed.
