@@ -25,6 +25,8 @@ pub data Entry {
 
 pub fn Entry.name(self) -> Str { @readings[0].name }
 
+pub fn Entry.names(self) -> List<Text> { @readings.map(reading => reading.name) }
+
 pub fn Entry.kind(self) -> FileKind { @row?.kind else :folder }
 
 pub fn Entry.is_folder(self) -> Bool { @kind() is :folder }

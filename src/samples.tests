@@ -53,10 +53,13 @@ pub fn report_on_saved(contents: [u8], present: Tree) -> List<Item> {
   report_on_paste(paste.read(contents), present, none)
 }
 
-fn report_on_paste(pasted: Paste, present: Tree, given: Given?) -> List<Item> {
+pub fn conclude(pasted: Paste, present: Tree, given: Given? = none) -> Conclusion {
   first_reading = listing.read(pasted.lines, pasted.may_be_cut_off)
-  Conclusion { listed, assumed, findings } =
-    inquiry.conclude(pasted, first_reading, present, given else Given { zone: Zone.new_utc() })
+  inquiry.conclude(pasted, first_reading, present, given else Given { zone: Zone.new_utc() })
+}
+
+fn report_on_paste(pasted: Paste, present: Tree, given: Given?) -> List<Item> {
+  Conclusion { listed, assumed, findings } = conclude(pasted, present, given)
   Results { lines: pasted.lines, listed, present, assumed, findings }.items()
 }
 

@@ -79,6 +79,13 @@ pub fn Tree.blind_spots(self) -> Map<Size, Size> {
   spots
 }
 
+// Returns the nodes that are directly in each node.
+pub fn Tree.children(self) -> List<List<Size>> {
+  var children = List.filled(@nodes.size, List<Size>())
+  for at in 1..@nodes.size { children[@nodes[at].parent].push(at) }
+  children
+}
+
 pub fn Tree.path(self, node: Size) -> Text {
   var parts = List<Str>(), at = node
   while at != top {
