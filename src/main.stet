@@ -11,7 +11,9 @@ import ./preface
 import ./report { Item, Results }
 import ./rules
 import ./sizes
+import ./spare { Spare }
 import ./tree
+import ./unlisted
 
 // The tree and the listing are never modified.
 claim never uses files except [files.read]
@@ -22,6 +24,7 @@ data Options {
   listing: cli.FileOrDash,   // the saved listing, or - for standard input
   tree: cli.File,            // the folder that was listed
   quiet: Bool,               // leave out the consistent entries
+  unlisted: Bool,            // show what the listing doesn't mention
   zone: Text?,               // the listing's time zone, such as Europe/Paris
   listed_on: time.Date?,     // the day that the listing was made, such as 2009-03-14
   block_size: sizes.Unit?,   // the bytes in one unit of a size that has no suffix
@@ -71,7 +74,12 @@ fn run(options: Options) -> u8 {
   first_reading = listing.read(pasted.lines, pasted.may_be_cut_off)
   present = tree.read(options.tree.path())
   Conclusion { listed, assumed, findings } = inquiry.conclude(pasted, first_reading, present, given)
-  publish(Results { lines: pasted.lines, listed, present, assumed, findings }, options.quiet)
+  var results = Results { lines: pasted.lines, listed, present, assumed, findings }
+  if options.unlisted {
+    results.extras = unlisted.find(present, Spare.new(listed, present, findings))
+  }
+
+  publish(results, options.quiet)
 }
 
 // Prints the report, and returns the exit code.
@@ -89,12 +97,14 @@ fn publish(results: Results, quiet: Bool) -> u8 {
     io.printed()
       == as_printed(preface.lines(results.listed, results.assumed))
         + items_as_printed(results.items(), quiet)
+        + as_printed(results.unlisted_lines())
         + as_printed([report.totals(results.items())])
   }
 
   items = results.items()
   print_lines(preface.lines(results.listed, results.assumed))
   print_items(items, quiet)
+  print_lines(results.unlisted_lines())
   print_lines([report.totals(items)])
   report.exit_code(items)
 }

@@ -8,6 +8,7 @@ import ./listing { Entry, Listing }
 import ./rows { Row }
 import ./spelling
 import ./tree { Facts, Tree }
+import ./unlisted { Extra }
 
 // How many of the files that an entry could be are named.
 const max_named_files = 3
@@ -30,6 +31,7 @@ pub data Results {
   present: read Tree,
   assumed: read Assumptions,
   findings: [Finding],
+  extras: List<Extra>? = none,  // what's unlisted, if the user asked
 }
 
 // True if the item gives this entry's line and verdict, and the path of its file if it has one.
@@ -215,6 +217,20 @@ fn Results.alternatives(self, files: [Size]) -> Text {
   } else {
     named
   }
+}
+
+// Returns a line for each extra, and then their total.
+pub fn Results.unlisted_lines(self) -> List<Text> {
+  extras = @extras else return []
+  var lines = extras.map(extra => @unlisted_line(extra))
+  lines.push("# Unlisted: {extras.sum(extra => 1 + extra.more_inside)}")
+  lines
+}
+
+fn Results.unlisted_line(self, extra: Extra) -> Text {
+  start = "-\tunlisted\t{escape(@present.path(extra.node))}"
+  if @present.nodes[extra.node].trouble is not none { return "{start}\tcan't be read" }
+  if extra.more_inside > 0 { "{start}\twith {extra.more_inside} more inside" } else { start }
 }
 
 // Returns a line with tabs between its fields.

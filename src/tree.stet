@@ -96,3 +96,8 @@ pub fn Tree.path(self, node: Size) -> Text {
   parts.reverse()
   parts.join("/")
 }
+
+// Returns the nodes in byte order of their paths.
+pub fn Tree.in_path_order(self, nodes: [Size]) -> List<Size> {
+  nodes.map(node => (system.raw_name_bytes(@path(node)), node)).sorted().map(pair => pair.1)
+}
