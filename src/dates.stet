@@ -71,6 +71,11 @@ pub fn Stamp.allows(self, wall: WallTime) -> Bool {
   wall.nanos < @start + @span and @start < wall.nanos + grain(wall.nanos)
 }
 
+// Returns the start, and what a copy may have cut it down to.
+pub fn Stamp.possible_starts(self) -> List<Int> {
+  [1, 100, 1000, second].map(grain_nanos => @start - @start % grain_nanos)
+}
+
 // Copying cuts a time down to what the archive or the disk can hold, such as whole seconds. Returns
 // how much may have been cut off this one.
 fn grain(nanos: NanosOfDay) -> Span {

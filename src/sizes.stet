@@ -126,6 +126,25 @@ pub fn Printed.allows(self, units: Units, bytes: Int) -> Bool {
   }
 }
 
+// Returns true if a file of this many bytes, or of fewer, couldn't have been listed with this size.
+pub fn Printed.is_above(self, units: Units, bytes: Int) -> Bool {
+  claim if result and @steps > 0 { not is_within_precision(self, units, bytes) }
+
+  i128(bytes) * i128(@steps_per_unit) <= i128(@steps - 1) * i128(@unit(units, :decimal))
+}
+
+// The same for a file of this many bytes or more.
+pub fn Printed.is_below(self, units: Units, bytes: Int) -> Bool {
+  claim if result { not is_within_precision(self, units, bytes) }
+
+  i128(bytes) * i128(@steps_per_unit) >= (i128(@steps) + 1) * i128(@unit(units, :binary))
+}
+
+fn Printed.unit(self, units: Units, if_unknown: Base) -> Unit {
+  power = @power else return units.bare
+  unit_of(@base else units.base else if_unknown, power)
+}
+
 // Returns true if the size would fit if the listing counted its possible block. A file that was
 // listed as 0 was empty, whatever the unit.
 pub fn Printed.may_count_blocks(self, units: Units, bytes: Int) -> Bool {
