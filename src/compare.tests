@@ -14,7 +14,7 @@ fn verdicts(lines: List<Text>, files: List<(Text, Facts)>) -> List<Text> {
   findings(lines, present).map(finding => {
     word = match finding.verdict {
       :consistent => "ok"
-      :changed(_) => "changed"
+      :changed(_) | :moved(_) => "changed"
       :missing(_) => "missing"
       :unknown(_) => "unknown"
     }

@@ -19,7 +19,7 @@ fn Conclusion.summary(self) -> Text {
   @findings
     .map(finding => match finding.verdict {
       :consistent => "="
-      :changed(_) => "c"
+      :changed(_) | :moved(_) => "c"
       :missing(_) => "m"
       :unknown(_) => "?"
     })

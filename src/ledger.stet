@@ -1,7 +1,12 @@
 // The verdicts, and the one place where a present file is put down to an entry.
 import ./details { Differences }
 
-pub type Verdict = consistent | changed(Differences) | missing(Absence) | unknown(Doubt)
+pub type Verdict =
+  | consistent
+  | changed(Differences)
+  | moved(Differences)  // which is a change, even if nothing else differs
+  | missing(Absence)
+  | unknown(Doubt)
 
 pub table Absence | reason: Str {
   not_found       | ""
@@ -22,6 +27,8 @@ pub type Doubt =
   | block_size
   | time_zone
   | year
+  // It could have moved to any of these, which are in order of path. Many entries may share them.
+  | elsewhere(places: Frozen<List<Size>>, is_contested: Bool)
 
 // `file` is the node that accounts for the entry.
 pub data Finding { verdict: Verdict, file: Size? = none }

@@ -6,12 +6,13 @@ import tzdata
 import zone { Zone }
 import ./inquiry { Conclusion, Given }
 import ./listing
+import ./moves
 import ./paste
 import ./preface
 import ./report { Item, Results }
+import ./revision { Revision }
 import ./rules
 import ./sizes
-import ./spare { Spare }
 import ./tree
 import ./unlisted
 
@@ -24,6 +25,7 @@ data Options {
   listing: cli.FileOrDash,   // the saved listing, or - for standard input
   tree: cli.File,            // the folder that was listed
   quiet: Bool,               // leave out the consistent entries
+  moves: Bool,               // look elsewhere for what's missing
   unlisted: Bool,            // show what the listing doesn't mention
   zone: Text?,               // the listing's time zone, such as Europe/Paris
   listed_on: time.Date?,     // the day that the listing was made, such as 2009-03-14
@@ -74,12 +76,13 @@ fn run(options: Options) -> u8 {
   first_reading = listing.read(pasted.lines, pasted.may_be_cut_off)
   present = tree.read(options.tree.path())
   Conclusion { listed, assumed, findings } = inquiry.conclude(pasted, first_reading, present, given)
-  var results = Results { lines: pasted.lines, listed, present, assumed, findings }
-  if options.unlisted {
-    results.extras = unlisted.find(present, Spare.new(listed, present, findings))
-  }
+  results = Results { lines: pasted.lines, listed, present, assumed, findings }
+  if not options.moves and not options.unlisted { return publish(results, options.quiet) }
 
-  publish(results, options.quiet)
+  var revision = Revision.new(listed, present, assumed, findings)
+  if options.moves { moves.find(edit revision) }
+  extras = if options.unlisted { unlisted.find(present, revision.spare) } else { none }
+  publish(Results { ..results, findings: revision.findings, extras }, options.quiet)
 }
 
 // Prints the report, and returns the exit code.

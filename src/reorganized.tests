@@ -56,3 +56,87 @@ test "what's unlisted is shown, and doesn't affect the exit code" with scenarios
     """
   expect_report("--unlisted", text, files, 0, expected)
 }
+
+test "a file moves by itself if no more than half of its folder went with it" with scenarios {
+  text = """
+    .:
+    total 8
+    drwxr-xr-x 2 crew crew 4096 Mar 14  2009 minutes
+    -rw-r--r-- 1 crew crew    4 Mar 14  2009 rota
+
+    ./minutes:
+    total 12
+    -rw-r--r-- 1 crew crew    5 Mar 14  2009 1998.doc
+    -rw-r--r-- 1 crew crew    6 Mar 14  2009 1999.doc
+    -rw-r--r-- 1 crew crew    0 Mar 14  2009 blank
+
+    """
+  files: List<(Text, Int)> = [("rota", 4), ("papers/1998.doc", 5), ("papers/blank", 0)]
+  expected = """
+    3\tmissing\tminutes
+    4\tconsistent\trota
+    8\tchanged\tpapers/1998.doc\tmoved from "minutes/1998.doc"
+    9\tmissing\tminutes/1999.doc\tits folder is missing
+    10\tmissing\tminutes/blank\tits folder is missing
+    # Entries: 1 consistent, 1 changed, 3 missing, 0 impossible to judge. Other lines: 0 repeated, 0 unread.
+
+    """
+  expect_report("--moves", text, files, 1, expected)
+}
+
+test "a file with two places, or a rival for its place, is impossible to judge" with scenarios {
+  text = """
+    .:
+    total 16
+    drwxr-xr-x 2 crew crew 4096 Mar 14  2009 boats
+    -rw-r--r-- 1 crew crew    7 Mar 14  2009 chart
+    -rw-r--r-- 1 crew crew    5 Mar 14  2009 log
+    -rw-r--r-- 1 crew crew    4 Mar 14  2009 rota
+
+    ./boats:
+    total 8
+    -rw-r--r-- 1 crew crew    5 Mar 14  2009 log
+    -rw-r--r-- 1 crew crew    4 Mar 14  2009 rota
+
+    """
+  files: List<(Text, Int)> = [("rota", 4), ("boats/chart", 7), ("kit/chart", 7), ("kit/log", 5)]
+  expected = """
+    3\tconsistent\tboats
+    4\tunknown\tchart\tcould have moved to "boats/chart" or "kit/chart"
+    5\tunknown\tlog\tcould have moved to "kit/log", but so could another entry
+    6\tconsistent\trota
+    10\tunknown\tboats/log\tcould have moved to "kit/log", but so could another entry
+    11\tmissing\tboats/rota
+    -\tunlisted\tkit
+    # Unlisted: 1
+    # Entries: 2 consistent, 0 changed, 1 missing, 3 impossible to judge. Other lines: 0 repeated, 0 unread.
+
+    """
+  expect_report("--moves --unlisted", text, files, 1, expected)
+}
+
+test "a file that could be a row whose heading is lost isn't spare" with scenarios {
+  text = """
+    .:
+    total 12
+    drwxr-xr-x 2 crew crew 4096 Mar 14  2009 boats
+    -rw-r--r-- 1 crew crew    5 Mar 14  2009 log
+    -rw-r--r-- 1 crew crew    4 Mar 14  2009 rota
+
+    total 4
+    -rw-r--r-- 1 crew crew    5 Mar 14  2009 log
+
+    """
+  files: List<(Text, Int)> = [("rota", 4), ("boats/log", 5), ("boats/plan", 6)]
+  expected = """
+    3\tconsistent\tboats
+    4\tmissing\tlog
+    5\tconsistent\trota
+    8\tunknown\tlog\tthe heading of its folder is lost
+    -\tunlisted\tboats/plan
+    # Unlisted: 1
+    # Entries: 2 consistent, 0 changed, 1 missing, 1 impossible to judge. Other lines: 0 repeated, 0 unread.
+
+    """
+  expect_report("--moves --unlisted", text, files, 1, expected)
+}

@@ -40,7 +40,7 @@ spec fn Results.is_entry_item(self, item: Item, at: Size) -> Bool {
   finding = @findings.get(at) else return false
   is_same_verdict = match finding.verdict {
     :consistent => item.status is :consistent
-    :changed(_) => item.status is :changed
+    :changed(_) | :moved(_) => item.status is :changed
     :missing(_) => item.status is :missing
     :unknown(_) => item.status is :unknown
   }
@@ -109,15 +109,17 @@ fn Results.entry_item(self, at: Size) -> Item {
   var notes = List<Text>()
   match finding.verdict {
     :consistent => {}
-    :changed(found) => {
+    :changed(found) | :moved(found) => {
+      if finding.verdict is :moved(_) { notes.push("moved from \"{@listed.path(at)}\"") }
       node = @present.nodes[finding.file else panic("a change is of some file")]
-      notes = @changes(entry, node.facts else panic("a change is in some facts"), found)
+      notes.append(@changes(entry, node.facts else panic("a change is in some facts"), found))
     }
     :missing(absence) => if absence is not :not_found { notes.push(absence.reason) }
     :unknown(doubt) => notes.push(@doubt(doubt))
   }
 
   if finding.file is some(file)
+      and finding.verdict is not :moved(_)
       and not entry.readings.any(reading => reading.name == @present.nodes[file].name) {
     notes.push("listed as \"{entry.name()}\"")
   }
@@ -133,6 +135,7 @@ fn Results.entry_item(self, at: Size) -> Item {
 table status_of(verdict: Verdict) -> Status {
   :consistent => :consistent
   :changed(_) => :changed
+  :moved(_)   => :changed
   :missing(_) => :missing
   :unknown(_) => :unknown
 }
@@ -142,7 +145,7 @@ fn Results.changes(self, entry: Entry, facts: Facts, found: Differences) -> List
     return ["was {kind_name(entry.kind())}, now {kind_name(facts.kind)}"]
   }
 
-  row = entry.row else panic("only the kind of an entry with no row is compared")
+  row = entry.row else return []  // Only the kind of an entry with no row is compared.
   var notes = List<Text>()
   if found.target {
     notes.push("was \"{row.name}\", now leads to \"{facts.target}\"")
@@ -199,8 +202,9 @@ fn Results.doubt(self, doubt: Doubt) -> Text {
     :unreadable(node) => "can't read \"{@present.path(node)}\": {@present.nodes[node].trouble else panic("it has a reason")}"
     :folder_in_doubt => "its folder couldn't be identified"
     :behind_link => "its folder is now a link, which isn't followed"
-    :several(files) => "could be {@alternatives(files)}"
-    :contested(files) => "could be {@alternatives(files)}, but so could another entry"
+    :several(files) => "could be {alternatives(files, false, file => @present.nodes[file].name)}"
+    :contested(files) => "could be {alternatives(files, true, file => @present.nodes[file].name)}"
+    :elsewhere(places, is_contested) => "could have moved to {alternatives(places.value, is_contested, place => @present.path(place))}"
     :listed_twice(line) => "line {line} lists the same name"
     :cut_off => "the listing may be cut off inside this line"
     :block_size => "its size only fits if the listing counts blocks; try --block-size"
@@ -209,14 +213,11 @@ fn Results.doubt(self, doubt: Doubt) -> Text {
   }
 }
 
-fn Results.alternatives(self, files: [Size]) -> Text {
-  named =
-    files.first_items(max_named_files).map(file => "\"{@present.nodes[file].name}\"").join(" or ")
-  if files.size > max_named_files {
-    "{named} or {files.size - max_named_files} more"
-  } else {
-    named
-  }
+fn alternatives(files: [Size], is_contested: Bool, name_of: fn(Size) -> Text) -> Text {
+  var text = files.first_items(max_named_files).map(file => "\"{name_of(file)}\"").join(" or ")
+  if files.size > max_named_files { text.add(" or {files.size - max_named_files} more") }
+  if is_contested { text.add(", but so could another entry") }
+  text
 }
 
 // Returns a line for each extra, and then their total.

@@ -5,9 +5,12 @@ import time
 import zone { Zone }
 import ./inquiry { Conclusion, Given }
 import ./listing
+import ./moves
 import ./paste { Paste }
 import ./report { Item, Results }
+import ./revision { Revision }
 import ./tree { Facts, Node, Tree }
+import ./unlisted
 
 pub fn file(name: Str, size: Int = 5) -> Text { "-rw-r--r-- 1 ann {size} Mar 14  2009 {name}" }
 
@@ -61,6 +64,26 @@ pub fn conclude(pasted: Paste, present: Tree, given: Given? = none) -> Conclusio
 fn report_on_paste(pasted: Paste, present: Tree, given: Given?) -> List<Item> {
   Conclusion { listed, assumed, findings } = conclude(pasted, present, given)
   Results { lines: pasted.lines, listed, present, assumed, findings }.items()
+}
+
+// Returns the report's lines, as with --moves and --unlisted, with spaces between their fields.
+pub fn report_with_moves(pasted: Paste, present: Tree, given: Given? = none) -> List<Text> {
+  Conclusion { listed, assumed, findings } = conclude(pasted, present, given)
+  var revision = Revision.new(listed, present, assumed, findings)
+  moves.find(edit revision)
+  extras = unlisted.find(present, revision.spare)
+  results = Results {
+    lines: pasted.lines,
+    listed,
+    present,
+    assumed,
+    findings: revision.findings,
+    extras,
+  }
+
+  (results.items().map(item => item.text()) + results.unlisted_lines()).map(
+    line => line.replace("\t", " ")
+  )
 }
 
 // Returns a tree of these paths. One that ends with a slash is a folder.

@@ -81,6 +81,7 @@ pub fn Spare.hold_doubted(
       :unreadable(_) => {
         @hold(@at_path(listed, :inside(at), edit by_path).filter(node => @has(node)))
       }
+      :elsewhere(places, _) => @hold(places.value)
       // These either have their file, or could only be in a folder that's held or isn't followed.
       :block_size | :time_zone | :year | :folder_in_doubt | :behind_link => {}
     }
