@@ -30,8 +30,9 @@ pub type Doubt =
   // It could have moved to any of these, which are in order of path. Many entries may share them.
   | elsewhere(places: Frozen<List<Size>>, is_contested: Bool)
 
-// `file` is the node that accounts for the entry.
-pub data Finding { verdict: Verdict, file: Size? = none }
+// `file` is the node that accounts for the entry, and `hint` one that a missing entry may have
+// become.
+pub data Finding { verdict: Verdict, file: Size? = none, hint: Size? = none }
 
 pub type Ledger {
   pub readonly findings: List<Finding?>,  // one for each entry

@@ -1,14 +1,19 @@
 // Looks for the missing entries among what's spare.
+import ./dates { Stamp }
 import ./fitting { Stock }
 import ./revision { Revision }
 import ./sizes { Printed }
-import ./dates { Stamp }
 
 // Each of these entries has as good a claim to each of these places. Entries that are alike share a
 // bid, so that thousands of copies of one file aren't weighed in pairs.
 pub data Bid { entries: List<Size>, places: List<Size> }
 
-pub fn find(edit revision: Revision) { settle(edit revision, file_bids(revision)) }
+pub fn find(edit revision: Revision) {
+  settle(edit revision, file_bids(revision))
+  for file, entries in hints(revision) {
+    if entries is [only] { revision.hint(only, file) }
+  }
+}
 
 // Returns the missing files of evidence, together if their rows say the same.
 fn missing_evidence(revision: Revision) -> List<List<Size>> {
@@ -69,4 +74,35 @@ fn settle(edit revision: Revision, bids: [Bid]) {
     for entry in bid.entries { revision.tie(entry, places, is_contested) }
     revision.hold(bid.places)
   }
+}
+
+// Returns the entries that each spare file would be the hint for.
+fn hints(revision: Revision) -> Map<Size, List<Size>> {
+  wanted = missing_evidence(revision)
+  stock = stock_for(revision, wanted)
+
+  // These remember the answers, since many entries can have the same name, or size and date.
+  var by_details = Map<(Printed?, Stamp?), Size?>(), by_names = Map<List<Text>, Size?>()
+  var hinted = Map<Size, List<Size>>()
+  for alike in wanted {
+    entry = revision.listed.entries[alike[0]]
+    fit = by_details.get_or_insert_by(
+      (entry.row?.size, entry.row?.date),
+      () => stock.only_fit(entry),
+    )
+    file = fit
+      else by_names.get_or_insert_by(entry.names(), () => only_namesake(revision, entry.names()))
+    hinted.get_or_insert(file else continue, []).extend(alike)
+  }
+
+  hinted
+}
+
+fn only_namesake(revision: Revision, names: [Text]) -> Size? {
+  files = revision.spare.names.find(
+    :anywhere,
+    names,
+    nodes => nodes.filter(node => is_spare_file(revision, node)),
+  )
+  if files is [only] { only } else { none }
 }

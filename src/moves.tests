@@ -49,3 +49,28 @@ test "an entry with one place is in doubt if an entry with two may have it" {
     `2 unknown ? could have moved to "d/è" or "d/é", but so could another entry`,
   ]
 }
+
+test "a hint is the one file that fits, or else the one that has the name" {
+  (sizes, note): ([Int; 3], Str) =
+    each(([5, 6, 6], ` perhaps "b"`), ([5, 5, 6], ` perhaps "d/a"`), ([6, 6, 0], ` perhaps "d/a"`))
+  present = tree_of([
+    ("b", a_file(sizes[0])),
+    ("c", a_file(sizes[1])),
+    ("d", a_folder()),
+    ("d/a", a_file(sizes[2])),
+  ])
+  expect moves_in([file("a")], present) == ["1 missing a{note}"]
+}
+
+test "there's no hint if two files have the name, or two entries would get it" {
+  present = tree_of([("d", a_folder()), ("d/a", a_file(6)), ("e", a_folder()), ("e/a", a_file(7))])
+  expect moves_in([file("a")], present) == ["1 missing a"]
+  expect moves_in([file("a"), file("b", 6)], tree_of([("d", a_folder()), ("d/a", a_file(6))]))
+    == ["1 missing a", "2 missing b"]
+}
+
+test "a file that another entry has moved to, or may have, is no hint" {
+  expect moves_in([file("a"), file("b")], archive(["d/", "d/a"]))[1] == "2 missing b"
+  expect moves_in([file("a"), file("b")], archive(["d/", "d/a", "e/", "e/a", "x"]))[1]
+    == `2 missing b perhaps "x"`
+}

@@ -140,3 +140,36 @@ test "a file that could be a row whose heading is lost isn't spare" with scenari
     """
   expect_report("--moves --unlisted", text, files, 1, expected)
 }
+
+test "a hinted file stays spare, and its entry stays missing" with scenarios {
+  text = """
+    .:
+    total 20
+    -rw-r--r-- 1 crew crew    9 Mar 14  2009 a.jpg
+    -rw-r--r-- 1 crew crew    5 Mar 14  2009 agm.doc
+    -rw-r--r-- 1 crew crew    9 Mar 14  2009 b.jpg
+    drwxr-xr-x 2 crew crew 4096 Mar 14  2009 boats
+    -rw-r--r-- 1 crew crew    4 Mar 14  2009 rota
+
+    ./boats:
+    total 4
+    -rw-r--r-- 1 crew crew    6 Mar 14  2009 log
+
+    """
+  files: List<(Text, Int)> = [("rota", 4), ("c.jpg", 9), ("minutes.doc", 5), ("kit/log", 12)]
+  expected = """
+    3\tmissing\ta.jpg
+    4\tmissing\tagm.doc\tperhaps "minutes.doc"
+    5\tmissing\tb.jpg
+    6\tmissing\tboats
+    7\tconsistent\trota
+    11\tmissing\tboats/log\tits folder is missing; perhaps "kit/log"
+    -\tunlisted\tc.jpg
+    -\tunlisted\tkit\twith 1 more inside
+    -\tunlisted\tminutes.doc
+    # Unlisted: 4
+    # Entries: 1 consistent, 0 changed, 5 missing, 0 impossible to judge. Other lines: 0 repeated, 0 unread.
+
+    """
+  expect_report("--moves --unlisted", text, files, 1, expected)
+}

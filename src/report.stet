@@ -118,6 +118,7 @@ fn Results.entry_item(self, at: Size) -> Item {
     :unknown(doubt) => notes.push(@doubt(doubt))
   }
 
+  if finding.hint is some(file) { notes.push("perhaps \"{@present.path(file)}\"") }
   if finding.file is some(file)
       and finding.verdict is not :moved(_)
       and not entry.readings.any(reading => reading.name == @present.nodes[file].name) {

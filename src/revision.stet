@@ -45,3 +45,7 @@ pub fn Revision.tie(edit self, entry: Size, places: Frozen<List<Size>>, is_conte
 }
 
 pub fn Revision.hold(edit self, places: [Size]) { @spare.hold(places) }
+
+pub fn Revision.hint(edit self, entry: Size, file: Size) {
+  @record(entry, Finding { verdict: @findings[entry].verdict, hint: file })
+}
