@@ -1,7 +1,8 @@
 // The findings, as they're revised by looking elsewhere for what's missing, and what's still spare.
 import ./details { Assumptions }
+import ./excerpt { Excerpt }
 import ./ledger { Finding }
-import ./listing { Listing }
+import ./listing { Listing, Place }
 import ./spare { Spare }
 import ./tree { Tree }
 
@@ -11,6 +12,7 @@ pub type Revision {
   pub readonly assumed: read Assumptions,
   pub readonly findings: List<Finding>,
   pub readonly spare: Spare,
+  contents: Map<Place, List<Size>>,
 }
 
 pub fn Revision.new(
@@ -19,10 +21,34 @@ pub fn Revision.new(
   assumed: Assumptions,
   first: [Finding],
 ) -> Revision {
-  Revision { listed, present, assumed, findings: first, spare: Spare.new(listed, present, first) }
+  Revision {
+    listed,
+    present,
+    assumed,
+    findings: first,
+    spare: Spare.new(listed, present, first),
+    contents: listed.contents(),
+  }
 }
 
 pub fn Revision.is_missing(self, entry: Size) -> Bool { @findings[entry].verdict is :missing(_) }
+
+// Returns the missing entries that are listed directly in this one.
+pub fn Revision.missing_in(self, folder: Size) -> List<Size> {
+  (@contents.get(:inside(folder)) else return []).filter(entry => @is_missing(entry))
+}
+
+// Returns `start` and all that can be reached from it, in order.
+fn with_all_below(start: Size, inside: fn(Size) -> List<Size>) -> List<Size> {
+  var found: List<Size> = [start], done = 0
+  while done < found.size {
+    found.append(inside(found[done]))
+    done += 1
+  }
+
+  found.sort()
+  found
+}
 
 fn Revision.record(edit self, entry: Size, take finding: Finding) {
   require @is_missing(entry)
@@ -37,11 +63,26 @@ pub fn Revision.move(edit self, entry: Size, place: Size) {
   facts = node.facts else panic("it was seen to fit")
   found = details.differences(@listed.entries[entry], node.name, facts, @assumed)
   @record(entry, Finding { verdict: :moved(found), file: place })
+  if @contents.has(:inside(entry)) { @judge_contents(entry, place) }
+}
+
+fn Revision.judge_contents(edit self, folder: Size, place: Size) {
+  excerpt = Excerpt {
+    entries: with_all_below(folder, entry => @missing_in(entry)),
+    nodes: with_all_below(place, node => @spare.children[node].filter(child => @spare.has(child))),
+  }
+
+  inside = excerpt.entries[1..]
+  for at, finding in excerpt.judge(@listed, @present, @assumed) { @record(inside[at], finding) }
+  @spare.hold_doubted(@listed, @present, @findings, inside)
 }
 
 // Gives up on an entry that could have moved to any of these places, which have to be held too.
 pub fn Revision.tie(edit self, entry: Size, places: Frozen<List<Size>>, is_contested: Bool) {
   @record(entry, Finding { verdict: :unknown(:elsewhere(places, is_contested)) })
+  for inside in with_all_below(entry, folder => @missing_in(folder))[1..] {
+    @record(inside, Finding { verdict: :unknown(:folder_in_doubt) })
+  }
 }
 
 pub fn Revision.hold(edit self, places: [Size]) { @spare.hold(places) }

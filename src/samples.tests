@@ -71,19 +71,21 @@ pub fn report_with_moves(pasted: Paste, present: Tree, given: Given? = none) -> 
   Conclusion { listed, assumed, findings } = conclude(pasted, present, given)
   var revision = Revision.new(listed, present, assumed, findings)
   moves.find(edit revision)
-  extras = unlisted.find(present, revision.spare)
+  report_on_revision(pasted.lines, revision)
+}
+
+pub fn report_on_revision(lines: [Text], revision: Revision) -> List<Text> {
   results = Results {
-    lines: pasted.lines,
-    listed,
-    present,
-    assumed,
+    lines,
+    listed: revision.listed,
+    present: revision.present,
+    assumed: revision.assumed,
     findings: revision.findings,
-    extras,
+    extras: unlisted.find(revision.present, revision.spare),
   }
 
-  (results.items().map(item => item.text()) + results.unlisted_lines()).map(
-    line => line.replace("\t", " ")
-  )
+  shown = results.items().map(item => item.text()) + results.unlisted_lines()
+  shown.map(line => line.replace("\t", " "))
 }
 
 // Returns a tree of these paths. One that ends with a slash is a folder.

@@ -79,7 +79,7 @@ pub fn Spare.hold_doubted(
         @hold(siblings.filter(node => @has(node) and start.fits(present.nodes[node])))
       }
       :unreadable(_) => {
-        @hold(@at_path(listed, :inside(at), edit by_path).filter(node => @has(node)))
+        @hold(@at_path(listed, findings, :inside(at), edit by_path).filter(node => @has(node)))
       }
       :elsewhere(places, _) => @hold(places.value)
       // These either have their file, or could only be in a folder that's held or isn't followed.
@@ -120,13 +120,15 @@ fn Spare.at_endings(self, folder: Size, entry: Entry) -> List<Size> {
 fn Spare.at_path(
   self,
   listed: Listing,
+  findings: [Finding],
   place: Place,
   edit known: Map<Place, List<Size>>,
 ) -> List<Size> {
   :inside(at) = place else return [tree.top]
+  if findings[at].verdict is :moved(_) and findings[at].file is some(file) { return [file] }
   if known.get(place) is some(nodes) { return nodes }
   entry = listed.entries[at]
-  nodes = @named(@at_path(listed, entry.place, edit known), entry.names())
+  nodes = @named(@at_path(listed, findings, entry.place, edit known), entry.names())
   known[place] = nodes
   nodes
 }
