@@ -2,6 +2,7 @@
 import ./dates { Stamp }
 import ./fitting { Stock }
 import ./revision { Revision }
+import ./scoring { Scorer }
 import ./sizes { Printed }
 
 // Each of these entries has as good a claim to each of these places. Entries that are alike share a
@@ -9,7 +10,9 @@ import ./sizes { Printed }
 pub data Bid { entries: List<Size>, places: List<Size> }
 
 pub fn find(edit revision: Revision) {
-  settle(edit revision, file_bids(revision))
+  bids = file_bids(revision)
+  find_folders(edit revision, Scorer.new(revision, bids))
+  settle(edit revision, bids.filter_map(bid => bid.still_open(revision)))
   for file, entries in hints(revision) {
     if entries is [only] { revision.hint(only, file) }
   }
@@ -56,23 +59,90 @@ fn file_bids(revision: Revision) -> List<Bid> {
   by_places.map((places, entries) => Bid { entries, places })
 }
 
-// Moves each entry that has one place to itself. The others are impossible to judge.
-fn settle(edit revision: Revision, bids: [Bid]) {
-  var claims = Map<Size, Int>()
-  for bid in bids {
-    for place in bid.places { claims.get_or_insert(place, 0) += bid.entries.size }
+// Leaves out what has been settled since the bid was made.
+fn Bid.still_open(self, revision: Revision) -> Bid? {
+  entries = @entries.filter(entry => revision.is_missing(entry))
+  places = @places.filter(place => revision.spare.has(place))
+  if entries.is_empty() or places.is_empty() { none } else { Bid { entries, places } }
+}
+
+// How good a folder's claim to a place is: its score, less its depth, and whether it has the name.
+type Rank = (Int, Int, Bool)
+
+// Settles the best claims first. A rank can only fall, so each folder waits at the highest that it
+// may have, and is only scored when its turn comes. Most have been found inside another by then.
+fn find_folders(edit revision: Revision, scorer: Scorer) {
+  var waiting: Map<Rank, List<Size>> =
+    scorer.seekers(revision).group_by(folder => (scorer.evidence_below[folder], 0, true))
+  while waiting.keys().max() is some(best) {
+    folders = waiting.swap_remove(best) else panic("it's a key")
+    var round = List<Bid>()
+    for key, entries in folder_bids(revision, scorer, folders) {
+      (rank, places) = key
+      if rank == best {
+        round.push(Bid { entries, places })
+      } else {
+        waiting.get_or_insert(rank, []).extend(entries)
+      }
+    }
+
+    settle(edit revision, round)
+  }
+}
+
+// Returns those that are still missing and have any place, by their rank and their best places.
+fn folder_bids(
+  revision: Revision,
+  scorer: Scorer,
+  folders: [Size],
+) -> Map<(Rank, List<Size>), List<Size>> {
+  var bids = Map<(Rank, List<Size>), List<Size>>()
+  missing = folders.filter(folder => revision.is_missing(folder))
+  for outline, alike in missing.group_by(folder => scorer.outline(revision, folder)) {
+    best = scorer.best(revision, outline) else continue
+    var renamed = List<Size>()
+    for _, namesakes in alike.group_by(folder => revision.listed.entries[folder].names()) {
+      named = scorer.with_name(namesakes[0], best.places)
+      if named.is_empty() {
+        renamed.extend(namesakes)
+      } else {
+        bids.get_or_insert(((best.score, -best.depth, true), named.sorted()), []).extend(namesakes)
+      }
+    }
+
+    if renamed.is_empty() { continue }
+    bids.get_or_insert(((best.score, -best.depth, false), best.places.keys().sorted()), [])
+      .extend(renamed)
   }
 
-  for bid in bids {
-    is_contested = bid.places.any(place => claims[place] > 1)
-    if bid.places is [only] and not is_contested {
-      revision.move(bid.entries[0], only)
+  bids
+}
+
+// Moves each entry that has one place to itself. The others are impossible to judge.
+fn settle(edit revision: Revision, bids: [Bid]) {
+  var claims = Map<Size, Int>(), turns = List<(Size, Size)>()
+  for at, bid in bids {
+    for place in bid.places { claims.get_or_insert(place, 0) += bid.entries.size }
+    for entry in bid.entries { turns.push((entry, at)) }
+  }
+
+  are_contested = bids.map(bid => bid.places.any(place => claims[place] > 1))
+  var ties = Map<Size, Frozen<List<Size>>>()
+
+  // A folder goes before those listed in it, which it may settle too.
+  for (entry, at) in turns.sorted() {
+    if not revision.is_missing(entry) { continue }
+    if bids[at].places is [only] and not are_contested[at] {
+      revision.move(entry, only)
       continue
     }
 
-    places = Frozen.of(revision.present.in_path_order(bid.places))
-    for entry in bid.entries { revision.tie(entry, places, is_contested) }
-    revision.hold(bid.places)
+    if not ties.has(at) {
+      ties[at] = Frozen.of(revision.present.in_path_order(bids[at].places))
+      revision.hold(bids[at].places)
+    }
+
+    revision.tie(entry, ties[at], are_contested[at])
   }
 }
 

@@ -74,3 +74,86 @@ test "a file that another entry has moved to, or may have, is no hint" {
   expect moves_in([file("a"), file("b")], archive(["d/", "d/a", "e/", "e/a", "x"]))[1]
     == `2 missing b perhaps "x"`
 }
+
+// Lists a tree of these paths, as `archive` takes them.
+fn listing_of(paths: List<Text>) -> List<Text> {
+  var lines = List<Text>()
+  for above in [Text("")] + paths.filter(path => path.ends_with("/")) {
+    lines.push("{"./{above}".trim_suffix("/")}:")
+    for path in paths {
+      name = path.strip_prefix(above) else continue
+      if name.is_empty() or name.trim_suffix("/").has('/') { continue }
+      lines.push(if name.ends_with("/") { folder(name.trim_suffix("/")) } else { file(name) })
+    }
+  }
+
+  lines
+}
+
+// Returns what --quiet shows of the entries, without the line numbers.
+fn changes(before: List<Text>, after: List<Text>) -> List<Text> {
+  moves_in(listing_of(before), archive(after))
+    .map(line => Text(line.cut(' ').1 else ""))
+    .filter(line => not line.starts_with("consistent"))
+}
+
+test "a folder whose files are all further down moves in one line" {
+  expect changes(["d/", "d/e/", "d/e/a"], ["new/", "new/e/", "new/e/a"])
+    == [`changed new moved from "d"`]
+}
+
+test "a folder that isn't found in its moved one is looked for too" {
+  expect changes(["d/", "d/a", "d/b", "d/e/", "d/e/c"], ["new/", "new/a", "new/b", "f/", "f/c"])
+    == [`changed new moved from "d"`, `changed f moved from "d/e"`]
+}
+
+test "a higher score wins over a shallower place, and over the listed name" {
+  expect changes(
+    ["d/", "d/a", "d/b", "d/c"],
+    ["x/", "x/a", "x/b", "y/", "y/z/", "y/z/a", "y/z/b", "y/z/c", "y/d/", "y/d/a", "y/d/b"],
+  ) == [`changed y/z moved from "d"`]
+}
+
+test "a folder that loses its best place takes the next" {
+  before: List<Text> = ["d/", "d/a", "d/b", "d/c", "d/k", "e/", "e/a", "e/b", "e/c"]
+  after: List<Text> = ["x/", "x/a", "x/b", "x/c", "x/k", "y/", "y/a", "y/b"]
+  expect changes(before, after)
+    == [`changed x moved from "d"`, `changed y moved from "e"`, "missing e/c"]
+}
+
+test "what has moved out of a folder no longer counts for it" {
+  before: List<Text> = ["d/", "d/e/", "d/e/a", "d/e/b", "d/e/c"]
+  after: List<Text> = ["x/", "x/e/", "x/e/a", "x/e/b", "y/", "y/a", "y/b", "y/c"]
+  expect changes(before, after) == ["missing d", `changed y moved from "d/e"`]
+}
+
+test "of two folders with one place, only one with its name may have it" {
+  before: List<Text> = ["d/", "d/a", "e/", "e/a"]
+  expect changes(before, ["x/", "x/e/", "x/e/a"])
+    == ["missing d", `changed x/e moved from "e"`, "missing d/a its folder is missing"]
+  expect changes(before, ["x/", "x/a"]) == [
+    `unknown d could have moved to "x", but so could another entry`,
+    `unknown e could have moved to "x", but so could another entry`,
+    "unknown d/a its folder couldn't be identified",
+    "unknown e/a its folder couldn't be identified",
+  ]
+}
+
+test "a folder is settled before one inside it that has as good a claim" {
+  expect changes(["d/", "d/e/", "d/e/a"], ["x/", "x/a", "y/", "y/e/", "y/e/a"])
+    == [`changed y moved from "d"`]
+}
+
+test "nothing moves into a folder that another may have moved to" {
+  expect changes(["b", "d/", "d/a"], ["x/", "x/a", "x/b", "y/", "y/a"])[0] == "missing b"
+}
+
+test "what was in a folder that's now a file is looked for" {
+  expect changes(["d/", "d/e/", "d/e/a"], ["d", "e/", "e/a"])
+    == ["changed d was a folder, now a file", `changed e moved from "d/e"`]
+}
+
+test "a folder that only a heading mentions can move" {
+  expect moves_in([".:", file("x"), "./d:", file("a")], archive(["x", "e/", "e/a"]))
+    == ["2 consistent x", `3 changed e moved from "d"`, "4 consistent e/a"]
+}

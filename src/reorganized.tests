@@ -173,3 +173,125 @@ test "a hinted file stays spare, and its entry stays missing" with scenarios {
     """
   expect_report("--moves --unlisted", text, files, 1, expected)
 }
+
+test "a renamed folder's contents are judged in it" with scenarios {
+  text = """
+    .:
+    total 8
+    drwxr-xr-x 2 crew crew 4096 Mar 14  2009 photos
+    -rw-r--r-- 1 crew crew    4 Mar 14  2009 rota
+
+    ./photos:
+    total 20
+    drwxr-xr-x 2 crew crew 4096 Mar 14  2009 2009
+    -rw-r--r-- 1 crew crew    5 Mar 14  2009 door.jpg
+    -rw-r--r-- 1 crew crew    6 Mar 14  2009 keel.jpg
+    -rw-r--r-- 1 crew crew    7 Mar 14  2009 mast.jpg
+    -rw-r--r-- 1 crew crew    0 Mar 14  2009 note
+
+    ./photos/2009:
+    total 8
+    -rw-r--r-- 1 crew crew    8 Mar 14  2009 roof.jpg
+    -rw-r--r-- 1 crew crew    9 Mar 14  2009 slip.jpg
+
+    """
+  files: List<(Text, Int)> = [
+    ("rota", 4),
+    ("pictures/door.jpg", 5),
+    ("pictures/keel.jpg", 16),
+    ("pictures/note", 0),
+    ("pictures/2009/roof.jpg", 8),
+    ("pictures/2009/slip.jpg", 9),
+  ]
+  expected = """
+    3\tchanged\tpictures\tmoved from "photos"
+    4\tconsistent\trota
+    8\tconsistent\tpictures/2009
+    9\tconsistent\tpictures/door.jpg
+    10\tchanged\tpictures/keel.jpg\tsize was 6, now 16 bytes
+    11\tmissing\tphotos/mast.jpg
+    12\tconsistent\tpictures/note
+    16\tconsistent\tpictures/2009/roof.jpg
+    17\tconsistent\tpictures/2009/slip.jpg
+    # Entries: 6 consistent, 2 changed, 1 missing, 0 impossible to judge. Other lines: 0 repeated, 0 unread.
+
+    """
+  expect_report("--moves", text, files, 1, expected)
+}
+
+test "a shallower folder wins, and what's left is unlisted" with scenarios {
+  text = """
+    .:
+    total 8
+    drwxr-xr-x 2 crew crew 4096 Mar 14  2009 photos
+    -rw-r--r-- 1 crew crew    4 Mar 14  2009 rota
+
+    ./photos:
+    total 12
+    -rw-r--r-- 1 crew crew    5 Mar 14  2009 door.jpg
+    -rw-r--r-- 1 crew crew    6 Mar 14  2009 keel.jpg
+    -rw-r--r-- 1 crew crew    7 Mar 14  2009 mast.jpg
+
+    """
+  files: List<(Text, Int)> = [
+    ("rota", 4),
+    ("mast.jpg", 7),
+    ("old/pictures/door.jpg", 5),
+    ("old/pictures/keel.jpg", 6),
+    ("old/pictures/new.jpg", 11),
+    ("copies/2020/photos/door.jpg", 5),
+    ("copies/2020/photos/keel.jpg", 6),
+  ]
+  expected = """
+    3\tchanged\told/pictures\tmoved from "photos"
+    10\tchanged\tmast.jpg\tmoved from "photos/mast.jpg"
+    -\tunlisted\tcopies\twith 4 more inside
+    -\tunlisted\told
+    -\tunlisted\told/pictures/new.jpg
+    # Unlisted: 7
+    # Entries: 3 consistent, 2 changed, 0 missing, 0 impossible to judge. Other lines: 0 repeated, 0 unread.
+
+    """
+  expect_report("-q --moves --unlisted", text, files, 1, expected)
+}
+
+test "the listed name settles a tie between folders, and nothing else does" with scenarios {
+  text = """
+    .:
+    total 12
+    drwxr-xr-x 2 crew crew 4096 Mar 14  2009 boats
+    drwxr-xr-x 2 crew crew 4096 Mar 14  2009 photos
+    -rw-r--r-- 1 crew crew    4 Mar 14  2009 rota
+
+    ./boats:
+    total 8
+    -rw-r--r-- 1 crew crew    5 Mar 14  2009 log
+    -rw-r--r-- 1 crew crew    6 Mar 14  2009 plan
+
+    ./photos:
+    total 8
+    -rw-r--r-- 1 crew crew    7 Mar 14  2009 door.jpg
+    -rw-r--r-- 1 crew crew    8 Mar 14  2009 keel.jpg
+
+    """
+  files: List<(Text, Int)> = [
+    ("rota", 4),
+    ("a/boats/log", 5),
+    ("a/boats/plan", 6),
+    ("a/craft/log", 5),
+    ("a/craft/plan", 6),
+    ("pics/door.jpg", 7),
+    ("pics/keel.jpg", 8),
+    ("snaps/door.jpg", 7),
+    ("snaps/keel.jpg", 8),
+  ]
+  expected = """
+    3\tchanged\ta/boats\tmoved from "boats"
+    4\tunknown\tphotos\tcould have moved to "pics" or "snaps"
+    14\tunknown\tphotos/door.jpg\tits folder couldn't be identified
+    15\tunknown\tphotos/keel.jpg\tits folder couldn't be identified
+    # Entries: 3 consistent, 1 changed, 0 missing, 3 impossible to judge. Other lines: 0 repeated, 0 unread.
+
+    """
+  expect_report("-q --moves", text, files, 1, expected)
+}
