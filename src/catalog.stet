@@ -3,25 +3,63 @@
 import ./spelling
 
 // A name with no replacements only stands for one that shares a form with it.
-type Label = form(Text) | skeleton(Text)
+type Label = form(Text) | outline(Text)
+
+// The characters and the bytes in a run of characters that a replacement may stand for.
+data Run { letters: Int, bytes: Int }
+
+// `outline` has one ? for each run. A form can only fit another that has the same outline.
+data Form { text: Text, outline: Text, runs: List<Run> }
+
+fn Form.new(text: Str) -> Form {
+  var form = Form { text, outline: "", runs: [] }
+  for letter in text.chars {
+    if letter is ' '..='~' and letter != '?' {
+      form.outline.push_char(letter)
+      continue
+    }
+
+    if not form.outline.ends_with("?") {
+      form.outline.push('?')
+      form.runs.push(Run { letters: 0, bytes: 0 })
+    }
+
+    edit run = form.runs[form.runs.size - 1]
+    run.letters += 1
+    run.bytes += letter.utf8_size()
+  }
+
+  form
+}
+
+// The lengths of the runs rule out most names, and are far cheaper to compare.
+fn Form.may_stand_for(self, present: Form) -> Bool {
+  if @runs.size != present.runs.size { return false }
+  for at, run in present.runs {
+    if not (run.letters <= @runs[at].letters <= run.bytes) { return false }
+  }
+
+  spelling.any_form_fits([@text], [present.text])
+}
 
 pub type Catalog<Shelf: Key + Copy + Owned> {
   nodes: Map<(Shelf, Label), List<Size>>,
-  unusual_forms: Map<Size, List<Text>>,
+  unusual_forms: List<List<Form>>,
 }
 
-pub fn Catalog.new() -> Catalog<Shelf> { Catalog { nodes: Map(), unusual_forms: Map() } }
+pub fn Catalog.new() -> Catalog<Shelf> { Catalog { nodes: Map(), unusual_forms: [] } }
 
 // Puts the node on each of these shelves.
 pub fn Catalog.add(edit self, shelves: [Shelf], node: Size, name: Str) {
   var labels: List<Label> = [:form(name)]
   if not spelling.is_plain(name) {
-    forms = spelling.forms(name)
+    forms = spelling.forms(name).map(text => Form(text))
     for form in forms {
-      _ = labels.push_unique(:form(form))
-      _ = labels.push_unique(:skeleton(spelling.skeleton(form)))
+      _ = labels.push_unique(:form(form.text))
+      _ = labels.push_unique(:outline(form.outline))
     }
 
+    @unusual_forms.grow_to(node + 1, [])
     @unusual_forms[node] = forms
   }
 
@@ -30,29 +68,45 @@ pub fn Catalog.add(edit self, shelves: [Shelf], node: Size, name: Str) {
   }
 }
 
-// Returns the nodes on this shelf that one of the names may stand for, in order. Since names can be
-// slow to compare, `pick` first chooses among those that are likely, in the order they were added.
+// Returns the `wanted` nodes on this shelf that one of the names may stand for, in order. It may
+// stop once it has `enough`.
 pub fn Catalog.find(
   self,
   shelf: Shelf,
   names: [Text],
-  pick: fn([Size]) -> List<Size>,
+  wanted: fn(Size) -> Bool,
+  enough: Size? = none,
 ) -> List<Size> {
-  var found = List<Size>()
-  for name in names {
-    for form in spelling.forms(name) {
-      if spelling.has_replacement(form) {
-        likely = @nodes.get((shelf, :skeleton(spelling.skeleton(form)))) else continue
-        found.append(
-          pick(likely).filter(node => spelling.any_form_fits([form], @unusual_forms[node]))
-        )
-      } else {
-        found.append(pick(@nodes.get((shelf, :form(form))) else continue))
+  @find_among(shelf, names, nodes => (0, nodes.size), wanted, enough)
+}
+
+// The same, but `narrow` is given the likely nodes in the order they were added, and says where to
+// start and stop.
+pub fn Catalog.find_among(
+  self,
+  shelf: Shelf,
+  names: [Text],
+  narrow: fn([Size]) -> (Size, Size),
+  wanted: fn(Size) -> Bool,
+  enough: Size? = none,
+) -> List<Size> {
+  var found = Set<Size>()
+  for form in names.flat_map(name => spelling.forms(name)) {
+    pattern = if spelling.has_replacement(form) { Form(form) } else { none }
+    label: Label = if pattern is some(loose) { :outline(loose.outline) } else { :form(form) }
+    likely = @nodes.get((shelf, label)) else continue
+    (start, end) = narrow(likely)
+    for node in likely[start..end] {
+      if found.size == enough { break }
+      if not wanted(node) { continue }
+      if pattern is some(loose)
+          and not @unusual_forms[node].any(other => loose.may_stand_for(other)) {
+        continue
       }
+
+      _ = found.add(node)
     }
   }
 
-  found.sort()
-  found.dedup()
-  found
+  found.keys().sorted()
 }

@@ -4,11 +4,13 @@ fn catalog_of(names: [Text]) -> Catalog<Bool> {
   catalog
 }
 
-test "a name is only found on its own shelf, and if it's picked" {
+test "a name is only found on its own shelf, and if it's wanted" {
   catalog = catalog_of(["café", "log", "cafè", "log"])
-  expect catalog.find(true, ["caf??", "rota"], nodes => copy nodes) == [0, 2]
-  expect catalog.find(true, ["log"], nodes => copy nodes[1..]) == [3]
-  expect catalog.find(false, ["log"], nodes => copy nodes) == []
+  expect catalog.find(true, ["caf??", "rota"], _ => true) == [0, 2]
+  expect catalog.find(true, ["log"], node => node > 1) == [3]
+  expect catalog.find_among(true, ["log"], _ => (0, 1), _ => true) == [1]
+  expect catalog.find(true, ["caf??", "log"], _ => true, enough: 3) == [0, 1, 2]
+  expect catalog.find(false, ["log"], _ => true) == []
 }
 
 table Piece | text: Str {
@@ -33,5 +35,5 @@ test "it finds just the names that a listed one may stand for" (
     if spelling.may_stand_for(spell(listed), name) { expected.push(node) }
   }
 
-  expect catalog_of(names).find(true, [spell(listed)], nodes => copy nodes) == expected
+  expect catalog_of(names).find(true, [spell(listed)], _ => true) == expected
 }

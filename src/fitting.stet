@@ -77,10 +77,11 @@ fn slots_of_date(stamp: Stamp, assumed: Assumptions) -> List<Slot> {
 // Returns the files that the entry fits, and whose names it may stand for.
 pub fn Stock.with_name(self, entry: Entry) -> List<Size> {
   slots_of_date(row_of(entry).date, @assumed).flat_map(slot => {
-    @named.find(
+    @named.find_among(
       slot,
       entry.names(),
-      files => @sized(files, entry).filter(file => @fits(entry, file)),
+      files => @sized(files, entry),
+      file => @fits(entry, file),
     )
   })
 }
@@ -89,7 +90,9 @@ pub fn Stock.with_name(self, entry: Entry) -> List<Size> {
 pub fn Stock.only_fit(self, entry: Entry) -> Size? {
   var found: Size? = none
   for slot in slots_of_date(row_of(entry).date, @assumed) {
-    for file in @sized(@unnamed.get(slot) else continue, entry) {
+    files = @unnamed.get(slot) else continue
+    (start, end) = @sized(files, entry)
+    for file in files[start..end] {
       if not @fits(entry, file) { continue }
       if found is not none { return none }
       found = file
@@ -99,15 +102,13 @@ pub fn Stock.only_fit(self, entry: Entry) -> Size? {
   found
 }
 
-// Leaves out the files that are too small or too large.
-fn Stock.sized(self, files: [Size], entry: Entry) -> [Size] {
-  from files
-
+// Returns where the files stop being too small, and where they start being too large.
+fn Stock.sized(self, files: [Size], entry: Entry) -> (Size, Size) {
   size: Printed = row_of(entry).size else panic("evidence has a size")
   units = @assumed.units
   start = files.partition_point(file => size.is_above(units, facts_of(@present, file).size))
   end = files.partition_point(file => not size.is_below(units, facts_of(@present, file).size))
-  files[start..end]
+  (start, end)
 }
 
 fn Stock.fits(self, entry: Entry, file: Size) -> Bool {

@@ -169,10 +169,7 @@ fn hints(revision: Revision) -> Map<Size, List<Size>> {
 }
 
 fn only_namesake(revision: Revision, names: [Text]) -> Size? {
-  files = revision.spare.names.find(
-    :anywhere,
-    names,
-    nodes => nodes.filter(node => is_spare_file(revision, node)),
-  )
+  files =
+    revision.spare.names.find(:anywhere, names, node => is_spare_file(revision, node), enough: 2)
   if files is [only] { only } else { none }
 }

@@ -30,8 +30,8 @@ pub fn Scorer.new(revision: Revision, file_bids: [Bid]) -> Scorer {
   for bid in file_bids { scorer.add_clue(revision, bid.entries, bid.places) }
   for names, entries in scorer.seekers(revision)
       .group_by(at => revision.listed.entries[at].names()) {
-    folders = revision.spare.names.find(:anywhere, names, nodes => {
-      nodes.filter(node => revision.present.nodes[node].facts?.kind is some(:folder))
+    folders = revision.spare.names.find(:anywhere, names, node => {
+      revision.present.nodes[node].facts?.kind is some(:folder)
     })
 
     scorer.add_clue(revision, entries, folders)

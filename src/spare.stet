@@ -87,7 +87,9 @@ pub fn Spare.hold_doubted(
     }
   }
 
-  @hold(@names.find(:anywhere, lost_names.keys(), nodes => copy nodes))
+  for name in lost_names {
+    @hold(@names.find(:anywhere, [name], node => @states[node] is not :held))
+  }
 }
 
 fn last_part(name: Str) -> Text { name.cut_last('/').1 else name }
@@ -100,7 +102,7 @@ fn folder_of(entry: Entry, findings: [Finding]) -> Size {
 
 // Returns the nodes in these folders that one of the names may stand for.
 pub fn Spare.named(self, folders: [Size], names: [Text]) -> List<Size> {
-  folders.flat_map(folder => @names.find(:in_folder(folder), names, nodes => copy nodes))
+  folders.flat_map(folder => @names.find(:in_folder(folder), names, _ => true))
 }
 
 // A name with slashes is a path, which may start above the folder.
