@@ -1,8 +1,12 @@
 // Lists generated trees with a plain model of ls, and holds the program to the rules in NOTES.md.
+import ./inquiry { Conclusion }
+import ./moves
 import ./paste
-import ./report { Item }
-import ./samples { a_file, a_folder, a_link, report_on, report_on_saved, tree_of }
+import ./report { Item, Results }
+import ./revision { Revision }
+import ./samples { a_file, a_folder, a_link, conclude, report_on, report_on_saved, tree_of }
 import ./tree { Facts, Node, Tree }
+import ./unlisted
 
 // These are chosen to be mistaken for each other.
 table Name | text: Str {
@@ -251,4 +255,69 @@ test "a folder's own row isn't outweighed when its entries fit each other's file
 
   // Both rows fit è perfectly, so neither may take it and leave the other missing.
   expect items.all(item => item.status is :unknown)
+}
+
+// Renames the folders at the top by `new_names`, and puts the first few things in other folders.
+fn reorganize(planted: [Planted], new_names: [Name?; 10], refiled: [Name?]) -> List<Planted> {
+  var after = List<Planted>()
+  for at, item in planted.filter(item => not item.is_deleted) {
+    inside = refiled.get(at) else item.inside.map(above => new_names[Int(above)] else above)
+    is_renamed = item.inside is none and item.content is :folder
+    name = if is_renamed { new_names[Int(item.name)] else item.name } else { item.name }
+    after.push(Planted { ..item, inside, name })
+  }
+
+  as_tree(after)
+}
+
+test "the rules hold for --moves and --unlisted, whatever befell the tree and the listing" (
+  drawn: List<Planted>,
+  style: Style,
+  new_names: [Name?; 10],
+  refiled: List<Name?>,
+  locked: (Name, Access),
+  damage: List<(u8, Bool)>,
+  cut: u8,
+) {
+  planted = as_tree(drawn)
+  var lines = style.list(planted)
+  for (at, is_repeated) in damage.first_items(2) {
+    index = Int(at) % lines.size
+    if is_repeated {
+      lines.insert(index, lines[index].replace("ann", "bob"))
+    } else {
+      lines[index] = ""
+    }
+  }
+
+  whole = "{lines.join("\n")}\n"
+  pasted = paste.read(whole.bytes[..max(whole.size - Int(cut % 4), 0)])
+  var access = [Access.full; 10]
+  access[Int(locked.0)] = locked.1
+  present = snapshot_with(reorganize(planted, new_names, refiled.first_items(3)), access)
+
+  Conclusion { listed, assumed, findings } = conclude(pasted, present)
+  var revision = Revision.new(listed, present, assumed, findings)
+  moves.find(edit revision)
+  first = Results { lines: pasted.lines, listed, present, assumed, findings }
+  after = Results { ..first, findings: revision.findings }.items()
+  for at, item in first.items() { expect item.status is :missing or after[at] == item }
+
+  files = revision.findings.filter_map(finding => finding.file)
+  expect Set.of(files).size == files.size
+  for extra in unlisted.find(present, revision.spare) {
+    expect not files.has(extra.node)
+    expect extra.more_inside == 0 or not files.any(file => present.nodes[file].parent == extra.node)
+  }
+
+  // What's spare at the end is just what these findings would leave, had they been the first.
+  afresh = Revision.new(listed, present, assumed, revision.findings)
+  expect unlisted.find(present, afresh.spare) == unlisted.find(present, revision.spare)
+}
+
+test "nothing in an untouched tree has moved or is unlisted" (drawn: List<Planted>, style: Style) {
+  planted = as_tree(drawn)
+  report = samples.report_with_moves(paste.Paste { lines: style.list(planted) }, snapshot(planted))
+  expect report.last() == "# Unlisted: 0"
+  expect not report.any(line => line.contains("moved"))
 }

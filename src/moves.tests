@@ -157,3 +157,16 @@ test "a folder that only a heading mentions can move" {
   expect moves_in([".:", file("x"), "./d:", file("a")], archive(["x", "e/", "e/a"]))
     == ["2 consistent x", `3 changed e moved from "d"`, "4 consistent e/a"]
 }
+
+test "a file that another entry has doesn't count for a folder" {
+  before: List<Text> = ["d/", "d/a", "d/b", "d/c", "d/k", "e/", "e/m", "e/f/", "e/f/a", "e/f/b"]
+  after: List<Text> = ["x/", "x/m", "x/f/", "x/f/a", "x/f/b", "x/f/c", "x/f/k"]
+  expect changes(before, after)[..2] == [`changed x/f moved from "d"`, "missing e"]
+}
+
+test "a folder's files may be in one whose name was printed with replacements" {
+  expect changes(["d/", "d/??/", "d/??/????"], ["x/", "x/é/", "x/é/да"])
+    == [`changed x moved from "d"`]
+  expect changes(["??/", "??/a"], ["x/", "x/b/", "x/b/a", "x/é/", "x/é/a"])
+    == [`changed x/é moved from "??"`]
+}
