@@ -45,6 +45,17 @@ unknown|??????/f|can't read "дом": permission denied
 END
 [ "$code" = 1 ]
 
+# A spare folder that can't be read says so, and isn't hidden in the line for the one above it.
+mkdir -p old/new/locked old/new/open/inner
+chmod 000 old/new/locked
+$restricted "$PROGRAM" --moves --unlisted listing old | grep '^-' | cut -f 3- > found
+tr '|' '\t' <<'END' | diff - found
+new
+new/locked|can't be read
+new/open|with 1 more inside
+дом|can't be read
+END
+
 # If the top can't be read, there's no report at all.
 for mode in 000 111; do
   chmod "$mode" old
