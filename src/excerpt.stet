@@ -5,6 +5,7 @@ import ./details { Assumptions }
 import ./ledger { Doubt, Finding }
 import ./listing { Entry, Listing, Place }
 import ./lookup { Index }
+import ./rules
 import ./tree { Node, Tree }
 
 // Each list is in order, and starts with a folder. The others are in it, or in another of them.
@@ -12,6 +13,12 @@ pub data Excerpt { entries: List<Size>, nodes: List<Size> }
 
 // Returns a finding for each entry after the first.
 pub fn Excerpt.judge(self, listed: Listing, present: Tree, assumed: Assumptions) -> List<Finding> {
+  claim result.size == @entries.size - 1
+  claim every at, finding in result {
+    listed.entries.get(@entries[at + 1]) is some(entry)
+      and rules.is_justified_elsewhere(finding, entry, present, assumed)
+  }
+
   subtree = @tree(present)
   compare.compare(@listing(listed), subtree, Index.new(subtree), assumed)
     .map(finding => @in_whole_tree(finding))

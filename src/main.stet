@@ -5,6 +5,7 @@ import time
 import tzdata
 import zone { Zone }
 import ./inquiry { Conclusion, Given }
+import ./ledger { Finding }
 import ./listing
 import ./moves
 import ./paste
@@ -57,8 +58,10 @@ fn run(options: Options) -> u8 {
   claim never uses Stdout except [publish]
   claim publish.calls.size <= 1
   claim if succeeds {
-    any publish(_, _) returned code { result == code }
+    any publish(_, _, _) returned code { result == code }
   }
+
+  claim before publish(results, first, _) { options.moves or results.findings == first }
 
   given = Given {
     zone: starting_zone(options.zone),
@@ -77,24 +80,29 @@ fn run(options: Options) -> u8 {
   present = tree.read(options.tree.path())
   Conclusion { listed, assumed, findings } = inquiry.conclude(pasted, first_reading, present, given)
   results = Results { lines: pasted.lines, listed, present, assumed, findings }
-  if not options.moves and not options.unlisted { return publish(results, options.quiet) }
+  if not options.moves and not options.unlisted { return publish(results, findings, options.quiet) }
 
   var revision = Revision.new(listed, present, assumed, findings)
   if options.moves { moves.find(edit revision) }
   extras = if options.unlisted { unlisted.find(present, revision.spare) } else { none }
-  publish(Results { ..results, findings: revision.findings, extras }, options.quiet)
+  publish(Results { ..results, findings: revision.findings, extras }, findings, options.quiet)
 }
 
-// Prints the report, and returns the exit code.
-fn publish(results: Results, quiet: Bool) -> u8 {
+// Prints the report, and returns the exit code. `first` has the findings before any moves.
+fn publish(results: Results, first: [Finding], quiet: Bool) -> u8 {
   // Only findings that follow the rules are ever printed.
   proved require listing.is_read_from(results.listed, results.lines)
-  proved require rules.are_justified(
-    results.findings, results.listed, results.present, results.assumed,
-  )
+  proved require rules.are_justified(first, results.listed, results.present, results.assumed)
   proved require rules.overlook_nothing(
-    results.findings, results.listed, results.present, results.assumed.units,
+    first, results.listed, results.present, results.assumed.units,
   )
+  proved require rules.are_revised(
+    results.findings, first, results.listed, results.present, results.assumed,
+  )
+  proved require if results.extras is some(extras) {
+    rules.are_unaccounted(extras, results.findings, results.present)
+  }
+
   claim if succeeds { result == report.exit_code(results.items()) }
   claim if succeeds {
     io.printed()

@@ -3,6 +3,7 @@ import ./details { Assumptions }
 import ./excerpt { Excerpt }
 import ./ledger { Finding }
 import ./listing { Listing, Place }
+import ./rules
 import ./spare { Spare }
 import ./tree { Tree }
 
@@ -10,10 +11,13 @@ pub type Revision {
   pub readonly listed: read Listing,
   pub readonly present: read Tree,
   pub readonly assumed: read Assumptions,
+  pub readonly first: [Finding],
   pub readonly findings: List<Finding>,
   pub readonly spare: Spare,
   contents: Map<Place, List<Size>>,
 }
+  claim rules.are_revised(@findings, @first, @listed, @present, @assumed)
+  claim @spare.excludes(@findings)
 
 pub fn Revision.new(
   listed: Listing,
@@ -21,10 +25,13 @@ pub fn Revision.new(
   assumed: Assumptions,
   first: [Finding],
 ) -> Revision {
+  proved require rules.are_justified(first, listed, present, assumed)
+
   Revision {
     listed,
     present,
     assumed,
+    first,
     findings: first,
     spare: Spare.new(listed, present, first),
     contents: listed.contents(),
@@ -53,6 +60,9 @@ fn with_all_below(start: Size, inside: fn(Size) -> List<Size>) -> List<Size> {
 fn Revision.record(edit self, entry: Size, take finding: Finding) {
   require @is_missing(entry)
   require if finding.file is some(file) { @spare.has(file) }
+  proved require if @listed.entries.get(entry) is some(wanted) {
+    rules.is_justified_elsewhere(finding, wanted, @present, @assumed)
+  }
 
   if finding.file is some(file) { @spare.take_out(file) }
   @findings[entry] = finding
@@ -88,5 +98,7 @@ pub fn Revision.tie(edit self, entry: Size, places: Frozen<List<Size>>, is_conte
 pub fn Revision.hold(edit self, places: [Size]) { @spare.hold(places) }
 
 pub fn Revision.hint(edit self, entry: Size, file: Size) {
+  require @is_missing(entry)
+
   @record(entry, Finding { verdict: @findings[entry].verdict, hint: file })
 }

@@ -6,6 +6,7 @@ import ./listing { Entry, Listing, Place }
 import ./lookup
 import ./sizes { Units }
 import ./tree { Node, Tree }
+import ./unlisted { Extra }
 
 // True if each entry has one finding, which the tree bears out, and no two of them share a file.
 pub spec fn are_justified(
@@ -179,5 +180,51 @@ pub spec fn shares_fate(verdict: Verdict, folder: Finding, present: Tree) -> Boo
     :unknown(:lost_heading) => folder.verdict == verdict
     :unknown(:folder_in_doubt) => folder.file is none and folder.verdict is :unknown(_)
     else => false
+  }
+}
+
+// True if the findings are the first ones, apart from some that were missing, and still no two of
+// them share a file.
+pub spec fn are_revised(
+  findings: [Finding],
+  first: [Finding],
+  listed: Listing,
+  present: Tree,
+  assumed: Assumptions,
+) -> Bool {
+  findings.size == first.size
+    and findings.size == listed.entries.size
+    and ledger.are_distinct(findings)
+    and every at, finding in findings {
+      finding == first[at]
+        or (first[at].verdict is :missing(_)
+          and is_justified_elsewhere(finding, listed.entries[at], present, assumed))
+    }
+}
+
+// The rule for an entry that was missing from its listed place. It doesn't say where to find it.
+pub spec fn is_justified_elsewhere(
+  finding: Finding,
+  entry: Entry,
+  present: Tree,
+  assumed: Assumptions,
+) -> Bool {
+  file = finding.file else return finding.verdict is :missing(_) | :unknown(_)
+  :moved(found) =
+    finding.verdict else return is_verdict_on(file, finding.verdict, entry, present, assumed)
+  present.nodes.get(file) is some(node)
+    and node.facts is some(facts)
+    and details.are_differences(found, entry, node.name, facts, assumed)
+}
+
+// True if no file that accounts for an entry is one of the extras, or in one that stands for all
+// that's inside it.
+pub spec fn are_unaccounted(extras: [Extra], findings: [Finding], present: Tree) -> Bool {
+  every extra in extras {
+    every finding in findings {
+      if finding.file is some(file) {
+        file != extra.node and (extra.more_inside == 0 or not present.is_within(file, extra.node))
+      }
+    }
   }
 }

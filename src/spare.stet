@@ -17,7 +17,24 @@ pub type Spare {
   pub readonly names: Catalog<Shelf>,  // of every node, spare or not
 }
 
+pub spec fn Spare.includes(self, node: Int) -> Bool { @states.get(node) is some(:spare) }
+
+// True if nothing that accounts for an entry is spare.
+pub spec fn Spare.excludes(self, findings: [Finding]) -> Bool {
+  every finding in findings {
+    if finding.file is some(file) { not @includes(file) }
+  }
+}
+
+pub spec fn Spare.is_part_of(self, earlier: Spare) -> Bool {
+  every node: Int {
+    if @includes(node) { earlier.includes(node) }
+  }
+}
+
 pub fn Spare.new(listed: Listing, present: Tree, findings: [Finding]) -> Spare {
+  claim result.excludes(findings)
+
   var spare = Spare {
     states: List.filled(present.nodes.size, State.spare),
     children: present.children(),
@@ -30,7 +47,9 @@ pub fn Spare.new(listed: Listing, present: Tree, findings: [Finding]) -> Spare {
   }
 
   spare.take_out(tree.top)
-  for finding in findings {
+  for at, finding in findings {
+    invariant spare.excludes(findings[..at])
+
     if finding.file is some(file) { spare.take_out(file) }
   }
 
@@ -42,11 +61,15 @@ pub fn Spare.has(self, node: Size) -> Bool { @states[node] is :spare }
 
 // Takes out a node that accounts for an entry. What's in it stays spare.
 pub fn Spare.take_out(edit self, node: Size) {
+  claim @is_part_of(old self) and not @includes(node)
+
   if @has(node) { @states[node] = :taken }
 }
 
 // Takes out these nodes, and all that's in them.
 pub fn Spare.hold(edit self, nodes: [Size]) {
+  claim @is_part_of(old self)
+
   var left = copy nodes
   while left.pop() is some(node) {
     if @states[node] is :held { continue }
@@ -64,6 +87,8 @@ pub fn Spare.hold_doubted(
   findings: [Finding],
   entries: [Size],
 ) {
+  claim @is_part_of(old self)
+
   var lost_names = Set<Text>(), by_path = Map<Place, List<Size>>()
   for at in entries {
     entry = listed.entries[at]

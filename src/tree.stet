@@ -79,6 +79,16 @@ pub fn Tree.blind_spots(self) -> Map<Size, Size> {
   spots
 }
 
+// True if the node is this folder, or is in it at any depth.
+pub spec fn Tree.is_within(self, node: Int, folder: Int) -> Bool {
+  decreases max(node, 0)
+
+  node == folder
+    or (0 <= node < @nodes.size
+      and @nodes[node].parent < node
+      and @is_within(@nodes[node].parent, folder))
+}
+
 // Returns the nodes that are directly in each node.
 pub fn Tree.children(self) -> List<List<Size>> {
   var children = List.filled(@nodes.size, List<Size>())
@@ -99,5 +109,7 @@ pub fn Tree.path(self, node: Size) -> Text {
 
 // Returns the nodes in byte order of their paths.
 pub fn Tree.in_path_order(self, nodes: [Size]) -> List<Size> {
+  claim every node in result { nodes.has(node) }
+
   nodes.map(node => (system.raw_name_bytes(@path(node)), node)).sorted().map(pair => pair.1)
 }
