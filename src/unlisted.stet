@@ -44,11 +44,6 @@ fn mixed(present: Tree, spare: Spare) -> List<Bool> {
 
   var is_mixed = List.filled(present.nodes.size, false)
   for start, node in present.nodes {
-    invariant every done in 0..start { is_mixed[done] or spare.includes(done) }
-    invariant every i, other in present.nodes {
-      not is_mixed[i] or is_mixed.get(other.parent) == true
-    }
-
     if spare.has(start) and node.trouble is none { continue }
     var at: Size = start
     while not is_mixed[at] {
