@@ -94,7 +94,7 @@
   that's impossible to judge.
 - A row whose heading is lost could be its name in any folder. A row with a slash could be that path, or
   any ending of it, from its own folder. A row that may be in a folder that can't be read in full could
-  be whatever has its listed path.
+  be whatever has its listed path. A name's second row could be what its first is.
 
 ### `--moves`
 - Only regular files not listed as 0 are evidence. One fits a spare regular file if its size, and its date
@@ -116,7 +116,7 @@
   another name, or else exactly one has its name. If several entries would get the same hint, none does.
   The hinted file stays spare.
 - A moved entry is changed, at its present path. `moved from` comes before its other differences, and
-  takes the place of `listed as`. What merely moved along with its folder is consistent.
+  takes the place of `listed as`.
 
 ### `--unlisted`
 - What's still spare comes after the numbered lines, in byte order of path. `# Unlisted` counts every

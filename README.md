@@ -47,6 +47,8 @@ that was pasted twice as `repeated`.
 | Option | |
 |-|-|
 | `-q`, `--quiet` | Leave out the consistent entries. |
+| `--moves` | Look elsewhere in TREE for what's missing. |
+| `--unlisted` | Show what the listing doesn't mention. |
 | `--zone NAME` | The listing's time zone, such as `Europe/Paris`. |
 | `--listed-on DATE` | The day that it was made, such as `2009-08-01`. This fixes the missing years. |
 | `--block-size BYTES` | What a size with no suffix counts. |
@@ -54,6 +56,33 @@ that was pasted twice as `repeated`.
 
 It exits with 1 if anything is changed or missing, or else with 3 if anything is unknown or unread,
 or else with 0. It exits with 2 if it can't run.
+
+## Reorganized archives
+`--moves` and `--unlisted` work, alone or together, with what's **spare**: the present names that account
+for no entry, and couldn't be one that's impossible to judge, or be inside one. With `-q` and both:
+```
+3	changed	pictures	moved from "photos"
+4	unknown	chart	could have moved to "boats/chart" or "kit/chart"
+5	missing	agm.doc	perhaps "minutes.doc"
+-	unlisted	2021	with 3 more inside
+-	unlisted	minutes.doc
+# Unlisted: 5
+```
+A folder has moved to a spare one, of any name, that has over half of its files. What moved along with
+it is judged there, so `-q` shows a renamed folder in one line. A single file has moved if its name, size
+and date are found elsewhere. A renamed one stays missing, but may get a hint. Unlisted lines don't
+affect the exit code. NOTES.md has the exact rules.
+
+Their limits:
+- **A look-alike can be taken for a moved file.** No contents are read, so a copy or a stranger with the
+  same name, size and date can hide a loss. That's likelier with rounded sizes or `--ignore-times`.
+- **Files that a damaged listing omits are spare.** They're called unlisted, and can be taken for moved
+  ones. That includes those whose rows are unread.
+- **If nothing stayed in place, the zone and the block size may have to be given.** They're only worked
+  out from files that are where they were listed. Give `--zone` and `--block-size`.
+- Empty files, links and the like only move along with their folder, and a folder with nothing else in it
+  only moves along with the one above.
+- What has moved into a folder that can't be read stays missing. `--unlisted` shows such a folder.
 
 ## What it reads
 - **Columns:** with or without inodes, blocks, owners, groups and labels.
@@ -138,10 +167,15 @@ Names that were all printed alike are compared in pairs, so 10,000 of them in on
 30 such folders of 30 such folders take 10 s. If their sizes and dates are alike too, memory grows with
 the pairs: 170 MB for 3,000.
 
+`--moves` and `--unlisted` take under 1 s for 100,000 entries that have all moved, or 3 s and 1 GB for
+500,000. Among 100,000, it's up to about 7 s if most names were printed as `?`, or thousands of renamed
+folders have the same names inside. The slowest that was found took 30 s: 10,000 renamed folders that
+had identical files, apart from one each that was refiled.
+
 ## How sure it is
 The proofs start from the rows as they were read, the tree as it was read, and the top, units, zones and
 years that were settled on. They cover every run that prints its report. `src/rules.stet` has the rules
-for a verdict.
+for a verdict. The first five points below are about the verdicts before any moves.
 
 **Proved:**
 - **One file, one entry.** No present file accounts for two entries.
@@ -161,17 +195,23 @@ for a verdict.
 - **What's plainly there is found.** If a file in that folder has exactly the listed name, the entry is
   only missing when another entry has that file, or may have. This leaves out names with `?` or `�`, a
   row that's followed by what may be more of its name, and a link whose size points to another arrow.
+- **A file that's found elsewhere is judged alike.** With `--moves`, a moved entry is changed, and has
+  just the differences above. What's found in a moved folder gets its verdict by the same rule as any other.
+- **Nothing accounted for is unlisted.** No file that accounts for an entry is on an unlisted line, or is
+  inside a folder that's shown `with N more inside`.
 - **No line vanishes.** Each row is an entry or is shown as repeated, unless it's a folder's and can be
   read as `.` or `..`. It's only repeated if an earlier line is the same, letter for letter. Each other
   line is shown as unread, unless it's blank, ends in a colon, or is a word for "total" and a size that
   doesn't come right after a row.
 - **That's what is printed.** The report has one item for each entry, with its line number and verdict,
-  and one for each unread or repeated line, and no others. `--quiet` leaves out just the consistent ones.
+  and one for each unread or repeated line, and no others but the unlisted. `--quiet` leaves out just the consistent ones.
   The exit code follows from the items.
 - **Nothing is modified.** The program only reads files, and runs no other program. The runtime also
   limits it to its arguments and the time zone files.
 
-**Checked on every run:** every entry gets a verdict, and only one. The program would stop otherwise.
+**Checked on every run,** and the program would stop before printing otherwise:
+- Every entry gets a verdict, and only one.
+- `--moves` only alters entries that were missing, and only gives them files that account for no other.
 
 **Only tested:**
 - Splitting the listing into lines, reading its rows, and all that's said of damaged and wrapped ones.
@@ -183,6 +223,8 @@ for a verdict.
 - Which spellings may stand for a name or a target. The proofs use the program's own test for that.
 - Choosing among several files that fit, and that an entry is only in doubt when it has to be. That
   includes the doubt over a folder that may really be an unreadable one.
+- What's spare, where an entry has moved to and that it fits there, ties, hints, and that every spare
+  name is shown or counted. These are compared with a slow model, on plain names.
 - That each failure to read the tree is noticed. This is tried on the real disk, and by failing each
   call in turn on a fake one.
 - Passing on the options, and the report's order, paths, escapes, reasons and `#` lines.
