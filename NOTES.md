@@ -1,8 +1,9 @@
 # Notes
 
 ## Open questions about the spec
-1. **How is a tie worded if an entry has several places, and another entry claims one of them too?**
-   Today its reason ends in `but so could another entry`, whenever any of its places is claimed.
+1. **With `--ignore-case`, does `--moves` prefer exactly the listed name too?** An exact spelling has never
+   settled a tie there. Today it wins over a name that only fits in another case, so `door.jpg` has moved
+   to `a/door.jpg` and not `b/DOOR.JPG`. It still ties with other respellings.
 
 ## Rules that must always hold
 1. A difference smaller than the listing's precision is never reported as a change.
@@ -17,6 +18,9 @@
    nothing missing or changed, within the limits that README.md gives.
 9. `--moves` never alters the verdict, path or reason of an entry that wasn't missing without it.
 10. Nothing that accounts for an entry is ever called unlisted.
+11. With `--ignore-case`, the case of a name alone never makes an entry missing or changed, within the
+    limits that README.md gives.
+12. Without `--ignore-case`, case matters in every name, and the option costs no time.
 
 ## Other rules
 - A listing is the output of `ls -lR`, from GNU, BSD or BusyBox.
@@ -36,7 +40,7 @@
   judge. That reason comes before a doubt about the date, and such a file still helps to show the zone.
   If it differs in another way it's changed, but not in size. A file listed as 0 that has grown is changed.
 - K means 1,024 and kB 1,000. If neither the suffixes nor the files show which, both are allowed.
-- A `?` stands for itself, or for a character or a byte that isn't printable ASCII. Case matters.
+- A `?` stands for itself, or for a character or a byte that isn't printable ASCII.
 - If a link's row has several arrows and its size fits the text after one of them, the others only count
   for a present link of that size.
 - Blanks at the end of a row are padding if the first total has some too. Otherwise they're the name's
@@ -98,7 +102,8 @@
 
 ### `--moves`
 - Only regular files not listed as 0 are evidence. One fits a spare regular file if its size, and its date
-  unless times are ignored, agree beyond doubt. Permissions and exact spellings settle no tie.
+  unless times are ignored, agree beyond doubt. Permissions settle no tie, and nor do exact spellings,
+  except as `--ignore-case` says below.
 - Folders come first. A missing folder's score at a spare folder is how many missing files listed below
   it, at any depth, fit at the same relative path there, under a name they may stand for. It must be over
   half of all the evidence listed below it.
@@ -110,8 +115,9 @@
 - Then each file of evidence that's still missing has moved if it fits a spare file whose name it may
   stand for.
 - An entry is impossible to judge if it has several equally good places, or another entry has as good a
-  claim to its place. Its reason names them by whole paths, in byte order. Such a folder's missing
-  contents get `its folder couldn't be identified`.
+  claim to its place. Its reason names them by whole paths, in byte order, and ends in `but so could
+  another entry` whenever any of them is claimed. Such a folder's missing contents get `its folder
+  couldn't be identified`.
 - A file of evidence that's still missing gets a hint if exactly one spare regular file fits it under
   another name, or else exactly one has its name. If several entries would get the same hint, none does.
   The hinted file stays spare.
@@ -124,3 +130,15 @@
 - A folder with only spare things inside is one line, which counts them at every depth.
 - A folder that can't be read, or a name that can't be examined, has the reason `can't be read`, and the
   folders above it aren't collapsed.
+
+### `--ignore-case`
+- A name in another case is a loose spelling, like any other, wherever a listed name is looked for. That
+  includes what a cut-off row could be the start of, and what isn't spare. A link's target keeps its case.
+- Letters are paired one for one, by Unicode's simple case folding. Turkish `ı` is `I` too, and `İ` is
+  `i`, but `ı` isn't `i`, and `İ` isn't `I`.
+- A run of `?` may count a letter's bytes in either case. It still never stands for printable ASCII.
+- The listing's own names are still compared with each other exactly. So `Log` and `log` are two entries,
+  and a listed folder `photos` doesn't rule out an ending that starts with `Photos`.
+- Among `--moves`' equally good places, one that only has an entry's name in another case doesn't count if
+  the entry has a place with exactly its name, or if the place has exactly the name of another that
+  claims it. Nor does it count for a hint by name, if a spare regular file has exactly that name.
