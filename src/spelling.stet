@@ -1,6 +1,7 @@
 // Decides whether a name in the listing can stand for one on the disk that's spelled differently.
 import system
 import unicode
+import ./casing { Case }
 import ./paste
 
 // Returns true if ls, or a program that the listing passed through, may have put this character in
@@ -14,10 +15,10 @@ const stable = ascii_set_where(byte => byte is '!'..='~' and byte != '?')
 
 // Returns the characters that survive any mishap. Forms can only match if their skeletons are
 // equal.
-pub fn skeleton(name: Str) -> Text {
+pub fn skeleton(name: Str, case: Case = :matters) -> Text {
   var kept = ""
   for byte in name.bytes {
-    if stable.has(byte) { kept.push_char(Char(byte)) }
+    if stable.has(byte) and case.ascii_key(Char(byte)) is some(key) { kept.push_char(key) }
   }
 
   kept
@@ -41,12 +42,12 @@ pub fn forms(name: Str) -> List<Text> {
   found
 }
 
-pub fn may_stand_for(listed: Str, present: Str) -> Bool {
-  listed == present or any_form_fits(forms(listed), forms(present))
+pub fn may_stand_for(listed: Str, present: Str, case: Case = :matters) -> Bool {
+  listed == present or any_form_fits(forms(listed), forms(present), case)
 }
 
-pub fn any_form_fits(listed: [Text], present: [Text]) -> Bool {
-  listed.any(pattern => present.any(name => fits(pattern, name)))
+pub fn any_form_fits(listed: [Text], present: [Text], case: Case = :matters) -> Bool {
+  listed.any(pattern => present.any(name => fits(pattern, name, case)))
 }
 
 // The start of a name that was cut off. `patterns` has its forms that have replacements, and `raw`
@@ -69,7 +70,7 @@ pub fn Start.new(readings: [Text]) -> Start {
 
 pub fn Start.may_begin(self, present: Str) -> Bool {
   untrimmed_forms(present).any(name => {
-    @patterns.any(pattern => fits(pattern, name, is_cut: true))
+    @patterns.any(pattern => fits(pattern, name, :matters, is_cut: true))
       or @raw.any(raw => system.raw_name_bytes(name).starts_with(raw))
   })
 }
@@ -113,26 +114,33 @@ fn to_windows(name: Str) -> List<u8>? {
 
 // A replacement stands for one unusual character, or for one of its bytes, as in the C locale. If
 // the pattern is cut, it only has to fit the start of the name.
-fn fits(pattern: Str, name: Str, is_cut: Bool = false) -> Bool {
-  if not has_replacement(pattern) { return pattern == name }
+fn fits(pattern: Str, name: Str, case: Case, is_cut: Bool = false) -> Bool {
+  if not has_replacement(pattern) { return case.are_same(pattern, name) }
   wanted = pattern.char_list()
 
   // The positions in the pattern that the name so far can reach, in order.
   var reached: List<Int> = [0], next = List<Int>()
   for letter in name.chars {
     is_unusual = not (letter is ' '..='~') or letter == '?'
+    size = letter.utf8_size()
+    other_size = if is_unusual { case.other(letter).utf8_size() } else { size }
     for at in reached {
       left = wanted.size - at
-      if is_cut and left < letter.utf8_size() and are_replacements(wanted, at, left) { return true }
-      if wanted.get(at) == letter or (is_unusual and are_replacements(wanted, at, 1)) {
+      if is_cut and left < max(size, other_size) and are_replacements(wanted, at, left) {
+        return true
+      }
+
+      if (left > 0 and case.equates(wanted[at], letter))
+          or (is_unusual and are_replacements(wanted, at, 1)) {
         next.push(at + 1)
       }
 
-      if is_unusual
-          and letter.utf8_size() > 1
-          and not is_stray_byte(letter)
-          and are_replacements(wanted, at, letter.utf8_size()) {
-        next.push(at + letter.utf8_size())
+      if size > 1 and not is_stray_byte(letter) and are_replacements(wanted, at, size) {
+        next.push(at + size)
+      }
+
+      if other_size != size and are_replacements(wanted, at, other_size) {
+        next.push(at + other_size)
       }
     }
 

@@ -36,3 +36,29 @@ test "any name is found from what ls -q prints in the C locale" (raw: List<u8>) 
 test "a name that holds a color code is found without it" {
   expect may_stand_for("ab", "a\u{1b}[0mb")
 }
+
+test "another case combines with every other respelling" {
+  listed = each("caf??", "Caf?", "café", "cafe\u{301}", "cafÃ©", latin_cafe(), " café ")
+  latin_capitals = system.decode_file_name(concat(["CAF", [u8(0xc9)]]))
+  present: Text = each("CAFÉ", "CAFE\u{301}", "CAFÃ‰", "CAFé", latin_capitals)
+  expect may_stand_for(listed, present, :ignored) and not may_stand_for(listed, present)
+  expect not may_stand_for(listed, each("CAFE", "CAFÉS"), :ignored)
+}
+
+test "replacements may count a letter's bytes in either case, but never stand for a plain one" {
+  expect may_stand_for(each("?", "??", "???"), each("Ⱥ", "ⱥ", "ẞ"), :ignored)
+  expect may_stand_for(each("?", "???", "k"), "\u{212a}", :ignored)
+  expect not may_stand_for(each("?", "??", "???"), each("I", "k", "S"), :ignored)
+  expect not may_stand_for("???", each("д", "å"), :ignored)
+}
+
+test "ignoring case loses no spelling" (raw: List<u8>, name: Text) {
+  present = system.decode_file_name(raw) + name
+  printed = system.raw_name_bytes(present)
+    .map(byte => if byte is ' '..='~' { byte } else { '?' })
+    .utf8_lossy()
+  for listed in [printed, printed.upper_ascii(), unicode.lower_simple(present)] {
+    expect may_stand_for(listed, present, :ignored)
+    expect skeleton(listed, :ignored) == skeleton(present, :ignored)
+  }
+}

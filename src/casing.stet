@@ -1,0 +1,55 @@
+// Decides which letters are the same apart from their case, one letter for one.
+import unicode
+
+pub type Case = matters | ignored
+
+// Unicode's folding leaves out ı and İ, whose other cases are I and i. It also takes a Greek accent
+// for the letter ι, which would make two letters of one.
+fn fold(letter: Char) -> Char {
+  match letter {
+    'ı' | 'İ' => 'i'
+    '\u{345}' => letter
+    else => unicode.fold_char(letter)
+  }
+}
+
+// In Turkish, a dot makes another letter, so ı is only I, and İ is only i.
+pub fn Case.equates(self, a: Char, b: Char) -> Bool {
+  a == b
+    or (self is :ignored
+      and fold(a) == fold(b)
+      and (min(a, b), max(a, b)) is not ('i', 'ı') | ('I', 'İ') | ('İ', 'ı'))
+}
+
+pub fn Case.are_same(self, a: Str, b: Str) -> Bool {
+  if self is :matters { return a == b }
+  var others = b.chars
+  for letter in a.chars {
+    if not @equates(letter, others.next() else return false) { return false }
+  }
+
+  others.next() is none
+}
+
+// Names can only be the same if their keys are equal.
+pub fn Case.key(self, name: Str) -> Text {
+  if self is :matters { return name }
+  var key = ""
+  for letter in name.chars { key.push_char(fold(letter)) }
+  key
+}
+
+// Returns the letter in its other case, or itself if it has none or case matters.
+pub fn Case.other(self, letter: Char) -> Char {
+  if self is :matters { return letter }
+  lower = unicode.lower_char(letter)
+  if lower == letter { unicode.upper_char(letter) } else { lower }
+}
+
+// Returns the key of an ASCII character, unless it may be the same as one outside ASCII, such as ı,
+// ſ or the Kelvin sign.
+pub fn Case.ascii_key(self, letter: Char) -> Char? {
+  if self is :matters { return letter }
+  lower = letter.lower_ascii()
+  if lower is 'i' | 'k' | 's' { none } else { lower }
+}
