@@ -1,3 +1,5 @@
+import ./samples { Piece, spell }
+
 fn catalog_of(names: [Text]) -> Catalog<Bool> {
   var catalog = Catalog<Bool>.new()
   for node, name in names { catalog.add([true], node, name) }
@@ -12,18 +14,6 @@ test "a name is only found on its own shelf, and if it's wanted" {
   expect catalog.find(true, ["caf??", "log"], _ => true, enough: 3) == [0, 1, 2]
   expect catalog.find(false, ["log"], _ => true) == []
 }
-
-table Piece | text: Str {
-  letter    | "e"
-  space     | " "
-  accent    | "é"
-  separate  | "e\u{301}"
-  garbled   | "Ã©"
-  question  | "?"
-  unknown   | "\u{fffd}"
-}
-
-fn spell(pieces: [Piece?]) -> Text { pieces.filter_map(piece => piece?.text).join("") }
 
 test "it finds just the names that a listed one may stand for" (
   listed: [Piece?; 3],

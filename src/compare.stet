@@ -26,7 +26,7 @@ pub fn compare(
   index: Index,
   assumed: Assumptions,
 ) -> List<Finding> {
-  proved require index.nodes == present.nodes
+  proved require index.nodes == present.nodes and index.case == assumed.case
   claim rules.are_justified(result, listed, present, assumed)
   claim rules.overlook_nothing(result, listed, present, assumed.units)
 

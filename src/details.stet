@@ -1,5 +1,6 @@
 // Compares what one row says with one present file.
 import ./calendar { Calendar, Fit }
+import ./casing { Case }
 import ./listing { Entry }
 import ./sizes { Units }
 import ./spelling
@@ -11,6 +12,7 @@ pub data Assumptions {
   calendar: Calendar,
   ignores_times: Bool = false,
   ignores_permissions: Bool = false,
+  case: Case = :matters,  // of names, and never of targets
 }
 
 pub data Differences {
@@ -27,10 +29,10 @@ pub fn Differences.is_change(self) -> Bool {
 }
 
 // True if one reading of the row has both the link's name and its target, or gives no target.
-spec fn lists_target(entry: Entry, name: Str, link: Facts, units: Units) -> Bool {
+spec fn lists_target(entry: Entry, name: Str, link: Facts, assumed: Assumptions) -> Bool {
   any reading in entry.readings {
-    (not reading.has_wrong_length or units.bare != 1 or entry.row?.size?.steps == link.size)
-      and spelling.may_stand_for(reading.name, name)
+    (not reading.has_wrong_length or assumed.units.bare != 1 or entry.row?.size?.steps == link.size)
+      and spelling.may_stand_for(reading.name, name, assumed.case)
       and (reading.targets.size == 0
         or any listed in reading.targets { spelling.may_stand_for(listed, link.target) })
   }
@@ -55,7 +57,7 @@ pub spec fn are_differences(
   may_be_blocks =
     row.size is some(size) and sizes.fits_possible_block(size, assumed.units, facts.size)
   not found.kind
-    and found.target == (is_link and not lists_target(entry, name, facts, assumed.units))
+    and found.target == (is_link and not lists_target(entry, name, facts, assumed))
     and found.size == (is_off and not may_be_blocks)
     and found.size_in_doubt == (is_off and may_be_blocks)
     and (found.time is :differs)
@@ -86,7 +88,7 @@ pub fn differences(entry: Entry, name: Str, facts: Facts, assumed: Assumptions) 
   if facts.kind != entry.kind() { return Differences { kind: true } }
   row = entry.row else return Differences {}
   if facts.kind is :link {
-    return Differences { target: not allows_target(entry, name, facts, assumed.units) }
+    return Differences { target: not allows_target(entry, name, facts, assumed) }
   }
 
   permissions = not assumed.ignores_permissions and row.permissions != facts.permissions
@@ -106,12 +108,12 @@ pub fn differences(entry: Entry, name: Str, facts: Facts, assumed: Assumptions) 
 }
 
 // The name and the target have to come from the same reading of the arrows.
-fn allows_target(entry: Entry, name: Str, link: Facts, units: Units) -> Bool {
-  claim result == lists_target(entry, name, link, units)
+fn allows_target(entry: Entry, name: Str, link: Facts, assumed: Assumptions) -> Bool {
+  claim result == lists_target(entry, name, link, assumed)
 
   entry.readings.any(reading => {
-    entry.allows(reading, units, link.size)
-      and spelling.may_stand_for(reading.name, name)
+    entry.allows(reading, assumed.units, link.size)
+      and spelling.may_stand_for(reading.name, name, assumed.case)
       and (reading.targets.is_empty()
         or reading.targets.any(listed => spelling.may_stand_for(listed, link.target)))
   })

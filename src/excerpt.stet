@@ -20,7 +20,7 @@ pub fn Excerpt.judge(self, listed: Listing, present: Tree, assumed: Assumptions)
   }
 
   subtree = @tree(present)
-  compare.compare(@listing(listed), subtree, Index.new(subtree), assumed)
+  compare.compare(@listing(listed), subtree, Index.new(subtree, assumed.case), assumed)
     .map(finding => @in_whole_tree(finding))
 }
 

@@ -4,6 +4,7 @@ import time
 import zone { Zone }
 import ./calendar { Calendar, Recent }
 import ./calibration
+import ./casing { Case }
 import ./compare
 import ./details { Assumptions }
 import ./ledger { Finding }
@@ -23,6 +24,7 @@ pub data Given {
   block_size: Unit? = none,
   ignores_times: Bool = false,
   ignores_permissions: Bool = false,
+  case: Case = :matters,
 }
 
 pub data Conclusion { listed: Listing, assumed: Assumptions, findings: List<Finding> }
@@ -42,6 +44,7 @@ pub fn conclude(
   // What the user has said is never overruled.
   claim result.assumed.ignores_times == given.ignores_times
   claim result.assumed.ignores_permissions == given.ignores_permissions
+  claim result.assumed.case == given.case
   claim if given.block_size is some(unit) {
     result.assumed.units.bare == unit and result.assumed.units.possible_block is none
   }
@@ -53,7 +56,7 @@ pub fn conclude(
     none => result.assumed.calendar.recent is not :known(_)
   }
 
-  index = Index.new(present)
+  index = Index.new(present, given.case)
   listed =
     with_real_top(pasted, first_reading, present, index, Units { bare: given.block_size else 1 })
   given_recent: Recent? = given.listed_on.map(date => Recent.known(date.start_of_day().seconds()))
@@ -62,6 +65,7 @@ pub fn conclude(
     calendar: Calendar { zones: [given.zone], recent: given_recent else :any_year },
     ignores_times: given.ignores_times,
     ignores_permissions: given.ignores_permissions,
+    case: given.case,
   }
 
   findings = compare.compare(listed, present, index, first)

@@ -1,5 +1,6 @@
 import ./listing
-import ./samples { a_file, a_folder, file, tree_of }
+import ./names { Reading }
+import ./samples { Piece, a_file, a_folder, archive, file, spell, tree_of }
 import ./tree
 
 fn find(name: Str, manner: Manner) -> List<Text> {
@@ -21,4 +22,17 @@ test "a loose search finds other spellings in the same folder" {
   expect find("a?b", :loosely) == ["a?b", "aéb"]
   expect find("a b", :loosely) == ["a b", "a  b"]
   expect find(" ab", :loosely) == ["ab"]
+}
+
+test "a loose search finds just the names that a listed one may stand for" (
+  present: List<[Piece?; 3]>,
+  case: Case,
+) {
+  spelled = Set.of(present.first_items(12).map(pieces => spell(pieces))).keys()
+  index = Index.new(archive(spelled), case)
+  for name in spelled + spelled.map(name => name.upper_ascii()) + ["?", "??", "???"] {
+    entry = Entry { line: 1, place: :top, row: none, readings: [Reading { name }] }
+    expect index.find(tree.top, entry, :loosely, Units {}, _ => true).map(node => spelled[node - 1])
+      == spelled.filter(other => spelling.may_stand_for(name, other, case))
+  }
 }

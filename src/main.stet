@@ -33,6 +33,7 @@ data Options {
   block_size: sizes.Unit?,   // the bytes in one unit of a size that has no suffix
   ignore_times: Bool,        // for a tree that was copied without its times
   ignore_permissions: Bool,  // for a tree that was copied without its permissions
+  ignore_case: Bool,         // for a tree whose names have changed their capitals
 }
 
 Options is cli.Cli {
@@ -70,6 +71,7 @@ fn run(options: Options) -> u8 {
     block_size: options.block_size,
     ignores_times: options.ignore_times,
     ignores_permissions: options.ignore_permissions,
+    case: if options.ignore_case { :ignored } else { :matters },
   }
 
   pasted = paste.read(io.reader_or_stdin(options.listing.path()).read_all())

@@ -3,7 +3,6 @@ import server/scenarios { CommandResult, run_command }
 import ./main
 
 const preface = """
-  # Top folder: .
   # Columns: mode, links, owner, group, size, date, name
   # Sizes: exact, in bytes
   # Dates: like Mar 14 09:26, or Mar 14 2009
@@ -11,13 +10,20 @@ const preface = """
   """
 
 // `sizes` has the path and the size of each file in the archive.
-fn expect_report(options: Str, text: Str, sizes: [(Text, Int)], exit_code: u8, report: Str) {
+pub fn expect_report(
+  options: Str,
+  text: Str,
+  sizes: [(Text, Int)],
+  exit_code: u8,
+  report: Str,
+  top: Str = ".",
+) {
   owned = sizes.map(((path, size)) => ("archive/{path}", "x".repeat(size)))
   var files = List<(Str, [u8])>()
   for (path, contents) in owned { files.push((path, contents.bytes)) }
   scenarios.run(main.main, autostart: false, files: files, () => {
     expect run_command("{options} --ignore-times --ignore-permissions - archive", input: text)
-      == CommandResult { exit_code, stdout: preface + report }
+      == CommandResult { exit_code, stdout: "# Top folder: {top}\n" + preface + report }
   })
 }
 

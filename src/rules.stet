@@ -112,14 +112,15 @@ pub spec fn is_justified_in(
   assumed: Assumptions,
 ) -> Bool {
   if finding.file is some(file) {
-    return lookup.is_candidate(present.nodes, file, folder, entry)
+    return lookup.is_candidate(present.nodes, file, folder, entry, assumed.case)
       and is_verdict_on(file, finding.verdict, entry, present, assumed)
   }
 
   match finding.verdict {
     :missing(:not_found) => true
-    :unknown(:several(files) | :contested(files)) => files.size > 0
-      and every file in files { lookup.is_candidate(present.nodes, file, folder, entry) }
+    :unknown(:several(files) | :contested(files)) => files.size > 0 and every file in files {
+      lookup.is_candidate(present.nodes, file, folder, entry, assumed.case)
+    }
     :unknown(:has_slash) => every reading in entry.readings { reading.name.has('/') }
     :unknown(:unreadable(node)) => is_unreadable(present, node)
     :unknown(:listed_twice(_)) => true

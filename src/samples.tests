@@ -98,3 +98,23 @@ pub fn archive(paths: List<Text>) -> Tree {
 pub fn verdicts(lines: List<Text>, present: Tree) -> List<Text> {
   report_on(lines, present).map(item => "{item.line} {item.status.name} {item.subject}")
 }
+
+// Names that are spelled with these often stand for each other.
+pub table Piece    | text: Str {
+  letter           | "e"
+  space            | " "
+  accent           | "é"
+  separate         | "e\u{301}"
+  garbled          | "Ã©"
+  question         | "?"
+  unknown          | "\u{fffd}"
+  capital          | "E"
+  accented_capital | "É"
+  dotted           | "i"
+  dotless          | "ı"
+  either_i         | "I"
+  two_bytes        | "Ⱥ"
+  three_bytes      | "ⱥ"
+}
+
+pub fn spell(pieces: [Piece?]) -> Text { pieces.filter_map(piece => piece?.text).join("") }

@@ -21,16 +21,18 @@ pub data Evidence {
   blind_spots: Map<Size, Size>,
 }
 
-// True if the index and the blind spots are those of the present tree.
+// True if the index and the blind spots are those of the present tree, and the index treats case as
+// is assumed.
 pub spec fn Evidence.is_coherent(self) -> Bool {
   @index.nodes == @present.nodes
+    and @index.case == @assumed.case
     and every _, node in @blind_spots { rules.is_unreadable(@present, node) }
 }
 
 // True if the file is in this folder, and has a name that the entry may stand for.
 pub spec fn Evidence.is_candidate(self, file: Int, folder: Int, entry: Int) -> Bool {
   0 <= entry < @listed.entries.size
-    and lookup.is_candidate(@index.nodes, file, folder, @listed.entries[entry])
+    and lookup.is_candidate(@index.nodes, file, folder, @listed.entries[entry], @index.case)
 }
 
 pub spec fn Evidence.is_named(self, file: Int, folder: Int, entry: Int) -> Bool {
@@ -111,7 +113,7 @@ fn Evidence.may_be_only_a_piece(
     and @find(folder, entry, :loosely, file => file != exact and is_free(file)).any(file => {
       readings.any(
         reading => reading.is_joined
-          and spelling.may_stand_for(reading.name, @present.nodes[file].name)
+          and spelling.may_stand_for(reading.name, @present.nodes[file].name, @assumed.case)
       )
     })
 }

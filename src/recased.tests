@@ -1,0 +1,202 @@
+// Archives whose names have changed their capitals.
+import zone { Zone }
+import server/scenarios
+import ./inquiry { Given }
+import ./reorganized { expect_report }
+import ./report { Item }
+import ./samples { a_file, a_folder, a_link, archive, file, folder, link, report_on, tree_of }
+import ./tree { Tree }
+
+test "a name in another case is judged as usual" with scenarios {
+  text = """
+    .:
+    total 8
+    drwxr-xr-x 2 crew crew 4096 Mar 14  2009 Photos
+    -rw-r--r-- 1 crew crew    4 Mar 14  2009 rota
+
+    ./Photos:
+    total 16
+    -rw-r--r-- 1 crew crew    3 Mar 14  2009 1998
+    -rw-r--r-- 1 crew crew    5 Mar 14  2009 Door.jpg
+    -rw-r--r-- 1 crew crew    6 Mar 14  2009 Keel.jpg
+    -rw-r--r-- 1 crew crew    7 Mar 14  2009 Mast.jpg
+
+    """
+  files: List<(Text, Int)> = [
+    ("rota", 4),
+    ("PHOTOS/1998", 3),
+    ("PHOTOS/DOOR.JPG", 5),
+    ("PHOTOS/keel.jpg", 16),
+  ]
+  expected = """
+    3\tconsistent\tPHOTOS\tlisted as "Photos"
+    4\tconsistent\trota
+    8\tconsistent\tPHOTOS/1998
+    9\tconsistent\tPHOTOS/DOOR.JPG\tlisted as "Door.jpg"
+    10\tchanged\tPHOTOS/keel.jpg\tsize was 6, now 16 bytes; listed as "Keel.jpg"
+    11\tmissing\tPhotos/Mast.jpg
+    # Entries: 4 consistent, 1 changed, 1 missing, 0 impossible to judge. Other lines: 0 repeated, 0 unread.
+
+    """
+  expect_report("--ignore-case", text, files, 1, expected)
+}
+
+test "case matters without the option" with scenarios {
+  text = """
+    .:
+    total 8
+    drwxr-xr-x 2 crew crew 4096 Mar 14  2009 Photos
+    -rw-r--r-- 1 crew crew    4 Mar 14  2009 rota
+
+    ./Photos:
+    total 16
+    -rw-r--r-- 1 crew crew    3 Mar 14  2009 1998
+    -rw-r--r-- 1 crew crew    5 Mar 14  2009 Door.jpg
+    -rw-r--r-- 1 crew crew    6 Mar 14  2009 Keel.jpg
+    -rw-r--r-- 1 crew crew    7 Mar 14  2009 Mast.jpg
+
+    """
+  files: List<(Text, Int)> = [
+    ("rota", 4),
+    ("PHOTOS/1998", 3),
+    ("PHOTOS/DOOR.JPG", 5),
+    ("PHOTOS/keel.jpg", 16),
+  ]
+  expected = """
+    3\tmissing\tPhotos
+    4\tconsistent\trota
+    8\tmissing\tPhotos/1998\tits folder is missing
+    9\tmissing\tPhotos/Door.jpg\tits folder is missing
+    10\tmissing\tPhotos/Keel.jpg\tits folder is missing
+    11\tmissing\tPhotos/Mast.jpg\tits folder is missing
+    # Entries: 1 consistent, 0 changed, 5 missing, 0 impossible to judge. Other lines: 0 repeated, 0 unread.
+
+    """
+  expect_report("", text, files, 1, expected)
+}
+
+test "case is ignored in every alphabet, and with replacements" with scenarios {
+  text = """
+    .:
+    total 20
+    -rw-r--r-- 1 crew crew    4 Mar 14  2009 caf??.txt
+    -rw-r--r-- 1 crew crew    5 Mar 14  2009 resume
+    -rw-r--r-- 1 crew crew    6 Mar 14  2009 straße
+    -rw-r--r-- 1 crew crew    7 Mar 14  2009 école
+    -rw-r--r-- 1 crew crew    8 Mar 14  2009 Лодка
+
+    """
+  files: List<(Text, Int)> = [
+    ("CAFÉ.TXT", 4),
+    ("RÉSUMÉ", 5),
+    ("STRASSE", 6),
+    ("ÉCOLE", 7),
+    ("ЛОДКА", 8),
+  ]
+  expected = """
+    3\tconsistent\tCAFÉ.TXT\tlisted as "caf??.txt"
+    4\tmissing\tresume
+    5\tmissing\tstraße
+    6\tconsistent\tÉCOLE\tlisted as "école"
+    7\tconsistent\tЛОДКА\tlisted as "Лодка"
+    # Entries: 3 consistent, 0 changed, 2 missing, 0 impossible to judge. Other lines: 0 repeated, 0 unread.
+
+    """
+  expect_report("--ignore-case", text, files, 1, expected)
+}
+
+test "the top is found in another case" with scenarios {
+  text = """
+    /home/ann/archive/photos:
+    total 8
+    -rw-r--r-- 1 crew crew    5 Mar 14  2009 door.jpg
+    -rw-r--r-- 1 crew crew    6 Mar 14  2009 keel.jpg
+
+    """
+  files: List<(Text, Int)> = [("ROTA", 4), ("PHOTOS/DOOR.JPG", 5), ("PHOTOS/KEEL.JPG", 6)]
+  expected = """
+    1\tconsistent\tPHOTOS\tlisted as "photos"
+    3\tconsistent\tPHOTOS/DOOR.JPG\tlisted as "door.jpg"
+    4\tconsistent\tPHOTOS/KEEL.JPG\tlisted as "keel.jpg"
+    # Entries: 3 consistent, 0 changed, 0 missing, 0 impossible to judge. Other lines: 0 repeated, 0 unread.
+
+    """
+  expect_report("--ignore-case", text, files, 0, expected, top: "home/ann/archive")
+}
+
+test "exactly the listed name is preferred, and then the better fit" with scenarios {
+  text = """
+    .:
+    total 12
+    -rw-r--r-- 1 crew crew    5 Mar 14  2009 Chart
+    -rw-r--r-- 1 crew crew    6 Mar 14  2009 Kit
+    -rw-r--r-- 1 crew crew    4 Mar 14  2009 log
+
+    """
+  files: List<(Text, Int)> = [
+    ("CHART", 8),
+    ("chart", 9),
+    ("KIT", 10),
+    ("kit", 6),
+    ("LOG", 4),
+    ("log", 9),
+  ]
+  expected = """
+    3\tunknown\tChart\tcould be "CHART" or "chart"
+    4\tconsistent\tkit\tlisted as "Kit"
+    5\tchanged\tlog\tsize was 4, now 9 bytes
+    -\tunlisted\tKIT
+    -\tunlisted\tLOG
+    # Unlisted: 2
+    # Entries: 1 consistent, 1 changed, 0 missing, 1 impossible to judge. Other lines: 0 repeated, 0 unread.
+
+    """
+  expect_report("--ignore-case --unlisted", text, files, 1, expected)
+}
+
+fn ignoring_case() -> Given {
+  Given { zone: Zone.new_utc(), block_size: 1, case: :ignored }
+}
+
+fn shown(items: [Item]) -> List<Text> { items.map(item => item.text().replace("\t", " ")) }
+
+fn judged(lines: List<Text>, present: Tree) -> List<Text> {
+  shown(report_on(lines, present, ignoring_case()))
+}
+
+test "a link's name may be in another case, but not its target" {
+  present = tree_of([("A", a_link("log")), ("B", a_link("LOG"))])
+  expect judged([link("a -> log", 3), link("b -> log", 3)], present) == [
+    `1 consistent A listed as "a"`,
+    `2 changed B was "b -> log", now leads to "LOG"; listed as "b"`,
+  ]
+}
+
+test "one file doesn't account for two names that differ in case" {
+  lines: List<Text> = [file("Log"), file("log")]
+  expect judged(lines, archive(["log"])) == ["1 missing Log", "2 consistent log"]
+  expect judged(lines, archive(["LOG"])) == [1, 2].map(
+    line => "{line} unknown {lines[line - 1].last_bytes(3)} could be \"LOG\", but so could another entry"
+  )
+}
+
+test "folders that differ only in case are told apart by their contents" {
+  expect judged([folder("Kit"), "./Kit:", file("log")], archive([
+    "KIT/", "KIT/ROTA", "kit/", "kit/LOG",
+  ])) == [`1 consistent kit listed as "Kit"`, `3 consistent kit/LOG listed as "log"`]
+}
+
+test "a wrapped name in another case outweighs its first piece, if that contradicts the row" {
+  present = tree_of([("boat", a_file(9)), ("BOAT LOG", a_file())])
+  expect judged([file("boat"), "log"], present)
+    == [`1 consistent BOAT LOG listed as "boat"`, "2 unread log"]
+}
+
+test "the top may hold a folder with its own name in another case" {
+  lines: List<Text> = ["/old/Kit:", "total 8", folder("kit"), file("log")]
+  expect judged(lines, archive(["KIT/", "KIT/KIT/", "KIT/LOG"])) == [
+    `1 consistent KIT listed as "Kit"`,
+    `3 consistent KIT/KIT listed as "kit"`,
+    `4 consistent KIT/LOG listed as "log"`,
+  ]
+}
