@@ -31,6 +31,23 @@ pub fn Case.are_same(self, a: Str, b: Str) -> Bool {
   others.next() is none
 }
 
+// Returns every letter that's the same as this one, itself included.
+pub fn Case.equals_of(self, letter: Char) -> List<Char> {
+  folded = fold(letter)
+  ([folded] + (unfolded.get(folded) else [])).filter(other => @equates(letter, other))
+}
+
+// The other letters that fold to each.
+const unfolded: Map<Char, List<Char>> = letters_by_fold()
+
+fn letters_by_fold() -> Map<Char, List<Char>> {
+  paired = unicode.case_pairs().map(code => Char.of(u32(code)) else panic("it's a letter"))
+  Set.of(paired + ['ı', 'İ'])
+    .keys()
+    .filter(letter => fold(letter) != letter)
+    .group_by(letter => fold(letter))
+}
+
 // Names can only be the same if their keys are equal.
 pub fn Case.key(self, name: Str) -> Text {
   if self is :matters { return name }

@@ -38,6 +38,7 @@ test "every letter is the same as its capital, and as its small form" {
     if letter == '\u{345}' { continue }  // It's an accent, though its capital is a letter.
     for other in [unicode.upper_char(letter), unicode.lower_char(letter), ignored.other(letter)] {
       expect ignored.equates(letter, other) and ignored.equates(other, letter)
+      expect ignored.equals_of(letter).has(other)
     }
 
     // Only letters with no ASCII key have a case outside ASCII.

@@ -59,7 +59,7 @@ fn Tally.cut_off_entry(self, evidence: Evidence) -> Size? {
 
   last = try evidence.listed.entries.last()
   at = evidence.listed.entries.size - 1
-  start = RowStart.new(try last.unfinished)
+  start = RowStart.new(try last.unfinished, evidence.assumed.case)
   :in_folder(folder) = @locate(evidence, last.place) else return none
   if last.is_folder() and start.fits_name("..") { return at }
   for file, node in evidence.present.nodes {

@@ -3,8 +3,10 @@ import zone { Zone }
 import server/scenarios
 import ./inquiry { Given }
 import ./reorganized { expect_report }
-import ./report { Item }
-import ./samples { a_file, a_folder, a_link, archive, file, folder, link, report_on, tree_of }
+import ./report { Item, Status }
+import ./samples {
+  a_file, a_folder, a_link, archive, file, folder, link, report_on, report_on_saved, tree_of,
+}
 import ./tree { Tree }
 
 test "a name in another case is judged as usual" with scenarios {
@@ -199,4 +201,23 @@ test "the top may hold a folder with its own name in another case" {
     `3 consistent KIT/KIT listed as "kit"`,
     `4 consistent KIT/LOG listed as "log"`,
   ]
+}
+
+test "a last row may be cut off anywhere in a name in another case, even inside a letter" {
+  (name, now) =
+    each(("Корма.jpg", "КОРМА.JPG"), ("σος kapı", "ΣΟΣ KAPI"), ("Caf??.txt", "cAFÉ.TXT"))
+  row = "{file("rota")}\n{file(name)}"
+  for cut in 1..name.size {
+    items = report_on_saved(row.bytes[..row.size - cut], archive(["rota", now]), ignoring_case())
+    expect items.map(item => item.status) == [:consistent, :unknown]
+  }
+
+  other = report_on_saved(row.bytes[..row.size - 1], archive(["rota", "x{now}"]), ignoring_case())
+  expect other.map(item => item.status) == [:consistent, :missing]
+}
+
+test "a link's last row may be cut off in its target, which keeps its case" {
+  (target, status) = each(("log", Status.unknown), ("LOG", Status.changed))
+  items = report_on_saved(link("a -> lo", 3), tree_of([("A", a_link(target))]), ignoring_case())
+  expect items.map(item => item.status) == [status]
 }

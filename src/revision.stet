@@ -33,7 +33,7 @@ pub fn Revision.new(
     assumed,
     first,
     findings: first,
-    spare: Spare.new(listed, present, first),
+    spare: Spare.new(listed, present, first, assumed.case),
     contents: listed.contents(),
   }
 }

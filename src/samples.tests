@@ -52,8 +52,8 @@ pub fn report_on(lines: [Text], present: Tree, given: Given? = none) -> List<Ite
 }
 
 // Reports on a listing as it was saved, which may not end with a line break.
-pub fn report_on_saved(contents: [u8], present: Tree) -> List<Item> {
-  report_on_paste(paste.read(contents), present, none)
+pub fn report_on_saved(contents: [u8], present: Tree, given: Given? = none) -> List<Item> {
+  report_on_paste(paste.read(contents), present, given)
 }
 
 pub fn conclude(pasted: Paste, present: Tree, given: Given? = none) -> Conclusion {

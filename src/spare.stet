@@ -1,5 +1,6 @@
 // The present names that no entry has a claim to. A name isn't spare if it accounts for an entry,
 // or if it or a folder above it could be an entry that's impossible to judge.
+import ./casing { Case }
 import ./catalog { Catalog }
 import ./ledger { Finding }
 import ./listing { Entry, Listing, Place }
@@ -15,6 +16,7 @@ pub type Spare {
   states: List<State>,
   pub readonly children: List<List<Size>>,
   pub readonly names: Catalog<Shelf>,  // of every node, spare or not
+  case: Case,
 }
 
 pub spec fn Spare.includes(self, node: Int) -> Bool { @states.get(node) is some(:spare) }
@@ -32,13 +34,19 @@ pub spec fn Spare.is_part_of(self, earlier: Spare) -> Bool {
   }
 }
 
-pub fn Spare.new(listed: Listing, present: Tree, findings: [Finding]) -> Spare {
+pub fn Spare.new(
+  listed: Listing,
+  present: Tree,
+  findings: [Finding],
+  case: Case = :matters,
+) -> Spare {
   claim result.excludes(findings)
 
   var spare = Spare {
     states: List.filled(present.nodes.size, State.spare),
     children: present.children(),
     names: Catalog.new(),
+    case,
   }
 
   for at in 1..present.nodes.size {
@@ -99,7 +107,7 @@ pub fn Spare.hold_doubted(
       :has_slash => @hold(@at_endings(folder_of(entry, findings), entry))
       :listed_twice(_) => @hold(@named([folder_of(entry, findings)], entry.names()))
       :cut_off => {
-        start = RowStart.new(entry.unfinished else panic("only such a row is cut off"))
+        start = RowStart.new(entry.unfinished else panic("only such a row is cut off"), @case)
         siblings = @children[folder_of(entry, findings)]
         @hold(siblings.filter(node => @has(node) and start.fits(present.nodes[node])))
       }

@@ -52,10 +52,10 @@ pub fn any_form_fits(listed: [Text], present: [Text], case: Case = :matters) -> 
 
 // The start of a name that was cut off. `patterns` has its forms that have replacements, and `raw`
 // has all of them as bytes, since it may end inside a character.
-pub type Start { patterns: Set<Text>, raw: Set<List<u8>> }
+pub type Start { patterns: Set<Text>, raw: Set<List<u8>>, case: Case }
 
-pub fn Start.new(readings: [Text]) -> Start {
-  var start = Start { patterns: Set(), raw: Set() }
+pub fn Start.new(readings: [Text], case: Case) -> Start {
+  var start = Start { patterns: Set(), raw: Set(), case }
   for text in readings {
     for form in untrimmed_forms(text) {
       if has_replacement(form) { _ = start.patterns.add(form) }
@@ -70,9 +70,21 @@ pub fn Start.new(readings: [Text]) -> Start {
 
 pub fn Start.may_begin(self, present: Str) -> Bool {
   untrimmed_forms(present).any(name => {
-    @patterns.any(pattern => fits(pattern, name, :matters, is_cut: true))
-      or @raw.any(raw => system.raw_name_bytes(name).starts_with(raw))
+    @patterns.any(pattern => fits(pattern, name, @case, is_cut: true))
+      or @raw.any(raw => starts_with(name, raw, @case))
   })
+}
+
+fn starts_with(name: Str, start: [u8], case: Case) -> Bool {
+  if case is :matters { return system.raw_name_bytes(name).starts_with(start) }
+  var left = start
+  for letter in name.chars {
+    spellings = case.equals_of(letter).map(other => system.raw_name_bytes("{other}"))
+    if spellings.any(raw => raw.starts_with(left)) { return true }
+    left = left[(spellings.first_where(raw => left.starts_with(raw)) else return false).size..]
+  }
+
+  left.is_empty()
 }
 
 // The x keeps a space at the end from being trimmed.
