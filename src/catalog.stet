@@ -1,21 +1,23 @@
 // Finds present names by a listed one, on shelves that may each hold names from the whole tree. A
-// name is only compared with the others if it has replacements.
+// name is only compared with those that share its label.
+import ./casing { Case }
 import ./spelling
 
-// A name with no replacements only stands for one that shares a form with it.
+// A name with no replacements only stands for one that shares the key of a form with it.
 type Label = form(Text) | outline(Text)
 
-// The characters and the bytes in a run of characters that a replacement may stand for.
+// The characters and the bytes in a run of characters that a replacement may stand for, in some
+// case.
 data Run { letters: Int, bytes: Int }
 
 // `outline` has one ? for each run. A form can only fit another that has the same outline.
 data Form { text: Text, outline: Text, runs: List<Run> }
 
-fn Form.new(text: Str) -> Form {
+fn Form.new(text: Str, case: Case) -> Form {
   var form = Form { text, outline: "", runs: [] }
   for letter in text.chars {
-    if letter is ' '..='~' and letter != '?' {
-      form.outline.push_char(letter)
+    if letter is ' '..='~' and letter != '?' and case.ascii_key(letter) is some(key) {
+      form.outline.push_char(key)
       continue
     }
 
@@ -26,41 +28,43 @@ fn Form.new(text: Str) -> Form {
 
     edit run = form.runs[form.runs.size - 1]
     run.letters += 1
-    run.bytes += letter.utf8_size()
+    run.bytes += max(letter.utf8_size(), case.other(letter).utf8_size())
   }
 
   form
 }
 
 // The lengths of the runs rule out most names, and are far cheaper to compare.
-fn Form.may_stand_for(self, present: Form) -> Bool {
+fn Form.may_stand_for(self, present: Form, case: Case) -> Bool {
   if @runs.size != present.runs.size { return false }
   for at, run in present.runs {
     if not (run.letters <= @runs[at].letters <= run.bytes) { return false }
   }
 
-  spelling.any_form_fits([@text], [present.text])
+  spelling.any_form_fits([@text], [present.text], case)
 }
 
 pub type Catalog<Shelf: Key + Copy + Owned> {
   nodes: Map<(Shelf, Label), List<Size>>,
-  unusual_forms: List<List<Form>>,
+  forms: List<List<Form>>,  // of each node that may have to be compared
+  case: Case,
 }
 
-pub fn Catalog.new() -> Catalog<Shelf> { Catalog { nodes: Map(), unusual_forms: [] } }
+pub fn Catalog.new(case: Case) -> Catalog<Shelf> { Catalog { nodes: Map(), forms: [], case } }
 
 // Puts the node on each of these shelves.
 pub fn Catalog.add(edit self, shelves: [Shelf], node: Size, name: Str) {
-  var labels: List<Label> = [:form(name)]
-  if not spelling.is_plain(name) {
-    forms = spelling.forms(name).map(text => Form(text))
+  var labels: List<Label> = [:form(@case.key(name))]
+  is_plain = spelling.is_plain(name)
+  if not is_plain or @case is :ignored {
+    forms = spelling.forms(name).map(text => Form(text, @case))
     for form in forms {
-      _ = labels.push_unique(:form(form.text))
-      _ = labels.push_unique(:outline(form.outline))
+      _ = labels.push_unique(:form(@case.key(form.text)))
+      if not is_plain { _ = labels.push_unique(:outline(form.outline)) }
     }
 
-    @unusual_forms.grow_to(node + 1, [])
-    @unusual_forms[node] = forms
+    @forms.grow_to(node + 1, [])
+    @forms[node] = forms
   }
 
   for shelf in shelves {
@@ -92,19 +96,25 @@ pub fn Catalog.find_among(
 ) -> List<Size> {
   var found = Set<Size>()
   for form in names.flat_map(name => spelling.forms(name)) {
-    pattern = if spelling.has_replacement(form) { Form(form) } else { none }
-    label: Label = if pattern is some(loose) { :outline(loose.outline) } else { :form(form) }
+    pattern = if spelling.has_replacement(form) { Form(form, @case) } else { none }
+    label: Label = if pattern is some(loose) {
+      :outline(loose.outline)
+    } else {
+      :form(@case.key(form))
+    }
+
     likely = @nodes.get((shelf, label)) else continue
     (start, end) = narrow(likely)
     for node in likely[start..end] {
       if found.size == enough { break }
       if not wanted(node) { continue }
-      if pattern is some(loose)
-          and not @unusual_forms[node].any(other => loose.may_stand_for(other)) {
-        continue
+      fits = if pattern is some(loose) {
+        @forms[node].any(other => loose.may_stand_for(other, @case))
+      } else {
+        @case is :matters or @forms[node].any(other => @case.are_same(form, other.text))
       }
 
-      _ = found.add(node)
+      if fits { _ = found.add(node) }
     }
   }
 

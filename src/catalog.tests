@@ -1,7 +1,7 @@
 import ./samples { Piece, spell }
 
-fn catalog_of(names: [Text]) -> Catalog<Bool> {
-  var catalog = Catalog<Bool>.new()
+fn catalog_of(names: [Text], case: Case = :matters) -> Catalog<Bool> {
+  var catalog = Catalog<Bool>.new(case)
   for node, name in names { catalog.add([true], node, name) }
   catalog
 }
@@ -18,12 +18,22 @@ test "a name is only found on its own shelf, and if it's wanted" {
 test "it finds just the names that a listed one may stand for" (
   listed: [Piece?; 3],
   present: List<[Piece?; 3]>,
+  case: Case,
 ) {
   names = present.map(pieces => spell(pieces))
   var expected = List<Size>()
   for node, name in names {
-    if spelling.may_stand_for(spell(listed), name) { expected.push(node) }
+    if spelling.may_stand_for(spell(listed), name, case) { expected.push(node) }
   }
 
-  expect catalog_of(names).find(true, [spell(listed)], _ => true) == expected
+  expect catalog_of(names, case).find(true, [spell(listed)], _ => true) == expected
+}
+
+test "in either case, it finds what each piece may stand for, and what replacements do" {
+  names = Piece.all.map(piece => "a{piece.text}?") + Piece.all.map(piece => "A{piece.text}")
+  catalog = catalog_of(names, :ignored)
+  for listed in names + ["a??", "a???", "A????"] {
+    expect catalog.find(true, [listed], _ => true).map(node => names[node])
+      == names.filter(name => spelling.may_stand_for(listed, name, :ignored))
+  }
 }

@@ -40,7 +40,7 @@ pub type Stock {
 // It can only be asked about rows with these dates.
 pub fn Stock.new(present: Tree, assumed: Assumptions, files: [Size], wanted: [Stamp]) -> Stock {
   stamps = Map.of(wanted, stamp => (precision_of(stamp), stamp)).values()
-  var stock = Stock { present, assumed, named: Catalog.new(), unnamed: Map() }
+  var stock = Stock { present, assumed, named: Catalog.new(assumed.case), unnamed: Map() }
   for file in files.sorted_by(file => facts_of(present, file).size) {
     slots = slots_of_file(facts_of(present, file), stamps, assumed)
     stock.named.add(slots, file, present.nodes[file].name)

@@ -2,10 +2,12 @@
 import zone { Zone }
 import server/scenarios
 import ./inquiry { Given }
+import ./paste { Paste }
 import ./reorganized { expect_report }
 import ./report { Item, Status }
 import ./samples {
-  a_file, a_folder, a_link, archive, file, folder, link, report_on, report_on_saved, tree_of,
+  a_file, a_folder, a_link, archive, file, folder, link, report_on, report_on_saved,
+  report_with_moves, tree_of,
 }
 import ./tree { Tree }
 
@@ -220,4 +222,58 @@ test "a link's last row may be cut off in its target, which keeps its case" {
   (target, status) = each(("log", Status.unknown), ("LOG", Status.changed))
   items = report_on_saved(link("a -> lo", 3), tree_of([("A", a_link(target))]), ignoring_case())
   expect items.map(item => item.status) == [status]
+}
+
+test "files and folders are found in another case when they've moved" with scenarios {
+  text = """
+    .:
+    total 8
+    drwxr-xr-x 2 crew crew 4096 Mar 14  2009 photos
+    -rw-r--r-- 1 crew crew    4 Mar 14  2009 rota
+
+    ./photos:
+    total 12
+    -rw-r--r-- 1 crew crew    5 Mar 14  2009 door.jpg
+    -rw-r--r-- 1 crew crew    6 Mar 14  2009 keel.jpg
+    -rw-r--r-- 1 crew crew    7 Mar 14  2009 mast.jpg
+
+    """
+  files: List<(Text, Int)> = [
+    ("ROTA", 4),
+    ("PICTURES/DOOR.JPG", 5),
+    ("PICTURES/KEEL.JPG", 6),
+    ("KIT/MAST.JPG", 7),
+    ("KIT/NEW.TXT", 11),
+  ]
+  expected = """
+    3\tchanged\tPICTURES\tmoved from "photos"
+    4\tconsistent\tROTA\tlisted as "rota"
+    8\tconsistent\tPICTURES/DOOR.JPG\tlisted as "door.jpg"
+    9\tconsistent\tPICTURES/KEEL.JPG\tlisted as "keel.jpg"
+    10\tchanged\tKIT/MAST.JPG\tmoved from "photos/mast.jpg"
+    -\tunlisted\tKIT
+    -\tunlisted\tKIT/NEW.TXT
+    # Unlisted: 2
+    # Entries: 3 consistent, 2 changed, 0 missing, 0 impossible to judge. Other lines: 0 repeated, 0 unread.
+
+    """
+  expect_report("--ignore-case --moves --unlisted", text, files, 1, expected)
+}
+
+fn with_moves(lines: List<Text>, present: Tree) -> List<Text> {
+  report_with_moves(Paste { lines }, present, ignoring_case())
+}
+
+test "what could be an entry in another case isn't spare" {
+  row: List<Text> = each(["", "total 4", file("log")], [file("kit/log")])
+  expect with_moves([".:", "total 0"] + row, archive(["KIT/", "KIT/LOG"])).last_items(2)
+    == ["- unlisted KIT", "# Unlisted: 1"]
+
+  cut_off = Paste { lines: [file("lo")], may_be_cut_off: true }
+  expect report_with_moves(cut_off, archive(["LOG"]), ignoring_case()).last() == "# Unlisted: 0"
+}
+
+test "a name in another case gives a hint" {
+  expect with_moves([file("log", 9)], archive(["KIT/", "KIT/LOG"]))[0]
+    == `1 missing log perhaps "KIT/LOG"`
 }

@@ -45,7 +45,7 @@ pub fn Spare.new(
   var spare = Spare {
     states: List.filled(present.nodes.size, State.spare),
     children: present.children(),
-    names: Catalog.new(),
+    names: Catalog.new(case),
     case,
   }
 
