@@ -4,6 +4,7 @@ import ./fitting { Stock }
 import ./revision { Revision }
 import ./scoring { Scorer }
 import ./sizes { Printed }
+import ./spelling
 
 // Each of these entries has as good a claim to each of these places. Entries that are alike share a
 // bid, so that thousands of copies of one file aren't weighed in pairs.
@@ -12,7 +13,10 @@ pub data Bid { entries: List<Size>, places: List<Size> }
 pub fn find(edit revision: Revision) {
   bids = file_bids(revision)
   find_folders(edit revision, Scorer.new(revision, bids))
-  settle(edit revision, bids.filter_map(bid => bid.still_open(revision)))
+  settle(
+    edit revision,
+    preferring_exact(revision, bids.filter_map(bid => bid.still_open(revision))),
+  )
   for file, entries in hints(revision) {
     if entries is [only] { revision.hint(only, file) }
   }
@@ -66,6 +70,37 @@ fn Bid.still_open(self, revision: Revision) -> Bid? {
   if entries.is_empty() or places.is_empty() { none } else { Bid { entries, places } }
 }
 
+fn is_exact(names: [Text], present: Str) -> Bool {
+  names.any(name => name == present) and not spelling.has_replacement(present)
+}
+
+fn fits_in_same_case(names: [Text], present: Str) -> Bool {
+  names.any(name => spelling.may_stand_for(name, present, :matters))
+}
+
+// Drops each claim that needs case to be ignored, if its entry or its place has an exact one. The
+// entries' names have to stand for all of their places.
+fn preferring_exact(revision: Revision, take bids: List<Bid>) -> List<Bid> {
+  if revision.assumed.case is :matters { return bids }
+  nodes = revision.present.nodes
+  var namesakes = List<(List<Text>, Bid, Bool)>(), spelled_exactly = Set<Size>()
+  for bid in bids {
+    for names, entries in bid.entries.group_by(entry => revision.listed.entries[entry].names()) {
+      exact = bid.places.filter(place => is_exact(names, nodes[place].name))
+      spelled_exactly.extend(exact)
+      namesakes.push((names, Bid { entries, places: bid.places }, not exact.is_empty()))
+    }
+  }
+
+  namesakes.filter_map(((names, bid, has_exact)) => {
+    places = bid.places.filter(place => {
+      not (has_exact or spelled_exactly.has(place)) or fits_in_same_case(names, nodes[place].name)
+    })
+
+    if places.is_empty() { none } else { Bid { ..bid, places } }
+  })
+}
+
 // How good a folder's claim to a place is: its score, less its depth, and whether it has the name.
 type Rank = (Int, Int, Bool)
 
@@ -86,7 +121,12 @@ fn find_folders(edit revision: Revision, scorer: Scorer) {
       }
     }
 
-    settle(edit revision, round)
+    // One that loses all of its places to exact names has to look again.
+    entries = round.flat_map(bid => bid.entries)
+    (_, _, has_name) = best
+    settle(edit revision, if has_name { preferring_exact(revision, round) } else { round })
+    outbid = entries.filter(entry => revision.is_missing(entry))
+    if not outbid.is_empty() { waiting[best] = outbid }
   }
 }
 
@@ -169,7 +209,22 @@ fn hints(revision: Revision) -> Map<Size, List<Size>> {
 }
 
 fn only_namesake(revision: Revision, names: [Text]) -> Size? {
-  files =
-    revision.spare.names.find(:anywhere, names, node => is_spare_file(revision, node), enough: 2)
+  var files = two_namesakes(revision, names, _ => true)
+  if files.size > 1
+      and revision.assumed.case is :ignored
+      and not two_namesakes(revision, names, name => is_exact(names, name)).is_empty() {
+    files = two_namesakes(revision, names, name => fits_in_same_case(names, name))
+  }
+
   if files is [only] { only } else { none }
+}
+
+// Returns up to two spare files that the names may stand for, and whose own are `wanted`.
+fn two_namesakes(revision: Revision, names: [Text], wanted: fn(Str) -> Bool) -> List<Size> {
+  revision.spare.names.find(
+    :anywhere,
+    names,
+    node => is_spare_file(revision, node) and wanted(revision.present.nodes[node].name),
+    enough: 2,
+  )
 }

@@ -277,3 +277,27 @@ test "a name in another case gives a hint" {
   expect with_moves([file("log", 9)], archive(["KIT/", "KIT/LOG"]))[0]
     == `1 missing log perhaps "KIT/LOG"`
 }
+
+test "a file moves to exactly its name before another case, but other spellings still tie" {
+  expect with_moves([file("log")], archive(["a/", "a/LOG", "b/", "b/log"]))[0]
+    == `1 changed b/log moved from "log"`
+  expect with_moves([file("Log")], archive(["a/", "a/LOG", "b/", "b/log"]))[0]
+    == `1 unknown Log could have moved to "a/LOG" or "b/log"`
+  expect with_moves([file("a b")], archive(["d/", "d/A B", "d/a  b", "d/a b"]))[0]
+    == `1 unknown a b could have moved to "d/a  b" or "d/a b"`
+}
+
+test "a place goes to the entry that has exactly its name, and the other takes what's left" {
+  expect with_moves([file("Log"), file("log")], archive(["a/", "a/log", "b/", "b/LOG"]))[..2]
+    == [`1 changed b/LOG moved from "Log"`, `2 changed a/log moved from "log"`]
+
+  lines: List<Text> = [folder("Kit"), folder("kit"), "./Kit:", file("a"), "./kit:", file("a")]
+  expect with_moves(lines, archive(["d/", "d/kit/", "d/kit/a", "d/new/", "d/new/a"]))[..2]
+    == [`1 changed d/new moved from "Kit"`, `2 changed d/kit moved from "kit"`]
+}
+
+test "exactly the listed name is preferred for a hint" {
+  present = archive(["a/", "a/LOG", "b/", "b/log"])
+  expect with_moves([file("log", 9)], present)[0] == `1 missing log perhaps "b/log"`
+  expect with_moves([file("Log", 9)], present)[0] == "1 missing Log"
+}
