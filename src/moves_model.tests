@@ -1,6 +1,7 @@
 // Reorganizes drawn trees, and compares the report with a slow model of --moves and --unlisted.
 import random
 import zone { Zone }
+import ./casing { Case }
 import ./inquiry { Given }
 import ./paste { Paste }
 import ./samples { a_file, a_folder, file, folder, report_with_moves, tree_of }
@@ -81,11 +82,16 @@ fn list(things: [Thing]) -> (List<Text>, List<Thing>) {
 
 // An entry is missing until it's `settled`. `lines` has what the report says of each.
 type Model {
+  case: Case,
   listed: List<Thing>,
   present: List<Thing>,
   spare: List<Thing>,
   settled: Set<Text> = Set(),
   lines: Map<Text, Text> = Map(),
+}
+
+fn Model.is_same(self, a: Str, b: Str) -> Bool {
+  a == b or (@case is :ignored and a.lower_ascii() == b.lower_ascii())
 }
 
 fn Model.missing(self) -> List<Thing> { @listed.filter(entry => not @settled.has(entry.path)) }
@@ -103,7 +109,7 @@ fn kind(thing: Thing) -> Str {
 fn Model.judge(edit self, listed_folder: Str, present_folder: Str?, reason: Str) {
   for entry in @missing().filter(entry => entry.parent() == listed_folder) {
     found = copy @spare.first_where(
-      thing => thing.parent() == present_folder and thing.name() == entry.name()
+      thing => thing.parent() == present_folder and @is_same(thing.name(), entry.name())
     )
     if found is none {
       @lines[entry.path] = "missing {entry.shown()}{reason}"
@@ -112,13 +118,18 @@ fn Model.judge(edit self, listed_folder: Str, present_folder: Str?, reason: Str)
 
     thing = found else continue
     @spare.retain(other => other != thing)
+    note: Text = if thing.name() == entry.name() { "" } else { " listed as \"{entry.name()}\"" }
+    last_note = note.replace(" listed", "; listed")
     if kind(entry) != kind(thing) {
-      @say(entry, "changed {thing.shown()} was a {kind(entry)}, now a {kind(thing)}")
+      @say(entry, "changed {thing.shown()} was a {kind(entry)}, now a {kind(thing)}{last_note}")
       @judge(entry.path, none, " its folder is no longer a folder")
     } else if entry.size is some(was) and thing.size is some(now) and was != now {
-      @say(entry, "changed {thing.shown()} size was {was}, now {now.with_noun("byte", "bytes")}")
+      @say(
+        entry,
+        "changed {thing.shown()} size was {was}, now {now.with_noun("byte", "bytes")}{last_note}",
+      )
     } else {
-      @say(entry, "consistent {thing.shown()}")
+      @say(entry, "consistent {thing.shown()}{note}")
       @judge(entry.path, thing.path, "")
     }
   }
@@ -133,11 +144,15 @@ fn Model.folder_claims(self) -> List<Claim> {
       score = @missing().count(inner => {
         inner.is_evidence()
           and inner.is_below(entry)
-          and @spare.has(Thing { ..inner, path: place.path + inner.path.trim_prefix(entry.path) })
+          and @spare.any(
+            thing => thing.size == inner.size
+              and thing.is_below(place)
+              and @is_same(thing.path.trim_prefix(place.path), inner.path.trim_prefix(entry.path))
+          )
       })
 
       if 2 * score > @listed.count(inner => inner.is_evidence() and inner.is_below(entry)) {
-        rank = (score, -place.path.count("/"), place.name() == entry.name())
+        rank = (score, -place.path.count("/"), @is_same(place.name(), entry.name()))
         claims.push(Claim { entry, place, rank })
       }
     }
@@ -150,12 +165,21 @@ fn Model.folder_claims(self) -> List<Claim> {
 fn Model.file_claims(self) -> List<Claim> {
   @missing().filter(entry => entry.is_evidence()).flat_map(entry => {
     @spare
-      .filter(place => place.size == entry.size and place.name() == entry.name())
+      .filter(place => place.size == entry.size and @is_same(place.name(), entry.name()))
       .map(place => Claim { entry, place })
   })
 }
 
-fn Model.settle(edit self, claims: [Claim]) {
+fn Claim.is_exact(self) -> Bool { @entry.name() == @place.name() }
+
+fn Model.settle(edit self, all_claims: [Claim]) {
+  claims = all_claims.filter(one => {
+    one.is_exact()
+      or not all_claims.any(
+        other => other.is_exact() and (other.entry == one.entry or other.place == one.place)
+      )
+  })
+
   for entry in @missing() {
     places =
       claims.filter(one => one.entry == entry).map(one => one.place).sorted_by(place => place.path)
@@ -182,7 +206,9 @@ fn Model.settle(edit self, claims: [Claim]) {
 fn Model.hint(self, entry: Thing) -> Thing? {
   if not entry.is_evidence() { return none }
   if @spare.filter(thing => thing.size == entry.size) is [only] { return only }
-  namesakes = @spare.filter(thing => thing.size is not none and thing.name() == entry.name())
+  namesakes =
+    @spare.filter(thing => thing.size is not none and @is_same(thing.name(), entry.name()))
+  if namesakes.filter(thing => thing.name() == entry.name()) is [only] { return only }
   if namesakes is [only] { only } else { none }
 }
 
@@ -204,30 +230,57 @@ fn Model.unlisted(self) -> List<Text> {
   })
 }
 
-fn expected_report(listed: List<Thing>, present: List<Thing>) -> List<Text> {
-  var model = Model { listed, present, spare: present }
+fn expected_report(listed: List<Thing>, present: List<Thing>, case: Case) -> List<Text> {
+  var model = Model { case, listed, present, spare: present }
   model.judge(".", ".", "")
   while not model.folder_claims().is_empty() { model.settle(model.folder_claims()) }
   model.settle(model.file_claims())
   listed.map(entry => model.line(entry)) + model.unlisted() + ["Unlisted: {model.spare.size}"]
 }
 
-fn expect_agreement(drawn: [Drawn], steps: [Step]) {
+// Each bit chooses some of the names to put in capitals. No folder gets two that differ only in
+// case.
+fn with_capitals(things: [Thing], bits: u64) -> List<Thing> {
+  things.map(thing => {
+    var path = "", bit = 0
+    for byte in thing.path.bytes {
+      bit = (bit * 7 + Int(byte)) % 61
+      path.add(if (bits >> bit) % 2 == 1 { "{Char(byte)}".upper_ascii() } else { "{Char(byte)}" })
+    }
+
+    Thing { ..thing, path }
+  })
+}
+
+// These choose the capitals in the listing, and in the tree.
+data Capitals { listed: u64 = 0, present: u64 = 0, case: Case = :matters }
+
+fn expect_agreement(drawn: [Drawn], steps: [Step], capitals: Capitals = Capitals {}) {
   var things = List<Thing>()
   for one in drawn { apply(edit things, :add(one)) }
-  (lines, listed) = list(things)
+  (lines, listed) = list(with_capitals(things, capitals.listed))
   for step in steps { apply(edit things, step) }
+  things = with_capitals(things, capitals.present)
 
   present = tree_of(
     things.map(thing => (Text(thing.shown()), thing.size.map(size => a_file(size)) else a_folder()))
   )
-  given = Given { zone: Zone.new_utc(), block_size: 1 }
+  given = Given { zone: Zone.new_utc(), block_size: 1, case: capitals.case }
   report = report_with_moves(Paste { lines }, present, given)
-  expect report.map(line => Text(line.cut(' ').1 else "")) == expected_report(listed, things)
+  expect report.map(line => Text(line.cut(' ').1 else ""))
+    == expected_report(listed, things, capitals.case)
 }
 
 test "the report on a reorganized tree is the model's" (drawn: List<Drawn>, steps: List<Step>) {
   expect_agreement(drawn, steps)
+}
+
+test "the same if capitals have changed" (
+  drawn: List<Drawn>,
+  steps: List<Step>,
+  capitals: Capitals,
+) {
+  expect_agreement(drawn, steps, capitals)
 }
 
 // Drawn lists are mostly too short for folders to compete.
@@ -250,4 +303,11 @@ test "the same with more in the tree" (seed: u64) {
   })
 
   expect_agreement(drawn, steps)
+  for case in Case.all {
+    expect_agreement(drawn, steps, Capitals {
+      listed: u64(rng.below(1 << 61)),
+      present: u64(rng.below(1 << 61)),
+      case,
+    })
+  }
 }
