@@ -321,3 +321,28 @@ test "nothing in an untouched tree has moved or is unlisted" (drawn: List<Plante
   expect report.last() == "# Unlisted: 0"
   expect not report.any(line => line.contains("moved"))
 }
+
+test "capitals make nothing missing or changed, if case is ignored" (
+  drawn: List<Planted>,
+  style: Style,
+  bits: u8,
+) {
+  planted = as_tree(drawn)
+  present = samples.in_capitals(snapshot(planted), bits)
+  items = report_on(style.list(planted), present, samples.ignoring_case())
+  expect items.size == planted.size
+  expect items.filter(item => item.status is :changed | :missing) == []
+}
+
+test "ignoring case alters nothing if no name has capitals" (
+  drawn: List<Planted>,
+  style: Style,
+  new_names: [Name?; 10],
+  refiled: List<Name?>,
+) {
+  planted = as_tree(drawn)
+  pasted = paste.Paste { lines: style.list(planted) }
+  present = snapshot(reorganize(planted, new_names, refiled.first_items(3)))
+  expect samples.report_with_moves(pasted, present, samples.ignoring_case())
+    == samples.report_with_moves(pasted, present)
+}

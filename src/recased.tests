@@ -1,13 +1,12 @@
 // Archives whose names have changed their capitals.
-import zone { Zone }
 import server/scenarios
-import ./inquiry { Given }
+import ./model { Drawn, Style, plant, snapshot }
 import ./paste { Paste }
 import ./reorganized { expect_report }
 import ./report { Item, Status }
 import ./samples {
-  a_file, a_folder, a_link, archive, file, folder, link, report_on, report_on_saved,
-  report_with_moves, tree_of,
+  a_file, a_folder, a_link, archive, file, folder, ignoring_case, in_capitals, link, report_on,
+  report_on_saved, report_with_moves, tree_of,
 }
 import ./tree { Tree }
 
@@ -158,10 +157,6 @@ test "exactly the listed name is preferred, and then the better fit" with scenar
   expect_report("--ignore-case --unlisted", text, files, 1, expected)
 }
 
-fn ignoring_case() -> Given {
-  Given { zone: Zone.new_utc(), block_size: 1, case: :ignored }
-}
-
 fn shown(items: [Item]) -> List<Text> { items.map(item => item.text().replace("\t", " ")) }
 
 fn judged(lines: List<Text>, present: Tree) -> List<Text> {
@@ -300,4 +295,27 @@ test "exactly the listed name is preferred for a hint" {
   present = archive(["a/", "a/LOG", "b/", "b/log"])
   expect with_moves([file("log", 9)], present)[0] == `1 missing log perhaps "b/log"`
   expect with_moves([file("Log", 9)], present)[0] == "1 missing Log"
+}
+
+test "capitals make nothing missing, changed or unlisted, wherever the last row is cut off" (
+  drawn: List<Drawn>,
+  style: Style,
+  bits: u8,
+) {
+  planted = plant(drawn.first_items(12))
+  if planted.any(item => style.hides_date([item.name])) { return }
+  whole = "{style.list(planted).join("\n")}\n"
+  present = in_capitals(snapshot(planted), bits)
+  report = report_with_moves(paste.read(whole), present, ignoring_case())
+  expect report.filter(line => line.split(' ').get(1) is some("changed" | "missing" | "unlisted"))
+    == []
+
+  // README.md's limits on a cut are the same in either case.
+  cut = whole.bytes[..whole.size - each(1, 2, 3, 6)]
+  expect differing(report_on_saved(cut, present, ignoring_case()))
+    == differing(report_on_saved(cut, snapshot(planted)))
+}
+
+fn differing(items: [Item]) -> List<Int> {
+  items.filter(item => item.status is :changed | :missing).map(item => item.line)
 }

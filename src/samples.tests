@@ -2,6 +2,7 @@
 // modules.
 import system { FileTime }
 import time
+import unicode
 import zone { Zone }
 import ./inquiry { Conclusion, Given }
 import ./listing
@@ -93,6 +94,17 @@ pub fn archive(paths: List<Text>) -> Tree {
   tree_of(paths.map(path => {
     (Text(path.trim_suffix("/")), if path.ends_with("/") { a_folder() } else { a_file() })
   }))
+}
+
+pub fn ignoring_case() -> Given { Given { zone: Zone.new_utc(), case: :ignored } }
+
+// Puts the names that the bits choose in capitals. Targets stay as they are.
+pub fn in_capitals(take present: Tree, bits: u8) -> Tree {
+  for at, edit node in present.nodes {
+    if (bits >> (at % 8)) % 2 == 1 { node.name = unicode.upper(node.name) }
+  }
+
+  present
 }
 
 pub fn verdicts(lines: List<Text>, present: Tree) -> List<Text> {
