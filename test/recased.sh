@@ -1,0 +1,52 @@
+#!/bin/sh
+# Finds 100,000 real files in capitals, in place and then moved. Half of them are in one folder, with
+# one size and names that have no ASCII at all. Then a few are listed in other styles, and wrapped.
+set -eu
+export TZ=UTC LC_ALL=C.UTF-8
+
+# Runs with the options after the first two, which are the exit code and part of the totals.
+check() {
+  wanted=$1 totals=$2
+  shift 2
+  code=0
+  timeout 50 "$PROGRAM" --quiet --ignore-times "$@" listing old > report || code=$?
+  if [ "$code" != "$wanted" ] || ! tail -n 1 report | grep -qF "$totals"; then
+    echo "expected exit code $wanted and '$totals', but got $code:"
+    tail report
+    exit 1
+  fi
+}
+
+# Makes a folder of this many files, with these ten letters for the digits in their names.
+fill() {
+  mkdir -p "$1"
+  seq "$2" | sed "y/0123456789/$3/" | (cd "$1" && xargs truncate -s 5)
+}
+
+fill old/лодки 50000 абвгдеёжзй
+fill old/Boats 50000 abcdefgiks
+ls -lR old > listing
+rm -r old
+fill old/ЛОДКИ 50000 АБВГДЕЁЖЗЙ
+fill old/BOATS 50000 ABCDEFGIKS
+check 1 ' 0 consistent, 0 changed, 100002 missing'
+check 0 '100002 consistent, 0 changed, 0 missing' --ignore-case
+mv old/ЛОДКИ old/СУДА
+mv old/BOATS/BCD old/СУДА
+check 1 '100000 consistent, 2 changed, 0 missing, 0 impossible' --ignore-case --moves --unlisted
+grep -qx '# Unlisted: 0' report
+
+rm -r old
+mkdir -p 'old/Старые фото' 'new/СТАРЫЕ ФОТО'
+touch 'old/Старые фото/Café du port, at low tide.jpg' 'new/СТАРЫЕ ФОТО/CAFÉ DU PORT, AT LOW TIDE.JPG'
+ln -s 'a -> b' old/Latest
+ln -s 'a -> b' new/LATEST
+mv old before && mv new old
+for style in -N -q -b -QF; do
+  for locale in C C.UTF-8; do
+    (cd before && LC_ALL=$locale ls -lR $style) > listing
+    check 0 '3 consistent, 0 changed, 0 missing, 0 impossible' --ignore-case
+  done
+done
+(cd before && ls -lRgG) | fold -s -w 56 > listing
+check 3 '3 consistent, 0 changed, 0 missing, 0 impossible' --ignore-case
