@@ -13,12 +13,13 @@ fn fold(letter: Char) -> Char {
   }
 }
 
+pub inline fn Case.equates(self, a: Char, b: Char) -> Bool {
+  a == b or (self is :ignored and are_paired(a, b))
+}
+
 // In Turkish, a dot makes another letter, so ı is only I, and İ is only i.
-pub fn Case.equates(self, a: Char, b: Char) -> Bool {
-  a == b
-    or (self is :ignored
-      and fold(a) == fold(b)
-      and (min(a, b), max(a, b)) is not ('i', 'ı') | ('I', 'İ') | ('İ', 'ı'))
+fn are_paired(a: Char, b: Char) -> Bool {
+  fold(a) == fold(b) and (min(a, b), max(a, b)) is not ('i', 'ı') | ('I', 'İ') | ('İ', 'ı')
 }
 
 pub fn Case.are_same(self, a: Str, b: Str) -> Bool {
@@ -57,7 +58,7 @@ pub fn Case.key(self, name: Str) -> Text {
 }
 
 // Returns the letter in its other case, or itself if it has none or case matters.
-pub fn Case.other(self, letter: Char) -> Char {
+pub inline fn Case.other(self, letter: Char) -> Char {
   if self is :matters { return letter }
   lower = unicode.lower_char(letter)
   if lower == letter { unicode.upper_char(letter) } else { lower }

@@ -157,7 +157,7 @@ fn fits(pattern: Str, name: Str, case: Case, is_cut: Bool = false) -> Bool {
     }
 
     if next.is_empty() { return false }
-    next.sort()
+    if not next.is_sorted() { next.sort() }
     next.dedup()
     swap(edit reached, edit next)
     next.clear()
