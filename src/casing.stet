@@ -23,7 +23,10 @@ fn are_paired(a: Char, b: Char) -> Bool {
 }
 
 pub fn Case.are_same(self, a: Str, b: Str) -> Bool {
-  if self is :matters { return a == b }
+  tested claim if result { @key(a) == @key(b) }
+
+  if a == b { return true }
+  if self is :matters { return false }
   var others = b.chars
   for letter in a.chars {
     if not @equates(letter, others.next() else return false) { return false }

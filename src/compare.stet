@@ -28,7 +28,7 @@ pub fn compare(
 ) -> List<Finding> {
   proved require index.nodes == present.nodes and index.case == assumed.case
   claim rules.are_justified(result, listed, present, assumed)
-  claim rules.overlook_nothing(result, listed, present, assumed.units)
+  claim rules.overlook_nothing(result, listed, present, assumed)
 
   evidence = Evidence {
     listed,
@@ -189,7 +189,7 @@ fn Tally.assign(edit self, evidence: Evidence, folder: Size, entries: [Size], ma
   proved require @is_for(evidence)
   claim @is_for(evidence)
   claim only_judges(old @ledger.findings, @ledger.findings, evidence, entries, folder)
-  claim if manner is :exactly {
+  claim if lookup.is_thorough(manner, evidence.assumed.case) {
     every entry in entries { is_dealt_with(@ledger.findings, evidence, folder, entry) }
   }
 
@@ -199,7 +199,7 @@ fn Tally.assign(edit self, evidence: Evidence, folder: Size, entries: [Size], ma
     invariant only_judges(old @ledger.findings, @ledger.findings, evidence, entries, folder)
     invariant every entry in choosing { entries.has(entry) }
     invariant every _, choices in waiting { are_choices(choices, evidence, entries, folder) }
-    invariant if manner is :exactly {
+    invariant if lookup.is_thorough(manner, evidence.assumed.case) {
       every entry in entries {
         is_dealt_with(@ledger.findings, evidence, folder, entry)
           or is_waiting(waiting, entry)
@@ -233,7 +233,7 @@ fn Tally.choose(
 ) {
   proved require @is_for(evidence)
   claim only_adds_choices(old waiting, waiting, evidence, choosing, folder)
-  claim if manner is :exactly {
+  claim if lookup.is_thorough(manner, evidence.assumed.case) {
     every entry in choosing {
       is_waiting(waiting, entry) or is_outbid(@ledger.findings, evidence, folder, entry)
     }
@@ -241,7 +241,7 @@ fn Tally.choose(
 
   for at, entry in choosing {
     invariant only_adds_choices(old waiting, waiting, evidence, choosing, folder)
-    invariant if manner is :exactly {
+    invariant if lookup.is_thorough(manner, evidence.assumed.case) {
       every other in choosing[..at] {
         is_waiting(waiting, other) or is_outbid(@ledger.findings, evidence, folder, other)
       }

@@ -39,7 +39,7 @@ pub fn conclude(
   proved require listing.is_read_from(first_reading, pasted.lines)
   claim listing.is_read_from(result.listed, pasted.lines)
   claim rules.are_justified(result.findings, result.listed, present, result.assumed)
-  claim rules.overlook_nothing(result.findings, result.listed, present, result.assumed.units)
+  claim rules.overlook_nothing(result.findings, result.listed, present, result.assumed)
 
   // What the user has said is never overruled.
   claim result.assumed.ignores_times == given.ignores_times

@@ -1,6 +1,7 @@
 // Finds the present files in a folder that a listed name could stand for.
 import ./casing { Case }
 import ./listing { Entry }
+import ./names { Reading }
 import ./sizes { Units }
 import ./spelling
 import ./tree { Node, Tree }
@@ -20,10 +21,26 @@ pub type Index {
   claim every key, node in @by_name { is_in(@nodes, node, key.0) and @nodes[node].name == key.1 }
   claim every key, unusual in @by_loose_key {
     every other in unusual {
-      is_in(@nodes, other.node, key.0) and other.forms == spelling.forms(@nodes[other.node].name)
+      is_in(@nodes, other.node, key.0)
+        and other.forms == spelling.forms(@nodes[other.node].name)
+        and other.forms.has(@nodes[other.node].name)
     }
   }
   claim every node in 1..@nodes.size { @by_name.has((@nodes[node].parent, @nodes[node].name)) }
+  claim if @case is :ignored {
+    every node in 1..@nodes.size { is_under_key(@by_loose_key, @nodes, node) }
+  }
+
+spec fn is_under_key(
+  by_loose_key: Map<(Size, Text), List<Unusual>>,
+  nodes: [Node],
+  at: Int,
+) -> Bool {
+  nodes.get(at) is some(node)
+    and (spelling.has_replacement(node.name)
+      or (by_loose_key.get((node.parent, Case.ignored.key(node.name))) is some(unusual)
+        and any other in unusual { other.node == at }))
+}
 
 spec fn is_in(nodes: [Node], node: Int, folder: Int) -> Bool {
   0 < node < nodes.size and nodes[node].parent == folder
@@ -44,19 +61,36 @@ pub spec fn is_candidate(nodes: [Node], node: Int, folder: Int, entry: Entry, ca
   }
 }
 
-// True if the entry spells this node's name exactly, and no other in the folder has that name.
-pub spec fn is_exact(nodes: [Node], node: Int, folder: Int, entry: Entry, units: Units) -> Bool {
+// True if the entry spells this node's name, apart from any case that's ignored, and no other in
+// the folder has that name.
+pub spec fn is_spelled(
+  nodes: [Node],
+  node: Int,
+  folder: Int,
+  entry: Entry,
+  units: Units,
+  case: Case,
+) -> Bool {
   opaque
 
   is_in(nodes, node, folder)
     and (every other in 1..nodes.size {
       if nodes[other].parent == folder and nodes[other].name == nodes[node].name { other == node }
     })
-    and any reading in entry.readings {
-      reading.name == nodes[node].name
-        and not spelling.has_replacement(reading.name)
-        and (not reading.has_wrong_length or units.bare != 1)
-    }
+    and any reading in entry.readings { spells(reading, nodes[node].name, units, case) }
+}
+
+spec fn spells(reading: Reading, name: Str, units: Units, case: Case) -> Bool {
+  case.are_same(reading.name, name)
+    and case.key(reading.name) == case.key(name)
+    and not spelling.has_replacement(reading.name)
+    and not spelling.has_replacement(name)
+    and (not reading.has_wrong_length or units.bare != 1)
+}
+
+// True if a search in this manner is sure to find a node that the entry spells.
+pub spec fn is_thorough(manner: Manner, case: Case) -> Bool {
+  (manner is :exactly) == (case is :matters)
 }
 
 // The forms are kept because a name full of replacements is tried against many files.
@@ -68,12 +102,25 @@ pub fn Index.new(present: Tree, case: Case = :matters) -> Index {
   var by_name = Map<(Size, Text), Size>(), by_loose_key = Map<(Size, Text), List<Unusual>>()
   var link_sizes = Map<Size, Int>()
   for at in 1..present.nodes.size {
+    invariant if case is :ignored {
+      every done in 1..at { is_under_key(by_loose_key, present.nodes, done) }
+    }
+
     node = present.nodes[at]
     if node.facts is some(facts) and facts.kind is :link { link_sizes[at] = facts.size }
     by_name[(node.parent, node.name)] = at
     if case is :matters and spelling.is_plain(node.name) { continue }
     forms = spelling.forms(node.name)
-    for key in present_keys(forms, case) {
+    keys = present_keys(forms, case)
+    for key in keys {
+      invariant if case is :ignored {
+        every done in 1..at { is_under_key(by_loose_key, present.nodes, done) }
+      }
+
+      invariant if case is :ignored {
+        _rest.has(case.key(node.name)) or is_under_key(by_loose_key, present.nodes, at)
+      }
+
       by_loose_key.get_or_insert((node.parent, key), []).push(Unusual { node: at, forms })
     }
   }
@@ -92,7 +139,9 @@ pub fn Index.find(
 ) -> List<Size> {
   claim every node in result { is_candidate(@nodes, node, folder, entry, @case) }
   claim every node in 0..@nodes.size {
-    if manner is :exactly and is_exact(@nodes, node, folder, entry, units) and wanted(node) {
+    if is_thorough(manner, @case)
+        and is_spelled(@nodes, node, folder, entry, units, @case)
+        and wanted(node) {
       result.has(node)
     }
   }
@@ -111,6 +160,18 @@ pub fn Index.find(
       }
     }
 
+    invariant if manner is :loosely and @case is :ignored {
+      every earlier in entry.readings[..at] {
+        every node in 1..@nodes.size {
+          if @nodes[node].parent == folder
+              and spells(earlier, @nodes[node].name, units, @case)
+              and wanted(node) {
+            found.has(node)
+          }
+        }
+      }
+    }
+
     if manner is :exactly {
       if spelling.has_replacement(reading.name) { continue }
       if @by_name.get((folder, reading.name)) is some(node)
@@ -123,8 +184,19 @@ pub fn Index.find(
     }
 
     forms = spelling.forms(reading.name)
-    for text in listed_keys(forms, @case) {
+    spec before = found
+    keys = listed_keys(forms, @case)
+    for text in keys {
       invariant every node in found { is_candidate(@nodes, node, folder, entry, @case) }
+      invariant every node in before { found.has(node) }
+      invariant every node in 1..@nodes.size {
+        if @case is :ignored
+            and @nodes[node].parent == folder
+            and spells(reading, @nodes[node].name, units, @case)
+            and wanted(node) {
+          found.has(node) or _rest.has(@case.key(reading.name))
+        }
+      }
 
       key: (Size, Text) = (folder, text)
       if @by_name.get(key) is some(node)
@@ -135,8 +207,15 @@ pub fn Index.find(
       }
 
       unusual = @by_loose_key.get(key) else continue
-      for other in unusual {
+      spec so_far = found
+      for tried, other in unusual {
         invariant every node in found { is_candidate(@nodes, node, folder, entry, @case) }
+        invariant every node in so_far { found.has(node) }
+        invariant every done in unusual[..tried] {
+          if spells(reading, @nodes[done.node].name, units, @case) and wanted(done.node) {
+            found.has(done.node)
+          }
+        }
 
         if wanted(other.node)
             and spelling.any_form_fits(forms, other.forms, @case)
@@ -152,9 +231,17 @@ pub fn Index.find(
   found
 }
 
+spec fn has_keys(keys: Set<Text>, forms: [Text], case: Case) -> Bool {
+  every form in forms {
+    if case is :ignored and not spelling.has_replacement(form) { keys.has(case.key(form)) }
+  }
+}
+
 // If case is ignored, every name may be looked for loosely, and in most alphabets they'd all have
 // one skeleton. So then only a name with replacements goes by that.
 fn listed_keys(forms: [Text], case: Case) -> Set<Text> {
+  claim has_keys(result, forms, case)
+
   Set.of(forms.map(form => {
     if case is :matters or spelling.has_replacement(form) {
       spelling.skeleton(form, case)
@@ -166,6 +253,8 @@ fn listed_keys(forms: [Text], case: Case) -> Set<Text> {
 
 // Returns the keys of all the listed names that may stand for this one.
 fn present_keys(forms: [Text], case: Case) -> Set<Text> {
+  claim has_keys(result, forms, case)
+
   var keys = listed_keys(forms, case)
   if case is :ignored {
     for form in forms {

@@ -95,9 +95,7 @@ fn publish(results: Results, first: [Finding], quiet: Bool) -> u8 {
   // Only findings that follow the rules are ever printed.
   proved require listing.is_read_from(results.listed, results.lines)
   proved require rules.are_justified(first, results.listed, results.present, results.assumed)
-  proved require rules.overlook_nothing(
-    first, results.listed, results.present, results.assumed.units,
-  )
+  proved require rules.overlook_nothing(first, results.listed, results.present, results.assumed)
   proved require rules.are_revised(
     results.findings, first, results.listed, results.present, results.assumed,
   )

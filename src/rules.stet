@@ -23,13 +23,13 @@ pub spec fn are_justified(
     }
 }
 
-// True if no entry was given up on while a file in its folder had exactly its name, unless some
-// entry has that file, or may have.
+// True if no entry was given up on while a file in its folder had exactly its name, apart from any
+// case that's ignored, unless some entry has that file, or may have.
 pub spec fn overlook_nothing(
   findings: [Finding],
   listed: Listing,
   present: Tree,
-  units: Units,
+  assumed: Assumptions,
 ) -> Bool {
   every at, entry in listed.entries {
     above = if entry.place is :inside(folder) { findings.get(folder) } else { none }
@@ -37,7 +37,7 @@ pub spec fn overlook_nothing(
         and is_given_up(finding)
         and folder_of(entry.place, above, present) is some(folder) {
       every file in 0..present.nodes.size {
-        if is_named(file, folder, entry, present, units) {
+        if is_named(file, folder, entry, present, assumed) {
           any other in findings { speaks_for(other, file) }
         }
       }
@@ -56,8 +56,14 @@ pub spec fn speaks_for(finding: Finding, file: Int) -> Bool {
 }
 
 // This leaves out a name that may go on in the next line.
-pub spec fn is_named(file: Int, folder: Int, entry: Entry, present: Tree, units: Units) -> Bool {
-  lookup.is_exact(present.nodes, file, folder, entry, units)
+pub spec fn is_named(
+  file: Int,
+  folder: Int,
+  entry: Entry,
+  present: Tree,
+  assumed: Assumptions,
+) -> Bool {
+  lookup.is_spelled(present.nodes, file, folder, entry, assumed.units, assumed.case)
     and every reading in entry.readings { not reading.is_joined }
 }
 

@@ -28,6 +28,8 @@ pub fn is_plain(name: Str) -> Bool { name.bytes.all(byte => stable.has(byte)) }
 
 // Returns the name, and what it becomes if its encoding, its accents or its spaces are normalized.
 pub fn forms(name: Str) -> List<Text> {
+  claim result.has(name)
+
   var found: List<Text> = [name]
   _ = found.push_unique(tidy_spaces(name))
   if name.has(0x1b) { _ = found.push_unique(paste.without_colors(name)) }
@@ -47,6 +49,12 @@ pub fn may_stand_for(listed: Str, present: Str, case: Case = :matters) -> Bool {
 }
 
 pub fn any_form_fits(listed: [Text], present: [Text], case: Case = :matters) -> Bool {
+  claim every pattern in listed {
+    every name in present {
+      if not has_replacement(pattern) and case.are_same(pattern, name) { result }
+    }
+  }
+
   listed.any(pattern => present.any(name => fits(pattern, name, case)))
 }
 

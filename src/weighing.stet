@@ -37,7 +37,7 @@ pub spec fn Evidence.is_candidate(self, file: Int, folder: Int, entry: Int) -> B
 
 pub spec fn Evidence.is_named(self, file: Int, folder: Int, entry: Int) -> Bool {
   @listed.entries.get(entry) is some(wanted)
-    and rules.is_named(file, folder, wanted, @present, @assumed.units)
+    and rules.is_named(file, folder, wanted, @present, @assumed)
 }
 
 pub spec fn Evidence.is_choice_in(self, folder: Int, choice: Choice) -> Bool {
@@ -77,7 +77,7 @@ pub fn Evidence.best_choice(
     choice.entry == entry and choice.files.size > 0 and @is_choice_in(folder, choice)
   }
 
-  claim if result is none and manner is :exactly and @index.nodes == @present.nodes {
+  claim if result is none and lookup.is_thorough(manner, @assumed.case) and @is_coherent() {
     every file in 0..@present.nodes.size {
       if @is_named(file, folder, entry) { not is_free(file) }
     }
@@ -142,9 +142,11 @@ fn Evidence.likeliest(
   wanted: fn(Size) -> Bool,
 ) -> List<Size> {
   claim every file in result { @is_candidate(file, folder, entry) }
-  claim if manner is :exactly and @index.nodes == @present.nodes {
+  claim if lookup.is_thorough(manner, @assumed.case) and @is_coherent() {
     every file in 0..@present.nodes.size {
-      if @is_named(file, folder, entry) and wanted(file) { result.has(file) }
+      if @is_named(file, folder, entry) and wanted(file) {
+        result.has(file) or (manner is :loosely and result.size > 0)
+      }
     }
   }
 

@@ -197,5 +197,5 @@ spec fn are_unowned(choices: [Choice], owners: [Size?]) -> Bool {
 
 spec fn are_sound(findings: [Finding], evidence: Evidence) -> Bool {
   rules.are_justified(findings, evidence.listed, evidence.present, evidence.assumed)
-    and rules.overlook_nothing(findings, evidence.listed, evidence.present, evidence.assumed.units)
+    and rules.overlook_nothing(findings, evidence.listed, evidence.present, evidence.assumed)
 }
