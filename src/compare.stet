@@ -195,7 +195,6 @@ fn Tally.assign(edit self, evidence: Evidence, folder: Size, entries: [Size], ma
 
   var waiting = Map<Int, List<Choice>>(), choosing = copy entries
   loop {
-    invariant @is_for(evidence)
     invariant only_judges(old @ledger.findings, @ledger.findings, evidence, entries, folder)
     invariant every entry in choosing { entries.has(entry) }
     invariant every _, choices in waiting { are_choices(choices, evidence, entries, folder) }
