@@ -53,6 +53,7 @@ that was pasted twice as `repeated`.
 | `--listed-on DATE` | The day that it was made, such as `2009-08-01`. This fixes the missing years. |
 | `--block-size BYTES` | What a size with no suffix counts. |
 | `--ignore-times`, `--ignore-permissions` | For a tree that was copied without them. |
+| `--ignore-case` | For a tree whose names have changed their capitals. |
 
 It exits with 1 if anything is changed or missing, or else with 3 if anything is unknown or unread,
 or else with 0. It exits with 2 if it can't run.
@@ -83,6 +84,24 @@ Their limits:
 - Empty files, links and the like only move along with their folder, and a folder with nothing else in it
   only moves along with the one above.
 - What has moved into a folder that can't be read stays missing. `--unlisted` shows such a folder.
+
+## Changed capitals
+With `--ignore-case`, a listed name also stands for one that differs in the case of its letters. That goes
+for every kind of entry, for the search for the top, and for `--moves` and `--unlisted`. Case isn't a change:
+```
+3	consistent	PHOTOS	listed as "Photos"
+9	consistent	PHOTOS/DOOR.JPG	listed as "Door.jpg"
+```
+It covers every alphabet, one letter for one, so `É` is `é`, but `e` isn't, and `SS` isn't `ß`. It combines
+with the other respellings, so `caf??.txt` stands for `CAFÉ.TXT`.
+
+Its limits:
+- **Exactly the listed name is preferred,** even if a file in another case fits the row better. So `log` is
+  changed if it has another size, though `LOG` has the listed one.
+- **A link's target keeps its case.** A link to `Door.jpg` that now leads to `DOOR.JPG` is changed.
+- A `?` never stands for a plain letter, so Turkish `kapı` isn't found as `KAPI` if it was listed as `kap??`.
+  Nor is `ẞ` found as `ß` if it was listed as `???`. Put the letter back in a copy of the listing.
+- A name that was garbled on the disk, and then changed its case, as `cafã©` did, may not be found as `café`.
 
 ## What it reads
 - **Columns:** with or without inodes, blocks, owners, groups and labels.
@@ -172,6 +191,8 @@ the pairs: 170 MB for 3,000.
 folders have the same names inside. The slowest that was found took 30 s: 10,000 renamed folders that
 had identical files, apart from one each that was refiled.
 
+`--ignore-case` takes up to about twice as long, and up to half as much memory again.
+
 ## How sure it is
 The proofs start from the rows as they were read, the tree as it was read, and the top, units, zones and
 years that were settled on. They cover every run that prints its report. `src/rules.stet` has the rules
@@ -192,9 +213,10 @@ for a verdict. The first five points below are about the verdicts before any mov
   - What you give for the zone, the day or the block size, or ask to ignore, is never overruled.
 - **Missing means that it looked.** An entry is only missing if its folder was read without trouble, is
   itself missing, or was seen to be neither a folder nor a link.
-- **What's plainly there is found.** If a file in that folder has exactly the listed name, the entry is
-  only missing when another entry has that file, or may have. This leaves out names with `?` or `�`, a
-  row that's followed by what may be more of its name, and a link whose size points to another arrow.
+- **What's plainly there is found.** If a file in that folder has exactly the listed name, or with
+  `--ignore-case` has it in any case, the entry is only missing when another entry has that file, or may
+  have. This leaves out names with `?` or `�`, a row that's followed by what may be more of its name, and a
+  link whose size points to another arrow.
 - **A file that's found elsewhere is judged alike.** With `--moves`, a moved entry is changed, and has
   just the differences above. What's found in a moved folder gets its verdict by the same rule as any other.
 - **Nothing accounted for is unlisted.** No file that accounts for an entry is on an unlisted line, or is
@@ -220,11 +242,12 @@ for a verdict. The first five points below are about the verdicts before any mov
 - Which folder of the listing TREE stands for, which row may be cut off, and what it could be the start of.
 - Working out the units, any block size that too few files show, the zone and the years, and the offset
   from UTC that applies to each file.
-- Which spellings may stand for a name or a target. The proofs use the program's own test for that.
+- Which spellings may stand for a name or a target, and which names only differ in case. The proofs use
+  the program's own tests for those.
 - Choosing among several files that fit, and that an entry is only in doubt when it has to be. That
   includes the doubt over a folder that may really be an unreadable one.
 - What's spare, where an entry has moved to and that it fits there, ties, hints, and that every spare
-  name is shown or counted. These are compared with a slow model, on plain names.
+  name is shown or counted. These are compared with a slow model, on plain names in either case.
 - That each failure to read the tree is noticed. This is tried on the real disk, and by failing each
   call in turn on a fake one.
 - Passing on the options, and the report's order, paths, escapes, reasons and `#` lines.
