@@ -194,40 +194,44 @@ had identical files, apart from one each that was refiled.
 `--ignore-case` takes up to about twice as long, and up to half as much memory again.
 
 ## How sure it is
-The proofs start from the rows as they were read, the tree as it was read, and the top, units, zones and
-years that were settled on. They cover every run that prints its report. `src/rules.stet` has the rules
-for a verdict. The first five points below are about the verdicts before any moves.
+The proofs cover the judging, and not the reading or the guessing that comes before it. They take as given
+the rows and their folders, the tree as it was read, the top, the units, the zones and the years. If one of
+those is wrong, a verdict can be wrong too. Nor do they promise a firm answer: a program that called
+nearly everything impossible to judge would meet them. `src/rules.stet` has the rules for a verdict.
 
-**Proved:**
+**Proved of the verdicts, before any moves:**
 - **One file, one entry.** No present file accounts for two entries.
-- **The right place.** A consistent or changed entry has a file. That's in the present folder that its
-  listed folder was matched with, and has a name that the row may stand for.
-- **Every change, and no other.** Such an entry is changed exactly if one of these differs: its kind, a
-  link's target, the permissions of anything but a link, or a file's size or date. But a link whose
-  target differs can be impossible to judge if its row may be cut off.
-  - A size differs if it's at least one last digit from the printed one. But if it wasn't 0, and fits the
-    block size that too few files showed, it's no difference, and the file isn't consistent either.
-  - A date differs if, in every zone that's assumed, the file's time is outside the printed day, minute
-    or second, and wasn't just cut short by a copy. It also differs if `--listed-on` rules out the year.
+- **The right place.** A consistent or changed entry has a file whose name the row may stand for, in the
+  present folder that its listed folder was matched with.
+- **Consistent means that nothing differs, and changed that something does.** What's compared is the kind,
+  a link's target, the permissions of anything but a link, and a file's size and date. Times or
+  permissions that you ask to ignore are left out.
+  - A size differs if it's at least one last digit from the printed one. But a file that may just have
+    been listed in blocks is neither changed in size nor consistent.
+  - A date differs if the file's time is outside the printed day, minute or second in every zone that's
+    assumed, and a copy can't just have dropped its fraction of a second. It also differs if `--listed-on`
+    rules out the year.
   - A date that fits only some of the zones, or an unlikely year, is never consistent.
-  - What you give for the zone, the day or the block size, or ask to ignore, is never overruled.
+  - No guess replaces a zone, day or block size that you give. But a row's own offset, such as `+0100`,
+    counts before `--zone`.
 - **Missing means that it looked.** An entry is only missing if its folder was read without trouble, is
   itself missing, or was seen to be neither a folder nor a link.
-- **What's plainly there is found.** If a file in that folder has exactly the listed name, or with
-  `--ignore-case` has it in any case, the entry is only missing when another entry has that file, or may
-  have. This leaves out names with `?` or `�`, a row that's followed by what may be more of its name, and a
-  link whose size points to another arrow.
-- **A file that's found elsewhere is judged alike.** With `--moves`, a moved entry is changed, and has
-  just the differences above. What's found in a moved folder gets its verdict by the same rule as any other.
+- **What's plainly there isn't missing.** If a file in the entry's folder has exactly the listed name, the
+  entry is only missing when another entry has that file, or may have. With `--ignore-case`, that goes for
+  the name in any case. It leaves out names with `?` or `�`, a row whose name may go on in the next line,
+  and a link whose size points to another of its arrows.
+
+**Proved of the report, with any options:**
+- **A file that's found elsewhere is compared alike.** Its differences are worked out by the rules above.
+  That it's the right file, and that the move itself is reported, are only tested.
 - **Nothing accounted for is unlisted.** No file that accounts for an entry is on an unlisted line, or is
   inside a folder that's shown `with N more inside`.
-- **No line vanishes.** Each row is an entry or is shown as repeated, unless it's a folder's and can be
-  read as `.` or `..`. It's only repeated if an earlier line is the same, letter for letter. Each other
-  line is shown as unread, unless it's blank, ends in a colon, or is a word for "total" and a size that
-  doesn't come right after a row.
-- **That's what is printed.** The report has one item for each entry, with its line number and verdict,
-  and one for each unread or repeated line, and no others but the unlisted. `--quiet` leaves out just the consistent ones.
-  The exit code follows from the items.
+- **No row vanishes.** Each row is an entry or is shown as repeated, except those for `.` and `..`. It's
+  only repeated if an earlier line is the same, letter for letter.
+- **Other lines are shown as unread,** unless they're blank, end in a colon, or are a total that doesn't
+  come right after a row.
+- **That's what is printed.** Each entry gets one line, with its line number and verdict, as does each
+  unread or repeated line. `--quiet` leaves out just the consistent ones. The exit code follows from them.
 - **Nothing is modified.** The program only reads files, and runs no other program. The runtime also
   limits it to its arguments and the time zone files.
 
@@ -237,17 +241,20 @@ for a verdict. The first five points below are about the verdicts before any mov
 
 **Only tested:**
 - Splitting the listing into lines, reading its rows, and all that's said of damaged and wrapped ones.
-- Which lines that end in a colon are headings, which folder each names, and whether two rows that
+- Which lines that end in a colon are headings, which folder each row is in, and whether two rows that
   are the same stand for one file.
 - Which folder of the listing TREE stands for, which row may be cut off, and what it could be the start of.
 - Working out the units, any block size that too few files show, the zone and the years, and the offset
   from UTC that applies to each file.
-- Which spellings may stand for a name or a target, and which names only differ in case. The proofs use
-  the program's own tests for those.
-- Choosing among several files that fit, and that an entry is only in doubt when it has to be. That
-  includes the doubt over a folder that may really be an unreadable one.
-- What's spare, where an entry has moved to and that it fits there, ties, hints, and that every spare
-  name is shown or counted. These are compared with a slow model, on plain names in either case.
+- Which spellings may stand for a name or a target, and which names only differ in case. The proofs rely
+  on the program's own answers for those.
+- Choosing among several files or folders that fit, and preferring exactly the listed name. So it's only
+  tested that case alone makes nothing missing or changed with `--ignore-case`.
+- That an entry is only impossible to judge when it has to be, and that it is if its folder may really be
+  one that can't be read.
+- What's spare, where an entry has moved to and that it fits there, and which file in a moved folder is
+  which. Also ties, hints, and that every spare name is shown or counted. These are compared with a slow
+  model, on plain names in either case.
 - That each failure to read the tree is noticed. This is tried on the real disk, and by failing each
   call in turn on a fake one.
 - Passing on the options, and the report's order, paths, escapes, reasons and `#` lines.
