@@ -91,3 +91,91 @@ These follow README.md or NOTES.md, or are outside them. Each was seen, and coul
   name like `02:04 a` after an ISO day, and a two-file listing in blocks where one file changed.
 - A custom `--time-style` that begins like a known one, such as `+%F %T %Z`, gives `missing UTC a` for `a`.
 - A disk that keeps times to 2 s, as a memory stick may, makes odd seconds changed under `--full-time`.
+
+## 2027-01-09, at f067af4
+
+The code is the same as in the review above, so its bugs are still open. These are others.
+
+**Tried:** real GNU `ls` in 28 locales. Eleven remarks at every line of 18 shapes of listing (26,000 runs),
+and `ls`'s own errors. 2,000 drawn Cyrillic trees listed as `?`, most with something deleted, and deep
+ones of up to 200,000 entries. Names in two encodings at once, folders split or merged by case, shifted
+times among 100,000 files, `pr`, `nl`, odd values of `TZ`, and 500 runs while folders were swapped for
+links. Nothing panicked, and no link was followed. BSD's listings were imitated, and BusyBox wasn't tried.
+
+### Bugs, worst first
+
+**6. A lost folder can take a surviving one's place, if both were printed as `?`.**
+```sh
+mkdir -p флот/{2005..2009} сети/2009
+truncate -s 100 флот/2009/{a..e}; truncate -s 999 сети/2009/{a..e}
+LC_ALL=C ls -lRq > ../listing; rm -r сети; oldlisting ../listing .
+```
+- Right: the 7 entries of `сети` are missing, and the 11 of `флот` are consistent, since every one fits its
+  row. Impossible to judge would do too. It's right if `флот/2005` never existed.
+- Got: the 11 untouched entries are missing. The lost folder is `consistent флот`, and its five files are
+  `changed флот/2009/a`, `size was 999, now 100 bytes`, and so on. Nothing is impossible to judge, and
+  `--moves` doesn't mend it. It hit 4 of 1,000 drawn trees that lost a folder, once for 131 entries.
+
+**7. One stray line can make untouched files missing, or the whole archive.** README.md says that remarks
+make nothing missing, and none of these is among its exceptions. The tree has `rota`, `boats/log` and
+`boats/hope/x`, as listed. Each should be consistent, or impossible to judge.
+- **After the first heading, if the top has none.** Put `(continued)` after `boats:` in `ls -lR *`. Got
+  `missing boats/rota`. `ls` does this itself, with a dead link in `boats` and `ls -lRL * 2>&1`. In BSD's
+  form (no `.:`), `--More--` after `./boats:` gives `missing hope`, `missing log` and `missing hope/x`.
+- **A size above the listing.** Put `Total 3.2G` before `ls -lR archive`. Got `missing archive`, with all
+  that's in it, and the remark isn't shown as unread.
+- **A remark with a colon, in a listing with no totals.** Take the totals out of `ls -lR archive`, and put
+  `Note from Ann:` between two rows. Everything is missing, as are `Note from Ann` and `Note from Ann/rota`.
+- **A remark that names a folder.** Put a blank line and `boats:` before `rota`'s row in plain `ls -lR`.
+  Got `missing boats/rota`, though the real heading is `./boats:` and comes later.
+
+**8. A name that's garbled and also has a `?` or `�` is missing.** The tree has `Straße`, `Übung/plan` and
+`café`, in UTF-8. List it with `ls -lRq` in `en_US.ISO-8859-1`, which is what a Latin-1 terminal shows.
+- Right: all consistent. README.md reads both replaced and garbled names, and `ls` itself wrote these.
+- Got: `café` is found, but `missing Stra\303?e`, `missing \303?bung` and its contents. It's the same once
+  the listing is saved as UTF-8 (`StraÃ?e`). An editor that opens UTF-8 as Windows-1252 can leave
+  `Ã�lvaro` for `Álvaro`, and `â€�` for a closing `”`. Those are missing too.
+
+**9. A deep archive that was listed as `?` takes minutes, though it's untouched.** Each folder has 8 files
+and 4 folders, 7 levels down, which is 196,604 entries. Names are 4 to 10 random Cyrillic letters, with
+`.doc` for a file, and sizes and dates are random. List it with `LC_ALL=C ls -lRq`.
+- Right: all consistent, in seconds. Its UTF-8 listing takes 3 s. README.md warns of thousands of names
+  that are alike in a folder, or 30 in each of 30, but no folder here has more than 12 names.
+- Got: that answer after 278 s. With 3 files in each folder, 87,379 entries take 62 s.
+
+**10. A row that can't be read is given the date in its name, and is then missing.** This is `ls -lR` in
+`de_AT.UTF-8`, with all three files as listed:
+```
+.:
+insgesamt 0
+-rw-r--r-- 1 ann crew 100 14. Jän 2009  2009-01-14 Protokoll.doc
+-rw-r--r-- 1 ann crew   3 14. Mär 2009  a
+-rw-r--r-- 1 ann crew   4 14. Mär 2009  b
+```
+- Right: line 3 is consistent, or else unread, as other rows with `Jän` are.
+- Got: `missing Protokoll.doc`, which never existed, and exit code 1. The same goes for July in `fr_CA`
+  (`jui`), May in Swedish and Danish, every month in Russian, and French sizes such as `1 234`.
+
+**11. A missing file is reported under a name that it never had, if it has a backslash.** Unpacking a
+Windows zip can leave names like `docs\readme.txt` and `docs\notes.txt`. List them with plain `ls -lR`
+into a file, and delete them.
+- Right: `missing docs\\readme.txt` and `missing docs\\notes.txt`, so that somebody can go and look for them.
+- Got: `missing docs\015eadme.txt` and `missing docs\012otes.txt`, with no `listed as`.
+
+### For the owner to decide
+Each was seen, and follows NOTES.md or is outside it.
+
+- **`--ignore-case` calls files missing if only part of a folder came back in capitals.** List
+  `Photos/Boat.jpg` and `Photos/Door.jpg`, and let the second become `PHOTOS/DOOR.JPG`. It's missing, since
+  a listed folder is matched with just one present one. With `--moves` it's changed. The same happens with
+  `photos` beside `PHOTOS`. This is close to the ticket's own story, and README.md's limits don't say it.
+- **`--moves` can miss a renamed folder because of a guessed zone, though other files stayed in place.**
+  In a listing from Paris, with times, four January files stayed and a folder of four July files was
+  renamed. It chose Etc/GMT-1, and the folder stayed missing. `--zone` finds it.
+- **A time that's one second later can be a change,** as from 09:26:59 to 09:27:00 against a listed `09:26`.
+  SPEC.md could be read as ruling that out. NOTES.md allows a size a step on either side, but not a time.
+- **Lines under each row cost much memory,** as from a Mac's `ls -lR@`. 100,000 files with six attributes
+  each took 23 s and 3.7 GB, and with four 6 s and 870 MB. Without them it's 0.8 s and 130 MB.
+- A link to `дом`, listed as `??????` with size 6, is consistent once it leads to `лодках`, of 12 bytes.
+- With `--listed-on 2009-08-01`, a row of `Feb  1 09:26` is consistent with a file of that time in 2010.
+- `ls -lR --hyperlink=always` makes everything missing, though color codes are understood.
