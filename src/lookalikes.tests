@@ -1,5 +1,7 @@
 // Folders whose names were all printed alike, and some of which may be lost.
 import server/scenarios
+import ./report { Status }
+import ./samples { a_file, a_folder, file, folder, report_on, tree_of }
 import ./reorganized { expect_report }
 
 test "a lost folder doesn't take the place of one with many folders in it" with scenarios {
@@ -84,4 +86,102 @@ test "a lost folder doesn't take the place of one with many folders in it" with 
 
     """
   expect_report("", text, files, 1, expected)
+}
+
+// Anything with no size is a folder. A path is from the look-alike that holds it.
+data Thing { path: Text, size: Int? = none }
+
+// What comes before the files that set a folder apart, so that a quick look doesn't reach them.
+type Filler = nothing | files | folders | depth
+
+type Letter = a | b | c
+type Bytes = Int where 1 <= it <= 2
+data Drawn { filler: Filler, is_nested: Bool, sizes: [Bytes?; 3], is_lost: Bool }
+
+fn Drawn.things(self) -> List<Thing> {
+  var things: List<Thing> = match @filler {
+    :nothing => []
+    :files => List.filled_by(70, at => Thing { path: "{at}", size: 1 })
+    :folders => List.filled_by(5, at => Thing { path: "{2000 + at}" })
+    :depth => List.filled_by(10, at => Thing { path: "d{"/d".repeat(at)}" })
+  }
+
+  var above: Text = if @filler is :depth { "d/".repeat(10) } else { "" }
+  if @is_nested {
+    things.push(Thing { path: "{above}2009" })
+    above.add("2009/")
+  }
+
+  for letter in Letter.all {
+    things.push(Thing { path: above + letter.name, size: @sizes[Int(letter)] else continue })
+  }
+
+  things
+}
+
+fn list(things: [Thing], inside: Str = "") -> List<Text> {
+  own = things.filter(thing => thing.path.strip_prefix(inside) is some(name) and not name.has('/'))
+  var lines: List<Text> = ["", "./?/{inside}:", "total 0"]
+  for thing in own {
+    name = thing.path.trim_prefix(inside)
+    lines.push(thing.size.map(size => file(name, size)) else folder(name))
+  }
+
+  lines + own.filter(thing => thing.size is none).flat_map(thing => list(things, "{thing.path}/"))
+}
+
+// Returns the verdicts on each of these look-alikes and its contents, if only the `kept` survive.
+fn statuses(listed: [List<Thing>], kept: [List<Thing>]) -> List<Set<Status>> {
+  var lines: List<Text> = [".:", "total 0"] + listed.map(_ => folder("?"))
+  var owners: List<Int> = [0, 0] + List.filled_by(listed.size, at => Int(at))
+  for at, things in listed {
+    lines.append(list(things))
+    owners.grow_to(lines.size, at)
+  }
+
+  files = List.filled_by(kept.size, at => {
+    name = ["è", "é", "ê"][at]
+    [(Text(name), a_folder())] + kept[at].map(
+      thing => ("{name}/{thing.path}", thing.size.map(size => a_file(size)) else a_folder())
+    )
+  })
+
+  var found = List.filled(listed.size, Set<Status>())
+  for item in report_on(lines, tree_of(files.flat_map(own => own))) {
+    _ = found[owners[item.line - 1]].add(item.status)
+  }
+
+  found
+}
+
+test "a survivor keeps its place, and is only in doubt if another listed all that it holds" (
+  drawn: [Drawn; 3],
+) {
+  listed = drawn.map(one => one.things())
+  found = statuses(listed, drawn.filter(one => not one.is_lost).map(one => one.things()))
+  var are_distinct = true
+  for at, one in drawn {
+    if one.is_lost { continue }
+    expect not found[at].has(:missing) and not found[at].has(:changed)
+    if listed.count(other => listed[at].all(thing => other.has(thing))) > 1 { are_distinct = false }
+  }
+
+  if not are_distinct { return }
+  for at, one in drawn {
+    expect found[at].keys() == [if one.is_lost { Status.missing } else { :consistent }]
+  }
+}
+
+test "a survivor keeps its place though it has lost what was listed first in it" {
+  years = List.filled_by(4, at => Thing { path: "{2000 + at}" })
+  found = statuses(
+    [years + last_year(1), years + last_year(2), last_year(3)],
+    [last_year(1), years + last_year(2)],
+  )
+  expect found.map(verdicts => verdicts.keys())
+    == [[:consistent, :missing], [:consistent], [:missing]]
+}
+
+fn last_year(size: Int) -> List<Thing> {
+  [Thing { path: "2009" }] + List.filled_by(5, at => Thing { path: "2009/{at}", size })
 }
