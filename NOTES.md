@@ -21,6 +21,8 @@
 11. With `--ignore-case`, the case of a name alone never makes an entry missing or changed, within the
     limits that README.md gives.
 12. Without `--ignore-case`, case matters in every name, and the option costs no time.
+13. An untouched folder never loses its place to a lost one that was printed like it. If their contents
+    can't tell them apart, both are impossible to judge.
 
 ## Other rules
 - A listing is the output of `ls -lR`, from GNU, BSD or BusyBox.
@@ -46,7 +48,8 @@
 - Blanks at the end of a row are padding if the first total has some too. Otherwise they're the name's
   own, though after a quote, a mark, `.` or `..` they may be either.
 - An exact spelling gets its file before a loose one, and then a better fit before a worse. Folders
-  that were printed alike are told apart by a sample of their contents.
+  that were printed alike are told apart by their contents. A sample may show that one fits best, but a
+  folder only loses or ties on all that's listed below it.
 - An entry that fits several files equally is consistent if it agrees with them all, and is otherwise
   impossible to judge. So are entries that outnumber the files that fit them equally.
 - A name that's listed twice for one file is impossible to judge the second time. Names with a `?` count

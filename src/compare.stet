@@ -8,7 +8,7 @@ import ./matching
 import ./rules
 import ./tree { Tree }
 import ./unfinished { RowStart }
-import ./weighing { Choice, Evidence }
+import ./weighing { Choice, Evidence, Extent }
 
 part proofs/compare
 
@@ -193,7 +193,7 @@ fn Tally.assign(edit self, evidence: Evidence, folder: Size, entries: [Size], ma
     every entry in entries { is_dealt_with(@ledger.findings, evidence, folder, entry) }
   }
 
-  var waiting = Map<Int, List<Choice>>(), choosing = copy entries
+  var waiting = Map<Int, List<Choice>>(), choosing = copy entries, extent = weighing.first_look
   loop {
     invariant only_judges(old @ledger.findings, @ledger.findings, evidence, entries, folder)
     invariant every entry in choosing { entries.has(entry) }
@@ -206,7 +206,8 @@ fn Tally.assign(edit self, evidence: Evidence, folder: Size, entries: [Size], ma
       }
     }
 
-    @choose(evidence, folder, choosing, manner, edit waiting)
+    @choose(evidence, folder, choosing, manner, extent, edit waiting)
+    extent = :whole  // Whoever chooses again has lost once.
     best = waiting.keys().max() else return
     spec all_waiting = waiting
     round = waiting.swap_remove(best) else panic("it's a key")
@@ -228,6 +229,7 @@ fn Tally.choose(
   folder: Size,
   choosing: [Size],
   manner: Manner,
+  extent: Extent,
   edit waiting: Map<Int, List<Choice>>,
 ) {
   proved require @is_for(evidence)
@@ -238,7 +240,14 @@ fn Tally.choose(
     }
   }
 
-  for at, entry in choosing {
+  choices = evidence.best_choices(
+    folder,
+    choosing,
+    manner,
+    extent,
+    node => @is_free(node) or @uncertain.has(node),
+  )
+  for at, slot in choices {
     invariant only_adds_choices(old waiting, waiting, evidence, choosing, folder)
     invariant if lookup.is_thorough(manner, evidence.assumed.case) {
       every other in choosing[..at] {
@@ -246,12 +255,7 @@ fn Tally.choose(
       }
     }
 
-    choice = evidence.best_choice(
-      folder,
-      entry,
-      manner,
-      node => @is_free(node) or @uncertain.has(node),
-    ) else continue
+    choice = slot else continue
     waiting.get_or_insert(choice.score, []).push(choice)
   }
 }

@@ -6,11 +6,23 @@ import ./rules
 import ./spelling
 import ./tree { Tree }
 
-// How much of a folder's contents is looked at to tell it from others that are spelled alike. If
-// that isn't enough, they tie, and it's impossible to judge.
+// How much of a folder's contents is looked at to tell it from others that are spelled alike.
+// Weighing every pair of them whole is slow, and a sample is usually enough.
+pub type Extent = whole | sample(depth: Int)
+
 const sampled_entries = 64
 const sampled_folders = 4
-const sampled_depth = 8
+pub const first_look: Extent = :sample(8)
+
+fn Extent.part_of(self, entries: [Size]) -> [Size] {
+  if self is :whole { entries } else { entries.first_items(sampled_entries) }
+}
+
+// Returns the extent for what's in a subfolder, which is this many folders from the start.
+fn Extent.below(self, folders_entered: Int) -> Extent {
+  :sample(depth) = self else return :whole
+  :sample(if folders_entered <= sampled_folders { depth - 1 } else { 0 })
+}
 
 pub data Evidence {
   listed: read Listing,
@@ -66,11 +78,74 @@ pub fn Evidence.differences(self, entry: Size, file: Size) -> Differences? {
   details.differences(@listed.entries[entry], node.name, try node.facts, @assumed)
 }
 
-pub fn Evidence.best_choice(
+// Returns the choice of each entry. A sample can score less than the whole but never more, so a
+// folder may win by one, but is weighed whole before it loses or ties.
+pub fn Evidence.best_choices(
+  self,
+  folder: Size,
+  entries: [Size],
+  manner: Manner,
+  extent: Extent,
+  is_free: fn(Size) -> Bool,
+) -> List<Choice?> {
+  var choices = entries.map(entry => @best_choice(folder, entry, manner, extent, is_free))
+  var sampled = List
+    .filled_by(entries.size, at => Size(at))
+    .filter(at => choices[at] is not none and @exceeds(entries[at], extent))
+  while not sampled.is_empty() {
+    winners = @clear_winners(choices)
+    beaten = sampled.filter(at => not winners.has(entries[at]))
+    if beaten.is_empty() { break }
+    for at in beaten {
+      choices[at] = @best_choice(folder, entries[at], manner, :whole, is_free)
+    }
+
+    sampled.retain(at => winners.has(entries[at]))
+  }
+
+  // These go first, since their scores can't be compared with that of one who chooses again.
+  for at in sampled {
+    if edit choices[at] is some(choice) { choice.score = Int.max_value() }
+  }
+
+  choices
+}
+
+// Returns true if the extent leaves out some of what's listed below the entry.
+fn Evidence.exceeds(self, entry: Size, extent: Extent) -> Bool {
+  :sample(depth) = extent else return false
+  inside = @contents.get(:inside(entry)) else return false
+  if depth == 0 or inside.size > sampled_entries { return true }
+  for at, child in inside.filter(child => @listed.entries[child].is_folder()) {
+    if @exceeds(child, extent.below(at + 1)) { return true }
+  }
+
+  false
+}
+
+// Returns the listed folders that chose one file, and outscore every other that chose it.
+fn Evidence.clear_winners(self, choices: [Choice?]) -> Set<Size> {
+  var leaders = Map<Size, (Int, Size?)>()
+  for slot in choices {
+    choice = slot else continue
+    if not @listed.entries[choice.entry].is_folder() { continue }
+    for file in choice.files {
+      edit leader = leaders.get_or_insert(file, (-1, none))
+      if choice.score < leader.0 { continue }
+      is_clear = choice.score > leader.0 and choice.files.size == 1
+      leader = (choice.score, if is_clear { choice.entry } else { none })
+    }
+  }
+
+  Set.of(leaders.filter_map((_, leader) => leader.1))
+}
+
+fn Evidence.best_choice(
   self,
   folder: Size,
   entry: Size,
   manner: Manner,
+  extent: Extent,
   is_free: fn(Size) -> Bool,
 ) -> Choice? {
   claim if result is some(choice) {
@@ -84,7 +159,7 @@ pub fn Evidence.best_choice(
   }
 
   files = @likeliest(folder, entry, manner, is_free)
-  scores = files.map(file => @score(entry, file))
+  scores = files.map(file => @score(entry, file, extent))
   score = try scores.max()
   var best = List<Size>()
   for at, file in files {
@@ -168,21 +243,21 @@ fn Evidence.likeliest(
 }
 
 // A folder's row says almost nothing about which folder it is, so it's known by its contents.
-fn Evidence.score(self, entry: Size, file: Size) -> Int {
+fn Evidence.score(self, entry: Size, file: Size, extent: Extent) -> Int {
   found = @differences(entry, file) else return 0
-  found.score() + if found.kind { 0 } else { 2 * @support(entry, file, sampled_depth) }
+  found.score() + if found.kind { 0 } else { 2 * @support(entry, file, extent) }
 }
 
-// Says how well a sample of the listed folder's contents fit those of the present one. It adds up
-// the best fits from each side and takes the lesser, or a large folder of vague names would
-// outweigh a small one that fits perfectly.
-fn Evidence.support(self, entry: Size, folder: Size, depth: Int) -> Int {
-  if depth == 0 { return 0 }
+// Says how well the listed folder's contents fit those of the present one. It adds up the best fits
+// from each side and takes the lesser, or a large folder of vague names would outweigh a small one
+// that fits perfectly.
+fn Evidence.support(self, entry: Size, folder: Size, extent: Extent) -> Int {
+  if extent is :sample(0) { return 0 }
   inside = @contents.get(:inside(entry)) else return 0
   var by_file = Map<Size, Int>(), by_entries = 0, folders_entered = 0
-  for child in inside.first_items(sampled_entries) {
+  for child in extent.part_of(inside) {
     if @listed.entries[child].is_folder() { folders_entered += 1 }
-    below = if folders_entered <= sampled_folders { depth - 1 } else { 0 }
+    below = extent.below(folders_entered)
     var best = 0
     for file in @likeliest(folder, child, :loosely, _ => true) {
       worth = @worth(child, file, below)
@@ -197,10 +272,10 @@ fn Evidence.support(self, entry: Size, folder: Size, depth: Int) -> Int {
 }
 
 // Returns a point for the name, and more if the rest agrees too.
-fn Evidence.worth(self, entry: Size, file: Size, depth: Int) -> Int {
+fn Evidence.worth(self, entry: Size, file: Size, extent: Extent) -> Int {
   found = @differences(entry, file) else return 1
   if found.kind { return 1 }
-  if @listed.entries[entry].is_folder() { return 2 + @support(entry, file, depth) }
+  if @listed.entries[entry].is_folder() { return 2 + @support(entry, file, extent) }
   if found.size or found.size_in_doubt or found.target {
     2
   } else if found.time is :differs {
