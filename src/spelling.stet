@@ -136,6 +136,13 @@ fn to_windows(name: Str) -> List<u8>? {
 // the pattern is cut, it only has to fit the start of the name.
 fn fits(pattern: Str, name: Str, case: Case, is_cut: Bool = false) -> Bool {
   if not has_replacement(pattern) { return case.are_same(pattern, name) }
+  if is_byte_for_byte(pattern, name) { return true }
+  if case is :matters
+      and not is_cut
+      and not (name.char_count() <= pattern.char_count() <= name.size) {
+    return false
+  }
+
   wanted = pattern.char_list()
 
   // The positions in the pattern that the name so far can reach, in order.
@@ -172,6 +179,17 @@ fn fits(pattern: Str, name: Str, case: Case, is_cut: Bool = false) -> Bool {
   }
 
   reached.has(wanted.size)
+}
+
+// A quick test for the commonest fit, from the C locale. A stray byte is kept as four that begin
+// with 0xf4, so those are left to the slow one.
+fn is_byte_for_byte(pattern: Str, name: Str) -> Bool {
+  if pattern.size != name.size { return false }
+  for at, byte in name.bytes {
+    if pattern[at] != byte and not (pattern[at] == '?' and byte is 0x80..=0xf3) { return false }
+  }
+
+  true
 }
 
 fn are_replacements(pattern: [Char], at: Int, count: Int) -> Bool {
