@@ -136,16 +136,32 @@ pub fn snapshot(planted: [Planted]) -> Tree {
   tree_of(planted.map(item => (item.path(), item.content.facts())))
 }
 
-pub fn Style.list(self, planted: [Planted], folder: Str = "") -> List<Text> {
+pub fn Style.list(self, planted: [Planted]) -> List<Text> { @sections(planted, "{@top.path}/", "") }
+
+fn Style.sections(self, planted: [Planted], top: Str, folder: Str) -> List<Text> {
   inside = planted.filter(item => item.folder == folder)
-  heading = @quote("{@top.path}/{folder}".trim_suffix("/"))
+  heading = @quote("{top}{folder}".trim_suffix("/"))
   var lines = List<Text>()
   if folder != "" { lines.push("") }
   if folder != "" or @top.has_heading { lines.push("{heading}:") }
   lines.push("total 0")
   for item in inside { lines.push(@row(item.name, item.content)) }
   for item in inside {
-    if item.content is :folder { lines.append(@list(planted, "{item.path()}/")) }
+    if item.content is :folder { lines.append(@sections(planted, top, "{item.path()}/")) }
+  }
+
+  lines
+}
+
+// As from ls -lR *, which has no heading or total for the top, and no rows for its folders.
+pub fn Style.list_operands(self, planted: [Planted]) -> List<Text> {
+  inside = planted.filter(item => item.folder == "")
+  var lines =
+    inside.filter(item => item.content is not :folder).map(item => @row(item.name, item.content))
+  for above in inside.filter(item => item.content is :folder) {
+    for line in @sections(planted, "", "{above.path()}/") {
+      if line != "" or not lines.is_empty() { lines.push(line) }
+    }
   }
 
   lines

@@ -1,7 +1,9 @@
 // Listings with a line that ls didn't write as part of them.
 import server/scenarios
+import ./model { Drawn, Planted, Style, plant, snapshot }
 import ./reorganized { expect_report }
-import ./samples { archive, file, folder, verdicts }
+import ./report { Item, Status }
+import ./samples { archive, file, folder, report_on, verdicts }
 
 test "a remark after the first heading of ls -lR * is only unread" with scenarios {
   text = """
@@ -107,4 +109,94 @@ test "a remark that names a folder isn't its heading" {
   lines = top + ["", "./boats:", "total 4", file("log")]
   expect verdicts(lines, archive(["boats/", "boats/log", "rota"]))
     == ["3 consistent boats", "5 unread boats:", "6 unknown rota", "10 consistent boats/log"]
+}
+
+// BSD prints no total for an empty folder.
+type Totals = all_kept | unless_empty | removed
+data Form { style: Style, is_of_operands: Bool, totals: Totals }
+
+fn Form.has_totals(self) -> Bool { @totals is not :removed }
+
+// Returns none for README.md's limit on names that are like the end of a date.
+fn Form.list(self, planted: [Planted]) -> List<Text>? {
+  if planted.any(item => @style.hides_date([item.name])) { return none }
+  lines = if @is_of_operands { @style.list_operands(planted) } else { @style.list(planted) }
+  var kept = List<Text>()
+  for at, line in lines {
+    is_dropped =
+      @totals is :removed or (@totals is :unless_empty and (lines.get(at + 1) else "") == "")
+    if line != "total 0" or not is_dropped { kept.push(line) }
+  }
+
+  kept
+}
+
+// Returns a tree that has a file in its top, and ends with a folder that has one too.
+fn plant_filled(drawn: [Drawn]) -> List<Planted> {
+  log = Planted { folder: "", name: "log", content: :file, is_deleted: false }
+  plant(drawn.first_items(8))
+    + [log, Planted { ..log, name: "kit", content: :folder }, Planted { ..log, folder: "kit/" }]
+}
+
+table Remark | text: Str {
+  plain      | "(continued)"
+  complaint  | "ls: cannot access 'boats/dead': No such file or directory"
+  size       | "Total 3.2G"
+  note       | "Note from Ann:"
+  name       | "kit:"
+}
+
+// README.md's limits, for a remark that's put before the line at this index.
+fn Form.is_past_limits(self, remark: Remark, lines: [Text], at: Int, is_spaced: Bool) -> Bool {
+  if remark is :plain | :complaint { return false }
+  if remark is :size { return not @has_totals() and at > 0 }
+  is_before_row = lines.get(at) is some(line) and line.contains(" ann crew ")
+  if remark is :name and @is_of_operands { return not (@has_totals() and is_before_row) }
+  follows_blank = is_spaced or lines.get(at - 1) == ""
+  if not @has_totals() {
+    return follows_blank or lines[..at].all(line => line.ends_with(":"))
+  }
+
+  lines.get(at) == "total 0" and (follows_blank or @is_of_operands)
+}
+
+fn entries(items: [Item]) -> List<(Status, Text)> {
+  items.filter(item => item.status is not :unread).map(item => (item.status, item.subject))
+}
+
+test "a remark anywhere makes nothing missing or changed, in any form of listing" (
+  drawn: List<Drawn>,
+  form: Form,
+  remark: Remark,
+  is_spaced: Bool,
+) {
+  planted = plant_filled(drawn)
+  lines = form.list(planted) else return
+  added: List<Text> = if is_spaced { ["", remark.text] } else { [remark.text] }
+  for at in 0..=lines.size {
+    if form.is_past_limits(remark, lines, at, is_spaced) { continue }
+    items = report_on(lines[..at] + added + lines[at..], snapshot(planted))
+    expect items.filter(item => item.status is :changed | :missing) == []
+  }
+}
+
+test "a plain remark or a size is only unread, above a listing or after a heading" (
+  drawn: List<Drawn>,
+  form: Form,
+) {
+  planted = plant_filled(drawn)
+  lines = form.list(planted) else return
+  present = snapshot(planted.filter(item => not item.is_deleted))
+  expected = entries(report_on(lines, present))
+  remark = each(Remark.plain, Remark.complaint, Remark.size)
+  if remark is :size and not form.has_totals() { return }
+  for at in 0..lines.size {
+    if at > 0 and not (lines[at - 1].ends_with(":") and not lines[at - 1].contains(" ann crew ")) {
+      continue
+    }
+
+    items = report_on(lines[..at] + [remark.text] + lines[at..], present)
+    expect items.has(Item { line: at + 1, status: :unread, subject: remark.text })
+    expect entries(items) == expected
+  }
 }
