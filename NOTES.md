@@ -23,6 +23,8 @@
 12. Without `--ignore-case`, case matters in every name, and the option costs no time.
 13. An untouched folder never loses its place to a lost one that was printed like it. If their contents
     can't tell them apart, both are impossible to judge.
+14. A remark anywhere in an untouched archive's listing makes nothing missing or changed, within the
+    limits that README.md gives.
 
 ## Other rules
 - A listing is the output of `ls -lR`, from GNU, BSD or BusyBox.
@@ -70,7 +72,15 @@
   they're in the top, as from `ls -lR *`. Otherwise their heading is lost.
 - A line that ends in a colon isn't the top's heading if the next heading puts one of the top's folders
   somewhere else. Nor is it a heading if it comes between a real one and its total, unless it has a
-  blank line before it and the total right after it.
+  blank line before it and the total right after it. If several such lines come after a blank one and
+  before a total, and none starts like another heading, none is believed.
+- Nor is it a heading if it starts like no other, and comes in the middle of one folder's headings. Nor if
+  a row comes next, and it lacks the `./` or `/` of most headings, or has no slash in a listing with totals.
+- In a listing with no totals, a heading with no slash needs a blank line before it, unless another starts
+  like it, or the listing is plainly of several folders and has no blank lines.
+- A remark that doesn't end in a colon doesn't part a heading from its total or its rows.
+- The rows after an unread line that ends in a colon are impossible to judge, unless it comes between a
+  heading and its total. If that heading has no `./` or `/`, no blank line may come between them.
 - A folder that only a heading mentions is an entry on that heading's line. Rows for `.` and `..` aren't
   entries, even with a space in front or quotes, unless a heading names such a folder.
 - If a run of lines with a heading in it comes twice in a row, the second is a repeat. But if all of its
@@ -81,7 +91,9 @@
   missing, so is the row.
 - Such a row doesn't show that the listing has no `-F` marks. Half a color code or half a UTF-16
   character at its end is ignored.
-- A total is unread if it follows a row with no heading or blank line between them.
+- A total is unread if it follows a row with no heading or blank line between them. It's a remark if it
+  isn't 0 and comes before every heading and row, unless rows come next. It's one too if it has a capital
+  where other totals have none, unless it's between a heading and its rows.
 - The rest of a name that was broken across lines is used to find the file, and is still shown as unread.
   Each break may be inside a word or at a space. If a piece looks like a heading or a total, the rows
   after it in that folder are impossible to judge, unless a heading shows that it's part of the name.

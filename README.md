@@ -151,8 +151,11 @@ These leave too little trace, and can make files look missing or changed. Make a
 - A heading is lost along with its total, so that its rows go to the folder before, or the start of
   `ls -lR *` is lost, so that its first rows go to the top. Put back the heading, with a blank line before
   it and `total 0` after it, or remove those rows.
-- A remark that ends in a colon stands just where a heading would, between a blank line and a total. In
-  a listing of a named folder it's taken for a second one, and nearly everything is missing. Remove it.
+- A remark that ends in a colon stands where a heading would. That's just before a total, or if the listing
+  has no totals, before the first row, after a blank line, or anywhere if it has no blank lines either. In a
+  listing of a named folder it can be taken for a second one, and nearly everything is missing. Remove it.
+- A remark that ends in a colon reads as a path, such as `./boats:`, or names one of the folders that `ls`
+  was given. Or one reads as a total, and is `total 0` or is in a listing that has no others. Remove it.
 - An overlap isn't an exact copy, or its headings all have a `?` and their rows are lost or among unread
   lines. Remove the second copy.
 

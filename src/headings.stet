@@ -2,6 +2,7 @@
 import unicode
 import ./names
 import ./quoting
+import ./remarks { Habits }
 import ./rows { Row }
 import ./sizes
 import ./wrapping
@@ -63,38 +64,31 @@ pub fn classify(lines: [Text], found: rows.Table) -> List<Shape> {
     }
   })
 
+  remarks.mark_sizes(lines, edit shapes)
   mark_broken(lines, found.rows, edit shapes)
   first_content = shapes.find_where(shape => shape is :total | :row) else shapes.size
   first_inner = first_inner_heading(lines, shapes, found.rows, first_content)
-  mark_interruptions(lines, first_inner?.0, edit shapes)
-  has_totals = shapes.has(:total)
-  anchored = shapes.count(shape => shape is :possible(heading) and heading.anchor is not none)
-  needs_anchor = 2 * anchored >= shapes.count(shape => shape is :possible(_))
+  mark_interruptions(lines, first_content, first_inner?.0, edit shapes)
+  habits = Habits.new(lines, shapes, first_content)
+  habits.mark_strays(lines, first_content, edit shapes)
 
   List.filled_by(shapes.size, at => {
     :possible(heading) = shapes[at] else return shapes[at]
     if first_inner?.0 == at { return :heading(heading) }
-    next = shapes[at + 1..].first_where(shape => shape is not :blank | :stray) else :other
-
-    // With no blank line before it and no total after it, a lone name is the end of a row.
-    is_in_section = at > first_content and shapes[at - 1] is not :blank
-    if has_totals and is_in_section and next is not :total and not lines[at].has('/') {
-      return :stray
-    }
-
-    if needs_anchor and heading.anchor is none { return :possible(heading) }
+    if habits.needs_anchor and heading.anchor is none { return :possible(heading) }
 
     // This could be the second half of a heading that was broken across lines.
     if at > first_content and shapes[at - 1] is :other { return :possible(heading) }
 
     // BSD prints no heading for the top, so a remark can stand where one would.
-    if at < first_content
-        and first_inner is some((_, inner))
+    if first_inner is some((inner_at, inner))
+        and at < inner_at
         and not is_within(inner.path, heading.path) {
       return :stray
     }
 
-    if next is :total or (next is :row and not has_totals) {
+    next = remarks.shape_after(shapes, at)
+    if next is :total or (next is :row and not habits.has_totals) {
       :heading(heading)
     } else {
       :possible(heading)
@@ -103,9 +97,10 @@ pub fn classify(lines: [Text], found: rows.Table) -> List<Shape> {
 }
 
 // Finds the remarks that have come between a heading and its total, as at the top of a page. A real
-// heading starts as others do. But an empty folder may have no total, so a line is let be if it's
-// spaced as ls spaces a heading.
-fn mark_interruptions(lines: [Text], first_inner: Int?, edit shapes: [Shape]) {
+// heading starts as others do, and if none of the lines does, none is believed. But an empty folder
+// may have no total, so a line is let be if it's spaced as ls spaces a heading. In a listing of
+// several folders, a plain remark may come after it.
+fn mark_interruptions(lines: [Text], first_content: Size, first_inner: Int?, edit shapes: [Shape]) {
   require shapes.size == lines.size
   claim every at, shape in shapes { shape is :stray or shape == (old shapes)[at] }
 
@@ -114,19 +109,29 @@ fn mark_interruptions(lines: [Text], first_inner: Int?, edit shapes: [Shape]) {
     if shape is :possible(_) and texts.add(lines[at]) { starts.increment(start_of(lines[at])) }
   }
 
-  for total in 2..shapes.size {
-    if shapes[total] is not :total { continue }
-    if shapes[total - 1] is :possible(_) and shapes[total - 2] is :blank { continue }
-    var remarks = List<Size>()
-    for at in reverse 0..total {
-      if shapes[at] is :blank | :stray { continue }
+  is_of_several = starts.size > 2 or shapes.get(first_content) is some(:row)
+  for content in 2..shapes.size {
+    if shapes[content] is not :total and content != first_content { continue }
+    last = shapes[..content].find_last_where(shape => shape is not :other | :blank) else continue
+    is_spaced = shapes[last] is :possible(_) and shapes.get(last - 1) is some(:blank)
+    if is_spaced
+        and (last == content - 1 or (is_of_several and shapes[last..content].has(:other))) {
+      continue
+    }
+
+    var between = List<Size>()
+    for at in reverse 0..content {
+      if shapes[at] is :blank | :stray | :other { continue }
       if shapes[at] is not :possible(_) | :broken(_) { break }
-      if shapes[at] is :broken(_) or first_inner == at or starts[start_of(lines[at])] > 1 {
-        for remark in remarks { shapes[remark] = :stray }
+      is_real = shapes[at] is :broken(_) or first_inner == at or starts[start_of(lines[at])] > 1
+      is_in_doubt = at > first_content
+        and shapes[at - 1] is :blank
+        and between.any(later => lines[later] != lines[at])
+      if not is_real { between.push(at) }
+      if is_real or is_in_doubt {
+        for remark in between { shapes[remark] = :stray }
         break
       }
-
-      remarks.push(at)
     }
   }
 }
@@ -145,9 +150,9 @@ fn first_inner_heading(
   :possible(heading) = shapes[at] else return none
 
   // These may be remarks, or the ends of names.
-  if not lines[at].has('/') or shapes[at - 1] is :row or shapes.get(at + 1) is some(:other) {
-    return none
-  }
+  is_complaint =
+    shapes.get(at + 1) is some(:other) and remarks.shape_after(shapes, at) is not :total
+  if not lines[at].has('/') or shapes[at - 1] is :row or is_complaint { return none }
 
   name = unadorned(try heading.path.last())
   is_listed = table_rows[..at].any(slot => {
@@ -244,7 +249,7 @@ pub fn unadorned(text: Str) -> Text { text.split_in(adornments).join("") }
 
 pub fn path_of(heading: Str) -> Text { unadorned(heading.trim().trim_suffix(":")) }
 
-fn start_of(heading: Str) -> Text { unadorned(heading.trim().trim_suffix(":").cut('/').0) }
+pub fn start_of(heading: Str) -> Text { unadorned(heading.trim().trim_suffix(":").cut('/').0) }
 
 pub fn shape_of(line: Str) -> Shape {
   claim (result is :blank) == line.trim().is_empty()

@@ -4,6 +4,7 @@ import ./folders { Folders }
 import ./headings { Heading, Shape }
 import ./names
 import ./overlaps
+import ./remarks
 import ./rows { Row }
 import ./sizes { Units }
 import ./spelling
@@ -68,6 +69,8 @@ type Outline {
   path: List<Text>,  // of that place, as its heading has it
   heading_line: Int = 0,
   has_content: Bool = false,  // whether a total or a row has followed that heading
+  is_anchored: Bool = true,   // whether that heading starts with . or /
+  has_gap: Bool = false,      // whether a blank line has followed it
   follows_row: Bool = false,  // whether a row has come since the last heading or blank line
   pieces_left: Size = 0,      // how many of the next lines are known to be the rest of a name
 }
@@ -217,7 +220,7 @@ fn Outline.place_first_rows(edit self, shapes: [Shape], found: rows.Table) {
 
   // Operands have no total, and those with bare names come before a heading with one.
   may_be_operands = first is not some(:total) and heading.anchor is none and heading.path.size == 1
-  if has_lost_heading(shapes[..at]) {
+  if has_lost_heading(shapes[..at]) or (has_folder and has_doubtful_heading(shapes[..at])) {
     @place = :unknown
   } else if has_folder and heading.path.size > @top.size {
     _ = @open(at + 1, heading, heading.path.size - 1)
@@ -231,7 +234,20 @@ fn Outline.place_first_rows(edit self, shapes: [Shape], found: rows.Table) {
 fn has_lost_heading(shapes: [Shape]) -> Bool {
   first = shapes.find_where(shape => shape is :total | :row | :nameless) else return false
   for at in first + 1..shapes.size {
-    if shapes[at] is :total and shapes[at - 1] is :blank | :possible(_) { return true }
+    if shapes[at] is :total and shapes[at - 1] is not :row | :nameless | :total { return true }
+  }
+
+  false
+}
+
+// Returns true if the first rows have no total, and a line among them may be a heading after all.
+fn has_doubtful_heading(shapes: [Shape]) -> Bool {
+  first = shapes.find_where(shape => shape is :total | :row | :nameless) else return false
+  if shapes[first] is :total { return false }
+  for at in first + 1..shapes.size {
+    if shapes[at] is :possible(_) | :stray and remarks.shape_after(shapes, at) is :row {
+      return true
+    }
   }
 
   false
@@ -347,7 +363,10 @@ fn Outline.add_other(edit self, line: Int, shape: Shape) -> Role {
   }
 
   match shape {
-    :blank => :blank
+    :blank => {
+      @has_gap = true
+      :blank
+    }
     :row | :nameless | :other => :unread
     :total => {
       if @has_content { @place = :unknown }  // A second total has lost its heading.
@@ -369,7 +388,8 @@ fn Outline.add_other(edit self, line: Int, shape: Shape) -> Role {
       :unread
     }
     :stray => {
-      if @has_content { @place = :unknown }
+      // An empty folder may have no total, and this may be the heading of ls's next operand.
+      if @has_content or (@has_gap and not @is_anchored) { @place = :unknown }
       :unread
     }
   }
@@ -398,6 +418,8 @@ fn Outline.open(edit self, line: Int, heading: Heading, depth: Size) -> Role {
   claim keeps_rows(old @entries, @entries) and result is :heading
 
   @has_content = false
+  @has_gap = false
+  @is_anchored = heading.anchor is not none
   @follows_row = false
   var place = Place.top
   for at in @top.size..depth {
