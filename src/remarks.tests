@@ -200,3 +200,42 @@ test "a plain remark or a size is only unread, above a listing or after a headin
     expect entries(items) == expected
   }
 }
+
+test "a remark between pastes that overlap is only unread" with scenarios {
+  text = """
+    .:
+    total 8
+    drwxr-xr-x 2 crew crew 4096 Mar 14  2009 boats
+    -rw-r--r-- 1 crew crew   15 Mar 14  2009 rota
+
+    ./boats:
+    total 4
+    -rw-r--r-- 1 crew crew   20 Mar 14  2009 log
+    (continued)
+    -rw-r--r-- 1 crew crew   15 Mar 14  2009 rota
+
+    ./boats:
+    total 4
+    -rw-r--r-- 1 crew crew   20 Mar 14  2009 log
+
+    """
+  files: List<(Text, Int)> = [("rota", 15), ("boats/log", 20)]
+  expected = """
+    3\tconsistent\tboats
+    4\tconsistent\trota
+    8\tconsistent\tboats/log
+    9\tunread\t(continued)
+    10\trepeated\t-rw-r--r-- 1 crew crew   15 Mar 14  2009 rota\tsame as line 4
+    14\trepeated\t-rw-r--r-- 1 crew crew   20 Mar 14  2009 log\tsame as line 8
+    # Entries: 3 consistent, 0 changed, 0 missing, 0 impossible to judge. Other lines: 2 repeated, 1 unread.
+
+    """
+  expect_report("", text, files, 3, expected)
+}
+
+test "a prompt between two copies of ls -lR * is only unread" {
+  once: List<Text> = [file("rota"), "", "boats:", "total 4", file("log")]
+  expect report_on(once + ["$ ls -lR *"] + once, archive(["boats/", "boats/log", "rota"]))
+      .map(item => item.status)
+    == [:consistent, :consistent, :consistent, :unread, :repeated, :repeated]
+}
