@@ -239,3 +239,27 @@ test "a prompt between two copies of ls -lR * is only unread" {
       .map(item => item.status)
     == [:consistent, :consistent, :consistent, :unread, :repeated, :repeated]
 }
+
+test "a remark between pastes that overlap across a heading changes no verdict" (
+  drawn: List<Drawn>,
+  form: Form,
+  remark: Remark,
+  before: u8,
+  after: u8,
+) {
+  planted = plant_filled(drawn)
+  lines = form.list(planted) else return
+  present = snapshot(planted)
+  for at in 1..lines.size {
+    if lines[at - 1] != "" { continue }
+    start = at - Int(before) % (at + 1)
+    end = at + 1 + Int(after) % (lines.size - at)
+    pasted = lines[..end] + lines[start..]
+    if form.is_past_limits(remark, pasted, end, false) { continue }
+    expected = report_on(pasted, present)
+    if expected.any(item => item.status is :unknown | :unread) { continue }
+    items = report_on(lines[..end] + [remark.text] + lines[start..], present)
+    expect items.has(Item { line: end + 1, status: :unread, subject: remark.text })
+    expect entries(items) == entries(expected)
+  }
+}
