@@ -83,8 +83,9 @@
   heading and its total. If that heading has no `./` or `/`, no blank line may come between them.
 - A folder that only a heading mentions is an entry on that heading's line. Rows for `.` and `..` aren't
   entries, even with a space in front or quotes, unless a heading names such a folder.
-- If a run of lines with a heading in it comes twice in a row, the second is a repeat. But if all of its
-  headings have a `?`, one of them has to come more often than its row.
+- If a run of lines with a heading in it comes twice in a row, the second is a repeat. Remarks in or
+  between the runs don't count. But if all of its headings have a `?`, one of them has to come more often
+  than its row.
 - A row on a last line with no line break isn't missing, or changed in its target, if it could be the
   start of the row of a file in its folder that accounts for no other entry. It's impossible to judge.
   Only names and targets decide this, and `.` and `..` count for a folder's row. If its folder is

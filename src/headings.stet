@@ -180,18 +180,21 @@ fn mark_broken(lines: [Text], table_rows: [Row?], edit shapes: [Shape]) {
   }
 
   spare = spare_headings(lines, table_rows, shapes, first_content)
-  var earlier = Set<Str>()
+  var earlier = Set.of(lines[..first_content].filter(line => line.has('/')))
   for at in first_content + 1..shapes.size {
     if shapes[at - 1] is not :blank { continue }
-    if shapes[at] is :possible(_) and lines[at].has('/') {
-      // A second paste may start with a heading that has come already.
-      _ = earlier.add(lines[at])
-      if lines.get(at + 1) is some(next) and earlier.has(next) { continue }
-    }
-
     count =
       shapes[at..].find_where(shape => shape is not :other | :possible(_)) else shapes.size - at
     pieces = lines[at..at + count]
+    if shapes[at] is :possible(_) {
+      // A second paste may start with a heading that has come already, perhaps after a remark.
+      if lines[at].has('/') { _ = earlier.add(lines[at]) }
+      if pieces[1..].find_where(next => next == lines[at] or earlier.has(next)) is some(gap) {
+        for remark in at + 1..at + 1 + gap { shapes[remark] = :stray }
+        continue
+      }
+    }
+
     if count < 2 or not is_one_heading(pieces, starts) { continue }
 
     // What would have fit on one line has a line break in a name, or is a heading and a remark. So

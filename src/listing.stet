@@ -3,7 +3,7 @@ import system { FileKind }
 import ./folders { Folders }
 import ./headings { Heading, Shape }
 import ./names
-import ./overlaps
+import ./overlaps { Overlaps }
 import ./remarks
 import ./rows { Row }
 import ./sizes { Units }
@@ -154,7 +154,7 @@ pub fn read(lines: [Text], may_be_cut_off: Bool = false, top_depth: Size? = none
   }
 
   outline.place_first_rows(shapes, found)
-  copies = overlaps.find(lines, shapes, found.rows)
+  Overlaps { copies, asides } = overlaps.find(lines, shapes, found.rows)
   var roles = List<Role>()
   for at, shape in shapes {
     invariant roles.size == at and outline.has_seen_before(lines, at + 1)
@@ -174,6 +174,8 @@ pub fn read(lines: [Text], may_be_cut_off: Bool = false, top_depth: Size? = none
         }
       } else if original is some(first) {
         outline.pass_over(shape, roles[first])
+      } else if asides.has(at) {
+        outline.pass_over(shape, :unread)
       } else {
         outline.add_other(at + 1, shape)
       }
@@ -395,7 +397,8 @@ fn Outline.add_other(edit self, line: Int, shape: Shape) -> Role {
   }
 }
 
-// Goes past a line that was pasted again, without leaving the folder that the first paste ended in.
+// Goes past a line that was pasted again or comes between the pastes, without leaving the folder
+// that the first one ended in.
 fn Outline.pass_over(edit self, shape: Shape, original: Role) -> Role {
   claim @entries == old @entries
   claim match result {
@@ -404,6 +407,7 @@ fn Outline.pass_over(edit self, shape: Shape, original: Role) -> Role {
     else => result is :unread
   }
 
+  @pieces_left = 0
   if shape is :heading(_) | :possible(_) and original is :heading {
     @follows_row = false
     return :heading

@@ -4,18 +4,22 @@ import ./headings { Shape }
 import ./rows { Row }
 import ./spelling
 
-// A line that isn't blank.
+// A line that's neither blank nor a remark.
 data Line { at: Size, text: Str, is_heading: Bool }
 
 spec fn are_copies(copies: Map<Size, Size>, lines: [Text]) -> Bool {
   every later, first in copies { first < later < lines.size and lines[first] == lines[later] }
 }
 
-// Maps the index of each line in the second of two such runs to that of the same line in the first.
-pub fn find(lines: [Text], shapes: [Shape], table_rows: [Row?]) -> Map<Size, Size> {
-  claim are_copies(result, lines)
+// `copies` maps the index of each line in the second of two such runs to that of the same line in
+// the first. `asides` has the indexes of the other lines between the runs, and in the second.
+pub data Overlaps { copies: Map<Size, Size>, asides: Set<Size> }
 
-  var filled = List<Line>()
+pub fn find(lines: [Text], shapes: [Shape], table_rows: [Row?]) -> Overlaps {
+  claim are_copies(result.copies, lines)
+
+  framework = framework_of(lines, shapes)
+  var filled = List<Line>(), heading_texts = Set<Str>()
   for at, shape in shapes {
     invariant every line in filled {
       line.at < min(at, lines.size) and line.text == lines[line.at]
@@ -25,12 +29,15 @@ pub fn find(lines: [Text], shapes: [Shape], table_rows: [Row?]) -> Map<Size, Siz
       every i in 0..j { filled[i].at < filled[j].at }
     }
 
-    if shape is :blank { continue }
-    filled.push(Line { at, text: lines[at], is_heading: is_heading(lines[at], shape) })
+    if shape is not :row | :nameless | :broken(_) and not framework.has(lines[at]) { continue }
+    if is_heading(lines[at], shape) { _ = heading_texts.add(lines[at]) }
+    is_known = shape is not :broken(_) and heading_texts.has(lines[at])
+    filled.push(Line { at, text: lines[at], is_heading: is_known })
   }
 
   var spare = spare_headings(lines, shapes, table_rows)
   var copies = Map<Size, Size>(), latest = Map<Str, Size>(), settled = 0
+  var asides = Set<Size>()
   var compared = Map<Int, Int>()  // how far the lines at each distance have been compared
   for at, line in filled {
     invariant are_copies(copies, lines) and every _, before in latest { before < at }
@@ -70,12 +77,27 @@ pub fn find(lines: [Text], shapes: [Shape], table_rows: [Row?]) -> Map<Size, Siz
       invariant are_copies(copies, lines)
 
       copies[filled[later].at] = filled[later - distance].at
+      for between in filled[later - 1].at + 1..filled[later].at {
+        if shapes[between] is not :blank { _ = asides.add(between) }
+      }
     }
 
     settled = end
   }
 
-  copies
+  Overlaps { copies, asides }
+}
+
+// Returns the texts of the sure headings, and of the totals and other headings that come twice.
+// They go by their texts, since a heading may not be believed where a paste starts or ends.
+fn framework_of(lines: [Text], shapes: [Shape]) -> Set<Str> {
+  var seen = Set<Str>(), texts = Set<Str>()
+  for at, shape in shapes {
+    if shape is not :total and not is_heading(lines[at], shape) { continue }
+    if not seen.add(lines[at]) or shape is :heading(_) { _ = texts.add(lines[at]) }
+  }
+
+  texts
 }
 
 // An empty folder's heading may have no total after it, and so not be sure.

@@ -249,6 +249,7 @@ test "a remark between pastes that overlap across a heading changes no verdict" 
 ) {
   planted = plant_filled(drawn)
   lines = form.list(planted) else return
+  if remark is :name and form.is_of_operands { return }  // It's a heading's text, so it may be one.
   present = snapshot(planted)
   for at in 1..lines.size {
     if lines[at - 1] != "" { continue }
@@ -257,9 +258,18 @@ test "a remark between pastes that overlap across a heading changes no verdict" 
     pasted = lines[..end] + lines[start..]
     if form.is_past_limits(remark, pasted, end, false) { continue }
     expected = report_on(pasted, present)
-    if expected.any(item => item.status is :unknown | :unread) { continue }
+    if expected.any(item => item.status is not :consistent | :repeated) { continue }
     items = report_on(lines[..end] + [remark.text] + lines[start..], present)
+    expect items.filter(item => item.status is :changed | :missing) == []
+
+    // After a heading, a size may be its total, and other remarks may be pieces of it.
+    follows_heading = lines[..end].last_where(line => line != "")?.ends_with(":") == true
+    is_before_name = lines[start].ends_with(":") and not lines[start].has('/')
+    if follows_heading and (remark is :size | :note | :name or is_before_name) { continue }
     expect items.has(Item { line: end + 1, status: :unread, subject: remark.text })
-    expect entries(items) == entries(expected)
+
+    // Either of two rows that are the same may be taken for the repeat.
+    expect entries(items).sorted_by(entry => (entry.1[..], entry.0.name))
+      == entries(expected).sorted_by(entry => (entry.1[..], entry.0.name))
   }
 }
