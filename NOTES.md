@@ -44,7 +44,8 @@
   judge. That reason comes before a doubt about the date, and such a file still helps to show the zone.
   If it differs in another way it's changed, but not in size. A file listed as 0 that has grown is changed.
 - K means 1,024 and kB 1,000. If neither the suffixes nor the files show which, both are allowed.
-- A `?` stands for itself, or for a character or a byte that isn't printable ASCII.
+- A `?` stands for itself, or for a character or a byte that isn't printable ASCII. Among the
+  garbled bytes of a name like `StraÃ?e`, it stands for just one such byte, and so does `�`.
 - If a link's row has several arrows and its size fits the text after one of them, the others only count
   for a present link of that size.
 - Blanks at the end of a row are padding if the first total has some too. Otherwise they're the name's

@@ -109,8 +109,9 @@ Its limits:
 - **Dates:** `Mar 14 09:26`, `14. Mär 2009`, `14 mar 09.26`, the three ISO styles and BSD's `-T`, with
   the months of English, German, French, Spanish, Italian, Dutch and Portuguese.
 - **Names:** raw, quoted or escaped, with the marks of `-F`, with arrows of their own, with `?` or `�`
-  for characters, in Windows-1252 or garbled from it, with composed or separate accents, with their
-  spaces trimmed or run together, with a terminal's blanks after them, or broken across lines.
+  for characters, in Windows-1252 or garbled from it, both garbled and replaced, as in `StraÃ?e`, with
+  composed or separate accents, with their spaces trimmed or run together, with a terminal's blanks after
+  them, or broken across lines.
 
 ## Guesses that can be wrong
 - **The block size.** Bare sizes are taken for blocks of 512, 1,000, 1,024, 1,000,000 or 1,048,576 bytes

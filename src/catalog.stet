@@ -11,10 +11,10 @@ type Label = form(Text) | outline(Text)
 data Run { letters: Int, bytes: Int }
 
 // `outline` has one ? for each run. A form can only fit another that has the same outline.
-data Form { text: Text, outline: Text, runs: List<Run> }
+data Form { text: Text, outline: Text, runs: List<Run>, is_garbled: Bool }
 
 fn Form.new(text: Str, case: Case) -> Form {
-  var form = Form { text, outline: "", runs: [] }
+  var form = Form { text, outline: "", runs: [], is_garbled: spelling.is_garbled_pattern(text) }
   for letter in text.chars {
     if letter is ' '..='~' and letter != '?' and case.ascii_key(letter) is some(key) {
       form.outline.push_char(key)
@@ -38,7 +38,10 @@ fn Form.new(text: Str, case: Case) -> Form {
 fn Form.may_stand_for(self, present: Form, case: Case) -> Bool {
   if @runs.size != present.runs.size { return false }
   for at, run in present.runs {
-    if not (run.letters <= @runs[at].letters <= run.bytes) { return false }
+    // A garbled ı has two bytes, but may be I now.
+    if not (run.letters <= @runs[at].letters and (@is_garbled or @runs[at].letters <= run.bytes)) {
+      return false
+    }
   }
 
   spelling.any_form_fits([@text], [present.text], case)

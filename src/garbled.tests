@@ -98,7 +98,7 @@ test "a garbled name or target is found whichever bytes were replaced, and a lon
   (now, expected): (Text, List<Status>) = each(
     (name.text(), [:consistent, :consistent, :consistent]),
     (unicode.nfd(name.text()), [:consistent, :consistent, :consistent]),
-    ("{name.text()}{"é".repeat(9)}", [:consistent, :changed, :missing]),
+    ("{name.text()}{"é".repeat(17)}", [:consistent, :changed, :missing]),
   )
   above = name.text()
   present = tree_of([(above, a_folder()), ("{above}/a", a_link(now)), ("{above}/{now}", a_file())])

@@ -36,6 +36,9 @@ pub fn forms(name: Str) -> List<Text> {
   if name.bytes.is_ascii() { return found }
 
   repaired = repair_encoding(name)
+
+  // In a garbled name, what looks like a no-break space is half of a letter.
+  if is_garbled_pattern(repaired) { _ = found.push_unique(repaired.words().list().join(" ")) }
   for form in [unicode.nfc(repaired), unicode.nfd(repaired)] {
     _ = found.push_unique(form)
     _ = found.push_unique(tidy_spaces(form))
@@ -125,17 +128,73 @@ fn from_windows(raw: [u8]) -> Text {
 
 fn to_windows(name: Str) -> List<u8>? {
   var raw = List<u8>()
-  for letter in name.chars {
-    raw.push(u8.of(Int(letter)) else u8(0x80 + (try windows_letters.find(letter))))
-  }
-
+  for letter in name.chars { raw.push(try windows_byte(letter)) }
   raw
 }
 
-// A replacement stands for one unusual character, or for one of its bytes, as in the C locale. If
-// the pattern is cut, it only has to fit the start of the name.
+fn windows_byte(letter: Char) -> u8? {
+  u8.of(Int(letter)) else u8(0x80 + (try windows_letters.find(letter)))
+}
+
+// Returns true if the name has replacements, and the rest of it may be UTF-8 that was read as
+// Windows-1252, as in StraÃ?e.
+pub fn is_garbled_pattern(name: Str) -> Bool {
+  has_replacement(name)
+    and not name.bytes.is_ascii()
+    and name.chars.any(letter => letter > '\u{7f}' and not is_replacement(letter))
+    and name.chars.all(letter => is_replacement(letter) or windows_byte(letter) is not none)
+}
+
+// If the pattern is cut, it only has to fit the start of the name.
 fn fits(pattern: Str, name: Str, case: Case, is_cut: Bool = false) -> Bool {
   if not has_replacement(pattern) { return case.are_same(pattern, name) }
+  fits_by_letters(pattern, name, case, is_cut)
+    or (is_garbled_pattern(pattern) and fits_by_bytes(pattern, name, case, is_cut))
+}
+
+fn is_unusual(letter: Char) -> Bool { not (letter is ' '..='~') or letter == '?' }
+
+// Each character of a garbled pattern is one byte of the name.
+fn fits_by_bytes(pattern: Str, name: Str, case: Case, is_cut: Bool) -> Bool {
+  if case is :matters and not is_cut and pattern.char_count() != name.size { return false }
+  wanted = pattern.char_list()
+
+  // The positions in the pattern that the name so far can reach.
+  var reached: List<Int> = [0]
+  for letter in name.chars {
+    var next = List<Int>()
+    for other in case.equals_of(letter) {
+      raw = system.raw_name_bytes("{other}")
+      for at in reached {
+        shown = wanted[at..].first_items(raw.size)
+        if not are_shown_as(raw, shown, may_be_replaced: is_unusual(letter)) { continue }
+        if shown.size == raw.size {
+          _ = next.push_unique(at + raw.size)
+        } else if is_cut {
+          return true
+        }
+      }
+    }
+
+    if next.is_empty() { return false }
+    reached = next
+  }
+
+  reached.has(wanted.size)
+}
+
+// `shown` may stop before the bytes do.
+fn are_shown_as(raw: [u8], shown: [Char], may_be_replaced: Bool) -> Bool {
+  for at, letter in shown {
+    fits = if is_replacement(letter) { may_be_replaced } else { windows_byte(letter) == raw[at] }
+    if not fits { return false }
+  }
+
+  true
+}
+
+// A replacement stands for one unusual character, or for one of its bytes, as in the C locale.
+fn fits_by_letters(pattern: Str, name: Str, case: Case, is_cut: Bool) -> Bool {
   if is_byte_for_byte(pattern, name) { return true }
   if case is :matters
       and not is_cut
@@ -148,9 +207,8 @@ fn fits(pattern: Str, name: Str, case: Case, is_cut: Bool = false) -> Bool {
   // The positions in the pattern that the name so far can reach, in order.
   var reached: List<Int> = [0], next = List<Int>()
   for letter in name.chars {
-    is_unusual = not (letter is ' '..='~') or letter == '?'
     size = letter.utf8_size()
-    other_size = if is_unusual { case.other(letter).utf8_size() } else { size }
+    other_size = if is_unusual(letter) { case.other(letter).utf8_size() } else { size }
     for at in reached {
       left = wanted.size - at
       if is_cut and left < max(size, other_size) and are_replacements(wanted, at, left) {
@@ -158,7 +216,7 @@ fn fits(pattern: Str, name: Str, case: Case, is_cut: Bool = false) -> Bool {
       }
 
       if (left > 0 and case.equates(wanted[at], letter))
-          or (is_unusual and are_replacements(wanted, at, 1)) {
+          or (is_unusual(letter) and are_replacements(wanted, at, 1)) {
         next.push(at + 1)
       }
 
