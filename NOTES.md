@@ -1,9 +1,9 @@
 # Notes
 
 ## Open questions about the spec
-1. **With `--ignore-case`, does `--moves` prefer exactly the listed name too?** An exact spelling has never
-   settled a tie there. Today it wins over a name that only fits in another case, so `door.jpg` has moved
-   to `a/door.jpg` and not `b/DOOR.JPG`. It still ties with other respellings.
+1. **What if `--ignore-case` can't choose which listed folder `PHOTOS` accounts for?** The ticket only covers
+   a winner. Today both folders are impossible to judge, as in any tie, but their contents are still looked
+   for there. The same goes for one listed folder that fits `PHOTOS` and `photos` equally.
 
 ## Rules that must always hold
 1. A difference smaller than the listing's precision is never reported as a change.
@@ -18,8 +18,8 @@
    nothing missing or changed, within the limits that README.md gives.
 9. `--moves` never alters the verdict, path or reason of an entry that wasn't missing without it.
 10. Nothing that accounts for an entry is ever called unlisted.
-11. With `--ignore-case`, the case of a name alone never makes an entry missing or changed, within the
-    limits that README.md gives.
+11. With `--ignore-case`, case alone never makes an entry missing or changed, even if it has split or
+    merged folders, within the limits that README.md gives.
 12. Without `--ignore-case`, case matters in every name, and the option costs no time.
 13. An untouched folder never loses its place to a lost one that was printed like it. If their contents
     can't tell them apart, both are impossible to judge.
@@ -112,7 +112,7 @@
 ### What's spare
 - `--moves` and `--unlisted` start from the verdicts, top, units, zones and years that a run without them has.
 - A present name is spare unless it accounts for an entry, or it or a folder above it could be an entry
-  that's impossible to judge.
+  that's impossible to judge. But what's in variants that tie is spare, if they were looked in.
 - A row whose heading is lost could be its name in any folder. A row with a slash could be that path, or
   any ending of it, from its own folder. A row that may be in a folder that can't be read in full could
   be whatever has its listed path. A name's second row could be what its first is.
@@ -156,6 +156,16 @@
 - A run of `?` may count a letter's bytes in either case. It still never stands for printable ASCII.
 - The listing's own names are still compared with each other exactly. So `Log` and `log` are two entries,
   and a listed folder `photos` doesn't rule out an ending that starts with `Photos`.
+- A present folder's variants are those whose whole paths differ from its own only in case. Once every entry
+  at one depth has looked in its own folder, those that would be missing look in its variants, among the
+  names that account for no other. Candidates in several folders are named by their paths.
+- So do the contents of a folder that's now a file, or that ties only among variants of each other. Those of
+  one that's now a link, or can't be read, stay impossible to judge.
+- A listed folder that loses its place to another, for the case of their names, is `merged into` the whole
+  path where the first thing listed below it is found, or may be. If nothing is, it's missing.
+- If the way its name was printed hides its case, as `????` does, something listed below it that isn't a
+  folder has to be there unchanged too.
+- What isn't found is impossible to judge if a variant of its folder, or of one above it, can't be read.
 - Among `--moves`' equally good places, one that only has an entry's name in another case doesn't count if
   the entry has a place with exactly its name, or if the place has exactly the name of another that
   claims it. Nor does it count for a hint by name, if a spare regular file has exactly that name.

@@ -1,13 +1,15 @@
-// Gives every entry a verdict, one folder at a time. Exact spellings get their files first, and
-// then the loose ones. Among either, the best fits go first.
+// Gives every entry a verdict, one level of folders at a time. Exact spellings get their files
+// first, and then the loose ones. Among either, the best fits go first.
 import ./details { Assumptions, Differences }
 import ./ledger { Finding, Ledger, Verdict }
 import ./listing { Listing, Place }
 import ./lookup { Index, Manner }
 import ./matching
+import ./merges
 import ./rules
 import ./tree { Tree }
 import ./unfinished { RowStart }
+import ./variants { Variants }
 import ./weighing { Choice, Evidence, Extent }
 
 part proofs/compare
@@ -37,19 +39,21 @@ pub fn compare(
     assumed,
     contents: listed.contents(),
     blind_spots: present.blind_spots(),
+    variants: Variants.new(present, assumed.case),
   }
 
   var tally = Tally { ledger: Ledger.new(listed.entries.size, present.nodes.size) }
 
   // A folder's own entry comes before those inside it, so it has been judged by its turn.
-  for place, entries in evidence.contents {
+  for level in listed.levels(evidence.contents.keys()) {
     invariant tally.is_for(evidence) and tally.follows_rules(evidence)
 
-    tally.judge_place(evidence, place, entries)
+    tally.judge_level(evidence, level)
   }
 
   var findings = tally.ledger.finish()
   if tally.cut_off_entry(evidence) is some(entry) { doubt_cut_off(edit findings, evidence, entry) }
+  merges.confirm(edit findings, evidence)
   findings
 }
 
@@ -60,10 +64,11 @@ fn Tally.cut_off_entry(self, evidence: Evidence) -> Size? {
   last = try evidence.listed.entries.last()
   at = evidence.listed.entries.size - 1
   start = RowStart.new(try last.unfinished, evidence.assumed.case)
-  :in_folder(folder) = @locate(evidence, last.place) else return none
+  folders = @locate(evidence, last.place).folders(evidence)
+  if folders.is_empty() { return none }
   if last.is_folder() and start.fits_name("..") { return at }
   for file, node in evidence.present.nodes {
-    if file == tree.top or node.parent != folder { continue }
+    if file == tree.top or not folders.has(node.parent) { continue }
     is_another_entrys =
       @ledger.owners[file] is some(owner) and owner != at and not @uncertain.has(file)
     if not is_another_entrys and start.fits(node) { return at }
@@ -88,22 +93,36 @@ fn doubt_cut_off(edit findings: [Finding], evidence: Evidence, entry: Size) {
   }
 }
 
-type Location = in_folder(Size) | nowhere(Verdict)
+// The contents of a listed folder are `near` a node if they can only be in its variants.
+type Location = in_folder(Size) | near(Size) | nowhere(Verdict)
+
+// Returns all the folders to look in.
+fn Location.folders(self, evidence: Evidence) -> List<Size> {
+  (:in_folder(node) | :near(node)) = self else return []
+  evidence.variants.of(evidence.present, node)
+}
 
 fn Tally.locate(self, evidence: Evidence, place: Place) -> Location {
   match place {
     :top => :in_folder(tree.top)
     :unknown => :nowhere(:unknown(:lost_heading))
     :inside(entry) => {
-      locate_inside(
-        @ledger.findings[entry] else panic("a folder is judged first"),
-        evidence.present,
-      )
+      folder = @ledger.findings[entry] else panic("a folder is judged first")
+      location = locate_inside(folder, evidence.present)
+      if location is :in_folder(_) { return location }
+      wanted = evidence.listed.entries[entry]
+      node = evidence.variants.stand_in(evidence.present, wanted, folder, @own_folder(wanted.place))
+        else return location
+      :near(node)
     }
   }
 }
 
-// Returns where to look for the contents of a listed folder that has this finding.
+fn Tally.own_folder(self, place: Place) -> Size? {
+  if place is :inside(entry) { @ledger.findings[entry]?.file } else { tree.top }
+}
+
+// Returns where to look for the contents of a listed folder that has this finding, variants apart.
 fn locate_inside(folder: Finding, present: Tree) -> Location {
   at = folder.file else return :nowhere(match folder.verdict {
     :missing(_) => :missing(:folder_missing)
@@ -120,38 +139,68 @@ fn locate_inside(folder: Finding, present: Tree) -> Location {
   }
 }
 
-fn Tally.judge_place(edit self, evidence: Evidence, place: Place, entries: [Size]) {
-  proved require @is_for(evidence) and @follows_rules(evidence)
-  proved require are_in(entries, place, evidence)
-  claim @is_for(evidence) and @follows_rules(evidence)
-
-  location = @locate(evidence, place)
-  spec above = finding_of(place, @ledger.findings)
-  if location is :in_folder(folder) {
-    spec start = @ledger.findings
-    @assign(evidence, folder, @unjudged(entries), :exactly)
-    spec between = @ledger.findings
-    @assign(evidence, folder, @unjudged(entries), :loosely)
-    prove only_judges(start, @ledger.findings, evidence, entries, folder)
-    proof judging_keeps_rules(start, @ledger.findings, evidence, place, entries, folder)
-    proof stays_dealt_with(between, @ledger.findings, evidence, folder)
+// Every entry gets to look in its own folder before any looks in a variant.
+fn Tally.judge_level(edit self, evidence: Evidence, places: [Place]) {
+  for place in places {
+    :in_folder(folder) = @locate(evidence, place) else continue
+    @search(evidence, [folder], evidence.contents[place])
   }
 
-  rival = @unread_rival(evidence, place)
-  rest = @unjudged(entries)
+  if evidence.assumed.case is :ignored {
+    for folders, entries in @strays(evidence, places) { @search(evidence, folders, entries) }
+  }
+
+  for place in places { @judge_rest(evidence, place) }
+}
+
+fn Tally.search(edit self, evidence: Evidence, folders: [Size], entries: [Size]) {
+  @assign(evidence, folders, @unjudged(entries), :exactly)
+  @assign(evidence, folders, @unjudged(entries), :loosely)
+}
+
+// Returns the entries that would be missing, by the variants that they may be in.
+fn Tally.strays(self, evidence: Evidence, places: [Place]) -> Map<List<Size>, List<Size>> {
+  var strays = Map<List<Size>, List<Size>>()
+  for place in places {
+    rest = @unjudged(evidence.contents[place])
+    if rest.is_empty() { continue }
+    location = @locate(evidence, place)
+    folders = location.folders(evidence)
+    if folders.is_empty() or (location is :in_folder(_) and folders.size == 1) { continue }
+    strays.get_or_insert(folders, [])
+      .append(rest.filter(entry => @verdict_without_file(evidence, folders, entry) is :missing(_)))
+  }
+
+  strays
+}
+
+// Judges the entries in this place that no file was found for.
+fn Tally.judge_rest(edit self, evidence: Evidence, place: Place) {
+  rest = @unjudged(evidence.contents[place])
+  if rest.is_empty() { return }
+  location = @locate(evidence, place)
+  folders = location.folders(evidence)
+  var rival = @unread_rival(evidence, place)
+  if rival is none and location is :in_folder(node) | :near(node) {
+    rival = evidence.variants.unread(evidence.present, node)
+  }
+
   for entry in rest {
-    invariant @is_for(evidence) and @follows_rules(evidence)
-    invariant finding_of(place, @ledger.findings) == above
-    invariant if location is :in_folder(folder) {
-      every other in rest { is_outbid(@ledger.findings, evidence, folder, other) }
+    var verdict = if location is :nowhere(shared) {
+      shared
+    } else {
+      @verdict_without_file(evidence, folders, entry)
     }
 
-    var verdict = match location {
-      :in_folder(folder) => @verdict_without_file(evidence, folder, entry)
-      :nowhere(shared) => shared
+    if verdict is :missing(_) {
+      if rival is some(node) {
+        verdict = :unknown(:unreadable(node))
+      } else if merges.candidate(evidence, folders, @own_folder(place), entry) is some(node) {
+        verdict =
+          :unknown(if evidence.present.is_open(node) { :merged(node) } else { :unreadable(node) })
+      }
     }
 
-    if verdict is :missing(_) and rival is some(node) { verdict = :unknown(:unreadable(node)) }
     @ledger.record(entry, Finding { verdict })
   }
 }
@@ -185,28 +234,28 @@ fn Tally.is_free(self, node: Size) -> Bool {
 }
 
 // Judges each of these entries that has a free file to fit it.
-fn Tally.assign(edit self, evidence: Evidence, folder: Size, entries: [Size], manner: Manner) {
+fn Tally.assign(edit self, evidence: Evidence, folders: [Size], entries: [Size], manner: Manner) {
   proved require @is_for(evidence)
   claim @is_for(evidence)
-  claim only_judges(old @ledger.findings, @ledger.findings, evidence, entries, folder)
+  claim only_judges(old @ledger.findings, @ledger.findings, evidence, entries, folders[0])
   claim if lookup.is_thorough(manner, evidence.assumed.case) {
-    every entry in entries { is_dealt_with(@ledger.findings, evidence, folder, entry) }
+    every entry in entries { is_dealt_with(@ledger.findings, evidence, folders[0], entry) }
   }
 
   var waiting = Map<Int, List<Choice>>(), choosing = copy entries, extent = weighing.first_look
   loop {
-    invariant only_judges(old @ledger.findings, @ledger.findings, evidence, entries, folder)
+    invariant only_judges(old @ledger.findings, @ledger.findings, evidence, entries, folders[0])
     invariant every entry in choosing { entries.has(entry) }
-    invariant every _, choices in waiting { are_choices(choices, evidence, entries, folder) }
+    invariant every _, choices in waiting { are_choices(choices, evidence, entries, folders[0]) }
     invariant if lookup.is_thorough(manner, evidence.assumed.case) {
       every entry in entries {
-        is_dealt_with(@ledger.findings, evidence, folder, entry)
+        is_dealt_with(@ledger.findings, evidence, folders[0], entry)
           or is_waiting(waiting, entry)
           or choosing.has(entry)
       }
     }
 
-    @choose(evidence, folder, choosing, manner, extent, edit waiting)
+    @choose(evidence, folders, choosing, manner, extent, edit waiting)
     extent = :whole  // Whoever chooses again has lost once.
     best = waiting.keys().max() else return
     spec all_waiting = waiting
@@ -217,8 +266,8 @@ fn Tally.assign(edit self, evidence: Evidence, folder: Size, entries: [Size], ma
 
     spec before = @ledger.findings
     choosing = @judge_round(evidence, round)
-    proof settling_judges(before, @ledger.findings, evidence, round, entries, folder)
-    proof stays_dealt_with(before, @ledger.findings, evidence, folder)
+    proof settling_judges(before, @ledger.findings, evidence, round, entries, folders[0])
+    proof stays_dealt_with(before, @ledger.findings, evidence, folders[0])
   }
 }
 
@@ -226,32 +275,32 @@ fn Tally.assign(edit self, evidence: Evidence, folder: Size, entries: [Size], ma
 fn Tally.choose(
   self,
   evidence: Evidence,
-  folder: Size,
+  folders: [Size],
   choosing: [Size],
   manner: Manner,
   extent: Extent,
   edit waiting: Map<Int, List<Choice>>,
 ) {
   proved require @is_for(evidence)
-  claim only_adds_choices(old waiting, waiting, evidence, choosing, folder)
+  claim only_adds_choices(old waiting, waiting, evidence, choosing, folders[0])
   claim if lookup.is_thorough(manner, evidence.assumed.case) {
     every entry in choosing {
-      is_waiting(waiting, entry) or is_outbid(@ledger.findings, evidence, folder, entry)
+      is_waiting(waiting, entry) or is_outbid(@ledger.findings, evidence, folders[0], entry)
     }
   }
 
   choices = evidence.best_choices(
-    folder,
+    folders,
     choosing,
     manner,
     extent,
     node => @is_free(node) or @uncertain.has(node),
   )
   for at, slot in choices {
-    invariant only_adds_choices(old waiting, waiting, evidence, choosing, folder)
+    invariant only_adds_choices(old waiting, waiting, evidence, choosing, folders[0])
     invariant if lookup.is_thorough(manner, evidence.assumed.case) {
       every other in choosing[..at] {
-        is_waiting(waiting, other) or is_outbid(@ledger.findings, evidence, folder, other)
+        is_waiting(waiting, other) or is_outbid(@ledger.findings, evidence, folders[0], other)
       }
     }
 
@@ -365,7 +414,7 @@ fn judge_choice(evidence: Evidence, choice: Choice, file: Size) -> Finding {
   }
 }
 
-fn Tally.verdict_without_file(self, evidence: Evidence, folder: Size, entry: Size) -> Verdict {
+fn Tally.verdict_without_file(self, evidence: Evidence, folders: [Size], entry: Size) -> Verdict {
   claim result is :missing(:not_found) | :unknown(:has_slash | :listed_twice(_))
   claim if result is :unknown(:has_slash) {
     every reading in evidence.listed.entries[entry].readings { reading.name.has('/') }
@@ -374,9 +423,9 @@ fn Tally.verdict_without_file(self, evidence: Evidence, folder: Size, entry: Siz
   wanted = evidence.listed.entries[entry]
   if wanted.readings.all(reading => reading.name.has('/')) { return :unknown(:has_slash) }
 
-  repeats = evidence.find(folder, entry, :loosely, node => {
-    @ledger.owners[node] is some(owner) and wanted.may_repeat(evidence.listed.entries[owner])
-  })
+  repeats = folders.flat_map(folder => evidence.find(folder, entry, :loosely, node => {
+    @ledger.owners[node] is some(owner) and evidence.listed.may_repeat(entry, owner)
+  }))
 
   node = repeats.first() else return :missing(:not_found)
   owner = @ledger.owners[node] else panic("it was found by its owner")

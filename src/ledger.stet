@@ -22,6 +22,7 @@ pub type Doubt =
   | behind_link
   | several(files: List<Size>)    // it could be any of these
   | contested(files: List<Size>)  // other entries fit these just as well
+  | merged(folder: Size)          // its contents are in this, which accounts for another entry
   | listed_twice(line: Int)
   | cut_off
   | block_size

@@ -32,9 +32,9 @@ pub fn Entry.kind(self) -> FileKind { @row?.kind else :folder }
 
 pub fn Entry.is_folder(self) -> Bool { @kind() is :folder }
 
-// Returns true if both entries may be one file that was listed twice. Names with replacements can
-// be printed alike and still be two files, if ls listed them side by side and treated them alike.
-pub fn Entry.may_repeat(self, other: Entry) -> Bool {
+// Names with replacements can be printed alike and still be two files, if ls listed them side by
+// side and treated them alike.
+fn Entry.may_repeat(self, other: Entry) -> Bool {
   are_side_by_side = @section is not none
     and @section == other.section
     and (@has_heading == other.has_heading or @kind() != other.kind())
@@ -468,6 +468,14 @@ pub fn Listing.path(self, index: Size) -> Text {
   parts.join("/")
 }
 
+// Returns true if both entries may be one file that was listed twice, perhaps with its folder.
+pub fn Listing.may_repeat(self, first: Size, second: Size) -> Bool {
+  (one, other) = (@entries[first], @entries[second])
+  if not one.may_repeat(other) { return false }
+  one.place == other.place
+    or (one.place is :inside(a) and other.place is :inside(b) and @may_repeat(a, b))
+}
+
 // Returns the entries in each place that has any. A place comes after the one that it's in.
 pub fn Listing.contents(self) -> Map<Place, List<Size>> {
   claim every place, inside in result {
@@ -477,4 +485,14 @@ pub fn Listing.contents(self) -> Map<Place, List<Size>> {
   var contents = Map<Place, List<Size>>()
   for at, entry in @entries { contents.get_or_insert(entry.place, []).push(at) }
   contents
+}
+
+// Returns these places by how deep they are, with the top's level first.
+pub fn Listing.levels(self, places: [Place]) -> List<List<Place>> {
+  var depths = List<Int>()
+  for entry in @entries {
+    depths.push(if entry.place is :inside(above) { depths[above] + 1 } else { 1 })
+  }
+
+  places.group_by(place => if place is :inside(at) { depths[at] } else { 0 }).values()
 }

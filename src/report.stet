@@ -203,8 +203,9 @@ fn Results.doubt(self, doubt: Doubt) -> Text {
     :unreadable(node) => "can't read \"{@present.path(node)}\": {@present.nodes[node].trouble else panic("it has a reason")}"
     :folder_in_doubt => "its folder couldn't be identified"
     :behind_link => "its folder is now a link, which isn't followed"
-    :several(files) => "could be {alternatives(files, false, file => @present.nodes[file].name)}"
-    :contested(files) => "could be {alternatives(files, true, file => @present.nodes[file].name)}"
+    :several(files) => "could be {@candidates(files, false)}"
+    :contested(files) => "could be {@candidates(files, true)}"
+    :merged(folder) => "merged into \"{@present.path(folder)}\""
     :elsewhere(places, is_contested) => "could have moved to {alternatives(places.value, is_contested, place => @present.path(place))}"
     :listed_twice(line) => "line {line} lists the same name"
     :cut_off => "the listing may be cut off inside this line"
@@ -212,6 +213,17 @@ fn Results.doubt(self, doubt: Doubt) -> Text {
     :time_zone => "its date only fits if the listing is from another time zone; try --zone"
     :year => "its date fits, but in another year than others that have none; try --listed-on"
   }
+}
+
+// Files in several folders need their paths.
+fn Results.candidates(self, files: [Size], is_contested: Bool) -> Text {
+  nodes = @present.nodes
+  are_apart = files.any(file => nodes[file].parent != nodes[files[0]].parent)
+  alternatives(files, is_contested, file => if are_apart {
+    @present.path(file)
+  } else {
+    nodes[file].name
+  })
 }
 
 fn alternatives(files: [Size], is_contested: Bool, name_of: fn(Size) -> Text) -> Text {

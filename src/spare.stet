@@ -6,6 +6,7 @@ import ./ledger { Finding }
 import ./listing { Entry, Listing, Place }
 import ./tree { Tree }
 import ./unfinished { RowStart }
+import ./variants { Variants }
 
 // A node is `held` if it, and so all that's in it, could be an entry that's impossible to judge.
 type State = spare | taken | held
@@ -17,6 +18,7 @@ pub type Spare {
   pub readonly children: List<List<Size>>,
   pub readonly names: Catalog<Shelf>,  // of every node, spare or not
   case: Case,
+  variants: Variants,
 }
 
 pub spec fn Spare.includes(self, node: Int) -> Bool { @states.get(node) is some(:spare) }
@@ -47,6 +49,7 @@ pub fn Spare.new(
     children: present.children(),
     names: Catalog.new(case),
     case,
+    variants: Variants.new(present, case),
   }
 
   for at in 1..present.nodes.size {
@@ -67,7 +70,7 @@ pub fn Spare.new(
 
 pub fn Spare.has(self, node: Size) -> Bool { @states[node] is :spare }
 
-// Takes out a node that accounts for an entry. What's in it stays spare.
+// Takes out a node that accounts for an entry, or may. What's in it stays spare.
 pub fn Spare.take_out(edit self, node: Size) {
   claim @is_part_of(old self) and not @includes(node)
 
@@ -102,13 +105,22 @@ pub fn Spare.hold_doubted(
     entry = listed.entries[at]
     :unknown(doubt) = findings[at].verdict else continue
     match doubt {
-      :several(files) | :contested(files) => @hold(files)
+      :several(files) | :contested(files) => {
+        // If its contents were looked for in those folders, the rest of what's there is spare.
+        if @stand_in(listed, present, findings, at) is none {
+          @hold(files)
+        } else {
+          for file in files { @take_out(file) }
+        }
+      }
       :lost_heading => lost_names.extend(entry.names().map(name => last_part(name)))
-      :has_slash => @hold(@at_endings(folder_of(entry, findings), entry))
-      :listed_twice(_) => @hold(@named([folder_of(entry, findings)], entry.names()))
+      :has_slash => @hold(@at_endings(@folders_of(listed, present, findings, entry), entry))
+      :listed_twice(_) =>
+        @hold(@named(@folders_of(listed, present, findings, entry), entry.names()))
       :cut_off => {
         start = RowStart.new(entry.unfinished else panic("only such a row is cut off"), @case)
-        siblings = @children[folder_of(entry, findings)]
+        siblings =
+          @folders_of(listed, present, findings, entry).flat_map(folder => @children[folder])
         @hold(siblings.filter(node => @has(node) and start.fits(present.nodes[node])))
       }
       :unreadable(_) => {
@@ -117,6 +129,7 @@ pub fn Spare.hold_doubted(
       :elsewhere(places, _) => @hold(places.value)
       // These either have their file, or could only be in a folder that's held or isn't followed.
       :block_size | :time_zone | :year | :folder_in_doubt | :behind_link => {}
+      :merged(_) => {}  // That folder accounts for another entry, and its contents were looked for.
     }
   }
 
@@ -127,10 +140,24 @@ pub fn Spare.hold_doubted(
 
 fn last_part(name: Str) -> Text { name.cut_last('/').1 else name }
 
-// Returns the present folder that the entry was looked for in.
-fn folder_of(entry: Entry, findings: [Finding]) -> Size {
-  :inside(above) = entry.place else return tree.top
-  findings[above].file else panic("this doubt only comes from looking in a folder")
+fn Spare.stand_in(self, listed: Listing, present: Tree, findings: [Finding], at: Size) -> Size? {
+  entry = listed.entries[at]
+  own = if entry.place is :inside(above) { findings[above].file } else { tree.top }
+  @variants.stand_in(present, entry, findings[at], own)
+}
+
+// Returns the present folders that the entry was looked for in.
+fn Spare.folders_of(
+  self,
+  listed: Listing,
+  present: Tree,
+  findings: [Finding],
+  entry: Entry,
+) -> List<Size> {
+  :inside(above) = entry.place else return [tree.top]
+  node = @stand_in(listed, present, findings, above)
+    else panic("this doubt only comes from looking in a folder")
+  @variants.of(present, node)
 }
 
 // Returns the nodes in these folders that one of the names may stand for.
@@ -139,11 +166,11 @@ pub fn Spare.named(self, folders: [Size], names: [Text]) -> List<Size> {
 }
 
 // A name with slashes is a path, which may start above the folder.
-fn Spare.at_endings(self, folder: Size, entry: Entry) -> List<Size> {
+fn Spare.at_endings(self, folders: [Size], entry: Entry) -> List<Size> {
   entry.names().flat_map(path => {
     var reached = List<Size>()
     for part in path.split('/') {
-      if part is not "" | "." { reached = @named(reached + [folder], [part]) }
+      if part is not "" | "." { reached = @named(reached + folders, [part]) }
     }
 
     reached

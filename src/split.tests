@@ -3,9 +3,9 @@ import server/scenarios
 import ./paste { Paste }
 import ./reorganized { expect_report }
 import ./samples {
-  a_file, a_folder, a_link, file, folder, ignoring_case, link, report_with_moves, tree_of,
+  a_file, a_folder, a_link, archive, file, folder, ignoring_case, link, report_with_moves, tree_of,
 }
-import ./tree { Facts }
+import ./tree { Facts, Tree }
 
 test "the half of a folder that came back in capitals is judged there" with scenarios {
   text = """
@@ -97,6 +97,130 @@ test "a folder that was merged into another is impossible to judge, and its file
 
     """
   expect_report("--ignore-case", text, files, 1, expected)
+}
+
+fn judged(lines: List<Text>, present: Tree) -> List<Text> {
+  report_with_moves(Paste { lines }, present, ignoring_case())
+}
+
+fn kit(names: List<Text>, heading: Str = "Kit") -> List<Text> {
+  ["./{heading}:"] + names.map(name => file(name))
+}
+
+test "an entry's own folder comes first, and so does that folder's own entry" {
+  present = tree_of([
+    ("Kit", a_folder()),
+    ("Kit/LOG", a_file(9)),
+    ("KIT", a_folder()),
+    ("KIT/log", a_file()),
+  ])
+  expect judged([folder("Kit")] + kit(["log"]), present)[1].starts_with("3 changed Kit/LOG size")
+  expect judged([folder("Kit"), folder("KIT")] + kit(["log"]) + kit(["LOG"], "KIT"), archive([
+    "Kit/", "KIT/", "KIT/log",
+  ]))[2..4] == ["4 missing Kit/log", `6 consistent KIT/log listed as "LOG"`]
+}
+
+test "candidates in several variants are weighed together" {
+  var present = archive(["Kit/", "KIT/", "KIT/log", "kit/", "kit/log"])
+  present.nodes[3].facts = a_file(9)
+  expect judged([folder("Kit")] + kit(["log"]), present)[1] == "3 consistent kit/log"
+  expect judged([folder("Kit"), "./Kit:", file("log", 7)], present)[1]
+    == `3 unknown Kit/log could be "KIT/log" or "kit/log"`
+}
+
+test "contents are judged though nothing shows which variant is their folder's own" {
+  expect judged([folder("Kit")] + kit(["a", "b", "c"]), archive([
+    "KIT/", "KIT/a", "kit/", "kit/b", "kit/x",
+  ]))
+    == [
+      `1 unknown Kit could be "KIT" or "kit"`,
+      "3 consistent KIT/a",
+      "4 consistent kit/b",
+      `5 missing Kit/c perhaps "kit/x"`,
+      "- unlisted kit/x",
+      "# Unlisted: 1",
+    ]
+  expect judged([folder("Kit"), folder("kit")] + kit(["a"]) + kit(["b"], "kit"), archive([
+    "KIT/", "KIT/a", "KIT/b",
+  ]))[1..4]
+    == [
+      `2 unknown kit could be "KIT", but so could another entry`,
+      "4 consistent KIT/a",
+      "6 consistent KIT/b",
+    ]
+}
+
+test "a folder is only merged if something of its own is found there" {
+  lines = [folder("KIT"), folder("Kit"), "./Kit:", folder("old")]
+    + kit(["log"], "Kit/old")
+    + ["./KIT:", folder("old")]
+  expect judged(lines, archive(["KIT/", "KIT/old/", "KIT/old/log"]))[1..4] == [
+    `2 unknown Kit merged into "KIT"`,
+    `4 unknown Kit/old merged into "KIT/old"`,
+    "6 consistent KIT/old/log",
+  ]
+  expect judged(lines, archive(["KIT/", "KIT/old/"]))[1..4] == [
+    "2 missing Kit",
+    "4 missing Kit/old its folder is missing",
+    "6 missing Kit/old/log its folder is missing",
+  ]
+}
+
+test "a folder that was printed like another is only merged if one of its files is there unchanged" {
+  lines = [folder("????"), folder("????")] + kit(["a", "b"], "????") + kit(["c"], "????")
+  var present = archive(["ДА/", "ДА/a", "ДА/b", "ДА/c"])
+  expect judged(lines, present)[1] == `2 unknown ???? merged into "ДА"`
+  present.nodes[4].facts = a_file(9)
+  expect judged(lines, present)[1] == "2 missing ????"
+}
+
+test "contents are found in a variant of a folder that's now a file" {
+  expect judged([folder("Kit")] + kit(["log"]), archive(["Kit", "KIT/", "KIT/log"]))[..2]
+    == ["1 changed Kit was a folder, now a file", "3 consistent KIT/log"]
+}
+
+test "folders whose names differ in more than case aren't variants" {
+  (own, other) = each(("kapı", "kapi"), ("a b", "a  b"), ("é", "e"))
+  expect judged([folder(own), "./{own}:", file("log", 0)], tree_of([
+    (own, a_folder()),
+    (other, a_folder()),
+    ("{other}/log", a_file(0)),
+  ]))[1] == "3 missing {own}/log"
+}
+
+test "nothing is missing if a variant of its folder, or of one above it, can't be read" {
+  var present = archive(["Kit/", "Kit/old/", "KIT/"])
+  present.nodes[3].trouble = "permission denied"
+  lines = [folder("Kit"), "./Kit:", folder("old"), file("a")] + kit(["b"], "Kit/old")
+  expect judged(lines, present)[2..4] == ["4 unknown Kit/a", "6 unknown Kit/old/b"].map(
+    start => "{start} can't read \"KIT\": permission denied"
+  )
+  expect judged([folder("KIT"), folder("kit")] + kit(["a"], "kit"), Tree {
+    nodes: [present.nodes[0], present.nodes[3]],
+  }).all(line => not line.contains("missing"))
+}
+
+test "a last row may be the start of a name in a variant" {
+  pasted = Paste { lines: [folder("Kit")] + kit(["lo"]), may_be_cut_off: true }
+  expect report_with_moves(pasted, archive(["Kit/", "KIT/", "KIT/LOG"]), ignoring_case())[1..] == [
+    "3 unknown Kit/lo the listing may be cut off inside this line",
+    "- unlisted KIT",
+    "# Unlisted: 1",
+  ]
+}
+
+test "a name that's listed twice isn't missing the second time, wherever its file is" {
+  lines: List<Text> = [folder("Kit"), "./Kit:", file("log"), file("log", 4)]
+  present = archive(each(["Kit/", "KIT/", "KIT/log"], ["Kit/", "Kit/log", "KIT/", "KIT/log"]))
+  expect judged(lines, present)[2] == "4 unknown Kit/log line 3 lists the same name"
+}
+
+test "folders may be split and merged inside one that has moved" {
+  lines = [folder("old"), "./old:", folder("KIT"), folder("Kit")]
+    + kit(["a", "b"], "old/KIT")
+    + kit(["c"], "old/Kit")
+  expect judged(lines, archive(["new/", "new/KIT/", "new/KIT/a", "new/KIT/b", "new/KIT/c"]))[2]
+    == `4 unknown old/Kit merged into "new/KIT"`
 }
 
 type Fate = kept | grown | lost | added
@@ -199,11 +323,10 @@ test "each file is judged where it is, however its folders were split and merged
     if status == "missing" { expect not is_found_below }
     if words.get(3) == "merged" {
       into = words[5].trim_chars("\"")
-      expect expected.any(
-        (inner, verdict) => inner.starts_with("{path}/")
-          and verdict.0 != "missing"
-          and verdict.1.starts_with("{into}/")
-      )
+      expect report.any(other => {
+        paths.get(other[0].to_int() else 0)?.starts_with("{path}/") == true
+          and (other[1] == "unknown" or (other[1] != "missing" and other[2].starts_with("{into}/")))
+      })
     }
   }
 

@@ -60,6 +60,11 @@ fn describe(failure: io.Error) -> Text {
   }
 }
 
+// Returns true if this node is a folder below the top, and all its names were read.
+pub fn Tree.is_open(self, at: Size) -> Bool {
+  @nodes[at].trouble is none and @nodes[at].facts?.kind is some(:folder)
+}
+
 // Maps each node that couldn't be read in full to the first one in it that has trouble.
 pub fn Tree.blind_spots(self) -> Map<Size, Size> {
   claim every _, troubled in result {

@@ -5,6 +5,7 @@ import ./lookup { Index, Manner }
 import ./rules
 import ./spelling
 import ./tree { Tree }
+import ./variants { Variants }
 
 // How much of a folder's contents is looked at to tell it from others that are spelled alike.
 // Weighing every pair of them whole is slow, and a sample is usually enough.
@@ -31,6 +32,7 @@ pub data Evidence {
   assumed: read Assumptions,
   contents: Map<Place, List<Size>>,
   blind_spots: Map<Size, Size>,
+  variants: Variants,
 }
 
 // True if the index and the blind spots are those of the present tree, and the index treats case as
@@ -82,13 +84,13 @@ pub fn Evidence.differences(self, entry: Size, file: Size) -> Differences? {
 // folder may win by one, but is weighed whole before it loses or ties.
 pub fn Evidence.best_choices(
   self,
-  folder: Size,
+  folders: [Size],
   entries: [Size],
   manner: Manner,
   extent: Extent,
   is_free: fn(Size) -> Bool,
 ) -> List<Choice?> {
-  var choices = entries.map(entry => @best_choice(folder, entry, manner, extent, is_free))
+  var choices = entries.map(entry => @best_choice(folders, entry, manner, extent, is_free))
   var sampled = List
     .filled_by(entries.size, at => Size(at))
     .filter(at => choices[at] is not none and @exceeds(entries[at], extent))
@@ -97,7 +99,7 @@ pub fn Evidence.best_choices(
     beaten = sampled.filter(at => not winners.has(entries[at]))
     if beaten.is_empty() { break }
     for at in beaten {
-      choices[at] = @best_choice(folder, entries[at], manner, :whole, is_free)
+      choices[at] = @best_choice(folders, entries[at], manner, :whole, is_free)
     }
 
     sampled.retain(at => winners.has(entries[at]))
@@ -142,23 +144,13 @@ fn Evidence.clear_winners(self, choices: [Choice?]) -> Set<Size> {
 
 fn Evidence.best_choice(
   self,
-  folder: Size,
+  folders: [Size],
   entry: Size,
   manner: Manner,
   extent: Extent,
   is_free: fn(Size) -> Bool,
 ) -> Choice? {
-  claim if result is some(choice) {
-    choice.entry == entry and choice.files.size > 0 and @is_choice_in(folder, choice)
-  }
-
-  claim if result is none and lookup.is_thorough(manner, @assumed.case) and @is_coherent() {
-    every file in 0..@present.nodes.size {
-      if @is_named(file, folder, entry) { not is_free(file) }
-    }
-  }
-
-  files = @likeliest(folder, entry, manner, is_free)
+  files = folders.flat_map(folder => @likeliest(folder, entry, manner, is_free))
   scores = files.map(file => @score(entry, file, extent))
   score = try scores.max()
   var best = List<Size>()
@@ -168,7 +160,11 @@ fn Evidence.best_choice(
     if scores[at] == score { best.push(file) }
   }
 
-  if manner is :exactly and @may_be_only_a_piece(folder, entry, best[0], is_free) { return none }
+  if manner is :exactly
+      and folders.any(folder => @may_be_only_a_piece(folder, entry, best[0], is_free)) {
+    return none
+  }
+
   Choice { entry, score, files: best }
 }
 
@@ -209,7 +205,7 @@ pub fn Evidence.unread_rival(self, entry: Size, taken: Size) -> Size? {
 
 // Like `find`, but if some files have the right size, it leaves out the rest. Those would score
 // less, and a size is far cheaper to test than a name.
-fn Evidence.likeliest(
+pub fn Evidence.likeliest(
   self,
   folder: Size,
   entry: Size,

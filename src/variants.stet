@@ -1,0 +1,83 @@
+// If case is ignored, what was listed in one folder may be in any whose path differs from it only
+// in case. Those are its variants, and it's one itself.
+import ./casing { Case }
+import ./ledger { Finding }
+import ./listing { Entry }
+import ./spelling
+import ./tree { Node, Tree }
+
+// Both go by the keys of paths, and are empty if case matters.
+pub type Variants {
+  case: Case,
+  folders: Map<Text, List<Size>>,
+  unreadable: Map<Text, Size>,  // what may be a folder, but couldn't be looked in
+}
+
+fn key_of(present: Tree, node: Size) -> Text { Case.ignored.key(present.path(node)) }
+
+pub fn Variants.new(present: Tree, case: Case) -> Variants {
+  var variants = Variants { case, folders: Map(), unreadable: Map() }
+  if case is :matters { return variants }
+  for at in 1..present.nodes.size {
+    if present.is_open(at) {
+      variants.folders.get_or_insert(key_of(present, at), []).push(at)
+    } else if present.nodes[at].trouble is not none {
+      _ = variants.unreadable.get_or_insert(key_of(present, at), at)
+    }
+  }
+
+  variants
+}
+
+// Returns the variants that could be looked in, in order. The node needn't be a folder itself.
+pub fn Variants.of(self, present: Tree, node: Size) -> List<Size> {
+  if @case is :matters or node == tree.top { return [node] }
+  path = present.path(node)
+  (@folders.get(@case.key(path)) else return []).filter(
+    other => other == node or @case.are_same(present.path(other), path)
+  )
+}
+
+// Returns a variant of this node, or of a folder above it, that couldn't be looked in.
+pub fn Variants.unread(self, present: Tree, node: Size) -> Size? {
+  if @unreadable.is_empty() { return none }
+  var key = key_of(present, node)
+  loop {
+    if @unreadable.get(key) is some(found) { return found }
+    (above, some(_)) = key.cut_last('/') else return none
+    key.truncate(above.size)
+  }
+}
+
+// Returns the node among whose variants to look for the contents of an entry with this finding.
+// `own` is the present folder that accounts for the entry's.
+pub fn Variants.stand_in(self, present: Tree, entry: Entry, finding: Finding, own: Size?) -> Size? {
+  if finding.file is some(at) and present.is_open(at) { return at }
+  if @case is :matters or not entry.is_folder() { return none }
+  if finding.file is some(at) {
+    is_replaced = present.nodes[at].facts?.kind is some(kind) and kind is not :folder | :link
+    has_variant = not @of(present, at).is_empty() or @unread(present, at) is not none
+    return if is_replaced and has_variant { at } else { none }
+  }
+
+  // It makes no difference which of several variants is the entry's own.
+  match finding.verdict {
+    :unknown(:merged(at)) => at
+    :unknown(:several(files)) if @are_together(present, files) => files[0]
+    :unknown(:contested(files))
+      if @are_together(present, files) and is_recased(entry, present.nodes[files[0]], own) =>
+        files[0]
+    else => none
+  }
+}
+
+fn Variants.are_together(self, present: Tree, nodes: [Size]) -> Bool {
+  together = Set.of(@of(present, nodes[0]))
+  nodes.all(node => together.has(node))
+}
+
+// Returns true if it's plainly a matter of case that the entry may stand for this node.
+pub fn is_recased(entry: Entry, node: Node, own: Size?) -> Bool {
+  if entry.names().has(node.name) { return node.parent != own }
+  not entry.readings.any(reading => spelling.may_stand_for(reading.name, node.name, :matters))
+}
