@@ -165,6 +165,7 @@
   path where the first thing listed below it is found, or may be. If nothing is, it's missing.
 - If the way its name was printed hides its case, as `????` does, something listed below it that isn't a
   folder has to be there unchanged too.
+- The search for the top goes through variants too, and counts the names in all of an ending's.
 - What isn't found is impossible to judge if a variant of its folder, or of one above it, can't be read.
 - Among `--moves`' equally good places, one that only has an entry's name in another case doesn't count if
   the entry has a place with exactly its name, or if the place has exactly the name of another that

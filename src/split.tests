@@ -223,6 +223,15 @@ test "folders may be split and merged inside one that has moved" {
     == `4 unknown old/Kit merged into "new/KIT"`
 }
 
+test "the top is found below TREE though the folders on the way to it were split" {
+  lines: List<Text> = ["/old/Kit/Boats:", "total 8", file("log"), file("rota")]
+  paths: List<Text> = each(
+    ["Kit/", "KIT/", "KIT/Boats/", "KIT/Boats/log", "KIT/Boats/rota"],
+    ["log", "Kit/", "Kit/Boats/", "Kit/Boats/log", "Kit/BOATS/", "Kit/BOATS/rota"],
+  )
+  expect judged(lines, archive(paths))[..4].all(line => line.contains(" consistent K"))
+}
+
 type Fate = kept | grown | lost | added
 
 // Each thing has a name of its own, and is in folders that are called a or b in some case. The bits

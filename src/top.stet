@@ -5,15 +5,23 @@ import ./lookup { Index }
 import ./names
 import ./sizes { Units }
 import ./tree { Tree }
+import ./variants { Variants }
 
-type Search { listed: read Listing, present: read Tree, index: read Index, units: Units }
+type Search {
+  listed: read Listing,
+  present: read Tree,
+  index: read Index,
+  variants: Variants,
+  units: Units,
+}
 
 // How well a present folder fits the listing's top, if that's cut down to `depth` parts.
 data Fit { depth: Size, count: Int, is_seen: Bool }
 
 // Returns how many parts of the listing's top lead to TREE. The others are folders below it.
 pub fn depth(listed: Listing, present: Tree, index: Index, units: Units) -> Size {
-  search = Search { listed, present, index, units }
+  if listed.top.is_empty() { return 0 }
+  search = Search { listed, present, index, variants: Variants.new(present, index.case), units }
   var listed_folders = Set<Str>()
   for entry in listed.entries {
     if entry.place is not :top or not entry.is_folder() { continue }
@@ -43,17 +51,26 @@ fn Search.follow(self, start: Size) -> List<Size> {
     reached = reached
       .flat_map(folder => if @is_seen(folder) { @find(folder, part) } else { [folder] })
       .filter(node => not @is_seen(node) or @present.nodes[node].facts?.kind is some(:folder))
+    reached = Set.of(reached.flat_map(node => @with_variants(node))).keys()
   }
 
   reached
+}
+
+fn Search.with_variants(self, node: Size) -> List<Size> {
+  var nodes = [node] + @variants.of(@present, node)
+  if @variants.unread(@present, node) is some(unread) { nodes.push(unread) }
+  nodes
 }
 
 // A folder that couldn't be read may hold every entry. If it wins, they're impossible to judge,
 // where some would have been called missing only because nobody could look there.
 fn Search.fit(self, depth: Size, folder: Size) -> Fit {
   is_seen = @is_seen(folder)
+  folders = @variants.of(@present, folder)
   count = @listed.entries.count(entry => {
-    entry.place is :top and (not is_seen or not @find(folder, entry).is_empty())
+    entry.place is :top
+      and (not is_seen or folders.any(variant => not @find(variant, entry).is_empty()))
   })
 
   Fit { depth, count, is_seen }
