@@ -185,3 +185,10 @@ test "a survivor keeps its place though it has lost what was listed first in it"
 fn last_year(size: Int) -> List<Thing> {
   [Thing { path: "2009" }] + List.filled_by(5, at => Thing { path: "2009/{at}", size })
 }
+
+test "a large lost folder doesn't take a file that was printed like it" {
+  lines = [".:", "total 0", folder("?"), file("?")]
+    + list(Drawn { filler: :files, is_nested: false, sizes: [none; 3], is_lost: true }.things())
+  expect report_on(lines, tree_of([("é", a_file())]))[..2].map(item => item.status)
+    == [:missing, :consistent]
+}

@@ -91,9 +91,11 @@ pub fn Evidence.best_choices(
   is_free: fn(Size) -> Bool,
 ) -> List<Choice?> {
   var choices = entries.map(entry => @best_choice(folders, entry, manner, extent, is_free))
+
+  // A folder that only found things of another kind scores 0, and its contents don't count.
   var sampled = List
     .filled_by(entries.size, at => Size(at))
-    .filter(at => choices[at] is not none and @exceeds(entries[at], extent))
+    .filter(at => (choices[at]?.score else 0) > 0 and @exceeds(entries[at], extent))
   while not sampled.is_empty() {
     winners = @clear_winners(choices)
     beaten = sampled.filter(at => not winners.has(entries[at]))
