@@ -80,8 +80,8 @@ fn Tally.cut_off_entry(self, evidence: Evidence) -> Size? {
 // Takes back a verdict that the rest of the entry's row could have changed.
 fn doubt_cut_off(edit findings: [Finding], evidence: Evidence, entry: Size) {
   proved require evidence.listed.entries.get(entry)?.unfinished is not none
-  proved require are_sound(findings, evidence)
-  claim are_sound(findings, evidence)
+  proved require evidence.are_sound(findings)
+  claim evidence.are_sound(findings)
 
   if evidence.listed.entries.any(other => other.place == :inside(entry)) {
     panic("nothing is listed after the last line")
@@ -98,11 +98,21 @@ type Location = in_folder(Size) | near(Size) | nowhere(Verdict)
 
 // Returns all the folders to look in.
 fn Location.folders(self, evidence: Evidence) -> List<Size> {
+  claim if evidence.is_coherent() and self is :in_folder(node) | :near(node) {
+    evidence.are_variants(result, node)
+  }
+
+  claim if self is :nowhere(_) { result.size == 0 }
+
   (:in_folder(node) | :near(node)) = self else return []
   evidence.variants.of(evidence.present, node)
 }
 
 fn Tally.locate(self, evidence: Evidence, place: Place) -> Location {
+  claim if evidence.is_coherent() and @follows_rules(evidence) {
+    is_location(result, @ledger.findings, evidence, place)
+  }
+
   match place {
     :top => :in_folder(tree.top)
     :unknown => :nowhere(:unknown(:lost_heading))
@@ -141,27 +151,69 @@ fn locate_inside(folder: Finding, present: Tree) -> Location {
 
 // Every entry gets to look in its own folder before any looks in a variant.
 fn Tally.judge_level(edit self, evidence: Evidence, places: [Place]) {
-  for place in places {
-    :in_folder(folder) = @locate(evidence, place) else continue
-    @search(evidence, [folder], evidence.contents[place])
+  proved require @is_for(evidence) and @follows_rules(evidence)
+  claim @is_for(evidence) and @follows_rules(evidence)
+
+  for at, place in places {
+    invariant @is_for(evidence) and @follows_rules(evidence)
+    invariant every done in places[..at] { is_searched(@ledger.findings, evidence, done) }
+
+    spec before = @ledger.findings
+    if @locate(evidence, place) is :in_folder(folder) {
+      @search(evidence, [folder], evidence.contents[place])
+    }
+
+    proof stays_searched(before, @ledger.findings, evidence)
   }
 
+  spec searched = @ledger.findings
   if evidence.assumed.case is :ignored {
-    for folders, entries in @strays(evidence, places) { @search(evidence, folders, entries) }
+    for folders, entries in @strays(evidence, places) {
+      invariant @is_for(evidence) and @follows_rules(evidence)
+      invariant only_adds(searched, @ledger.findings)
+
+      @search(evidence, folders, entries)
+    }
   }
 
-  for place in places { @judge_rest(evidence, place) }
+  for place in places {
+    invariant @is_for(evidence) and @follows_rules(evidence)
+    invariant only_adds(searched, @ledger.findings)
+
+    proof stays_searched(searched, @ledger.findings, evidence)
+    @judge_rest(evidence, place)
+  }
 }
 
 fn Tally.search(edit self, evidence: Evidence, folders: [Size], entries: [Size]) {
+  proved require @is_for(evidence) and @follows_rules(evidence)
+  proved require may_search(@ledger.findings, evidence, folders, entries)
+  claim @is_for(evidence) and @follows_rules(evidence)
+  claim only_adds(old @ledger.findings, @ledger.findings)
+  claim every entry in entries { is_dealt_with(@ledger.findings, evidence, folders[0], entry) }
+
+  spec start = @ledger.findings
   @assign(evidence, folders, @unjudged(entries), :exactly)
+  spec between = @ledger.findings
   @assign(evidence, folders, @unjudged(entries), :loosely)
+  prove only_judges(start, @ledger.findings, evidence, entries, folders[0])
+  proof judging_keeps_rules(start, @ledger.findings, evidence, entries, folders[0])
+  proof stays_dealt_with(between, @ledger.findings, evidence, folders[0])
 }
 
 // Returns the entries that would be missing, by the variants that they may be in.
 fn Tally.strays(self, evidence: Evidence, places: [Place]) -> Map<List<Size>, List<Size>> {
+  proved require @is_for(evidence) and @follows_rules(evidence)
+  claim every folders, entries in result {
+    may_search(@ledger.findings, evidence, folders, entries)
+  }
+
   var strays = Map<List<Size>, List<Size>>()
   for place in places {
+    invariant every folders, entries in strays {
+      may_search(@ledger.findings, evidence, folders, entries)
+    }
+
     rest = @unjudged(evidence.contents[place])
     if rest.is_empty() { continue }
     location = @locate(evidence, place)
@@ -176,6 +228,11 @@ fn Tally.strays(self, evidence: Evidence, places: [Place]) -> Map<List<Size>, Li
 
 // Judges the entries in this place that no file was found for.
 fn Tally.judge_rest(edit self, evidence: Evidence, place: Place) {
+  proved require @is_for(evidence) and @follows_rules(evidence)
+  proved require is_searched(@ledger.findings, evidence, place)
+  claim @is_for(evidence) and @follows_rules(evidence)
+  claim only_adds(old @ledger.findings, @ledger.findings)
+
   rest = @unjudged(evidence.contents[place])
   if rest.is_empty() { return }
   location = @locate(evidence, place)
@@ -186,6 +243,12 @@ fn Tally.judge_rest(edit self, evidence: Evidence, place: Place) {
   }
 
   for entry in rest {
+    invariant @is_for(evidence) and @follows_rules(evidence)
+    invariant only_adds(old @ledger.findings, @ledger.findings)
+    invariant if location is :in_folder(folder) {
+      every other in rest { is_outbid(@ledger.findings, evidence, folder, other) }
+    }
+
     var verdict = if location is :nowhere(shared) {
       shared
     } else {
@@ -196,8 +259,9 @@ fn Tally.judge_rest(edit self, evidence: Evidence, place: Place) {
       if rival is some(node) {
         verdict = :unknown(:unreadable(node))
       } else if merges.candidate(evidence, folders, @own_folder(place), entry) is some(node) {
-        verdict =
-          :unknown(if evidence.present.is_open(node) { :merged(node) } else { :unreadable(node) })
+        verdict = :unknown(
+          if evidence.present.is_open(node) { :merged(node, node) } else { :unreadable(node) }
+        )
       }
     }
 
@@ -236,6 +300,8 @@ fn Tally.is_free(self, node: Size) -> Bool {
 // Judges each of these entries that has a free file to fit it.
 fn Tally.assign(edit self, evidence: Evidence, folders: [Size], entries: [Size], manner: Manner) {
   proved require @is_for(evidence)
+    and folders.size > 0
+    and evidence.are_variants(folders, folders[0])
   claim @is_for(evidence)
   claim only_judges(old @ledger.findings, @ledger.findings, evidence, entries, folders[0])
   claim if lookup.is_thorough(manner, evidence.assumed.case) {
@@ -282,6 +348,8 @@ fn Tally.choose(
   edit waiting: Map<Int, List<Choice>>,
 ) {
   proved require @is_for(evidence)
+    and folders.size > 0
+    and evidence.are_variants(folders, folders[0])
   claim only_adds_choices(old waiting, waiting, evidence, choosing, folders[0])
   claim if lookup.is_thorough(manner, evidence.assumed.case) {
     every entry in choosing {

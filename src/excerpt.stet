@@ -62,7 +62,7 @@ fn Excerpt.in_whole_tree(self, finding: Finding) -> Finding {
 fn Excerpt.doubt(self, doubt: Doubt) -> Doubt {
   match doubt {
     :unreadable(node) => :unreadable(@nodes[node])
-    :merged(node) => :merged(@nodes[node])
+    :merged(namesake, found_in) => :merged(@nodes[namesake], @nodes[found_in])
     :several(files) => :several(files.map(node => @nodes[node]))
     :contested(files) => :contested(files.map(node => @nodes[node]))
     :elsewhere(_, _) => panic("a comparison looks nowhere else")

@@ -22,7 +22,8 @@ pub type Doubt =
   | behind_link
   | several(files: List<Size>)    // it could be any of these
   | contested(files: List<Size>)  // other entries fit these just as well
-  | merged(folder: Size)          // its contents are in this, which accounts for another entry
+  // Its contents were looked for in the variants of `namesake`, which accounts for another entry.
+  | merged(namesake: Size, found_in: Size)
   | listed_twice(line: Int)
   | cut_off
   | block_size

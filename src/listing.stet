@@ -482,6 +482,8 @@ pub fn Listing.contents(self) -> Map<Place, List<Size>> {
     every at in inside { at < @entries.size and @entries[at].place == place }
   }
 
+  claim every at, entry in @entries { result.get(entry.place) is some(inside) and inside.has(at) }
+
   var contents = Map<Place, List<Size>>()
   for at, entry in @entries { contents.get_or_insert(entry.place, []).push(at) }
   contents

@@ -1,25 +1,34 @@
 // A listed folder may have been merged into a present one that accounts for another. It's taken to
 // be so while its contents are looked for, and is missing after all if none of them is found.
 import ./ledger { Finding }
+import ./rules
 import ./variants
 import ./weighing { Evidence }
+
+part proofs/merges
 
 // Returns what the entry may have been merged into, in one of these folders. `own` is the one that
 // accounts for its listed folder.
 pub fn candidate(evidence: Evidence, folders: [Size], own: Size?, entry: Size) -> Size? {
+  claim if result is some(node) {
+    evidence.assumed.case is :ignored
+      and (evidence.present.nodes.get(node) is some(found)
+        and found.facts?.kind is none | some(:folder))
+      and any folder in folders { evidence.is_candidate(node, folder, entry) }
+  }
+
   if evidence.assumed.case is :matters or not evidence.has_contents(entry) { return none }
-  nodes = evidence.present.nodes
-  folders
-    .flat_map(
-      folder => evidence.find(
-        folder,
-        entry,
-        :loosely,
-        node => nodes[node].facts?.kind is none | some(:folder),
-      )
-    )
-    .sorted_by(node => nodes[node].trouble is not none)
-    .first_where(node => may_share(evidence, own, entry, node))
+  var unread: Size? = none
+  for folder in folders {
+    for node in evidence.find(folder, entry, :loosely, _ => true) {
+      if evidence.present.nodes[node].facts?.kind is not none | some(:folder) { continue }
+      if not may_share(evidence, own, entry, node) { continue }
+      if evidence.present.is_open(node) { return node }
+      unread = node
+    }
+  }
+
+  unread
 }
 
 // Returns true if it may be for the case of their names that another entry has this folder too. The
@@ -42,23 +51,53 @@ fn has_witness(evidence: Evidence, entry: Size, folder: Size) -> Bool {
 
 // Names the folder where something of each merged entry's was found, or else calls it missing.
 pub fn confirm(edit findings: [Finding], evidence: Evidence) {
+  proved require evidence.is_coherent() and evidence.are_sound(findings)
+  claim evidence.are_sound(findings)
+
   for entry in reverse 0..findings.size {
-    if findings[entry].verdict is not :unknown(:merged(_)) { continue }
+    invariant evidence.are_sound(findings)
+
+    :unknown(:merged(namesake, _)) = findings[entry].verdict else continue
     inside =
       evidence.contents.get(:inside(entry)) else panic("only a folder with contents is merged")
     if inside.all(child => findings[child].verdict is :missing(_)) {
-      findings[entry].verdict = :missing(:not_found)
-      for child in inside { findings[child].verdict = :missing(:folder_missing) }
+      give_up(edit findings, evidence, entry, inside)
     } else if inside.filter_map(child => whereabouts(findings[child])).first() is some(node) {
-      findings[entry].verdict = :unknown(:merged(evidence.present.nodes[node].parent))
+      spec before = findings
+      findings[entry].verdict = :unknown(:merged(namesake, evidence.present.nodes[node].parent))
+      proof naming_keeps_rules(before, findings, evidence, entry)
     }
   }
+}
+
+fn give_up(edit findings: [Finding], evidence: Evidence, entry: Size, inside: [Size]) {
+  proved require evidence.is_coherent() and evidence.are_sound(findings)
+  proved require findings.get(entry)?.verdict is some(:unknown(:merged(_, _)))
+  proved require evidence.contents.get(:inside(entry)) is some(all) and all == inside
+  proved require every child in inside { findings.get(child)?.verdict is some(:missing(_)) }
+  claim evidence.are_sound(findings)
+
+  for at, child in inside {
+    invariant findings.size == (old findings).size
+    invariant every i, finding in findings {
+      if inside[..at].has(i) {
+        is_orphaned(finding, (old findings)[i])
+      } else {
+        finding == (old findings)[i]
+      }
+    }
+
+    findings[child].verdict = :missing(:folder_missing)
+  }
+
+  findings[entry].verdict = :missing(:not_found)
+  proof giving_up_keeps_rules(old findings, findings, evidence, entry)
 }
 
 // Returns a node that the entry with this finding is, may be, or was merged into.
 fn whereabouts(finding: Finding) -> Size? {
   match finding.verdict {
-    :unknown(:merged(node)) => node
+    :unknown(:merged(_, found_in)) => found_in
     :unknown(:several(files) | :contested(files)) => files[0]
     else => finding.file
   }

@@ -1,5 +1,6 @@
 // What has to be true of every verdict. Only claims use this module.
 import ./calendar { Fit }
+import ./casing { Case }
 import ./details { Assumptions, Differences }
 import ./ledger { Doubt, Finding, Verdict }
 import ./listing { Entry, Listing, Place }
@@ -7,6 +8,7 @@ import ./lookup
 import ./sizes { Units }
 import ./tree { Node, Tree }
 import ./unlisted { Extra }
+import ./variants
 
 // True if each entry has one finding, which the tree bears out, and no two of them share a file.
 pub spec fn are_justified(
@@ -76,6 +78,51 @@ pub spec fn folder_of(place: Place, above: Finding?, present: Tree) -> Size? {
   }
 }
 
+// Returns the node in whose variants a place's entries are looked for.
+pub spec fn anchor_of(place: Place, above: Finding?, present: Tree, case: Case) -> Size? {
+  match place {
+    :top => tree.top
+    :unknown => none
+    :inside(_) => if above is some(folder) { stand_in(folder, present, case) } else { none }
+  }
+}
+
+// The same for the contents of a listed folder that has this finding. If case is ignored, it
+// needn't have a present folder of its own.
+pub spec fn stand_in(folder: Finding, present: Tree, case: Case) -> Size? {
+  if folder.file is some(at) and is_open(present, at) { return at }
+  if case is :matters { return none }
+  if folder.file is some(at) {
+    return if is_replaced(present, at) { at } else { none }
+  }
+
+  match folder.verdict {
+    :unknown(:merged(namesake, _)) => namesake
+    :unknown(:several(files) | :contested(files)) if are_open_variants(files, present, case) =>
+      files[0]
+    else => none
+  }
+}
+
+// True if the nodes are one, or their paths only differ in a case that's ignored.
+pub spec fn are_variants(a: Size, b: Size, present: Tree, case: Case) -> Bool {
+  a == b or (case is :ignored and variants.key_of(present, a) == variants.key_of(present, b))
+}
+
+pub spec fn are_open_variants(nodes: [Size], present: Tree, case: Case) -> Bool {
+  nodes.size > 0 and every node in nodes {
+    is_open(present, node) and are_variants(node, nodes[0], present, case)
+  }
+}
+
+// True if the file is in this folder or a variant of it, and the entry may stand for its name.
+pub spec fn is_near(file: Int, folder: Size, entry: Entry, present: Tree, case: Case) -> Bool {
+  any other: Size {
+    lookup.is_candidate(present.nodes, file, other, entry, case)
+      and are_variants(other, folder, present, case)
+  }
+}
+
 // `above` is the finding of the listed folder that the entry is in, if it's in one.
 pub spec fn is_justified(
   finding: Finding,
@@ -84,16 +131,21 @@ pub spec fn is_justified(
   present: Tree,
   assumed: Assumptions,
 ) -> Bool {
-  match entry.place {
-    :top => is_justified_in(tree.top, finding, entry, present, assumed)
-    :unknown => finding == Finding { verdict: :unknown(:lost_heading) }
-    :inside(_) => above is some(folder)
-      and if folder.file is some(at) and is_open(present, at) {
-        is_justified_in(at, finding, entry, present, assumed)
-      } else {
-        finding.file is none and shares_fate(finding.verdict, folder, present)
-      }
-  }
+  (anchor_of(entry.place, above, present, assumed.case) is some(at)
+      and is_justified_in(at, finding, entry, present, assumed))
+    or match entry.place {
+      :top => false
+      :unknown => finding == Finding { verdict: :unknown(:lost_heading) }
+      :inside(_) => above is some(folder)
+        and folder_of(entry.place, above, present) is none
+        and finding.file is none
+        and shares_fate(finding.verdict, folder, present)
+    }
+}
+
+// True if this node was seen to be neither a folder nor a link.
+spec fn is_replaced(present: Tree, at: Int) -> Bool {
+  present.nodes.get(at)?.facts?.kind is some(kind) and kind is not :folder | :link
 }
 
 // True if this node is a folder whose names were all read.
@@ -109,24 +161,26 @@ pub spec fn is_unreadable(present: Tree, at: Int) -> Bool {
   present.nodes.get(at) is some(node) and (node.facts is none or node.trouble is not none)
 }
 
-// The rule for an entry that was looked for in this present folder.
+// The rule for an entry that was looked for in this present folder and its variants.
 pub spec fn is_justified_in(
-  folder: Int,
+  folder: Size,
   finding: Finding,
   entry: Entry,
   present: Tree,
   assumed: Assumptions,
 ) -> Bool {
   if finding.file is some(file) {
-    return lookup.is_candidate(present.nodes, file, folder, entry, assumed.case)
+    return is_near(file, folder, entry, present, assumed.case)
       and is_verdict_on(file, finding.verdict, entry, present, assumed)
   }
 
   match finding.verdict {
     :missing(:not_found) => true
-    :unknown(:several(files) | :contested(files)) => files.size > 0 and every file in files {
-      lookup.is_candidate(present.nodes, file, folder, entry, assumed.case)
-    }
+    :unknown(:several(files) | :contested(files)) => files.size > 0
+      and every file in files { is_near(file, folder, entry, present, assumed.case) }
+    :unknown(:merged(namesake, _)) => assumed.case is :ignored
+      and is_open(present, namesake)
+      and is_near(namesake, folder, entry, present, assumed.case)
     :unknown(:has_slash) => every reading in entry.readings { reading.name.has('/') }
     :unknown(:unreadable(node)) => is_unreadable(present, node)
     :unknown(:listed_twice(_)) => true

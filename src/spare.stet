@@ -129,7 +129,8 @@ pub fn Spare.hold_doubted(
       :elsewhere(places, _) => @hold(places.value)
       // These either have their file, or could only be in a folder that's held or isn't followed.
       :block_size | :time_zone | :year | :folder_in_doubt | :behind_link => {}
-      :merged(_) => {}  // That folder accounts for another entry, and its contents were looked for.
+      // That folder accounts for another entry, and its contents were looked for.
+      :merged(_, _) => {}
     }
   }
 

@@ -3,43 +3,66 @@
 import ./casing { Case }
 import ./ledger { Finding }
 import ./listing { Entry }
+import ./rules
 import ./spelling
 import ./tree { Node, Tree }
 
-// Both go by the keys of paths, and are empty if case matters.
+// The maps go by the keys of paths, and are empty if case matters.
 pub type Variants {
-  case: Case,
   folders: Map<Text, List<Size>>,
   unreadable: Map<Text, Size>,  // what may be a folder, but couldn't be looked in
+  case: Case,
+  present: ProofOnly<Tree>,
+}
+  claim every key, nodes in @folders {
+    every node in nodes {
+      rules.is_open(@present, node) and key_of(@present, node) == key
+    }
+  }
+  claim every _, node in @unreadable { rules.is_unreadable(@present, node) }
+
+pub spec fn Variants.are_for(self, present: Tree, case: Case) -> Bool {
+  @present == present and @case == case
 }
 
-fn key_of(present: Tree, node: Size) -> Text { Case.ignored.key(present.path(node)) }
+pub fn key_of(present: Tree, node: Size) -> Text { Case.ignored.key(present.path(node)) }
 
 pub fn Variants.new(present: Tree, case: Case) -> Variants {
-  var variants = Variants { case, folders: Map(), unreadable: Map() }
-  if case is :matters { return variants }
-  for at in 1..present.nodes.size {
-    if present.is_open(at) {
-      variants.folders.get_or_insert(key_of(present, at), []).push(at)
-    } else if present.nodes[at].trouble is not none {
-      _ = variants.unreadable.get_or_insert(key_of(present, at), at)
+  claim result.are_for(present, case)
+
+  var folders = Map<Text, List<Size>>(), unreadable = Map<Text, Size>()
+  if case is :ignored {
+    for at in 1..present.nodes.size {
+      if present.is_open(at) {
+        folders.get_or_insert(key_of(present, at), []).push(at)
+      } else if present.nodes[at].trouble is not none {
+        _ = unreadable.get_or_insert(key_of(present, at), at)
+      }
     }
   }
 
-  variants
+  Variants { folders, unreadable, case, present: proof_only(present) }
 }
 
 // Returns the variants that could be looked in, in order. The node needn't be a folder itself.
 pub fn Variants.of(self, present: Tree, node: Size) -> List<Size> {
+  claim if @present == present {
+    every other in result {
+      rules.are_variants(other, node, present, @case)
+        and (@case is :matters or node == tree.top or rules.is_open(present, other))
+    }
+  }
+
   if @case is :matters or node == tree.top { return [node] }
-  path = present.path(node)
-  (@folders.get(@case.key(path)) else return []).filter(
-    other => other == node or @case.are_same(present.path(other), path)
+  (@folders.get(key_of(present, node)) else return []).filter(
+    other => other == node or @case.are_same(present.path(other), present.path(node))
   )
 }
 
 // Returns a variant of this node, or of a folder above it, that couldn't be looked in.
 pub fn Variants.unread(self, present: Tree, node: Size) -> Size? {
+  claim if @present == present and result is some(found) { rules.is_unreadable(present, found) }
+
   if @unreadable.is_empty() { return none }
   var key = key_of(present, node)
   loop {
@@ -52,6 +75,10 @@ pub fn Variants.unread(self, present: Tree, node: Size) -> Size? {
 // Returns the node among whose variants to look for the contents of an entry with this finding.
 // `own` is the present folder that accounts for the entry's.
 pub fn Variants.stand_in(self, present: Tree, entry: Entry, finding: Finding, own: Size?) -> Size? {
+  claim if @present == present and result is some(at) {
+    rules.stand_in(finding, present, @case) == at
+  }
+
   if finding.file is some(at) and present.is_open(at) { return at }
   if @case is :matters or not entry.is_folder() { return none }
   if finding.file is some(at) {
@@ -62,7 +89,7 @@ pub fn Variants.stand_in(self, present: Tree, entry: Entry, finding: Finding, ow
 
   // It makes no difference which of several variants is the entry's own.
   match finding.verdict {
-    :unknown(:merged(at)) => at
+    :unknown(:merged(at, _)) => at
     :unknown(:several(files)) if @are_together(present, files) => files[0]
     :unknown(:contested(files))
       if @are_together(present, files) and is_recased(entry, present.nodes[files[0]], own) =>
@@ -72,8 +99,10 @@ pub fn Variants.stand_in(self, present: Tree, entry: Entry, finding: Finding, ow
 }
 
 fn Variants.are_together(self, present: Tree, nodes: [Size]) -> Bool {
+  claim if @present == present and result { rules.are_open_variants(nodes, present, @case) }
+
   together = Set.of(@of(present, nodes[0]))
-  nodes.all(node => together.has(node))
+  present.is_open(nodes[0]) and nodes.all(node => together.has(node))
 }
 
 // Returns true if it's plainly a matter of case that the entry may stand for this node.

@@ -1,5 +1,6 @@
 // Weighs the present files that an entry could be, by how much of its row each one bears out.
 import ./details { Assumptions, Differences }
+import ./ledger { Finding }
 import ./listing { Listing, Place }
 import ./lookup { Index, Manner }
 import ./rules
@@ -35,11 +36,17 @@ pub data Evidence {
   variants: Variants,
 }
 
-// True if the index and the blind spots are those of the present tree, and the index treats case as
-// is assumed.
+// True if the rest is made from the listing and the present tree, and treats case as is assumed.
 pub spec fn Evidence.is_coherent(self) -> Bool {
   @index.nodes == @present.nodes
     and @index.case == @assumed.case
+    and @variants.are_for(@present, @assumed.case)
+    and (every place, inside in @contents {
+      every at in inside { @listed.entries.get(at)?.place == place }
+    })
+    and (every at, entry in @listed.entries {
+      @contents.get(entry.place) is some(inside) and inside.has(at)
+    })
     and every _, node in @blind_spots { rules.is_unreadable(@present, node) }
 }
 
@@ -54,9 +61,25 @@ pub spec fn Evidence.is_named(self, file: Int, folder: Int, entry: Int) -> Bool 
     and rules.is_named(file, folder, wanted, @present, @assumed)
 }
 
-pub spec fn Evidence.is_choice_in(self, folder: Int, choice: Choice) -> Bool {
+// True if the file is in this folder or a variant of it, and the entry may stand for its name.
+pub spec fn Evidence.is_near(self, file: Int, folder: Size, entry: Int) -> Bool {
+  @listed.entries.get(entry) is some(wanted)
+    and rules.is_near(file, folder, wanted, @present, @assumed.case)
+}
+
+pub spec fn Evidence.is_choice_in(self, folder: Size, choice: Choice) -> Bool {
   choice.entry < @listed.entries.size
-    and every file in choice.files { @is_candidate(file, folder, choice.entry) }
+    and every file in choice.files { @is_near(file, folder, choice.entry) }
+}
+
+// True if each of these folders is a variant of that one.
+pub spec fn Evidence.are_variants(self, folders: [Size], folder: Size) -> Bool {
+  every other in folders { rules.are_variants(other, folder, @present, @assumed.case) }
+}
+
+pub spec fn Evidence.are_sound(self, findings: [Finding]) -> Bool {
+  rules.are_justified(findings, @listed, @present, @assumed)
+    and rules.overlook_nothing(findings, @listed, @present, @assumed)
 }
 
 // The files that fit an entry best, which all have this score.
@@ -90,6 +113,22 @@ pub fn Evidence.best_choices(
   extent: Extent,
   is_free: fn(Size) -> Bool,
 ) -> List<Choice?> {
+  proved require @is_coherent() and folders.size > 0 and @are_variants(folders, folders[0])
+  claim result.size == entries.size
+  claim every at, slot in result {
+    if slot is some(choice) {
+      choice.entry == entries[at] and @is_choice_in(folders[0], choice)
+    }
+  }
+
+  claim every at, slot in result {
+    if slot is none and lookup.is_thorough(manner, @assumed.case) {
+      every file in 0..@present.nodes.size {
+        if @is_named(file, folders[0], entries[at]) { not is_free(file) }
+      }
+    }
+  }
+
   var choices = entries.map(entry => @best_choice(folders, entry, manner, extent, is_free))
 
   // A folder that only found things of another kind scores 0, and its contents don't count.
@@ -152,6 +191,17 @@ fn Evidence.best_choice(
   extent: Extent,
   is_free: fn(Size) -> Bool,
 ) -> Choice? {
+  proved require @is_coherent() and folders.size > 0 and @are_variants(folders, folders[0])
+  claim if result is some(choice) {
+    choice.entry == entry and choice.files.size > 0 and @is_choice_in(folders[0], choice)
+  }
+
+  claim if result is none and lookup.is_thorough(manner, @assumed.case) {
+    every file in 0..@present.nodes.size {
+      if @is_named(file, folders[0], entry) { not is_free(file) }
+    }
+  }
+
   files = folders.flat_map(folder => @likeliest(folder, entry, manner, is_free))
   scores = files.map(file => @score(entry, file, extent))
   score = try scores.max()

@@ -26,7 +26,7 @@ spec fn only_judges(
   after: [Finding?],
   evidence: Evidence,
   entries: [Size],
-  folder: Int,
+  folder: Size,
 ) -> Bool {
   before.size == after.size and every at in 0..after.size {
     after[at] == before[at]
@@ -39,7 +39,7 @@ spec fn only_judges(
   }
 }
 
-spec fn are_choices(choices: [Choice], evidence: Evidence, entries: [Size], folder: Int) -> Bool {
+spec fn are_choices(choices: [Choice], evidence: Evidence, entries: [Size], folder: Size) -> Bool {
   every choice in choices {
     entries.has(choice.entry) and evidence.is_choice_in(folder, choice)
   }
@@ -78,7 +78,7 @@ proof fn settling_judges(
   evidence: Evidence,
   round: [Choice],
   entries: [Size],
-  folder: Int,
+  folder: Size,
 ) {
   require evidence.is_coherent() and are_choices(round, evidence, entries, folder)
   require only_settles(before, after, evidence, round)
@@ -90,7 +90,7 @@ spec fn is_spoken_for(findings: [Finding?], file: Int) -> Bool {
 }
 
 // True if every file that has exactly this entry's name is spoken for.
-spec fn is_outbid(findings: [Finding?], evidence: Evidence, folder: Int, entry: Int) -> Bool {
+spec fn is_outbid(findings: [Finding?], evidence: Evidence, folder: Size, entry: Int) -> Bool {
   every file in 0..evidence.present.nodes.size {
     if evidence.is_named(file, folder, entry) { is_spoken_for(findings, file) }
   }
@@ -100,7 +100,7 @@ spec fn is_judged(findings: [Finding?], entry: Int) -> Bool {
   0 <= entry < findings.size and findings[entry] is not none
 }
 
-spec fn is_dealt_with(findings: [Finding?], evidence: Evidence, folder: Int, entry: Int) -> Bool {
+spec fn is_dealt_with(findings: [Finding?], evidence: Evidence, folder: Size, entry: Int) -> Bool {
   is_judged(findings, entry) or is_outbid(findings, evidence, folder, entry)
 }
 
@@ -140,8 +140,77 @@ spec fn Tally.follows_rules(self, evidence: Evidence) -> Bool {
     and overlook_nothing_so_far(evidence, @ledger.findings)
 }
 
-spec fn are_in(entries: [Size], place: Place, evidence: Evidence) -> Bool {
-  every at in entries { evidence.listed.entries.get(at)?.place == place }
+// True if no finding was taken back.
+spec fn only_adds(before: [Finding?], after: [Finding?]) -> Bool {
+  before.size == after.size and every at, slot in before { slot is none or after[at] == slot }
+}
+
+spec fn anchor_of(findings: [Finding?], evidence: Evidence, place: Place) -> Size? {
+  rules.anchor_of(place, finding_of(place, findings), evidence.present, evidence.assumed.case)
+}
+
+spec fn is_location(
+  location: Location,
+  findings: [Finding?],
+  evidence: Evidence,
+  place: Place,
+) -> Bool {
+  above = finding_of(place, findings)
+  own = rules.folder_of(place, above, evidence.present)
+  (place is not :inside(_) or above is not none) and match location {
+    :in_folder(folder) => own == folder
+    :near(node) => own is none and anchor_of(findings, evidence, place) == node
+    :nowhere(verdict) => own is none
+      and if above is some(folder) {
+        rules.shares_fate(verdict, folder, evidence.present)
+      } else {
+        verdict == :unknown(:lost_heading)
+      }
+  }
+}
+
+// True if each of the entries may be looked for in this folder.
+spec fn belong_near(
+  findings: [Finding?],
+  evidence: Evidence,
+  folder: Size,
+  entries: [Size],
+) -> Bool {
+  every at in entries {
+    evidence.listed.entries.get(at) is some(entry)
+      and anchor_of(findings, evidence, entry.place) is some(anchor)
+      and rules.are_variants(folder, anchor, evidence.present, evidence.assumed.case)
+  }
+}
+
+spec fn may_search(
+  findings: [Finding?],
+  evidence: Evidence,
+  folders: [Size],
+  entries: [Size],
+) -> Bool {
+  folders.size > 0
+    and evidence.are_variants(folders, folders[0])
+    and belong_near(findings, evidence, folders[0], entries)
+}
+
+// True if the place's entries have been looked for in its own folder, if it has one.
+spec fn is_searched(findings: [Finding?], evidence: Evidence, place: Place) -> Bool {
+  above = finding_of(place, findings)
+  (place is not :inside(_) or above is not none)
+    and if rules.folder_of(place, above, evidence.present) is some(folder)
+        and evidence.contents.get(place) is some(entries) {
+          every entry in entries { is_dealt_with(findings, evidence, folder, entry) }
+        } else {
+          true
+        }
+}
+
+proof fn stays_searched(before: [Finding?], after: [Finding?], evidence: Evidence) {
+  require only_adds(before, after)
+  claim every place: Place {
+    if is_searched(before, evidence, place) { is_searched(after, evidence, place) }
+  }
 }
 
 // True if every choice is still waiting, and any new one is in the folder, for one of the entries.
@@ -150,7 +219,7 @@ spec fn only_adds_choices(
   after: Map<Int, List<Choice>>,
   evidence: Evidence,
   entries: [Size],
-  folder: Int,
+  folder: Size,
 ) -> Bool {
   (every entry: Size {
     if is_waiting(before, entry) { is_waiting(after, entry) }
@@ -163,9 +232,8 @@ spec fn only_adds_choices(
     }
 }
 
-proof fn stays_dealt_with(before: [Finding?], after: [Finding?], evidence: Evidence, folder: Int) {
-  require before.size == after.size
-  require every at, slot in before { slot is none or after[at] == slot }
+proof fn stays_dealt_with(before: [Finding?], after: [Finding?], evidence: Evidence, folder: Size) {
+  require only_adds(before, after)
   claim every entry: Size {
     if is_dealt_with(before, evidence, folder, entry) {
       is_dealt_with(after, evidence, folder, entry)
@@ -177,12 +245,10 @@ proof fn judging_keeps_rules(
   before: [Finding?],
   after: [Finding?],
   evidence: Evidence,
-  place: Place,
   entries: [Size],
-  folder: Int,
+  folder: Size,
 ) {
-  require are_in(entries, place, evidence)
-  require rules.folder_of(place, finding_of(place, before), evidence.present) == folder
+  require belong_near(before, evidence, folder, entries)
   require only_judges(before, after, evidence, entries, folder)
   require are_justified_so_far(evidence, before) and overlook_nothing_so_far(evidence, before)
   claim are_justified_so_far(evidence, after)
@@ -193,9 +259,4 @@ spec fn are_unowned(choices: [Choice], owners: [Size?]) -> Bool {
   every choice in choices {
     every file in choice.files { owners.get(file) is some(none) }
   }
-}
-
-spec fn are_sound(findings: [Finding], evidence: Evidence) -> Bool {
-  rules.are_justified(findings, evidence.listed, evidence.present, evidence.assumed)
-    and rules.overlook_nothing(findings, evidence.listed, evidence.present, evidence.assumed)
 }
