@@ -155,7 +155,6 @@ fn Tally.judge_level(edit self, evidence: Evidence, places: [Place]) {
   claim @is_for(evidence) and @follows_rules(evidence)
 
   for at, place in places {
-    invariant @is_for(evidence) and @follows_rules(evidence)
     invariant every done in places[..at] { is_searched(@ledger.findings, evidence, done) }
 
     spec before = @ledger.findings
@@ -169,7 +168,6 @@ fn Tally.judge_level(edit self, evidence: Evidence, places: [Place]) {
   spec searched = @ledger.findings
   if evidence.assumed.case is :ignored {
     for folders, entries in @strays(evidence, places) {
-      invariant @is_for(evidence) and @follows_rules(evidence)
       invariant only_adds(searched, @ledger.findings)
 
       @search(evidence, folders, entries)
@@ -177,9 +175,6 @@ fn Tally.judge_level(edit self, evidence: Evidence, places: [Place]) {
   }
 
   for place in places {
-    invariant @is_for(evidence) and @follows_rules(evidence)
-    invariant only_adds(searched, @ledger.findings)
-
     proof stays_searched(searched, @ledger.findings, evidence)
     @judge_rest(evidence, place)
   }

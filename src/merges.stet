@@ -55,6 +55,7 @@ pub fn confirm(edit findings: [Finding], evidence: Evidence) {
   claim evidence.are_sound(findings)
 
   for entry in reverse 0..findings.size {
+    // Each folder is settled with its contents, so the rules hold between one and the next.
     invariant evidence.are_sound(findings)
 
     :unknown(:merged(namesake, _)) = findings[entry].verdict else continue
@@ -78,7 +79,6 @@ fn give_up(edit findings: [Finding], evidence: Evidence, entry: Size, inside: [S
   claim evidence.are_sound(findings)
 
   for at, child in inside {
-    invariant findings.size == (old findings).size
     invariant every i, finding in findings {
       if inside[..at].has(i) {
         is_orphaned(finding, (old findings)[i])
