@@ -159,8 +159,10 @@
 - A present folder's variants are those whose whole paths differ from its own only in case. Once every entry
   at one depth has looked in its own folder, those that would be missing look in its variants, among the
   names that account for no other. Candidates in several folders are named by their paths.
-- So do the contents of a folder that's now a file, or that ties only among variants of each other. Those of
-  one that's now a link, or can't be read, stay impossible to judge.
+- Among the folders that a listed name may stand for, each is weighed by what's in all of its variants, and
+  then by what's in itself.
+- Variants are also searched for the contents of a folder that's now a file, or that ties only among
+  variants of each other. Those of one that's now a link, or can't be read, stay impossible to judge.
 - A listed folder that loses its place to another, for the case of their names, is `merged into` the whole
   path where the first thing listed below it is found, or may be. If nothing is, it's missing.
 - If the way its name was printed hides its case, as `????` does, something listed below it that isn't a

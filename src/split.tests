@@ -174,6 +174,17 @@ test "a folder that was printed like another is only merged if one of its files 
   expect judged(lines, present)[1] == "2 missing ????"
 }
 
+test "a folder that was split is still told from one that was printed like it" {
+  lines = [folder("????")] + kit(["a", "b", "c", "d", "e"], "????")
+  present = archive([
+    "ДА/", "ДА/a", "ДА/b", "Да/", "Да/c", "да/", "да/d", "да/e", "ну/", "ну/a", "ну/b", "ну/c",
+  ])
+  expect judged(lines, present)[1..6] == [
+    "3 consistent ДА/a", "4 consistent ДА/b", "5 consistent Да/c", "6 consistent да/d",
+    "7 consistent да/e",
+  ]
+}
+
 test "contents are found in a variant of a folder that's now a file" {
   expect judged([folder("Kit")] + kit(["log"]), archive(["Kit", "KIT/", "KIT/log"]))[..2]
     == ["1 changed Kit was a folder, now a file", "3 consistent KIT/log"]

@@ -11,6 +11,7 @@ import ./tree { Node, Tree }
 pub type Variants {
   folders: Map<Text, List<Size>>,
   unreadable: Map<Text, Size>,  // what may be a folder, but couldn't be looked in
+  split: Set<Size>,             // the folders that may have other variants
   case: Case,
   present: ProofOnly<Tree>,
 }
@@ -41,7 +42,8 @@ pub fn Variants.new(present: Tree, case: Case) -> Variants {
     }
   }
 
-  Variants { folders, unreadable, case, present: proof_only(present) }
+  split = Set.of(folders.values().filter(nodes => nodes.size > 1).flat_map(nodes => nodes))
+  Variants { folders, unreadable, split, case, present: proof_only(present) }
 }
 
 // Returns the variants that could be looked in, in order. The node needn't be a folder itself.
@@ -58,6 +60,8 @@ pub fn Variants.of(self, present: Tree, node: Size) -> List<Size> {
     other => other == node or @case.are_same(present.path(other), present.path(node))
   )
 }
+
+pub fn Variants.is_split(self, folder: Size) -> Bool { @split.has(folder) }
 
 // Returns a variant of this node, or of a folder above it, that couldn't be looked in.
 pub fn Variants.unread(self, present: Tree, node: Size) -> Size? {

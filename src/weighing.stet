@@ -291,15 +291,24 @@ pub fn Evidence.likeliest(
 }
 
 // A folder's row says almost nothing about which folder it is, so it's known by its contents.
+// What's in all of the file's variants outweighs what's in the file itself.
 fn Evidence.score(self, entry: Size, file: Size, extent: Extent) -> Int {
   found = @differences(entry, file) else return 0
-  found.score() + if found.kind { 0 } else { 2 * @support(entry, file, extent) }
+  if found.kind { return 0 }
+  in_all = @support_with_variants(entry, file, extent)
+  in_own = if @variants.is_split(file) { @support(entry, [file], extent) } else { in_all }
+  found.score() + 2 * (in_all * (most_worth * @listed.entries.size) + in_own)
 }
 
-// Says how well the listed folder's contents fit those of the present one. It adds up the best fits
-// from each side and takes the lesser, or a large folder of vague names would outweigh a small one
-// that fits perfectly.
-fn Evidence.support(self, entry: Size, folder: Size, extent: Extent) -> Int {
+fn Evidence.support_with_variants(self, entry: Size, folder: Size, extent: Extent) -> Int {
+  if not @variants.is_split(folder) { return @support(entry, [folder], extent) }
+  @support(entry, @variants.of(@present, folder), extent)
+}
+
+// Says how well the listed folder's contents fit those of the present ones. It adds up the best
+// fits from each side and takes the lesser, or a large folder of vague names would outweigh a small
+// one that fits perfectly.
+fn Evidence.support(self, entry: Size, folders: [Size], extent: Extent) -> Int {
   if extent is :sample(0) { return 0 }
   inside = @contents.get(:inside(entry)) else return 0
   var by_file = Map<Size, Int>(), by_entries = 0, folders_entered = 0
@@ -307,10 +316,12 @@ fn Evidence.support(self, entry: Size, folder: Size, extent: Extent) -> Int {
     if @listed.entries[child].is_folder() { folders_entered += 1 }
     below = extent.below(folders_entered)
     var best = 0
-    for file in @likeliest(folder, child, :loosely, _ => true) {
-      worth = @worth(child, file, below)
-      best = max(best, worth)
-      by_file[file] = max(by_file.get(file) else 0, worth)
+    for folder in folders {
+      for file in @likeliest(folder, child, :loosely, _ => true) {
+        worth = @worth(child, file, below)
+        best = max(best, worth)
+        by_file[file] = max(by_file.get(file) else 0, worth)
+      }
     }
 
     by_entries += best
@@ -319,16 +330,18 @@ fn Evidence.support(self, entry: Size, folder: Size, extent: Extent) -> Int {
   min(by_entries, by_file.values().sum())
 }
 
+const most_worth = 6
+
 // Returns a point for the name, and more if the rest agrees too.
 fn Evidence.worth(self, entry: Size, file: Size, extent: Extent) -> Int {
   found = @differences(entry, file) else return 1
   if found.kind { return 1 }
-  if @listed.entries[entry].is_folder() { return 2 + @support(entry, file, extent) }
+  if @listed.entries[entry].is_folder() { return 2 + @support_with_variants(entry, file, extent) }
   if found.size or found.size_in_doubt or found.target {
     2
   } else if found.time is :differs {
     4
   } else {
-    6
+    most_worth
   }
 }
