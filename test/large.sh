@@ -1,7 +1,7 @@
 #!/bin/sh
 # Runs a listing of 100,000 files, also from a folder above, a folder of 2,000 names that were all
-# printed alike, a tree that's deeper than a path can be long, and input that isn't a listing. The first
-# and third are wrapped too.
+# printed alike, two folders of 20,000 that were printed alike, a tree that's deeper than a path can be
+# long, and input that isn't a listing. The first and fourth are wrapped too.
 set -eu
 export TZ=UTC LC_ALL=C
 
@@ -37,6 +37,17 @@ done
 ls -lRq old > listing
 rm old/áâãä
 check 1 '1999 consistent, 0 changed, 1 missing, 0 impossible'
+
+rm -r old
+for folder in $(seq 20); do
+  mkdir -p "old/флот/$folder" "old/сети/$folder"
+  (cd "old/флот/$folder" && touch $(seq 1000))
+  (cd "old/сети/$folder" && touch $(seq 1000))
+done
+echo more > old/сети/9/999
+ls -lRq old > listing
+rm -r old/сети
+check 1 '20021 consistent, 0 changed, 20021 missing, 0 impossible'
 
 rm -r old
 name=a-folder-with-quite-a-long-name

@@ -1,6 +1,7 @@
 #!/bin/sh
 # Finds 100,000 real files in capitals, in place and then moved. Half of them are in one folder, with
-# one size and names that have no ASCII at all. Then a few are listed in other styles, and wrapped.
+# one size and names that have no ASCII at all. Then 100,000 are in folders that were split or merged,
+# and a few are listed in other styles, and wrapped.
 set -eu
 export TZ=UTC LC_ALL=C.UTF-8
 
@@ -35,6 +36,21 @@ mv old/ЛОДКИ old/СУДА
 mv old/BOATS/BCD old/СУДА
 check 1 '100000 consistent, 2 changed, 0 missing, 0 impossible' --ignore-case --moves --unlisted
 grep -qx '# Unlisted: 0' report
+
+rm -r old
+fill old/Boats 50000 abcdefgiks
+fill old/Photos 25000 abcdefgiks
+fill old/photos 25000 абвгдеёжзй
+ls -lR old > listing
+mkdir old/BOATS
+(cd old/Boats && ls | sed -n 'p;n' | xargs mv -t ../BOATS)
+mv old/Photos old/PHOTOS
+(cd old/photos && ls | xargs mv -t ../PHOTOS)
+rmdir old/photos
+rm old/BOATS/b old/PHOTOS/б
+check 1 '100000 consistent, 0 changed, 2 missing, 1 impossible' --ignore-case --unlisted
+grep -q 'merged into "PHOTOS"$' report
+grep -qx '# Unlisted: 1' report
 
 rm -r old
 mkdir -p 'old/Старые фото' 'new/СТАРЫЕ ФОТО'
