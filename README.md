@@ -95,9 +95,27 @@ for every kind of entry, for the search for the top, and for `--moves` and `--un
 It covers every alphabet, one letter for one, so `É` is `é`, but `e` isn't, and `SS` isn't `ß`. It combines
 with the other respellings, so `caf??.txt` stands for `CAFÉ.TXT`.
 
+A folder may have been split, or merged with another. So what isn't found in its own folder is looked for in
+that one's **variants**: the folders whose paths differ from it only in case. It's judged there, and hasn't
+moved. Here `Photos` and `photos` were both copied into `PHOTOS`, which can only account for one of them:
+```
+3	consistent	PHOTOS	listed as "Photos"
+4	unknown	photos	merged into "PHOTOS"
+8	consistent	PHOTOS/Boat.jpg
+9	consistent	PHOTOS/Door.jpg
+13	consistent	PHOTOS/Oar.jpg
+```
+If they fit it equally, both are impossible to judge, but their contents are still judged.
+
 Its limits:
 - **Exactly the listed name is preferred,** even if a file in another case fits the row better. So `log` is
   changed if it has another size, though `LOG` has the listed one.
+- **So is an entry's own folder,** even if a file in a variant fits the row better. That matters most for
+  names that were printed as `?`, which fit many files and folders. One of those can then be called changed,
+  and another missing.
+- **A merged folder is missing if nothing that was listed below it is found,** as when it was empty. If it
+  was listed as `????`, one of its files has to be there unchanged.
+- What was in a folder that's now a link, or can't be read, isn't looked for in its variants.
 - **A link's target keeps its case.** A link to `Door.jpg` that now leads to `DOOR.JPG` is changed.
 - A `?` never stands for a plain letter, so Turkish `kapı` isn't found as `KAPI` if it was listed as `kap??`.
   Nor is `ẞ` found as `ß` if it was listed as `???`. Put the letter back in a copy of the listing.
@@ -125,6 +143,9 @@ Its limits:
   cases: if every row has a day such as `2009-03-14` and a name that begins like `02:04 `, or if the times
   have seconds but no offset and half of the names begin like `+0100 `. Where rows break before their
   names, half of the names are enough in the first case too. Put those names in double quotes.
+- **Folders that were printed alike,** as `????????`, are told apart by what was listed in them. If that
+  can't tell, as when a lost one listed all that a survivor holds, both are impossible to judge. But a
+  survivor that has changed until it's more like the lost one is taken for that.
 - **Repeats.** If two files had the same size and date, and names that differed only in spaces that an
   editor removed, they're one entry and a `repeated` line. The loss of one then goes unnoticed, and the
   exit code can be 0. Check by hand any repeat that you can't explain.
@@ -188,14 +209,16 @@ below TREE, the listing is read twice, which takes about half as long again.
 
 Names that were all printed alike are compared in pairs, so 10,000 of them in one folder take 2 s, and
 30 such folders of 30 such folders take 10 s. If their sizes and dates are alike too, memory grows with
-the pairs: 170 MB for 3,000.
+the pairs: 170 MB for 3,000. Such folders can take two or three times as long if some are lost, or are alike
+inside too.
 
 `--moves` and `--unlisted` take under 1 s for 100,000 entries that have all moved, or 3 s and 1 GB for
 500,000. Among 100,000, it's up to about 7 s if most names were printed as `?`, or thousands of renamed
 folders have the same names inside. The slowest that was found took 30 s: 10,000 renamed folders that
 had identical files, apart from one each that was refiled.
 
-`--ignore-case` takes up to about twice as long, and up to half as much memory again.
+`--ignore-case` takes up to about twice as long, and up to half as much memory again. Each variant of a
+folder is searched in turn, so 20,000 files that are spread over 500 variants take 2 s.
 
 ## How sure it is
 The proofs cover the judging, and not the reading or the guessing that comes before it. They take as given
@@ -206,7 +229,8 @@ nearly everything impossible to judge would meet them. `src/rules.stet` has the 
 **Proved of the verdicts, before any moves:**
 - **One file, one entry.** No present file accounts for two entries.
 - **The right place.** A consistent or changed entry has a file whose name the row may stand for, in the
-  present folder that its listed folder was matched with.
+  present folder that its listed folder was matched with. With `--ignore-case`, it may be in a variant of
+  that, or of one that its listed folder tied for or was merged into.
 - **Consistent means that nothing differs, and changed that something does.** What's compared is the kind,
   a link's target, the permissions of anything but a link, and a file's size and date. Times or
   permissions that you ask to ignore are left out.
@@ -219,11 +243,12 @@ nearly everything impossible to judge would meet them. `src/rules.stet` has the 
   - No guess replaces a zone, day or block size that you give. But a row's own offset, such as `+0100`,
     counts before `--zone`.
 - **Missing means that it looked.** An entry is only missing if its folder was read without trouble, is
-  itself missing, or was seen to be neither a folder nor a link.
-- **What's plainly there isn't missing.** If a file in the entry's folder has exactly the listed name, the
-  entry is only missing when another entry has that file, or may have. With `--ignore-case`, that goes for
-  the name in any case. It leaves out names with `?` or `�`, a row whose name may go on in the next line,
-  and a link whose size points to another of its arrows.
+  itself missing, or was seen to be neither a folder nor a link. With `--ignore-case`, its folder may
+  instead have tied for, or been merged into, ones that were read without trouble.
+- **What's plainly there isn't missing.** If a file in the entry's own folder has exactly the listed name,
+  the entry is only missing when another entry has that file, or may have. With `--ignore-case`, that goes for
+  the name in any case, but not for the folder's variants. It leaves out names with `?` or `�`, a row whose
+  name may go on in the next line, and a link whose size points to another of its arrows.
 
 **Proved of the report, with any options:**
 - **A file that's found elsewhere is compared alike.** Its differences are worked out by the rules above.
@@ -245,8 +270,8 @@ nearly everything impossible to judge would meet them. `src/rules.stet` has the 
 
 **Only tested:**
 - Splitting the listing into lines, reading its rows, and all that's said of damaged and wrapped ones.
-- Which lines that end in a colon are headings, which folder each row is in, and whether two rows that
-  are the same stand for one file.
+- Which lines that look like headings or totals are remarks, which folder each row is in, and whether two
+  rows that are the same stand for one file.
 - Which folder of the listing TREE stands for, which row may be cut off, and what it could be the start of.
 - Working out the units, any block size that too few files show, the zone and the years, and the offset
   from UTC that applies to each file.
@@ -254,8 +279,10 @@ nearly everything impossible to judge would meet them. `src/rules.stet` has the 
   on the program's own answers for those.
 - Choosing among several files or folders that fit, and preferring exactly the listed name. So it's only
   tested that case alone makes nothing missing or changed with `--ignore-case`.
+- That every variant of a folder is searched, when a folder counts as merged, and which one it's said to be
+  merged into.
 - That an entry is only impossible to judge when it has to be, and that it is if its folder may really be
-  one that can't be read.
+  one that can't be read, or has such a variant.
 - What's spare, where an entry has moved to and that it fits there, and which file in a moved folder is
   which. Also ties, hints, and that every spare name is shown or counted. These are compared with a slow
   model, on plain names in either case.

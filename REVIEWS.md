@@ -1,5 +1,7 @@
 # Reviews
 
+Bugs 1, 6, 7 and 8 below have since been fixed, as have folders that only partly came back in capitals.
+
 ## 2027-01-09, at 86bbc3b
 
 **Tried:** about 15,000 drawn trees with odd names, listed by GNU `ls` in mixed styles. They were then
