@@ -1,9 +1,7 @@
 # Notes
 
 ## Open questions about the spec
-1. **What if `--ignore-case` can't choose which listed folder `PHOTOS` accounts for?** The ticket only covers
-   a winner. Today both folders are impossible to judge, as in any tie, but their contents are still looked
-   for there. The same goes for one listed folder that fits `PHOTOS` and `photos` equally.
+None.
 
 ## Rules that must always hold
 1. A difference smaller than the listing's precision is never reported as a change.
@@ -161,6 +159,8 @@
   names that account for no other. Candidates in several folders are named by their paths.
 - Among the folders that a listed name may stand for, each is weighed by what's in all of its variants, and
   then by what's in itself.
+- If two listed folders fit one present folder equally, or one fits `PHOTOS` and `photos` equally, they're
+  impossible to judge, but their contents are still judged there.
 - Variants are also searched for the contents of a folder that's now a file, or that ties only among
   variants of each other. Those of one that's now a link, or can't be read, stay impossible to judge.
 - A listed folder that loses its place to another, for the case of their names, is `merged into` the whole
