@@ -2,13 +2,6 @@
 import server/scenarios { CommandResult, run_command }
 import ./main
 
-const preface = """
-  # Columns: mode, links, owner, group, size, date, name
-  # Sizes: exact, in bytes
-  # Dates: like Mar 14 09:26, or Mar 14 2009
-
-  """
-
 // `sizes` has the path and the size of each file in the archive.
 pub fn expect_report(
   options: Str,
@@ -17,13 +10,21 @@ pub fn expect_report(
   exit_code: u8,
   report: Str,
   top: Str = ".",
+  units: Str = "exact, in bytes",
 ) {
+  preface = """
+    # Top folder: {top}
+    # Columns: mode, links, owner, group, size, date, name
+    # Sizes: {units}
+    # Dates: like Mar 14 09:26, or Mar 14 2009
+
+    """
   owned = sizes.map(((path, size)) => ("archive/{path}", "x".repeat(size)))
   var files = List<(Str, [u8])>()
   for (path, contents) in owned { files.push((path, contents.bytes)) }
   scenarios.run(main.main, autostart: false, files: files, () => {
     expect run_command("{options} --ignore-times --ignore-permissions - archive", input: text)
-      == CommandResult { exit_code, stdout: "# Top folder: {top}\n" + preface + report }
+      == CommandResult { exit_code, stdout: preface + report }
   })
 }
 
