@@ -32,7 +32,7 @@ test "an untouched tree is found from any end of its listing that has a heading"
   planted = plant_deep(drawn)
   if planted.any(item => style.hides_date([item.name])) { return }
   lines = style.list(planted)
-  last_total = lines.find_last_where(line => line == "total 0") else panic("the top has one")
+  last_total = lines.find_last_where(line => style.is_total(line)) else panic("the top has one")
   for at in 0..last_total {
     items = report_on(lines[at..], snapshot(planted))
     expect items.filter(item => item.status is :changed | :missing) == []

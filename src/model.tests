@@ -58,7 +58,17 @@ pub table Top | path: Str    | has_heading: Bool {
   bsd_named   | "boats"      | false
 }
 
-pub data Style { date: Date, quoting: Quoting, marks: Bool, top: Top }
+// How the totals are printed: none, a little and a lot. A disk may give the files no blocks at all.
+pub table Notation | zero: Str | small: Str | large: Str {
+  no_blocks        | "0"       | "0"        | "0"
+  bare             | "0"       | "8"        | "1300"
+  human            | "0"       | "8.0K"     | "1.3M"
+  half_a_k         | "0"       | "512"      | "1.3M"
+  comma            | "0"       | "8,0K"     | "1,3M"
+  si               | "0"       | "8.2k"     | "1.4M"
+}
+
+pub data Style { date: Date, quoting: Quoting, marks: Bool, top: Top, notation: Notation }
 pub type Content = file | program | link(Word) | folder
 
 pub fn Content.facts(self) -> Facts {
@@ -107,6 +117,13 @@ pub fn Style.hides_date(self, names: [Text]) -> Bool {
   @date.is_hidden_by(names.map(name => @quote(name)))
 }
 
+// An empty folder's total is zero, and so are some others'.
+fn Style.total(self, row_count: Size) -> Text {
+  "total {[@notation.zero, @notation.small, @notation.large][row_count % 3]}"
+}
+
+pub fn Style.is_total(self, line: Str) -> Bool { [0, 1, 2].any(count => @total(count) == line) }
+
 pub data Drawn { parent: u8, name: Name, content: Content, is_deleted: Bool }
 pub data Planted { folder: Text, name: Text, content: Content, is_deleted: Bool }
 
@@ -144,7 +161,7 @@ fn Style.sections(self, planted: [Planted], top: Str, folder: Str) -> List<Text>
   var lines = List<Text>()
   if folder != "" { lines.push("") }
   if folder != "" or @top.has_heading { lines.push("{heading}:") }
-  lines.push("total 0")
+  lines.push(@total(inside.size))
   for item in inside { lines.push(@row(item.name, item.content)) }
   for item in inside {
     if item.content is :folder { lines.append(@sections(planted, top, "{item.path()}/")) }

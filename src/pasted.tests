@@ -53,7 +53,7 @@ test "folders that were printed alike take their headings in turn, though only o
 // Adds the rows that ls -a does.
 fn with_dots(lines: [Text], style: Style) -> List<Text> {
   dots = [".", ".."].map(dot => style.row(dot, :folder))
-  lines.flat_map(line => if line == "total 0" { [line] + dots } else { [line] })
+  lines.flat_map(line => if style.is_total(line) { [line] + dots } else { [line] })
 }
 
 test "blanks at the ends of lines change no verdict" (
@@ -160,7 +160,7 @@ test "nothing is missing because a listing has lost its start, a heading or a to
     else panic("it was planted")
   for at in 1..last_but_one {
     expect_no_loss(lines[at..], snapshot(planted))
-    if lines[at] == "total 0" or (lines[at].ends_with(":") and lines[at - 1] == "") {
+    if style.is_total(lines[at]) or (lines[at].ends_with(":") and lines[at - 1] == "") {
       expect_no_loss(lines[..at] + lines[at + 1..], snapshot(planted))
     }
   }

@@ -125,7 +125,7 @@ fn Form.list(self, planted: [Planted]) -> List<Text>? {
   for at, line in lines {
     is_dropped =
       @totals is :removed or (@totals is :unless_empty and (lines.get(at + 1) else "") == "")
-    if line != "total 0" or not is_dropped { kept.push(line) }
+    if not @style.is_total(line) or not is_dropped { kept.push(line) }
   }
 
   kept
@@ -157,7 +157,7 @@ fn Form.is_past_limits(self, remark: Remark, lines: [Text], at: Int, is_spaced: 
     return follows_blank or lines[..at].all(line => line.ends_with(":"))
   }
 
-  lines.get(at) == "total 0" and (follows_blank or @is_of_operands)
+  @style.is_total(lines.get(at) else "") and (follows_blank or @is_of_operands)
 }
 
 fn entries(items: [Item]) -> List<(Status, Text)> {

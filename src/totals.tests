@@ -1,7 +1,9 @@
 // Listings whose totals have suffixes, as from ls -h, --si or --block-size.
 import server/scenarios
+import ./model { Drawn, Notation, Style, plant, snapshot }
 import ./reorganized { expect_report }
-import ./samples { archive, file, folder, verdicts }
+import ./samples { archive, file, folder, report_on, verdicts }
+import ./wrapped { Wrapper }
 
 const binary = "rounded, in powers of 1024"
 
@@ -204,4 +206,57 @@ test "a size between two rows is only unread, though no rounded total is 0" with
 
     """
   expect_report("", text, files, 3, expected, units: binary)
+}
+
+type Damage =
+  | lost_start
+  | lost_end
+  | lost_line
+  | overlap(u8)
+  | wrapping(Wrapper)
+  | remark(is_spaced: Bool)
+  | no_blank_lines
+
+// Does the damage at the line with this index, if it has a place.
+fn Damage.befall(self, lines: [Text], at: Size) -> List<Text> {
+  match self {
+    :lost_start => lines[at..]
+    :lost_end => lines[..=at]
+    :lost_line => lines[..at] + lines[at + 1..]
+    :overlap(back) => lines[..=at] + lines[at - Int(back) % (at + 1)..]
+    :wrapping(wrapper) => lines.flat_map(line => wrapper.wrap(line))
+    :remark(is_spaced) => {
+      added: List<Text> = if is_spaced { ["", "Total 3.2G"] } else { ["Total 3.2G"] }
+      lines[..at] + added + lines[at..]
+    }
+    :no_blank_lines => lines.filter(line => line != "")
+  }
+}
+
+test "a damaged listing gets the same report however its totals are printed" (
+  drawn: List<Drawn>,
+  style: Style,
+  is_of_operands: Bool,
+  damages: [(Damage, u8)?; 2],
+) {
+  planted = plant(drawn.first_items(8))
+  present = snapshot(planted.filter(item => not item.is_deleted))
+  word = each("total", "Итого")
+  reports = Notation.all.filter(notation => notation is not :no_blocks).map(notation => {
+    printed = Style { ..style, notation }
+    whole = if is_of_operands { printed.list_operands(planted) } else { printed.list(planted) }
+    var lines =
+      whole.map(line => if printed.is_total(line) { line.replace("total", word) } else { line })
+    for slot in damages {
+      if slot is some((damage, at)) and not lines.is_empty() {
+        lines = damage.befall(lines, Int(at) % lines.size)
+      }
+    }
+
+    // An unread total is shown as it was printed.
+    report_on(lines, present)
+      .map(item => if item.status is :unread { "{item.line} unread" } else { item.text() })
+  })
+
+  for report in reports { expect report == reports[0] }
 }

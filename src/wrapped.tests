@@ -405,11 +405,11 @@ test "rows that break before their names are unread, and no other row's verdict 
   expect report_on(lines, present) == expected
 }
 
-type Width = Int where 72 <= it <= 80
-data Wrapper { width: Width, prefers_spaces: Bool, trims: Bool }
+pub type Width = Int where 72 <= it <= 80
+pub data Wrapper { width: Width, prefers_spaces: Bool, trims: Bool }
 
 // Counts bytes, as fold does.
-fn Wrapper.wrap(self, line: Str) -> List<Text> {
+pub fn Wrapper.wrap(self, line: Str) -> List<Text> {
   var pieces = List<Text>(), rest = system.raw_name_bytes(line)
   while rest.size > @width {
     space = if @prefers_spaces { rest[..@width].find_last(' ') } else { none }
@@ -434,11 +434,10 @@ fn expect_read_in_full(lines: [Text], untouched: Tree, style: Style) {
   })
 }
 
-// README.md's limit: pieces that read as a heading and its total are taken for them. The totals
-// that these tests write are all 0.
-fn has_false_section(lines: [Text]) -> Bool {
+// README.md's limit: pieces that read as a heading and its total are taken for them.
+fn has_false_section(lines: [Text], style: Style) -> Bool {
   for at in 1..lines.size {
-    is_false_total = lines[at].words().list() is ["total", size] and size != "0"
+    is_false_total = lines[at].words().list() is ["total", _] and not style.is_total(lines[at])
     if is_false_total and lines[at - 1].trim_end().ends_with(":") { return true }
   }
 
@@ -449,7 +448,7 @@ fn expect_no_loss(lines: List<Text>, present: Tree, style: Style, wrapper: Wrapp
   if style.hides_date(present.nodes[1..].map(node => node.name)) { return }
   expect_read_in_full(lines, present, style)
   wrapped = lines.flat_map(line => wrapper.wrap(line))
-  if has_false_section(wrapped) { return }
+  if has_false_section(wrapped, style) { return }
   padded = wrapped.map(line => wrapper.pad(line))
   expect report_on(padded, present).filter(item => item.status is :changed | :missing) == []
   items = report_on(wrapped, present)
@@ -507,7 +506,7 @@ test "breaking the names of folders only adds their later pieces to the report" 
     }
   }
 
-  if not has_false_section(lines) { expect report_on(lines, present) == expected }
+  if not has_false_section(lines, style) { expect report_on(lines, present) == expected }
 }
 
 // Breaks a folder's row once or twice, after its name has begun.
