@@ -21,16 +21,14 @@ fn letters(lines: List<Text>) -> Text {
 }
 
 test "a heading is sure when a folder's contents follow it" {
-  expect letters([
-    "$ ls -lR",
-    ".:",
-    "total 4.0K",
-    row,
-    " ",
-    "./a:",
-    "",
-    each("insgesamt 0", "Итого 0"),
-  ]) == "?Htr_H_t"
+  size = each("4", "4.0K")
+  (first, last, ending) = each(
+    ("total", "insgesamt", "H_t"),
+    ("Итого", "Итого", "H_t"),
+    ("total", "Итого", "h_?"),  // Only a remark has a capital where other totals have none.
+  )
+  expect letters(["$ ls -lR", ".:", "{first} {size}", row, " ", "./a:", "", "{last} 0"])
+    == "?Htr_{ending}"
   expect letters(["a:", row, "a/b:", row, "a/c:"]) == "HrHrh"
 }
 

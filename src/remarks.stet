@@ -39,7 +39,11 @@ pub fn mark_sizes(lines: [Text], edit shapes: [Shape]) {
   }
 }
 
-fn has_capital(line: Str) -> Bool { line != unicode.lower(line) }
+// Only the word counts, since ls itself puts capitals in a size, as in "total 8.0K".
+fn has_capital(total: Str) -> Bool {
+  word = total.words().first() else panic("a total has a word and a size")
+  word != unicode.lower(word)
+}
 
 // How a listing sets out its headings, as its lines that end in a colon show. Such a line is spaced
 // if it comes before the first row or total, or after a blank line. Its start is its first name.
