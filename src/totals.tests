@@ -143,6 +143,31 @@ test "a rounded total is read on the first line" with scenarios {
   expect_report("", text, files, 0, expected, units: binary)
 }
 
+test "a listing may start at an empty folder's total of 0K" with scenarios {
+  text = """
+    total 0K
+
+    ./kit:
+    total 4K
+    -rw-r--r-- 1 crew crew   1K Mar 14  2009 oars
+
+    ./maps:
+    total 4K
+    -rw-r--r-- 1 crew crew   1K Mar 14  2009 bay
+
+    """
+  files: List<(Text, Int)> = [("kit/oars", 7), ("maps/bay", 9)]
+  expected = """
+    3\tconsistent\tkit
+    5\tconsistent\tkit/oars
+    7\tconsistent\tmaps
+    9\tconsistent\tmaps/bay
+    # Entries: 4 consistent, 0 changed, 0 missing, 0 impossible to judge. Other lines: 0 repeated, 0 unread.
+
+    """
+  expect_report("", text, files, 0, expected, units: binary)
+}
+
 test "a rounded total is read where a second paste starts" {
   top: List<Text> = ["total 4.0K", folder("kit"), "", "./kit:", "total 0", file("oars")]
   expect verdicts([".:"] + top + [""] + top, archive(["kit/", "kit/oars"])) == [
