@@ -66,6 +66,9 @@ pub table Notation | zero: Str | small: Str | large: Str {
   half_a_k         | "0"       | "512"      | "1.3M"
   comma            | "0"       | "8,0K"     | "1,3M"
   si               | "0"       | "8.2k"     | "1.4M"
+  kibibytes        | "0K"      | "8K"       | "1,300K"
+  kilobytes        | "0kB"     | "9kB"      | "1332kB"
+  mebibytes        | "0MiB"    | "1MiB"     | "2MiB"
 }
 
 pub data Style { date: Date, quoting: Quoting, marks: Bool, top: Top, notation: Notation }

@@ -3,6 +3,7 @@ import server/scenarios
 import ./model { Drawn, Notation, Style, plant, snapshot }
 import ./reorganized { expect_report }
 import ./samples { archive, file, folder, report_on, verdicts }
+import ./tree { Tree }
 import ./wrapped { Wrapper }
 
 const binary = "rounded, in powers of 1024"
@@ -258,30 +259,38 @@ fn Damage.befall(self, lines: [Text], at: Size) -> List<Text> {
   }
 }
 
+// An unread total is shown as it was printed, so this leaves out what unread lines say.
+fn outcome(lines: [Text], present: Tree) -> List<Text> {
+  report_on(lines, present)
+    .map(item => if item.status is :unread { "{item.line} unread" } else { item.text() })
+}
+
 test "a damaged listing gets the same report however its totals are printed" (
   drawn: List<Drawn>,
   style: Style,
   is_of_operands: Bool,
-  damages: [(Damage, u8)?; 2],
+  is_russian: Bool,
+  earlier: (Damage, u8)?,
+  damage: Damage,
 ) {
   planted = plant(drawn.first_items(8))
   present = snapshot(planted.filter(item => not item.is_deleted))
-  word = each("total", "Итого")
-  reports = Notation.all.filter(notation => notation is not :no_blocks).map(notation => {
-    printed = Style { ..style, notation }
+  plain: Notation = if style.notation is :no_blocks { :no_blocks } else { :bare }
+  listings = [style, Style { ..style, notation: plain }].map(printed => {
     whole = if is_of_operands { printed.list_operands(planted) } else { printed.list(planted) }
-    var lines =
-      whole.map(line => if printed.is_total(line) { line.replace("total", word) } else { line })
-    for slot in damages {
-      if slot is some((damage, at)) and not lines.is_empty() {
-        lines = damage.befall(lines, Int(at) % lines.size)
-      }
-    }
+    lines = whole.map(line => {
+      if is_russian and printed.is_total(line) { line.replace("total", "Итого") } else { line }
+    })
 
-    // An unread total is shown as it was printed.
-    report_on(lines, present)
-      .map(item => if item.status is :unread { "{item.line} unread" } else { item.text() })
+    if earlier is some((first, at)) and not lines.is_empty() {
+      first.befall(lines, Int(at) % lines.size)
+    } else {
+      lines
+    }
   })
 
-  for report in reports { expect report == reports[0] }
+  for at in 0..listings[0].size {
+    expect outcome(damage.befall(listings[0], at), present)
+      == outcome(damage.befall(listings[1], at), present)
+  }
 }
