@@ -1,6 +1,7 @@
 // Tells a remark that looks like a total or a heading from a real one, by the lines around it.
 import unicode
 import ./headings { Heading, Shape }
+import ./sizes
 
 // Returns the shape of the next line that's neither blank nor known to be a remark.
 pub fn shape_after(shapes: [Shape], at: Size) -> Shape {
@@ -32,7 +33,7 @@ pub fn mark_sizes(lines: [Text], edit shapes: [Shape]) {
     is_remark = if has_plain_totals and has_capital(lines[at]) {
       not (is_headed and next is :row | :nameless)
     } else {
-      is_above and not is_headed and not lines[at].trim_end().ends_with(" 0")
+      is_above and not is_headed and not is_zero(lines[at])
     }
 
     if is_remark { shapes[at] = :other }
@@ -43,6 +44,11 @@ pub fn mark_sizes(lines: [Text], edit shapes: [Shape]) {
 fn has_capital(total: Str) -> Bool {
   word = total.words().first() else panic("a total has a word and a size")
   word != unicode.lower(word)
+}
+
+fn is_zero(total: Str) -> Bool {
+  size = total.words().last() else panic("a total has a word and a size")
+  sizes.parse(size)?.steps == 0
 }
 
 // How a listing sets out its headings, as its lines that end in a colon show. Such a line is spaced
