@@ -1,7 +1,8 @@
 #!/bin/sh
 # Runs a listing of 100,000 files, also from a folder above, a folder of 2,000 names that were all
 # printed alike, two folders of 20,000 that were printed alike, a tree that's deeper than a path can be
-# long, and input that isn't a listing. The first and fourth are wrapped too.
+# long, and input that isn't a listing. The first and fourth are wrapped too, and the first is
+# also listed with rounded sizes and a lost heading.
 set -eu
 export TZ=UTC LC_ALL=C
 
@@ -22,6 +23,8 @@ for folder in $(seq 100); do
 done
 ls -lR --full-time old | sed '/^-/s/[0-9]*$/\n&/' > listing
 check 3 '100 consistent, 0 changed, 0 missing, 0 impossible to judge. Other lines: 0 repeated, 200000 unread'
+ls -lR --block-size=K old | grep -vx old/7: > listing
+check 3 '99100 consistent, 0 changed, 0 missing, 1000 impossible to judge. Other lines: 0 repeated, 0 unread'
 TZ=Asia/Kolkata ls -lR old > listing
 rm -r old/7
 echo more > old/8/8
