@@ -1,7 +1,12 @@
 # Notes
 
 ## Open questions about the spec
-None.
+1. **Is `total 3.2G`, with a small t, a total in a listing whose others are like `total 8`?** Today it's read
+   as `total 8` would be, since `ls -h` can mix `total 512` with `total 4.0K`. So if it's really a remark,
+   the rows after it can be impossible to judge.
+2. **Should a first heading that's lost along with its blank line be mended?** In BSD's listings and those of
+   `ls -lR *` it can make files missing, with any style of size. It's left as it is, since listings with
+   bare totals have to keep their answers.
 
 ## Rules that must always hold
 1. A difference smaller than the listing's precision is never reported as a change.
@@ -23,6 +28,8 @@ None.
     can't tell them apart, both are impossible to judge.
 14. A remark anywhere in an untouched archive's listing makes nothing missing or changed, within the
     limits that README.md gives.
+15. A real total is read alike however its size is printed. So with any style of size, a lost heading, a lost
+    start, wrapping or a remark makes nothing missing or changed, within the limits that README.md gives.
 
 ## Other rules
 - A listing is the output of `ls -lR`, from GNU, BSD or BusyBox.
@@ -92,8 +99,8 @@ None.
 - Such a row doesn't show that the listing has no `-F` marks. Half a color code or half a UTF-16
   character at its end is ignored.
 - A total is unread if it follows a row with no heading or blank line between them. It's a remark if it
-  isn't 0 and comes before every heading and row, unless rows come next. It's one too if it has a capital
-  where other totals have none, unless it's between a heading and its rows.
+  isn't zero and comes before every heading and row, unless rows come next. It's one too if its word has a
+  capital where other totals' words have none, unless it's between a heading and its rows.
 - The rest of a name that was broken across lines is used to find the file, and is still shown as unread.
   Each break may be inside a word or at a space. If a piece looks like a heading or a total, the rows
   after it in that folder are impossible to judge, unless a heading shows that it's part of the name.

@@ -123,7 +123,8 @@ Its limits:
 
 ## What it reads
 - **Columns:** with or without inodes, blocks, owners, groups and labels.
-- **Sizes:** bytes, `1,234`, `1.3K`, `1,3k`, `68B`, `2kB` or a bare count of blocks.
+- **Sizes:** bytes, `1,234`, `1.3K`, `1,3k`, `68B`, `2kB` or a bare count of blocks. A total is read alike in
+  each style, so `total 8.0K` is like `total 8`, and `total 0K` like `total 0`.
 - **Dates:** `Mar 14 09:26`, `14. Mär 2009`, `14 mar 09.26`, the three ISO styles and BSD's `-T`, with
   the months of English, German, French, Spanish, Italian, Dutch and Portuguese.
 - **Names:** raw, quoted or escaped, with the marks of `-F`, with arrows of their own, with `?` or `�`
@@ -173,6 +174,8 @@ These leave too little trace, and can make files look missing or changed. Make a
 - A heading is lost along with its total, so that its rows go to the folder before, or the start of
   `ls -lR *` is lost, so that its first rows go to the top. Put back the heading, with a blank line before
   it and `total 0` after it, or remove those rows.
+- In BSD's listing or that of `ls -lR *`, the first heading is lost along with the blank line before it. Put
+  them back.
 - A remark that ends in a colon stands where a heading would. That's just before a total, or if the listing
   has no totals, before the first row, after a blank line, or anywhere if it has no blank lines either. In a
   listing of a named folder it can be taken for a second one, and nearly everything is missing. Remove it.
@@ -290,5 +293,5 @@ nearly everything impossible to judge would meet them. `src/rules.stet` has the 
   call in turn on a fake one.
 - Passing on the options, and the report's order, paths, escapes, reasons and `#` lines.
 
-The tests use generated trees, GNU `ls` in 49 styles, and 160 mixes of `ls` and `fold`. Other versions'
-and languages' lines are written by hand.
+The tests use generated trees, GNU `ls` in 49 styles, 160 mixes of `ls` and `fold`, and its listings in five
+styles of size, damaged line by line. Other versions' and languages' lines are written by hand.
