@@ -1,12 +1,7 @@
 # Notes
 
 ## Open questions about the spec
-1. **Is `total 3.2G`, with a small t, a total in a listing whose others are like `total 8`?** Today it's read
-   as `total 8` would be, since `ls -h` can mix `total 512` with `total 4.0K`. So if it's really a remark,
-   the rows after it can be impossible to judge.
-2. **Should a first heading that's lost along with its blank line be mended?** In BSD's listings and those of
-   `ls -lR *` it can make files missing, with any style of size. It's left as it is, since listings with
-   bare totals have to keep their answers.
+There are none.
 
 ## Rules that must always hold
 1. A difference smaller than the listing's precision is never reported as a change.
@@ -15,21 +10,16 @@
 4. Every entry gets exactly one verdict: consistent, changed, missing or impossible to judge.
 5. Nothing is called missing because the program couldn't look, or couldn't tell where to look.
 6. The surviving tree and the listing are never modified.
-7. Wrapping the listing of an untouched archive makes nothing missing or changed, within the limits
-   that README.md gives.
-8. Losing the start of an untouched archive's listing, or cutting it off inside its last row, makes
-   nothing missing or changed, within the limits that README.md gives.
-9. `--moves` never alters the verdict, path or reason of an entry that wasn't missing without it.
-10. Nothing that accounts for an entry is ever called unlisted.
-11. With `--ignore-case`, case alone never makes an entry missing or changed, even if it has split or
-    merged folders, within the limits that README.md gives.
-12. Without `--ignore-case`, case matters in every name, and the option costs no time.
-13. An untouched folder never loses its place to a lost one that was printed like it. If their contents
+7. Damage to the listing of an untouched archive makes nothing missing or changed, within the limits that
+   README.md gives. That covers wrapping, a lost start, a lost heading, a cut inside the last row and a
+   remark anywhere. It holds with any style of size, since a real total is read alike however it's printed.
+8. `--moves` never alters the verdict, path or reason of an entry that wasn't missing without it.
+9. Nothing that accounts for an entry is ever called unlisted.
+10. With `--ignore-case`, case alone never makes an entry missing or changed, even if it has split or
+    merged folders, within the limits that README.md gives. Without it, case matters in every name, and the
+    option costs no time.
+11. An untouched folder never loses its place to a lost one that was printed like it. If their contents
     can't tell them apart, both are impossible to judge.
-14. A remark anywhere in an untouched archive's listing makes nothing missing or changed, within the
-    limits that README.md gives.
-15. A real total is read alike however its size is printed. So with any style of size, a lost heading, a lost
-    start, wrapping or a remark makes nothing missing or changed, within the limits that README.md gives.
 
 ## Other rules
 - A listing is the output of `ls -lR`, from GNU, BSD or BusyBox.

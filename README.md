@@ -181,6 +181,8 @@ These leave too little trace, and can make files look missing or changed. Make a
   listing of a named folder it can be taken for a second one, and nearly everything is missing. Remove it.
 - A remark that ends in a colon reads as a path, such as `./boats:`, or names one of the folders that `ls`
   was given. Or one reads as a total, and is `total 0` or is in a listing that has no others. Remove it.
+- A remark such as `total 3.2G`, with a small t, is read as a total, even if the others are like `total 8`. The
+  rows after it can be impossible to judge. Remove it.
 - An overlap isn't an exact copy, or its headings all have a `?` and their rows are lost or among unread
   lines. Remove the second copy.
 
