@@ -3,8 +3,8 @@ import unicode
 import server/scenarios
 import ./inquiry { Given }
 import ./paste
-import ./reorganized { expect_report }
 import ./report { Status }
+import ./runs { expect_report }
 import ./samples {
   a_file, a_folder, a_link, archive, file, folder, ignoring_case, link, report_on_saved,
   report_with_moves, tree_of,

@@ -1,8 +1,8 @@
 // Folders whose names were all printed alike, and some of which may be lost.
 import server/scenarios
 import ./report { Status }
+import ./runs { expect_report }
 import ./samples { a_file, a_folder, file, folder, report_on, tree_of }
-import ./reorganized { expect_report }
 
 test "a lost folder doesn't take the place of one with many folders in it" with scenarios {
   text = """

@@ -1,5 +1,6 @@
 // These tests run the real main on a simulated machine, whose files date from 2027-03-01 08:59:59.
 import server/scenarios { CommandResult, run_command }
+import ./runs { expect_report }
 
 fn with_tree(scene: fn()) {
   files: [(Str, [u8]); 3] = [("old/a", "12345"), ("old/café", "1"), ("old/d/b", "")]
@@ -119,33 +120,11 @@ test "each option that ignores a detail ignores no other" with scenarios {
   })
 }
 
-// Compares a listing with an archive that was copied without its times and permissions.
-fn expect_report(text: Str, files: [(Str, [u8])], exit_code: u8, stdout: Str) {
-  scenarios.run(main, autostart: false, files: files, () => {
-    expect run_command("--ignore-times --ignore-permissions - archive", input: text)
-      == CommandResult { exit_code, stdout }
-  })
-}
-
-fn preface_for(dates: Str, top: Str = ".") -> Text {
-  """
-    # Top folder: {top}
-    # Columns: mode, links, owner, group, size, date, name
-    # Sizes: exact, in bytes
-    # Dates: like {dates}
-    """
-}
-
 test "rows that stop before their names are unread, and the others are judged" with scenarios {
   start = "-rw-r--r-- 1 crew crew 4 2009-03-14 09:26:53.589793238 +0100 "
   text = ".:\ntotal 12\n{start}log\n{start}\ncall-outs-2004.doc\n{start}\ncall-outs-2005.doc\n"
-  files: [(Str, [u8]); 3] = [
-    ("archive/log", "abc\n"),
-    ("archive/call-outs-2004.doc", "abc\n"),
-    ("archive/call-outs-2005.doc", "abc\n"),
-  ]
+  files: List<(Text, Int)> = [("log", 4), ("call-outs-2004.doc", 4), ("call-outs-2005.doc", 4)]
   expected = """
-    {preface_for("2009-03-14 09:26:53.589793238 +0100")}
     3\tconsistent\tlog
     4\tunread\t{start}
     5\tunread\tcall-outs-2004.doc
@@ -154,26 +133,21 @@ test "rows that stop before their names are unread, and the others are judged" w
     # Entries: 1 consistent, 0 changed, 0 missing, 0 impossible to judge. Other lines: 0 repeated, 4 unread.
 
     """
-  expect_report(text, files, 3, expected)
+  expect_report("", text, files, 3, expected, dates: "2009-03-14 09:26:53.589793238 +0100")
 }
 
 test "a file may be called +0100" with scenarios {
   start = "-rw-r--r-- 1 crew crew 4 2009-03-14 09:26 "
   text = ".:\ntotal 12\n{start}+0100\n{start}log\n{start}rota\n"
-  files: [(Str, [u8]); 3] = [
-    ("archive/+0100", "abc\n"),
-    ("archive/log", "abc\n"),
-    ("archive/rota", "abc\n"),
-  ]
+  files: List<(Text, Int)> = [("+0100", 4), ("log", 4), ("rota", 4)]
   expected = """
-    {preface_for("2009-03-14 09:26")}
     3\tconsistent\t+0100
     4\tconsistent\tlog
     5\tconsistent\trota
     # Entries: 3 consistent, 0 changed, 0 missing, 0 impossible to judge. Other lines: 0 repeated, 0 unread.
 
     """
-  expect_report(text, files, 0, expected)
+  expect_report("", text, files, 0, expected, dates: "2009-03-14 09:26")
 }
 
 test "a folder whose row is wrapped is one entry, under its whole name" with scenarios {
@@ -187,18 +161,15 @@ test "a folder whose row is wrapped is one entry, under its whole name" with sce
     total 4
     -rw-r--r-- 1 crew crew    4 Mar 14  2009 agm.doc
     """
-  files: [(Str, [u8]); 1] = [
-    ("archive/Committee minutes and correspondence 1998-2004/agm.doc", "abc\n"),
-  ]
+  files: List<(Text, Int)> = [("Committee minutes and correspondence 1998-2004/agm.doc", 4)]
   expected = """
-    {preface_for("Mar 14 09:26, or Mar 14 2009")}
     3\tconsistent\tCommittee minutes and correspondence 1998-2004
     4\tunread\t98-2004
     8\tconsistent\tCommittee minutes and correspondence 1998-2004/agm.doc
     # Entries: 2 consistent, 0 changed, 0 missing, 0 impossible to judge. Other lines: 0 repeated, 1 unread.
 
     """
-  expect_report(text, files, 3, expected)
+  expect_report("", text, files, 3, expected)
 }
 
 test "a wrapped folder's contents are judged" with scenarios {
@@ -213,11 +184,8 @@ test "a wrapped folder's contents are judged" with scenarios {
     -rw-r--r-- 1 crew crew    4 Mar 14  2009 agm.doc
     -rw-r--r-- 1 crew crew    9 Mar 14  2009 rota.doc
     """
-  files: [(Str, [u8]); 1] = [
-    ("archive/Committee minutes and correspondence 1998-2004/agm.doc", "abcdef\n"),
-  ]
+  files: List<(Text, Int)> = [("Committee minutes and correspondence 1998-2004/agm.doc", 7)]
   expected = """
-    {preface_for("Mar 14 09:26, or Mar 14 2009")}
     3\tconsistent\tCommittee minutes and correspondence 1998-2004
     4\tunread\tcorrespondence 1998-2004
     8\tchanged\tCommittee minutes and correspondence 1998-2004/agm.doc\tsize was 4, now 7 bytes
@@ -225,7 +193,7 @@ test "a wrapped folder's contents are judged" with scenarios {
     # Entries: 1 consistent, 1 changed, 1 missing, 0 impossible to judge. Other lines: 0 repeated, 1 unread.
 
     """
-  expect_report(text, files, 1, expected)
+  expect_report("", text, files, 1, expected)
 }
 
 test "a wrapped folder that's gone is missing once, under its whole name" with scenarios {
@@ -240,9 +208,8 @@ test "a wrapped folder that's gone is missing once, under its whole name" with s
     total 4
     -rw-r--r-- 1 crew crew    4 Mar 14  2009 agm.doc
     """
-  files: [(Str, [u8]); 1] = [("archive/log", "abc\n")]
+  files: List<(Text, Int)> = [("log", 4)]
   expected = """
-    {preface_for("Mar 14 09:26, or Mar 14 2009")}
     3\tmissing\tCommittee minutes and correspondence 1998-2004
     4\tunread\tcorrespondence 1998-2004
     5\tconsistent\tlog
@@ -250,7 +217,7 @@ test "a wrapped folder that's gone is missing once, under its whole name" with s
     # Entries: 1 consistent, 0 changed, 2 missing, 0 impossible to judge. Other lines: 0 repeated, 1 unread.
 
     """
-  expect_report(text, files, 1, expected)
+  expect_report("", text, files, 1, expected)
 }
 
 test "a folder whose name is a wrapped row's first piece keeps its own entry" with scenarios {
@@ -269,12 +236,11 @@ test "a folder whose name is a wrapped row's first piece keeps its own entry" wi
     total 4
     -rw-r--r-- 1 crew crew    6 Mar 14  2009 roof.jpg
     """
-  files: [(Str, [u8]); 2] = [
-    ("archive/Photographs of the boathouse/door.jpg", "abc\n"),
-    ("archive/Photographs of the boathouse rebuilding/roof.jpg", "abcde\n"),
+  files: List<(Text, Int)> = [
+    ("Photographs of the boathouse/door.jpg", 4),
+    ("Photographs of the boathouse rebuilding/roof.jpg", 6),
   ]
   expected = """
-    {preface_for("Mar 14 09:26, or Mar 14 2009")}
     3\tconsistent\tPhotographs of the boathouse
     4\tconsistent\tPhotographs of the boathouse rebuilding
     5\tunread\trebuilding
@@ -283,7 +249,7 @@ test "a folder whose name is a wrapped row's first piece keeps its own entry" wi
     # Entries: 4 consistent, 0 changed, 0 missing, 0 impossible to judge. Other lines: 0 repeated, 1 unread.
 
     """
-  expect_report(text, files, 3, expected)
+  expect_report("", text, files, 3, expected)
 }
 
 test "a remark after a folder's row isn't part of its name" with scenarios {
@@ -297,16 +263,15 @@ test "a remark after a folder's row isn't part of its name" with scenarios {
     total 4
     -rw-r--r-- 1 crew crew    4 Mar 14  2009 log
     """
-  files: [(Str, [u8]); 1] = [("archive/boats/log", "abc\n")]
+  files: List<(Text, Int)> = [("boats/log", 4)]
   expected = """
-    {preface_for("Mar 14 09:26, or Mar 14 2009")}
     3\tconsistent\tboats
     4\tunread\t(the list goes on below)
     8\tconsistent\tboats/log
     # Entries: 2 consistent, 0 changed, 0 missing, 0 impossible to judge. Other lines: 0 repeated, 1 unread.
 
     """
-  expect_report(text, files, 3, expected)
+  expect_report("", text, files, 3, expected)
 }
 
 test "a listing whose headings are all in one folder is found there" with scenarios {
@@ -322,15 +287,14 @@ test "a listing whose headings are all in one folder is found there" with scenar
     -rw-r--r-- 1 crew crew    4 Mar 14  2009 roof.jpg
 
     """
-  files: [(Str, [u8]); 5] = [
-    ("archive/rota", "abc\n"),
-    ("archive/Thumbs.db", "abcdef\n"),
-    ("archive/photos/Thumbs.db", "abc\n"),
-    ("archive/photos/index.txt", "abc\n"),
-    ("archive/photos/2009/roof.jpg", "abc\n"),
+  files: List<(Text, Int)> = [
+    ("rota", 4),
+    ("Thumbs.db", 7),
+    ("photos/Thumbs.db", 4),
+    ("photos/index.txt", 4),
+    ("photos/2009/roof.jpg", 4),
   ]
   expected = """
-    {preface_for("Mar 14 09:26, or Mar 14 2009")}
     1\tconsistent\tphotos
     3\tconsistent\tphotos/2009
     4\tconsistent\tphotos/Thumbs.db
@@ -339,7 +303,7 @@ test "a listing whose headings are all in one folder is found there" with scenar
     # Entries: 5 consistent, 0 changed, 0 missing, 0 impossible to judge. Other lines: 0 repeated, 0 unread.
 
     """
-  expect_report(text, files, 0, expected)
+  expect_report("", text, files, 0, expected)
 }
 
 test "the top is what's left of a whole path without the ending that fits" with scenarios {
@@ -350,13 +314,8 @@ test "the top is what's left of a whole path without the ending that fits" with 
     -rw-r--r-- 1 crew crew    4 Mar 14  2009 slipway.jpg
 
     """
-  files: [(Str, [u8]); 3] = [
-    ("archive/rota", "abc\n"),
-    ("archive/2009/agm.doc", "abc\n"),
-    ("archive/photos/2009/roof.jpg", "abc\n"),
-  ]
+  files: List<(Text, Int)> = [("rota", 4), ("2009/agm.doc", 4), ("photos/2009/roof.jpg", 4)]
   expected = """
-    {preface_for("Mar 14 09:26, or Mar 14 2009", top: "home/ann/archive")}
     1\tconsistent\tphotos
     1\tconsistent\tphotos/2009
     3\tconsistent\tphotos/2009/roof.jpg
@@ -364,7 +323,7 @@ test "the top is what's left of a whole path without the ending that fits" with 
     # Entries: 3 consistent, 0 changed, 1 missing, 0 impossible to judge. Other lines: 0 repeated, 0 unread.
 
     """
-  expect_report(text, files, 1, expected)
+  expect_report("", text, files, 1, expected, top: "home/ann/archive")
 }
 
 test "a tie for the top goes to TREE" with scenarios {
@@ -375,15 +334,14 @@ test "a tie for the top goes to TREE" with scenarios {
     -rw-r--r-- 1 crew crew    4 Mar 14  2009 roof.jpg
 
     """
-  files: [(Str, [u8]); 2] = [("archive/roof.jpg", "abc\n"), ("archive/photos/door.jpg", "abc\n")]
+  files: List<(Text, Int)> = [("roof.jpg", 4), ("photos/door.jpg", 4)]
   expected = """
-    {preface_for("Mar 14 09:26, or Mar 14 2009", top: "photos")}
     3\tmissing\tdoor.jpg
     4\tconsistent\troof.jpg
     # Entries: 1 consistent, 0 changed, 1 missing, 0 impossible to judge. Other lines: 0 repeated, 0 unread.
 
     """
-  expect_report(text, files, 1, expected)
+  expect_report("", text, files, 1, expected, top: "photos")
 }
 
 test "an ending isn't tried if it starts with a folder that's listed in the top" with scenarios {
@@ -400,12 +358,8 @@ test "an ending isn't tried if it starts with a folder that's listed in the top"
     -rw-r--r-- 1 crew crew    4 Mar 14  2009 roof.jpg
 
     """
-  files: [(Str, [u8]); 2] = [
-    ("archive/photos/door.jpg", "abc\n"),
-    ("archive/photos/roof.jpg", "abc\n"),
-  ]
+  files: List<(Text, Int)> = [("photos/door.jpg", 4), ("photos/roof.jpg", 4)]
   expected = """
-    {preface_for("Mar 14 09:26, or Mar 14 2009", top: "photos")}
     3\tmissing\tdoor.jpg
     4\tconsistent\tphotos
     5\tmissing\troof.jpg
@@ -414,7 +368,7 @@ test "an ending isn't tried if it starts with a folder that's listed in the top"
     # Entries: 3 consistent, 0 changed, 2 missing, 0 impossible to judge. Other lines: 0 repeated, 0 unread.
 
     """
-  expect_report(text, files, 1, expected)
+  expect_report("", text, files, 1, expected, top: "photos")
 }
 
 test "a last row with no line break may be the start of a longer name" with scenarios {
@@ -425,16 +379,15 @@ test "a last row with no line break may be the start of a longer name" with scen
     -rw-r--r-- 1 crew crew    4 Mar 14  2009 roof.jpg
     -rw-r--r-- 1 crew crew    4 Mar 14  2009 slipwa
     """
-  files: [(Str, [u8]); 2] = [("archive/roof.jpg", "abc\n"), ("archive/slipway.jpg", "abc\n")]
+  files: List<(Text, Int)> = [("roof.jpg", 4), ("slipway.jpg", 4)]
   expected = """
-    {preface_for("Mar 14 09:26, or Mar 14 2009")}
     3\tmissing\tdoor.jpg
     4\tconsistent\troof.jpg
     5\tunknown\tslipwa\tthe listing may be cut off inside this line
     # Entries: 1 consistent, 0 changed, 1 missing, 1 impossible to judge. Other lines: 0 repeated, 0 unread.
 
     """
-  expect_report(text, files, 1, expected)
+  expect_report("", text, files, 1, expected)
 }
 
 test "a last row isn't the start of a name that another entry has" with scenarios {
@@ -444,15 +397,14 @@ test "a last row isn't the start of a name that another entry has" with scenario
     -rw-r--r-- 1 crew crew    4 Mar 14  2009 log.txt
     -rw-r--r-- 1 crew crew    4 Mar 14  2009 log
     """
-  files: [(Str, [u8]); 2] = [("archive/log.txt", "abc\n"), ("archive/rota", "abc\n")]
+  files: List<(Text, Int)> = [("log.txt", 4), ("rota", 4)]
   expected = """
-    {preface_for("Mar 14 09:26, or Mar 14 2009")}
     3\tconsistent\tlog.txt
     4\tmissing\tlog
     # Entries: 1 consistent, 0 changed, 1 missing, 0 impossible to judge. Other lines: 0 repeated, 0 unread.
 
     """
-  expect_report(text, files, 1, expected)
+  expect_report("", text, files, 1, expected)
 }
 
 test "a size that only fits as blocks is impossible to judge" with scenarios {
@@ -462,15 +414,13 @@ test "a size that only fits as blocks is impossible to judge" with scenarios {
     -rw-r--r-- 1 crew crew    3 Mar 14  2009 minutes.doc
 
     """
-  minutes = "call-outs\n".repeat(300)
-  files: [(Str, [u8]); 1] = [("archive/minutes.doc", minutes)]
+  files: List<(Text, Int)> = [("minutes.doc", 3000)]
   expected = """
-    {preface_for("Mar 14 09:26, or Mar 14 2009")}
     3\tunknown\tminutes.doc\tits size only fits if the listing counts blocks; try --block-size
     # Entries: 0 consistent, 0 changed, 0 missing, 1 impossible to judge. Other lines: 0 repeated, 0 unread.
 
     """
-  expect_report(text, files, 3, expected)
+  expect_report("", text, files, 3, expected)
 }
 
 test "a size has changed if another file shows that the listing counts bytes" with scenarios {
@@ -481,14 +431,12 @@ test "a size has changed if another file shows that the listing counts bytes" wi
     -rw-r--r-- 1 crew crew   12 Mar 14  2009 rota
 
     """
-  minutes = "call-outs\n".repeat(300)
-  files: [(Str, [u8]); 2] = [("archive/minutes.doc", minutes), ("archive/rota", "ann and bob\n")]
+  files: List<(Text, Int)> = [("minutes.doc", 3000), ("rota", 12)]
   expected = """
-    {preface_for("Mar 14 09:26, or Mar 14 2009")}
     3\tchanged\tminutes.doc\tsize was 3, now 3,000 bytes
     4\tconsistent\trota
     # Entries: 1 consistent, 1 changed, 0 missing, 0 impossible to judge. Other lines: 0 repeated, 0 unread.
 
     """
-  expect_report(text, files, 1, expected)
+  expect_report("", text, files, 1, expected)
 }

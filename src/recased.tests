@@ -2,8 +2,8 @@
 import server/scenarios
 import ./model { Drawn, Style, plant, snapshot }
 import ./paste { Paste }
-import ./reorganized { expect_report }
 import ./report { Item, Status }
+import ./runs { expect_report }
 import ./samples {
   a_file, a_folder, a_link, archive, file, folder, ignoring_case, in_capitals, link, report_on,
   report_on_saved, report_with_moves, tree_of,

@@ -1,8 +1,8 @@
 // Listings with a line that ls didn't write as part of them.
 import server/scenarios
 import ./model { Drawn, Planted, Style, plant, snapshot }
-import ./reorganized { expect_report }
 import ./report { Item, Status }
+import ./runs { expect_report }
 import ./samples { archive, file, folder, report_on, verdicts }
 
 test "a remark after the first heading of ls -lR * is only unread" with scenarios {

@@ -1,32 +1,6 @@
-// Runs the real main on archives that were reorganized, and copied without times and permissions.
-import server/scenarios { CommandResult, run_command }
-import ./main
-
-// `sizes` has the path and the size of each file in the archive.
-pub fn expect_report(
-  options: Str,
-  text: Str,
-  sizes: [(Text, Int)],
-  exit_code: u8,
-  report: Str,
-  top: Str = ".",
-  units: Str = "exact, in bytes",
-) {
-  preface = """
-    # Top folder: {top}
-    # Columns: mode, links, owner, group, size, date, name
-    # Sizes: {units}
-    # Dates: like Mar 14 09:26, or Mar 14 2009
-
-    """
-  owned = sizes.map(((path, size)) => ("archive/{path}", "x".repeat(size)))
-  var files = List<(Str, [u8])>()
-  for (path, contents) in owned { files.push((path, contents.bytes)) }
-  scenarios.run(main.main, autostart: false, files: files, () => {
-    expect run_command("{options} --ignore-times --ignore-permissions - archive", input: text)
-      == CommandResult { exit_code, stdout: preface + report }
-  })
-}
+// Archives that were reorganized, as --moves and --unlisted report on them.
+import server/scenarios
+import ./runs { expect_report }
 
 test "what's unlisted is shown, and doesn't affect the exit code" with scenarios {
   text = """

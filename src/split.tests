@@ -1,7 +1,7 @@
 // Archives whose folders were split or merged when their capitals changed.
 import server/scenarios
 import ./paste { Paste }
-import ./reorganized { expect_report }
+import ./runs { expect_report }
 import ./samples {
   a_file, a_folder, a_link, archive, file, folder, ignoring_case, link, report_with_moves, tree_of,
 }

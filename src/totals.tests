@@ -1,7 +1,7 @@
 // Listings whose totals have suffixes, as from ls -h, --si or --block-size.
 import server/scenarios
 import ./model { Drawn, Notation, Style, plant, snapshot }
-import ./reorganized { expect_report }
+import ./runs { expect_report }
 import ./samples { archive, file, folder, report_on, verdicts }
 import ./tree { Tree }
 import ./wrapped { Wrapper }
