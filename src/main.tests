@@ -440,3 +440,178 @@ test "a size has changed if another file shows that the listing counts bytes" wi
     """
   expect_report("", text, files, 1, expected)
 }
+
+test "a German listing is read, with its inodes and its carriage returns" with scenarios {
+  text = """
+    .:
+    insgesamt 8
+    1311 drwxr-xr-x 2 crew 4096 14. Mär 2009  boote
+    1312 -rw-r--r-- 1 crew    4 14. Mär 2009  rota
+
+    ./boote:
+    insgesamt 4
+    1313 -rw-r--r-- 1 crew 5  2. Jun 18:40 log
+
+    """
+  files: List<(Text, Int)> = [("rota", 4), ("boote/log", 5)]
+  expected = """
+    3\tconsistent\tboote
+    4\tconsistent\trota
+    8\tconsistent\tboote/log
+    # Entries: 3 consistent, 0 changed, 0 missing, 0 impossible to judge. Other lines: 0 repeated, 0 unread.
+
+    """
+  expect_report(
+    "",
+    text.replace("\n", "\r\n"),
+    files,
+    0,
+    expected,
+    columns: "inode or blocks, mode, links, owner or group, size, date, name",
+    dates: "14 Mar 09:26, or 14 Mar 2009",
+  )
+}
+
+test "a size in given blocks fits if it's less than one block away" with scenarios {
+  text = """
+    .:
+    total 4
+    -rw-r--r-- 1 crew crew    2 Mar 14  2009 a
+    -rw-r--r-- 1 crew crew    2 Mar 14  2009 b
+    -rw-r--r-- 1 crew crew    2 Mar 14  2009 c
+    -rw-r--r-- 1 crew crew    2 Mar 14  2009 d
+
+    """
+  files: List<(Text, Int)> = [("a", 100), ("b", 101), ("c", 299), ("d", 300)]
+  expected = """
+    3\tchanged\ta\tsize was 2, now 100 bytes
+    4\tconsistent\tb
+    5\tconsistent\tc
+    6\tchanged\td\tsize was 2, now 300 bytes
+    # Entries: 2 consistent, 2 changed, 0 missing, 0 impossible to judge. Other lines: 0 repeated, 0 unread.
+
+    """
+  expect_report(
+    "--block-size 100",
+    text,
+    files,
+    1,
+    expected,
+    units: "rounded, in blocks of 100 bytes",
+  )
+}
+
+test "a size in kB fits if it's less than 1,000 bytes away" with scenarios {
+  text = """
+    .:
+    total 9kB
+    -rw-r--r-- 1 crew crew  1kB Mar 14  2009 chart
+    -rw-r--r-- 1 crew crew  1kB Mar 14  2009 rota
+
+    """
+  files: List<(Text, Int)> = [("chart", 1999), ("rota", 2000)]
+  expected = """
+    3\tconsistent\tchart
+    4\tchanged\trota\tsize was 1kB, now 2,000 bytes
+    # Entries: 1 consistent, 1 changed, 0 missing, 0 impossible to judge. Other lines: 0 repeated, 0 unread.
+
+    """
+  expect_report("", text, files, 1, expected, units: "rounded, in powers of 1000")
+}
+
+test "a file and a folder that have swapped kinds are changed" with scenarios {
+  text = """
+    .:
+    total 8
+    drwxr-xr-x 2 crew crew 4096 Mar 14  2009 boats
+    -rw-r--r-- 1 crew crew    4 Mar 14  2009 rota
+
+    ./boats:
+    total 4
+    -rw-r--r-- 1 crew crew    5 Mar 14  2009 log
+
+    """
+  files: List<(Text, Int)> = [("boats", 5), ("rota/june", 4)]
+  expected = """
+    3\tchanged\tboats\twas a folder, now a file
+    4\tchanged\trota\twas a file, now a folder
+    8\tmissing\tboats/log\tits folder is no longer a folder
+    # Entries: 0 consistent, 2 changed, 1 missing, 0 impossible to judge. Other lines: 0 repeated, 0 unread.
+
+    """
+  expect_report("", text, files, 1, expected)
+}
+
+test "a name's second row is impossible to judge, and so is a name with a slash" with scenarios {
+  text = """
+    .:
+    total 8
+    -rw-r--r-- 1 crew crew    4 Mar 14  2009 rota
+    -rw-r--r-- 1 crew crew    9 Jun  2  2008 rota
+    -rw-r--r-- 1 crew crew    5 Mar 14  2009 boats/log
+
+    """
+  files: List<(Text, Int)> = [("rota", 4), ("boats/log", 5)]
+  expected = """
+    3\tconsistent\trota
+    4\tunknown\trota\tline 3 lists the same name
+    5\tunknown\tboats/log\tits name has a slash in it
+    # Entries: 1 consistent, 0 changed, 0 missing, 2 impossible to judge. Other lines: 0 repeated, 0 unread.
+
+    """
+  expect_report("", text, files, 3, expected)
+}
+
+test "quotes, escapes and marks are undone in rows and headings" with scenarios {
+  text = """
+    ".":
+    total 12
+    -rw-r--r-- 1 crew crew    3 Mar 14  2009 "a -> b"
+    drwxr-xr-x 2 crew crew 4096 Mar 14  2009 "caf\\303\\251"/
+    -rwxr-xr-x 1 crew crew    6 Mar 14  2009 "launch"*
+
+    "./caf\\303\\251":
+    total 4
+    -rw-r--r-- 1 crew crew    5 Mar 14  2009 "tab\\there"
+
+    """
+  files: List<(Text, Int)> = [("a -> b", 3), ("launch", 6), ("café/tab\there", 5)]
+  expected = """
+    3\tconsistent\ta -> b
+    4\tconsistent\tcafé
+    5\tconsistent\tlaunch
+    9\tconsistent\tcafé/tab\\011here
+    # Entries: 4 consistent, 0 changed, 0 missing, 0 impossible to judge. Other lines: 0 repeated, 0 unread.
+
+    """
+  expect_report("", text, files, 0, expected)
+}
+
+test "rows that were printed alike tie for a file that they fit, and another is missing"
+    with scenarios {
+  text = """
+    .:
+    total 12
+    -rw-r--r-- 1 crew crew    4 Mar 14  2009 caf??
+    -rw-r--r-- 1 crew crew    4 Mar 14  2009 caf??
+    -rw-r--r-- 1 crew crew    9 Mar 14  2009 caf??
+
+    """
+  files: List<(Text, Int)> = [("café", 4)]
+  expected = """
+    3\tunknown\tcaf??\tcould be "café", but so could another entry
+    4\tunknown\tcaf??\tcould be "café", but so could another entry
+    5\tmissing\tcaf??
+    # Entries: 0 consistent, 0 changed, 1 missing, 2 impossible to judge. Other lines: 0 repeated, 0 unread.
+
+    """
+  expect_report("", text, files, 1, expected)
+}
+
+test "a listing of blank lines is empty" with scenarios {
+  files: [(Str, [u8]); 2] = [("listing.txt", "\n  \n"), ("archive/rota", "xxxx")]
+  scenarios.run(main, autostart: false, files: files, () => {
+    expect run_command("--ignore-times --ignore-permissions listing.txt archive")
+      == CommandResult { exit_code: 2, stderr: "oldlisting: the listing is empty\n" }
+  })
+}

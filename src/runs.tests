@@ -12,12 +12,13 @@ pub fn expect_report(
   exit_code: u8,
   report: Str,
   top: Str = ".",
+  columns: Str = "mode, links, owner, group, size, date, name",
   units: Str = "exact, in bytes",
   dates: Str = "Mar 14 09:26, or Mar 14 2009",
 ) {
   preface = """
     # Top folder: {top}
-    # Columns: mode, links, owner, group, size, date, name
+    # Columns: {columns}
     # Sizes: {units}
     # Dates: like {dates}
 
