@@ -5,6 +5,7 @@ import ./quoting
 import ./remarks { Habits }
 import ./rows { Row }
 import ./sizes
+import ./surplus { Surplus, Usage }
 import ./wrapping
 
 // Where a path starts, if it begins with . or /.
@@ -179,7 +180,14 @@ fn mark_broken(lines: [Text], table_rows: [Row?], edit shapes: [Shape]) {
     }
   }
 
-  spare = spare_headings(lines, table_rows, shapes, first_content)
+  // No heading is sure yet, and a spaced line with no colon may be the first piece of one.
+  surplus = Surplus.new(lines, shapes, table_rows, at => Usage {
+    is_heading: shapes[at] is :possible(_),
+    starts_section: shapes[at] is :possible(_) | :other
+      and (at < first_content or shapes[at - 1] is :blank),
+    is_whole: not wrapping.may_go_on(shapes, at),
+  })
+
   var earlier = Set.of(lines[..first_content].filter(line => line.has('/')))
   for at in first_content + 1..shapes.size {
     if shapes[at - 1] is not :blank { continue }
@@ -200,7 +208,7 @@ fn mark_broken(lines: [Text], table_rows: [Row?], edit shapes: [Shape]) {
     // What would have fit on one line has a line break in a name, or is a heading and a remark. So
     // is a longer one whose first line has a folder's row to itself.
     is_wrapped = pieces.sum(piece => piece.size + 1) - 1 > widest_row
-    if shapes[at] is :possible(_) and not (is_wrapped and spare[path_of(pieces[0])] > 0) {
+    if shapes[at] is :possible(_) and not (is_wrapped and surplus.has(path_of(pieces[0]))) {
       continue
     }
 
@@ -218,33 +226,6 @@ fn is_one_heading(pieces: [Text], starts: Set<Text>) -> Bool {
   start == "."
     or starts.has(start)
     or (starts.is_empty() and pieces[0].has('/') and start_of(last) != ".")
-}
-
-// Returns by how many the headings of each path outnumber its unbroken rows.
-fn spare_headings(
-  lines: [Text],
-  table_rows: [Row?],
-  shapes: [Shape],
-  first_content: Size,
-) -> Map<Text, Int> {
-  var spare = Map<Text, Int>(), above = first_parent(lines, shapes)
-  for at, shape in shapes {
-    if shape is :possible(_) { spare.increment(path_of(lines[at])) }
-    is_first_line = at < first_content or shapes.get(at - 1) is some(:blank)
-    if is_first_line and shape is :possible(_) | :other { above = path_of(lines[at]) }
-
-    if table_rows[at] is some(row) and row.kind is :folder and not wrapping.may_go_on(shapes, at) {
-      spare.get_or_insert(above + unadorned(row.name), 0) -= 1
-    }
-  }
-
-  spare
-}
-
-// Returns the path above the first heading's. That's the top's if it has no heading, as in BSD.
-pub fn first_parent(lines: [Text], shapes: [Shape]) -> Text {
-  first = shapes.find_where(shape => shape is :heading(_) | :possible(_)) else return "."
-  unadorned(lines[first].cut_last('/').0)
 }
 
 // Leaves out what a row, a heading and a piece of one may write differently in the same name.

@@ -3,6 +3,7 @@
 import ./headings { Shape }
 import ./rows { Row }
 import ./spelling
+import ./surplus { Surplus, Usage }
 
 // A line that's neither blank nor a remark.
 data Line { at: Size, text: Str, is_heading: Bool }
@@ -35,7 +36,11 @@ pub fn find(lines: [Text], shapes: [Shape], table_rows: [Row?]) -> Overlaps {
     filled.push(Line { at, text: lines[at], is_heading: is_known })
   }
 
-  var spare = spare_headings(lines, shapes, table_rows)
+  var surplus = Surplus.new(lines, shapes, table_rows, at => {
+    is_known = is_heading(lines[at], shapes[at])
+    Usage { is_heading: is_known, starts_section: is_known, is_whole: true }
+  })
+
   var copies = Map<Size, Size>(), latest = Map<Str, Size>(), settled = 0
   var asides = Set<Size>()
   var compared = Map<Int, Int>()  // how far the lines at each distance have been compared
@@ -68,11 +73,11 @@ pub fn find(lines: [Text], shapes: [Shape], table_rows: [Row?]) -> Overlaps {
     paths = filled[start..end]
       .filter(later => later.is_heading)
       .map(later => headings.path_of(later.text))
-    if paths.all(path => spelling.has_replacement(path) and (spare.get(path) else 0) <= 0) {
+    if paths.all(path => spelling.has_replacement(path) and not surplus.surely_has(path)) {
       continue
     }
 
-    for path in paths { spare.get_or_insert(path, 0) -= 1 }
+    for path in paths { surplus.discount(path) }
     for later in start..end {
       invariant are_copies(copies, lines)
 
@@ -107,26 +112,4 @@ fn is_heading(text: Str, shape: Shape) -> Bool {
 
 fn repeats(filled: [Line], at: Int, distance: Int) -> Bool {
   distance <= at < filled.size and filled[at].text == filled[at - distance].text
-}
-
-// Returns by how many the headings of each path outnumber its rows. It leaves out a path that has
-// no row, or may have more among the lines that weren't read.
-fn spare_headings(lines: [Text], shapes: [Shape], table_rows: [Row?]) -> Map<Text, Int> {
-  var spare = Map<Text, Int>(), parents = Map<Text, Text>(), unsure = Set<Text>()
-  var above = headings.first_parent(lines, shapes)
-  for at, shape in shapes {
-    if is_heading(lines[at], shape) {
-      above = headings.path_of(lines[at])
-      spare.increment(above)
-    } else if shape is :other | :nameless {
-      _ = unsure.add(above)
-    } else if table_rows[at] is some(row) and row.kind is :folder {
-      path = above + headings.unadorned(row.name)
-      spare.get_or_insert(path, 0) -= 1
-      parents[path] = above
-    }
-  }
-
-  spare.retain((path, _) => parents.get(path) is some(parent) and not unsure.has(parent))
-  spare
 }
