@@ -1,9 +1,10 @@
 // Finds the entry of the folder that a heading names, though its row may spell it differently.
-import ./headings { Heading, Shape }
+import ./headings { Heading }
 import ./listing { Place }
 import ./quoting
 import ./rows { Row }
 import ./spelling
+import ./structure { Shape }
 import ./wrapping
 
 // The folders that are spelled alike in one place, as d? and d? are. Their headings come in the

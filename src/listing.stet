@@ -1,13 +1,14 @@
 // Turns the lines of a listing into entries in folders, and says what became of every line.
 import system { FileKind }
 import ./folders { Folders }
-import ./headings { Heading, Shape }
+import ./headings { Heading }
 import ./names
 import ./overlaps { Overlaps }
-import ./remarks
 import ./rows { Row }
 import ./sizes { Units }
 import ./spelling
+import ./structure { Shape }
+import ./totals
 import ./wrapping
 
 // `inside` holds the index of an earlier entry. A row's place is `unknown` if its heading was lost.
@@ -90,7 +91,7 @@ spec fn is_role_of_row(role: Role, line: Int, row: Row, rest: [Text], entries: [
 spec fn is_role_of_other(role: Role, text: Str) -> Bool {
   match role {
     :blank => text.trim().is_empty()
-    :total => headings.is_total(text)
+    :total => totals.is_total(text)
     :heading => text.trim().ends_with(":")
     :unread => true
     :dot | :entry(_) | :repeat(_) => false
@@ -124,7 +125,7 @@ pub fn read(lines: [Text], may_be_cut_off: Bool = false, top_depth: Size? = none
   claim result.roles.size == lines.size
   claim every at, role in result.roles {
     if rows.read(lines).rows[at] is some(row) {
-      rest = wrapping.continuation(lines, headings.classify(lines, rows.read(lines)), at)
+      rest = wrapping.continuation(lines, structure.classify(lines, rows.read(lines)), at)
       is_role_of_row(role, at + 1, row, rest, result.entries)
     } else {
       is_role_of_other(role, lines[at])
@@ -142,7 +143,7 @@ pub fn read(lines: [Text], may_be_cut_off: Bool = false, top_depth: Size? = none
   }
 
   found = rows.read(lines)
-  shapes = headings.classify(lines, found)
+  shapes = structure.classify(lines, found)
   common = headings.top_path(shapes)
   top = common.first_items(top_depth else common.size)
   whole_lines = if may_be_cut_off { max(lines.size - 1, 0) } else { lines.size }
@@ -222,7 +223,8 @@ fn Outline.place_first_rows(edit self, shapes: [Shape], found: rows.Table) {
 
   // Operands have no total, and those with bare names come before a heading with one.
   may_be_operands = first is not some(:total) and heading.anchor is none and heading.path.size == 1
-  if has_lost_heading(shapes[..at]) or (has_folder and has_doubtful_heading(shapes[..at])) {
+  if structure.has_lost_heading(shapes[..at])
+      or (has_folder and structure.has_doubtful_heading(shapes[..at])) {
     @place = :unknown
   } else if has_folder and heading.path.size > @top.size {
     _ = @open(at + 1, heading, heading.path.size - 1)
@@ -230,29 +232,6 @@ fn Outline.place_first_rows(edit self, shapes: [Shape], found: rows.Table) {
   } else if not may_be_operands {
     @place = :unknown
   }
-}
-
-// Returns true if a second section starts in these lines, which have no sure heading.
-fn has_lost_heading(shapes: [Shape]) -> Bool {
-  first = shapes.find_where(shape => shape is :total | :row | :nameless) else return false
-  for at in first + 1..shapes.size {
-    if shapes[at] is :total and shapes[at - 1] is not :row | :nameless | :total { return true }
-  }
-
-  false
-}
-
-// Returns true if the first rows have no total, and a line among them may be a heading after all.
-fn has_doubtful_heading(shapes: [Shape]) -> Bool {
-  first = shapes.find_where(shape => shape is :total | :row | :nameless) else return false
-  if shapes[first] is :total { return false }
-  for at in first + 1..shapes.size {
-    if shapes[at] is :possible(_) | :stray and remarks.shape_after(shapes, at) is :row {
-      return true
-    }
-  }
-
-  false
 }
 
 fn is_dot(name: Str) -> Bool { name is "." | ".." }
@@ -303,7 +282,7 @@ fn Outline.add_row(edit self, lines: [Text], line: Int, row: Row, rest: [Text]) 
 
   // Two files in one folder can only be printed alike if some of their characters were lost.
   first = @seen.get_or_insert((@place, lines[line - 1], whole?.name()), line)
-  goes_on = whole is none and rest.first() is some(piece) and headings.shape_of(piece) is :other
+  goes_on = whole is none and rest.first() is some(piece) and structure.shape_of(piece) is :other
   may_be_twin =
     first > @heading_line and (spelling.has_replacement(whole?.name() else row.name) or goes_on)
   if first != line and @place is not :unknown and not may_be_twin {

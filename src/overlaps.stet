@@ -1,8 +1,9 @@
 // Finds where a listing was pasted in parts that overlap, so that a run of lines with a heading in
 // it comes twice in a row. The rows before that heading would otherwise land in the wrong folder.
-import ./headings { Shape }
+import ./headings
 import ./rows { Row }
 import ./spelling
+import ./structure { Shape }
 import ./surplus { Surplus, Usage }
 
 // A line that's neither blank nor a remark.
@@ -31,13 +32,13 @@ pub fn find(lines: [Text], shapes: [Shape], table_rows: [Row?]) -> Overlaps {
     }
 
     if shape is not :row | :nameless | :broken(_) and not framework.has(lines[at]) { continue }
-    if is_heading(lines[at], shape) { _ = heading_texts.add(lines[at]) }
+    if structure.is_heading(lines[at], shape) { _ = heading_texts.add(lines[at]) }
     is_known = shape is not :broken(_) and heading_texts.has(lines[at])
     filled.push(Line { at, text: lines[at], is_heading: is_known })
   }
 
   var surplus = Surplus.new(lines, shapes, table_rows, at => {
-    is_known = is_heading(lines[at], shapes[at])
+    is_known = structure.is_heading(lines[at], shapes[at])
     Usage { is_heading: is_known, starts_section: is_known, is_whole: true }
   })
 
@@ -98,16 +99,11 @@ pub fn find(lines: [Text], shapes: [Shape], table_rows: [Row?]) -> Overlaps {
 fn framework_of(lines: [Text], shapes: [Shape]) -> Set<Str> {
   var seen = Set<Str>(), texts = Set<Str>()
   for at, shape in shapes {
-    if shape is not :total and not is_heading(lines[at], shape) { continue }
+    if shape is not :total and not structure.is_heading(lines[at], shape) { continue }
     if not seen.add(lines[at]) or shape is :heading(_) { _ = texts.add(lines[at]) }
   }
 
   texts
-}
-
-// An empty folder's heading may have no total after it, and so not be sure.
-fn is_heading(text: Str, shape: Shape) -> Bool {
-  shape is :heading(_) or (shape is :possible(_) and text.has('/'))
 }
 
 fn repeats(filled: [Line], at: Int, distance: Int) -> Bool {

@@ -1,8 +1,8 @@
 // The lines of a listing that describe a file, and the columns that they share.
 import system { FileKind }
 import ./dates
-import ./headings
 import ./sizes
+import ./totals
 
 // An owner, a group, an author, flags and a security label, some of which may hold spaces.
 const max_words_between = 8
@@ -83,7 +83,7 @@ pub fn read(lines: [Text]) -> Table {
 
   // ls puts nothing after a total, so any blanks there were added to the other lines too.
   is_padded =
-    lines.first_where(line => headings.is_total(line)) is some(total) and total != total.trim_end()
+    lines.first_where(line => totals.is_total(line)) is some(total) and total != total.trim_end()
   for edit slot in found {
     if edit slot is some(row) { remove_padding(edit row, is_padded) }
   }

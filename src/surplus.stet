@@ -1,7 +1,8 @@
 // Counts by how many each folder's headings outnumber its rows. ls prints one of each, so a surplus
 // shows that a line was pasted twice, or is only the start of a longer heading.
-import ./headings { Shape }
+import ./headings
 import ./rows { Row }
+import ./structure { Shape }
 
 // What to make of a line, which depends on how much is known by then. `starts_section` is true if
 // the rows after it are in the folder that it names, and `is_whole` if a row's name ends with it.

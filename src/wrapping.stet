@@ -1,9 +1,9 @@
 // Puts back together a line that was broken, by an editor's wrapping or by a line break in a name.
 import system
-import ./headings { Shape }
 import ./names
 import ./paste
 import ./rows
+import ./structure { Shape }
 
 // Each break doubles the ways to join the pieces. Past this many, they're taken to be all alike.
 const max_mixed_breaks = 6
