@@ -223,8 +223,7 @@ fn Outline.place_first_rows(edit self, shapes: [Shape], found: rows.Table) {
 
   // Operands have no total, and those with bare names come before a heading with one.
   may_be_operands = first is not some(:total) and heading.anchor is none and heading.path.size == 1
-  if structure.has_lost_heading(shapes[..at])
-      or (has_folder and structure.has_doubtful_heading(shapes[..at])) {
+  if structure.may_hide_heading(shapes[..at], has_folder) {
     @place = :unknown
   } else if has_folder and heading.path.size > @top.size {
     _ = @open(at + 1, heading, heading.path.size - 1)

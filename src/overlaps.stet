@@ -32,13 +32,13 @@ pub fn find(lines: [Text], shapes: [Shape], table_rows: [Row?]) -> Overlaps {
     }
 
     if shape is not :row | :nameless | :broken(_) and not framework.has(lines[at]) { continue }
-    if structure.is_heading(lines[at], shape) { _ = heading_texts.add(lines[at]) }
+    if structure.counts_as_heading(lines[at], shape) { _ = heading_texts.add(lines[at]) }
     is_known = shape is not :broken(_) and heading_texts.has(lines[at])
     filled.push(Line { at, text: lines[at], is_heading: is_known })
   }
 
   var surplus = Surplus.new(lines, shapes, table_rows, at => {
-    is_known = structure.is_heading(lines[at], shapes[at])
+    is_known = structure.counts_as_heading(lines[at], shapes[at])
     Usage { is_heading: is_known, starts_section: is_known, is_whole: true }
   })
 
@@ -99,7 +99,7 @@ pub fn find(lines: [Text], shapes: [Shape], table_rows: [Row?]) -> Overlaps {
 fn framework_of(lines: [Text], shapes: [Shape]) -> Set<Str> {
   var seen = Set<Str>(), texts = Set<Str>()
   for at, shape in shapes {
-    if shape is not :total and not structure.is_heading(lines[at], shape) { continue }
+    if shape is not :total and not structure.counts_as_heading(lines[at], shape) { continue }
     if not seen.add(lines[at]) or shape is :heading(_) { _ = texts.add(lines[at]) }
   }
 

@@ -38,3 +38,9 @@ test "remarks and broken headings are only possible ones" {
   expect letters(["a:", "total 4", "a/new", "line:", "total 0"]) == "Ht?ht"
   expect letters(["a:", "total 4", "", "a/new", "line:", "total 0"]) == "Ht_bst"
 }
+
+test "a heading needs no blank line before it until some row has been read whole" {
+  wrapped: List<Text> = ["-rw-r--r-- 1 ann 5 Mar 14  2009", "log", "kit:", "total 4", row]
+  expect letters(wrapped) == "n?Htr"
+  expect letters([row] + wrapped) == "rn?htr"
+}
