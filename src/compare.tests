@@ -1,11 +1,12 @@
 import zone { Zone }
+import ./builder
 import ./calendar { Calendar }
 import ./samples { a_file, a_folder, a_link, file, folder, link, tree_of }
 import ./tree { Facts }
 
 fn findings(lines: List<Text>, present: Tree) -> List<Finding> {
   assumed = Assumptions { calendar: Calendar { zones: [Zone.new_utc()] } }
-  compare(listing.read(lines), present, Index.new(present), assumed)
+  compare(builder.read(lines), present, Index.new(present), assumed)
 }
 
 // Returns each entry's verdict, followed by the path of the file that accounts for it.

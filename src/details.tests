@@ -1,6 +1,6 @@
 import zone { Zone }
+import ./builder
 import ./calendar { Calendar }
-import ./listing
 import ./samples { a_file, a_folder, a_link, at, file, folder, link }
 import ./tree { Facts }
 
@@ -14,7 +14,7 @@ fn compare(
   name: Str = "a",
   assumed: Assumptions = in_utc(),
 ) -> Differences {
-  differences(listing.read([line]).entries[0], name, facts, assumed)
+  differences(builder.read([line]).entries[0], name, facts, assumed)
 }
 
 test "each detail of a file is compared" {

@@ -1,11 +1,12 @@
 import system { FileTime }
 import tzdata
 import zone { Zone }
+import ./builder
 import ./calendar { Calendar }
 import ./samples { a_file, a_folder, at, file, folder, link, tree_of }
 import ./sizes { Units }
 
-fn entry_for(line: Text) -> Entry { listing.read([line]).entries[0] }
+fn entry_for(line: Text) -> Entry { builder.read([line]).entries[0] }
 
 fn in_utc() -> Assumptions {
   Assumptions { calendar: Calendar { zones: [Zone.new_utc()] } }

@@ -2,6 +2,7 @@
 // listing.
 import time
 import zone { Zone }
+import ./builder
 import ./calendar { Calendar, Recent }
 import ./calibration
 import ./casing { Case }
@@ -36,8 +37,8 @@ pub fn conclude(
   present: Tree,
   given: Given,
 ) -> Conclusion {
-  proved require listing.is_read_from(first_reading, pasted.lines)
-  claim listing.is_read_from(result.listed, pasted.lines)
+  proved require builder.is_read_from(first_reading, pasted.lines)
+  claim builder.is_read_from(result.listed, pasted.lines)
   claim rules.are_justified(result.findings, result.listed, present, result.assumed)
   claim rules.overlook_nothing(result.findings, result.listed, present, result.assumed)
 
@@ -98,11 +99,11 @@ fn with_real_top(
   index: Index,
   units: Units,
 ) -> Listing {
-  proved require listing.is_read_from(listed, pasted.lines)
-  claim listing.is_read_from(result, pasted.lines)
+  proved require builder.is_read_from(listed, pasted.lines)
+  claim builder.is_read_from(result, pasted.lines)
 
   depth = top.depth(listed, present, index, units)
   if depth == listed.top.size { return listed }
   drop(listed)
-  listing.read(pasted.lines, pasted.may_be_cut_off, depth)
+  builder.read(pasted.lines, pasted.may_be_cut_off, depth)
 }

@@ -5,7 +5,7 @@ import ./tree { Facts }
 fn in_utc() -> Given { Given { zone: Zone.new_utc() } }
 
 fn conclude_lines(lines: List<Text>, present: Tree, given: Given) -> Conclusion {
-  conclude(Paste { lines }, listing.read(lines), present, given)
+  conclude(Paste { lines }, builder.read(lines), present, given)
 }
 
 // Each file has the size that was listed, and its size now.

@@ -1,4 +1,4 @@
-import ./listing
+import ./builder
 import ./names { Reading }
 import ./samples { Piece, a_file, a_folder, archive, file, spell, tree_of }
 import ./tree
@@ -6,7 +6,7 @@ import ./tree
 fn find(name: Str, manner: Manner) -> List<Text> {
   paths: List<Text> = ["ab", "a b", "a  b", "a?b", "aéb", "'ab'", "d", "d/aèb"]
   present = tree_of(paths.map(path => (path, if path == "d" { a_folder() } else { a_file() })))
-  entry = listing.read([file(name)]).entries[0]
+  entry = builder.read([file(name)]).entries[0]
   Index.new(present)
     .find(tree.top, entry, manner, Units {}, _ => true)
     .map(node => present.path(node))

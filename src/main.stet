@@ -4,9 +4,9 @@ import system
 import time
 import tzdata
 import zone { Zone }
+import ./builder
 import ./inquiry { Conclusion, Given }
 import ./ledger { Finding }
-import ./listing
 import ./moves
 import ./paste
 import ./preface
@@ -78,7 +78,7 @@ fn run(options: Options) -> u8 {
   if pasted.lines.all(line => line.is_blank()) { fail Trouble { message: "the listing is empty" } }
 
   // The listing is read first, since that needs the most memory.
-  first_reading = listing.read(pasted.lines, pasted.may_be_cut_off)
+  first_reading = builder.read(pasted.lines, pasted.may_be_cut_off)
   present = tree.read(options.tree.path())
   Conclusion { listed, assumed, findings } = inquiry.conclude(pasted, first_reading, present, given)
   results = Results { lines: pasted.lines, listed, present, assumed, findings }
@@ -93,7 +93,7 @@ fn run(options: Options) -> u8 {
 // Prints the report, and returns the exit code. `first` has the findings before any moves.
 fn publish(results: Results, first: [Finding], quiet: Bool) -> u8 {
   // Only findings that follow the rules are ever printed.
-  proved require listing.is_read_from(results.listed, results.lines)
+  proved require builder.is_read_from(results.listed, results.lines)
   proved require rules.are_justified(first, results.listed, results.present, results.assumed)
   proved require rules.overlook_nothing(first, results.listed, results.present, results.assumed)
   proved require rules.are_revised(

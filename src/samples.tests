@@ -4,8 +4,8 @@ import system { FileTime }
 import time
 import unicode
 import zone { Zone }
+import ./builder
 import ./inquiry { Conclusion, Given }
-import ./listing
 import ./moves
 import ./paste { Paste }
 import ./report { Item, Results }
@@ -58,7 +58,7 @@ pub fn report_on_saved(contents: [u8], present: Tree, given: Given? = none) -> L
 }
 
 pub fn conclude(pasted: Paste, present: Tree, given: Given? = none) -> Conclusion {
-  first_reading = listing.read(pasted.lines, pasted.may_be_cut_off)
+  first_reading = builder.read(pasted.lines, pasted.may_be_cut_off)
   inquiry.conclude(pasted, first_reading, present, given else Given { zone: Zone.new_utc() })
 }
 

@@ -1,7 +1,8 @@
+import ./builder
 import ./samples { a_file, a_folder, a_link, archive, file, folder, tree_of, verdicts }
 
 fn top_for(lines: List<Text>, present: Tree) -> Text {
-  listed = listing.read(lines)
+  listed = builder.read(lines)
   listed.top[..depth(listed, present, Index.new(present), Units {})].join("/")
 }
 

@@ -2,10 +2,10 @@ import ./samples { file, folder }
 
 // Returns each entry's line and path, with a ? before one whose folder is unknown.
 fn paths(lines: List<Text>) -> List<Text> {
-  listing = read(lines)
-  List.filled_by(listing.entries.size, at => {
-    entry = listing.entries[at]
-    "{entry.line} {if entry.place is :unknown { "?" } else { "" }}{listing.path(at)}"
+  listed = read(lines)
+  List.filled_by(listed.entries.size, at => {
+    entry = listed.entries[at]
+    "{entry.line} {if entry.place is :unknown { "?" } else { "" }}{listed.path(at)}"
   })
 }
 
@@ -48,7 +48,7 @@ test "a folder that only a heading mentions is an entry too" {
 }
 
 test "folders that are spelled alike keep their own rows" {
-  listing = read([
+  listed = read([
     ".:",
     folder("d?"),
     folder("d?"),
@@ -59,7 +59,7 @@ test "folders that are spelled alike keep their own rows" {
     "./d?:",
     file("y"),
   ])
-  expect listing.entries.map(entry => entry.place)
+  expect listed.entries.map(entry => entry.place)
     == [:top, :top, :inside(0), :inside(2), :inside(1)]
 }
 
@@ -92,9 +92,9 @@ test "a listing whose start was cut off keeps its paths" {
 }
 
 test "a name may go on in the unread line after it" {
-  listing = read([file("new"), file("new"), "line"])
-  expect listing.roles == [:entry(0), :entry(1), :unread]
-  expect listing.entries[1].readings.map(reading => reading.name)
+  listed = read([file("new"), file("new"), "line"])
+  expect listed.roles == [:entry(0), :entry(1), :unread]
+  expect listed.entries[1].readings.map(reading => reading.name)
     == ["new", "new\nline", "new line", "newline"]
 }
 
