@@ -4,6 +4,7 @@ import ./headings { Heading }
 import ./listing { Entry, Listing, Place, Role }
 import ./names
 import ./overlaps { Overlaps }
+import ./progress { Event, Progress, Section }
 import ./rows { Row }
 import ./spelling
 import ./structure { Shape }
@@ -17,14 +18,7 @@ type Builder {
   folders: Folders,
   // The first line that had each text, and each whole name if it was wrapped.
   seen: Map<(Place, Text, Text?), Int> = Map(),
-  place: Place = :top,
-  path: List<Text>,  // of that place, as its heading has it
-  heading_line: Int = 0,
-  has_content: Bool = false,  // whether a total or a row has followed that heading
-  is_anchored: Bool = true,   // whether that heading starts with . or /
-  has_gap: Bool = false,      // whether a blank line has followed it
-  follows_row: Bool = false,  // whether a row has come since the last heading or blank line
-  pieces_left: Size = 0,      // how many of the next lines are known to be the rest of a name
+  progress: Progress,
 }
 
 // A row is an entry with its own line's number and details, or is reported as a repeat, unless it's
@@ -100,7 +94,7 @@ pub fn read(lines: [Text], may_be_cut_off: Bool = false, top_depth: Size? = none
   whole_lines = if may_be_cut_off { max(lines.size - 1, 0) } else { lines.size }
   var builder = Builder {
     top,
-    path: common,
+    progress: Progress.new(common),
     folders: Folders.new(shapes, found.rows, common),
     may_have_marks: may_have_marks(lines, shapes, found.rows[..whole_lines]),
   }
@@ -110,7 +104,7 @@ pub fn read(lines: [Text], may_be_cut_off: Bool = false, top_depth: Size? = none
   var roles = List<Role>()
   for at, shape in shapes {
     invariant roles.size == at and builder.has_seen_before(lines, at + 1)
-    invariant if at > 0 and found.rows[at - 1] is not none { builder.follows_row }
+    invariant if at > 0 and found.rows[at - 1] is not none { builder.progress.follows_row() }
     invariant every i in 1..at {
       if roles[i] is :total { found.rows[i - 1] is none }
     }
@@ -119,7 +113,7 @@ pub fn read(lines: [Text], may_be_cut_off: Bool = false, top_depth: Size? = none
     roles.push(
       if found.rows[at] is some(row) {
         if original is some(first) and roles[first] is not :dot {
-          builder.follows_row = true
+          builder.progress.pass(:skipped_row)
           :repeat(first + 1)
         } else {
           builder.add_row(lines, at + 1, row, wrapping.continuation(lines, shapes, at))
@@ -160,7 +154,7 @@ fn leave_unfinished(edit entry: Entry, line: Str) {
 fn Builder.place_first_rows(edit self, shapes: [Shape], found: rows.Table) {
   first = shapes.first_where(shape => shape is :total | :heading(_) | :broken(_))
   if first is some(:broken(_)) and shapes.has(:total) {
-    @place = :unknown  // The start is lost, and so is the heading that would place it.
+    @progress.pass(:lost_heading)  // The start is lost, and so is the heading that would place it.
     return
   }
 
@@ -175,12 +169,12 @@ fn Builder.place_first_rows(edit self, shapes: [Shape], found: rows.Table) {
   // Operands have no total, and those with bare names come before a heading with one.
   may_be_operands = first is not some(:total) and heading.anchor is none and heading.path.size == 1
   if structure.may_hide_heading(shapes[..at], has_folder) {
-    @place = :unknown
+    @progress.pass(:lost_heading)
   } else if has_folder and heading.path.size > @top.size {
-    _ = @open(at + 1, heading, heading.path.size - 1)
-    @heading_line = 0
+    above = @open(at + 1, heading, heading.path.size - 1)
+    @progress.pass(:heading(Section { ..above, heading_line: none }, heading.anchor is not none))
   } else if not may_be_operands {
-    @place = :unknown
+    @progress.pass(:lost_heading)
   }
 }
 
@@ -209,41 +203,43 @@ fn Builder.add_row(edit self, lines: [Text], line: Int, row: Row, rest: [Text]) 
   proved require 1 <= line <= lines.size and @has_seen_before(lines, line)
   claim @has_seen_before(lines, line + 1)
   claim if result is :repeat(first) { is_earlier(lines, first, lines[line - 1], line) }
-  claim keeps_rows(old @entries, @entries) and @follows_row
+  claim keeps_rows(old @entries, @entries) and @progress.follows_row()
   claim is_role_of_row(result, line, row, rest, @entries)
 
-  @has_content = true
-  @follows_row = true
-  whole = if row.kind is :folder and @place is not :unknown {
-    @folders.take_whole_name(@path, row.name, rest)
+  whole = if row.kind is :folder and @progress.section.place is not :unknown {
+    @folders.take_whole_name(@progress.section.path, row.name, rest)
   } else {
     none
   }
 
-  @pieces_left = whole?.pieces else 0
+  @progress.pass(:row(whole?.pieces else 0))
+  section = @progress.section
   readings = if whole is some(found) {
     found.mentions.flat_map(mention => names.readings_of_heading(mention.name, mention.literal))
   } else {
     readings_of(row, rest, @may_have_marks)
   }
 
-  entry = Entry { line, place: @place, row, readings, section: @heading_line }
+  entry = Entry { line, place: section.place, row, readings, heading_line: section.heading_line }
   if entry.is_folder() and whole is none and @is_dot_row(row, readings) { return :dot }
 
   // Two files in one folder can only be printed alike if some of their characters were lost.
-  first = @seen.get_or_insert((@place, lines[line - 1], whole?.name()), line)
+  first = @seen.get_or_insert((section.place, lines[line - 1], whole?.name()), line)
   goes_on = whole is none and rest.first() is some(piece) and structure.shape_of(piece) is :other
   may_be_twin =
-    first > @heading_line and (spelling.has_replacement(whole?.name() else row.name) or goes_on)
-  if first != line and @place is not :unknown and not may_be_twin {
-    if row.kind is :folder { @folders.note_repeat(@place, whole?.name() else row.name) }
+    section.includes(first) and (spelling.has_replacement(whole?.name() else row.name) or goes_on)
+  if first != line and section.place is not :unknown and not may_be_twin {
+    if row.kind is :folder {
+      @folders.note_repeat(section.place, whole?.name() else row.name)
+    }
+
     return :repeat(first)
   }
 
   if whole is some(found) {
-    @folders.add(@place, found.name(), @entries.size)
+    @folders.add(section.place, found.name(), @entries.size)
   } else if row.kind is :folder {
-    @folders.add_row(@place, @path, row, @entries.size)
+    @folders.add_row(section.place, section.path, row, @entries.size)
   }
 
   @entries.push(entry)
@@ -256,9 +252,10 @@ fn Builder.is_dot_row(self, row: Row, readings: [names.Reading]) -> Bool {
   claim if result { has_dot(readings) }
 
   written = row.name.trim_suffix("/") + row.padding
-  (is_dot(written) or not @folders.has_heading(@path, written)) and readings.any(reading => {
+  path = @progress.section.path
+  (is_dot(written) or not @folders.has_heading(path, written)) and readings.any(reading => {
     is_dot(reading.name)
-      or (reading.name is " ." | " .." and not @folders.has_heading(@path, reading.name))
+      or (reading.name is " ." | " .." and not @folders.has_heading(path, reading.name))
   })
 }
 
@@ -281,49 +278,43 @@ fn Builder.add_other(edit self, line: Int, shape: Shape) -> Role {
   claim keeps_rows(old @entries, @entries)
   claim match result {
     :blank => shape is :blank
-    :total => shape is :total and not old @follows_row
+    :total => shape is :total and not (old @progress).follows_row()
     :heading => shape is :heading(_) | :possible(_)
     :unread => true
     :dot | :entry(_) | :repeat(_) => false
   }
 
-  if shape is :blank | :nameless { @follows_row = shape is :nameless }
-  if @pieces_left > 0 and shape is not :blank {
-    @pieces_left -= 1
-    return :unread
+  event = @event_for(line, shape)
+  role: Role = match event {
+    :blank => :blank
+    :heading(_, _) => :heading
+    // ls prints no total right after a row, so that may be the rest of a name.
+    :total if not @progress.follows_row() => :total
+    else => :unread
   }
 
+  @progress.pass(event)
+  role
+}
+
+// A heading also gets entries for any folders that it's the first to mention.
+fn Builder.event_for(edit self, line: Int, shape: Shape) -> Event {
+  if shape is not :blank and @progress.awaits_piece() { return :piece }
   match shape {
-    :blank => {
-      @has_gap = true
-      :blank
-    }
-    :row | :nameless | :other => :unread
-    :total => {
-      if @has_content { @place = :unknown }  // A second total has lost its heading.
-      @has_content = true
-
-      // ls prints no total right after a row, so this may be the rest of a name.
-      if @follows_row { :unread } else { :total }
-    }
-    :heading(heading) => @open(line, heading, heading.path.size)
-    :possible(heading) => {
-      if headings.is_within(heading.path, @top) and @folders.has_path(heading.path[@top.size..]) {
-        return @open(line, heading, heading.path.size)
-      }
-
-      @add_other(line, :stray)
-    }
-    :broken(_) => {
-      @place = :unknown
-      :unread
-    }
-    :stray => {
-      // An empty folder may have no total, and this may be the heading of ls's next operand.
-      if @has_content or (@has_gap and not @is_anchored) { @place = :unknown }
-      :unread
-    }
+    :blank => :blank
+    :total => :total
+    :row | :nameless => :skipped_row
+    :possible(heading) if not @has_entry_for(heading) => :stray
+    :heading(heading) | :possible(heading) =>
+      :heading(@open(line, heading, heading.path.size), heading.anchor is not none)
+    :broken(_) => :lost_heading
+    :stray => :stray
+    :other => :remark
   }
+}
+
+fn Builder.has_entry_for(self, heading: Heading) -> Bool {
+  headings.is_within(heading.path, @top) and @folders.has_path(heading.path[@top.size..])
 }
 
 // Goes past a line that was pasted again or comes between the pastes, without leaving the folder
@@ -331,36 +322,35 @@ fn Builder.add_other(edit self, line: Int, shape: Shape) -> Role {
 fn Builder.pass_over(edit self, shape: Shape, original: Role) -> Role {
   claim @entries == old @entries
   claim match result {
-    :total => shape is :total and not old @follows_row
+    :total => shape is :total and not (old @progress).follows_row()
     :heading => shape is :heading(_) | :possible(_)
     else => result is :unread
   }
 
-  @pieces_left = 0
   if shape is :heading(_) | :possible(_) and original is :heading {
-    @follows_row = false
+    @progress.pass(:skipped_heading)
     return :heading
   }
 
-  if shape is :total and not @follows_row { :total } else { :unread }
+  @progress.pass(:skipped_line)
+  if shape is :total and not @progress.follows_row() { :total } else { :unread }
 }
 
-// Starts the section of the folder that the first `depth` parts of the heading name, and adds
+// Returns the section of the folder that the first `depth` parts of the heading name, and adds
 // entries for the parts that have none.
-fn Builder.open(edit self, line: Int, heading: Heading, depth: Size) -> Role {
-  claim keeps_rows(old @entries, @entries) and result is :heading
+fn Builder.open(edit self, line: Int, heading: Heading, depth: Size) -> Section {
+  claim keeps_rows(old @entries, @entries)
 
-  @has_content = false
-  @has_gap = false
-  @is_anchored = heading.anchor is not none
-  @follows_row = false
   var place = Place.top
   for at in @top.size..depth {
     name = heading.path[at]
     is_last = at == depth - 1
 
     // The heading that was just lost may have been that of the next folder that's printed alike.
-    if not is_last and @place is :unknown and @folders.awaits_twin(place, name) { return :heading }
+    if not is_last and @progress.section.place is :unknown and @folders.awaits_twin(place, name) {
+      return @progress.section
+    }
+
     is_twin = is_last and @folders.may_have_twin(place, name)
     is_new = is_twin or @folders.find(place, name) is none
     if is_new {
@@ -375,8 +365,5 @@ fn Builder.open(edit self, line: Int, heading: Heading, depth: Size) -> Role {
     place = :inside(folder)
   }
 
-  @place = place
-  @path = heading.path[..depth]
-  @heading_line = line
-  :heading
+  Section { place, path: heading.path[..depth], heading_line: line }
 }

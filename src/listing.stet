@@ -14,7 +14,7 @@ pub data Entry {
   place: Place,
   row: Row?,
   readings: List<names.Reading>,
-  section: Int? = none,       // the line of the heading that the row is under, or 0 before any
+  heading_line: Int? = none,  // of the heading that its row is under, if it has both
   has_heading: Bool = false,  // of its own
   unfinished: Text? = none,   // what follows the date, if the row's line has no line break
 }
@@ -30,8 +30,9 @@ pub fn Entry.is_folder(self) -> Bool { @kind() is :folder }
 // Names with replacements can be printed alike and still be two files, if ls listed them side by
 // side and treated them alike.
 fn Entry.may_repeat(self, other: Entry) -> Bool {
-  are_side_by_side = @section is not none
-    and @section == other.section
+  are_side_by_side = @row is not none
+    and other.row is not none
+    and @heading_line == other.heading_line
     and (@has_heading == other.has_heading or @kind() != other.kind())
   @name() == other.name() and not (are_side_by_side and spelling.has_replacement(@name()))
 }
