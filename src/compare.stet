@@ -10,7 +10,7 @@ import ./rules
 import ./tree { Tree }
 import ./unfinished { RowStart }
 import ./variants { Variants }
-import ./weighing { Choice, Evidence, Extent }
+import ./weighing { Choice, Evidence, Extent, Priority }
 
 part proofs/compare
 
@@ -303,7 +303,7 @@ fn Tally.assign(edit self, evidence: Evidence, folders: [Size], entries: [Size],
     every entry in entries { is_dealt_with(@ledger.findings, evidence, folders[0], entry) }
   }
 
-  var waiting = Map<Int, List<Choice>>(), choosing = copy entries, extent = weighing.first_look
+  var waiting = Map<Priority, List<Choice>>(), choosing = copy entries, extent = weighing.first_look
   loop {
     invariant only_judges(old @ledger.findings, @ledger.findings, evidence, entries, folders[0])
     invariant every entry in choosing { entries.has(entry) }
@@ -332,7 +332,7 @@ fn Tally.assign(edit self, evidence: Evidence, folders: [Size], entries: [Size],
   }
 }
 
-// Has each of these entries wait for its best files, under their score, unless it has none.
+// Has each of these entries wait for its best files, under their priority, unless it has none.
 fn Tally.choose(
   self,
   evidence: Evidence,
@@ -340,7 +340,7 @@ fn Tally.choose(
   choosing: [Size],
   manner: Manner,
   extent: Extent,
-  edit waiting: Map<Int, List<Choice>>,
+  edit waiting: Map<Priority, List<Choice>>,
 ) {
   proved require @is_for(evidence)
     and folders.size > 0
@@ -368,11 +368,11 @@ fn Tally.choose(
     }
 
     choice = slot else continue
-    waiting.get_or_insert(choice.score, []).push(choice)
+    waiting.get_or_insert(choice.priority(), []).push(choice)
   }
 }
 
-// Judges entries whose choices have the same score, and returns those whose favorites went to
+// Judges entries whose choices have the same priority, and returns those whose favorites went to
 // better fits, which have to choose again.
 fn Tally.judge_round(edit self, evidence: Evidence, choices: [Choice]) -> List<Size> {
   claim @ledger.owners.size == (old @ledger.owners).size

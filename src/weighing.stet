@@ -82,8 +82,30 @@ pub spec fn Evidence.are_sound(self, findings: [Finding]) -> Bool {
     and rules.overlook_nothing(findings, @listed, @present, @assumed)
 }
 
-// The files that fit an entry best, which all have this score.
-pub data Choice { entry: Size, score: Int, files: List<Size> }
+// How well a file fits an entry. Each field outweighs those after it. A folder's row says almost
+// nothing about which folder it is, so it's known by its contents, and first by what's in all of
+// the file's variants. Anything else only has points for its row.
+pub data Score { in_variants: Int = 0, in_itself: Int = 0, row: Int = 0 }
+
+Score is Ordered
+
+// The score of a file that's of another kind, or couldn't be examined.
+const no_fit = Score {}
+
+// The files that fit an entry best, which all have this score. `won_by_sample` is true if the score
+// leaves out part of a folder, but was enough to beat every rival.
+pub data Choice { entry: Size, score: Score, files: List<Size>, won_by_sample: Bool = false }
+
+// The choices with the highest priority are settled first, and those with the same one together.
+pub data Priority { won_by_sample: Bool, score: Score }
+
+Priority is Ordered
+
+// All who won by a sample go first, since their scores can't be compared with that of one who
+// chooses again.
+pub fn Choice.priority(self) -> Priority {
+  Priority { won_by_sample: @won_by_sample, score: if @won_by_sample { no_fit } else { @score } }
+}
 
 pub fn Evidence.has_contents(self, entry: Size) -> Bool { @contents.has(:inside(entry)) }
 
@@ -131,10 +153,10 @@ pub fn Evidence.best_choices(
 
   var choices = entries.map(entry => @best_choice(folders, entry, manner, extent, is_free))
 
-  // A folder that only found things of another kind scores 0, and its contents don't count.
+  // A folder that only found things of another kind can't do better by its contents.
   var sampled = List
     .filled_by(entries.size, at => Size(at))
-    .filter(at => (choices[at]?.score else 0) > 0 and @exceeds(entries[at], extent))
+    .filter(at => (choices[at]?.score else no_fit) > no_fit and @exceeds(entries[at], extent))
   while not sampled.is_empty() {
     winners = @clear_winners(choices)
     beaten = sampled.filter(at => not winners.has(entries[at]))
@@ -146,9 +168,8 @@ pub fn Evidence.best_choices(
     sampled.retain(at => winners.has(entries[at]))
   }
 
-  // These go first, since their scores can't be compared with that of one who chooses again.
   for at in sampled {
-    if edit choices[at] is some(choice) { choice.score = Int.max_value() }
+    if edit choices[at] is some(choice) { choice.won_by_sample = true }
   }
 
   choices
@@ -166,21 +187,28 @@ fn Evidence.exceeds(self, entry: Size, extent: Extent) -> Bool {
   false
 }
 
+// The best score that any listed folder has at a file. `winner` is that folder, unless another ties
+// with it, or it fits another file as well.
+data Leader { score: Score, winner: Size? }
+
 // Returns the listed folders that chose one file, and outscore every other that chose it.
 fn Evidence.clear_winners(self, choices: [Choice?]) -> Set<Size> {
-  var leaders = Map<Size, (Int, Size?)>()
+  var leaders = Map<Size, Leader>()
   for slot in choices {
     choice = slot else continue
     if not @listed.entries[choice.entry].is_folder() { continue }
     for file in choice.files {
-      edit leader = leaders.get_or_insert(file, (-1, none))
-      if choice.score < leader.0 { continue }
-      is_clear = choice.score > leader.0 and choice.files.size == 1
-      leader = (choice.score, if is_clear { choice.entry } else { none })
+      to_beat = leaders.get(file)?.score
+      if to_beat is some(score) and choice.score < score { continue }
+      is_clear = to_beat != choice.score and choice.files.size == 1
+      leaders[file] = Leader {
+        score: choice.score,
+        winner: if is_clear { choice.entry } else { none },
+      }
     }
   }
 
-  Set.of(leaders.filter_map((_, leader) => leader.1))
+  Set.of(leaders.filter_map((_, leader) => leader.winner))
 }
 
 fn Evidence.best_choice(
@@ -290,14 +318,12 @@ pub fn Evidence.likeliest(
   @find(folder, entry, manner, wanted)
 }
 
-// A folder's row says almost nothing about which folder it is, so it's known by its contents.
-// What's in all of the file's variants outweighs what's in the file itself.
-fn Evidence.score(self, entry: Size, file: Size, extent: Extent) -> Int {
-  found = @differences(entry, file) else return 0
-  if found.kind { return 0 }
-  in_all = @support_with_variants(entry, file, extent)
-  in_own = if @variants.is_split(file) { @support(entry, [file], extent) } else { in_all }
-  found.score() + 2 * (in_all * (most_worth * @listed.entries.size) + in_own)
+fn Evidence.score(self, entry: Size, file: Size, extent: Extent) -> Score {
+  found = @differences(entry, file) else return no_fit
+  if found.kind { return no_fit }
+  in_variants = @support_with_variants(entry, file, extent)
+  in_itself = if @variants.is_split(file) { @support(entry, [file], extent) } else { in_variants }
+  Score { in_variants, in_itself, row: found.score() }
 }
 
 fn Evidence.support_with_variants(self, entry: Size, folder: Size, extent: Extent) -> Int {
@@ -330,18 +356,23 @@ fn Evidence.support(self, entry: Size, folders: [Size], extent: Extent) -> Int {
   min(by_entries, by_file.values().sum())
 }
 
-const most_worth = 6
+// How much of an entry a file bears out. Each includes those above it, and a link's target counts
+// as its size.
+table Likeness | points: Int {
+  name_only    | 1
+  same_kind    | 2
+  same_size    | 4
+  same_date    | 6
+}
 
-// Returns a point for the name, and more if the rest agrees too.
+// Returns the points that the file earns for the folder that it's in.
 fn Evidence.worth(self, entry: Size, file: Size, extent: Extent) -> Int {
-  found = @differences(entry, file) else return 1
-  if found.kind { return 1 }
-  if @listed.entries[entry].is_folder() { return 2 + @support_with_variants(entry, file, extent) }
-  if found.size or found.size_in_doubt or found.target {
-    2
-  } else if found.time is :differs {
-    4
-  } else {
-    most_worth
+  found = @differences(entry, file) else return Likeness.name_only.points
+  if found.kind { return Likeness.name_only.points }
+  if @listed.entries[entry].is_folder() {
+    return Likeness.same_kind.points + @support_with_variants(entry, file, extent)
   }
+
+  if found.size or found.size_in_doubt or found.target { return Likeness.same_kind.points }
+  if found.time is :differs { Likeness.same_size.points } else { Likeness.same_date.points }
 }

@@ -104,7 +104,7 @@ spec fn is_dealt_with(findings: [Finding?], evidence: Evidence, folder: Size, en
   is_judged(findings, entry) or is_outbid(findings, evidence, folder, entry)
 }
 
-spec fn is_waiting(waiting: Map<Int, List<Choice>>, entry: Int) -> Bool {
+spec fn is_waiting(waiting: Map<Priority, List<Choice>>, entry: Int) -> Bool {
   any _, choices in waiting { has_entry(choices, entry) }
 }
 
@@ -215,8 +215,8 @@ proof fn stays_searched(before: [Finding?], after: [Finding?], evidence: Evidenc
 
 // True if every choice is still waiting, and any new one is in the folder, for one of the entries.
 spec fn only_adds_choices(
-  before: Map<Int, List<Choice>>,
-  after: Map<Int, List<Choice>>,
+  before: Map<Priority, List<Choice>>,
+  after: Map<Priority, List<Choice>>,
   evidence: Evidence,
   entries: [Size],
   folder: Size,
@@ -224,9 +224,9 @@ spec fn only_adds_choices(
   (every entry: Size {
     if is_waiting(before, entry) { is_waiting(after, entry) }
   })
-    and every score, choices in after {
+    and every priority, choices in after {
       every choice in choices {
-        (before.get(score) is some(earlier) and earlier.has(choice))
+        (before.get(priority) is some(earlier) and earlier.has(choice))
           or (entries.has(choice.entry) and evidence.is_choice_in(folder, choice))
       }
     }
