@@ -26,9 +26,11 @@ pub fn compare(
   listed: Listing,
   present: Tree,
   index: Index,
+  variants: Variants,
   assumed: Assumptions,
 ) -> List<Finding> {
   proved require index.nodes == present.nodes and index.case == assumed.case
+  proved require variants.are_for(present, assumed.case)
   claim rules.are_justified(result, listed, present, assumed)
   claim rules.overlook_nothing(result, listed, present, assumed)
 
@@ -39,7 +41,7 @@ pub fn compare(
     assumed,
     contents: listed.contents(),
     blind_spots: present.blind_spots(),
-    variants: Variants.new(present, assumed.case),
+    variants,
   }
 
   var tally = Tally { ledger: Ledger.new(listed.entries.size, present.nodes.size) }

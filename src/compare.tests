@@ -6,7 +6,13 @@ import ./tree { Facts }
 
 fn findings(lines: List<Text>, present: Tree) -> List<Finding> {
   assumed = Assumptions { calendar: Calendar { zones: [Zone.new_utc()] } }
-  compare(builder.read(lines), present, Index.new(present), assumed)
+  compare(
+    builder.read(lines),
+    present,
+    Index.new(present),
+    Variants.new(present, :matters),
+    assumed,
+  )
 }
 
 // Returns each entry's verdict, followed by the path of the file that accounts for it.

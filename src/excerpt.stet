@@ -7,6 +7,7 @@ import ./listing { Entry, Listing, Place }
 import ./lookup { Index }
 import ./rules
 import ./tree { Node, Tree }
+import ./variants { Variants }
 
 // Each list is in order, and starts with a folder. The others are in it, or in another of them.
 pub data Excerpt { entries: List<Size>, nodes: List<Size> }
@@ -20,7 +21,8 @@ pub fn Excerpt.judge(self, listed: Listing, present: Tree, assumed: Assumptions)
   }
 
   subtree = @tree(present)
-  compare.compare(@listing(listed), subtree, Index.new(subtree, assumed.case), assumed)
+  index = Index.new(subtree, assumed.case)
+  compare.compare(@listing(listed), subtree, index, Variants.new(subtree, assumed.case), assumed)
     .map(finding => @in_whole_tree(finding))
 }
 

@@ -296,8 +296,8 @@ test "the rules hold for --moves and --unlisted, whatever befell the tree and th
   access[Int(locked.0)] = locked.1
   present = snapshot_with(reorganize(planted, new_names, refiled.first_items(3)), access)
 
-  Conclusion { listed, assumed, findings } = conclude(pasted, present)
-  var revision = Revision.new(listed, present, assumed, findings)
+  Conclusion { listed, assumed, findings, variants } = conclude(pasted, present)
+  var revision = Revision.new(listed, present, variants, assumed, findings)
   moves.find(edit revision)
   first = Results { lines: pasted.lines, listed, present, assumed, findings }
   after = Results { ..first, findings: revision.findings }.items()
@@ -311,7 +311,7 @@ test "the rules hold for --moves and --unlisted, whatever befell the tree and th
   }
 
   // What's spare at the end is just what these findings would leave, had they been the first.
-  afresh = Revision.new(listed, present, assumed, revision.findings)
+  afresh = Revision.new(listed, present, variants, assumed, revision.findings)
   expect unlisted.find(present, afresh.spare) == unlisted.find(present, revision.spare)
 }
 

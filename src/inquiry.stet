@@ -16,6 +16,7 @@ import ./rules
 import ./sizes { Unit, Units }
 import ./top
 import ./tree { Tree }
+import ./variants { Variants }
 
 // What the user has said. Whatever is none is worked out.
 pub data Given {
@@ -28,7 +29,13 @@ pub data Given {
   case: Case = :matters,
 }
 
-pub data Conclusion { listed: Listing, assumed: Assumptions, findings: List<Finding> }
+// `variants` are the present tree's, for whoever looks further.
+pub data Conclusion {
+  listed: Listing,
+  assumed: Assumptions,
+  findings: List<Finding>,
+  variants: Variants,
+}
 
 // `first_reading` takes the folder that holds all of the listing for its top.
 pub fn conclude(
@@ -58,8 +65,11 @@ pub fn conclude(
   }
 
   index = Index.new(present, given.case)
-  listed =
-    with_real_top(pasted, first_reading, present, index, Units { bare: given.block_size else 1 })
+  variants = Variants.new(present, given.case)
+  listed = with_real_top(pasted, first_reading, present, index, variants, Units {
+    bare: given.block_size else 1,
+  })
+
   given_recent: Recent? = given.listed_on.map(date => Recent.known(date.start_of_day().seconds()))
   first = Assumptions {
     units: Units { bare: given.block_size else 1, base: calibration.written_base(listed) },
@@ -69,7 +79,7 @@ pub fn conclude(
     case: given.case,
   }
 
-  findings = compare.compare(listed, present, index, first)
+  findings = compare.compare(listed, present, index, variants, first)
   witnesses = calibration.witnesses(listed, present, findings)
   bare = given.block_size else calibration.bare_unit(witnesses)
   may_count_blocks = bare == 1 and given.block_size is none and not listed.has_suffixes()
@@ -84,11 +94,16 @@ pub fn conclude(
   zones = other_zones else first.calendar.zones
   recent = given_recent else calibration.recent(witnesses, zones)
   if units == first.units and other_zones is none and recent == first.calendar.recent {
-    return Conclusion { listed, assumed: first, findings }
+    return Conclusion { listed, assumed: first, findings, variants }
   }
 
   assumed = Assumptions { ..first, units, calendar: Calendar { zones, recent } }
-  Conclusion { findings: compare.compare(listed, present, index, assumed), assumed, listed }
+  Conclusion {
+    findings: compare.compare(listed, present, index, variants, assumed),
+    assumed,
+    listed,
+    variants,
+  }
 }
 
 // Reads the listing again if TREE turns out to be above the folder that holds all of it.
@@ -97,12 +112,13 @@ fn with_real_top(
   take listed: Listing,
   present: Tree,
   index: Index,
+  variants: Variants,
   units: Units,
 ) -> Listing {
   proved require builder.is_read_from(listed, pasted.lines)
   claim builder.is_read_from(result, pasted.lines)
 
-  depth = top.depth(listed, present, index, units)
+  depth = top.depth(listed, present, index, variants, units)
   if depth == listed.top.size { return listed }
   drop(listed)
   builder.read(pasted.lines, pasted.may_be_cut_off, depth)

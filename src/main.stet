@@ -80,11 +80,12 @@ fn run(options: Options) -> u8 {
   // The listing is read first, since that needs the most memory.
   first_reading = builder.read(pasted.lines, pasted.may_be_cut_off)
   present = tree.read(options.tree.path())
-  Conclusion { listed, assumed, findings } = inquiry.conclude(pasted, first_reading, present, given)
+  Conclusion { listed, assumed, findings, variants } =
+    inquiry.conclude(pasted, first_reading, present, given)
   results = Results { lines: pasted.lines, listed, present, assumed, findings }
   if not options.moves and not options.unlisted { return publish(results, findings, options.quiet) }
 
-  var revision = Revision.new(listed, present, assumed, findings)
+  var revision = Revision.new(listed, present, variants, assumed, findings)
   if options.moves { moves.find(edit revision) }
   extras = if options.unlisted { unlisted.find(present, revision.spare) } else { none }
   publish(Results { ..results, findings: revision.findings, extras }, findings, options.quiet)

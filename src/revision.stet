@@ -6,6 +6,7 @@ import ./listing { Listing, Place }
 import ./rules
 import ./spare { Spare }
 import ./tree { Tree }
+import ./variants { Variants }
 
 pub type Revision {
   pub readonly listed: read Listing,
@@ -22,6 +23,7 @@ pub type Revision {
 pub fn Revision.new(
   listed: Listing,
   present: Tree,
+  variants: Variants,
   assumed: Assumptions,
   first: [Finding],
 ) -> Revision {
@@ -33,7 +35,7 @@ pub fn Revision.new(
     assumed,
     first,
     findings: first,
-    spare: Spare.new(listed, present, first, assumed.case),
+    spare: Spare.new(listed, present, variants, first),
     contents: listed.contents(),
   }
 }

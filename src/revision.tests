@@ -8,8 +8,9 @@ import ./samples {
 // lines of the report that follow d's.
 fn after_move(inside: List<Text>, present: Tree, may_be_cut_off: Bool = false) -> List<Text> {
   lines: List<Text> = [".:", "total 0", folder("d"), "", "./d:", "total 0"] + inside
-  Conclusion { listed, assumed, findings } = conclude(Paste { lines, may_be_cut_off }, present)
-  var revision = Revision.new(listed, present, assumed, findings)
+  Conclusion { listed, assumed, findings, variants } =
+    conclude(Paste { lines, may_be_cut_off }, present)
+  var revision = Revision.new(listed, present, variants, assumed, findings)
   revision.move(0, 1)
   shown = report_on_revision(lines, revision)
   expect shown[0] == `3 changed new moved from "d"`

@@ -63,14 +63,14 @@ pub fn conclude(pasted: Paste, present: Tree, given: Given? = none) -> Conclusio
 }
 
 fn report_on_paste(pasted: Paste, present: Tree, given: Given?) -> List<Item> {
-  Conclusion { listed, assumed, findings } = conclude(pasted, present, given)
+  Conclusion { listed, assumed, findings, .. } = conclude(pasted, present, given)
   Results { lines: pasted.lines, listed, present, assumed, findings }.items()
 }
 
 // Returns the report's lines, as with --moves and --unlisted, with spaces between their fields.
 pub fn report_with_moves(pasted: Paste, present: Tree, given: Given? = none) -> List<Text> {
-  Conclusion { listed, assumed, findings } = conclude(pasted, present, given)
-  var revision = Revision.new(listed, present, assumed, findings)
+  Conclusion { listed, assumed, findings, variants } = conclude(pasted, present, given)
+  var revision = Revision.new(listed, present, variants, assumed, findings)
   moves.find(edit revision)
   report_on_revision(pasted.lines, revision)
 }

@@ -1,6 +1,5 @@
 // The present names that no entry has a claim to. A name isn't spare if it accounts for an entry,
 // or if it or a folder above it could be an entry that's impossible to judge.
-import ./casing { Case }
 import ./catalog { Catalog }
 import ./ledger { Finding }
 import ./listing { Entry, Listing, Place }
@@ -17,8 +16,7 @@ pub type Spare {
   states: List<State>,
   pub readonly children: List<List<Size>>,
   pub readonly names: Catalog<Shelf>,  // of every node, spare or not
-  case: Case,
-  variants: Variants,
+  variants: read Variants,
 }
 
 pub spec fn Spare.includes(self, node: Int) -> Bool { @states.get(node) is some(:spare) }
@@ -36,20 +34,14 @@ pub spec fn Spare.is_part_of(self, earlier: Spare) -> Bool {
   }
 }
 
-pub fn Spare.new(
-  listed: Listing,
-  present: Tree,
-  findings: [Finding],
-  case: Case = :matters,
-) -> Spare {
+pub fn Spare.new(listed: Listing, present: Tree, variants: Variants, findings: [Finding]) -> Spare {
   claim result.excludes(findings)
 
   var spare = Spare {
     states: List.filled(present.nodes.size, State.spare),
     children: present.children(),
-    names: Catalog.new(case),
-    case,
-    variants: Variants.new(present, case),
+    names: Catalog.new(variants.case),
+    variants,
   }
 
   for at in 1..present.nodes.size {
@@ -118,7 +110,8 @@ pub fn Spare.hold_doubted(
       :listed_twice(_) =>
         @hold(@named(@folders_of(listed, present, findings, entry), entry.names()))
       :cut_off => {
-        start = RowStart.new(entry.unfinished else panic("only such a row is cut off"), @case)
+        start =
+          RowStart.new(entry.unfinished else panic("only such a row is cut off"), @variants.case)
         siblings =
           @folders_of(listed, present, findings, entry).flat_map(folder => @children[folder])
         @hold(siblings.filter(node => @has(node) and start.fits(present.nodes[node])))

@@ -3,8 +3,8 @@ import ./paste { Paste }
 import ./samples { a_file, a_folder, archive, conclude, file, folder, tree_of }
 
 fn spare_paths(lines: List<Text>, present: Tree, may_be_cut_off: Bool = false) -> List<Text> {
-  Conclusion { listed, findings, .. } = conclude(Paste { lines, may_be_cut_off }, present)
-  spare = Spare.new(listed, present, findings)
+  Conclusion { listed, findings, variants, .. } = conclude(Paste { lines, may_be_cut_off }, present)
+  spare = Spare.new(listed, present, variants, findings)
   List
     .filled_by(present.nodes.size, node => node)
     .filter(node => spare.has(node))

@@ -11,7 +11,7 @@ type Search {
   listed: read Listing,
   present: read Tree,
   index: read Index,
-  variants: Variants,
+  variants: read Variants,
   units: Units,
 }
 
@@ -19,9 +19,15 @@ type Search {
 data Fit { depth: Size, count: Int, is_seen: Bool }
 
 // Returns how many parts of the listing's top lead to TREE. The others are folders below it.
-pub fn depth(listed: Listing, present: Tree, index: Index, units: Units) -> Size {
+pub fn depth(
+  listed: Listing,
+  present: Tree,
+  index: Index,
+  variants: Variants,
+  units: Units,
+) -> Size {
   if listed.top.is_empty() { return 0 }
-  search = Search { listed, present, index, variants: Variants.new(present, index.case), units }
+  search = Search { listed, present, index, variants, units }
   var listed_folders = Set<Str>()
   for entry in listed.entries {
     if entry.place is not :top or not entry.is_folder() { continue }

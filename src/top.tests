@@ -3,7 +3,9 @@ import ./samples { a_file, a_folder, a_link, archive, file, folder, tree_of, ver
 
 fn top_for(lines: List<Text>, present: Tree) -> Text {
   listed = builder.read(lines)
-  listed.top[..depth(listed, present, Index.new(present), Units {})].join("/")
+  listed.top[
+    ..depth(listed, present, Index.new(present), Variants.new(present, :matters), Units {})
+  ].join("/")
 }
 
 test "a tie between endings goes to the shorter" {

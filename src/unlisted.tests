@@ -5,8 +5,8 @@ import ./report { Results }
 import ./samples { archive, conclude, file, folder }
 
 fn lines_for(lines: List<Text>, present: Tree) -> List<Text> {
-  Conclusion { listed, assumed, findings } = conclude(Paste { lines }, present)
-  extras = find(present, Spare.new(listed, present, findings))
+  Conclusion { listed, assumed, findings, variants } = conclude(Paste { lines }, present)
+  extras = find(present, Spare.new(listed, present, variants, findings))
   Results { lines, listed, present, assumed, findings, extras }.unlisted_lines()
     .map(line => line.trim_prefix("-\tunlisted\t").replace("\t", ": "))
 }

@@ -12,7 +12,7 @@ pub type Variants {
   folders: Map<Text, List<Size>>,
   unreadable: Map<Text, Size>,  // what may be a folder, but couldn't be looked in
   split: Set<Size>,             // the folders that may have other variants
-  case: Case,
+  pub readonly case: Case,
   present: ProofOnly<Tree>,
 }
   claim every key, nodes in @folders {

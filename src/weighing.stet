@@ -33,7 +33,7 @@ pub data Evidence {
   assumed: read Assumptions,
   contents: Map<Place, List<Size>>,
   blind_spots: Map<Size, Size>,
-  variants: Variants,
+  variants: read Variants,
 }
 
 // True if the rest is made from the listing and the present tree, and treats case as is assumed.
