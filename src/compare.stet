@@ -123,15 +123,15 @@ fn Tally.locate(self, evidence: Evidence, place: Place) -> Location {
       location = locate_inside(folder, evidence.present)
       if location is :in_folder(_) { return location }
       wanted = evidence.listed.entries[entry]
-      node = evidence.variants.stand_in(evidence.present, wanted, folder, @own_folder(wanted.place))
-        else return location
+      node = evidence.variants.stand_in(
+        evidence.present,
+        wanted,
+        folder,
+        above => @ledger.file_of(above),
+      ) else return location
       :near(node)
     }
   }
-}
-
-fn Tally.own_folder(self, place: Place) -> Size? {
-  if place is :inside(entry) { @ledger.findings[entry]?.file } else { tree.top }
 }
 
 // Returns where to look for the contents of a listed folder that has this finding, variants apart.
@@ -255,7 +255,8 @@ fn Tally.judge_rest(edit self, evidence: Evidence, place: Place) {
     if verdict is :missing(_) {
       if rival is some(node) {
         verdict = :unknown(:unreadable(node))
-      } else if merges.candidate(evidence, folders, @own_folder(place), entry) is some(node) {
+      } else if merges.candidate(evidence, folders, entry, above => @ledger.file_of(above))
+          is some(node) {
         verdict = :unknown(
           if evidence.present.is_open(node) { :merged(node, node) } else { :unreadable(node) }
         )

@@ -80,6 +80,8 @@ pub fn Ledger.record(edit self, entry: Size, take finding: Finding) {
   @findings[entry] = finding
 }
 
+pub fn Ledger.file_of(self, entry: Size) -> Size? { @findings[entry]?.file }
+
 pub fn Ledger.finish(self) -> List<Finding> {
   claim result.size == @findings.size and are_distinct(result)
   claim every at, finding in result { @findings[at] == finding }

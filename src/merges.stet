@@ -7,9 +7,14 @@ import ./weighing { Evidence }
 
 part proofs/merges
 
-// Returns what the entry may have been merged into, in one of these folders. `own` is the one that
-// accounts for its listed folder.
-pub fn candidate(evidence: Evidence, folders: [Size], own: Size?, entry: Size) -> Size? {
+// Returns what the entry may have been merged into, in one of these folders. `file_of` gives the
+// node that accounts for any entry above it.
+pub fn candidate(
+  evidence: Evidence,
+  folders: [Size],
+  entry: Size,
+  file_of: fn(Size) -> Size?,
+) -> Size? {
   claim if result is some(node) {
     evidence.assumed.case is :ignored
       and (evidence.present.nodes.get(node) is some(found)
@@ -22,7 +27,7 @@ pub fn candidate(evidence: Evidence, folders: [Size], own: Size?, entry: Size) -
   for folder in folders {
     for node in evidence.find(folder, entry, :loosely, _ => true) {
       if evidence.present.nodes[node].facts?.kind is not none | some(:folder) { continue }
-      if not may_share(evidence, own, entry, node) { continue }
+      if not may_share(evidence, entry, node, file_of) { continue }
       if evidence.present.is_open(node) { return node }
       unread = node
     }
@@ -33,10 +38,11 @@ pub fn candidate(evidence: Evidence, folders: [Size], own: Size?, entry: Size) -
 
 // Returns true if it may be for the case of their names that another entry has this folder too. The
 // way that letters outside ASCII were printed can hide their case, but ???? may be any other name.
-fn may_share(evidence: Evidence, own: Size?, entry: Size, folder: Size) -> Bool {
+fn may_share(evidence: Evidence, entry: Size, folder: Size, file_of: fn(Size) -> Size?) -> Bool {
   (wanted, node) = (evidence.listed.entries[entry], evidence.present.nodes[folder])
   may_hide_case = not node.name.bytes.is_ascii() and not wanted.names().has(node.name)
-  variants.is_recased(wanted, node, own) or (may_hide_case and has_witness(evidence, entry, folder))
+  variants.is_recased(wanted, node, file_of)
+    or (may_hide_case and has_witness(evidence, entry, folder))
 }
 
 // Returns true if something that's listed below the entry, and isn't a folder, is unchanged there.

@@ -135,9 +135,7 @@ pub fn Spare.hold_doubted(
 fn last_part(name: Str) -> Text { name.cut_last('/').1 else name }
 
 fn Spare.stand_in(self, listed: Listing, present: Tree, findings: [Finding], at: Size) -> Size? {
-  entry = listed.entries[at]
-  own = if entry.place is :inside(above) { findings[above].file } else { tree.top }
-  @variants.stand_in(present, entry, findings[at], own)
+  @variants.stand_in(present, listed.entries[at], findings[at], above => findings[above].file)
 }
 
 // Returns the present folders that the entry was looked for in.

@@ -77,8 +77,14 @@ pub fn Variants.unread(self, present: Tree, node: Size) -> Size? {
 }
 
 // Returns the node among whose variants to look for the contents of an entry with this finding.
-// `own` is the present folder that accounts for the entry's.
-pub fn Variants.stand_in(self, present: Tree, entry: Entry, finding: Finding, own: Size?) -> Size? {
+// `file_of` gives the node that accounts for any entry above it.
+pub fn Variants.stand_in(
+  self,
+  present: Tree,
+  entry: Entry,
+  finding: Finding,
+  file_of: fn(Size) -> Size?,
+) -> Size? {
   claim if @present == present and result is some(at) {
     rules.stand_in(finding, present, @case) == at
   }
@@ -96,7 +102,7 @@ pub fn Variants.stand_in(self, present: Tree, entry: Entry, finding: Finding, ow
     :unknown(:merged(at, _)) => at
     :unknown(:several(files)) if @are_together(present, files) => files[0]
     :unknown(:contested(files))
-      if @are_together(present, files) and is_recased(entry, present.nodes[files[0]], own) =>
+      if @are_together(present, files) and is_recased(entry, present.nodes[files[0]], file_of) =>
         files[0]
     else => none
   }
@@ -109,8 +115,10 @@ fn Variants.are_together(self, present: Tree, nodes: [Size]) -> Bool {
   present.is_open(nodes[0]) and nodes.all(node => together.has(node))
 }
 
-// Returns true if it's plainly a matter of case that the entry may stand for this node.
-pub fn is_recased(entry: Entry, node: Node, own: Size?) -> Bool {
-  if entry.names().has(node.name) { return node.parent != own }
+// Returns true if it's plainly a matter of case that the entry may stand for this node. One
+// with exactly its name has to be outside the entry's own folder.
+pub fn is_recased(entry: Entry, node: Node, file_of: fn(Size) -> Size?) -> Bool {
+  own_folder = if entry.place is :inside(above) { file_of(above) } else { tree.top }
+  if entry.names().has(node.name) { return node.parent != own_folder }
   not entry.readings.any(reading => spelling.may_stand_for(reading.name, node.name, :matters))
 }
