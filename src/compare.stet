@@ -1,7 +1,7 @@
 // Gives every entry a verdict, one level of folders at a time. Exact spellings get their files
 // first, and then the loose ones. Among either, the best fits go first.
 import ./details { Assumptions, Differences }
-import ./ledger { Finding, Ledger, Verdict }
+import ./ledger { Doubt, Finding, Ledger, Verdict }
 import ./listing { Listing, Place }
 import ./lookup { Index, Manner }
 import ./matching
@@ -108,6 +108,11 @@ fn Location.folders(self, evidence: Evidence) -> List<Size> {
 
   (:in_folder(node) | :near(node)) = self else return []
   evidence.variants.of(evidence.present, node)
+}
+
+fn Location.unread_variant(self, evidence: Evidence) -> Size? {
+  (:in_folder(node) | :near(node)) = self else return none
+  evidence.variants.unread(evidence.present, node)
 }
 
 fn Tally.locate(self, evidence: Evidence, place: Place) -> Location {
@@ -217,7 +222,7 @@ fn Tally.strays(self, evidence: Evidence, places: [Place]) -> Map<List<Size>, Li
     folders = location.folders(evidence)
     if folders.is_empty() or (location is :in_folder(_) and folders.size == 1) { continue }
     strays.get_or_insert(folders, [])
-      .append(rest.filter(entry => @verdict_without_file(evidence, folders, entry) is :missing(_)))
+      .append(rest.filter(entry => @doubt_about_name(evidence, folders, entry) is none))
   }
 
   strays
@@ -232,39 +237,61 @@ fn Tally.judge_rest(edit self, evidence: Evidence, place: Place) {
 
   rest = @unjudged(evidence.contents[place])
   if rest.is_empty() { return }
-  location = @locate(evidence, place)
-  folders = location.folders(evidence)
-  var rival = @unread_rival(evidence, place)
-  if rival is none and location is :in_folder(node) | :near(node) {
-    rival = evidence.variants.unread(evidence.present, node)
-  }
-
+  scope = @scope_of(evidence, place)
   for entry in rest {
     invariant @is_for(evidence) and @follows_rules(evidence)
     invariant only_adds(old @ledger.findings, @ledger.findings)
-    invariant if location is :in_folder(folder) {
+    invariant if scope.location is :in_folder(folder) {
       every other in rest { is_outbid(@ledger.findings, evidence, folder, other) }
     }
 
-    var verdict = if location is :nowhere(shared) {
-      shared
-    } else {
-      @verdict_without_file(evidence, folders, entry)
-    }
-
-    if verdict is :missing(_) {
-      if rival is some(node) {
-        verdict = :unknown(:unreadable(node))
-      } else if merges.candidate(evidence, folders, entry, above => @ledger.file_of(above))
-          is some(node) {
-        verdict = :unknown(
-          if evidence.present.is_open(node) { :merged(node, node) } else { :unreadable(node) }
-        )
-      }
-    }
-
-    @ledger.record(entry, Finding { verdict })
+    @ledger.record(entry, Finding { verdict: @verdict_without_file(evidence, scope, entry) })
   }
+}
+
+// Where the entries of one place were looked for. `unread` is a node that couldn't be read, if they
+// may really be there.
+data Scope { location: Location, folders: List<Size>, unread: Size? }
+
+fn Tally.scope_of(self, evidence: Evidence, place: Place) -> Scope {
+  location = @locate(evidence, place)
+  unread = @unread_rival(evidence, place) else location.unread_variant(evidence)
+  Scope { folders: location.folders(evidence), location, unread }
+}
+
+// The first reason for doubt is the one that's given, and an entry is only missing if there's none.
+fn Tally.verdict_without_file(self, evidence: Evidence, scope: Scope, entry: Size) -> Verdict {
+  unreadable = scope.unread.map(node => Doubt.unreadable(node))
+  if scope.location is :nowhere(shared) {
+    return if shared is :missing(_) and unreadable is some(doubt) {
+      :unknown(doubt)
+    } else {
+      shared
+    }
+  }
+
+  doubt = @doubt_about_name(evidence, scope.folders, entry)
+    else unreadable
+    else merges.guess(evidence, scope.folders, entry, above => @ledger.file_of(above))
+  if doubt is some(reason) { :unknown(reason) } else { :missing(:not_found) }
+}
+
+// Returns a reason why no file of its own could be expected for this entry.
+fn Tally.doubt_about_name(self, evidence: Evidence, folders: [Size], entry: Size) -> Doubt? {
+  claim result is none | some(:has_slash | :listed_twice(_))
+  claim if result is some(:has_slash) {
+    every reading in evidence.listed.entries[entry].readings { reading.name.has('/') }
+  }
+
+  wanted = evidence.listed.entries[entry]
+  if wanted.readings.all(reading => reading.name.has('/')) { return :has_slash }
+
+  repeats = folders.flat_map(folder => evidence.find(folder, entry, :loosely, node => {
+    @ledger.owners[node] is some(owner) and evidence.listed.may_repeat(entry, owner)
+  }))
+
+  owner = @ledger.owners[try repeats.first()] else panic("it was found by its owner")
+  :listed_twice(evidence.listed.entries[owner].line)
 }
 
 // Returns a node that couldn't be read, if this place or one above it may really be where that is.
@@ -478,22 +505,4 @@ fn judge_choice(evidence: Evidence, choice: Choice, file: Size) -> Finding {
   } else {
     Finding { verdict: :unknown(:several(choice.files)) }
   }
-}
-
-fn Tally.verdict_without_file(self, evidence: Evidence, folders: [Size], entry: Size) -> Verdict {
-  claim result is :missing(:not_found) | :unknown(:has_slash | :listed_twice(_))
-  claim if result is :unknown(:has_slash) {
-    every reading in evidence.listed.entries[entry].readings { reading.name.has('/') }
-  }
-
-  wanted = evidence.listed.entries[entry]
-  if wanted.readings.all(reading => reading.name.has('/')) { return :unknown(:has_slash) }
-
-  repeats = folders.flat_map(folder => evidence.find(folder, entry, :loosely, node => {
-    @ledger.owners[node] is some(owner) and evidence.listed.may_repeat(entry, owner)
-  }))
-
-  node = repeats.first() else return :missing(:not_found)
-  owner = @ledger.owners[node] else panic("it was found by its owner")
-  :unknown(:listed_twice(evidence.listed.entries[owner].line))
 }

@@ -1,21 +1,28 @@
 // A listed folder may have been merged into a present one that accounts for another. It's taken to
 // be so while its contents are looked for, and is missing after all if none of them is found.
-import ./ledger { Finding }
+import ./ledger { Doubt, Finding }
 import ./rules
 import ./variants
 import ./weighing { Evidence }
 
 part proofs/merges
 
-// Returns what the entry may have been merged into, in one of these folders. `file_of` gives the
+// Says what the entry may have been merged into, in one of these folders. `file_of` gives the
 // node that accounts for any entry above it.
-pub fn candidate(
+pub fn guess(
   evidence: Evidence,
   folders: [Size],
   entry: Size,
   file_of: fn(Size) -> Size?,
-) -> Size? {
-  claim if result is some(node) {
+) -> Doubt? {
+  claim match result {
+    none => true
+    some(:merged(node, _)) => rules.is_open(evidence.present, node)
+    some(:unreadable(node)) => not rules.is_open(evidence.present, node)
+    else => false
+  }
+
+  claim if result is some(:merged(node, _) | :unreadable(node)) {
     evidence.assumed.case is :ignored
       and (evidence.present.nodes.get(node) is some(found)
         and found.facts?.kind is none | some(:folder))
@@ -23,13 +30,13 @@ pub fn candidate(
   }
 
   if evidence.assumed.case is :matters or not evidence.has_contents(entry) { return none }
-  var unread: Size? = none
+  var unread: Doubt? = none
   for folder in folders {
     for node in evidence.find(folder, entry, :loosely, _ => true) {
       if evidence.present.nodes[node].facts?.kind is not none | some(:folder) { continue }
       if not may_share(evidence, entry, node, file_of) { continue }
-      if evidence.present.is_open(node) { return node }
-      unread = node
+      if evidence.present.is_open(node) { return :merged(node, node) }
+      unread = :unreadable(node)
     }
   }
 
