@@ -33,6 +33,7 @@ pub fn compare(
   proved require variants.are_for(present, assumed.case)
   claim rules.are_justified(result, listed, present, assumed)
   claim rules.overlook_nothing(result, listed, present, assumed)
+  claim rules.has_no_guesses(result)
 
   evidence = Evidence {
     listed,

@@ -67,6 +67,7 @@ fn Excerpt.doubt(self, doubt: Doubt) -> Doubt {
     :merged(namesake, found_in) => :merged(@nodes[namesake], @nodes[found_in])
     :several(files) => :several(files.map(node => @nodes[node]))
     :contested(files) => :contested(files.map(node => @nodes[node]))
+    :maybe_merged(_) => panic("a comparison leaves no guesses")
     :elsewhere(_, _) => panic("a comparison looks nowhere else")
     :lost_heading | :has_slash | :folder_in_doubt | :behind_link | :listed_twice(_) | :cut_off =>
       doubt

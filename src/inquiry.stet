@@ -48,6 +48,7 @@ pub fn conclude(
   claim builder.is_read_from(result.listed, pasted.lines)
   claim rules.are_justified(result.findings, result.listed, present, result.assumed)
   claim rules.overlook_nothing(result.findings, result.listed, present, result.assumed)
+  claim rules.has_no_guesses(result.findings)
 
   // What the user has said is never overruled.
   claim result.assumed.ignores_times == given.ignores_times

@@ -22,7 +22,10 @@ pub type Doubt =
   | behind_link
   | several(files: List<Size>)    // it could be any of these
   | contested(files: List<Size>)  // other entries fit these just as well
-  // Its contents were looked for in the variants of `namesake`, which accounts for another entry.
+  // A guess, while its contents are looked for in the variants of `namesake`, which accounts for
+  // another entry. None is left at the end of a comparison.
+  | maybe_merged(namesake: Size)
+  // What that guess becomes unless all of those contents are missing.
   | merged(namesake: Size, found_in: Size)
   | listed_twice(line: Int)
   | cut_off

@@ -97,6 +97,7 @@ fn publish(results: Results, first: [Finding], quiet: Bool) -> u8 {
   proved require builder.is_read_from(results.listed, results.lines)
   proved require rules.are_justified(first, results.listed, results.present, results.assumed)
   proved require rules.overlook_nothing(first, results.listed, results.present, results.assumed)
+  proved require rules.has_no_guesses(first)
   proved require rules.are_revised(
     results.findings, first, results.listed, results.present, results.assumed,
   )

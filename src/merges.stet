@@ -17,12 +17,12 @@ pub fn guess(
 ) -> Doubt? {
   claim match result {
     none => true
-    some(:merged(node, _)) => rules.is_open(evidence.present, node)
+    some(:maybe_merged(node)) => rules.is_open(evidence.present, node)
     some(:unreadable(node)) => not rules.is_open(evidence.present, node)
     else => false
   }
 
-  claim if result is some(:merged(node, _) | :unreadable(node)) {
+  claim if result is some(:maybe_merged(node) | :unreadable(node)) {
     evidence.assumed.case is :ignored
       and (evidence.present.nodes.get(node) is some(found)
         and found.facts?.kind is none | some(:folder))
@@ -35,7 +35,7 @@ pub fn guess(
     for node in evidence.find(folder, entry, :loosely, _ => true) {
       if evidence.present.nodes[node].facts?.kind is not none | some(:folder) { continue }
       if not may_share(evidence, entry, node, file_of) { continue }
-      if evidence.present.is_open(node) { return :merged(node, node) }
+      if evidence.present.is_open(node) { return :maybe_merged(node) }
       unread = :unreadable(node)
     }
   }
@@ -62,23 +62,27 @@ fn has_witness(evidence: Evidence, entry: Size, folder: Size) -> Bool {
   })
 }
 
-// Names the folder where something of each merged entry's was found, or else calls it missing.
+// Turns each guess into a verdict. The entry is either missing or merged, into the folder where the
+// first of its contents was found. If none could be placed, that's the one that was guessed.
 pub fn confirm(edit findings: [Finding], evidence: Evidence) {
   proved require evidence.is_coherent() and evidence.are_sound(findings)
-  claim evidence.are_sound(findings)
+  claim evidence.are_sound(findings) and rules.has_no_guesses(findings)
 
   for entry in reverse 0..findings.size {
     // Each folder is settled with its contents, so the rules hold between one and the next.
     invariant evidence.are_sound(findings)
+    invariant every done in entry..findings.size { not rules.is_guess(findings[done]) }
 
-    :unknown(:merged(namesake, _)) = findings[entry].verdict else continue
+    :unknown(:maybe_merged(namesake)) = findings[entry].verdict else continue
     inside =
       evidence.contents.get(:inside(entry)) else panic("only a folder with contents is merged")
     if inside.all(child => findings[child].verdict is :missing(_)) {
       give_up(edit findings, evidence, entry, inside)
-    } else if inside.filter_map(child => whereabouts(findings[child])).first() is some(node) {
+    } else {
+      found = inside.filter_map(child => whereabouts(findings[child])).first()
+      found_in = if found is some(node) { evidence.present.nodes[node].parent } else { namesake }
       spec before = findings
-      findings[entry].verdict = :unknown(:merged(namesake, evidence.present.nodes[node].parent))
+      findings[entry].verdict = :unknown(:merged(namesake, found_in))
       proof naming_keeps_rules(before, findings, evidence, entry)
     }
   }
@@ -86,7 +90,7 @@ pub fn confirm(edit findings: [Finding], evidence: Evidence) {
 
 fn give_up(edit findings: [Finding], evidence: Evidence, entry: Size, inside: [Size]) {
   proved require evidence.is_coherent() and evidence.are_sound(findings)
-  proved require findings.get(entry)?.verdict is some(:unknown(:merged(_, _)))
+  proved require findings.get(entry)?.verdict is some(:unknown(:maybe_merged(_)))
   proved require evidence.contents.get(:inside(entry)) is some(all) and all == inside
   proved require every child in inside { findings.get(child)?.verdict is some(:missing(_)) }
   claim evidence.are_sound(findings)

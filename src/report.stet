@@ -205,6 +205,7 @@ fn Results.doubt(self, doubt: Doubt) -> Text {
     :behind_link => "its folder is now a link, which isn't followed"
     :several(files) => "could be {@candidates(files, false)}"
     :contested(files) => "could be {@candidates(files, true)}"
+    :maybe_merged(_) => panic("a comparison leaves no guesses")
     :merged(_, folder) => "merged into \"{@present.path(folder)}\""
     :elsewhere(places, is_contested) => "could have moved to {alternatives(places.value, is_contested, place => @present.path(place))}"
     :listed_twice(line) => "line {line} lists the same name"

@@ -47,6 +47,12 @@ pub spec fn overlook_nothing(
   }
 }
 
+pub spec fn is_guess(finding: Finding) -> Bool { finding.verdict is :unknown(:maybe_merged(_)) }
+
+pub spec fn has_no_guesses(findings: [Finding]) -> Bool {
+  every finding in findings { not is_guess(finding) }
+}
+
 pub spec fn is_given_up(finding: Finding) -> Bool {
   finding.file is none and finding.verdict is not :unknown(:several(_) | :contested(_))
 }
@@ -97,7 +103,7 @@ pub spec fn stand_in(folder: Finding, present: Tree, case: Case) -> Size? {
   }
 
   match folder.verdict {
-    :unknown(:merged(namesake, _)) => namesake
+    :unknown(:maybe_merged(namesake) | :merged(namesake, _)) => namesake
     :unknown(:several(files) | :contested(files)) if are_open_variants(files, present, case) =>
       files[0]
     else => none
@@ -178,7 +184,7 @@ pub spec fn is_justified_in(
     :missing(:not_found) => true
     :unknown(:several(files) | :contested(files)) => files.size > 0
       and every file in files { is_near(file, folder, entry, present, assumed.case) }
-    :unknown(:merged(namesake, _)) => assumed.case is :ignored
+    :unknown(:maybe_merged(namesake) | :merged(namesake, _)) => assumed.case is :ignored
       and is_open(present, namesake)
       and is_near(namesake, folder, entry, present, assumed.case)
     :unknown(:has_slash) => every reading in entry.readings { reading.name.has('/') }

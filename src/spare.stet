@@ -124,6 +124,7 @@ pub fn Spare.hold_doubted(
       :block_size | :time_zone | :year | :folder_in_doubt | :behind_link => {}
       // That folder accounts for another entry, and its contents were looked for.
       :merged(_, _) => {}
+      :maybe_merged(_) => panic("a comparison leaves no guesses")
     }
   }
 

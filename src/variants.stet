@@ -99,7 +99,7 @@ pub fn Variants.stand_in(
 
   // It makes no difference which of several variants is the entry's own.
   match finding.verdict {
-    :unknown(:merged(at, _)) => at
+    :unknown(:maybe_merged(at) | :merged(at, _)) => at
     :unknown(:several(files)) if @are_together(present, files) => files[0]
     :unknown(:contested(files))
       if @are_together(present, files) and is_recased(entry, present.nodes[files[0]], file_of) =>
