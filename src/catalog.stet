@@ -1,28 +1,33 @@
 // Finds present names by a listed one, on shelves that may each hold names from the whole tree. A
 // name is only compared with those that share its label.
+//
+// lookup.stet does this for one folder. Its key leaves out all that isn't ASCII, so across a tree
+// it would put every name in another alphabet together. The labels here are finer, but cost more to
+// make, so only --moves and --unlisted pay for them. They take any spelling alike, and aren't
+// proved.
 import ./casing { Case }
 import ./spelling
 
 // A name with no replacements only stands for one that shares the key of a form with it.
-type Label = form(Text) | outline(Text)
+type Label = form(Text) | mask(Text)
 
 // The characters and the bytes in a run of characters that a replacement may stand for, in some
 // case.
 data Run { letters: Int, bytes: Int }
 
-// `outline` has one ? for each run. A form can only fit another that has the same outline.
-data Form { text: Text, outline: Text, runs: List<Run>, is_garbled: Bool }
+// `mask` has one ? for each run. A form can only fit another that has the same mask.
+data Form { text: Text, mask: Text, runs: List<Run>, is_garbled: Bool }
 
 fn Form.new(text: Str, case: Case) -> Form {
-  var form = Form { text, outline: "", runs: [], is_garbled: spelling.is_garbled_pattern(text) }
+  var form = Form { text, mask: "", runs: [], is_garbled: spelling.is_garbled_pattern(text) }
   for letter in text.chars {
     if letter is ' '..='~' and letter != '?' and case.ascii_key(letter) is some(key) {
-      form.outline.push_char(key)
+      form.mask.push_char(key)
       continue
     }
 
-    if not form.outline.ends_with("?") {
-      form.outline.push('?')
+    if not form.mask.ends_with("?") {
+      form.mask.push('?')
       form.runs.push(Run { letters: 0, bytes: 0 })
     }
 
@@ -63,7 +68,7 @@ pub fn Catalog.add(edit self, shelves: [Shelf], node: Size, name: Str) {
     forms = spelling.forms(name).map(text => Form(text, @case))
     for form in forms {
       _ = labels.push_unique(:form(@case.key(form.text)))
-      if not is_plain { _ = labels.push_unique(:outline(form.outline)) }
+      if not is_plain { _ = labels.push_unique(:mask(form.mask)) }
     }
 
     @forms.grow_to(node + 1, [])
@@ -100,11 +105,7 @@ pub fn Catalog.find_among(
   var found = Set<Size>()
   for form in names.flat_map(name => spelling.forms(name)) {
     pattern = if spelling.has_replacement(form) { Form(form, @case) } else { none }
-    label: Label = if pattern is some(loose) {
-      :outline(loose.outline)
-    } else {
-      :form(@case.key(form))
-    }
+    label: Label = if pattern is some(loose) { :mask(loose.mask) } else { :form(@case.key(form)) }
 
     likely = @nodes.get((shelf, label)) else continue
     (start, end) = narrow(likely)

@@ -37,14 +37,9 @@ pub data Conclusion {
   variants: Variants,
 }
 
-// `first_reading` takes the folder that holds all of the listing for its top.
-pub fn conclude(
-  pasted: Paste,
-  take first_reading: Listing,
-  present: Tree,
-  given: Given,
-) -> Conclusion {
-  proved require builder.is_read_from(first_reading, pasted.lines)
+// `tentative` takes the folder that holds all of the listing for its top.
+pub fn conclude(pasted: Paste, take tentative: Listing, present: Tree, given: Given) -> Conclusion {
+  proved require builder.is_read_from(tentative, pasted.lines)
   claim builder.is_read_from(result.listed, pasted.lines)
   claim rules.are_justified(result.findings, result.listed, present, result.assumed)
   claim rules.overlook_nothing(result.findings, result.listed, present, result.assumed)
@@ -67,7 +62,7 @@ pub fn conclude(
 
   index = Index.new(present, given.case)
   variants = Variants.new(present, given.case)
-  listed = with_real_top(pasted, first_reading, present, index, variants, Units {
+  listed = with_real_top(pasted, tentative, present, index, variants, Units {
     bare: given.block_size else 1,
   })
 

@@ -1,4 +1,7 @@
-// Finds the present files in a folder that a listed name could stand for.
+// Finds the present files in a folder that a listed name could stand for. Every comparison uses it,
+// so it stores little for a plain name, tells exact spellings from loose ones, and is proved to
+// find what the rules need. Its loose keys are too coarse for a whole tree, which is catalog.stet's
+// job.
 import ./casing { Case }
 import ./listing { Entry }
 import ./names { Reading }

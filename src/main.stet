@@ -78,10 +78,10 @@ fn run(options: Options) -> u8 {
   if pasted.lines.all(line => line.is_blank()) { fail Trouble { message: "the listing is empty" } }
 
   // The listing is read first, since that needs the most memory.
-  first_reading = builder.read(pasted.lines, pasted.may_be_cut_off)
+  tentative = builder.read(pasted.lines, pasted.may_be_cut_off)
   present = tree.read(options.tree.path())
   Conclusion { listed, assumed, findings, variants } =
-    inquiry.conclude(pasted, first_reading, present, given)
+    inquiry.conclude(pasted, tentative, present, given)
   results = Results { lines: pasted.lines, listed, present, assumed, findings }
   if not options.moves and not options.unlisted { return publish(results, findings, options.quiet) }
 

@@ -49,14 +49,17 @@ fn may_share(evidence: Evidence, entry: Size, folder: Size, file_of: fn(Size) ->
   (wanted, node) = (evidence.listed.entries[entry], evidence.present.nodes[folder])
   may_hide_case = not node.name.bytes.is_ascii() and not wanted.names().has(node.name)
   variants.is_recased(wanted, node, file_of)
-    or (may_hide_case and has_witness(evidence, entry, folder))
+    or (may_hide_case and has_unchanged_file(evidence, entry, folder))
 }
 
 // Returns true if something that's listed below the entry, and isn't a folder, is unchanged there.
-fn has_witness(evidence: Evidence, entry: Size, folder: Size) -> Bool {
+fn has_unchanged_file(evidence: Evidence, entry: Size, folder: Size) -> Bool {
   (evidence.contents.get(:inside(entry)) else return false).any(child => {
     evidence.likeliest(folder, child, :loosely, _ => true).any(file => {
-      if evidence.listed.entries[child].is_folder() { return has_witness(evidence, child, file) }
+      if evidence.listed.entries[child].is_folder() {
+        return has_unchanged_file(evidence, child, file)
+      }
+
       evidence.differences(child, file) is some(found) and not found.is_change()
     })
   })

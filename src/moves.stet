@@ -138,8 +138,8 @@ fn folder_bids(
 ) -> Map<(Rank, List<Size>), List<Size>> {
   var bids = Map<(Rank, List<Size>), List<Size>>()
   missing = folders.filter(folder => revision.is_missing(folder))
-  for outline, alike in missing.group_by(folder => scorer.outline(revision, folder)) {
-    best = scorer.best(revision, outline) else continue
+  for makeup, alike in missing.group_by(folder => scorer.makeup(revision, folder)) {
+    best = scorer.best(revision, makeup) else continue
     var renamed = List<Size>()
     for _, namesakes in alike.group_by(folder => revision.listed.entries[folder].names()) {
       named = scorer.with_name(namesakes[0], best.places)

@@ -37,20 +37,20 @@ pub data Row {
 // kind of each row that was wrapped before its name, and so is none in `rows`.
 pub data Table { layout: Layout?, rows: List<Row?>, nameless: Map<Int, FileKind> }
 
-// A reading is nameless if its name only starts on a later line.
-data Reading { layout: Layout, row: Row, is_nameless: Bool = false }
+// One way to split a line into its columns. It's nameless if its name only starts on a later line.
+data Parse { layout: Layout, row: Row, is_nameless: Bool = false }
 
 data Votes { all: Int = 0, with_names: Int = 0 }
 
 // The most votes come first. Rows that have their names settle a tie, as they're the surer.
 fn Votes.rank(self) -> (Int, Int) { (-@all, -@with_names) }
 
-// A line can have several readings, as when its owner is called jan or its name begins with a time.
+// A line can have several parses, as when its owner is called jan or its name begins with a time.
 // So each line votes for its likeliest layout, and then takes whichever of its own has most votes.
 pub fn read(lines: [Text]) -> Table {
   var votes = Map<Layout, Votes>()
   for at in 0..lines.size {
-    options = readings_in_context(lines[at], lines[at + 1..])
+    options = parses_in_context(lines[at], lines[at + 1..])
     likeliest = options.first() else continue
     if not likeliest.is_nameless {
       edit count = votes.get_or_insert(likeliest.layout, Votes {})
@@ -70,7 +70,7 @@ pub fn read(lines: [Text]) -> Table {
   usual = votes.entry_list().min_by(vote => vote.value.rank())?.key
   var nameless = Map<Int, FileKind>(), start = 0
   var found = List.filled_by(lines.size, at => {
-    var options = readings_in_context(lines[at], lines[at + 1..])
+    var options = parses_in_context(lines[at], lines[at + 1..])
     if usual?.style is some(:old_iso | :recent_iso) {
       options.retain(option => not reads_past_padding(option, lines[at]))
     }
@@ -140,7 +140,7 @@ fn is_quoted_for_a_reason(name: Str) -> Bool {
   rest.first() != name[0] or rest.get(1) is some('$' | '\\')
 }
 
-fn choose(options: [Reading], votes: Map<Layout, Votes>, usual: Layout) -> Reading? {
+fn choose(options: [Parse], votes: Map<Layout, Votes>, usual: Layout) -> Parse? {
   chosen = try options.min_by(option => (votes.get(option.layout) else Votes {}).rank())
   if is_cut_short(chosen.layout.style, usual.style) { none } else { chosen }
 }
@@ -152,9 +152,9 @@ table is_cut_short(found: dates.Style, usual: dates.Style) -> Bool {
   _         | _                      => false
 }
 
-// Like `readings`, but adds those in which the line was wrapped before its name.
-fn readings_in_context(line: Str, later: [Text]) -> List<Reading> {
-  own = readings(line)
+// Like `parses`, but adds those in which the line was wrapped before its name.
+fn parses_in_context(line: Str, later: [Text]) -> List<Parse> {
+  own = parses(line)
   if own.is_empty() and not has_mode(line) { return own }
   at = find_piece(later) else return own
 
@@ -163,19 +163,19 @@ fn readings_in_context(line: Str, later: [Text]) -> List<Reading> {
   rest: Text = find_piece(after).map(next => "{later[at]} {after[next]}") else later[at]
   nameless = ["", " "].flat_map(joint => {
     whole = line + joint + rest
-    readings(whole)
-      .filter(reading => whole.size - reading.row.name.trim_start().size >= line.size)
-      .filter(reading => not reads_past_padding(reading, whole))
-      .map(reading => Reading { ..reading, is_nameless: true })
+    parses(whole)
+      .filter(parse => whole.size - parse.row.name.trim_start().size >= line.size)
+      .filter(parse => not reads_past_padding(parse, whole))
+      .map(parse => Parse { ..parse, is_nameless: true })
   })
 
-  (nameless + own).sorted_by(reading => reading.layout.between)
+  (nameless + own).sorted_by(parse => parse.layout.between)
 }
 
 // ls only pads an ISO day that has no time after it.
-fn reads_past_padding(reading: Reading, line: Str) -> Bool {
-  reading.layout.style is :long_iso | :full_iso
-    and line.contains("{reading.row.date_text.cut(' ').0}  ")
+fn reads_past_padding(parse: Parse, line: Str) -> Bool {
+  parse.layout.style is :long_iso | :full_iso
+    and line.contains("{parse.row.date_text.cut(' ').0}  ")
 }
 
 // Finds the next line that isn't blank, unless it's a row or a heading of its own.
@@ -191,8 +191,8 @@ fn has_mode(line: Str) -> Bool {
 }
 
 // Returns every way to read the line, with the earliest and then the longest date first.
-fn readings(line: Str) -> List<Reading> {
-  var found = List<Reading>()
+fn parses(line: Str) -> List<Parse> {
+  var found = List<Parse>()
   (words, ends) = first_words(line)
   before_mode =
     words.first_items(3).find_where(word => parse_mode(word) is not none) else return found
@@ -211,7 +211,7 @@ fn readings(line: Str) -> List<Reading> {
 
       // A device has two numbers in place of a size, as in "1, 3".
       major_words = if is_device and words[size_at - 1].ends_with(",") { 1 } else { 0 }
-      found.push(Reading {
+      found.push(Parse {
         layout: Layout { before_mode, between: size_at - before_mode - 1 - major_words, style },
         row: Row {
           kind,

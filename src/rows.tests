@@ -24,7 +24,7 @@ test "a name keeps its spaces, and whatever looks like columns" {
   expect only_row("-rw-r--r-- 1 ann staff 5 {date} {name}")?.name == name
 }
 
-test "the other lines decide between two readings" {
+test "the other lines decide between two parses" {
   plain = "-rw-r--r-- 1 jan 20 5 Mar 14  2009 a"
   expect names([plain, plain, "-rw-r--r-- 1 jan 20 2009 Mar 14  2009 b"]) == ["a", "a", "b"]
   expect names([

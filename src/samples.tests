@@ -58,8 +58,8 @@ pub fn report_on_saved(contents: [u8], present: Tree, given: Given? = none) -> L
 }
 
 pub fn conclude(pasted: Paste, present: Tree, given: Given? = none) -> Conclusion {
-  first_reading = builder.read(pasted.lines, pasted.may_be_cut_off)
-  inquiry.conclude(pasted, first_reading, present, given else Given { zone: Zone.new_utc() })
+  tentative = builder.read(pasted.lines, pasted.may_be_cut_off)
+  inquiry.conclude(pasted, tentative, present, given else Given { zone: Zone.new_utc() })
 }
 
 fn report_on_paste(pasted: Paste, present: Tree, given: Given?) -> List<Item> {

@@ -10,8 +10,8 @@ type Clue = Size
 // A missing file that fits somewhere, or a folder with such files below it. `weight` counts them.
 data Part { clue: Clue, weight: Int = 1, inside: List<Part> = [] }
 
-// Folders with the same outline have the same score everywhere. `needed` is the least that will do.
-pub data Outline { parts: List<Part>, needed: Int }
+// Folders with the same makeup have the same score everywhere. `needed` is the least that will do.
+pub data Makeup { parts: List<Part>, needed: Int }
 
 // The shallowest of the folders with the highest score.
 pub data Best { score: Int, depth: Int, places: Set<Size> }
@@ -78,8 +78,8 @@ pub fn Scorer.with_name(self, folder: Size, places: Set<Size>) -> List<Size> {
   @clues[@entry_clues.get(folder) else return []].intersection(places).keys()
 }
 
-pub fn Scorer.outline(self, revision: Revision, folder: Size) -> Outline {
-  Outline { parts: @parts(revision, folder), needed: @evidence_below[folder] / 2 + 1 }
+pub fn Scorer.makeup(self, revision: Revision, folder: Size) -> Makeup {
+  Makeup { parts: @parts(revision, folder), needed: @evidence_below[folder] / 2 + 1 }
 }
 
 fn Scorer.parts(self, revision: Revision, folder: Size) -> List<Part> {
@@ -97,18 +97,18 @@ fn weight_of(parts: [Part]) -> Int { parts.sum(part => part.weight) }
 data Lead { clue: Clue, distance: Int, weight: Int }
 
 // Follows the rarest leads first, until those that are left couldn't add up to the best score.
-pub fn Scorer.best(self, revision: Revision, outline: Outline) -> Best? {
-  total = weight_of(outline.parts)
+pub fn Scorer.best(self, revision: Revision, makeup: Makeup) -> Best? {
+  total = weight_of(makeup.parts)
   var best: Best? = none, tried = Set<Size>(), left = total
-  for lead in @leads(outline.parts, 1).sorted_by(lead => @clues[lead.clue].size) {
-    if left < (best?.score else outline.needed) { break }
+  for lead in @leads(makeup.parts, 1).sorted_by(lead => @clues[lead.clue].size) {
+    if left < (best?.score else makeup.needed) { break }
     left -= lead.weight
     for node in @clues[lead.clue] {
       var place: Size = node
       for _ in 0..lead.distance { place = revision.present.nodes[place].parent }
       if not revision.spare.has(place) or not tried.add(place) { continue }
-      bar = best?.score else outline.needed
-      score = total - @misses(revision, outline.parts, [place], total - bar)
+      bar = best?.score else makeup.needed
+      score = total - @misses(revision, makeup.parts, [place], total - bar)
       if score >= bar { consider(edit best, place, score, @depths[place]) }
     }
   }

@@ -16,7 +16,7 @@ type Search {
 }
 
 // How well a present folder fits the listing's top, if that's cut down to `depth` parts.
-data Fit { depth: Size, count: Int, is_seen: Bool }
+data Placement { depth: Size, count: Int, is_seen: Bool }
 
 // Returns how many parts of the listing's top lead to TREE. The others are folders below it.
 pub fn depth(
@@ -34,17 +34,17 @@ pub fn depth(
     for reading in entry.readings { _ = listed_folders.add(reading.name) }
   }
 
-  var fits = List<Fit>()
+  var placements = List<Placement>()
   for start in reverse 0..listed.top.size {
     if listed_folders.has(listed.top[start]) { continue }
-    for folder in search.follow(start) { fits.push(search.fit(start, folder)) }
+    for folder in search.follow(start) { placements.push(search.placement(start, folder)) }
   }
 
-  if fits.is_empty() { return listed.top.size }
+  if placements.is_empty() { return listed.top.size }
 
   // The first of the best wins, so a tie goes to TREE and then to the shorter ending.
-  fits.insert(0, search.fit(listed.top.size, tree.top))
-  fits.max_by(fit => (fit.count, fit.is_seen))?.depth else panic("TREE is one")
+  placements.insert(0, search.placement(listed.top.size, tree.top))
+  placements.max_by(one => (one.count, one.is_seen))?.depth else panic("TREE is one")
 }
 
 // Returns the present folders that the top's path may lead to, from this part of it on. A way also
@@ -71,7 +71,7 @@ fn Search.with_variants(self, node: Size) -> List<Size> {
 
 // A folder that couldn't be read may hold every entry. If it wins, they're impossible to judge,
 // where some would have been called missing only because nobody could look there.
-fn Search.fit(self, depth: Size, folder: Size) -> Fit {
+fn Search.placement(self, depth: Size, folder: Size) -> Placement {
   is_seen = @is_seen(folder)
   folders = @variants.of(@present, folder)
   count = @listed.entries.count(entry => {
@@ -79,7 +79,7 @@ fn Search.fit(self, depth: Size, folder: Size) -> Fit {
       and (not is_seen or folders.any(variant => not @find(variant, entry).is_empty()))
   })
 
-  Fit { depth, count, is_seen }
+  Placement { depth, count, is_seen }
 }
 
 fn Search.is_seen(self, node: Size) -> Bool { @present.nodes[node].trouble is none }
