@@ -220,8 +220,7 @@ fn Builder.add_row(edit self, lines: [Text], line: Int, row: Row, rest: [Text]) 
     readings_of(row, rest, @may_have_marks)
   }
 
-  entry = Entry { line, place: section.place, row, readings, heading_line: section.heading_line }
-  if entry.is_folder() and whole is none and @is_dot_row(row, readings) { return :dot }
+  if row.kind is :folder and whole is none and @is_dot_row(row, readings) { return :dot }
 
   // Two files in one folder can only be printed alike if some of their characters were lost.
   first = @seen.get_or_insert((section.place, lines[line - 1], whole?.name()), line)
@@ -242,7 +241,14 @@ fn Builder.add_row(edit self, lines: [Text], line: Int, row: Row, rest: [Text]) 
     @folders.add_row(section.place, section.path, row, @entries.size)
   }
 
-  @entries.push(entry)
+  @entries.push(Entry {
+    line,
+    place: section.place,
+    row,
+    readings,
+    heading_line: section.heading_line,
+  })
+
   :entry(@entries.size - 1)
 }
 

@@ -162,7 +162,10 @@ fn Draft.mark_broken(edit self) {
   if @first_content == @shapes.size { return }
   var starts = Set<Text>(), widest_row = 0
   for at, shape in @shapes {
-    if shape is :row | :nameless { widest_row = max(widest_row, @lines[at].char_count()) }
+    if shape is :row | :nameless and @lines[at].size > widest_row {
+      widest_row = max(widest_row, @lines[at].char_count())
+    }
+
     if shape is :possible(_) and @is_spaced(at, @first_content) {
       _ = starts.add(headings.start_of(@lines[at]))
     }

@@ -231,15 +231,20 @@ fn Evidence.best_choice(
   }
 
   files = folders.flat_map(folder => @likeliest(folder, entry, manner, is_free))
-  scores = files.map(file => @score(entry, file, extent))
-  score = try scores.max()
-  var best = List<Size>()
+  var best = List<Size>(), score = no_fit
   for at, file in files {
-    invariant best.size > 0 or every i in 0..at { scores[i] != score }
+    invariant (best.size == 0) == (at == 0)
 
-    if scores[at] == score { best.push(file) }
+    own = @score(entry, file, extent)
+    if best.is_empty() or own > score {
+      best.clear()
+      score = own
+    }
+
+    if own == score { best.push(file) }
   }
 
+  if best.is_empty() { return none }
   if manner is :exactly
       and folders.any(folder => @may_be_only_a_piece(folder, entry, best[0], is_free)) {
     return none
@@ -356,23 +361,20 @@ fn Evidence.support(self, entry: Size, folders: [Size], extent: Extent) -> Int {
   min(by_entries, by_file.values().sum())
 }
 
-// How much of an entry a file bears out. Each includes those above it, and a link's target counts
-// as its size.
-table Likeness | points: Int {
-  name_only    | 1
-  same_kind    | 2
-  same_size    | 4
-  same_date    | 6
-}
+// A file gets more points the more of an entry it bears out. A link's target counts as its size.
+const points_for_name = 1
+const points_for_kind = 2  // and the name
+const points_for_size = 4  // and both of those
+const points_for_all = 6   // with the date too
 
 // Returns the points that the file earns for the folder that it's in.
 fn Evidence.worth(self, entry: Size, file: Size, extent: Extent) -> Int {
-  found = @differences(entry, file) else return Likeness.name_only.points
-  if found.kind { return Likeness.name_only.points }
+  found = @differences(entry, file) else return points_for_name
+  if found.kind { return points_for_name }
   if @listed.entries[entry].is_folder() {
-    return Likeness.same_kind.points + @support_with_variants(entry, file, extent)
+    return points_for_kind + @support_with_variants(entry, file, extent)
   }
 
-  if found.size or found.size_in_doubt or found.target { return Likeness.same_kind.points }
-  if found.time is :differs { Likeness.same_size.points } else { Likeness.same_date.points }
+  if found.size or found.size_in_doubt or found.target { return points_for_kind }
+  if found.time is :differs { points_for_size } else { points_for_all }
 }
