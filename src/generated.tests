@@ -2,6 +2,7 @@
 import ./inquiry { Conclusion }
 import ./moves
 import ./paste
+import ./printing { Quoting }
 import ./report { Item, Results }
 import ./revision { Revision }
 import ./samples { a_file, a_folder, a_link, conclude, report_on, report_on_saved, tree_of }
@@ -64,11 +65,7 @@ fn as_tree(drawn: [Planted]) -> List<Planted> {
 }
 
 fn Style.name(self, name: Name) -> Text {
-  if @replaces {
-    name.text.bytes.map(byte => if byte > 127 { '?' } else { byte }).utf8_lossy()
-  } else {
-    name.text
-  }
+  (if @replaces { Quoting.questions } else { :literal }).print(name.text)
 }
 
 fn Style.row(self, item: Planted) -> Text {

@@ -1,4 +1,5 @@
 // Draws trees, and lists them with a plain model of ls, for the tests of what befalls a listing.
+import ./printing { Quoting }
 import ./samples { a_file, a_folder, a_link, tree_of }
 import ./tree { Facts, Tree }
 
@@ -47,8 +48,6 @@ pub fn Date.is_hidden_by(self, names: [Text]) -> Bool {
   }
 }
 
-pub type Quoting = literal | questions | escapes | double_quotes | shell
-
 // BSD prints no heading for the top.
 pub table Top | path: Str    | has_heading: Bool {
   here        | "."          | true
@@ -83,26 +82,7 @@ pub fn Content.facts(self) -> Facts {
   }
 }
 
-fn escaped(name: Str, space: Str) -> Text {
-  name.bytes
-    .map(byte => match byte {
-      ' ' => Text(space)
-      128..=255 => "\\{Int(byte).to_radix(8, 3)}"
-      else => "{Char(byte)}"
-    })
-    .join("")
-}
-
-pub fn Style.quote(self, name: Str) -> Text {
-  match @quoting {
-    :literal => name
-    :questions => name.bytes.map(byte => if byte > 127 { '?' } else { byte }).utf8_lossy()
-    :escapes => escaped(name, "\\ ")
-    :double_quotes => "\"{escaped(name, " ")}\""
-    :shell if name.has('\'') => "\"{name}\""
-    :shell => if name.has(' ') { "'{name}'" } else { name }
-  }
-}
+pub fn Style.quote(self, name: Str) -> Text { @quoting.print(name) }
 
 pub fn Style.row(self, name: Str, content: Content) -> Text {
   (mode, ending): (Str, Text) = match content {

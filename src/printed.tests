@@ -1,4 +1,5 @@
 // Follows one name from the disk, through ls and whatever became of its listing, to its verdict.
+import ./printing { Quoting }
 import ./report { Status }
 import ./samples {
   a_file, a_folder, a_link, file, folder, link, report_on, report_on_saved, tree_of,
@@ -60,50 +61,6 @@ fn Name.text(self) -> Text { "{spell(@before)}a{spell(@after)}" }
 
 fn spell(pieces: [Piece?]) -> Text { pieces.filter_map(piece => piece?.text).join("") }
 
-// Puts a backslash before each of the `special` bytes, and writes those beyond ASCII in octal.
-fn escaped(name: Str, special: Str) -> Text {
-  name.bytes
-    .map(byte => if byte > 127 {
-      "\\{Int(byte).to_radix(8, 3)}"
-    } else if special.has(byte) {
-      "\\{Char(byte)}"
-    } else {
-      "{Char(byte)}"
-    })
-    .join("")
-}
-
-// As GNU ls 9.1 does on a terminal in the C locale. It goes over a name with an apostrophe twice,
-// and starts the second time as it ended the first, which may be inside $'…'.
-fn shell_quoted(name: Str) -> Text {
-  if name.bytes.all(byte => byte is 'a') { return name }
-  if name.has('\'') and name.bytes.all(byte => byte is 'a' | ' ' | '\'') { return "\"{name}\"" }
-  var written = "'", is_escaping = name.has('\'') and name[name.size - 1] > 127
-  for byte in name.bytes {
-    written.add(match byte {
-      128..=255 => "{if is_escaping { "" } else { "'$'" }}\\{Int(byte).to_radix(8, 3)}"
-      '\'' => `'\''`
-      else => "{if is_escaping { "''" } else { "" }}{Char(byte)}"
-    })
-
-    is_escaping = byte > 127
-  }
-
-  "{written}'"
-}
-
-type Quoting = literal | questions | escapes | double_quotes | shell
-
-fn Quoting.print(self, name: Str) -> Text {
-  match self {
-    :literal => name
-    :questions => name.bytes.map(byte => if byte > 127 { '?' } else { byte }).utf8_lossy()
-    :escapes => escaped(name, "\\ ")
-    :double_quotes => "\"{escaped(name, "\\\"")}\""
-    :shell => shell_quoted(name)
-  }
-}
-
 type Mishap = intact | trimmed | squeezed | only_ascii
 
 fn Mishap.befall(self, line: Str) -> Text {
@@ -118,7 +75,7 @@ fn Mishap.befall(self, line: Str) -> Text {
 test "a file is found however its name was printed and kept" (name: Name) {
   quoting = each(Quoting.all)
   mishap = each(Mishap.all)
-  row = mishap.befall(file(quoting.print(name.text())))
+  row = mishap.befall(file(quoting.print(name.text(), :c)))
   expect statuses([row], [(name.text(), a_file())]) == [:consistent]
   expect statuses([row], [("b", a_file())]) == [:missing]
 }
@@ -132,7 +89,7 @@ test "a link is found however its name and its target were printed and kept" (
   quoting = each(Quoting.all)
   mishap = each(Mishap.all)
   name = "{before.text()} -> {after.text}"
-  written = "{quoting.print(name)} -> {quoting.print(target.text())}"
+  written = "{quoting.print(name, :c)} -> {quoting.print(target.text(), :c)}"
   row = mishap.befall(link(written, target.text().size))
   expect statuses([row], [(name, a_link(target.text()))]) == [:consistent]
   expect statuses([row], [(name, a_link("b".repeat(target.text().size)))]) == [:changed]
@@ -148,9 +105,10 @@ test "a last row is only missing if nothing could be the rest of it, however it 
   quoting: Quoting,
   mishap: Mishap,
 ) {
-  written = quoting.print(name.text())
+  written = quoting.print(name.text(), :c)
   (row, facts) = match target {
-    some(to) => (link("{written} -> {quoting.print(to.text())}", to.text().size), a_link(to.text()))
+    some(to) =>
+      (link("{written} -> {quoting.print(to.text(), :c)}", to.text().size), a_link(to.text()))
     none => (file(written), a_file())
   }
 
