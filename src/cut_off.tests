@@ -11,7 +11,7 @@ import ./tree { Facts, Tree }
 fn plant_deep(drawn: [Drawn]) -> List<Planted> {
   var deep = List<Drawn>()
   for at, item in drawn.first_items(12) {
-    folders = plant(deep).filter(other => other.content is :folder)
+    folders = plant(deep).filter(other => other.is_folder())
     parent = if at < 2 { 0 } else { Int(item.parent) % (folders.size + 1) }
     depth = folders.get(parent).map(above => above.folder.count("/") + 1) else 0
     deep.push(Drawn {
@@ -44,9 +44,9 @@ test "a lost file is missing under its whole path, whichever folder's listing is
   anchor: Bool,
 ) {
   planted = plant_deep(drawn)
-  for above in planted.filter(item => item.content is :folder) {
+  for above in planted.filter(item => item.is_folder()) {
     heading = "{if anchor { "." } else { "/srv/old" }}/{above.path()}:"
-    kept = Planted { ..above, folder: "{above.path()}/", name: "kept", content: :file }
+    kept = Planted { ..above, folder: "{above.path()}/", name: "kept", facts: a_file() }
     items = report_on([heading, "total 8", file("gone"), file("kept")], snapshot(planted + [kept]))
     expect items.filter(item => item.status is not :consistent).map(item => item.text())
       == ["3\tmissing\t{above.path()}/gone"]
@@ -95,7 +95,7 @@ test "an untouched tree has no loss, wherever a row of its listing is cut off" (
     // So is this: a few ? may stand for the whole name of another file, and be compared with that.
     left = row.first_bytes(size).slice(name_start, size) else ""
     if left.has('?') and planted.any(other => {
-      style.row(other.name, other.content) != row and spelling.may_stand_for(left, other.name)
+      style.row(other.name, other.facts) != row and spelling.may_stand_for(left, other.name)
     }) {
       continue
     }

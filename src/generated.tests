@@ -1,11 +1,12 @@
 // Lists generated trees with a plain model of ls, and holds the program to the rules in NOTES.md.
 import ./inquiry { Conclusion }
+import ./model { Planted, Style, snapshot }
 import ./moves
 import ./paste
 import ./printing { Quoting }
 import ./report { Item, Results }
 import ./revision { Revision }
-import ./samples { a_file, a_folder, a_link, conclude, report_on, report_on_saved, tree_of }
+import ./samples { a_file, a_folder, a_link, a_program, conclude, report_on, report_on_saved }
 import ./tree { Facts, Node, Tree }
 import ./unlisted
 
@@ -25,88 +26,76 @@ table Name | text: Str {
 
 type Bytes = Int where 1000 <= it <= 1003
 type Content = file(Bytes) | program | link(Name) | folder
-data Planted { inside: Name?, name: Name, content: Content, is_deleted: Bool }
-data Style { replaces: Bool, rounds: Bool, marks: Bool }
 
-fn Planted.path(self) -> Text {
-  if @inside is some(above) { "{above.text}/{@name.text}" } else { @name.text }
-}
-
-fn Planted.facts(self) -> Facts {
-  match @content {
+fn Content.facts(self) -> Facts {
+  match self {
     :file(size) => a_file(size * 100)
-    :program => Facts { ..a_file(), permissions: 0o755 }
+    :program => a_program()
     :link(target) => a_link(target.text)
     :folder => a_folder()
   }
 }
 
-// Returns a tree that could exist: each path is there once, after the folder that it's in.
-fn as_tree(drawn: [Planted]) -> List<Planted> {
+// An item is in the top or in a folder there, which is chosen by its name so that names often meet.
+data Drawn { inside: Name?, name: Name, content: Content, is_deleted: Bool }
+
+// Adds the folder in the top too, if its name is free.
+fn add_inside(edit planted: List<Planted>, inside: Name?, item: Planted) {
+  if inside is some(above) {
+    model.add(edit planted, Planted { folder: "", name: above.text, facts: a_folder() })
+  }
+
+  model.add(edit planted, Planted { ..item, folder: inside.map(above => "{above.text}/") else "" })
+}
+
+fn as_tree(drawn: [Drawn]) -> List<Planted> {
   var planted = List<Planted>()
   for item in drawn {
-    var is_deleted = item.is_deleted
-    if item.inside is some(above) {
-      if not planted.any(other => other.path() == above.text) {
-        planted.push(Planted { inside: none, name: above, content: :folder, is_deleted: false })
-      }
-
-      parent = planted.first_where(other => other.path() == above.text) else panic("it was added")
-      if parent.content is not :folder { continue }
-      is_deleted = is_deleted or parent.is_deleted
-    }
-
-    if not planted.any(other => other.path() == item.path()) {
-      planted.push(Planted { ..item, is_deleted })
-    }
+    add_inside(edit planted, item.inside, Planted {
+      folder: "",
+      name: item.name.text,
+      facts: item.content.facts(),
+      is_deleted: item.is_deleted,
+    })
   }
 
   planted
 }
 
-fn Style.name(self, name: Name) -> Text {
-  (if @replaces { Quoting.questions } else { :literal }).print(name.text)
+fn name_of(text: Str) -> Name {
+  Name.all.first_where(name => name.text == text) else panic("it was drawn")
 }
 
-fn Style.row(self, item: Planted) -> Text {
-  bytes = item.facts().size
-  size = if @rounds and bytes > 10_240 { "{bytes.ceil_div(1024)}K" } else { "{bytes}" }
-  (mode, ending): (Str, Text) = match item.content {
-    :file(_) => ("-rw-r--r--", "")
-    :program => ("-rwxr-xr-x", if @marks { "*" } else { "" })
-    :link(target) => ("lrwxrwxrwx", " -> {@name(target)}")
-    :folder => ("drwxr-xr-x", if @marks { "/" } else { "" })
-  }
+// Returns the name of the folder that the item is in, unless that's the top.
+fn folder_of(item: Planted) -> Name? { name_of(try item.folder.strip_suffix("/")) }
 
-  "{mode} 1 ann staff {size} Mar 14 09:26 {@name(item.name)}{ending}"
+// The ways of printing that make these names and sizes look alike.
+data Look { replaces: Bool, rounds: Bool, marks: Bool }
+
+// The folders below those in the top are empty, and are left without headings.
+fn Look.list(self, planted: [Planted]) -> List<Text> {
+  quoting: Quoting = if @replaces { :questions } else { :literal }
+  Style {
+    date: :with_time,
+    quoting,
+    marks: @marks,
+    rounds: @rounds,
+    top: :here,
+    notation: :no_blocks,
+  }.list(planted, max_depth: 1)
 }
 
-fn Style.list(self, planted: [Planted]) -> List<Text> {
-  var lines: List<Text> = [".:", "total 0"]
-  for item in planted.filter(item => item.inside is none) { lines.push(@row(item)) }
-  for folder in planted.filter(item => item.inside is none and item.content is :folder) {
-    lines.append(["", "./{@name(folder.name)}:", "total 0"])
-    for item in planted.filter(item => item.inside == folder.name) { lines.push(@row(item)) }
-  }
-
-  lines
-}
-
-fn snapshot(planted: [Planted]) -> Tree {
-  tree_of(planted.map(item => (item.path(), item.facts())))
-}
-
-test "nothing in an untouched tree is changed or missing" (drawn: List<Planted>, style: Style) {
+test "nothing in an untouched tree is changed or missing" (drawn: List<Drawn>, look: Look) {
   planted = as_tree(drawn)
-  items = report_on(style.list(planted), snapshot(planted))
+  items = report_on(look.list(planted), snapshot(planted))
   expect items.size == planted.size
   expect items.all(item => item.status is :consistent | :unknown)
 }
 
-test "a deleted file is never covered for by another" (drawn: List<Planted>, style: Style) {
+test "a deleted file is never covered for by another" (drawn: List<Drawn>, look: Look) {
   planted = as_tree(drawn)
   left = planted.filter(item => not item.is_deleted)
-  items = report_on(style.list(planted), snapshot(left))
+  items = report_on(look.list(planted), snapshot(left))
   found = items.filter(item => item.status is :consistent | :changed).map(item => item.subject)
   expect items.size == planted.size
   expect Set.of(found).size == found.size
@@ -119,15 +108,16 @@ type Access = full | names_only | denied
 
 // Leaves out what `access` hides in each folder, as `tree.read` would.
 fn snapshot_with(planted: [Planted], access: [Access; 10]) -> Tree {
-  seen = planted.filter(item => not (item.inside is some(above) and access[Int(above)] is :denied))
+  seen =
+    planted.filter(item => not (folder_of(item) is some(above) and access[Int(above)] is :denied))
   var present = snapshot(seen)
   for at, item in seen {
     edit node = present.nodes[at + 1]
-    if item.inside is some(above) {
+    if folder_of(item) is some(above) {
       if access[Int(above)] is :names_only {
         node = Node { ..node, facts: none, trouble: "denied" }
       }
-    } else if item.content is :folder and access[Int(item.name)] is :denied {
+    } else if item.is_folder() and access[Int(name_of(item.name))] is :denied {
       node.trouble = "denied"
     }
   }
@@ -136,21 +126,21 @@ fn snapshot_with(planted: [Planted], access: [Access; 10]) -> Tree {
 }
 
 test "nothing is missing from a tree that has only gained a folder, however little can be read" (
-  drawn: List<Planted>,
-  style: Style,
+  drawn: List<Drawn>,
+  look: Look,
   access: [Access; 10],
   new: Name,
 ) {
   planted = as_tree(drawn)
-  listed = planted.filter(item => (item.inside else item.name) != new)
-  items = report_on(style.list(listed), snapshot_with(planted, access))
+  listed = planted.filter(item => (folder_of(item) else name_of(item.name)) != new)
+  items = report_on(look.list(listed), snapshot_with(planted, access))
   expect items.size == listed.size
   expect items.filter(item => item.status is :missing) == []
 }
 
-test "a remark anywhere is reported with its number" (drawn: List<Planted>, style: Style, at: u8) {
+test "a remark anywhere is reported with its number" (drawn: List<Drawn>, look: Look, at: u8) {
   planted = as_tree(drawn)
-  var lines = style.list(planted)
+  var lines = look.list(planted)
   index = Int(at) % (lines.size + 1)
   remark = each("see the other box", "Page 2:")
   lines.insert(index, remark)
@@ -166,28 +156,28 @@ table Lookalike | line: Str {
   other_word    | "subtotal 8"
   colon         | ":"
   remark        | "see the other box:"
-  dot_file      | "-rw-r--r-- 1 ann staff 5 Mar 14 09:26 ."
-  dot_link      | "lrwxrwxrwx 1 ann staff 1 Mar 14 09:26 .. -> a"
-  three_dots    | "drwxr-xr-x 1 ann staff 4096 Mar 14 09:26 .../"
-  hidden        | "drwxr-xr-x 1 ann staff 4096 Mar 14 09:26 .a/"
-  ends_in_dot   | "drwxr-xr-x 1 ann staff 4096 Mar 14 09:26 a./"
-  row_and_colon | "-rw-r--r-- 1 ann staff 5 Mar 14 09:26 b:"
+  dot_file      | "-rw-r--r-- 1 ann crew 5 Mar 14 09:26 ."
+  dot_link      | "lrwxrwxrwx 1 ann crew 1 Mar 14 09:26 .. -> a"
+  three_dots    | "drwxr-xr-x 1 ann crew 4096 Mar 14 09:26 .../"
+  hidden        | "drwxr-xr-x 1 ann crew 4096 Mar 14 09:26 .a/"
+  ends_in_dot   | "drwxr-xr-x 1 ann crew 4096 Mar 14 09:26 a./"
+  row_and_colon | "-rw-r--r-- 1 ann crew 5 Mar 14 09:26 b:"
 }
 
 test "just the blank lines, headings, totals and dot rows that ls wrote go unreported" (
-  drawn: List<Planted>,
-  style: Style,
+  drawn: List<Drawn>,
+  look: Look,
   extras: [Lookalike?; 5],
 ) {
   planted = as_tree(drawn)
   var lines = List<Text>(), expected = List<Int>()
-  for at, line in style.list(planted) {
+  for at, line in look.list(planted) {
     lines.push(line)
-    if line.contains(" staff ") { expected.push(lines.size) }
+    if line.contains(" crew ") { expected.push(lines.size) }
     if line == "total 0" {
       for dot in [".", ".."] {
         lines.push(
-          "drwxr-xr-x 1 ann staff 4096 Mar 14 09:26 {dot}{if style.marks { "/" } else { "" }}"
+          "drwxr-xr-x 1 ann crew 4096 Mar 14 09:26 {dot}{if look.marks { "/" } else { "" }}"
         )
       }
     }
@@ -206,12 +196,12 @@ test "just the blank lines, headings, totals and dot rows that ls wrote go unrep
 const around_a_name = ascii_set("'\"\\/")
 
 test "a damaged listing is still reported on in full" (
-  drawn: List<Planted>,
-  style: Style,
+  drawn: List<Drawn>,
+  look: Look,
   damage: List<(u16, u8?)>,
 ) {
   planted = as_tree(drawn)
-  var contents = style.list(planted).join("\n").into_bytes()
+  var contents = look.list(planted).join("\n").into_bytes()
   for (at, new_byte) in damage.first_items(8) {
     index = Int(at) % contents.size
     if new_byte is some(byte) { contents[index] = byte } else { _ = contents.remove(index) }
@@ -240,14 +230,14 @@ test "a folder's own row isn't outweighed when its entries fit each other's file
     (:question, :acute, :link(:star), false),
     (:grave, :star, :program, false),
   ]
-  planted = as_tree(drawn.map(((inside, name, content, is_deleted)) => Planted {
+  planted = as_tree(drawn.map(((inside, name, content, is_deleted)) => Drawn {
     inside,
     name,
     content,
     is_deleted,
   }))
 
-  lines = Style { replaces: true, rounds: false, marks: true }.list(planted)
+  lines = Look { replaces: true, rounds: false, marks: true }.list(planted)
   items = report_on(lines, snapshot(planted.filter(item => not item.is_deleted)))
 
   // Both rows fit è perfectly, so neither may take it and leave the other missing.
@@ -258,18 +248,18 @@ test "a folder's own row isn't outweighed when its entries fit each other's file
 fn reorganize(planted: [Planted], new_names: [Name?; 10], refiled: [Name?]) -> List<Planted> {
   var after = List<Planted>()
   for at, item in planted.filter(item => not item.is_deleted) {
-    inside = refiled.get(at) else item.inside.map(above => new_names[Int(above)] else above)
-    is_renamed = item.inside is none and item.content is :folder
-    name = if is_renamed { new_names[Int(item.name)] else item.name } else { item.name }
-    after.push(Planted { ..item, inside, name })
+    inside = refiled.get(at) else folder_of(item).map(above => new_names[Int(above)] else above)
+    is_renamed = item.folder == "" and item.is_folder()
+    new_name = if is_renamed { new_names[Int(name_of(item.name))] } else { none }
+    add_inside(edit after, inside, Planted { ..item, name: new_name?.text else item.name })
   }
 
-  as_tree(after)
+  after
 }
 
 test "the rules hold for --moves and --unlisted, whatever befell the tree and the listing" (
-  drawn: List<Planted>,
-  style: Style,
+  drawn: List<Drawn>,
+  look: Look,
   new_names: [Name?; 10],
   refiled: List<Name?>,
   locked: (Name, Access),
@@ -277,7 +267,7 @@ test "the rules hold for --moves and --unlisted, whatever befell the tree and th
   cut: u8,
 ) {
   planted = as_tree(drawn)
-  var lines = style.list(planted)
+  var lines = look.list(planted)
   for (at, is_repeated) in damage.first_items(2) {
     index = Int(at) % lines.size
     if is_repeated {
@@ -312,33 +302,33 @@ test "the rules hold for --moves and --unlisted, whatever befell the tree and th
   expect unlisted.find(present, afresh.spare) == unlisted.find(present, revision.spare)
 }
 
-test "nothing in an untouched tree has moved or is unlisted" (drawn: List<Planted>, style: Style) {
+test "nothing in an untouched tree has moved or is unlisted" (drawn: List<Drawn>, look: Look) {
   planted = as_tree(drawn)
-  report = samples.report_with_moves(paste.Paste { lines: style.list(planted) }, snapshot(planted))
+  report = samples.report_with_moves(paste.Paste { lines: look.list(planted) }, snapshot(planted))
   expect report.last() == "# Unlisted: 0"
   expect not report.any(line => line.contains("moved"))
 }
 
 test "capitals make nothing missing or changed, if case is ignored" (
-  drawn: List<Planted>,
-  style: Style,
+  drawn: List<Drawn>,
+  look: Look,
   bits: u8,
 ) {
   planted = as_tree(drawn)
   present = samples.in_capitals(snapshot(planted), bits)
-  items = report_on(style.list(planted), present, samples.ignoring_case())
+  items = report_on(look.list(planted), present, samples.ignoring_case())
   expect items.size == planted.size
   expect items.filter(item => item.status is :changed | :missing) == []
 }
 
 test "ignoring case alters nothing if no name has capitals" (
-  drawn: List<Planted>,
-  style: Style,
+  drawn: List<Drawn>,
+  look: Look,
   new_names: [Name?; 10],
   refiled: List<Name?>,
 ) {
   planted = as_tree(drawn)
-  pasted = paste.Paste { lines: style.list(planted) }
+  pasted = paste.Paste { lines: look.list(planted) }
   present = snapshot(reorganize(planted, new_names, refiled.first_items(3)))
   report = samples.report_with_moves(pasted, present, samples.ignoring_case())
 

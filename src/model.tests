@@ -1,6 +1,6 @@
 // Draws trees, and lists them with a plain model of ls, for the tests of what befalls a listing.
 import ./printing { Quoting }
-import ./samples { a_file, a_folder, a_link, tree_of }
+import ./samples { a_file, a_folder, a_link, a_program, tree_of }
 import ./tree { Facts, Tree }
 
 // Names are made of these, which are chosen to look like other parts of a listing.
@@ -70,13 +70,22 @@ pub table Notation | zero: Str | small: Str | large: Str {
   mebibytes        | "0MiB"    | "1MiB"     | "2MiB"
 }
 
-pub data Style { date: Date, quoting: Quoting, marks: Bool, top: Top, notation: Notation }
+// With `rounds`, a size over 10K is printed in K.
+pub data Style {
+  date: Date,
+  quoting: Quoting,
+  marks: Bool,
+  rounds: Bool,
+  top: Top,
+  notation: Notation,
+}
+
 pub type Content = file | program | link(Word) | folder
 
 pub fn Content.facts(self) -> Facts {
   match self {
     :file => a_file()
-    :program => Facts { ..a_file(), permissions: 0o755 }
+    :program => a_program()
     :link(target) => a_link(target.text)
     :folder => a_folder()
   }
@@ -84,15 +93,21 @@ pub fn Content.facts(self) -> Facts {
 
 pub fn Style.quote(self, name: Str) -> Text { @quoting.print(name) }
 
-pub fn Style.row(self, name: Str, content: Content) -> Text {
-  (mode, ending): (Str, Text) = match content {
-    :file => ("-rw-r--r--", "")
-    :program => ("-rwxr-xr-x", if @marks { "*" } else { "" })
-    :link(target) => ("lrwxrwxrwx", " -> {@quote(target.text)}")
+pub fn Style.row(self, name: Str, facts: Facts) -> Text {
+  (mode, ending): (Str, Text) = match facts.kind {
     :folder => ("drwxr-xr-x", if @marks { "/" } else { "" })
+    :link => ("lrwxrwxrwx", " -> {@quote(facts.target)}")
+    :file if facts.permissions == 0o755 => ("-rwxr-xr-x", if @marks { "*" } else { "" })
+    else => ("-rw-r--r--", "")
   }
 
-  "{mode} 1 ann crew {content.facts().size} {@date.text} {@quote(name)}{ending}"
+  size = if @rounds and facts.size > 10_240 {
+    "{facts.size.ceil_div(1024)}K"
+  } else {
+    "{facts.size}"
+  }
+
+  "{mode} 1 ann crew {size} {@date.text} {@quote(name)}{ending}"
 }
 
 // A name in quotes doesn't look like the rest of a date.
@@ -108,46 +123,69 @@ fn Style.total(self, row_count: Size) -> Text {
 pub fn Style.is_total(self, line: Str) -> Bool { [0, 1, 2].any(count => @total(count) == line) }
 
 pub data Drawn { parent: u8, name: Name, content: Content, is_deleted: Bool }
-pub data Planted { folder: Text, name: Text, content: Content, is_deleted: Bool }
+pub data Planted { folder: Text, name: Text, facts: Facts, is_deleted: Bool = false }
 
 // A folder is "" for the top, and otherwise ends with a slash.
 pub fn Planted.path(self) -> Text { @folder + @name }
+
+pub fn Planted.is_folder(self) -> Bool { @facts.kind is :folder }
+
+// Adds the item if it could exist: its path is free, and its folder is there. It's deleted if that
+// folder is.
+pub fn add(edit planted: List<Planted>, item: Planted) {
+  parent = planted.first_where(other => other.is_folder() and "{other.path()}/" == item.folder)
+  if (parent is none and item.folder != "") or planted.any(other => other.path() == item.path()) {
+    return
+  }
+
+  is_deleted = item.is_deleted or parent?.is_deleted == true
+  planted.push(Planted { ..item, is_deleted })
+}
 
 // Puts each item in the top, or in one of the folders before it.
 pub fn plant(drawn: [Drawn]) -> List<Planted> {
   var planted = List<Planted>()
   for item in drawn {
-    folders = planted.filter(other => other.content is :folder)
-    parent = folders.get(Int(item.parent) % (folders.size + 1))
-    new = Planted {
-      folder: parent.map(above => "{above.path()}/") else "",
+    folders = planted.filter(other => other.is_folder()).map(other => "{other.path()}/")
+    add(edit planted, Planted {
+      folder: folders.get(Int(item.parent) % (folders.size + 1)) else "",
       name: item.name.text(),
-      content: item.content,
-      is_deleted: item.is_deleted or parent?.is_deleted == true,
-    }
-
-    if not planted.any(other => other.path() == new.path()) { planted.push(new) }
+      facts: item.content.facts(),
+      is_deleted: item.is_deleted,
+    })
   }
 
   planted
 }
 
 pub fn snapshot(planted: [Planted]) -> Tree {
-  tree_of(planted.map(item => (item.path(), item.content.facts())))
+  tree_of(planted.map(item => (item.path(), item.facts)))
 }
 
-pub fn Style.list(self, planted: [Planted]) -> List<Text> { @sections(planted, "{@top.path}/", "") }
+// Folders that are deeper than `max_depth` have their rows, but no sections.
+pub fn Style.list(self, planted: [Planted], max_depth: Int? = none) -> List<Text> {
+  @sections(planted, "{@top.path}/", "", max_depth)
+}
 
-fn Style.sections(self, planted: [Planted], top: Str, folder: Str) -> List<Text> {
+fn Style.sections(
+  self,
+  planted: [Planted],
+  top: Str,
+  folder: Str,
+  max_depth: Int? = none,
+) -> List<Text> {
   inside = planted.filter(item => item.folder == folder)
   heading = @quote("{top}{folder}".trim_suffix("/"))
   var lines = List<Text>()
   if folder != "" { lines.push("") }
   if folder != "" or @top.has_heading { lines.push("{heading}:") }
   lines.push(@total(inside.size))
-  for item in inside { lines.push(@row(item.name, item.content)) }
+  for item in inside { lines.push(@row(item.name, item.facts)) }
+  if folder.count("/") == max_depth { return lines }
   for item in inside {
-    if item.content is :folder { lines.append(@sections(planted, top, "{item.path()}/")) }
+    if item.is_folder() {
+      lines.append(@sections(planted, top, "{item.path()}/", max_depth))
+    }
   }
 
   lines
@@ -156,9 +194,8 @@ fn Style.sections(self, planted: [Planted], top: Str, folder: Str) -> List<Text>
 // As from ls -lR *, which has no heading or total for the top, and no rows for its folders.
 pub fn Style.list_operands(self, planted: [Planted]) -> List<Text> {
   inside = planted.filter(item => item.folder == "")
-  var lines =
-    inside.filter(item => item.content is not :folder).map(item => @row(item.name, item.content))
-  for above in inside.filter(item => item.content is :folder) {
+  var lines = inside.filter(item => not item.is_folder()).map(item => @row(item.name, item.facts))
+  for above in inside.filter(item => item.is_folder()) {
     for line in @sections(planted, "", "{above.path()}/") {
       if line != "" or not lines.is_empty() { lines.push(line) }
     }

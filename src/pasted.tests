@@ -52,7 +52,7 @@ test "folders that were printed alike take their headings in turn, though only o
 
 // Adds the rows that ls -a does.
 fn with_dots(lines: [Text], style: Style) -> List<Text> {
-  dots = [".", ".."].map(dot => style.row(dot, :folder))
+  dots = [".", ".."].map(dot => style.row(dot, a_folder()))
   lines.flat_map(line => if style.is_total(line) { [line] + dots } else { [line] })
 }
 
@@ -145,8 +145,7 @@ fn may_hide_date(planted: [Planted], style: Style) -> Bool {
 
 // Returns a tree that ends with two folders in its top, whose headings show where the top is.
 fn plant_with_ending(drawn: [Drawn]) -> List<Planted> {
-  plant(drawn)
-    + ["y", "z"].map(name => Planted { folder: "", name, content: :folder, is_deleted: false })
+  plant(drawn) + ["y", "z"].map(name => Planted { folder: "", name, facts: a_folder() })
 }
 
 test "nothing is missing because a listing has lost its start, a heading or a total" (

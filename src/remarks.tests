@@ -3,7 +3,7 @@ import server/scenarios
 import ./model { Drawn, Planted, Style, plant, snapshot }
 import ./report { Item, Status }
 import ./runs { expect_report }
-import ./samples { archive, file, folder, report_on, verdicts }
+import ./samples { a_file, a_folder, archive, file, folder, report_on, verdicts }
 
 test "a remark after the first heading of ls -lR * is only unread" with scenarios {
   text = """
@@ -133,9 +133,9 @@ fn Form.list(self, planted: [Planted]) -> List<Text>? {
 
 // Returns a tree that has a file in its top, and ends with a folder that has one too.
 fn plant_filled(drawn: [Drawn]) -> List<Planted> {
-  log = Planted { folder: "", name: "log", content: :file, is_deleted: false }
+  log = Planted { folder: "", name: "log", facts: a_file() }
   plant(drawn.first_items(8))
-    + [log, Planted { ..log, name: "kit", content: :folder }, Planted { ..log, folder: "kit/" }]
+    + [log, Planted { ..log, name: "kit", facts: a_folder() }, Planted { ..log, folder: "kit/" }]
 }
 
 table Remark | text: Str {

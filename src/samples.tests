@@ -25,6 +25,8 @@ pub fn a_file(size: Int = 5) -> Facts {
   Facts { kind: :file, size, permissions: 0o644, modified: at("2009-03-14T09:26:53Z") }
 }
 
+pub fn a_program() -> Facts { Facts { ..a_file(), permissions: 0o755 } }
+
 pub fn a_folder() -> Facts { Facts { ..a_file(4096), kind: :folder, permissions: 0o755 } }
 
 pub fn a_link(target: Str) -> Facts {

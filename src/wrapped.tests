@@ -471,11 +471,11 @@ test "wrapping an untouched folder's listing makes nothing missing or changed" (
   style: Style,
   wrapper: Wrapper,
 ) {
-  files = Map.of(drawn, ((name, content)) => (name.text(), content))
+  files = Map.of(drawn, ((name, content)) => (name.text(), content.facts()))
   start: List<Text> = [".:", "total 0"]
   expect_no_loss(
-    start + files.map((name, content) => style.row(name, content)),
-    tree_of(files.map((name, content) => (Text(name), content.facts()))),
+    start + files.map((name, facts) => style.row(name, facts)),
+    tree_of(files.map((name, facts) => (Text(name), facts))),
     style,
     wrapper,
   )
