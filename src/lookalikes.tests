@@ -2,7 +2,8 @@
 import server/scenarios
 import ./report { Status }
 import ./runs { expect_report }
-import ./samples { a_file, a_folder, file, folder, report_on, tree_of }
+import ./samples { a_file, a_folder, file, folder, listing_of, report_on, tree_of }
+import ./tree { Facts }
 
 test "a lost folder doesn't take the place of one with many folders in it" with scenarios {
   text = """
@@ -119,15 +120,11 @@ fn Drawn.things(self) -> List<Thing> {
   things
 }
 
-fn list(things: [Thing], inside: Str = "") -> List<Text> {
-  own = things.filter(thing => thing.path.strip_prefix(inside) is some(name) and not name.has('/'))
-  var lines: List<Text> = ["", "./?/{inside}:", "total 0"]
-  for thing in own {
-    name = thing.path.trim_prefix(inside)
-    lines.push(thing.size.map(size => file(name, size)) else folder(name))
-  }
+fn Thing.facts(self) -> Facts { @size.map(size => a_file(size)) else a_folder() }
 
-  lines + own.filter(thing => thing.size is none).flat_map(thing => list(things, "{thing.path}/"))
+// Returns the sections of one look-alike.
+fn sections(things: [Thing]) -> List<Text> {
+  listing_of(things.map(thing => (Text(thing.path), thing.facts())), top: "./?/").lines
 }
 
 // Returns the verdicts on each of these look-alikes and its contents, if only the `kept` survive.
@@ -135,15 +132,13 @@ fn statuses(listed: [List<Thing>], kept: [List<Thing>]) -> List<Set<Status>> {
   var lines: List<Text> = [".:", "total 0"] + listed.map(_ => folder("?"))
   var owners: List<Int> = [0, 0] + List.filled_by(listed.size, at => Int(at))
   for at, things in listed {
-    lines.append(list(things))
+    lines.append(sections(things))
     owners.grow_to(lines.size, at)
   }
 
   files = List.filled_by(kept.size, at => {
     name = ["è", "é", "ê"][at]
-    [(Text(name), a_folder())] + kept[at].map(
-      thing => ("{name}/{thing.path}", thing.size.map(size => a_file(size)) else a_folder())
-    )
+    [(Text(name), a_folder())] + kept[at].map(thing => ("{name}/{thing.path}", thing.facts()))
   })
 
   var found = List.filled(listed.size, Set<Status>())
@@ -188,7 +183,7 @@ fn last_year(size: Int) -> List<Thing> {
 
 test "a large lost folder doesn't take a file that was printed like it" {
   lines = [".:", "total 0", folder("?"), file("?")]
-    + list(Drawn { filler: :files, is_nested: false, sizes: [none; 3], is_lost: true }.things())
+    + sections(Drawn { filler: :files, is_nested: false, sizes: [none; 3], is_lost: true }.things())
   expect report_on(lines, tree_of([("é", a_file())]))[..2].map(item => item.status)
     == [:missing, :consistent]
 }

@@ -1,6 +1,7 @@
 import ./paste { Paste }
 import ./samples {
-  a_file, a_folder, a_link, archive, at, file, folder, link, report_with_moves, tree_of,
+  a_file, a_folder, a_link, archive, at, file, files_at, folder, link, listing_of,
+  report_with_moves, tree_of,
 }
 import ./tree { Facts, Tree }
 
@@ -75,24 +76,9 @@ test "a file that another entry has moved to, or may have, is no hint" {
     == `2 missing b perhaps "x"`
 }
 
-// Lists a tree of these paths, as `archive` takes them.
-fn listing_of(paths: List<Text>) -> List<Text> {
-  var lines = List<Text>()
-  for above in [Text("")] + paths.filter(path => path.ends_with("/")) {
-    lines.push("{"./{above}".trim_suffix("/")}:")
-    for path in paths {
-      name = path.strip_prefix(above) else continue
-      if name.is_empty() or name.trim_suffix("/").has('/') { continue }
-      lines.push(if name.ends_with("/") { folder(name.trim_suffix("/")) } else { file(name) })
-    }
-  }
-
-  lines
-}
-
 // Returns what --quiet shows of the entries, without the line numbers.
 fn changes(before: List<Text>, after: List<Text>) -> List<Text> {
-  moves_in(listing_of(before), archive(after))
+  moves_in(listing_of(files_at(before), is_packed: true).lines, archive(after))
     .map(line => Text(line.cut(' ').1 else ""))
     .filter(line => not line.starts_with("consistent"))
 }

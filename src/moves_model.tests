@@ -4,7 +4,8 @@ import zone { Zone }
 import ./casing { Case }
 import ./inquiry { Given }
 import ./paste { Paste }
-import ./samples { a_file, a_folder, file, folder, report_with_moves, tree_of }
+import ./samples { Written, a_file, a_folder, listing_of, report_with_moves, tree_of }
+import ./tree { Facts }
 
 // With so few names and sizes, many things look alike. Anything with no size is a folder.
 type Name = a | b | c | d
@@ -66,18 +67,8 @@ fn apply(edit things: List<Thing>, step: Step) {
   }
 }
 
-fn list(things: [Thing]) -> (List<Text>, List<Thing>) {
-  var lines = List<Text>(), in_order = List<Thing>()
-  for above in [Text(".")]
-      + things.filter(thing => thing.size is none).map(thing => thing.path).sorted() {
-    lines.append(["", "{above}:", "total 0"])
-    for thing in things.filter(thing => thing.parent() == above) {
-      lines.push(thing.size.map(size => file(thing.name(), size)) else folder(thing.name()))
-      in_order.push(thing)
-    }
-  }
-
-  (lines, in_order)
+fn files_of(things: [Thing]) -> List<(Text, Facts)> {
+  things.map(thing => (Text(thing.shown()), thing.size.map(size => a_file(size)) else a_folder()))
 }
 
 // An entry is missing until it's `settled`. `lines` has what the report says of each.
@@ -258,15 +249,14 @@ data Capitals { listed: u64 = 0, present: u64 = 0, case: Case = :matters }
 fn expect_agreement(drawn: [Drawn], steps: [Step], capitals: Capitals = Capitals {}) {
   var things = List<Thing>()
   for one in drawn { apply(edit things, :add(one)) }
-  (lines, listed) = list(with_capitals(things, capitals.listed))
+  before = with_capitals(things, capitals.listed)
+  Written { lines, paths } = listing_of(files_of(before))
+  listed = paths.values().flat_map(path => before.filter(thing => thing.shown() == path))
   for step in steps { apply(edit things, step) }
   things = with_capitals(things, capitals.present)
 
-  present = tree_of(
-    things.map(thing => (Text(thing.shown()), thing.size.map(size => a_file(size)) else a_folder()))
-  )
   given = Given { zone: Zone.new_utc(), block_size: 1, case: capitals.case }
-  report = report_with_moves(Paste { lines }, present, given)
+  report = report_with_moves(Paste { lines }, tree_of(files_of(things)), given)
   expect report.map(line => Text(line.cut(' ').1 else ""))
     == expected_report(listed, things, capitals.case)
 }

@@ -37,17 +37,59 @@ pub fn a_link(target: Str) -> Facts {
 pub fn tree_of(files: List<(Text, Facts)>) -> Tree {
   var nodes: List<Node> = [Node { name: "", parent: tree.top }]
   for (path, facts) in files {
-    (above, last) = path.cut_last('/')
-    parent = if last is none {
+    (above, name) = split_path(path)
+    parent = if above == "" {
       tree.top
     } else {
       1 + (files.find_where(other => other.0 == above) else panic("no such folder"))
     }
 
-    nodes.push(Node { name: last else path, parent, facts })
+    nodes.push(Node { name, parent, facts })
   }
 
   Tree { nodes }
+}
+
+// Returns sample files at these paths. One that ends with a slash is a folder.
+pub fn files_at(paths: [Text]) -> List<(Text, Facts)> {
+  paths.map(path => {
+    (Text(path.trim_suffix("/")), if path.ends_with("/") { a_folder() } else { a_file() })
+  })
+}
+
+pub fn archive(paths: List<Text>) -> Tree { tree_of(files_at(paths)) }
+
+// Returns the folder of a path, which is "" for the top, and its last name.
+pub fn split_path(path: Str) -> (Text, Text) {
+  (above, name) = path.cut_last('/')
+  if name is some(last) { (above, last) } else { ("", above) }
+}
+
+// `paths` has the path of each row, by its line's number and in order.
+pub data Written { lines: List<Text> = [], paths: Map<Int, Text> = Map() }
+
+// Lists the files that `tree_of` takes, with rows and sections in their order. `top` is the first
+// heading's path. A packed listing has no blank lines or totals.
+pub fn listing_of(files: [(Text, Facts)], top: Str = ".", is_packed: Bool = false) -> Written {
+  var written = Written {}
+  folders = files.filter(((_, facts)) => facts.kind is :folder).map(((path, _)) => Text(path))
+  for above in [Text("")] + folders {
+    heading = if above == "" { "{top}:" } else { "{top.trim_suffix("/")}/{above}:" }
+    written.lines.append(if is_packed { [heading] } else { ["", heading, "total 0"] })
+    for (path, facts) in files {
+      (parent, name) = split_path(path)
+      if parent != above { continue }
+      written.lines.push(match facts.kind {
+        :folder => folder(name)
+        :link => link("{name} -> {facts.target}", facts.size)
+        else => file(name, facts.size)
+      })
+
+      written.paths[written.lines.size] = path
+    }
+  }
+
+  written
 }
 
 pub fn report_on(lines: [Text], present: Tree, given: Given? = none) -> List<Item> {
@@ -89,13 +131,6 @@ pub fn report_on_revision(lines: [Text], revision: Revision) -> List<Text> {
 
   shown = results.items().map(item => item.text()) + results.unlisted_lines()
   shown.map(line => line.replace("\t", " "))
-}
-
-// Returns a tree of these paths. One that ends with a slash is a folder.
-pub fn archive(paths: List<Text>) -> Tree {
-  tree_of(paths.map(path => {
-    (Text(path.trim_suffix("/")), if path.ends_with("/") { a_folder() } else { a_file() })
-  }))
 }
 
 pub fn ignoring_case() -> Given { Given { zone: Zone.new_utc(), case: :ignored } }

@@ -3,7 +3,8 @@ import server/scenarios
 import ./paste { Paste }
 import ./runs { expect_report }
 import ./samples {
-  a_file, a_folder, a_link, archive, file, folder, ignoring_case, link, report_with_moves, tree_of,
+  Written, a_file, a_folder, a_link, archive, file, folder, ignoring_case, listing_of,
+  report_with_moves, tree_of,
 }
 import ./tree { Facts, Tree }
 
@@ -261,50 +262,28 @@ fn Drawn.path(self, number: Int, bits: u8) -> Text {
     .join("/")
 }
 
-// Returns the folders that these paths need, each after the one that it's in.
-fn folders_of(paths: [Text]) -> List<Text> {
-  var found = Set<Text>()
-  for path in paths {
+// Puts the folders that these files need before them, each after the one that it's in.
+fn with_folders(files: Map<Text, Facts>) -> List<(Text, Facts)> {
+  var folders = Set<Text>()
+  for path, _ in files {
     for at, byte in path.bytes {
-      if byte == '/' { _ = found.add(path.first_bytes(at)) }
+      if byte == '/' { _ = folders.add(path.first_bytes(at)) }
     }
   }
 
-  found.keys()
-}
-
-fn split_path(path: Str) -> (Text, Text) {
-  (above, name) = path.cut_last('/')
-  if name is some(last) { (above, last) } else { ("", above) }
-}
-
-// Returns the lines of a listing, and the path that's on each. Anything but a folder has a row
-// here.
-fn list(rows: Map<Text, Text>) -> (List<Text>, Map<Int, Text>) {
-  folders = folders_of(rows.keys())
-  var lines = List<Text>(), paths = Map<Int, Text>()
-  for above in [Text("")] + folders {
-    lines.append(["", "./{above}:", "total 0"])
-    for path in (folders + rows.keys()).filter(path => split_path(path).0 == above) {
-      lines.push(rows.get(path) else folder(split_path(path).1))
-      paths[lines.size] = path
-    }
-  }
-
-  (lines, paths)
+  folders.keys().map(path => (path, a_folder())) + files.map((path, facts) => (Text(path), facts))
 }
 
 test "each file is judged where it is, however its folders were split and merged" (
   drawn: List<Drawn>,
 ) {
-  var rows = Map<Text, Text>(), files = Map<Text, Facts>(), expected = Map<Text, (Text, Text)>()
+  var listed = Map<Text, Facts>(), files = Map<Text, Facts>(), expected = Map<Text, (Text, Text)>()
   var added = List<Text>()
   for number, thing in drawn.first_items(12) {
     (was, now) = (thing.path(number, thing.listed_bits), thing.path(number, thing.present_bits))
-    name = split_path(was).1
     size = if thing.fate is :grown { 6 } else { 5 }
     if thing.fate is not :added {
-      rows[was] = if thing.is_link { link("{name} -> xxxxx", 5) } else { file(name) }
+      listed[was] = if thing.is_link { a_link("xxxxx") } else { a_file() }
     }
 
     if thing.fate is not :lost {
@@ -319,12 +298,8 @@ test "each file is judged where it is, however its folders were split and merged
     }
   }
 
-  (lines, paths) = list(rows)
-  folders = folders_of(files.keys())
-  present = tree_of(
-    folders.map(path => (path, a_folder())) + files.map((path, facts) => (Text(path), facts))
-  )
-  report = report_with_moves(Paste { lines }, present, ignoring_case())
+  Written { lines, paths } = listing_of(with_folders(listed), top: "./")
+  report = judged(lines, tree_of(with_folders(files)))
     .map(line => line.split(' ').list().map(word => Text(word)))
   var accounted = Set<Text>()
   for words in report {
