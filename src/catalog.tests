@@ -20,13 +20,16 @@ test "it finds just the names that a listed one may stand for" (
   present: List<[Piece?; 3]>,
   case: Case,
 ) {
-  names = present.map(pieces => spell(pieces))
+  names = present.map(pieces => spell(pieces, piece => piece.text))
   var expected = List<Size>()
   for node, name in names {
-    if spelling.may_stand_for(spell(listed), name, case) { expected.push(node) }
+    if spelling.may_stand_for(spell(listed, piece => piece.text), name, case) {
+      expected.push(node)
+    }
   }
 
-  expect catalog_of(names, case).find(true, [spell(listed)], _ => true) == expected
+  expect catalog_of(names, case).find(true, [spell(listed, piece => piece.text)], _ => true)
+    == expected
 }
 
 test "in either case, it finds what each piece may stand for, and what replacements do" {

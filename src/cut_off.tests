@@ -1,7 +1,8 @@
 // Listings that have lost their start or their end.
 import ./model { Drawn, Name, Planted, Style, Word, plant, snapshot }
 import ./samples {
-  a_file, a_folder, a_link, archive, file, folder, link, report_on, report_on_saved, tree_of,
+  a_file, a_folder, a_link, archive, expect_no_loss, file, folder, link, report_on, report_on_saved,
+  tree_of,
 }
 import ./spelling
 import ./tree { Facts, Tree }
@@ -33,10 +34,7 @@ test "an untouched tree is found from any end of its listing that has a heading"
   if planted.any(item => style.hides_date([item.name])) { return }
   lines = style.list(planted)
   last_total = lines.find_last_where(line => style.is_total(line)) else panic("the top has one")
-  for at in 0..last_total {
-    items = report_on(lines[at..], snapshot(planted))
-    expect items.filter(item => item.status is :changed | :missing) == []
-  }
+  for at in 0..last_total { expect_no_loss(lines[at..], snapshot(planted)) }
 }
 
 test "a lost file is missing under its whole path, whichever folder's listing is left" (

@@ -1,18 +1,12 @@
-import zone { Zone }
 import ./builder
-import ./calendar { Calendar }
-import ./samples { a_file, a_folder, a_link, at, file, folder, link }
+import ./samples { a_file, a_folder, a_link, assuming_utc, at, file, folder, link }
 import ./tree { Facts }
-
-fn in_utc() -> Assumptions {
-  Assumptions { calendar: Calendar { zones: [Zone.new_utc()] } }
-}
 
 fn compare(
   line: Text,
   facts: Facts,
   name: Str = "a",
-  assumed: Assumptions = in_utc(),
+  assumed: Assumptions = assuming_utc(),
 ) -> Differences {
   differences(builder.read([line]).entries[0], name, facts, assumed)
 }
@@ -24,7 +18,7 @@ test "each detail of a file is compared" {
 
   copied = Facts { ..a_file(), permissions: 0o755, modified: at("2020-01-01T00:00:00Z") }
   expect compare(file("a"), copied) == Differences { time: :differs, permissions: true }
-  lenient = Assumptions { ..in_utc(), ignores_times: true, ignores_permissions: true }
+  lenient = Assumptions { ..assuming_utc(), ignores_times: true, ignores_permissions: true }
   expect compare(file("a"), copied, assumed: lenient) == Differences {}
 }
 

@@ -3,14 +3,10 @@ import tzdata
 import zone { Zone }
 import ./builder
 import ./calendar { Calendar }
-import ./samples { a_file, a_folder, at, file, folder, link, tree_of }
+import ./samples { a_file, a_folder, assuming_utc, at, file, folder, link, tree_of }
 import ./sizes { Units }
 
 fn entry_for(line: Text) -> Entry { builder.read([line]).entries[0] }
-
-fn in_utc() -> Assumptions {
-  Assumptions { calendar: Calendar { zones: [Zone.new_utc()] } }
-}
 
 test "only a regular file that isn't listed as 0 is evidence" {
   expect is_evidence(entry_for(file("a", 1)))
@@ -20,16 +16,16 @@ test "only a regular file that isn't listed as 0 is evidence" {
 
 test "a file only fits beyond doubt, but its permissions may differ" {
   entry = entry_for(file("a"))
-  expect fits(entry, "a", Facts { ..a_file(), permissions: 0o600 }, in_utc())
-  expect not fits(entry, "a", a_file(6), in_utc())
-  expect not fits(entry, "a", Facts { ..a_folder(), size: 5 }, in_utc())
+  expect fits(entry, "a", Facts { ..a_file(), permissions: 0o600 }, assuming_utc())
+  expect not fits(entry, "a", a_file(6), assuming_utc())
+  expect not fits(entry, "a", Facts { ..a_folder(), size: 5 }, assuming_utc())
 
-  blocks = Assumptions { ..in_utc(), units: Units { possible_block: 1024 } }
+  blocks = Assumptions { ..assuming_utc(), units: Units { possible_block: 1024 } }
   expect not fits(entry, "a", a_file(5000), blocks)
 
   late = Facts { ..a_file(), modified: at("2009-03-14T23:30:00Z") }
   zones: List<Zone> = [Zone.new_utc(), try tzdata.load("Europe/Paris")]
-  expect fits(entry, "a", late, in_utc())
+  expect fits(entry, "a", late, assuming_utc())
   expect not fits(entry, "a", late, Assumptions { calendar: Calendar { zones } })
 }
 

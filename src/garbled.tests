@@ -7,7 +7,7 @@ import ./report { Status }
 import ./runs { expect_report }
 import ./samples {
   a_file, a_folder, a_link, archive, file, folder, ignoring_case, link, report_on_saved,
-  report_with_moves, tree_of,
+  report_with_moves, spell, tree_of,
 }
 
 test "names that are both garbled and replaced are found" with scenarios {
@@ -63,11 +63,11 @@ table Piece | text: Str | shown: Str {
 // `lost` chooses the bytes that were replaced, apart from those of one é, which shows the garbling.
 data Name { pieces: [Piece?; 4], lost: u8, is_edited: Bool }
 
-fn Name.text(self) -> Text { "é" + @pieces.filter_map(piece => piece?.text).join("") }
+fn Name.text(self) -> Text { "é" + spell(@pieces, piece => piece.text) }
 
 fn Name.shown(self) -> Text {
   var shown = "Ã©"
-  for at, letter in @pieces.filter_map(piece => piece?.shown).join("").char_list() {
+  for at, letter in spell(@pieces, piece => piece.shown).char_list() {
     is_lost = letter > '~' and (@lost >> (at % 8)) % 2 == 1
     shown.push_char(if not is_lost { letter } else if @is_edited { '\u{fffd}' } else { '?' })
   }

@@ -1,15 +1,13 @@
 import time
-import ./samples { a_file, a_folder, at, file, folder, report_on, tree_of }
+import ./samples { a_file, a_folder, at, file, folder, given_utc, report_on, tree_of }
 import ./tree { Facts }
-
-fn in_utc() -> Given { Given { zone: Zone.new_utc() } }
 
 fn conclude_lines(lines: List<Text>, present: Tree, given: Given) -> Conclusion {
   conclude(Paste { lines }, builder.read(lines), present, given)
 }
 
 // Each file has the size that was listed, and its size now.
-fn conclude_sizes(files: List<(Text, Int)>, given: Given = in_utc()) -> Conclusion {
+fn conclude_sizes(files: List<(Text, Int)>, given: Given = given_utc()) -> Conclusion {
   lines = List.filled_by(files.size, at => "-rw-r--r-- 1 ann {files[at].0} Mar 14  2009 f{at}")
   present = tree_of(List.filled_by(files.size, at => ("f{at}", a_file(files[at].1))))
   conclude_lines(lines, present, given)
@@ -38,7 +36,7 @@ test "a file or two that grew don't change the unit" {
   expect (one.assumed.units.bare, one.summary()) == (1, "?")
   expect (two.assumed.units.bare, two.summary()) == (1, "??")
   expect conclude_sizes([("5", 5000), ("6", 6000), ("7", 7), ("8", 8)]).summary() == "cc=="
-  expect conclude_sizes([("5", 5000)], Given { ..in_utc(), block_size: 1024 }).summary() == "="
+  expect conclude_sizes([("5", 5000)], Given { ..given_utc(), block_size: 1024 }).summary() == "="
 }
 
 test "folders from a disk that counts their entries don't change the unit" {
@@ -48,7 +46,7 @@ test "folders from a disk that counts their entries don't change the unit" {
     files.push(("d{at}", a_folder()))
   }
 
-  expect conclude_lines(lines, tree_of(files), in_utc()).assumed.units.bare == 1
+  expect conclude_lines(lines, tree_of(files), given_utc()).assumed.units.bare == 1
 }
 
 test "the base comes from a suffix, or else from the files" {
@@ -67,7 +65,7 @@ test "the base comes from a suffix, or else from the files" {
 }
 
 // Each file has the date that was listed, and its time now in UTC.
-fn judge_dates(files: List<(Text, Text)>, given: Given = in_utc()) -> Text {
+fn judge_dates(files: List<(Text, Text)>, given: Given = given_utc()) -> Text {
   lines = List.filled_by(files.size, index => "-rw-r--r-- 1 ann 5 {files[index].0} f{index}")
   present = tree_of(List.filled_by(files.size, index => {
     ("f{index}", Facts { ..a_file(), modified: at("{files[index].1}:30Z") })
@@ -84,7 +82,7 @@ test "another zone is assumed if it explains several dates, through a change of 
     ("Apr  5 14:00", "2009-04-05T12:07"),
   ]
   expect judge_dates(from_paris) == "===c"
-  expect judge_dates(from_paris, Given { ..in_utc(), is_zone_known: true }) == "cccc"
+  expect judge_dates(from_paris, Given { ..given_utc(), is_zone_known: true }) == "cccc"
 }
 
 test "one date that's off by an hour is in doubt, unless the others fix the zone" {
@@ -102,7 +100,7 @@ test "a file from another year than the rest is in doubt, unless the listing's d
   expect judge_dates(files) == "==?"
   expect judge_dates(copy files[..2]) == "=="
   expect judge_dates(copy files[1..]) == "??"
-  expect judge_dates(files, Given { ..in_utc(), listed_on: time.Date.of(2009, 3, 1) }) == "==c"
+  expect judge_dates(files, Given { ..given_utc(), listed_on: time.Date.of(2009, 3, 1) }) == "==c"
 }
 
 test "a lone file that fits a block size isn't changed" {
@@ -113,7 +111,7 @@ test "a size is only in doubt if one block size fits every file that was found" 
   expect conclude_sizes([("5", 9000)]).summary() == "c"
   expect conclude_sizes([("5", 5000), ("10", 5000), ("7", 7)]).summary() == "cc="
   expect conclude_sizes([("1", 900), ("1", 1), ("0", 0)]).summary() == "?=="
-  expect conclude_sizes([("5", 5000)], Given { ..in_utc(), block_size: 1 }).summary() == "c"
+  expect conclude_sizes([("5", 5000)], Given { ..given_utc(), block_size: 1 }).summary() == "c"
 }
 
 test "a file that was listed as 0 and has grown is changed" {
@@ -125,7 +123,7 @@ test "a suffix rules out blocks, even on a missing file, but a folder's size doe
   present = tree_of([("f", a_file(5000)), ("d", a_folder())])
   (other, summary) =
     each(("-rw-r--r-- 1 ann 2K Mar 14  2009 gone", "cm"), (file("gone"), "?m"), (folder("d"), "?="))
-  expect conclude_lines([file("f"), other], present, in_utc()).summary() == summary
+  expect conclude_lines([file("f"), other], present, given_utc()).summary() == summary
 }
 
 test "a size that's in doubt comes before a doubt about the date, and isn't given as a change" {

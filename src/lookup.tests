@@ -28,7 +28,7 @@ test "a loose search finds just the names that a listed one may stand for" (
   present: List<[Piece?; 3]>,
   case: Case,
 ) {
-  spelled = Set.of(present.first_items(12).map(pieces => spell(pieces))).keys()
+  spelled = Set.of(present.first_items(12).map(pieces => spell(pieces, piece => piece.text))).keys()
   index = Index.new(archive(spelled), case)
   for name in spelled + spelled.map(name => name.upper_ascii()) + ["?", "??", "???"] {
     entry = Entry { line: 1, place: :top, row: none, readings: [Reading { name }] }

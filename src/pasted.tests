@@ -1,10 +1,10 @@
 // Listings that were padded, cut off, introduced or partly repeated on their way into a text file.
 import ./model { Drawn, Planted, Style, plant, snapshot }
-import ./report { Item, Status }
 import ./samples {
-  a_file, a_folder, a_link, archive, file, folder, link, report_on, tree_of, verdicts,
+  a_file, a_folder, a_link, archive, expect_no_loss, file, folder, link, report_on, tree_of,
+  unnumbered, verdicts,
 }
-import ./tree { Facts, Tree }
+import ./tree { Facts }
 
 test "the blanks that a terminal adds to a line aren't part of its name" {
   lines: List<Text> = [
@@ -132,10 +132,6 @@ test "folders that were printed alike aren't mixed up when one's heading is lost
       + ["", "./z:", "total 0"],
     archive(["è/", "è/a/", "é/", "é/b/", "é/b/log", "z/"]),
   )
-}
-
-fn expect_no_loss(lines: [Text], untouched: Tree) {
-  expect report_on(lines, untouched).filter(item => item.status is :changed | :missing) == []
 }
 
 // One name that's like the end of a date can be half of those in a part of the listing.
@@ -276,12 +272,6 @@ test "rows that are pasted again after the next heading stay in their own folder
   ]
 }
 
-fn entries(items: [Item]) -> List<(Status, Text)> {
-  items
-    .filter(item => item.status is not :repeated | :unread)
-    .map(item => (item.status, item.subject))
-}
-
 test "pastes that overlap across a heading give the entries of the whole listing" (
   drawn: List<Drawn>,
   style: Style,
@@ -292,7 +282,7 @@ test "pastes that overlap across a heading give the entries of the whole listing
   if may_hide_date(planted, style) { return }
   lines = style.list(planted)
   present = snapshot(planted.filter(item => not item.is_deleted))
-  expected = entries(report_on(lines, present))
+  expected = unnumbered(report_on(lines, present), except: [:repeated, :unread])
   has_lookalikes = Set.of(planted.map(item => style.quote(item.name))).size < planted.size
   for at in 1..lines.size {
     if lines[at - 1] != "" { continue }
@@ -303,7 +293,7 @@ test "pastes that overlap across a heading give the entries of the whole listing
 
     // Some rows may be in doubt if a heading is cut off from its total, or may be a look-alike's.
     if lines[end - 2] != "" and not (style.quoting is :questions and has_lookalikes) {
-      expect entries(report_on(pasted, present)) == expected
+      expect unnumbered(report_on(pasted, present), except: [:repeated, :unread]) == expected
     }
   }
 }

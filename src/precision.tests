@@ -70,7 +70,7 @@ type Seconds = Int where 0 <= it <= 150 * 86_400
 data Drawn { bytes: u32, local_seconds: Seconds }
 data Style { notation: Notation, dating: Dating, city: City }
 
-fn Style.verdicts(self, listed: [Drawn], present: [Facts], given: Given) -> List<Status> {
+fn Style.statuses(self, listed: [Drawn], present: [Facts], given: Given) -> List<Status> {
   lines = List.filled_by(listed.size, at => {
     date = @dating.print(may_2009 + listed[at].local_seconds)
     "-rw-r--r-- 1 ann crew {@notation.print(listed[at].bytes)} {date} f{at}"
@@ -92,7 +92,7 @@ test "an untouched file is never changed, in whatever zone it was listed" (
   style: Style,
 ) {
   present = files.map(file => style.facts(file.bytes, file.local_seconds))
-  verdicts = style.verdicts(files, present, Given { zone: Zone.new_utc() })
+  verdicts = style.statuses(files, present, Given { zone: Zone.new_utc() })
   expect verdicts.size == files.size
   expect verdicts.all(status => {
     status is :consistent or (status is :unknown and style.city is not :reykjavik)
@@ -120,7 +120,7 @@ test "a file is changed as soon as it's outside what was printed" (files: Files,
     (style.facts(bytes, end), :changed),
   ]
   for (facts, status) in cases {
-    expect style.verdicts(files, [facts] + others, given)
+    expect style.statuses(files, [facts] + others, given)
       == [status] + others.map(_ => Status.consistent)
   }
 }
@@ -179,7 +179,7 @@ test "an untouched file is never changed, however few there are to show the bloc
   })
 
   present = List.filled_by(files.size, at => style.facts(sizes[at], files[at].local_seconds))
-  verdicts = style.verdicts(listed, present, Given { zone: Zone.new_utc() })
+  verdicts = style.statuses(listed, present, Given { zone: Zone.new_utc() })
   expect verdicts.size == files.size
   expect verdicts.all(status => status is :consistent | :unknown)
 }

@@ -2,7 +2,7 @@
 import ./printing { Quoting }
 import ./report { Status }
 import ./samples {
-  a_file, a_folder, a_link, file, folder, link, report_on, report_on_saved, tree_of,
+  a_file, a_folder, a_link, file, folder, link, report_on, report_on_saved, spell, tree_of,
 }
 import ./tree { Facts }
 
@@ -57,9 +57,9 @@ table Piece  | text: Str {
 // There's always a letter, since a row with nothing left of its name is unread.
 data Name { before: [Piece?; 3], after: [Piece?; 3] }
 
-fn Name.text(self) -> Text { "{spell(@before)}a{spell(@after)}" }
-
-fn spell(pieces: [Piece?]) -> Text { pieces.filter_map(piece => piece?.text).join("") }
+fn Name.text(self) -> Text {
+  [@before, @after].map(pieces => spell(pieces, piece => piece.text)).join("a")
+}
 
 type Mishap = intact | trimmed | squeezed | only_ascii
 

@@ -5,8 +5,8 @@ import ./paste { Paste }
 import ./report { Item, Status }
 import ./runs { expect_report }
 import ./samples {
-  a_file, a_folder, a_link, archive, file, folder, ignoring_case, in_capitals, link, report_on,
-  report_on_saved, report_with_moves, tree_of,
+  a_file, a_link, archive, caseless_moves, file, folder, ignoring_case, in_capitals, link,
+  report_on, report_on_saved, report_with_moves, tree_of,
 }
 import ./tree { Tree }
 
@@ -159,13 +159,13 @@ test "exactly the listed name is preferred, and then the better fit" with scenar
 
 fn shown(items: [Item]) -> List<Text> { items.map(item => item.text().replace("\t", " ")) }
 
-fn judged(lines: List<Text>, present: Tree) -> List<Text> {
+fn caseless_report(lines: List<Text>, present: Tree) -> List<Text> {
   shown(report_on(lines, present, ignoring_case()))
 }
 
 test "a link's name may be in another case, but not its target" {
   present = tree_of([("A", a_link("log")), ("B", a_link("LOG"))])
-  expect judged([link("a -> log", 3), link("b -> log", 3)], present) == [
+  expect caseless_report([link("a -> log", 3), link("b -> log", 3)], present) == [
     `1 consistent A listed as "a"`,
     `2 changed B was "b -> log", now leads to "LOG"; listed as "b"`,
   ]
@@ -173,27 +173,27 @@ test "a link's name may be in another case, but not its target" {
 
 test "one file doesn't account for two names that differ in case" {
   lines: List<Text> = [file("Log"), file("log")]
-  expect judged(lines, archive(["log"])) == ["1 missing Log", "2 consistent log"]
-  expect judged(lines, archive(["LOG"])) == [1, 2].map(
+  expect caseless_report(lines, archive(["log"])) == ["1 missing Log", "2 consistent log"]
+  expect caseless_report(lines, archive(["LOG"])) == [1, 2].map(
     line => "{line} unknown {lines[line - 1].last_bytes(3)} could be \"LOG\", but so could another entry"
   )
 }
 
 test "folders that differ only in case are told apart by their contents" {
-  expect judged([folder("Kit"), "./Kit:", file("log")], archive([
+  expect caseless_report([folder("Kit"), "./Kit:", file("log")], archive([
     "KIT/", "KIT/ROTA", "kit/", "kit/LOG",
   ])) == [`1 consistent kit listed as "Kit"`, `3 consistent kit/LOG listed as "log"`]
 }
 
 test "a wrapped name in another case outweighs its first piece, if that contradicts the row" {
   present = tree_of([("boat", a_file(9)), ("BOAT LOG", a_file())])
-  expect judged([file("boat"), "log"], present)
+  expect caseless_report([file("boat"), "log"], present)
     == [`1 consistent BOAT LOG listed as "boat"`, "2 unread log"]
 }
 
 test "the top may hold a folder with its own name in another case" {
   lines: List<Text> = ["/old/Kit:", "total 8", folder("kit"), file("log")]
-  expect judged(lines, archive(["KIT/", "KIT/KIT/", "KIT/LOG"])) == [
+  expect caseless_report(lines, archive(["KIT/", "KIT/KIT/", "KIT/LOG"])) == [
     `1 consistent KIT listed as "Kit"`,
     `3 consistent KIT/KIT listed as "kit"`,
     `4 consistent KIT/LOG listed as "log"`,
@@ -255,13 +255,9 @@ test "files and folders are found in another case when they've moved" with scena
   expect_report("--ignore-case --moves --unlisted", text, files, 1, expected)
 }
 
-fn with_moves(lines: List<Text>, present: Tree) -> List<Text> {
-  report_with_moves(Paste { lines }, present, ignoring_case())
-}
-
 test "what could be an entry in another case isn't spare" {
   row: List<Text> = each(["", "total 4", file("log")], [file("kit/log")])
-  expect with_moves([".:", "total 0"] + row, archive(["KIT/", "KIT/LOG"])).last_items(2)
+  expect caseless_moves([".:", "total 0"] + row, archive(["KIT/", "KIT/LOG"])).last_items(2)
     == ["- unlisted KIT", "# Unlisted: 1"]
 
   cut_off = Paste { lines: [file("lo")], may_be_cut_off: true }
@@ -269,32 +265,32 @@ test "what could be an entry in another case isn't spare" {
 }
 
 test "a name in another case gives a hint" {
-  expect with_moves([file("log", 9)], archive(["KIT/", "KIT/LOG"]))[0]
+  expect caseless_moves([file("log", 9)], archive(["KIT/", "KIT/LOG"]))[0]
     == `1 missing log perhaps "KIT/LOG"`
 }
 
 test "a file moves to exactly its name before another case, but other spellings still tie" {
-  expect with_moves([file("log")], archive(["a/", "a/LOG", "b/", "b/log"]))[0]
+  expect caseless_moves([file("log")], archive(["a/", "a/LOG", "b/", "b/log"]))[0]
     == `1 changed b/log moved from "log"`
-  expect with_moves([file("Log")], archive(["a/", "a/LOG", "b/", "b/log"]))[0]
+  expect caseless_moves([file("Log")], archive(["a/", "a/LOG", "b/", "b/log"]))[0]
     == `1 unknown Log could have moved to "a/LOG" or "b/log"`
-  expect with_moves([file("a b")], archive(["d/", "d/A B", "d/a  b", "d/a b"]))[0]
+  expect caseless_moves([file("a b")], archive(["d/", "d/A B", "d/a  b", "d/a b"]))[0]
     == `1 unknown a b could have moved to "d/a  b" or "d/a b"`
 }
 
 test "a place goes to the entry that has exactly its name, and the other takes what's left" {
-  expect with_moves([file("Log"), file("log")], archive(["a/", "a/log", "b/", "b/LOG"]))[..2]
+  expect caseless_moves([file("Log"), file("log")], archive(["a/", "a/log", "b/", "b/LOG"]))[..2]
     == [`1 changed b/LOG moved from "Log"`, `2 changed a/log moved from "log"`]
 
   lines: List<Text> = [folder("Kit"), folder("kit"), "./Kit:", file("a"), "./kit:", file("a")]
-  expect with_moves(lines, archive(["d/", "d/kit/", "d/kit/a", "d/new/", "d/new/a"]))[..2]
+  expect caseless_moves(lines, archive(["d/", "d/kit/", "d/kit/a", "d/new/", "d/new/a"]))[..2]
     == [`1 changed d/new moved from "Kit"`, `2 changed d/kit moved from "kit"`]
 }
 
 test "exactly the listed name is preferred for a hint" {
   present = archive(["a/", "a/LOG", "b/", "b/log"])
-  expect with_moves([file("log", 9)], present)[0] == `1 missing log perhaps "b/log"`
-  expect with_moves([file("Log", 9)], present)[0] == "1 missing Log"
+  expect caseless_moves([file("log", 9)], present)[0] == `1 missing log perhaps "b/log"`
+  expect caseless_moves([file("Log", 9)], present)[0] == "1 missing Log"
 }
 
 test "capitals make nothing missing, changed or unlisted, wherever the last row is cut off" (

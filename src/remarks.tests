@@ -1,9 +1,11 @@
 // Listings with a line that ls didn't write as part of them.
 import server/scenarios
 import ./model { Drawn, Planted, Style, plant, snapshot }
-import ./report { Item, Status }
+import ./report { Item }
 import ./runs { expect_report }
-import ./samples { a_file, a_folder, archive, file, folder, report_on, verdicts }
+import ./samples {
+  a_file, a_folder, archive, expect_no_loss, file, folder, report_on, unnumbered, verdicts,
+}
 
 test "a remark after the first heading of ls -lR * is only unread" with scenarios {
   text = """
@@ -160,10 +162,6 @@ fn Form.is_past_limits(self, remark: Remark, lines: [Text], at: Int, is_spaced: 
   @style.is_total(lines.get(at) else "") and (follows_blank or @is_of_operands)
 }
 
-fn entries(items: [Item]) -> List<(Status, Text)> {
-  items.filter(item => item.status is not :unread).map(item => (item.status, item.subject))
-}
-
 test "a remark anywhere makes nothing missing or changed, in any form of listing" (
   drawn: List<Drawn>,
   form: Form,
@@ -175,8 +173,7 @@ test "a remark anywhere makes nothing missing or changed, in any form of listing
   added: List<Text> = if is_spaced { ["", remark.text] } else { [remark.text] }
   for at in 0..=lines.size {
     if form.is_past_limits(remark, lines, at, is_spaced) { continue }
-    items = report_on(lines[..at] + added + lines[at..], snapshot(planted))
-    expect items.filter(item => item.status is :changed | :missing) == []
+    expect_no_loss(lines[..at] + added + lines[at..], snapshot(planted))
   }
 }
 
@@ -187,7 +184,7 @@ test "a plain remark or a size is only unread, above a listing or after a headin
   planted = plant_filled(drawn)
   lines = form.list(planted) else return
   present = snapshot(planted.filter(item => not item.is_deleted))
-  expected = entries(report_on(lines, present))
+  expected = unnumbered(report_on(lines, present), except: [:unread])
   remark = each(Remark.plain, Remark.complaint, Remark.size)
   if remark is :size and not form.has_totals() { return }
   for at in 0..lines.size {
@@ -197,7 +194,7 @@ test "a plain remark or a size is only unread, above a listing or after a headin
 
     items = report_on(lines[..at] + [remark.text] + lines[at..], present)
     expect items.has(Item { line: at + 1, status: :unread, subject: remark.text })
-    expect entries(items) == expected
+    expect unnumbered(items, except: [:unread]) == expected
   }
 }
 
@@ -269,7 +266,7 @@ test "a remark between pastes that overlap across a heading changes no verdict" 
     expect items.has(Item { line: end + 1, status: :unread, subject: remark.text })
 
     // Either of two rows that are the same may be taken for the repeat.
-    expect entries(items).sorted_by(entry => (entry.1[..], entry.0.name))
-      == entries(expected).sorted_by(entry => (entry.1[..], entry.0.name))
+    expect unnumbered(items, except: [:unread]).sorted_by(entry => (entry.1[..], entry.0.name))
+      == unnumbered(expected, except: [:unread]).sorted_by(entry => (entry.1[..], entry.0.name))
   }
 }

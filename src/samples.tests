@@ -5,10 +5,12 @@ import time
 import unicode
 import zone { Zone }
 import ./builder
+import ./calendar { Calendar }
+import ./details { Assumptions }
 import ./inquiry { Conclusion, Given }
 import ./moves
 import ./paste { Paste }
-import ./report { Item, Results }
+import ./report { Item, Results, Status }
 import ./revision { Revision }
 import ./tree { Facts, Node, Tree }
 import ./unlisted
@@ -103,7 +105,7 @@ pub fn report_on_saved(contents: [u8], present: Tree, given: Given? = none) -> L
 
 pub fn conclude(pasted: Paste, present: Tree, given: Given? = none) -> Conclusion {
   tentative = builder.read(pasted.lines, pasted.may_be_cut_off)
-  inquiry.conclude(pasted, tentative, present, given else Given { zone: Zone.new_utc() })
+  inquiry.conclude(pasted, tentative, present, given else given_utc())
 }
 
 fn report_on_paste(pasted: Paste, present: Tree, given: Given?) -> List<Item> {
@@ -133,7 +135,17 @@ pub fn report_on_revision(lines: [Text], revision: Revision) -> List<Text> {
   shown.map(line => line.replace("\t", " "))
 }
 
-pub fn ignoring_case() -> Given { Given { zone: Zone.new_utc(), case: :ignored } }
+pub fn given_utc() -> Given { Given { zone: Zone.new_utc() } }
+
+pub fn assuming_utc() -> Assumptions {
+  Assumptions { calendar: Calendar { zones: [Zone.new_utc()] } }
+}
+
+pub fn ignoring_case() -> Given { Given { ..given_utc(), case: :ignored } }
+
+pub fn caseless_moves(lines: List<Text>, present: Tree) -> List<Text> {
+  report_with_moves(Paste { lines }, present, ignoring_case())
+}
 
 // Puts the names that the bits choose in capitals. Targets stay as they are.
 pub fn in_capitals(take present: Tree, bits: u8) -> Tree {
@@ -146,6 +158,15 @@ pub fn in_capitals(take present: Tree, bits: u8) -> Tree {
 
 pub fn verdicts(lines: List<Text>, present: Tree) -> List<Text> {
   report_on(lines, present).map(item => "{item.line} {item.status.name} {item.subject}")
+}
+
+// Returns the status and the subject of each item, without its line's number.
+pub fn unnumbered(items: [Item], except: [Status]) -> List<(Status, Text)> {
+  items.filter(item => not except.has(item.status)).map(item => (item.status, item.subject))
+}
+
+pub fn expect_no_loss(lines: [Text], untouched: Tree) {
+  expect report_on(lines, untouched).filter(item => item.status is :changed | :missing) == []
 }
 
 // Names that are spelled with these often stand for each other.
@@ -166,4 +187,7 @@ pub table Piece    | text: Str {
   three_bytes      | "ⱥ"
 }
 
-pub fn spell(pieces: [Piece?]) -> Text { pieces.filter_map(piece => piece?.text).join("") }
+// Joins the pieces that were drawn for a name, from this table or a test's own.
+pub fn spell<T>(pieces: [T?], text_of: fn(T) -> Text) -> Text {
+  pieces.filter_map(slot => slot.map(piece => text_of(piece))).join("")
+}

@@ -3,8 +3,8 @@ import server/scenarios
 import ./paste { Paste }
 import ./runs { expect_report }
 import ./samples {
-  Written, a_file, a_folder, a_link, archive, file, folder, ignoring_case, listing_of,
-  report_with_moves, tree_of,
+  Written, a_file, a_folder, a_link, archive, caseless_moves, file, folder, ignoring_case,
+  listing_of, report_with_moves, tree_of,
 }
 import ./tree { Facts, Tree }
 
@@ -100,10 +100,6 @@ test "a folder that was merged into another is impossible to judge, and its file
   expect_report("--ignore-case", text, files, 1, expected)
 }
 
-fn judged(lines: List<Text>, present: Tree) -> List<Text> {
-  report_with_moves(Paste { lines }, present, ignoring_case())
-}
-
 fn kit(names: List<Text>, heading: Str = "Kit") -> List<Text> {
   ["./{heading}:"] + names.map(name => file(name))
 }
@@ -115,22 +111,24 @@ test "an entry's own folder comes first, and so does that folder's own entry" {
     ("KIT", a_folder()),
     ("KIT/log", a_file()),
   ])
-  expect judged([folder("Kit")] + kit(["log"]), present)[1].starts_with("3 changed Kit/LOG size")
-  expect judged([folder("Kit"), folder("KIT")] + kit(["log"]) + kit(["LOG"], "KIT"), archive([
-    "Kit/", "KIT/", "KIT/log",
-  ]))[2..4] == ["4 missing Kit/log", `6 consistent KIT/log listed as "LOG"`]
+  expect caseless_moves([folder("Kit")] + kit(["log"]), present)[1]
+    .starts_with("3 changed Kit/LOG size")
+  expect caseless_moves(
+    [folder("Kit"), folder("KIT")] + kit(["log"]) + kit(["LOG"], "KIT"),
+    archive(["Kit/", "KIT/", "KIT/log"]),
+  )[2..4] == ["4 missing Kit/log", `6 consistent KIT/log listed as "LOG"`]
 }
 
 test "candidates in several variants are weighed together" {
   var present = archive(["Kit/", "KIT/", "KIT/log", "kit/", "kit/log"])
   present.nodes[3].facts = a_file(9)
-  expect judged([folder("Kit")] + kit(["log"]), present)[1] == "3 consistent kit/log"
-  expect judged([folder("Kit"), "./Kit:", file("log", 7)], present)[1]
+  expect caseless_moves([folder("Kit")] + kit(["log"]), present)[1] == "3 consistent kit/log"
+  expect caseless_moves([folder("Kit"), "./Kit:", file("log", 7)], present)[1]
     == `3 unknown Kit/log could be "KIT/log" or "kit/log"`
 }
 
 test "contents are judged though nothing shows which variant is their folder's own" {
-  expect judged([folder("Kit")] + kit(["a", "b", "c"]), archive([
+  expect caseless_moves([folder("Kit")] + kit(["a", "b", "c"]), archive([
     "KIT/", "KIT/a", "kit/", "kit/b", "kit/x",
   ]))
     == [
@@ -141,7 +139,7 @@ test "contents are judged though nothing shows which variant is their folder's o
       "- unlisted kit/x",
       "# Unlisted: 1",
     ]
-  expect judged([folder("Kit"), folder("kit")] + kit(["a"]) + kit(["b"], "kit"), archive([
+  expect caseless_moves([folder("Kit"), folder("kit")] + kit(["a"]) + kit(["b"], "kit"), archive([
     "KIT/", "KIT/a", "KIT/b",
   ]))[1..4]
     == [
@@ -155,12 +153,12 @@ test "a folder is only merged if something of its own is found there" {
   lines = [folder("KIT"), folder("Kit"), "./Kit:", folder("old")]
     + kit(["log"], "Kit/old")
     + ["./KIT:", folder("old")]
-  expect judged(lines, archive(["KIT/", "KIT/old/", "KIT/old/log"]))[1..4] == [
+  expect caseless_moves(lines, archive(["KIT/", "KIT/old/", "KIT/old/log"]))[1..4] == [
     `2 unknown Kit merged into "KIT"`,
     `4 unknown Kit/old merged into "KIT/old"`,
     "6 consistent KIT/old/log",
   ]
-  expect judged(lines, archive(["KIT/", "KIT/old/"]))[1..4] == [
+  expect caseless_moves(lines, archive(["KIT/", "KIT/old/"]))[1..4] == [
     "2 missing Kit",
     "4 missing Kit/old its folder is missing",
     "6 missing Kit/old/log its folder is missing",
@@ -170,9 +168,9 @@ test "a folder is only merged if something of its own is found there" {
 test "a folder that was printed like another is only merged if one of its files is there unchanged" {
   lines = [folder("????"), folder("????")] + kit(["a", "b"], "????") + kit(["c"], "????")
   var present = archive(["ДА/", "ДА/a", "ДА/b", "ДА/c"])
-  expect judged(lines, present)[1] == `2 unknown ???? merged into "ДА"`
+  expect caseless_moves(lines, present)[1] == `2 unknown ???? merged into "ДА"`
   present.nodes[4].facts = a_file(9)
-  expect judged(lines, present)[1] == "2 missing ????"
+  expect caseless_moves(lines, present)[1] == "2 missing ????"
 }
 
 test "a folder that was split is still told from one that was printed like it" {
@@ -180,20 +178,20 @@ test "a folder that was split is still told from one that was printed like it" {
   present = archive([
     "ДА/", "ДА/a", "ДА/b", "Да/", "Да/c", "да/", "да/d", "да/e", "ну/", "ну/a", "ну/b", "ну/c",
   ])
-  expect judged(lines, present)[1..6] == [
+  expect caseless_moves(lines, present)[1..6] == [
     "3 consistent ДА/a", "4 consistent ДА/b", "5 consistent Да/c", "6 consistent да/d",
     "7 consistent да/e",
   ]
 }
 
 test "contents are found in a variant of a folder that's now a file" {
-  expect judged([folder("Kit")] + kit(["log"]), archive(["Kit", "KIT/", "KIT/log"]))[..2]
+  expect caseless_moves([folder("Kit")] + kit(["log"]), archive(["Kit", "KIT/", "KIT/log"]))[..2]
     == ["1 changed Kit was a folder, now a file", "3 consistent KIT/log"]
 }
 
 test "folders whose names differ in more than case aren't variants" {
   (own, other) = each(("kapı", "kapi"), ("a b", "a  b"), ("é", "e"))
-  expect judged([folder(own), "./{own}:", file("log", 0)], tree_of([
+  expect caseless_moves([folder(own), "./{own}:", file("log", 0)], tree_of([
     (own, a_folder()),
     (other, a_folder()),
     ("{other}/log", a_file(0)),
@@ -204,10 +202,10 @@ test "nothing is missing if a variant of its folder, or of one above it, can't b
   var present = archive(["Kit/", "Kit/old/", "KIT/"])
   present.nodes[3].trouble = "permission denied"
   lines = [folder("Kit"), "./Kit:", folder("old"), file("a")] + kit(["b"], "Kit/old")
-  expect judged(lines, present)[2..4] == ["4 unknown Kit/a", "6 unknown Kit/old/b"].map(
+  expect caseless_moves(lines, present)[2..4] == ["4 unknown Kit/a", "6 unknown Kit/old/b"].map(
     start => "{start} can't read \"KIT\": permission denied"
   )
-  expect judged([folder("KIT"), folder("kit")] + kit(["a"], "kit"), Tree {
+  expect caseless_moves([folder("KIT"), folder("kit")] + kit(["a"], "kit"), Tree {
     nodes: [present.nodes[0], present.nodes[3]],
   }).all(line => not line.contains("missing"))
 }
@@ -224,15 +222,16 @@ test "a last row may be the start of a name in a variant" {
 test "a name that's listed twice isn't missing the second time, wherever its file is" {
   lines: List<Text> = [folder("Kit"), "./Kit:", file("log"), file("log", 4)]
   present = archive(each(["Kit/", "KIT/", "KIT/log"], ["Kit/", "Kit/log", "KIT/", "KIT/log"]))
-  expect judged(lines, present)[2] == "4 unknown Kit/log line 3 lists the same name"
+  expect caseless_moves(lines, present)[2] == "4 unknown Kit/log line 3 lists the same name"
 }
 
 test "folders may be split and merged inside one that has moved" {
   lines = [folder("old"), "./old:", folder("KIT"), folder("Kit")]
     + kit(["a", "b"], "old/KIT")
     + kit(["c"], "old/Kit")
-  expect judged(lines, archive(["new/", "new/KIT/", "new/KIT/a", "new/KIT/b", "new/KIT/c"]))[2]
-    == `4 unknown old/Kit merged into "new/KIT"`
+  expect caseless_moves(lines, archive([
+    "new/", "new/KIT/", "new/KIT/a", "new/KIT/b", "new/KIT/c",
+  ]))[2] == `4 unknown old/Kit merged into "new/KIT"`
 }
 
 test "the top is found below TREE though the folders on the way to it were split" {
@@ -241,7 +240,7 @@ test "the top is found below TREE though the folders on the way to it were split
     ["Kit/", "KIT/", "KIT/Boats/", "KIT/Boats/log", "KIT/Boats/rota"],
     ["log", "Kit/", "Kit/Boats/", "Kit/Boats/log", "Kit/BOATS/", "Kit/BOATS/rota"],
   )
-  expect judged(lines, archive(paths))[..4].all(line => line.contains(" consistent K"))
+  expect caseless_moves(lines, archive(paths))[..4].all(line => line.contains(" consistent K"))
 }
 
 type Fate = kept | grown | lost | added
@@ -299,7 +298,7 @@ test "each file is judged where it is, however its folders were split and merged
   }
 
   Written { lines, paths } = listing_of(with_folders(listed), top: "./")
-  report = judged(lines, tree_of(with_folders(files)))
+  report = caseless_moves(lines, tree_of(with_folders(files)))
     .map(line => line.split(' ').list().map(word => Text(word)))
   var accounted = Set<Text>()
   for words in report {

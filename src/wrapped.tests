@@ -3,7 +3,8 @@ import system
 import ./model { Content, Date, Drawn, Name, Style, Word, plant, snapshot }
 import ./report { Item, Status }
 import ./samples {
-  a_file, a_folder, a_link, archive, file, folder, link, report_on, tree_of, verdicts,
+  a_file, a_folder, a_link, archive, expect_no_loss, file, folder, link, report_on, tree_of,
+  verdicts,
 }
 import ./tree { Facts, Tree }
 
@@ -444,13 +445,13 @@ fn has_false_section(lines: [Text], style: Style) -> Bool {
   false
 }
 
-fn expect_no_loss(lines: List<Text>, present: Tree, style: Style, wrapper: Wrapper) {
+fn expect_safe_to_wrap(lines: List<Text>, present: Tree, style: Style, wrapper: Wrapper) {
   if style.hides_date(present.nodes[1..].map(node => node.name)) { return }
   expect_read_in_full(lines, present, style)
   wrapped = lines.flat_map(line => wrapper.wrap(line))
   if has_false_section(wrapped, style) { return }
   padded = wrapped.map(line => wrapper.pad(line))
-  expect report_on(padded, present).filter(item => item.status is :changed | :missing) == []
+  expect_no_loss(padded, present)
   items = report_on(wrapped, present)
   expect items.filter(item => item.status is :changed | :missing) == []
 
@@ -473,7 +474,7 @@ test "wrapping an untouched folder's listing makes nothing missing or changed" (
 ) {
   files = Map.of(drawn, ((name, content)) => (name.text(), content.facts()))
   start: List<Text> = [".:", "total 0"]
-  expect_no_loss(
+  expect_safe_to_wrap(
     start + files.map((name, facts) => style.row(name, facts)),
     tree_of(files.map((name, facts) => (Text(name), facts))),
     style,
@@ -525,5 +526,5 @@ test "wrapping an untouched tree's listing makes nothing missing or changed" (
   wrapper: Wrapper,
 ) {
   planted = plant(drawn)
-  expect_no_loss(style.list(planted), snapshot(planted), style, wrapper)
+  expect_safe_to_wrap(style.list(planted), snapshot(planted), style, wrapper)
 }
