@@ -4,34 +4,24 @@
 # long, and input that isn't a listing. The first and fourth are wrapped too, and the first is
 # also listed with rounded sizes and a lost heading.
 set -eu
+. "$(dirname "$0")/helpers.sh"
 export TZ=UTC LC_ALL=C
-
-# Compares old with the file listing, and checks the exit code and the totals.
-check() {
-  code=0
-  timeout 50 "$PROGRAM" --quiet listing old > report || code=$?
-  if [ "$code" != "$1" ] || ! tail -n 1 report | grep -qF "$2"; then
-    echo "expected exit code $1 and '$2', but got $code:"
-    tail report
-    exit 1
-  fi
-}
 
 for folder in $(seq 100); do
   mkdir -p "old/$folder"
   (cd "old/$folder" && touch $(seq 1000))
 done
 ls -lR --full-time old | sed '/^-/s/[0-9]*$/\n&/' > listing
-check 3 '100 consistent, 0 changed, 0 missing, 0 impossible to judge. Other lines: 0 repeated, 200000 unread'
+expect_totals 3 '100 consistent, 0 changed, 0 missing, 0 impossible to judge. Other lines: 0 repeated, 200000 unread'
 ls -lR --block-size=K old | grep -vx old/7: > listing
-check 3 '99100 consistent, 0 changed, 0 missing, 1000 impossible to judge. Other lines: 0 repeated, 0 unread'
+expect_totals 3 '99100 consistent, 0 changed, 0 missing, 1000 impossible to judge. Other lines: 0 repeated, 0 unread'
 TZ=Asia/Kolkata ls -lR old > listing
 rm -r old/7
 echo more > old/8/8
-check 1 '99098 consistent, 1 changed, 1001 missing, 0 impossible'
+expect_totals 1 '99098 consistent, 1 changed, 1001 missing, 0 impossible'
 mkdir above && mv old above/inner && mv above old
 ls -lR old/inner > listing
-check 0 '99100 consistent, 0 changed, 0 missing, 0 impossible'
+expect_totals 0 '99100 consistent, 0 changed, 0 missing, 0 impossible'
 
 rm -r old && mkdir old
 for number in $(seq 1000 2999); do
@@ -39,7 +29,7 @@ for number in $(seq 1000 2999); do
 done
 ls -lRq old > listing
 rm old/áâãä
-check 1 '1999 consistent, 0 changed, 1 missing, 0 impossible'
+expect_totals 1 '1999 consistent, 0 changed, 1 missing, 0 impossible'
 
 rm -r old
 for folder in $(seq 20); do
@@ -50,7 +40,7 @@ done
 echo more > old/сети/9/999
 ls -lRq old > listing
 rm -r old/сети
-check 1 '20021 consistent, 0 changed, 20021 missing, 0 impossible'
+expect_totals 1 '20021 consistent, 0 changed, 20021 missing, 0 impossible'
 
 rm -r old
 name=a-folder-with-quite-a-long-name
@@ -61,10 +51,10 @@ for level in $(seq 300); do
   printf 'total 4\ndrwxr-xr-x 2 ann 4096 Mar 14  2009 %s\n\n%s:\n' "$name" "$path" >> listing
 done
 (umask 022 && mkdir -p "old/$path")
-check 0 '300 consistent, 0 changed, 0 missing, 0 impossible'
-(ulimit -n 100 && check 3 ' 0 changed, 0 missing, ')  # It runs out of open files on the way down.
+expect_totals 0 '300 consistent, 0 changed, 0 missing, 0 impossible'
+(ulimit -n 100 && expect_totals 3 ' 0 changed, 0 missing, ')  # It runs out of open files on the way down.
 fold -w 72 listing > wrapped && mv wrapped listing
-check 3 '3 consistent, 0 changed, 0 missing, 297 impossible'
+expect_totals 3 '3 consistent, 0 changed, 0 missing, 297 impossible'
 
 head -c 2000000 "$PROGRAM" > listing
-check 3 '0 consistent, 0 changed, 0 missing, 0 impossible'
+expect_totals 3 '0 consistent, 0 changed, 0 missing, 0 impossible'

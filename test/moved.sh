@@ -2,18 +2,17 @@
 # Reorganizes 100,000 files that the real ls listed from another zone. Every folder has the same
 # names and sizes, so at first only dates tell them apart, and then nothing does.
 set -eu
+. "$(dirname "$0")/helpers.sh"
 export TZ=UTC LC_ALL=C
 
 # Runs with these options, and checks that the report ends with the lines on standard input.
-check() {
+expect_ending() {
   cat > expected
-  code=0
-  timeout 50 "$PROGRAM" --quiet --moves --unlisted "$@" listing old > report || code=$?
-  [ "$code" = 1 ]
+  expect_totals 1 '# Entries' --moves --unlisted "$@"
   tail -n "$(wc -l < expected)" report | tr '\t' '|' | sed 's/ Other lines.*//' | diff expected -
 }
 
-has() { cut -f 2- report | tr '\t' '|' | grep -qxF "$1" || { echo "no line has $1"; exit 1; }; }
+has() { cut -f 2- report | tr '\t' '|' | grep -qxF "$1" || fail "no line has $1"; }
 
 for folder in $(seq 1000); do
   mkdir -p "old/boats/$folder"
@@ -27,7 +26,7 @@ mkdir old/2021 && mv old/craft/7 old/2021/seven
 mv old/craft/8/1 old/2021/1
 mv old/craft/9/1 old/2021/first
 rm old/craft/10/1
-check <<'END'
+expect_ending <<'END'
 -|unlisted|2021
 -|unlisted|2021/first
 # Unlisted: 2
@@ -45,7 +44,7 @@ rm -r old/2021 && mkdir old/east old/west
 (cd old/craft && mv *[13579] ../east && mv * ../west && rmdir ../craft)
 mv old/east/11 old/east/eleven
 mv old/east/13 old/east/thirteen
-check --ignore-times <<'END'
+expect_ending --ignore-times <<'END'
 # Unlisted: 302
 # Entries: 99403 consistent, 992 changed, 1 missing, 606 impossible to judge.
 END

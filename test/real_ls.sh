@@ -2,6 +2,7 @@
 # Lists an awkward tree with the real ls in many styles. Untouched, it must be consistent with every
 # listing. After some damage, every listing must find exactly that damage.
 set -eu
+. "$(dirname "$0")/helpers.sh"
 export TZ=UTC
 newline='
 '
@@ -62,25 +63,22 @@ list sh -c "ls -lRq | iconv -t UTF-16"
 
 # Compares every listing. What isn't consistent must be as given, apart from the rest of a name
 # that has a line break, and the repeated lines.
-check() {
+expect_differences() {
   printf '%s' "$1" | sort > expected
   for number in $(seq "$count"); do
-    code=0
-    "$PROGRAM" "$number.listing" old > report || code=$?
+    run "$number.listing" old
     grep -v '^#' report | cut -f 2,3 | grep -v -e ^consistent -e ^repeated -e '^unread.line$' | sort > found
     wanted=$2
     if [ "$wanted" = 0 ] && grep -q 'unread.line$' report; then wanted=3; fi
     if ! diff expected found || [ "$code" != "$wanted" ] || ! grep -q 'consistent.size5000000000' report; then
-      echo "exit code $code from the listing of: $(cat "$number.command")"
-      cat report
-      exit 1
+      fail "from $(cat "$number.command")" report
     fi
   done
 }
 
 snapshot() { find old -printf '%p %s %T@ %C@ %m\n'; }
 snapshot > before
-check '' 0
+expect_differences '' 0
 snapshot | cmp - before
 
 rm -r old/gone 'old/sub dir/x:'
@@ -88,6 +86,6 @@ truncate -s 5000000 old/grown old/café old/кот/фото/ну.jpg
 touch -d '2001-03-03 12:00' old/touched
 ln -sfn elsewhere old/retargeted
 rm old/pipe && mkdir old/pipe
-check "$(printf '%s\t%s\n' missing gone missing 'sub dir/x:' missing 'sub dir/x:/deep' \
+expect_differences "$(printf '%s\t%s\n' missing gone missing 'sub dir/x:' missing 'sub dir/x:/deep' \
   changed grown changed café changed touched changed retargeted changed pipe \
   changed кот/фото/ну.jpg)" 1

@@ -3,20 +3,8 @@
 # one size and names that have no ASCII at all. Then 100,000 are in folders that were split or merged,
 # and a few are listed in other styles, and wrapped.
 set -eu
+. "$(dirname "$0")/helpers.sh"
 export TZ=UTC LC_ALL=C.UTF-8
-
-# Runs with the options after the first two, which are the exit code and part of the totals.
-check() {
-  wanted=$1 totals=$2
-  shift 2
-  code=0
-  timeout 50 "$PROGRAM" --quiet --ignore-times "$@" listing old > report || code=$?
-  if [ "$code" != "$wanted" ] || ! tail -n 1 report | grep -qF "$totals"; then
-    echo "expected exit code $wanted and '$totals', but got $code:"
-    tail report
-    exit 1
-  fi
-}
 
 # Makes a folder of this many files, with these ten letters for the digits in their names.
 fill() {
@@ -30,11 +18,11 @@ ls -lR old > listing
 rm -r old
 fill old/ЛОДКИ 50000 АБВГДЕЁЖЗЙ
 fill old/BOATS 50000 ABCDEFGIKS
-check 1 ' 0 consistent, 0 changed, 100002 missing'
-check 0 '100002 consistent, 0 changed, 0 missing' --ignore-case
+expect_totals 1 ' 0 consistent, 0 changed, 100002 missing' --ignore-times
+expect_totals 0 '100002 consistent, 0 changed, 0 missing' --ignore-times --ignore-case
 mv old/ЛОДКИ old/СУДА
 mv old/BOATS/BCD old/СУДА
-check 1 '100000 consistent, 2 changed, 0 missing, 0 impossible' --ignore-case --moves --unlisted
+expect_totals 1 '100000 consistent, 2 changed, 0 missing, 0 impossible' --ignore-times --ignore-case --moves --unlisted
 grep -qx '# Unlisted: 0' report
 
 rm -r old
@@ -48,7 +36,7 @@ mv old/Photos old/PHOTOS
 (cd old/photos && ls | xargs mv -t ../PHOTOS)
 rmdir old/photos
 rm old/BOATS/b old/PHOTOS/б
-check 1 '100000 consistent, 0 changed, 2 missing, 1 impossible' --ignore-case --unlisted
+expect_totals 1 '100000 consistent, 0 changed, 2 missing, 1 impossible' --ignore-times --ignore-case --unlisted
 grep -q 'merged into "PHOTOS"$' report
 grep -qx '# Unlisted: 1' report
 
@@ -61,8 +49,8 @@ mv old before && mv new old
 for style in -N -q -b -QF; do
   for locale in C C.UTF-8; do
     (cd before && LC_ALL=$locale ls -lR $style) > listing
-    check 0 '3 consistent, 0 changed, 0 missing, 0 impossible' --ignore-case
+    expect_totals 0 '3 consistent, 0 changed, 0 missing, 0 impossible' --ignore-times --ignore-case
   done
 done
 (cd before && ls -lRgG) | fold -s -w 56 > listing
-check 3 '3 consistent, 0 changed, 0 missing, 0 impossible' --ignore-case
+expect_totals 3 '3 consistent, 0 changed, 0 missing, 0 impossible' --ignore-times --ignore-case

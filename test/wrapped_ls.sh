@@ -2,6 +2,7 @@
 # Lists an untouched tree of long names with the real ls, and wraps it with fold. Nothing may be
 # missing or changed.
 set -eu
+. "$(dirname "$0")/helpers.sh"
 export TZ=UTC LC_ALL=C.UTF-8
 minutes='Committee minutes and correspondence 1998-2004'
 for folder in photos "$minutes" "$minutes/Photographs of the boathouse" \
@@ -22,12 +23,9 @@ for dates in locale iso long-iso full-iso; do
     for wrapping in '-w 72' '-w 80' '-s -w 72' '-s -w 80'; do
       for trimming in '' 's/ *$//'; do
         fold $wrapping whole | LC_ALL=C sed "$trimming" > listing
-        code=0
-        "$PROGRAM" listing old > report || code=$?
+        run listing old
         if [ "$code" != 3 ] || ! grep -q 'consistent.photos/log$' report; then
-          echo "exit code $code from: ls -lR --time-style=$dates $options | fold $wrapping | sed '$trimming'"
-          grep -e missing -e changed report
-          exit 1
+          fail "from ls -lR --time-style=$dates $options | fold $wrapping | sed '$trimming'" report
         fi
       done
     done
