@@ -16,98 +16,94 @@ There are none.
 8. `--moves` never alters the verdict, path or reason of an entry that wasn't missing without it.
 9. Nothing that accounts for an entry is ever called unlisted.
 10. With `--ignore-case`, case alone never makes an entry missing or changed, even if it has split or
-    merged folders, within the limits that README.md gives. Without it, case matters in every name, and the
-    option costs no time.
+    merged folders, within the limits that README.md gives.
 11. An untouched folder never loses its place to a lost one that was printed like it. If their contents
     can't tell them apart, both are impossible to judge.
 
 ## Other rules
-- A listing is the output of `ls -lR`, from GNU, BSD or BusyBox.
-- A difference is measured from what the listing prints. A size matches if it's less than one last
-  digit away, on either side. A time matches if it's inside the printed day, minute or second.
-- A present file is one name in one folder, so two hard links can account for two listed paths.
-- A file's kind, size, date and permissions are compared, a link's kind and target, and anything
-  else's kind and permissions. Owners, link counts and device numbers aren't.
+These are the ones that neither SPEC.md nor README.md gives.
+
+### Sizes and dates
 - A time that a copy cut to whole seconds, microseconds or 100 ns still matches a finer one.
 - Without `--zone`, the machine's zone is used unless another explains more dates. If it explains only
   one or two more, the dates that fit just one of the zones are impossible to judge.
 - Without `--listed-on`, a yearless date fits any year. But it's impossible to judge if the file is
   over six months from where most such files are, or if they don't agree on a year.
-- Bare sizes are bytes, unless most of the files, and at least two entries, fit a block size instead.
-- If they're taken as bytes, none has a suffix and `--block-size` isn't given, but one of README.md's
-  block sizes fits every regular file that was found, a size that doesn't fit as bytes is impossible to
-  judge. That reason comes before a doubt about the date, and such a file still helps to show the zone.
-  If it differs in another way it's changed, but not in size. A file listed as 0 that has grown is changed.
+- Bare sizes are bytes, unless most of the files, and at least two entries, fit a block size instead. A size
+  is only in doubt as a count of blocks if no size has a suffix. That reason comes before a doubt about the
+  date, and such a file still helps to show the zone. If it differs in another way it's changed, but not in
+  size. A file listed as 0 that has grown is changed.
 - K means 1,024 and kB 1,000. If neither the suffixes nor the files show which, both are allowed.
+
+### Names and rows
 - A `?` stands for itself, or for a character or a byte that isn't printable ASCII. Among the
   garbled bytes of a name like `StraÃ?e`, it stands for just one such byte, and so does `�`.
 - If a link's row has several arrows and its size fits the text after one of them, the others only count
   for a present link of that size.
 - Blanks at the end of a row are padding if the first total has some too. Otherwise they're the name's
   own, though after a quote, a mark, `.` or `..` they may be either.
-- An exact spelling gets its file before a loose one, and then a better fit before a worse. Folders
-  that were printed alike are told apart by their contents. A sample may show that one fits best, but a
-  folder only loses or ties on all that's listed below it.
+- Two spaces after an ISO day end the date, even before a name like `02:04 a`, if other rows plainly
+  have a day alone or are like `03-14 09:26`. A piece of a date, or the padding after it, isn't a name.
+- A folder that only a heading mentions is an entry on that heading's line. Rows for `.` and `..` aren't
+  entries, even with a space in front or quotes, unless a heading names such a folder.
+- A row is impossible to judge if its heading is lost, or if its name has a slash, as from `find -ls`.
+  So are the rows below a folder, if a heading that was just lost may be that of one printed like it.
+
+### Which file is which
+- A present file is one name in one folder, so two hard links can account for two listed paths.
+- An exact spelling gets its file before a loose one, and then a better fit before a worse. Of folders
+  that were printed alike, a sample of their contents may show that one fits best, but a folder only loses
+  or ties on all that's listed below it.
 - An entry that fits several files equally is consistent if it agrees with them all, and is otherwise
   impossible to judge. So are entries that outnumber the files that fit them equally.
 - A name that's listed twice for one file is impossible to judge the second time. Names with a `?` count
   as two files if they're rows under one heading, unless they're folders and only one has its own.
-- No link is followed below TREE. What was listed in a folder that's now a link, or that can't be
-  read, is impossible to judge. So is whatever isn't found below a folder whose listed name fits another
-  present one too, if any part of that other one can't be read.
-- A row is impossible to judge if its heading is lost, or if its name has a slash, as from `find -ls`.
-  So are the rows below a folder, if a heading that was just lost may be that of one printed like it.
-- If all the headings are inside one folder, each ending of its path is tried as a folder below TREE,
-  unless its first name is a folder that's listed directly in that one. Of these and TREE itself, the
-  one that has names for the most of that folder's entries wins. A tie goes to TREE, and then to the
-  shorter ending. The winning ending's folders are entries, and paths run from TREE.
-- An ending that can't be read counts as having all those names, but loses a tie. So by rule 5, what
-  may be in it is impossible to judge, and not missing.
+- No link is followed below TREE.
+- Whatever isn't found below a folder is impossible to judge if that folder's listed name fits another
+  present one too, and any part of that other one can't be read.
+
+### The top
+- In the search for the top, an ending isn't tried if its first name is a folder that's listed directly in the
+  one that's looked for. A tie goes to TREE, and then to the shorter ending. An ending that can't be read counts
+  as having all the names, but loses a tie, so what may be in it is impossible to judge. The winning ending's
+  folders are entries, and paths run from TREE.
 - Rows before the first heading are in the folder above that heading's, if one of them is a folder and no
   other heading is lost in between. With no folder and no total, before a heading such as `boats:`,
   they're in the top, as from `ls -lR *`. Otherwise their heading is lost.
-- A line that ends in a colon isn't the top's heading if the next heading puts one of the top's folders
-  somewhere else. Nor is it a heading if it comes between a real one and its total, unless it has a
-  blank line before it and the total right after it. If several such lines come after a blank one and
-  before a total, and none starts like another heading, none is believed.
-- Nor is it a heading if it starts like no other, and comes in the middle of one folder's headings. Nor if
-  a row comes next, and it lacks the `./` or `/` of most headings, or has no slash in a listing with totals.
-- In a listing with no totals, a heading with no slash needs a blank line before it, unless another starts
-  like it, or the listing is plainly of several folders and has no blank lines.
-- A remark that doesn't end in a colon doesn't part a heading from its total or its rows.
+
+### Headings, totals and remarks
+- A line that ends in a colon isn't a heading in any of these cases:
+  - It would be the top's, but the next heading puts one of the top's folders somewhere else.
+  - It comes between a real one and its total, unless it has a blank line before it and the total right
+    after it. If several such lines come after a blank one and before a total, and none starts like another
+    heading, none is believed.
+  - It starts like no other, and comes in the middle of one folder's headings.
+  - A row comes next, and it lacks the `./` or `/` of most headings, or has no slash in a listing with totals.
+  - The listing has no totals, and it has no slash and no blank line before it. But it's let be if another
+    starts like it, or the listing is plainly of several folders and has no blank lines.
 - The rows after an unread line that ends in a colon are impossible to judge, unless it comes between a
-  heading and its total. If that heading has no `./` or `/`, no blank line may come between them.
-- A folder that only a heading mentions is an entry on that heading's line. Rows for `.` and `..` aren't
-  entries, even with a space in front or quotes, unless a heading names such a folder.
-- If a run of lines with a heading in it comes twice in a row, the second is a repeat. Remarks in or
-  between the runs don't count. But if all of its headings have a `?`, one of them has to come more often
-  than its row.
-- A row on a last line with no line break isn't missing, or changed in its target, if it could be the
-  start of the row of a file in its folder that accounts for no other entry. It's impossible to judge.
-  Only names and targets decide this, and `.` and `..` count for a folder's row. If its folder is
-  missing, so is the row.
-- Such a row doesn't show that the listing has no `-F` marks. Half a color code or half a UTF-16
-  character at its end is ignored.
+  heading and its total. If that heading has no `./` or `/`, no blank line may come between them. A remark
+  that doesn't end in a colon never parts a heading from its total or its rows.
 - A total is unread if it follows a row with no heading or blank line between them. It's a remark if it
   isn't zero and comes before every heading and row, unless rows come next. It's one too if its word has a
   capital where other totals' words have none, unless it's between a heading and its rows.
-- The rest of a name that was broken across lines is used to find the file, and is still shown as unread.
-  Each break may be inside a word or at a space. If a piece looks like a heading or a total, the rows
-  after it in that folder are impossible to judge, unless a heading shows that it's part of the name.
-- A folder's wrapped row and its heading are one entry, on the row's first line, under the heading's
-  whole name. A heading belongs to an unbroken row that spells it before any wrapped one.
-- The rows under a heading that's in several pieces are impossible to judge, and no piece is believed by
-  itself. A line that's a whole heading, for a folder that has a row, isn't a piece.
-- A row that stops before its name is unread, and so is the line after it. A piece of its date, or the
-  padding after it, isn't a name.
-- Two spaces after an ISO day end the date, even before a name like `02:04 a`, if other rows plainly
-  have a day alone or are like `03-14 09:26`.
-- An empty listing is an error.
+- If a run of lines with a heading in it comes twice in a row, the second is a repeat. Remarks in or
+  between the runs don't count. But if all of its headings have a `?`, one of them has to come more often
+  than its row.
+
+### Cut and wrapped lines
+- Only names and targets decide whether a last row could be the start of another, and `.` and `..` count for
+  a folder's row. If its folder is missing, so is the row. Such a row doesn't show that the listing has no
+  `-F` marks. Half a color code or half a UTF-16 character at its end is ignored.
+- If a later piece of a name looks like a heading or a total, the rows after it in that folder are
+  impossible to judge, unless a heading shows that it's part of the name.
+- A heading belongs to an unbroken row that spells it before any wrapped one.
+- No piece of a wrapped heading is believed by itself. A line that's a whole heading, for a folder that has a
+  row, isn't a piece.
 
 ### What's spare
 - `--moves` and `--unlisted` start from the verdicts, top, units, zones and years that a run without them has.
-- A present name is spare unless it accounts for an entry, or it or a folder above it could be an entry
-  that's impossible to judge. But what's in variants that tie is spare, if they were looked in.
+- What's in variants that tie is spare, if they were looked in, though their entry is impossible to judge.
 - A row whose heading is lost could be its name in any folder. A row with a slash could be that path, or
   any ending of it, from its own folder. A row that may be in a folder that can't be read in full could
   be whatever has its listed path. A name's second row could be what its first is.
@@ -145,25 +141,20 @@ There are none.
 
 ### `--ignore-case`
 - A name in another case is a loose spelling, like any other, wherever a listed name is looked for. That
-  includes what a cut-off row could be the start of, and what isn't spare. A link's target keeps its case.
-- Letters are paired one for one, by Unicode's simple case folding. Turkish `ı` is `I` too, and `İ` is
-  `i`, but `ı` isn't `i`, and `İ` isn't `I`.
-- A run of `?` may count a letter's bytes in either case. It still never stands for printable ASCII.
-- The listing's own names are still compared with each other exactly. So `Log` and `log` are two entries,
-  and a listed folder `photos` doesn't rule out an ending that starts with `Photos`.
-- A present folder's variants are those whose whole paths differ from its own only in case. Once every entry
-  at one depth has looked in its own folder, those that would be missing look in its variants, among the
-  names that account for no other. Candidates in several folders are named by their paths.
+  includes what a cut-off row could be the start of, and what isn't spare.
+- Letters are paired by Unicode's simple case folding. Turkish `ı` is `I` too, and `İ` is `i`, but `ı` isn't
+  `i`, and `İ` isn't `I`. A run of `?` may count a letter's bytes in either case.
+- Rows for `Log` and `log` are two entries, and a listed folder `photos` doesn't rule out an ending that starts
+  with `Photos`.
+- Once every entry at one depth has looked in its own folder, those that would be missing look in its
+  variants, among the names that account for no other. Candidates in several folders are named by their paths.
 - Among the folders that a listed name may stand for, each is weighed by what's in all of its variants, and
   then by what's in itself.
-- If two listed folders fit one present folder equally, or one fits `PHOTOS` and `photos` equally, they're
-  impossible to judge, but their contents are still judged there.
 - Variants are also searched for the contents of a folder that's now a file, or that ties only among
-  variants of each other. Those of one that's now a link, or can't be read, stay impossible to judge.
+  variants of each other.
 - A listed folder that loses its place to another, for the case of their names, is `merged into` the whole
-  path where the first thing listed below it is found, or may be. If nothing is, it's missing.
-- If the way its name was printed hides its case, as `????` does, something listed below it that isn't a
-  folder has to be there unchanged too.
+  path where the first thing listed below it is found, or may be. If the way its name was printed hides its
+  case, as `????` does, the unchanged thing that shows the merge can be anything but a folder.
 - The search for the top goes through variants too, and counts the names in all of an ending's.
 - What isn't found is impossible to judge if a variant of its folder, or of one above it, can't be read.
 - Among `--moves`' equally good places, one that only has an entry's name in another case doesn't count if
