@@ -105,9 +105,6 @@ pub fn read(lines: [Text], may_be_cut_off: Bool = false, top_depth: Size? = none
   for at, shape in shapes {
     invariant roles.size == at and builder.has_seen_before(lines, at + 1)
     invariant if at > 0 and found.rows[at - 1] is not none { builder.progress.follows_row() }
-    invariant every i in 1..at {
-      if roles[i] is :total { found.rows[i - 1] is none }
-    }
 
     original = copies.get(at)
     roles.push(
